@@ -1,0 +1,3 @@
+// Splits a multiway table into overall, per-axis and leftover parts by median polish.
+
+pub module
