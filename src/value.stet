@@ -1,0 +1,79 @@
+// The arithmetic that a polish needs, for whole numbers and for floats.
+
+import sorted
+
+// A sum or a difference didn't fit in the table's type of number.
+pub data Overflow {}
+
+Overflow is Shown {
+  fn text(self) -> LogLine {
+    "an effect or a leftover is too large for the table's type of number"
+  }
+}
+
+pub trait Value: Plain + Copy + Equal {
+  // The value that claims about exact sums speak of. Floats round, so theirs is always 0, and those
+  // claims say nothing about them.
+  spec exact(self) -> Int
+
+  zero() -> Self uses nothing
+    claim result.exact() == 0
+
+  plus(self, other: Self) -> Self fails Overflow uses nothing
+    claim if succeeds { result.exact() == @exact() + other.exact() }
+
+  minus(self, other: Self) -> Self fails Overflow uses nothing
+    claim if succeeds { result.exact() == @exact() - other.exact() }
+
+  halfway_to(self, other: Self) -> Self uses nothing
+  is_below(self, other: Self) -> Bool uses nothing
+  to_float(self) -> F64 uses nothing
+}
+
+pub Int is Value {
+  spec fn exact(self) -> Int { self }
+  fn zero() -> Int { 0 }
+  fn plus(self, other: Int) -> Int { @checked_add(other) else fail Overflow {} }
+  fn minus(self, other: Int) -> Int { @checked_sub(other) else fail Overflow {} }
+
+  // A half is rounded toward zero. Rounding it away would turn the leftovers (0, 1) into (-1, 0)
+  // and back forever, and rounding it down would treat gains and losses differently.
+  fn halfway_to(self, other: Int) -> Int { Int((i128(self) + other) / 2) }
+  fn is_below(self, other: Int) -> Bool { self < other }
+  fn to_float(self) -> F64 { F64(self) }
+}
+
+pub F64 is Value {
+  spec fn exact(self) -> Int { 0 }
+  fn zero() -> F64 { 0.0 }
+  fn plus(self, other: F64) -> F64 { finite(self + other) }
+  fn minus(self, other: F64) -> F64 { finite(self - other) }
+
+  fn halfway_to(self, other: F64) -> F64 {
+    sum = self + other
+    if sum.is_finite() { sum / 2.0 } else { self / 2.0 + other / 2.0 }
+  }
+
+  fn is_below(self, other: F64) -> Bool { self < other }
+  fn to_float(self) -> F64 { self }
+}
+
+fn finite(x: F64) -> F64 {
+  if x.is_finite() { x } else { fail Overflow {} }
+}
+
+// Returns the middle number, or the point halfway between the middle two.
+pub fn median<N: Value>(take numbers: List<N>) -> N? {
+  if numbers.is_empty() { return none }
+  var items = take numbers
+  middle = items.size / 2
+  sorted.select_nth(edit items, middle, (a, b) => a.is_below(b))
+  if items.size % 2 == 1 { return items[middle] }
+
+  var below = items[0]
+  for item in items[..middle] {
+    if below.is_below(item) { below = item }
+  }
+
+  below.halfway_to(items[middle])
+}
