@@ -1,0 +1,121 @@
+// A table's values split into parts, and the sweep that moves medians from one part to another.
+
+import ./layout { Layout }
+import ./value { Overflow, Value, median }
+
+pub data Parts<N: Value> {
+  overall: N,
+  effects: List<N>,    // For each label.
+  leftovers: List<N>,  // For each cell.
+}
+
+spec fn effect_total<N: Value>(effects: [N], labels: [Size]) -> Int {
+  labels.sum(label => effect_of(effects, label))
+}
+
+spec fn effect_of<N: Value>(effects: [N], label: Size) -> Int {
+  if label < effects.size { effects[label].exact() } else { 0 }
+}
+
+spec fn Parts.total(self, cell: Size, labels: [Size]) -> Int {
+  require cell < @leftovers.size
+
+  @overall.exact() + effect_total(@effects, labels) + @leftovers[cell].exact()
+}
+
+// Whether each cell's value is exactly the overall value, plus its effects, plus its leftover.
+pub spec fn Parts.add_up_to(self, values: [N], layout: Layout) -> Bool {
+  @effects.size == layout.axis_of.size
+    and @leftovers.size == layout.cells.size
+    and values.size == layout.cells.size
+    and every cell, labels in layout.cells { @total(cell, labels) == values[cell].exact() }
+}
+
+pub spec fn Parts.same_totals(self, before: Parts<N>, layout: Layout) -> Bool {
+  @effects.size == before.effects.size
+    and @leftovers.size == layout.cells.size
+    and before.leftovers.size == layout.cells.size
+    and every cell, labels in layout.cells { @total(cell, labels) == before.total(cell, labels) }
+}
+
+// Before the first sweep, everything is left over.
+pub fn Parts.new(values: [N], layout: Layout) -> Parts<N> {
+  proved require values.size == layout.cells.size
+  claim result.add_up_to(values, layout)
+
+  Parts {
+    overall: N.zero(),
+    effects: List.filled(layout.label_count(), N.zero()),
+    leftovers: copy values,
+  }
+}
+
+// Moves the median leftover of each label on an axis into that label's effect, and then the median
+// of those effects into the overall value. Returns the size of the largest median leftover.
+pub fn Parts.sweep(edit self, layout: Layout, axis: Size) -> F64 fails Overflow {
+  proved require axis < layout.axis_count
+  proved require @effects.size == layout.axis_of.size, @leftovers.size == layout.cells.size
+  claim if succeeds { @same_totals(old self, layout) }
+
+  var medians = List.filled(@effects.size, N.zero()), effects = List<N>(), largest = 0.0
+  for label in layout.labels_on(axis) {
+    middle = median(layout.cells_of[label].map(cell => @leftovers[cell])) else continue
+    medians[label] = middle
+    effects.push(@effects[label].plus(middle))
+    largest = max(largest, middle.to_float().abs())
+  }
+
+  @shift(layout, axis, medians, median(effects) else N.zero())
+  largest
+}
+
+// Takes each label's amount out of its cells' leftovers, and shares it between the overall value,
+// which gets `common`, and the label's effect. No total changes, whatever the amounts are.
+fn Parts.shift(edit self, layout: Layout, axis: Size, amounts: [N], common: N) fails Overflow {
+  proved require axis < layout.axis_count, amounts.size == @effects.size
+  proved require @effects.size == layout.axis_of.size, @leftovers.size == layout.cells.size
+  claim if succeeds { @same_totals(old self, layout) }
+
+  spec before = self
+  for cell, labels in layout.cells {
+    invariant @leftovers.size == before.leftovers.size
+    invariant every i in 0..@leftovers.size {
+      @leftovers[i].exact()
+        == before.leftovers[i].exact()
+          - if i < cell { amounts[layout.cells[i][axis]].exact() } else { 0 }
+    }
+
+    @leftovers[cell] = @leftovers[cell].minus(amounts[labels[axis]])
+  }
+
+  for label, its_axis in layout.axis_of {
+    invariant @effects.size == before.effects.size
+    invariant every i in 0..@effects.size {
+      @effects[i].exact() - before.effects[i].exact()
+        == if i < label and layout.axis_of[i] == axis {
+          amounts[i].exact() - common.exact()
+        } else {
+          0
+        }
+    }
+
+    if its_axis == axis {
+      @effects[label] = @effects[label].plus(amounts[label]).minus(common)
+    }
+  }
+
+  @overall = @overall.plus(common)
+
+  // A cell has just one label on this axis, so just one of its effects has changed.
+  prove every labels in layout.cells {
+    effect_total(@effects, labels) - effect_total(before.effects, labels)
+      == amounts[labels[axis]].exact() - common.exact()
+  } by {
+    sum_differs_at(
+      labels,
+      axis,
+      label => effect_of(@effects, label),
+      label => effect_of(before.effects, label),
+    )
+  }
+}
