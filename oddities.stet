@@ -2,9 +2,28 @@
 
 pub module
 
-import ./src/table
-import ./src/value
+import ./src/fit
+import ./src/options as settings
+import ./src/sweeps
+import ./src/table as tables
+import ./src/value { Value }
 
-pub type Table<N: value.Value> = table.Table<N>
-pub type TableError = table.TableError
+pub type Tolerance = settings.Tolerance
+
+pub type Table<N: Value> = tables.Table<N>
+pub type Options = settings.Options
+
+pub type Fit<N: Value> = fit.Fit<N>
+pub type Cell<N: Value> = fit.Cell<N>
+pub type Effect<N: Value> = fit.Effect<N>
+pub type Stop = sweeps.Stop
+
+pub type TableError = tables.TableError
+pub type EmptyTable = fit.EmptyTable
 pub type Overflow = value.Overflow
+
+// Sweeps medians out of each axis in turn until little changes.
+pub fn polish<N: Value>(take table: Table<N>, options: Options = Options {}) -> Fit<N>
+    fails EmptyTable | Overflow {
+  fit.polish(table, options)
+}

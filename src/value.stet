@@ -28,6 +28,9 @@ pub trait Value: Plain + Copy + Equal {
   halfway_to(self, other: Self) -> Self uses nothing
   is_below(self, other: Self) -> Bool uses nothing
   to_float(self) -> F64 uses nothing
+
+  // How much of a leftover may be due to rounding alone, among values of about this size.
+  rounding_noise(size: F64) -> F64 uses nothing
 }
 
 pub Int is Value {
@@ -41,6 +44,7 @@ pub Int is Value {
   fn halfway_to(self, other: Int) -> Int { Int((i128(self) + other) / 2) }
   fn is_below(self, other: Int) -> Bool { self < other }
   fn to_float(self) -> F64 { F64(self) }
+  fn rounding_noise(_size: F64) -> F64 { 0.5 }
 }
 
 pub F64 is Value {
@@ -56,6 +60,9 @@ pub F64 is Value {
 
   fn is_below(self, other: F64) -> Bool { self < other }
   fn to_float(self) -> F64 { self }
+
+  // A float has about 16 digits, and the errors of many sweeps add up in the last few.
+  fn rounding_noise(size: F64) -> F64 { size * 1e-12 }
 }
 
 fn finite(x: F64) -> F64 {
@@ -76,4 +83,11 @@ pub fn median<N: Value>(take numbers: List<N>) -> N? {
   }
 
   below.halfway_to(items[middle])
+}
+
+pub fn sizes<N: Value>(numbers: [N]) -> List<F64> { numbers.map(n => n.to_float().abs()) }
+
+// The rounding noise of a table's ordinary values. Zeros say nothing about how large those are.
+pub fn typical_noise<N: Value>(values: [N]) -> F64 {
+  N.rounding_noise(median(sizes(values).filter(size => size > 0.0)) else 0.0)
 }

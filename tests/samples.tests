@@ -1,7 +1,7 @@
 // Tables for the tests. Their axes are named "0", "1" and so on, and so are each axis's labels.
 
-import ./table { Table }
-import ./value { Value }
+import ../src/table { Table }
+import ../src/value { Value }
 
 pub fn empty_table<N: Value>(axis_count: Size) -> Table<N> {
   Table<N>.new(List.filled_by(axis_count, axis => "{axis}"))

@@ -1,0 +1,74 @@
+// A polished table, and all that a caller can ask of it.
+
+import ./options { Options }
+import ./parts { Parts }
+import ./sweeps { Stop }
+import ./table { Table, TableError }
+import ./value { Overflow, Value }
+
+pub data EmptyTable {}
+
+EmptyTable is Shown {
+  fn text(self) -> LogLine { "a table with no cells can't be polished" }
+}
+
+// An observed cell. Its value is the overall value, plus its effects, plus its leftover.
+pub data Cell<N: Value> {
+  labels: List<Text>,
+  value: N,
+  effects: List<N>,  // One for each label.
+  leftover: N,
+}
+
+pub data Effect<N: Value> { label: Text, amount: N }
+
+pub type Fit<N: Value> {
+  pub readonly table: Table<N>,
+  pub readonly stop: Stop,
+  pub readonly sweeps: Size,
+  parts: Parts<N>,
+}
+  claim @parts.add_up_to(@table.values, @table.layout)
+
+pub fn polish<N: Value>(take table: Table<N>, options: Options) -> Fit<N>
+    fails EmptyTable | Overflow {
+  claim if succeeds { identical(result.table, old table) }
+
+  if table.values.is_empty() { fail EmptyTable {} }
+  polished = sweeps.run(table.values, table.layout, options)
+  Fit { table, stop: polished.stop, sweeps: polished.sweeps, parts: polished.parts }
+}
+
+// The part that every cell has in common.
+pub fn Fit.overall(self) -> N { @parts.overall }
+
+// What a label adds to each of its cells.
+pub fn Fit.effect(self, axis: Str, label: Str) -> N fails TableError {
+  @parts.effects[@table.label_named(@table.axis_named(axis), label)]
+}
+
+// The effects of an axis's labels, in the order that those first appeared.
+pub fn Fit.effects(self, axis: Str) -> List<Effect<N>> fails TableError {
+  labels = @table.layout.labels_on(@table.axis_named(axis))
+  labels.map(label => Effect { label: @table.label_names[label], amount: @parts.effects[label] })
+}
+
+// Returns the parts of an observed cell, or none for a hole.
+pub fn Fit.cell(self, labels: [Text]) -> Cell<N>? fails TableError {
+  @cell_numbered(try @table.cell_at(@table.place_named(labels)))
+}
+
+// Every observed cell, in the order that they were added.
+pub fn Fit.cells(self) -> List<Cell<N>> {
+  List.filled_by(@table.values.size, cell => @cell_numbered(cell))
+}
+
+fn Fit.cell_numbered(self, cell: Size) -> Cell<N> {
+  place = @table.layout.cells[cell]
+  Cell {
+    labels: @table.names_of(place),
+    value: @table.values[cell],
+    effects: place.map(label => @parts.effects[label]),
+    leftover: @parts.leftovers[cell],
+  }
+}
