@@ -1,8 +1,10 @@
 // Which labels each observed cell has, without names or values. Labels are numbered from 0 across
 // all the axes, and so are cells.
 
+pub type AxisCount = Size where it >= 2
+
 pub type Layout {
-  pub readonly axis_count: Size,
+  pub readonly axis_count: AxisCount,
   pub readonly axis_of: List<Size>,         // For each label.
   pub readonly cells_of: List<List<Size>>,  // For each label.
   pub readonly cells: List<List<Size>>,     // Each has one label for each axis, in order.
@@ -10,7 +12,7 @@ pub type Layout {
   claim @cells_of.size == @axis_of.size
   claim every cell in @cells { @is_place(cell) }
 
-pub fn Layout.new(axis_count: Size) -> Layout {
+pub fn Layout.new(axis_count: AxisCount) -> Layout {
   Layout { axis_count, axis_of: [], cells_of: [], cells: [] }
 }
 

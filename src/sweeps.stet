@@ -7,6 +7,7 @@ import ./value { Overflow, Value, median, sizes, typical_noise }
 
 pub type Stop =
   | settled      // A whole round changed little or nothing.
+  | cycle(Size)  // The leftovers repeat, every this many rounds.
   | sweep_limit  // It was still changing after `Options.max_sweeps`.
 
 pub data Polished<N: Value> { parts: Parts<N>, sweeps: Size, stop: Stop }
@@ -15,10 +16,14 @@ pub fn run<N: Value>(values: [N], layout: Layout, options: Options) -> Polished<
   proved require values.size == layout.cells.size
   claim if succeeds { result.parts.add_up_to(values, layout) }
   claim if succeeds { result.sweeps <= options.max_sweeps }
+  claim terminates
 
   noise = typical_noise(values)
   var parts = Parts.new(values, layout), sweeps: Size = 0
+  var watch = CycleWatch<N> { saved: copy values }
   loop {
+    decreases options.max_sweeps - sweeps
+
     var change = 0.0
     for axis in 0..layout.axis_count {
       if sweeps == options.max_sweeps { return Polished { parts, sweeps, stop: :sweep_limit } }
@@ -29,6 +34,10 @@ pub fn run<N: Value>(values: [N], layout: Layout, options: Options) -> Polished<
     if is_little(change, parts.leftovers, noise, options) {
       return Polished { parts, sweeps, stop: :settled }
     }
+
+    if watch.period(parts.leftovers) is some(rounds) {
+      return Polished { parts, sweeps, stop: :cycle(rounds) }
+    }
   }
 }
 
@@ -36,4 +45,20 @@ pub fn run<N: Value>(values: [N], layout: Layout, options: Options) -> Polished<
 // but one wild cell can make that so large that any change seems little.
 fn is_little<N: Value>(change: F64, leftovers: [N], noise: F64, options: Options) -> Bool {
   change <= options.tolerance * max(median(sizes(leftovers)) else 0.0, noise)
+}
+
+// Finds a cycle of any length by Brent's method, which keeps one earlier state, and replaces it at
+// intervals that double. The leftovers alone decide what later sweeps do, so they're the state. The
+// effects are left out, since they can drift forever while the leftovers go round.
+type CycleWatch<N: Value> { saved: List<N>, age: Size = 0, lifetime: Size = 1 }
+
+// Takes the leftovers after each round. Returns the cycle's length once they're seen to repeat.
+fn CycleWatch.period(edit self, leftovers: [N]) -> Size? {
+  @age += 1
+  if leftovers == @saved { return @age }
+  if @age == @lifetime {
+    self = CycleWatch { saved: copy leftovers, lifetime: 2 * @lifetime }
+  }
+
+  none
 }
