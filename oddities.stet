@@ -16,6 +16,9 @@ pub type Options = settings.Options
 pub type Fit<N: Value> = fit.Fit<N>
 pub type Cell<N: Value> = fit.Cell<N>
 pub type Effect<N: Value> = fit.Effect<N>
+pub type Estimate<N: Value> = fit.Estimate<N>
+pub type Hole<N: Value> = fit.Hole<N>
+pub type Holes<N: Value> = fit.Holes<N>
 pub type Stop = sweeps.Stop
 
 pub type TableError = tables.TableError

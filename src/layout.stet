@@ -46,3 +46,27 @@ pub fn Layout.labels_on(self, axis: Size) -> List<Size> {
 
   labels
 }
+
+// Every way to choose one label from each axis, with the last axis changing fastest.
+pub fn Layout.places(self) -> Places {
+  choices = List.filled_by(@axis_count, axis => @labels_on(axis))
+  is_done = choices.any(labels => labels.is_empty())
+  Places { choices, chosen: List.filled(@axis_count, 0), is_done }
+}
+
+pub type Places { choices: List<List<Size>>, chosen: List<Int>, is_done: Bool }
+
+pub Places is Iterator {
+  fn next(edit self) -> List<Size>? {
+    if @is_done { return none }
+    place = List.filled_by(@chosen.size, axis => @choices[axis][@chosen[axis]])
+    for axis in reverse 0..@chosen.size {
+      @chosen[axis] += 1
+      if @chosen[axis] < @choices[axis].size { return place }
+      @chosen[axis] = 0
+    }
+
+    @is_done = true
+    place
+  }
+}

@@ -50,6 +50,13 @@ pub fn Parts.new(values: [N], layout: Layout) -> Parts<N> {
   }
 }
 
+// The overall value plus the effects of these labels.
+pub fn Parts.fitted(self, labels: [Size]) -> N fails Overflow {
+  var total = @overall
+  for label in labels { total = total.plus(@effects[label]) }
+  total
+}
+
 // Moves the median leftover of each label on an axis into that label's effect, and then the median
 // of those effects into the overall value. Returns the size of the largest median leftover.
 pub fn Parts.sweep(edit self, layout: Layout, axis: Size) -> F64 fails Overflow {

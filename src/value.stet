@@ -17,20 +17,29 @@ pub trait Value: Plain + Copy + Equal {
   spec exact(self) -> Int
 
   zero() -> Self uses nothing
+    claim terminates
     claim result.exact() == 0
 
   plus(self, other: Self) -> Self fails Overflow uses nothing
+    claim terminates
     claim if succeeds { result.exact() == @exact() + other.exact() }
 
   minus(self, other: Self) -> Self fails Overflow uses nothing
+    claim terminates
     claim if succeeds { result.exact() == @exact() - other.exact() }
 
   halfway_to(self, other: Self) -> Self uses nothing
+    claim terminates
+
   is_below(self, other: Self) -> Bool uses nothing
+    claim terminates
+
   to_float(self) -> F64 uses nothing
+    claim terminates
 
   // How much of a leftover may be due to rounding alone, among values of about this size.
   rounding_noise(size: F64) -> F64 uses nothing
+    claim terminates
 }
 
 pub Int is Value {
