@@ -2,6 +2,7 @@
 
 pub module
 
+import ./src/estimator
 import ./src/fit
 import ./src/options as settings
 import ./src/sweeps
@@ -16,9 +17,10 @@ pub type Options = settings.Options
 pub type Fit<N: Value> = fit.Fit<N>
 pub type Cell<N: Value> = fit.Cell<N>
 pub type Effect<N: Value> = fit.Effect<N>
-pub type Estimate<N: Value> = fit.Estimate<N>
-pub type Hole<N: Value> = fit.Hole<N>
-pub type Holes<N: Value> = fit.Holes<N>
+pub type Estimator<N: Value> = estimator.Estimator<N>
+pub type Estimate<N: Value> = estimator.Estimate<N>
+pub type Hole<N: Value> = estimator.Hole<N>
+pub type Holes<N: Value> = estimator.Holes<N>
 pub type Stop = sweeps.Stop
 
 pub type TableError = tables.TableError

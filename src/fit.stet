@@ -1,7 +1,7 @@
 // A polished table, and all that a caller can ask of it.
 
-import ./groups { Groups, are_connected }
-import ./layout { Places }
+import ./estimator { Estimator, Holes }
+import ./groups { Groups }
 import ./options { Options }
 import ./parts { Parts }
 import ./sweeps { Stop }
@@ -24,19 +24,12 @@ pub data Cell<N: Value> {
 
 pub data Effect<N: Value> { label: Text, amount: N }
 
-// What the fit says that a cell's value should be.
-pub type Estimate<N: Value> =
-  | fitted(N)     // The overall value plus the effects of its labels.
-  | disconnected  // No chain of observed cells connects its labels.
-
-pub data Hole<N: Value> { labels: List<Text>, estimate: Estimate<N> }
-
 pub type Fit<N: Value> {
   pub readonly table: Table<N>,
   pub readonly stop: Stop,
   pub readonly sweeps: Size,
-  parts: Parts<N>,
-  groups: Groups,
+  internal readonly parts: Parts<N>,
+  internal readonly groups: Groups,
 }
   claim @parts.add_up_to(@table.values, @table.layout)
   claim @groups.are_sound_for(@table.layout)
@@ -85,35 +78,10 @@ fn Fit.cell_numbered(self, cell: Size) -> Cell<N> {
   }
 }
 
-// Returns the fitted value for a hole or an observed cell, or the reason that there's none.
-pub fn Fit.estimate(self, labels: [Text]) -> Estimate<N> fails TableError | Overflow {
-  claim if succeeds and result is :fitted(_) {
-    are_connected(@table.place_named(labels), @table.layout.cells)
-  }
+// Works out which holes can be filled. That's a step of its own because it can take much longer
+// than the polish, on a very sparse table with three or more axes. Keep it to ask about many cells.
+pub fn Fit.estimator(self) -> Estimator<N> { estimator.of(self) }
 
-  @estimate_at(@table.place_named(labels))
-}
-
-// Every hole, with the last axis changing fastest. They're worked out as they're asked for, since a
+// Every hole, with the last axis changing fastest. Each is worked out as it's asked for, since a
 // table with many axes can have far more holes than would fit in memory.
-pub fn Fit.holes(self) -> Holes<N> { Holes { fit: self, places: @table.layout.places() } }
-
-pub type Holes<N: Value> { fit: read Fit<N>, places: Places }
-
-pub Holes<N> is Iterator {
-  fn next(edit self) -> Hole<N>? fails Overflow {
-    loop {
-      place = try @places.next()
-      if @fit.table.cell_at(place) is none {
-        return Hole { labels: @fit.table.names_of(place), estimate: @fit.estimate_at(place) }
-      }
-    }
-  }
-}
-
-fn Fit.estimate_at(self, place: [Size]) -> Estimate<N> fails Overflow {
-  claim if succeeds and result is :fitted(_) { are_connected(place, @table.layout.cells) }
-
-  if not @groups.connect(place) { return :disconnected }
-  :fitted(@parts.fitted(place))
-}
+pub fn Fit.holes(self) -> Holes<N> { estimator.holes_of(self) }
