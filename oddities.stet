@@ -5,6 +5,7 @@ pub module
 import ./src/estimator
 import ./src/fit
 import ./src/options as settings
+import ./src/outliers
 import ./src/sweeps
 import ./src/table as tables
 import ./src/value { Value }
@@ -21,6 +22,7 @@ pub type Estimator<N: Value> = estimator.Estimator<N>
 pub type Estimate<N: Value> = estimator.Estimate<N>
 pub type Hole<N: Value> = estimator.Hole<N>
 pub type Holes<N: Value> = estimator.Holes<N>
+pub type Cutoff = outliers.Cutoff
 pub type Stop = sweeps.Stop
 
 pub type TableError = tables.TableError

@@ -3,6 +3,7 @@
 import ./estimator { Estimator, Holes }
 import ./groups { Groups }
 import ./options { Options }
+import ./outliers { Cutoff }
 import ./parts { Parts }
 import ./sweeps { Stop }
 import ./table { Table, TableError }
@@ -77,6 +78,19 @@ fn Fit.cell_numbered(self, cell: Size) -> Cell<N> {
     leftover: @parts.leftovers[cell],
   }
 }
+
+// A robust estimate of the ordinary cells' standard deviation about the fit. It's none if there are
+// so few cells that any values would fit.
+pub fn Fit.spread(self) -> F64? { outliers.spread(@parts.leftovers, @free_effects()) }
+
+// The cells whose leftovers are more than `cutoff` spreads from zero, with the largest first.
+pub fn Fit.outliers(self, cutoff: Cutoff = 3.5) -> List<Cell<N>> {
+  spread = @spread() else return []
+  found = outliers.find(@table.values, @table.layout, @parts, spread, cutoff)
+  found.map(cell => @cell_numbered(cell))
+}
+
+fn Fit.free_effects(self) -> Size { outliers.free_effects(@table.layout, @groups.count()) }
 
 // Works out which holes can be filled. That's a step of its own because it can take much longer
 // than the polish, on a very sparse table with three or more axes. Keep it to ask about many cells.

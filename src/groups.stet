@@ -60,3 +60,5 @@ pub fn Groups.new(layout: Layout) -> Groups {
 pub fn Groups.connect(self, labels: [Size]) -> Bool {
   labels.all(label => @leader_of[label] == @leader_of[labels[0]])
 }
+
+pub fn Groups.count(self) -> Size { Set.of(@leader_of).size }

@@ -1,0 +1,54 @@
+// Judges which leftovers are too large to be ordinary scatter.
+
+import ./layout { Layout }
+import ./parts { Parts }
+import ./value { Value, median, sizes, typical_noise }
+
+pub type Cutoff = F64 where it > 0.0
+
+// Normally distributed errors have a standard deviation of this many times their median size.
+const deviations_per_median = 1.4826
+
+// How many cells a fit can match exactly, whatever their values: one for each label, less the
+// constants that can move from axis to axis. If some connected holes are undetermined it's fewer,
+// so this errs toward a wide spread and few outliers.
+pub fn free_effects(layout: Layout, group_count: Size) -> Size {
+  layout.label_count() - (layout.axis_count - 1) * group_count
+}
+
+// The median size of the errors, or none if the effects could have absorbed them all. A polish
+// pulls about one error to zero for each free effect, and counting those would make the ordinary
+// cells of a small table look wild.
+pub fn typical_size(error_sizes: [F64], free_effects: Size) -> F64? {
+  if error_sizes.size <= free_effects { return none }
+  median(copy error_sizes.sorted_by(size => size)[free_effects..])
+}
+
+// Estimates the standard deviation of the ordinary cells.
+pub fn spread<N: Value>(leftovers: [N], free_effects: Size) -> F64? {
+  deviations_per_median * (try typical_size(sizes(leftovers), free_effects))
+}
+
+// Returns the cells whose leftovers are more than `cutoff` spreads from zero, largest first.
+pub fn find<N: Value>(
+  values: [N],
+  layout: Layout,
+  parts: Parts<N>,
+  spread: F64,
+  cutoff: Cutoff,
+) -> List<Size> {
+  // In a table that adds up perfectly the spread is 0, and mere rounding mustn't stand out.
+  table_noise = typical_noise(values)
+  leftover_sizes = sizes(parts.leftovers)
+  var found = List<Size>()
+  for cell, labels in layout.cells {
+    var noise = table_noise
+    for label in labels {
+      noise = max(noise, N.rounding_noise(parts.effects[label].to_float().abs()))
+    }
+
+    if leftover_sizes[cell] > cutoff * max(spread, noise) { found.push(cell) }
+  }
+
+  found.sorted_by(cell => -leftover_sizes[cell])
+}
