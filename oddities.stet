@@ -6,6 +6,7 @@ import ./src/estimator
 import ./src/fit
 import ./src/options as settings
 import ./src/outliers
+import ./src/scale as scales
 import ./src/sweeps
 import ./src/table as tables
 import ./src/value { Value }
@@ -24,13 +25,26 @@ pub type Hole<N: Value> = estimator.Hole<N>
 pub type Holes<N: Value> = estimator.Holes<N>
 pub type Cutoff = outliers.Cutoff
 pub type Stop = sweeps.Stop
+pub type Scale = scales.Scale
 
 pub type TableError = tables.TableError
 pub type EmptyTable = fit.EmptyTable
+pub type OffScale = scales.OffScale
 pub type Overflow = value.Overflow
 
 // Sweeps medians out of each axis in turn until little changes.
 pub fn polish<N: Value>(take table: Table<N>, options: Options = Options {}) -> Fit<N>
     fails EmptyTable | Overflow {
   fit.polish(table, options)
+}
+
+// Returns the table with every value moved onto another scale, ready to be polished again.
+pub fn rescale<N: Value>(table: Table<N>, scale: Scale) -> Table<F64> fails OffScale {
+  scales.rescale(table, scale)
+}
+
+// The same, but a cell that has no place on the scale is left out, and so becomes a hole. A label
+// that loses all of its cells is left out too.
+pub fn rescale_lossy<N: Value>(table: Table<N>, scale: Scale) -> Table<F64> {
+  scales.rescale_lossy(table, scale)
 }
