@@ -2,6 +2,7 @@
 
 pub module
 
+import ./src/advice
 import ./src/estimator
 import ./src/fit
 import ./src/options as settings
@@ -25,6 +26,7 @@ pub type Hole<N: Value> = estimator.Hole<N>
 pub type Holes<N: Value> = estimator.Holes<N>
 pub type Cutoff = outliers.Cutoff
 pub type Stop = sweeps.Stop
+pub type Advice = advice.Advice
 pub type Scale = scales.Scale
 
 pub type TableError = tables.TableError

@@ -1,5 +1,6 @@
 // A polished table, and all that a caller can ask of it.
 
+import ./advice { Advice }
 import ./estimator { Estimator, Holes }
 import ./groups { Groups }
 import ./options { Options }
@@ -27,6 +28,7 @@ pub data Effect<N: Value> { label: Text, amount: N }
 
 pub type Fit<N: Value> {
   pub readonly table: Table<N>,
+  pub readonly options: Options,
   pub readonly stop: Stop,
   pub readonly sweeps: Size,
   internal readonly parts: Parts<N>,
@@ -42,7 +44,14 @@ pub fn polish<N: Value>(take table: Table<N>, options: Options) -> Fit<N>
   if table.values.is_empty() { fail EmptyTable {} }
   polished = sweeps.run(table.values, table.layout, options)
   groups = Groups.new(table.layout)
-  Fit { table, stop: polished.stop, sweeps: polished.sweeps, parts: polished.parts, groups }
+  Fit {
+    table,
+    options,
+    stop: polished.stop,
+    sweeps: polished.sweeps,
+    parts: polished.parts,
+    groups,
+  }
 }
 
 // The part that every cell has in common.
@@ -90,7 +99,16 @@ pub fn Fit.outliers(self, cutoff: Cutoff = 3.5) -> List<Cell<N>> {
   found.map(cell => @cell_numbered(cell))
 }
 
-fn Fit.free_effects(self) -> Size { outliers.free_effects(@table.layout, @groups.count()) }
+// The slope of the leftovers against what they'd be if the effects multiplied. It's about 0 if they
+// add and 1 if they multiply, and 1 minus the slope is the power that it suggests. It's none if the
+// overall value is 0, or no cell has two effects that aren't.
+pub fn Fit.diagnostic_slope(self) -> F64? { advice.slope(self) }
+
+// Returns a scale on which the table clearly fits better, if there is one. To be sure, it may
+// polish the table up to four more times.
+pub fn Fit.advice(self) -> Advice? { advice.advise(self) }
+
+internal fn Fit.free_effects(self) -> Size { outliers.free_effects(@table.layout, @groups.count()) }
 
 // Works out which holes can be filled. That's a step of its own because it can take much longer
 // than the polish, on a very sparse table with three or more axes. Keep it to ask about many cells.

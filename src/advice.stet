@@ -1,0 +1,110 @@
+// Studies the pattern of the leftovers, to see whether the effects would add up on another scale.
+
+import ./fit { Fit }
+import ./outliers { typical_size }
+import ./scale { Scale, rescale_lossy }
+import ./value { Overflow, Value, sizes, typical_noise }
+
+// A slope that's smaller than this is nearer to the power 1 than to the square root.
+const least_slope = 0.25
+
+// A scale only displaces one that the slope favors if it cuts the error to this fraction.
+const clear_gain = 0.7
+
+pub data Advice {
+  scale: Scale,
+  // The typical distance from a cell to its fitted value, in the table's own units: as it is now,
+  // and when the table is polished on that scale.
+  error_before: F64,
+  error_after: F64,
+}
+
+// The slope of Tukey's diagnostic plot. If effects multiply, a cell's leftover is about the product
+// of each pair of its effects, divided by the overall value. This is the slope of the line through
+// the origin that has the least absolute error, so a few wild cells don't tilt it.
+pub fn slope<N: Value>(fit: Fit<N>) -> F64? {
+  overall = fit.overall().to_float()
+  var points = List<Weighted>()
+  for cell, labels in fit.table.layout.cells {
+    // Everything is a fraction of the overall value, so that large products don't overflow.
+    var earlier = 0.0, products = 0.0
+    for label in labels {
+      effect = fit.parts.effects[label].to_float() / overall
+      products += earlier * effect
+      earlier += effect
+    }
+
+    ratio = fit.parts.leftovers[cell].to_float() / overall / products
+    if ratio.is_finite() and products.is_finite() {
+      points.push(Weighted { value: ratio, weight: products.abs() })
+    }
+  }
+
+  weighted_median(points)
+}
+
+data Weighted { value: F64, weight: F64 }
+
+fn weighted_median(points: [Weighted]) -> F64? {
+  in_order = points.sorted_by(point => point.value)
+  var total = 0.0, so_far = 0.0
+  for point in in_order { total += point.weight }
+  for point in in_order {
+    so_far += point.weight
+    if so_far >= total / 2.0 { return point.value }
+  }
+
+  none
+}
+
+// The slope proposes scales, and polishing on each decides. The slope alone would often mislead:
+// it's noise when the effects are small, and only approximate when they're large.
+pub fn advise<N: Value>(fit: Fit<N>) -> Advice? {
+  error_before = try typical_size(sizes(fit.parts.leftovers), fit.free_effects())
+  spare_cells = fit.table.values.size - fit.free_effects()
+
+  // An error that rounding could explain isn't there to be gained.
+  noise = typical_noise(fit.table.values)
+  var to_beat = gain_beyond_luck(spare_cells) * (error_before - noise), best: Advice? = none
+  for scale in candidates(slope(fit) else 0.0) {
+    if to_beat <= 0.0 { break }
+    error_after = error_on(scale, fit) else continue
+    if error_after < to_beat {
+      best = Advice { scale, error_before, error_after }
+      to_beat = clear_gain * (error_after - noise)
+    }
+  }
+
+  best
+}
+
+// The scales on the side that the slope points to, nearest first. The logarithm is always tried,
+// since a wild cell among the largest effects can flatten the slope of a table that multiplies.
+fn candidates(tilt: F64) -> List<Scale> {
+  scales = Scale.all.filter(
+    scale => scale is :logarithm
+      or if scale.power < 1.0 { tilt >= least_slope } else { tilt <= -least_slope }
+  )
+
+  scales.sorted_by(scale => (scale.power - (1.0 - tilt)).abs())
+}
+
+// The fraction that a scale has to cut the error to. With few cells to spare, some scale often fits
+// better by luck. The constants come from simulating tables that add up, from 3 by 3 to 20 by 20.
+fn gain_beyond_luck(spare_cells: Int) -> F64 { 0.8 * (-5.0 / F64(spare_cells)).exp() }
+
+// The typical error, in the table's own units, when it's polished on another scale. Returns none if
+// the scale can't hold the table.
+fn error_on<N: Value>(scale: Scale, original: Fit<N>) -> F64? {
+  trial = fit.polish(rescale_lossy(original.table, scale), original.options) catch _ { return none }
+
+  // A cell that's off the scale counts as missed, so a stray zero is forgiven, and many aren't.
+  values = original.table.values.map(value => value.to_float())
+  var errors = List.filled(values.size, F64.infinity())
+  for at, value in values.filter(value => scale.apply(value) is not none) {
+    fitted = scale.undo(trial.table.values[at] - trial.parts.leftovers[at]) else continue
+    errors[at] = (value - fitted).abs()
+  }
+
+  typical_size(errors, original.free_effects())
+}

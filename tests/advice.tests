@@ -1,0 +1,114 @@
+import random
+import ../oddities { Overflow, Scale, polish, rescale }
+import ./samples { Drawn, FewAxes, empty_table, names, of_drawn, of_rows }
+
+const rows: List<Int> = [2, 3, 5, 8, 13]
+const columns: List<Int> = [10, 20, 30, 50, 90]
+
+fn products() -> List<List<Int>> { rows.map(row => columns.map(column => row * column)) }
+
+test "effects that multiply have a slope of 1, and call for logarithms" {
+  fit = polish(of_rows(products()))
+  expect fit.diagnostic_slope() is some(slope) and (slope - 1.0).abs() < 1e-9
+  advice = fit.advice() else panic("there's no advice")
+  expect advice.scale == :logarithm
+  expect advice.error_before == 60.0 and advice.error_after < 1e-9
+}
+
+test "effects that add have a slope of 0, and call for nothing" {
+  fit = polish(of_rows(rows.map(row => columns.map(column => row + column))))
+  expect fit.diagnostic_slope() == 0.0
+  expect fit.advice() is none
+}
+
+test "one wild cell doesn't change the advice, even if it has no logarithm" {
+  (row, column, wild) = (each(0..5), each(0..5), each(-7, 0, 1_000_000))
+  var values = products()
+  values[row][column] = wild
+  expect polish(of_rows(values)).advice()?.scale == :logarithm
+
+  values = rows.map(a => columns.map(b => a + b))
+  values[row][column] = wild
+  expect polish(of_rows(values)).advice() is none
+}
+
+test "each scale is advised for a table that adds up on it" {
+  scale = each(Scale.all)
+  sign = if scale.power < 0.0 { -1.0 } else { 1.0 }
+  values = rows.map(
+    row => columns.map(
+      column => scale.undo(sign * (F64(row) / 10.0 + F64(column) / 100.0))
+        else panic("it's on the scale")
+    )
+  )
+
+  expect polish(of_rows(values)).advice()?.scale == scale
+}
+
+test "following the advice fills a hole in three dimensions with the product" {
+  var table = empty_table<Int>(3)
+  for at in 0..63 {
+    (a, b, c) = (at / 16, at / 4 % 4, at % 4)
+    table.add(names([a, b, c]), rows[a] * columns[b] * (c + 1))
+  }
+
+  scale = polish(table).advice()?.scale else panic("there's no advice")
+  :fitted(log) = polish(rescale(table, scale)).estimator().estimate(["3", "3", "3"]) else {
+    panic("the hole wasn't filled")
+  }
+
+  expect scale.undo(log) is some(value) and (value - 8.0 * 50.0 * 4.0).abs() < 1e-6
+}
+
+test "a table that's negative, flat or too small to judge gets no advice" {
+  expect polish(of_rows(products().map(line => line.map(value => -value)))).advice() is none
+  expect polish(of_rows<Int>([[1, 10], [100]])).advice() is none
+  flat = polish(of_rows<F64>(List.filled(3, List.filled(3, each(0.0, 0.1)))))
+  expect flat.diagnostic_slope() is none and flat.advice() is none
+}
+
+// Counts how many of 100 tables of noisy whole numbers are advised to use each scale.
+fn advice_counts(cell: fn(Int, Int, F64) -> F64) -> Map<Scale, Int> {
+  var rng = random.new(1), counts = Map<Scale, Int>()
+  for _ in 0..100 {
+    values = List.filled_by(
+      5,
+      row => List.filled_by(
+        12,
+        column => cell(row, column, rng.normal()).round().to_int() else panic("it's small"),
+      ),
+    )
+
+    if polish(of_rows(values)).advice() is some(advice) { counts.increment(advice.scale) }
+  }
+
+  counts
+}
+
+test "noise seldom leads to the wrong advice" {
+  scatter = each(0.6, 1.0, 20.0)
+  sums = advice_counts((row, column, noise) => F64(900 + 9 * row + 4 * column) + scatter * noise)
+  expect sums.values().sum() <= 2
+
+  products =
+    advice_counts((row, column, noise) => F64(100 * (row + 1) * (column + 1)) + scatter * noise)
+  expect (products.get(:logarithm) else 0) >= 95
+}
+
+test "any finite floats get finite answers, or are reported as too large" (
+  axis_count: FewAxes,
+  cells: List<Drawn<F64>>,
+) {
+  unit = each(1.0, 1e-320, 1e307)
+  table = of_drawn(axis_count, cells.map(cell => Drawn { ..cell, value: cell.value * unit }))
+  if table.values.is_empty() { return }
+  fit = polish(table) catch Overflow {} {
+    expect table.values.any(value => value.abs() > 1e300)
+    return
+  }
+
+  expect fit.cells().all(cell => cell.leftover.is_finite())
+  expect fit.outliers().all(cell => cell.leftover != 0.0)
+  expect (fit.diagnostic_slope() else 0.0).is_finite()
+  if fit.advice() is some(advice) { expect advice.error_after < advice.error_before }
+}
