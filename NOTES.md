@@ -14,3 +14,19 @@
 4. One wild cell among well-observed labels is exposed, and doesn't distort the rest.
 5. I'm told to change scale when my effects multiply, and not when they already add up.
 6. A cell that's refused leaves my table as it was, and a number that's too large is never wrapped.
+
+## Other rules
+- Labels and axis names are compared exactly, so "Jan" and "jan" differ. A label exists only once a
+  cell has it, so a wholly missing month isn't listed among the holes.
+- The sweeps have settled when no median in a round is more than `tolerance` times the median size
+  of the leftovers, or times the rounding noise if that's larger.
+- Rounding noise is half a unit for whole numbers, and 1e-12 of a typical value for floats. A cell
+  has to be `cutoff` times further off than that to be an outlier, even if the spread is 0.
+- A cycle is reported within three times the rounds that it takes to close. If `max_sweeps` comes
+  first, that's reported instead.
+- The spread is 1.4826 times the median size of the leftovers, after dropping the smallest one for
+  each free effect. With none to spare, there's no spread, no outlier and no advice.
+- The scales are the powers -1, -1/2, 1/2 and 2, and the natural logarithm. The negative powers are
+  negated, to keep the values in order. No scale takes a negative value.
+- A scale is advised only if it cuts the typical error by over a fifth, and by much more in a small
+  table. A few cells that are off the scale don't rule it out.
