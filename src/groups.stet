@@ -47,11 +47,7 @@ pub fn Groups.new(layout: Layout) -> Groups {
   for cell in layout.cells {
     invariant respects_cuts(sets, layout.cells)
 
-    for label in cell {
-      invariant respects_cuts(sets, layout.cells)
-
-      _ = sets.union(cell[0], label)
-    }
+    for label in cell { _ = sets.union(cell[0], label) }
   }
 
   Groups { leader_of: sets.labels(layout.label_count()) }

@@ -85,7 +85,6 @@ fn Parts.shift(edit self, layout: Layout, axis: Size, amounts: [N], common: N) f
 
   spec before = self
   for cell, labels in layout.cells {
-    invariant @leftovers.size == before.leftovers.size
     invariant every i in 0..@leftovers.size {
       @leftovers[i].exact()
         == before.leftovers[i].exact()
@@ -96,7 +95,6 @@ fn Parts.shift(edit self, layout: Layout, axis: Size, amounts: [N], common: N) f
   }
 
   for label, its_axis in layout.axis_of {
-    invariant @effects.size == before.effects.size
     invariant every i in 0..@effects.size {
       @effects[i].exact() - before.effects[i].exact()
         == if i < label and layout.axis_of[i] == axis {
@@ -117,12 +115,5 @@ fn Parts.shift(edit self, layout: Layout, axis: Size, amounts: [N], common: N) f
   prove every labels in layout.cells {
     effect_total(@effects, labels) - effect_total(before.effects, labels)
       == amounts[labels[axis]].exact() - common.exact()
-  } by {
-    sum_differs_at(
-      labels,
-      axis,
-      label => effect_of(@effects, label),
-      label => effect_of(before.effects, label),
-    )
   }
 }
