@@ -1,4 +1,7 @@
 // Splits a multiway table into overall, per-axis and leftover parts by median polish.
+//
+// Fill a `Table<Int>` or a `Table<F64>`, and `polish` it. The `Fit` has the effects, the holes, the
+// outliers and any advice to `rescale`.
 
 pub module
 
@@ -12,10 +15,9 @@ import ./src/sweeps
 import ./src/table as tables
 import ./src/value { Value }
 
-pub type Tolerance = settings.Tolerance
-
 pub type Table<N: Value> = tables.Table<N>
 pub type Options = settings.Options
+pub type Tolerance = settings.Tolerance
 
 pub type Fit<N: Value> = fit.Fit<N>
 pub type Cell<N: Value> = fit.Cell<N>

@@ -46,7 +46,7 @@ pub data OffScale { labels: List<Text>, scale: Scale }
 
 OffScale is Shown {
   fn text(self) -> Text {
-    "the cell ({@labels.join(", ")}) has no {@scale.name.replace("_", " ")}"
+    "the cell ({@labels.join(", ")}) can't be put on the {@scale.name.replace("_", " ")} scale"
   }
 }
 

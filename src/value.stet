@@ -7,7 +7,7 @@ pub data Overflow {}
 
 Overflow is Shown {
   fn text(self) -> LogLine {
-    "an effect or a leftover is too large for the table's type of number"
+    "a part or a fitted value is too large for the table's type of number"
   }
 }
 
