@@ -1,5 +1,6 @@
 // Tables for the tests. Their axes are named "0", "1" and so on, and so are each axis's labels.
 
+import ../oddities { Fit, Options, polish }
 import ../src/table { Table }
 import ../src/value { Value }
 
@@ -38,4 +39,32 @@ pub fn of_drawn<N: Value>(axis_count: FewAxes, cells: [Drawn<N>]) -> Table<N> {
   }
 
   table
+}
+
+pub fn place_of(labels: [Text]) -> List<Int> {
+  labels.map(label => label.to_int() else panic("the labels are numbers"))
+}
+
+pub fn as_floats(table: Table<Int>) -> Table<F64> {
+  var floats = Table<F64>.new(table.axes)
+  for cell in polish(table, Options { max_sweeps: 0 }).cells() {
+    floats.add(cell.labels, F64(cell.value))
+  }
+
+  floats
+}
+
+// How far the worst of the filled holes is from its true value.
+pub fn hole_error<N: Value>(fit: Fit<N>, truth: fn([Int]) -> F64) -> F64 {
+  var worst = 0.0
+  for hole in fit.holes() {
+    :fitted(value) = hole.estimate else continue
+    worst = max(worst, (value.to_float() - truth(place_of(hole.labels))).abs())
+  }
+
+  worst
+}
+
+pub fn is_ordinary<N: Value>(fit: Fit<N>) -> Bool {
+  fit.outliers().is_empty() and fit.advice() is none
 }
