@@ -1,0 +1,187 @@
+// Tables that are made from known effects, with holes of every shape. The fit has to find them.
+
+import random { Rng }
+import ../oddities { Fit, Scale, Table, polish, rescale }
+import ../src/value { Value }
+import ./samples { FewAxes, as_floats, hole_error, is_ordinary, names, of_cells, place_of }
+
+type Place = List<Int>
+
+fn grid(sides: [Int]) -> List<Place> {
+  var places: List<Place> = [[]]
+  for side in sides {
+    places = places.flat_map(place => List.filled_by(side, label => place + [label]))
+  }
+
+  places
+}
+
+fn has_holes(places: [Place]) -> Bool {
+  first = places.first() else return false
+  var size = 1
+  for axis in 0..first.size { size *= Set.of(places.map(place => place[axis])).size }
+  size > places.size
+}
+
+const longest_side = 10
+
+type Shape = scattered | bare | spans | band | nested | latin
+
+// Any shape of holes, including ones with separate blocks, and holes that aren't determined.
+fn any_layout(edit rng: Rng, axis_count: FewAxes) -> List<Place> {
+  loop {
+    sides =
+      List.filled_by(axis_count, axis => rng.between(2, if axis < 2 { longest_side } else { 3 }))
+    all = grid(sides)
+    (density, width) = (rng.float(), rng.between(2, 5))
+    spans = List.filled_by(sides[0], _ => [rng.below(sides[1]), rng.below(sides[1])].sorted())
+    last = axis_count - 1
+    places = match Shape.all[rng.below(Shape.all.size)] {
+      :scattered => all.filter(_ => rng.chance(density))
+      :bare => rng.sample(all, min(all.size, sides.sum() + rng.between(-3, 3)))
+      :spans => all.filter(place => spans[place[0]][0] <= place[1] <= spans[place[0]][1])
+      :band => all.filter(place => 0 <= place[1] - place[0] < width)
+      :nested => all.filter(place => place[last] == place[0] % sides[last] and rng.chance(0.8))
+      :latin => all.filter(place => place[last] == (place[0] + place[1]) % sides[last])
+    }
+
+    if has_holes(places) { return places }
+  }
+}
+
+// Some branches close and others open. Every label has three cells or more, and so has the overlap.
+fn handover(edit rng: Rng, axis_count: FewAxes) -> List<Place> {
+  (branches, months) = (rng.between(6, longest_side), rng.between(5, longest_side))
+  closing = rng.between(3, branches - 3)
+  opens = rng.between(1, months - 3)
+  closes = rng.between(max(opens, 2), months - 1)
+  grid([branches, months] + List.filled(axis_count - 2, 2))
+    .filter(place => if place[0] < closing { place[1] <= closes } else { place[1] >= opens })
+}
+
+data Truth { effects: List<List<Int>> }
+
+fn any_truth(edit rng: Rng, axis_count: FewAxes, low: Int, high: Int) -> Truth {
+  Truth {
+    effects: List.filled_by(
+      axis_count,
+      _ => List.filled_by(longest_side, _ => rng.between(low, high)),
+    ),
+  }
+}
+
+fn Truth.sum(self, place: [Int]) -> Int {
+  List.filled_by(place.size, axis => @effects[axis][place[axis]]).sum()
+}
+
+fn Truth.product(self, place: [Int]) -> Int {
+  var product = 1
+  for axis, label in place { product *= @effects[axis][label] }
+  product
+}
+
+fn filled<N: Value>(places: [Place], value: fn([Int]) -> N) -> Table<N> {
+  of_cells(places.map(place => (place, value(place))))
+}
+
+fn largest_leftover<N: Value>(fit: Fit<N>) -> F64 {
+  var largest = 0.0
+  for cell in fit.cells() { largest = max(largest, cell.leftover.to_float().abs()) }
+  largest
+}
+
+test "whole numbers that add up on two axes are fitted exactly, however large" (seed: u64) {
+  var rng = random.new(seed)
+  size = 10.pow(rng.between(0, 17))
+  truth = any_truth(edit rng, 2, -size, size)
+  fit = polish(filled(any_layout(edit rng, 2), place => truth.sum(place)))
+  expect fit.stop == :settled and is_ordinary(fit)
+  expect fit.cells().all(cell => cell.leftover == 0)
+  for hole in fit.holes() {
+    if hole.estimate is :fitted(value) { expect value == truth.sum(place_of(hole.labels)) }
+  }
+}
+
+test "whole numbers that add up on more axes are only off by rounding" (seed: u64) {
+  var rng = random.new(seed)
+  axis_count = rng.between(3, 4)
+  truth = any_truth(edit rng, axis_count, 1000, 1000 + 10.pow(rng.between(1, 9)))
+  fit = polish(filled(any_layout(edit rng, axis_count), place => truth.sum(place)))
+  expect fit.stop == :settled and is_ordinary(fit)
+  expect largest_leftover(fit) <= 2.0
+  expect hole_error(fit, place => F64(truth.sum(place))) <= F64(axis_count)
+}
+
+test "floats that add up are only off by rounding" (seed: u64, axis_count: FewAxes) {
+  var rng = random.new(seed)
+  truth = any_truth(edit rng, axis_count, rng.between(-1000, 0), 1000)
+  unit = 10.0.powi(rng.between(-200, 200))
+  fit = polish(filled(any_layout(edit rng, axis_count), place => unit * F64(truth.sum(place))))
+  expect fit.stop == :settled and is_ordinary(fit)
+  expect largest_leftover(fit) < 1e-10 * unit
+  expect hole_error(fit, place => unit * F64(truth.sum(place))) < 1e-9 * unit
+}
+
+test "a table that nearly adds up gets nearly the true values" (seed: u64, axis_count: FewAxes) {
+  var rng = random.new(seed)
+  truth = any_truth(edit rng, axis_count, 0, 1_000_000)
+  table = filled(any_layout(edit rng, axis_count), place => truth.sum(place) + rng.between(-1, 1))
+  (whole, floats) = (polish(table), polish(as_floats(table)))
+
+  // A hole may be worked out from a chain of cells, each of which adds its own error.
+  expect largest_leftover(whole) <= 10.0 and largest_leftover(floats) <= 10.0
+  expect hole_error(whole, place => F64(truth.sum(place))) <= 100.0
+  expect hole_error(floats, place => F64(truth.sum(place))) <= 100.0
+  expect whole.advice() is none and floats.advice() is none
+}
+
+test "one wild cell is the only outlier, and doesn't move the holes" (
+  seed: u64,
+  axis_count: FewAxes,
+) {
+  var rng = random.new(seed)
+  truth = any_truth(edit rng, axis_count, 0, 1000)
+  places = handover(edit rng, axis_count)
+  wild = places[rng.below(places.size)]
+  error = rng.between(10, 10.pow(rng.between(1, 18))) * if rng.chance(0.5) { 1 } else { -1 }
+
+  whole = polish(filled(places, place => truth.sum(place) + if place == wild { error } else { 0 }))
+  expect whole.outliers().map(cell => (cell.labels, cell.leftover)) == [(names(wild), error)]
+  expect hole_error(whole, place => F64(truth.sum(place))) == 0.0 and whole.advice() is none
+
+  float_error = F64(error) * if rng.chance(0.3) { 1e280 } else { 1.0 }
+  floats = polish(
+    filled(places, place => F64(truth.sum(place)) + if place == wild { float_error } else { 0.0 })
+  )
+  expect floats.outliers().map(cell => cell.labels) == [names(wild)]
+  expect hole_error(floats, place => F64(truth.sum(place))) < 1e-9 and floats.advice() is none
+}
+
+test "effects that multiply call for logarithms, which fill the holes" (
+  seed: u64,
+  axis_count: FewAxes,
+) {
+  var rng = random.new(seed)
+  truth = Truth {
+    effects: List.filled_by(
+      axis_count,
+      _ => rng.sample(List.filled_by(2000, at => 7 * at + 1000), longest_side),
+    ),
+  }
+
+  table = filled(any_layout(edit rng, axis_count), place => truth.product(place))
+
+  // With no cells to spare, any scale fits.
+  expected: Scale? = if polish(table).spread() is none { none } else { :logarithm }
+  expect polish(table).advice()?.scale == expected
+  expect polish(as_floats(table)).advice()?.scale == expected
+  logs = polish(rescale(table, :logarithm))
+  expect hole_error(logs, place => F64(truth.product(place)).ln()) < 1e-9
+}
+
+test "a long staircase, in which each branch is open for three months, is fitted exactly" {
+  places = grid([300, 3]).map(place => [place[0], place[0] + place[1]].list())
+  fit = polish(filled(places, place => place[0] * place[0] % 1009 + 7 * place[1]))
+  expect fit.stop == :settled and largest_leftover(fit) == 0.0
+  expect fit.estimator().estimate(["0", "301"]) == :fitted(7 * 301)
+}
