@@ -96,6 +96,12 @@ pub fn median<N: Value>(take numbers: List<N>) -> N? {
 
 pub fn sizes<N: Value>(numbers: [N]) -> List<F64> { numbers.map(n => n.to_float().abs()) }
 
+pub fn total_size(numbers: [F64]) -> F64 {
+  var total = 0.0
+  for number in numbers { total += number.abs() }
+  total
+}
+
 // The rounding noise of a table's ordinary values. Zeros say nothing about how large those are.
 pub fn typical_noise<N: Value>(values: [N]) -> F64 {
   N.rounding_noise(median(sizes(values).filter(size => size > 0.0)) else 0.0)
