@@ -96,7 +96,11 @@ fn gain_beyond_luck(spare_cells: Int) -> F64 { 0.8 * (-5.0 / F64(spare_cells)).e
 // The typical error, in the table's own units, when it's polished on another scale. Returns none if
 // the scale can't hold the table.
 fn error_on<N: Value>(scale: Scale, original: Fit<N>) -> F64? {
-  trial = fit.polish(rescale_lossy(original.table, scale), original.options) catch _ { return none }
+  // It's polished in the same way as the original, even if cells that are off the scale leave
+  // holes.
+  scaled = rescale_lossy(original.table, scale)
+  should_refit = original.table.layout.has_holes()
+  trial = fit.polish_with(scaled, original.options, should_refit) catch _ { return none }
 
   // A cell that's off the scale counts as missed, so a stray zero is forgiven, and many aren't.
   values = original.table.values.map(value => value.to_float())

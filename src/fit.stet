@@ -41,9 +41,25 @@ pub fn polish<N: Value>(take table: Table<N>, options: Options) -> Fit<N>
     fails EmptyTable | Overflow {
   claim if succeeds { identical(result.table, old table) }
 
+  should_refit = table.layout.has_holes()
+  polish_with(table, options, should_refit)
+}
+
+internal fn polish_with<N: Value>(
+  take table: Table<N>,
+  options: Options,
+  should_refit: Bool,
+) -> Fit<N> fails EmptyTable | Overflow {
+  claim if succeeds { identical(result.table, old table) }
+
   if table.values.is_empty() { fail EmptyTable {} }
-  polished = sweeps.run(table.values, table.layout, options)
   groups = Groups.new(table.layout)
+  polished = if should_refit {
+    sweeps.run_with_refit(table.values, table.layout, groups, options)
+  } else {
+    sweeps.run(table.values, table.layout, options)
+  }
+
   Fit {
     table,
     options,

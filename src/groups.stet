@@ -58,3 +58,10 @@ pub fn Groups.connect(self, labels: [Size]) -> Bool {
 }
 
 pub fn Groups.count(self) -> Size { Set.of(@leader_of).size }
+
+// The labels of each group.
+pub fn Groups.members(self) -> List<List<Size>> {
+  var members = Map<Size, List<Size>>()
+  for label, leader in @leader_of { members.get_or_insert(leader, []).push(label) }
+  members.values()
+}

@@ -70,3 +70,12 @@ pub Places is Iterator {
     place
   }
 }
+
+pub fn Layout.has_holes(self) -> Bool {
+  var places = 1
+  for axis in 0..@axis_count {
+    places = places.checked_mul(@labels_on(axis).size) else return true
+  }
+
+  places > @cells.size
+}

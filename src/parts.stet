@@ -78,7 +78,7 @@ pub fn Parts.sweep(edit self, layout: Layout, axis: Size) -> F64 fails Overflow 
 
 // Takes each label's amount out of its cells' leftovers, and shares it between the overall value,
 // which gets `common`, and the label's effect. No total changes, whatever the amounts are.
-fn Parts.shift(edit self, layout: Layout, axis: Size, amounts: [N], common: N) fails Overflow {
+pub fn Parts.shift(edit self, layout: Layout, axis: Size, amounts: [N], common: N) fails Overflow {
   proved require axis < layout.axis_count, amounts.size == @effects.size
   proved require @effects.size == layout.axis_of.size, @leftovers.size == layout.cells.size
   claim if succeeds { @same_totals(old self, layout) }

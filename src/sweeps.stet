@@ -1,5 +1,7 @@
 // Sweeps each axis in turn, and decides when to stop. A round is one sweep of every axis.
 
+import ./groups { Groups }
+import ./joint
 import ./layout { Layout }
 import ./options { Options }
 import ./parts { Parts }
@@ -18,9 +20,45 @@ pub fn run<N: Value>(values: [N], layout: Layout, options: Options) -> Polished<
   claim if succeeds { result.sweeps <= options.max_sweeps }
   claim terminates
 
-  noise = typical_noise(values)
-  var parts = Parts.new(values, layout), sweeps: Size = 0
-  var watch = CycleWatch<N> { saved: copy values }
+  continue_from(Parts.new(values, layout), 0, typical_noise(values), layout, options)
+}
+
+// The same, for a table with holes: all the effects are fitted at once between the first round and
+// the second. That isn't a sweep, so it doesn't count toward the limit.
+pub fn run_with_refit<N: Value>(
+  values: [N],
+  layout: Layout,
+  groups: Groups,
+  options: Options,
+) -> Polished<N> fails Overflow {
+  proved require values.size == layout.cells.size
+  claim if succeeds { result.parts.add_up_to(values, layout) }
+  claim if succeeds { result.sweeps <= options.max_sweeps }
+  claim terminates
+
+  if options.max_sweeps <= layout.axis_count { return run(values, layout, options) }
+  var parts = Parts.new(values, layout)
+  for axis in 0..layout.axis_count { _ = parts.sweep(layout, axis) }
+  joint.refit(edit parts, values, layout, groups)
+  continue_from(parts, layout.axis_count, typical_noise(values), layout, options)
+}
+
+// Sweeps on from parts that have had `done` sweeps already, in whole rounds.
+fn continue_from<N: Value>(
+  take start: Parts<N>,
+  done: Size,
+  noise: F64,
+  layout: Layout,
+  options: Options,
+) -> Polished<N> fails Overflow {
+  proved require done <= options.max_sweeps
+  proved require start.effects.size == layout.axis_of.size,
+    start.leftovers.size == layout.cells.size
+  claim if succeeds { result.parts.same_totals(old start, layout) }
+  claim if succeeds { result.sweeps <= options.max_sweeps }
+
+  var parts = take start, sweeps = done
+  var watch = CycleWatch<N> { saved: parts.leftovers }
   loop {
     decreases options.max_sweeps - sweeps
 

@@ -67,3 +67,24 @@ test "the reason for stopping agrees with a full history of the rounds" (
     :sweep_limit => expect not history[..200 / 3].has(history[200 / 3])
   }
 }
+
+test "the reasons for stopping mean the same after a refit" (
+  axis_count: FewAxes,
+  cells: List<([FewLabels; 4], Tenths)>,
+  max_sweeps: u8,
+) {
+  drawn = cells.map(((place, tenths)) => Drawn { place, value: F64(tenths) / 10.0 })
+  table = of_drawn(axis_count, drawn)
+  if table.values.is_empty() { return }
+  options = Options { tolerance: 0.0, max_sweeps }
+  polished = run_with_refit(table.values, table.layout, Groups.new(table.layout), options)
+
+  var parts = copy polished.parts, moved = 0.0
+  rounds = if polished.stop is :cycle(length) { length } else { 1 }
+  for sweep in 0..rounds * axis_count { moved += parts.sweep(table.layout, sweep % axis_count) }
+  match polished.stop {
+    :settled => expect moved == 0.0
+    :cycle(_) => expect moved > 0.0 and parts.leftovers == polished.parts.leftovers
+    :sweep_limit => expect polished.sweeps == max_sweeps
+  }
+}

@@ -37,6 +37,10 @@ pub trait Value: Plain + Copy + Equal {
   to_float(self) -> F64 uses nothing
     claim terminates
 
+  // Fails if the nearest value of this type would be out of its range.
+  nearest(number: F64) -> Self fails Overflow uses nothing
+    claim terminates
+
   // How much of a leftover may be due to rounding alone, among values of about this size.
   rounding_noise(size: F64) -> F64 uses nothing
     claim terminates
@@ -53,6 +57,7 @@ pub Int is Value {
   fn halfway_to(self, other: Int) -> Int { Int((i128(self) + other) / 2) }
   fn is_below(self, other: Int) -> Bool { self < other }
   fn to_float(self) -> F64 { F64(self) }
+  fn nearest(number: F64) -> Int { number.round().to_int() else fail Overflow {} }
   fn rounding_noise(_size: F64) -> F64 { 0.5 }
 }
 
@@ -69,6 +74,7 @@ pub F64 is Value {
 
   fn is_below(self, other: F64) -> Bool { self < other }
   fn to_float(self) -> F64 { self }
+  fn nearest(number: F64) -> F64 { finite(number) }
 
   // A float has about 16 digits, and the errors of many sweeps add up in the last few.
   fn rounding_noise(size: F64) -> F64 { size * 1e-12 }
@@ -102,7 +108,15 @@ pub fn total_size(numbers: [F64]) -> F64 {
   total
 }
 
-// The rounding noise of a table's ordinary values. Zeros say nothing about how large those are.
-pub fn typical_noise<N: Value>(values: [N]) -> F64 {
-  N.rounding_noise(median(sizes(values).filter(size => size > 0.0)) else 0.0)
+pub fn largest_size<N: Value>(numbers: [N]) -> F64 {
+  var largest = 0.0
+  for number in numbers { largest = max(largest, number.to_float().abs()) }
+  largest
 }
+
+// The size of a table's ordinary values. Zeros say nothing about how large those are.
+pub fn typical_value<N: Value>(values: [N]) -> F64 {
+  median(sizes(values).filter(size => size > 0.0)) else 0.0
+}
+
+pub fn typical_noise<N: Value>(values: [N]) -> F64 { N.rounding_noise(typical_value(values)) }

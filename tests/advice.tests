@@ -32,6 +32,20 @@ test "one wild cell doesn't change the advice, even if it has no logarithm" {
   expect polish(of_rows(values)).advice() is none
 }
 
+test "a table with no holes is judged by sweeps alone, even if its zeros have no logarithm" {
+  fit = polish(of_rows<Int>([
+    [21, 39, 62, 0, 178],
+    [29, 63, 88, 152, 275],
+    [52, 97, 154, 247, 0],
+    [0, 164, 236, 405, 716],
+    [133, 255, 395, 644, 1180],
+  ]))
+
+  advice = fit.advice() else panic("there's no advice")
+  expect advice.scale == :logarithm and advice.error_before == 92.5
+  expect (advice.error_after - 3.987613896).abs() < 1e-9
+}
+
 test "each scale is advised for a table that adds up on it" {
   scale = each(Scale.all)
   sign = if scale.power < 0.0 { -1.0 } else { 1.0 }

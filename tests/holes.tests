@@ -1,5 +1,7 @@
 import ../oddities { Hole, Overflow, Table, polish }
-import ./samples { Drawn, FewAxes, FewLabels, empty_table, names, of_cells, of_drawn, of_rows }
+import ./samples {
+  Drawn, FewAxes, FewLabels, empty_table, hole_error, names, of_cells, of_drawn, of_rows,
+}
 
 test "a hole gets the overall value plus its labels' effects" {
   fit = polish(of_rows<Int>([[10, 12, 17], [20, 22, 27], [40, 42]]))
@@ -42,6 +44,8 @@ test "a Latin square determines every hole, though no two of its cells share two
     for axis, label in hole.labels { expected += fit.effect("{axis}", label) }
     expect hole.estimate == :fitted(expected)
   }
+
+  expect hole_error(fit, place => F64(100 * place[0] + 10 * place[1] + place[2])) < 1e-9
 }
 
 test "a fitted value that doesn't fit is reported" {

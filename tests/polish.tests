@@ -1,4 +1,4 @@
-import ../oddities { Effect, EmptyTable, Options, Overflow, Table, polish }
+import ../oddities { Effect, EmptyTable, Fit, Options, Overflow, Table, polish }
 import ./samples { Drawn, FewAxes, FewLabels, empty_table, names, of_drawn, of_rows }
 
 // The example in R's help for medpolish: deaths of sport parachutists, by jumps made and by year.
@@ -88,6 +88,16 @@ fn middle(numbers: [Int]) -> Int {
   (in_order[(numbers.size - 1) / 2] + in_order[numbers.size / 2]) / 2
 }
 
+fn Model.of(fit: Fit<Int>) -> Model {
+  var effects = Map<(Int, Text), Int>()
+  for axis, name in fit.table.axes {
+    for effect in fit.effects(name) { effects[(axis, effect.label)] = effect.amount }
+  }
+
+  leftovers = Map.of(fit.cells(), cell => (cell.labels, cell.leftover))
+  Model { overall: fit.overall(), effects, leftovers }
+}
+
 fn Model.sweep(edit self, axis: Int) {
   labels = Set.of(@leftovers.keys().map(place => place[axis])).keys()
   for label in labels {
@@ -109,6 +119,7 @@ test "every sweep agrees with the textbook's" (
   table = of_drawn(axis_count, cells.map(((place, value)) => Drawn { place, value: Int(value) }))
   if table.values.is_empty() { return }
   start = polish(table, Options { max_sweeps: 0 })
+  has_holes = start.holes().first() is not none
   leftovers = Map.of(start.cells(), cell => (cell.labels, cell.value))
   var model = Model { overall: 0, effects: Map(), leftovers }
 
@@ -116,6 +127,9 @@ test "every sweep agrees with the textbook's" (
     model.sweep((max_sweeps - 1) % axis_count)
     fit = polish(table, Options { max_sweeps, tolerance: 0.0 })
     expect fit.sweeps == max_sweeps or fit.stop == :settled
+
+    // The textbook has no refit, so it takes up again from the sweep that follows that.
+    if has_holes and max_sweeps == axis_count + 1 { model = Model.of(fit) }
     expect fit.overall() == model.overall
     expect Map.of(fit.cells(), cell => (cell.labels, cell.leftover)) == model.leftovers
     for cell in fit.cells() {
