@@ -3,7 +3,7 @@
 import ./fit { Fit }
 import ./outliers { typical_size }
 import ./scale { Scale, rescale_lossy }
-import ./value { Overflow, Value, sizes, typical_noise }
+import ./value { Overflow, Value, sizes }
 
 // A slope that's smaller than this is nearer to the power 1 than to the square root.
 const least_slope = 0.25
@@ -64,14 +64,13 @@ pub fn advise<N: Value>(fit: Fit<N>) -> Advice? {
   spare_cells = fit.table.values.size - fit.free_effects()
 
   // An error that rounding could explain isn't there to be gained.
-  noise = typical_noise(fit.table.values)
-  var to_beat = gain_beyond_luck(spare_cells) * (error_before - noise), best: Advice? = none
+  var to_beat = gain_beyond_luck(spare_cells) * (error_before - fit.noise), best: Advice? = none
   for scale in candidates(slope(fit) else 0.0) {
     if to_beat <= 0.0 { break }
     error_after = error_on(scale, fit) else continue
     if error_after < to_beat {
       best = Advice { scale, error_before, error_after }
-      to_beat = clear_gain * (error_after - noise)
+      to_beat = clear_gain * (error_after - fit.noise)
     }
   }
 

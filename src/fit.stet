@@ -33,6 +33,7 @@ pub type Fit<N: Value> {
   pub readonly sweeps: Size,
   internal readonly parts: Parts<N>,
   internal readonly groups: Groups,
+  internal readonly noise: F64,  // How much of a leftover may be due to rounding alone.
 }
   claim @parts.add_up_to(@table.values, @table.layout)
   claim @groups.are_sound_for(@table.layout)
@@ -67,6 +68,7 @@ internal fn polish_with<N: Value>(
     sweeps: polished.sweeps,
     parts: polished.parts,
     groups,
+    noise: polished.noise,
   }
 }
 
@@ -111,7 +113,7 @@ pub fn Fit.spread(self) -> F64? { outliers.spread(@parts.leftovers, @free_effect
 // The cells whose leftovers are more than `cutoff` spreads from zero, with the largest first.
 pub fn Fit.outliers(self, cutoff: Cutoff = 3.5) -> List<Cell<N>> {
   spread = @spread() else return []
-  found = outliers.find(@table.values, @table.layout, @parts, spread, cutoff)
+  found = outliers.find(@table.layout, @parts, spread, @noise, cutoff)
   found.map(cell => @cell_numbered(cell))
 }
 

@@ -22,8 +22,9 @@ const fineness = 1e-4
 // Weights that were further apart would cost the least-squares search its accuracy.
 const least_weight = 1e-9
 
-// Moves what it can of the leftovers into the effects.
-pub fn refit<N: Value>(edit parts: Parts<N>, values: [N], layout: Layout, groups: Groups)
+// Moves what it can of the leftovers into the effects. Returns how much of a leftover may then be
+// due to rounding alone.
+pub fn refit<N: Value>(edit parts: Parts<N>, values: [N], layout: Layout, groups: Groups) -> F64
     fails Overflow {
   proved require parts.add_up_to(values, layout)
   claim if succeeds { parts.add_up_to(values, layout) }
@@ -31,6 +32,7 @@ pub fn refit<N: Value>(edit parts: Parts<N>, values: [N], layout: Layout, groups
   typical = typical_value(values)
   noise = N.rounding_noise(typical)
   free = free_effects(layout, groups.count())
+  var rounded_off = 0.0
 
   // A draft is in floats. If its amounts are so large that they lose digits, a second finds those.
   for _ in 0..2 {
@@ -40,8 +42,20 @@ pub fn refit<N: Value>(edit parts: Parts<N>, values: [N], layout: Layout, groups
     draft.anchor(layout, groups)
     amounts = draft.amounts.map(amount => N.nearest(amount))
     for axis in 0..layout.axis_count { parts.shift(layout, axis, amounts, N.zero()) }
+
+    // Where the cells add up, there's no scatter to hide the rounding of the amounts.
+    adds_up = draft.scatter(free) <= fineness * noise
+    rounded_off = if adds_up { draft.largest_gap(layout, amounts) } else { 0.0 }
     if F64.rounding_noise(largest_size(draft.amounts)) <= noise { break }
   }
+
+  max(max(noise, rounded_off), noise_from_large_labels(parts.effects, typical))
+}
+
+// A label with few cells can't outvote the last digits of a far larger neighbor, and passes them
+// on. The upper limit keeps a label that's made of wild cells from hiding every other outlier.
+fn noise_from_large_labels<N: Value>(effects: [N], typical: F64) -> F64 {
+  N.rounding_noise(min(largest_size(effects) / 1e3, typical * 1e9))
 }
 
 // An amount to add to each label's effect, and the leftovers that there would then be.
@@ -125,4 +139,10 @@ fn Draft.anchor(edit self, layout: Layout, groups: Groups) {
       for label in firsts { @amounts[label] += middle }
     }
   }
+}
+
+// The most that any leftover changes if these are taken in place of the draft's amounts.
+fn Draft.largest_gap<N: Value>(self, layout: Layout, rounded: [N]) -> F64 {
+  gaps = List.filled_by(rounded.size, label => rounded[label].to_float() - @amounts[label])
+  largest_size(layout.cells.map(labels => sum_at(labels, gaps)))
 }

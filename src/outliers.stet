@@ -2,7 +2,7 @@
 
 import ./layout { Layout }
 import ./parts { Parts }
-import ./value { Value, median, sizes, typical_noise }
+import ./value { Value, median, sizes }
 
 pub type Cutoff = F64 where it > 0.0
 
@@ -31,14 +31,13 @@ pub fn spread<N: Value>(leftovers: [N], free_effects: Size) -> F64? {
 
 // Returns the cells whose leftovers are more than `cutoff` spreads from zero, largest first.
 pub fn find<N: Value>(
-  values: [N],
   layout: Layout,
   parts: Parts<N>,
   spread: F64,
+  table_noise: F64,
   cutoff: Cutoff,
 ) -> List<Size> {
   // In a table that adds up perfectly the spread is 0, and mere rounding mustn't stand out.
-  table_noise = typical_noise(values)
   leftover_sizes = sizes(parts.leftovers)
   var found = List<Size>()
   for cell, labels in layout.cells {

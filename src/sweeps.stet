@@ -12,7 +12,12 @@ pub type Stop =
   | cycle(Size)  // The leftovers repeat, every this many rounds.
   | sweep_limit  // It was still changing after `Options.max_sweeps`.
 
-pub data Polished<N: Value> { parts: Parts<N>, sweeps: Size, stop: Stop }
+pub data Polished<N: Value> {
+  parts: Parts<N>,
+  sweeps: Size,
+  noise: F64,  // How much of a leftover may be due to rounding alone.
+  stop: Stop,
+}
 
 pub fn run<N: Value>(values: [N], layout: Layout, options: Options) -> Polished<N> fails Overflow {
   proved require values.size == layout.cells.size
@@ -39,8 +44,8 @@ pub fn run_with_refit<N: Value>(
   if options.max_sweeps <= layout.axis_count { return run(values, layout, options) }
   var parts = Parts.new(values, layout)
   for axis in 0..layout.axis_count { _ = parts.sweep(layout, axis) }
-  joint.refit(edit parts, values, layout, groups)
-  continue_from(parts, layout.axis_count, typical_noise(values), layout, options)
+  noise = joint.refit(edit parts, values, layout, groups)
+  continue_from(parts, layout.axis_count, noise, layout, options)
 }
 
 // Sweeps on from parts that have had `done` sweeps already, in whole rounds.
@@ -64,17 +69,20 @@ fn continue_from<N: Value>(
 
     var change = 0.0
     for axis in 0..layout.axis_count {
-      if sweeps == options.max_sweeps { return Polished { parts, sweeps, stop: :sweep_limit } }
+      if sweeps == options.max_sweeps {
+        return Polished { parts, sweeps, noise, stop: :sweep_limit }
+      }
+
       change = max(change, parts.sweep(layout, axis))
       sweeps += 1
     }
 
     if is_little(change, parts.leftovers, noise, options) {
-      return Polished { parts, sweeps, stop: :settled }
+      return Polished { parts, sweeps, noise, stop: :settled }
     }
 
     if watch.period(parts.leftovers) is some(rounds) {
-      return Polished { parts, sweeps, stop: :cycle(rounds) }
+      return Polished { parts, sweeps, noise, stop: :cycle(rounds) }
     }
   }
 }

@@ -94,3 +94,16 @@ test "normal scatter gives its standard deviation, and few outliers" {
   expect 0.9 < spreads / F64(tables) < 1.2
   expect flagged < 80
 }
+
+test "a row of huge cells doesn't hide a small outlier in a table with a hole" {
+  fit = polish(of_rows<F64>([
+    List.filled(5, 1e300),
+    [2.0, 3.0, 4.0, 5.0, 6.0],
+    [3.0, 4.0, 5.1, 6.0, 7.0],
+    [4.0, 5.0, 6.0, 7.0, 8.0],
+    [5.0, 6.0, 7.0, 8.0, 9.0],
+    [6.0, 7.0, 8.0, 9.0],
+  ]))
+
+  expect fit.outliers().map(cell => cell.value) == [5.1]
+}
