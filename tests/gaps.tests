@@ -1,6 +1,6 @@
 // Sales tables in which branches open or close during the year. Branches and months count from 1.
 
-import ../oddities { Fit, Table, polish, rescale }
+import ../oddities { Fit, Scale, Table, polish, rescale }
 import ../src/value { Value }
 import ./samples { as_floats, empty_table, hole_error, is_ordinary, names }
 
@@ -115,4 +115,28 @@ test "three branches close and three open, and the effects multiply" {
   logs = polish(rescale(table, :logarithm))
   expect logs.holes().filter(hole => hole.estimate is :fitted(_)).size == 18
   expect hole_error(logs, place => F64(100 * place[0] * place[1]).ln()) < 1e-12
+}
+
+test "three branches close and three open, and the effects add up on another scale" {
+  scale = each(Scale.all)
+  sign = if scale.power < 0.0 { -1.0 } else { 1.0 }
+  var table = empty_table<F64>(2)
+  for branch in 1..=6 {
+    for month in 1..=8 {
+      if not is_open_in_handover(branch, month) { continue }
+      value = scale.undo(sign * F64(sum_of([branch, month]))) else panic("it's on the scale")
+      table.add(names([branch, month]), value)
+    }
+  }
+
+  expect polish(table).advice()?.scale == scale
+}
+
+test "small products get logarithms, even if square roots would fit to within rounding" {
+  (branches, open_months) = (each(4..=16), each(4, 5))
+  table = sales(branches, branches + open_months, (branch, month) => {
+    if branch <= month < branch + open_months { branch * month } else { none }
+  })
+
+  expect polish(table).advice()?.scale == :logarithm
 }

@@ -191,6 +191,14 @@ test "effects that multiply call for logarithms, which fill the holes" (
   expect hole_error(logs, place => F64(truth.product(place)).ln()) < 1e-9
 }
 
+// The slope is an approximation, which is close when the effects are small.
+test "effects that multiply have a slope of about 1" (seed: u64) {
+  var rng = random.new(seed)
+  truth = any_truth(edit rng, 2, 1_000_000, 1_010_000)
+  fit = polish(filled(handover(edit rng, 2), place => F64(truth.product(place))))
+  expect fit.diagnostic_slope() is some(slope) and 0.75 < slope < 1.25
+}
+
 test "a long staircase, in which each branch is open for three months, is fitted exactly" {
   places = grid([300, 3]).map(place => [place[0], place[0] + place[1]].list())
   fit = polish(filled(places, place => place[0] * place[0] % 1009 + 7 * place[1]))
