@@ -1,8 +1,10 @@
 // Studies the pattern of the leftovers, to see whether the effects would add up on another scale.
 
 import ./fit { Fit }
+import ./least_squares { sum_at }
 import ./outliers { typical_size }
 import ./scale { Scale, rescale_lossy }
+import ./sweeps
 import ./value { Overflow, Value, sizes }
 
 // A slope that's smaller than this is nearer to the power 1 than to the square root.
@@ -25,22 +27,41 @@ pub data Advice {
 pub fn slope<N: Value>(fit: Fit<N>) -> F64? {
   overall = fit.overall().to_float()
   var points = List<Weighted>()
-  for cell, labels in fit.table.layout.cells {
-    // Everything is a fraction of the overall value, so that large products don't overflow.
-    var earlier = 0.0, products = 0.0
-    for label in labels {
-      effect = fit.parts.effects[label].to_float() / overall
-      products += earlier * effect
-      earlier += effect
-    }
-
-    ratio = fit.parts.leftovers[cell].to_float() / overall / products
-    if ratio.is_finite() and products.is_finite() {
-      points.push(Weighted { value: ratio, weight: products.abs() })
+  for cell, expected in try leftovers_if_multiplied(fit) {
+    ratio = fit.parts.leftovers[cell].to_float() / overall / expected
+    if ratio.is_finite() and expected.is_finite() {
+      points.push(Weighted { value: ratio, weight: expected.abs() })
     }
   }
 
   weighted_median(points)
+}
+
+// Everything is a fraction of the overall value, so that large products don't overflow.
+fn leftovers_if_multiplied<N: Value>(fit: Fit<N>) -> List<F64>? {
+  layout = fit.table.layout
+  effects = fit.parts.effects.map(effect => effect.to_float() / fit.overall().to_float())
+  if not layout.has_holes() {
+    return layout.cells.map(labels => pair_products(labels, effects))
+  }
+
+  // With holes, the effects take up part of the products. Polishing shows how much is left.
+  values =
+    layout.cells.map(labels => 1.0 + sum_at(labels, effects) + pair_products(labels, effects))
+  if not values.all(value => value.is_finite()) { return none }
+  trial = sweeps.run_with_refit(values, layout, fit.groups, fit.options) catch _ { return none }
+  trial.parts.leftovers.map(leftover => if leftover.abs() <= trial.noise { 0.0 } else { leftover })
+}
+
+// The sum of the products of each pair of these labels' effects.
+fn pair_products(labels: [Size], effects: [F64]) -> F64 {
+  var earlier = 0.0, products = 0.0
+  for label in labels {
+    products += earlier * effects[label]
+    earlier += effects[label]
+  }
+
+  products
 }
 
 data Weighted { value: F64, weight: F64 }
@@ -65,7 +86,7 @@ pub fn advise<N: Value>(fit: Fit<N>) -> Advice? {
 
   // An error that rounding could explain isn't there to be gained.
   var to_beat = gain_beyond_luck(spare_cells) * (error_before - fit.noise), best: Advice? = none
-  for scale in candidates(slope(fit) else 0.0) {
+  for scale in candidates(slope(fit) else 0.0, fit.table.layout.has_holes()) {
     if to_beat <= 0.0 { break }
     error_after = error_on(scale, fit) else continue
     if error_after < to_beat {
@@ -79,13 +100,15 @@ pub fn advise<N: Value>(fit: Fit<N>) -> Advice? {
 
 // The scales on the side that the slope points to, nearest first. The logarithm is always tried,
 // since a wild cell among the largest effects can flatten the slope of a table that multiplies.
-fn candidates(tilt: F64) -> List<Scale> {
+fn candidates(tilt: F64, has_holes: Bool) -> List<Scale> {
   scales = Scale.all.filter(
     scale => scale is :logarithm
       or if scale.power < 1.0 { tilt >= least_slope } else { tilt <= -least_slope }
   )
 
-  scales.sorted_by(scale => (scale.power - (1.0 - tilt)).abs())
+  // Holes make the slope too rough to put another scale ahead of the logarithm.
+  favored = if has_holes { Scale.logarithm.power } else { 1.0 - tilt }
+  scales.sorted_by(scale => (scale.power - favored).abs())
 }
 
 // The fraction that a scale has to cut the error to. With few cells to spare, some scale often fits

@@ -119,11 +119,11 @@ pub fn Fit.outliers(self, cutoff: Cutoff = 3.5) -> List<Cell<N>> {
 
 // The slope of the leftovers against what they'd be if the effects multiplied. It's about 0 if they
 // add and 1 if they multiply, and 1 minus the slope is the power that it suggests. It's none if the
-// overall value is 0, or no cell has two effects that aren't.
+// overall value is 0, or multiplying the effects would leave nothing over.
 pub fn Fit.diagnostic_slope(self) -> F64? { advice.slope(self) }
 
 // Returns a scale on which the table clearly fits better, if there is one. To be sure, it may
-// polish the table up to four more times.
+// polish the table up to four more times, and once more for the slope if it has holes.
 pub fn Fit.advice(self) -> Advice? { advice.advise(self) }
 
 internal fn Fit.free_effects(self) -> Size { outliers.free_effects(@table.layout, @groups.count()) }
