@@ -1,19 +1,24 @@
 # Notes
 
 ## Open questions about the spec
-- **Is being connected enough to fill a hole?** With two axes it is. With three or more, labels can
-  be connected and the hole still have no single answer: (north, jan, tea) and (north, feb, coffee)
-  say nothing about (north, jan, coffee). The spec says "only when", so such a hole stays empty, and
-  the answer says why.
+- **Should a whole-number table with no holes be refitted too?** It's only swept, since the owner
+  asked that its answers stay as they are. But a sweep can't move a median of one half, so such a
+  table can add up and still keep leftovers of 1, as the rows (-1, 0) and (0, 1) do. With three axes
+  and effects that are small beside the overall value, about one in eight is then wrongly advised to
+  change scale, against rule 5. A refit would mend that, but change other tables' answers and speed.
 
 ## Rules that must always hold
 1. In a table of whole numbers, the overall value, a cell's effects and its leftover add up exactly
    to the number that I put in, after every sweep.
 2. Polishing always stops. If the sweeps go round in a cycle, it's noticed and I'm told.
-3. A hole gets a value only if observed cells connect its labels to each other.
+3. A hole gets a value only if observed cells connect its labels to each other. A hole that's
+   connected but undetermined stays empty, and the answer says why.
 4. One wild cell among well-observed labels is exposed, and doesn't distort the rest.
-5. I'm told to change scale when my effects multiply, and not when they already add up.
+5. I'm told to change scale when my effects multiply, and not when they already add up, wherever my
+   holes are.
 6. A cell that's refused leaves my table as it was, and a number that's too large is never wrapped.
+7. If my table adds up, I get the values that it implies for its holes, and no sound cell is called
+   odd.
 
 ## Other rules
 - Labels and axis names are compared exactly, so "Jan" and "jan" differ. A label exists only once a
@@ -22,6 +27,10 @@
   of the leftovers, or times the rounding noise if that's larger.
 - Rounding noise is half a unit for whole numbers, and 1e-12 of a typical value for floats. A cell
   has to be `cutoff` times further off than that to be an outlier, even if the spread is 0.
+- With holes, the noise can be larger. If the cells add up, it's at least what rounding the effects
+  to whole numbers cost. For floats it's at least 1e-15 of the largest effect, up to a thousandth of
+  a typical value.
+- A limit of one round or less leaves out the refit, so it gives the plain sweeps' answer.
 - A cycle is reported within three times the rounds that it takes to close. If `max_sweeps` comes
   first, that's reported instead.
 - The spread is 1.4826 times the median size of the leftovers, after dropping the smallest one for
@@ -30,3 +39,4 @@
   negated, to keep the values in order. No scale takes a negative value.
 - A scale is advised only if it cuts the typical error by over a fifth, and by much more in a small
   table. A few cells that are off the scale don't rule it out.
+- With holes, the logarithm is tried first, and another scale has to be clearly better to displace it.

@@ -8,6 +8,11 @@ It uses medians, so a wild cell ends up in its own leftover and doesn't distort 
 the effects, fitted values for the holes, the outlying cells, and advice to change scale if the
 effects multiply.
 
+Sweeps alone can stall when there are holes, as when branches open or close during the year. So after
+its first round of sweeps, a table with holes is *refitted*: all its effects are moved at once, in a
+way that also resists wild cells. The sweeps then go on from there. The refit isn't counted as a
+sweep, and a table with no holes doesn't get one.
+
 ## Using it
 Add it to your project with `stet add PATH/TO/THIS/FOLDER stats/oddities`.
 
@@ -49,7 +54,7 @@ demo/main.stet goes further, and follows the advice on a table whose effects mul
 | `fit.holes()` | An iterator over the holes. Each one's estimate is `:fitted(value)`, `:disconnected` or `:undetermined`. |
 | `fit.estimator().estimate(labels)` | The estimate for one hole or cell. Keep the estimator to ask about many. |
 | `fit.outliers(cutoff = 3.5)`, `spread()` | The cells more than `cutoff` spreads from their fitted values, largest first. The spread is a robust standard deviation. |
-| `fit.advice()`, `diagnostic_slope()` | A `Scale` on which the table clearly fits better, if any, with the typical error before and after. The slope is Tukey's: about 0 if effects add, and 1 if they multiply. |
+| `fit.advice()`, `diagnostic_slope()` | A `Scale` on which the table clearly fits better, if any, with the typical error before and after. The slope is Tukey's: about 0 if effects add, and 1 if they multiply. With holes and large effects, it's only a rough guide. |
 | `rescale(table, scale)`, `scale.undo(x)` | The table on that scale, and the way back. It fails with `OffScale` on a cell such as 0 under a logarithm, which `rescale_lossy` leaves out. |
 
 ## Reading the answers
@@ -59,28 +64,51 @@ demo/main.stet goes further, and follows the advice on a table whose effects mul
   Effects in disconnected blocks can't be compared with each other.
 - **A median needs three cells to outvote one.** If a label has two, and one is wild, both stand out
   or neither does. If it has one, that cell always fits.
-- **Median polish doesn't always find the best fit.** It stops once every label's median leftover is
-  about zero. In a sparse table, such as a Latin square or two blocks with few links, that can leave
-  sound cells looking odd. The answer can also depend on the order of the axes.
+- **Wherever its holes lie, a table that adds up is fitted exactly,** apart from rounding, and gets no
+  outliers and no advice. One that nearly adds up gets nearly the same answers, though a hole that's
+  reached by a long chain of cells collects the errors of them all.
 - **Whole numbers stay whole.** A median that ends in a half is rounded toward zero, so a fitted
-  value can be a unit or more from what floats would give.
+  value can be a unit or more from what floats would give. A table with holes that adds up is still
+  exact if it has two axes. With more, each effect is rounded, and a leftover or a hole may be off by
+  a unit or two, or a little more with many axes.
+- **Median polish doesn't always find the best fit.** It stops once every label's median leftover is
+  about zero, so the answer for noisy figures can depend on the order of the axes.
 
-A table of a million cells takes about two seconds and 600 MB, with its advice and holes. `holes` and
-`estimator` can take minutes if three or more axes each have some 10,000 labels, with only a few
-cells to a label.
+### Where the fit can still fall short
+- **Blocks that only one or two cells link.** Like a label with one or two cells, they can't outvote
+  a wild link, which then moves every hole between them.
+- **A wild cell in a very sparse table with three or more axes,** with hardly more cells than labels.
+  It can outweigh the rest and move the holes, even if each of its labels has three cells.
+- **Few cells to spare,** as in a staircase two or three cells wide. Effects that multiply get no
+  advice if adding them fits most of those cells to within rounding, and a wild cell may be missed.
+- **Whole numbers with no holes.** Sweeps can leave leftovers of 1 in a table that adds up. With
+  three or more axes, that can lead to needless advice. Floats don't have this fault.
+- **Floats with labels over 10^12 times the typical value.** Their last digits can make a neighbor
+  look odd.
+
+Noisy floats in a long staircase or a very sparse table now and then reach `:sweep_limit`.
+
+### Speed
+A table of a million cells takes about four seconds and 600 MB, with its advice and holes. The refit
+is slowest on a long staircase, where its time grows with the square of the length, and `max_sweeps`
+doesn't shorten it. With four months to a branch and a wild cell, 1,000 branches take half a second,
+and 10,000 take a minute. `holes` and `estimator` can take minutes if three or more axes each have
+some 10,000 labels, with only a few cells to a label.
 
 ## What's proved and what's tested
 Proved, for every table:
 - In a whole-number fit, each cell that `cells()` returns has the value that was added, and the
   overall value, its effects and its leftover add up to that exactly. This holds wherever the sweeps
   are stopped, so after every sweep (proved.stet).
-- The sweeps always end.
+- The sweeps and the refit always end.
 - A fitted value is given only if observed cells connect its labels to each other.
 - A cell that's refused leaves the table as it was.
 
 Only tested:
 - That names lead to the right labels and cells, both ways, and that only extreme values cause `Overflow`.
 - That what's swept is the median, against a textbook version and the example in R's manual.
+- That the refit finds the true effects, on tables made from known ones with holes of many shapes.
+  The proof only says that it keeps the parts adding up.
 - That a cycle is noticed, against a full history of the rounds. The cycles that we know of all come
   from a float's rounding, and whole numbers go through the same check.
 - That every other hole is filled if the cells determine it, against a plain search and exact

@@ -36,7 +36,8 @@ pub type EmptyTable = fit.EmptyTable
 pub type OffScale = scales.OffScale
 pub type Overflow = value.Overflow
 
-// Sweeps medians out of each axis in turn until little changes.
+// Sweeps medians out of each axis in turn until little changes. If the table has holes, all its
+// effects are also fitted at once after the first round, since sweeps alone can stall there.
 pub fn polish<N: Value>(take table: Table<N>, options: Options = Options {}) -> Fit<N>
     fails EmptyTable | Overflow {
   fit.polish(table, options)

@@ -46,6 +46,7 @@ pub fn polish<N: Value>(take table: Table<N>, options: Options) -> Fit<N>
   polish_with(table, options, should_refit)
 }
 
+// The same, but the caller says whether to fit all the effects at once after the first round.
 internal fn polish_with<N: Value>(
   take table: Table<N>,
   options: Options,

@@ -71,6 +71,7 @@ pub Places is Iterator {
   }
 }
 
+// Whether some choice of one label from each axis has no cell.
 pub fn Layout.has_holes(self) -> Bool {
   var places = 1
   for axis in 0..@axis_count {
