@@ -36,6 +36,8 @@ pub fn refit<N: Value>(edit parts: Parts<N>, values: [N], layout: Layout, groups
 
   // A draft is in floats. If its amounts are so large that they lose digits, a second finds those.
   for _ in 0..2 {
+    invariant parts.add_up_to(values, layout)
+
     var draft = Draft.new(parts.leftovers, layout)
     draft.fit_evenly(layout, fineness * noise)
     draft.fit_robustly(layout, typical, fineness * noise, free)
