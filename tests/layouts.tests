@@ -1,20 +1,9 @@
 // Tables that are made from known effects, with holes of every shape. The fit has to find them.
 
 import random { Rng }
-import ../oddities { Fit, Scale, Table, polish, rescale }
-import ../src/value { Value }
-import ./samples { FewAxes, as_floats, hole_error, is_ordinary, names, of_cells, place_of }
-
-type Place = List<Int>
-
-fn grid(sides: [Int]) -> List<Place> {
-  var places: List<Place> = [[]]
-  for side in sides {
-    places = places.flat_map(place => List.filled_by(side, label => place + [label]))
-  }
-
-  places
-}
+import ../oddities { Scale, polish, rescale }
+import ./known { Place, Truth, any_truth, filled, grid, largest_leftover, longest_side }
+import ./samples { FewAxes, as_floats, hole_error, is_ordinary, names, place_of }
 
 fn has_holes(places: [Place]) -> Bool {
   first = places.first() else return false
@@ -22,8 +11,6 @@ fn has_holes(places: [Place]) -> Bool {
   for axis in 0..first.size { size *= Set.of(places.map(place => place[axis])).size }
   size > places.size
 }
-
-const longest_side = 10
 
 type Shape = scattered | bare | spans | band | nested | latin
 
@@ -57,37 +44,6 @@ fn handover(edit rng: Rng, axis_count: FewAxes) -> List<Place> {
   closes = rng.between(max(opens, 2), months - 1)
   grid([branches, months] + List.filled(axis_count - 2, 2))
     .filter(place => if place[0] < closing { place[1] <= closes } else { place[1] >= opens })
-}
-
-data Truth { effects: List<List<Int>> }
-
-fn any_truth(edit rng: Rng, axis_count: FewAxes, low: Int, high: Int) -> Truth {
-  Truth {
-    effects: List.filled_by(
-      axis_count,
-      _ => List.filled_by(longest_side, _ => rng.between(low, high)),
-    ),
-  }
-}
-
-fn Truth.sum(self, place: [Int]) -> Int {
-  List.filled_by(place.size, axis => @effects[axis][place[axis]]).sum()
-}
-
-fn Truth.product(self, place: [Int]) -> Int {
-  var product = 1
-  for axis, label in place { product *= @effects[axis][label] }
-  product
-}
-
-fn filled<N: Value>(places: [Place], value: fn([Int]) -> N) -> Table<N> {
-  of_cells(places.map(place => (place, value(place))))
-}
-
-fn largest_leftover<N: Value>(fit: Fit<N>) -> F64 {
-  var largest = 0.0
-  for cell in fit.cells() { largest = max(largest, cell.leftover.to_float().abs()) }
-  largest
 }
 
 test "whole numbers that add up on two axes are fitted exactly, however large" (seed: u64) {
