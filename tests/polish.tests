@@ -1,5 +1,7 @@
+import random
 import ../oddities { Effect, EmptyTable, Fit, Options, Overflow, Table, polish }
-import ./samples { Drawn, FewAxes, FewLabels, empty_table, names, of_drawn, of_rows }
+import ./known { Place, any_truth, filled, grid }
+import ./samples { Drawn, FewAxes, FewLabels, empty_table, names, of_drawn, of_rows, place_of }
 
 // The example in R's help for medpolish: deaths of sport parachutists, by jumps made and by year.
 test "the parachutists' table splits as it does in R" {
@@ -139,4 +141,60 @@ test "every sweep agrees with the textbook's" (
       }
     }
   }
+}
+
+// Whether going from one label to another makes the same difference, whatever the other labels are.
+fn adds_up(values: Map<Place, Int>) -> Bool {
+  var steps = Map<(Int, Int, Int), Int>()
+  for place, value in values {
+    for other, other_value in values {
+      axes = List.filled_by(place.size, axis => axis).filter(axis => place[axis] != other[axis])
+      [axis] = axes else continue
+      step = other_value - value
+      if steps.get_or_insert((axis, place[axis], other[axis]), step) != step { return false }
+    }
+  }
+
+  true
+}
+
+// Whether a table with no holes adds up, or would if one wild cell were changed. A cell is only
+// wild if it's 2 or more off, and each of its labels has three cells.
+fn adds_up_but_for_a_wild_cell(table: Table<Int>) -> Bool {
+  cells = polish(table, Options { max_sweeps: 0 }).cells()
+  values = Map.of(cells, cell => (place_of(cell.labels), cell.value))
+  if adds_up(values) { return true }
+  if table.axes.any(axis => values.size < 3 * table.labels(axis).size) { return false }
+
+  // A cell is implied by the other three corners of any rectangle that it's in.
+  for place, value in values {
+    for far, far_value in values {
+      axes = List.filled_by(place.size, axis => axis).filter(axis => place[axis] != far[axis])
+      if axes.size != 2 { continue }
+      corners = axes.filter_map(axis => values.get(place[..axis] + [far[axis]] + place[axis + 1..]))
+      var mended = copy values
+      mended[place] = corners.sum() - far_value
+      if (corners.sum() - far_value - value).abs() >= 2 and adds_up(mended) { return true }
+      break
+    }
+  }
+
+  false
+}
+
+test "every other table with no holes ends where the textbook's sweeps do" (seed: u64) {
+  var rng = random.new(seed)
+  axis_count = rng.between(2, 4)
+  places = grid(List.filled_by(axis_count, _ => rng.between(2, 7 - axis_count)))
+  truth = any_truth(edit rng, axis_count, 0, 20)
+  disturbed = rng.sample(places, rng.between(1, 3))
+  table = filled(
+    places,
+    place => truth.sum(place) + if disturbed.has(place) { rng.between(-2, 2) } else { 0 },
+  )
+
+  fit = polish(table)
+  var model = Model.of(polish(table, Options { max_sweeps: 0 }))
+  for sweep in 0..fit.sweeps { model.sweep(sweep % axis_count) }
+  expect Model.of(fit) == model or adds_up_but_for_a_wild_cell(table)
 }

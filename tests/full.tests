@@ -1,0 +1,66 @@
+// Whole-number tables with no holes, made from known effects.
+
+import random { Rng }
+import ../oddities { Options, polish }
+import ./known { Place, Truth, any_truth, filled, grid, largest_leftover }
+import ./samples { is_ordinary, names }
+
+// Up to six axes, each of whose labels has at least this many cells. The cells come in any order.
+fn full_layout(edit rng: Rng, least_cells: Int) -> List<Place> {
+  loop {
+    axis_count = rng.between(2, 6)
+    sides = List.filled_by(axis_count, _ => rng.between(1, if axis_count <= 3 { 6 } else { 3 }))
+    var places = grid(sides)
+    rng.shuffle(edit places)
+    if sides.all(side => places.size / side >= least_cells) { return places }
+  }
+}
+
+// The effects may be small or large beside the overall value.
+fn any_amounts(edit rng: Rng, places: [Place]) -> Truth {
+  low = rng.between(-1, 3) * 10.pow(rng.between(0, if rng.chance(0.8) { 3 } else { 17 }))
+  any_truth(edit rng, places[0].size, low, low + 10.pow(rng.between(0, 3)))
+}
+
+fn any_sign(edit rng: Rng) -> Int {
+  if rng.chance(0.5) { 1 } else { -1 }
+}
+
+test "a table that adds up has nothing left over, no outliers and no advice" (seed: u64) {
+  var rng = random.new(seed)
+  places = full_layout(edit rng, 1)
+  truth = any_amounts(edit rng, places)
+  fit = polish(filled(places, place => truth.sum(place)))
+  expect fit.stop == :settled and is_ordinary(fit)
+  expect largest_leftover(fit) == 0.0
+}
+
+test "one wild cell among well-observed labels is the only outlier, with no advice" (seed: u64) {
+  var rng = random.new(seed)
+  places = full_layout(edit rng, 3)
+  truth = any_amounts(edit rng, places)
+  wild = places[rng.below(if rng.chance(0.5) { 3 } else { places.size })]
+  error = any_sign(edit rng) * (1 + 10.pow(if rng.chance(0.3) { 0 } else { rng.between(1, 18) }))
+  fit = polish(filled(places, place => truth.sum(place) + if place == wild { error } else { 0 }))
+  expect fit.stop == :settled and fit.advice() is none
+  expect fit.outliers().map(cell => (cell.labels, cell.leftover)) == [(names(wild), error)]
+  expect fit.cells().count(cell => cell.leftover != 0) == 1
+}
+
+test "the parts add up wherever the sweeps stop, and the reason for stopping is true" (seed: u64) {
+  var rng = random.new(seed)
+  places = full_layout(edit rng, 1)
+  truth = any_amounts(edit rng, places)
+  table = filled(places, place => truth.sum(place))
+  max_sweeps = rng.between(0, 4 * table.axes.size)
+  (fit, unlimited) = (polish(table, Options { max_sweeps }), polish(table))
+  expect fit.cells().all(cell => cell.value == fit.overall() + cell.effects.sum() + cell.leftover)
+  expect fit.sweeps == min(max_sweeps, unlimited.sweeps)
+  expect fit.stop == if max_sweeps < unlimited.sweeps { :sweep_limit } else { :settled }
+
+  // The overall value has what the effects have in common, so each axis's median rounds to zero.
+  for axis in table.axes {
+    effects = unlimited.effects(axis).map(effect => effect.amount).sorted()
+    expect (effects[(effects.size - 1) / 2] + effects[effects.size / 2]).abs() <= 1
+  }
+}
