@@ -1,11 +1,7 @@
 # Notes
 
 ## Open questions about the spec
-- **Should a whole-number table with no holes be refitted too?** It's only swept, since the owner
-  asked that its answers stay as they are. But a sweep can't move a median of one half, so such a
-  table can add up and still keep leftovers of 1, as the rows (-1, 0) and (0, 1) do. With three axes
-  and effects that are small beside the overall value, about one in eight is then wrongly advised to
-  change scale, against rule 5. A refit would mend that, but change other tables' answers and speed.
+None.
 
 ## Rules that must always hold
 1. In a table of whole numbers, the overall value, a cell's effects and its leftover add up exactly
@@ -19,6 +15,9 @@
 6. A cell that's refused leaves my table as it was, and a number that's too large is never wrapped.
 7. If my table adds up, I get the values that it implies for its holes, and no sound cell is called
    odd.
+8. A whole-number table with no holes that adds up gets leftovers of 0. If it adds up but for one
+   wild cell among well-observed labels, that's the only outlier, and there's no advice. Any other
+   table with no holes gets the plain sweeps' effects and leftovers.
 
 ## Other rules
 - Labels and axis names are compared exactly, so "Jan" and "jan" differ. A label exists only once a
@@ -30,7 +29,10 @@
 - With holes, the noise can be larger. If the cells add up, it's at least what rounding the effects
   to whole numbers cost. For floats it's at least 1e-15 of the largest effect, up to a thousandth of
   a typical value.
-- A limit of one round or less leaves out the refit, so it gives the plain sweeps' answer.
+- In rule 8, a label is well observed if it has three cells or more, and a cell is wild if it's off
+  by 2 or more.
+- A limit of one round or less leaves out the refit and the exact finish, so it gives the plain
+  sweeps' answer. Sweeps that don't settle get no exact finish either.
 - A cycle is reported within three times the rounds that it takes to close. If `max_sweeps` comes
   first, that's reported instead.
 - The spread is 1.4826 times the median size of the leftovers, after dropping the smallest one for

@@ -13,6 +13,11 @@ its first round of sweeps, a table with holes is *refitted*: all its effects are
 way that also resists wild cells. The sweeps then go on from there. The refit isn't counted as a
 sweep, and a table with no holes doesn't get one.
 
+Sweeps of whole numbers can also stall on a median of one half. So once they've settled, a
+whole-number table with no holes gets an *exact finish* if it adds up, or does but for one wild cell
+whose labels each have three cells or more. Every sound cell's leftover is then 0. That isn't counted
+as a sweep either, and any other table with no holes is only swept.
+
 ## Using it
 Add it to your project with `stet add PATH/TO/THIS/FOLDER stats/oddities`.
 
@@ -68,8 +73,8 @@ demo/main.stet goes further, and follows the advice on a table whose effects mul
   outliers and no advice. One that nearly adds up gets nearly the same answers, though a hole that's
   reached by a long chain of cells collects the errors of them all.
 - **Whole numbers stay whole.** A median that ends in a half is rounded toward zero, so a fitted
-  value can be a unit or more from what floats would give. A table with holes that adds up is still
-  exact if it has two axes. With more, each effect is rounded, and a leftover or a hole may be off by
+  value can be a unit or more from what floats would give. A table that adds up is still exact if it
+  has no holes, or two axes. Otherwise each effect is rounded, and a leftover or a hole may be off by
   a unit or two, or a little more with many axes.
 - **Median polish doesn't always find the best fit.** It stops once every label's median leftover is
   about zero, so the answer for noisy figures can depend on the order of the axes.
@@ -81,8 +86,6 @@ demo/main.stet goes further, and follows the advice on a table whose effects mul
   It can outweigh the rest and move the holes, even if each of its labels has three cells.
 - **Few cells to spare,** as in a staircase two or three cells wide. Effects that multiply get no
   advice if adding them fits most of those cells to within rounding, and a wild cell may be missed.
-- **Whole numbers with no holes.** Sweeps can leave leftovers of 1 in a table that adds up. With
-  three or more axes, that can lead to needless advice. Floats don't have this fault.
 - **Floats with labels over 10^12 times the typical value.** Their last digits can make a neighbor
   look odd.
 
@@ -100,7 +103,7 @@ Proved, for every table:
 - In a whole-number fit, each cell that `cells()` returns has the value that was added, and the
   overall value, its effects and its leftover add up to that exactly. This holds wherever the sweeps
   are stopped, so after every sweep (proved.stet).
-- The sweeps and the refit always end.
+- The sweeps, the refit and the exact finish always end.
 - A fitted value is given only if observed cells connect its labels to each other.
 - A cell that's refused leaves the table as it was.
 
@@ -109,6 +112,7 @@ Only tested:
 - That what's swept is the median, against a textbook version and the example in R's manual.
 - That the refit finds the true effects, on tables made from known ones with holes of many shapes.
   The proof only says that it keeps the parts adding up.
+- That the exact finish clears the leftovers of the tables that it's for, and changes no others.
 - That a cycle is noticed, against a full history of the rounds. The cycles that we know of all come
   from a float's rounding, and whole numbers go through the same check.
 - That every other hole is filled if the cells determine it, against a plain search and exact

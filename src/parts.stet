@@ -64,16 +64,26 @@ pub fn Parts.sweep(edit self, layout: Layout, axis: Size) -> F64 fails Overflow 
   proved require @effects.size == layout.axis_of.size, @leftovers.size == layout.cells.size
   claim if succeeds { @same_totals(old self, layout) }
 
-  var medians = List.filled(@effects.size, N.zero()), effects = List<N>(), largest = 0.0
+  var medians = List.filled(@effects.size, N.zero()), largest = 0.0
   for label in layout.labels_on(axis) {
     middle = median(layout.cells_of[label].map(cell => @leftovers[cell])) else continue
     medians[label] = middle
-    effects.push(@effects[label].plus(middle))
     largest = max(largest, middle.to_float().abs())
   }
 
-  @shift(layout, axis, medians, median(effects) else N.zero())
+  @absorb(layout, axis, medians)
   largest
+}
+
+// Moves each label's amount from its cells' leftovers into its effect, and then the median of the
+// axis's effects into the overall value.
+pub fn Parts.absorb(edit self, layout: Layout, axis: Size, amounts: [N]) fails Overflow {
+  proved require axis < layout.axis_count, amounts.size == @effects.size
+  proved require @effects.size == layout.axis_of.size, @leftovers.size == layout.cells.size
+  claim if succeeds { @same_totals(old self, layout) }
+
+  effects = layout.labels_on(axis).map(label => @effects[label].plus(amounts[label]))
+  @shift(layout, axis, amounts, median(effects) else N.zero())
 }
 
 // Takes each label's amount out of its cells' leftovers, and shares it between the overall value,

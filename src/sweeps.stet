@@ -1,5 +1,6 @@
 // Sweeps each axis in turn, and decides when to stop. A round is one sweep of every axis.
 
+import ./exact
 import ./groups { Groups }
 import ./joint
 import ./layout { Layout }
@@ -25,7 +26,14 @@ pub fn run<N: Value>(values: [N], layout: Layout, options: Options) -> Polished<
   claim if succeeds { result.sweeps <= options.max_sweeps }
   claim terminates
 
-  continue_from(Parts.new(values, layout), 0, typical_noise(values), layout, options)
+  var polished = continue_from(Parts.new(values, layout), 0, typical_noise(values), layout, options)
+
+  // Like the refit, this isn't a sweep, and a limit of one round or less leaves it out.
+  if polished.stop is :settled and options.max_sweeps > layout.axis_count {
+    exact.finish(edit polished.parts, layout)
+  }
+
+  polished
 }
 
 // The same, for a table with holes: all the effects are fitted at once between the first round and

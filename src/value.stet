@@ -20,6 +20,9 @@ pub trait Value: Plain + Copy + Equal {
     claim terminates
     claim result.exact() == 0
 
+  is_whole() -> Bool uses nothing
+    claim terminates
+
   plus(self, other: Self) -> Self fails Overflow uses nothing
     claim terminates
     claim if succeeds { result.exact() == @exact() + other.exact() }
@@ -49,6 +52,7 @@ pub trait Value: Plain + Copy + Equal {
 pub Int is Value {
   spec fn exact(self) -> Int { self }
   fn zero() -> Int { 0 }
+  fn is_whole() -> Bool { true }
   fn plus(self, other: Int) -> Int { @checked_add(other) else fail Overflow {} }
   fn minus(self, other: Int) -> Int { @checked_sub(other) else fail Overflow {} }
 
@@ -64,6 +68,7 @@ pub Int is Value {
 pub F64 is Value {
   spec fn exact(self) -> Int { 0 }
   fn zero() -> F64 { 0.0 }
+  fn is_whole() -> Bool { false }
   fn plus(self, other: F64) -> F64 { finite(self + other) }
   fn minus(self, other: F64) -> F64 { finite(self - other) }
 
