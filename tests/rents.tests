@@ -1,7 +1,7 @@
 // Whole-number tables with no holes. A rent is a building's amount, plus a floor's, plus a view's.
 
 import ../oddities { polish }
-import ./known { Truth, filled, grid, largest_leftover }
+import ./known { Place, Truth, filled, grid, largest_leftover }
 import ./samples { is_ordinary, names, of_rows }
 
 test "rents that add up have nothing left over, and need no other scale" {
@@ -25,6 +25,23 @@ test "a mistyped rent is the only outlier, and needs no other scale" {
 
   expect fit.advice() is none
   expect fit.outliers().map(cell => (cell.labels, cell.leftover)) == [(names([1, 2, 0]), 9270)]
+}
+
+test "two mistyped rents are the only outliers, and need no other scale" {
+  rents = Truth { effects: [[1000, 1020, 1040], [0, 5, 10, 15], [0, 15]] }
+  typed = Map<Place, Int>.of_pairs([([1, 2, 0], 10_300), ([0, 0, 0], 100)])
+  fit = polish(filled(grid([3, 4, 2]), place => typed.get(place) else rents.sum(place)))
+  expect fit.outliers().map(cell => cell.value) == [10_300, 100]
+  expect fit.advice() is none
+}
+
+test "a rent that's off by one is no outlier, and needs no other scale" {
+  rents = Truth { effects: [[1000, 1010, 1020], [0, 5], [0, 15]] }
+  places = grid([3, 2, 2])
+  (off, error) = (places[each(0..12)], each(-1, 1))
+  expect is_ordinary(
+    polish(filled(places, place => rents.sum(place) + if place == off { error } else { 0 }))
+  )
 }
 
 test "small products on three axes call for logarithms" {
