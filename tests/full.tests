@@ -47,6 +47,25 @@ test "one wild cell among well-observed labels is the only outlier, with no advi
   expect fit.cells().count(cell => cell.leftover != 0) == 1
 }
 
+test "flawed cells that any label could outvote lead to no advice" (seed: u64) {
+  var rng = random.new(seed)
+  count = rng.between(1, 3)
+  places = full_layout(edit rng, 2 * count + 1)
+  truth = any_amounts(edit rng, places)
+  errors = Map.of(places[..count], place => (place, any_sign(edit rng) * 10.pow(rng.between(0, 4))))
+  fit = polish(filled(places, place => truth.sum(place) + (errors.get(place) else 0)))
+  expect fit.advice() is none
+}
+
+test "effects that multiply get advice whenever the typical leftover is 1 or more" (seed: u64) {
+  var rng = random.new(seed)
+  places = full_layout(edit rng, 1)
+  low = rng.between(1, 10.pow(rng.between(0, 2)))
+  truth = any_truth(edit rng, places[0].size, low, low + rng.between(1, 4))
+  fit = polish(filled(places, place => truth.product(place)))
+  expect (fit.advice() is not none) == ((fit.spread() else 0.0) >= 1.4826)
+}
+
 test "the parts add up wherever the sweeps stop, and the reason for stopping is true" (seed: u64) {
   var rng = random.new(seed)
   places = full_layout(edit rng, 1)
