@@ -1,5 +1,6 @@
 // Studies the pattern of the leftovers, to see whether the effects would add up on another scale.
 
+import ./exact
 import ./fit { Fit }
 import ./least_squares { sum_at }
 import ./outliers { typical_size }
@@ -95,6 +96,8 @@ pub fn advise<N: Value>(fit: Fit<N>) -> Advice? {
     }
   }
 
+  // Other scales are swept in floats, so they'd seem to cure a stall of the whole-number sweeps.
+  if best is none or exact.nearly_adds_up(fit.parts.leftovers, fit.table.layout) { return none }
   best
 }
 

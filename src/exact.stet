@@ -23,6 +23,11 @@ pub fn finish<N: Value>(edit parts: Parts<N>, layout: Layout) fails Overflow {
   for axis in 0..layout.axis_count { parts.absorb(layout, axis, found.amounts) }
 }
 
+// Whether these are whole numbers with no holes that add up, apart from cells that are outvoted.
+pub fn nearly_adds_up<N: Value>(leftovers: [N], layout: Layout) -> Bool {
+  split(leftovers, layout) is not none
+}
+
 data Split<N: Value> {
   amounts: List<N>,  // For each label. A sound cell's leftover is the sum of its labels' amounts.
   flaws: List<N>,    // How far each of the other cells is off.

@@ -44,6 +44,20 @@ test "a rent that's off by one is no outlier, and needs no other scale" {
   )
 }
 
+test "a cell that's as large as a whole number can be is found like any other" {
+  amounts = Truth { effects: [[0, 20, 40], [0, 5, 10, 15], [0, 15]] }
+  places = grid([3, 4, 2])
+  wild = places[each(0..24)]
+  fit = polish(filled(places, place => if place == wild {
+    Int.max_value()
+  } else {
+    amounts.sum(place)
+  }))
+
+  expect fit.outliers().map(cell => cell.leftover) == [Int.max_value() - amounts.sum(wild)]
+  expect fit.advice() is none
+}
+
 test "small products on three axes call for logarithms" {
   factors = Truth { effects: [[2, 3, 5], [1, 2, 4], [1, 3]] }
   fit = polish(filled(grid([3, 3, 2]), place => factors.product(place)))
