@@ -18,6 +18,8 @@ None.
 8. A whole-number table with no holes that adds up gets leftovers of 0. If it adds up but for one
    wild cell among well-observed labels, that's the only outlier, and there's no advice. Any other
    table with no holes gets the plain sweeps' effects and leftovers.
+9. If my figures add up but for their rounding, no sound cell is called odd, and one wild cell still
+   is. README.md says how floats are taken to be rounded.
 
 ## Other rules
 - Labels and axis names are compared exactly, so "Jan" and "jan" differ. A label exists only once a
@@ -26,6 +28,8 @@ None.
   of the leftovers, or times the rounding noise if that's larger.
 - Rounding noise is half a unit for whole numbers, and 1e-12 of a typical value for floats. A cell
   has to be `cutoff` times further off than that to be an outlier, even if the spread is 0.
+- A decimal place writes a float if it's within 1e-13 of it, as a fraction of that float or of a
+  typical value, whichever is larger. So 0.1 + 0.2 needs one place, and 0.1 + 0.2 - 0.3 needs none.
 - With holes, the noise can be larger. If the cells add up, it's at least what rounding the effects
   to whole numbers cost. For floats it's at least 1e-15 of the largest effect, up to a thousandth of
   a typical value.

@@ -76,6 +76,12 @@ demo/main.stet goes further, and follows the advice on a table whose effects mul
   value can be a unit or more from what floats would give. A table that adds up is still exact if it
   has no holes, or two axes. Otherwise each effect is rounded, and a leftover or a hole may be off by
   a unit or two, or a little more with many axes.
+- **Rounding isn't odd.** Floats are taken to be rounded to the fewest decimal places, from 0 to 6,
+  that write every cell, to within a float's own rounding. For outliers, half a unit in that place is
+  noise, as half a unit is for whole numbers. So at the default cutoff, a price in cents has to be
+  more than 0.0175 off to be odd, and among floats that are all whole, a cell that's 1 off isn't.
+  One cell with more decimals than the rest sets the place for them all, and if six places aren't
+  enough, only a float's last digits are forgiven. The rule affects nothing but the outliers.
 - **Median polish doesn't always find the best fit.** It stops once every label's median leftover is
   about zero, so the answer for noisy figures can depend on the order of the axes.
 

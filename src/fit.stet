@@ -1,6 +1,7 @@
 // A polished table, and all that a caller can ask of it.
 
 import ./advice { Advice }
+import ./decimals
 import ./estimator { Estimator, Holes }
 import ./groups { Groups }
 import ./options { Options }
@@ -112,9 +113,12 @@ fn Fit.cell_numbered(self, cell: Size) -> Cell<N> {
 pub fn Fit.spread(self) -> F64? { outliers.spread(@parts.leftovers, @free_effects()) }
 
 // The cells whose leftovers are more than `cutoff` spreads from zero, with the largest first.
+// The spread counts as at least half a unit in the last decimal place that the table's cells need,
+// if that's one of the first six.
 pub fn Fit.outliers(self, cutoff: Cutoff = 3.5) -> List<Cell<N>> {
   spread = @spread() else return []
-  found = outliers.find(@table.layout, @parts, spread, @noise, cutoff)
+  noise = max(@noise, decimals.half_unit(@table.values))
+  found = outliers.find(@table.layout, @parts, spread, noise, cutoff)
   found.map(cell => @cell_numbered(cell))
 }
 

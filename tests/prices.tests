@@ -34,6 +34,18 @@ test "a price that's a cent off isn't odd in a list with holes" {
   expect fit.outliers().is_empty()
 }
 
+test "one price with more decimals sets the place for them all" {
+  var rows = prices()
+  rows[0][0] = 5.361
+  expect not polish(of_rows(rows)).outliers().is_empty()
+}
+
+test "among floats that are all whole, a cell has to be 2 off to be odd" {
+  (last, count) = each((24.0, 0), (25.0, 1))
+  fit = polish(of_rows<F64>([[1.0, 2.0, 3.0], [11.0, 12.0, 13.0], [21.0, 22.0, last]]))
+  expect fit.outliers().size == count
+}
+
 test "thirds aren't rounded, so a thousandth stands out among them" {
   fit = polish(filled(grid([4, 4]), place => {
     F64(10 * (place[0] + 1) + place[1] + 1) / 3.0 + if place == [1, 1] { 0.001 } else { 0.0 }

@@ -1,0 +1,32 @@
+// Works out the decimal place that a table's floats were rounded to.
+
+import ./value { Value, typical_value }
+
+const most_places = 6
+
+// A float that was worked out, as 0.1 + 0.2 is, can miss its decimal by this fraction of the
+// numbers that went into it.
+const last_digits = 1e-13
+
+// Half a unit in the last place that any of the values needs, or 0 if they need too many places.
+// It's also 0 for whole numbers, since their fit's own noise covers that.
+pub fn half_unit<N: Value>(values: [N]) -> F64 {
+  if N.is_whole() { return 0.0 }
+  typical = typical_value(values)
+  var places = 0
+  for value in values {
+    while not is_written_in(places, value.to_float(), typical) {
+      if places == most_places { return 0.0 }
+      places += 1
+    }
+  }
+
+  // A leftover that's exactly at the cutoff mustn't be pushed past it by its last digits.
+  0.5 / 10.0.powi(places) + last_digits * typical
+}
+
+// Only the fraction is rounded, since a huge value would overflow.
+fn is_written_in(places: Int, value: F64, typical: F64) -> Bool {
+  fraction = value - value.trunc()
+  fraction.is_near(fraction.round_to(places), last_digits * max(value.abs(), typical))
+}
