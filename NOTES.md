@@ -1,7 +1,13 @@
 # Notes
 
 ## Open questions about the spec
-None.
+- **Should advice forgive a table in which many cells were rounded?** Rounded sums with small effects
+  can fit another scale better by luck, against rule 5. In trials with no holes and three to five
+  axes, 2 to 3% of whole-number tables got advice, and 2 to 11% of those in cents. Rounded products
+  with small effects look the same, and have to keep their advice, as do all floats, so it stays.
+- **Should the noise grow with the number of axes?** With three or more, rounding alone can leave a
+  cell two units off, against rule 9. In trials with up to five axes, that made a sound cell odd in
+  up to 3% of whole-number tables, and 0.4% of those in cents. The owner asked for half a unit.
 
 ## Rules that must always hold
 1. In a table of whole numbers, the overall value, a cell's effects and its leftover add up exactly

@@ -92,6 +92,8 @@ demo/main.stet goes further, and follows the advice on a table whose effects mul
   It can outweigh the rest and move the holes, even if each of its labels has three cells.
 - **Few cells to spare,** as in a staircase two or three cells wide. Effects that multiply get no
   advice if adding them fits most of those cells to within rounding, and a wild cell may be missed.
+- **Sums that were rounded, mostly with three or more axes.** Now and then their rounding piles up
+  to make a sound cell odd, or happens to suit another scale. NOTES.md says how often.
 - **Floats with labels over 10^12 times the typical value.** Their last digits can make a neighbor
   look odd.
 
@@ -124,7 +126,7 @@ Only tested:
 - That every other hole is filled if the cells determine it, against a plain search and exact
   elimination. The package eliminates modulo the prime 2^61 - 1, so a large layout that was built to
   defeat that prime could be misjudged.
-- The outliers, the advice, and everything about floats.
+- The outliers, the advice, and everything about floats, including the place they were rounded to.
 
 Indexes and the ranges of `tolerance` and `cutoff` are checked at run time, and a value outside its
 range panics.
