@@ -1,5 +1,6 @@
 import random
 import ../oddities { Effect, EmptyTable, Fit, Options, Overflow, Table, polish }
+import ../src/refitting { refitted }
 import ./known { Place, any_truth, filled, grid }
 import ./samples { Drawn, FewAxes, FewLabels, empty_table, names, of_drawn, of_rows, place_of }
 
@@ -126,12 +127,16 @@ test "every sweep agrees with the textbook's" (
   var model = Model { overall: 0, effects: Map(), leftovers }
 
   for max_sweeps in 1..=12 {
+    // The textbook has no refit, so it borrows the package's, between the first round and the
+    // second.
+    if has_holes and max_sweeps == axis_count + 1 {
+      after = refitted(polish(table, Options { max_sweeps: axis_count, tolerance: 0.0 }))
+      model = Model { overall: after.overall, effects: after.effects, leftovers: after.leftovers }
+    }
+
     model.sweep((max_sweeps - 1) % axis_count)
     fit = polish(table, Options { max_sweeps, tolerance: 0.0 })
     expect fit.sweeps == max_sweeps or fit.stop == :settled
-
-    // The textbook has no refit, so it takes up again from the sweep that follows that.
-    if has_holes and max_sweeps == axis_count + 1 { model = Model.of(fit) }
     expect fit.overall() == model.overall
     expect Map.of(fit.cells(), cell => (cell.labels, cell.leftover)) == model.leftovers
     for cell in fit.cells() {
