@@ -35,10 +35,63 @@ pub type Table<N: Value> {
   label_numbers: List<Map<Text, Size>>,  // For each axis.
   cell_numbers: Map<List<Size>, Size>,
 }
-  claim @values.size == @layout.cells.size
+  claim @values.size == @layout.cells.size, @label_names.size == @layout.axis_of.size
+  claim @axes.size == @layout.axis_count, @label_numbers.size == @axes.size
+  claim are_distinct(@axes)
+  claim numbers_match_names(@label_numbers, @label_names, @layout.axis_of)
+  claim numbers_match_cells(@cell_numbers, @layout.cells)
+
+pub spec fn are_distinct(names: [Text]) -> Bool {
+  every later, name in names {
+    every earlier in 0..later { names[earlier] != name }
+  }
+}
+
+// Whether each label's name leads to its number on its own axis, and no other name leads anywhere.
+spec fn numbers_match_names(numbers: [Map<Text, Size>], names: [Text], axis_of: [Size]) -> Bool {
+  names.size == axis_of.size
+    and every label, axis in axis_of {
+      axis < numbers.size and numbers[axis].get(names[label]) == label
+    }
+    and every axis, on_axis in numbers {
+      every name, label in on_axis {
+        label < names.size and axis_of[label] == axis and names[label] == name
+      }
+    }
+}
+
+// Whether each cell's place leads to its number, and no other place leads anywhere.
+spec fn numbers_match_cells(numbers: Map<List<Size>, Size>, cells: [List<Size>]) -> Bool {
+  every cell, place in cells { numbers.get(place) == cell }
+    and every place, cell in numbers { cell < cells.size and cells[cell] == place }
+}
+
+// Whether a label is on this axis, and has this name.
+pub spec fn Table.is_label(self, label: Int, axis: Int, name: Str) -> Bool {
+  0 <= label < @label_names.size and @layout.axis_of[label] == axis and @label_names[label] == name
+}
+
+// Whether `labels` are the names of this place's labels.
+pub spec fn Table.is_named(self, place: [Size], labels: [Text]) -> Bool {
+  @layout.is_place(place)
+    and labels.size == place.size
+    and every axis, label in place { @label_names[label] == labels[axis] }
+}
+
+// Whether the cell whose value is `values[cell]` has these labels.
+pub spec fn Table.is_labeled(self, cell: Int, labels: [Text]) -> Bool {
+  0 <= cell < @layout.cells.size and @is_named(@layout.cells[cell], labels)
+}
+
+pub spec fn Table.is_observed(self, labels: [Text]) -> Bool {
+  any cell in 0..@values.size { @is_labeled(cell, labels) }
+}
 
 // Makes an empty table. The axes are swept in the order that they're given here.
 pub fn Table.new(axes: [Text]) -> Table<N> fails TableError {
+  claim succeeds == (axes.size >= 2 and are_distinct(axes))
+  claim if succeeds { result.axes == axes and result.values.is_empty() }
+
   if axes.size < 2 { fail :too_few_axes }
   var seen = Set<Text>()
   for axis in axes {
@@ -58,6 +111,16 @@ pub fn Table.new(axes: [Text]) -> Table<N> fails TableError {
 // Adds a cell, which has one label for each axis. A label is new the first time that it's used.
 pub fn Table.add(edit self, labels: [Text], value: N) fails TableError {
   claim if succeeds { identical(@values, old @values + [value]) } else { identical(self, old self) }
+  claim @axes == old @axes
+  claim succeeds
+    == (labels.size == @axes.size
+      and value.to_float().is_finite()
+      and not (old self).is_observed(labels))
+
+  // The new cell has these labels, and every earlier cell keeps its own.
+  claim if succeeds { @is_labeled(old @values.size, labels) }
+  claim (old @layout.cells).is_prefix_of(@layout.cells)
+  claim (old @label_names).is_prefix_of(@label_names)
 
   if labels.size != @axes.size { fail :wrong_label_count(labels) }
   if not value.to_float().is_finite() { fail :not_finite(labels) }
@@ -66,7 +129,19 @@ pub fn Table.add(edit self, labels: [Text], value: N) fails TableError {
   if @has(labels) { fail :repeated_cell(labels) }
 
   var place = List<Size>()
+  spec before = self
   for axis, name in labels {
+    invariant @label_numbers.size == @axes.size
+    invariant numbers_match_names(@label_numbers, @label_names, @layout.axis_of)
+    invariant before.label_names.is_prefix_of(@label_names)
+    invariant before.layout.axis_of.is_prefix_of(@layout.axis_of)
+    invariant @layout.cells == before.layout.cells, @layout.axis_count == @axes.size
+    invariant place.size == axis and every at, label in place {
+      label < @label_names.size
+        and @layout.axis_of[label] == at
+        and @label_names[label] == labels[at]
+    }
+
     if not @label_numbers[axis].has(name) {
       @label_numbers[axis][name] = @layout.add_label(axis)
       @label_names.push(name)
@@ -82,24 +157,53 @@ pub fn Table.add(edit self, labels: [Text], value: N) fails TableError {
 
 // Whether a cell with these labels has been added.
 pub fn Table.has(self, labels: [Text]) -> Bool {
+  claim result == @is_observed(labels)
+
   place = @place_named(labels) catch _ { return false }
   @cell_at(place) is not none
 }
 
 // Returns an axis's labels, in the order that they first appeared.
 pub fn Table.labels(self, axis: Str) -> List<Text> fails TableError {
+  claim every at, its_name in @axes {
+    if its_name == axis {
+      succeeds
+        and every name in result {
+          any label in 0..@label_names.size { @is_label(label, at, name) }
+        }
+        and every label, name in @label_names {
+          if @is_label(label, at, name) { result.has(name) }
+        }
+    }
+  }
+
   @label_numbers[@axis_named(axis)].keys()
 }
 
 internal fn Table.axis_named(self, name: Str) -> Size fails TableError {
+  claim if succeeds { result < @axes.size and @axes[result] == name }
+  claim every axis, its_name in @axes {
+    if its_name == name { succeeds and result == axis }
+  }
+
   @axes.find_where(axis => axis == name) else fail :unknown_axis(name)
 }
 
 internal fn Table.label_named(self, axis: Size, name: Str) -> Size fails TableError {
+  claim if succeeds { @is_label(result, axis, name) }
+  claim every label in 0..@label_names.size {
+    if @is_label(label, axis, name) { succeeds and result == label }
+  }
+
   @label_numbers[axis].get(name) else fail :unknown_label(@axes[axis], name)
 }
 
 internal fn Table.place_named(self, labels: [Text]) -> List<Size> fails TableError {
+  claim if succeeds { @is_named(result, labels) }
+  claim every place: List<Size> {
+    if @is_named(place, labels) { succeeds and result == place }
+  }
+
   if labels.size != @axes.size { fail :wrong_label_count(labels) }
   List.filled_by(labels.size, axis => @label_named(axis, labels[axis]))
 }
@@ -109,4 +213,11 @@ internal fn Table.names_of(self, place: [Size]) -> List<Text> {
 }
 
 // Returns the number of the cell at a place, or none for a hole.
-internal fn Table.cell_at(self, place: [Size]) -> Size? { @cell_numbers.get(place) }
+internal fn Table.cell_at(self, place: [Size]) -> Size? {
+  claim if result is some(cell) { cell < @layout.cells.size and @layout.cells[cell] == place }
+  claim every cell, its_place in @layout.cells {
+    if its_place == place { result == cell }
+  }
+
+  @cell_numbers.get(place)
+}
