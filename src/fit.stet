@@ -39,9 +39,22 @@ pub type Fit<N: Value> {
   claim @parts.add_up_to(@table.values, @table.layout)
   claim @groups.are_sound_for(@table.layout)
 
+// Whether `cell` has the labels and the parts of the cell with this number.
+pub spec fn Fit.is_cell(self, number: Int, cell: Cell<N>) -> Bool {
+  @table.is_labeled(number, cell.labels)
+    and identical(cell.value, @table.values[number])
+    and identical(cell.leftover, @parts.leftovers[number])
+    and cell.effects.size == cell.labels.size
+    and every axis, label in @table.layout.cells[number] {
+      identical(cell.effects[axis], @parts.effects[label])
+    }
+}
+
 pub fn polish<N: Value>(take table: Table<N>, options: Options) -> Fit<N>
     fails EmptyTable | Overflow {
   claim if succeeds { identical(result.table, old table) }
+  claim (fails EmptyTable) == (old table).values.is_empty()
+  claim terminates
 
   should_refit = table.layout.has_holes()
   polish_with(table, options, should_refit)
@@ -79,26 +92,68 @@ pub fn Fit.overall(self) -> N { @parts.overall }
 
 // What a label adds to each of its cells.
 pub fn Fit.effect(self, axis: Str, label: Str) -> N fails TableError {
+  claim if succeeds {
+    any at, name in @table.axes {
+      name == axis and any number in 0..@parts.effects.size { @table.is_label(number, at, label) }
+    }
+  }
+
+  claim every at, name in @table.axes {
+    every number, amount in @parts.effects {
+      if name == axis and @table.is_label(number, at, label) {
+        succeeds and identical(result, amount)
+      }
+    }
+  }
+
   @parts.effects[@table.label_named(@table.axis_named(axis), label)]
 }
 
 // The effects of an axis's labels, in the order that those first appeared.
 pub fn Fit.effects(self, axis: Str) -> List<Effect<N>> fails TableError {
+  claim succeeds == any name in @table.axes { name == axis }
+
+  // Each label on the axis is listed once, with the amount that `effect` gives.
+  claim if succeeds {
+    every effect in result { identical(@effect(axis, effect.label), effect.amount) }
+      and result.all_distinct(effect => effect.label)
+  }
+
+  claim every at, name in @table.axes {
+    every number, label in @table.label_names {
+      if name == axis and @table.is_label(number, at, label) {
+        succeeds and any effect in result { effect.label == label }
+      }
+    }
+  }
+
   labels = @table.layout.labels_on(@table.axis_named(axis))
   labels.map(label => Effect { label: @table.label_names[label], amount: @parts.effects[label] })
 }
 
 // Returns the parts of an observed cell, or none for a hole.
 pub fn Fit.cell(self, labels: [Text]) -> Cell<N>? fails TableError {
+  claim if succeeds and result is not none { @table.is_observed(labels) }
+  claim every number in 0..@table.values.size {
+    if @table.is_labeled(number, labels) {
+      succeeds and result is some(cell) and @is_cell(number, cell)
+    }
+  }
+
   @cell_numbered(try @table.cell_at(@table.place_named(labels)))
 }
 
 // Every observed cell, in the order that they were added.
 pub fn Fit.cells(self) -> List<Cell<N>> {
+  claim result.size == @table.values.size
+    and every number, cell in result { @is_cell(number, cell) }
+
   List.filled_by(@table.values.size, cell => @cell_numbered(cell))
 }
 
 fn Fit.cell_numbered(self, cell: Size) -> Cell<N> {
+  claim @is_cell(cell, result)
+
   place = @table.layout.cells[cell]
   Cell {
     labels: @table.names_of(place),
@@ -116,6 +171,10 @@ pub fn Fit.spread(self) -> F64? { outliers.spread(@parts.leftovers, @free_effect
 // The spread counts as at least half a unit in the last decimal place that the table's cells need,
 // if that's one of the first six.
 pub fn Fit.outliers(self, cutoff: Cutoff = 3.5) -> List<Cell<N>> {
+  claim every cell in result {
+    any number in 0..@table.values.size { @is_cell(number, cell) }
+  }
+
   spread = @spread() else return []
   noise = max(@noise, decimals.half_unit(@table.values))
   found = outliers.find(@table.layout, @parts, spread, noise, cutoff)

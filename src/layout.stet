@@ -38,9 +38,33 @@ pub fn Layout.add_cell(edit self, take labels: List<Size>) {
   @cells.push(labels)
 }
 
+// Whether these are all of an axis's labels, in the order that they were added.
+pub spec fn Layout.lists_labels_on(self, axis: Int, labels: [Size]) -> Bool {
+  is_rising(labels)
+    and every label in labels { label < @axis_of.size and @axis_of[label] == axis }
+    and every label, its_axis in @axis_of {
+      if its_axis == axis { labels.has(label) }
+    }
+}
+
+spec fn is_rising(labels: [Size]) -> Bool {
+  every later, label in labels {
+    every earlier in 0..later { labels[earlier] < label }
+  }
+}
+
 pub fn Layout.labels_on(self, axis: Size) -> List<Size> {
+  claim @lists_labels_on(axis, result)
+
   var labels = List<Size>()
   for label, its_axis in @axis_of {
+    invariant every earlier in labels { earlier < label and @axis_of[earlier] == axis }
+    invariant every earlier in 0..label {
+      if @axis_of[earlier] == axis { labels.has(earlier) }
+    }
+
+    invariant is_rising(labels)
+
     if its_axis == axis { labels.push(label) }
   }
 
