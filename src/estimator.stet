@@ -23,8 +23,9 @@ pub fn of<N: Value>(fit: Fit<N>) -> Estimator<N> {
 
 // Returns the fitted value for a hole or an observed cell, or the reason that there's none.
 pub fn Estimator.estimate(self, labels: [Text]) -> Estimate<N> fails TableError | Overflow {
-  claim if succeeds and result is :fitted(_) {
-    are_connected(@fit.table.place_named(labels), @fit.table.layout.cells)
+  claim if succeeds {
+    (result is :disconnected)
+      == not are_connected(@fit.table.place_named(labels), @fit.table.layout.cells)
   }
 
   @estimate_at(@fit.table.place_named(labels))
@@ -32,6 +33,9 @@ pub fn Estimator.estimate(self, labels: [Text]) -> Estimate<N> fails TableError 
 
 fn Estimator.estimate_at(self, place: [Size]) -> Estimate<N> fails Overflow {
   claim if succeeds and result is :fitted(_) { are_connected(place, @fit.table.layout.cells) }
+  claim if succeeds and result is :disconnected and @fit.table.layout.is_place(place) {
+    not are_connected(place, @fit.table.layout.cells)
+  }
 
   if not @fit.groups.connect(place) { return :disconnected }
   if not @slack.determines(place) { return :undetermined }

@@ -37,7 +37,7 @@ pub type Fit<N: Value> {
   internal readonly noise: F64,  // How much of a leftover may be due to rounding alone.
 }
   claim @parts.add_up_to(@table.values, @table.layout)
-  claim @groups.are_sound_for(@table.layout)
+  claim @groups.are_right_for(@table.layout)
 
 // Whether `cell` has the labels and the parts of the cell with this number.
 pub spec fn Fit.is_cell(self, number: Int, cell: Cell<N>) -> Bool {

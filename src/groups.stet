@@ -4,56 +4,77 @@
 import graph { UnionFind }
 import ./layout { Layout }
 
-// Whether the labels are all in `side`, or all outside it.
-pub spec fn is_on_one_side(labels: [Size], side: Set<Int>) -> Bool {
-  every label in labels { side.has(label) == side.has(labels[0]) }
+// Whether the labels are all on the same side. `sides` has a side for each label.
+pub spec fn is_on_one_side(labels: [Size], sides: [Size]) -> Bool {
+  every label in labels { sides.get(label) == sides.get(labels[0]) }
 }
 
-// Whether no observed cell links a label in `side` to one outside it.
-pub spec fn is_cut_off(side: Set<Int>, cells: [List<Size>]) -> Bool {
-  every cell in cells { is_on_one_side(cell, side) }
+// Whether no observed cell links labels on different sides.
+pub spec fn cuts_no_cell(sides: [Size], cells: [List<Size>]) -> Bool {
+  every cell in cells { is_on_one_side(cell, sides) }
 }
 
 // Labels are connected if there's no way to part them without cutting through an observed cell.
 pub spec fn are_connected(labels: [Size], cells: [List<Size>]) -> Bool {
-  every side: Set<Int> {
-    if is_cut_off(side, cells) { is_on_one_side(labels, side) }
+  every sides: List<Size> {
+    if cuts_no_cell(sides, cells) { is_on_one_side(labels, sides) }
   }
 }
 
 pub type Groups { leader_of: List<Size> }
 
-// Whether each label is connected to its group's leader.
-pub spec fn Groups.are_sound_for(self, layout: Layout) -> Bool {
-  @leader_of.size == layout.axis_of.size and every side: Set<Int> {
-    if is_cut_off(side, layout.cells) {
-      every label, leader in @leader_of { side.has(label) == side.has(leader) }
+// Whether each label is connected to its group's leader, and no cell links two groups.
+pub spec fn Groups.are_right_for(self, layout: Layout) -> Bool {
+  @leader_of.size == layout.axis_of.size
+    and cuts_no_cell(@leader_of, layout.cells)
+    and every sides: List<Size> {
+      if cuts_no_cell(sides, layout.cells) {
+        every label, leader in @leader_of { sides.get(label) == sides.get(leader) }
+      }
+    }
+}
+
+spec fn respects_cuts(sets: UnionFind, cells: [List<Size>]) -> Bool {
+  every sides: List<Size> {
+    if cuts_no_cell(sides, cells) {
+      every label: Size { sides.get(label) == sides.get(sets.smallest_in_set(label)) }
     }
   }
 }
 
-spec fn respects_cuts(sets: UnionFind, cells: [List<Size>]) -> Bool {
-  every side: Set<Int> {
-    if is_cut_off(side, cells) {
-      every label: Size { side.has(label) == side.has(sets.smallest_in_set(label)) }
-    }
+spec fn joins(sets: UnionFind, labels: [Size]) -> Bool {
+  every label in labels {
+    sets.smallest_in_set(label) == sets.smallest_in_set(labels[0])
   }
 }
 
 pub fn Groups.new(layout: Layout) -> Groups {
-  claim result.are_sound_for(layout)
+  claim result.are_right_for(layout)
 
   var sets = UnionFind.new()
-  for cell in layout.cells {
+  for done, cell in layout.cells {
     invariant respects_cuts(sets, layout.cells)
+    invariant every earlier in 0..done { joins(sets, layout.cells[earlier]) }
 
-    for label in cell { _ = sets.union(cell[0], label) }
+    for at, label in cell {
+      invariant respects_cuts(sets, layout.cells)
+      invariant every earlier in 0..done { joins(sets, layout.cells[earlier]) }
+      invariant joins(sets, cell[..at])
+
+      _ = sets.union(cell[0], label)
+    }
   }
 
   Groups { leader_of: sets.labels(layout.label_count()) }
 }
 
 pub fn Groups.connect(self, labels: [Size]) -> Bool {
+  claim every layout: Layout {
+    if @are_right_for(layout) and layout.is_place(labels) {
+      result == are_connected(labels, layout.cells)
+    }
+  }
+
   labels.all(label => @leader_of[label] == @leader_of[labels[0]])
 }
 
