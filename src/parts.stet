@@ -50,10 +50,28 @@ pub fn Parts.new(values: [N], layout: Layout) -> Parts<N> {
   }
 }
 
+pub spec fn Parts.exact_fitted(self, labels: [Size]) -> Int {
+  @overall.exact() + effect_total(@effects, labels)
+}
+
+// Whether the sum stays in range as each of these labels' effects is added to the overall value.
+pub spec fn Parts.has_room_at(self, labels: [Size]) -> Bool {
+  every count in 1..=labels.size { N.has_room_for(@exact_fitted(labels[..count])) }
+}
+
 // The overall value plus the effects of these labels.
 pub fn Parts.fitted(self, labels: [Size]) -> N fails Overflow {
+  claim if succeeds { result.exact() == @exact_fitted(labels) } else { not @has_room_at(labels) }
+
   var total = @overall
-  for label in labels { total = total.plus(@effects[label]) }
+  for at, label in labels {
+    invariant total.exact() == @exact_fitted(labels[..at])
+
+    prove @exact_fitted(labels[..at + 1]) == total.exact() + effect_of(@effects, label)
+
+    total = total.plus(@effects[label])
+  }
+
   total
 }
 

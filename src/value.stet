@@ -16,6 +16,9 @@ pub trait Value: Plain + Copy + Equal {
   // claims say nothing about them.
   spec exact(self) -> Int
 
+  // Whether an exact sum is sure to fit in this type. For floats, none is.
+  spec has_room_for(sum: Int) -> Bool
+
   zero() -> Self uses nothing
     claim terminates
     claim result.exact() == 0
@@ -26,6 +29,7 @@ pub trait Value: Plain + Copy + Equal {
   plus(self, other: Self) -> Self fails Overflow uses nothing
     claim terminates
     claim if succeeds { result.exact() == @exact() + other.exact() }
+    claim if Self.has_room_for(@exact() + other.exact()) { succeeds }
 
   minus(self, other: Self) -> Self fails Overflow uses nothing
     claim terminates
@@ -51,6 +55,7 @@ pub trait Value: Plain + Copy + Equal {
 
 pub Int is Value {
   spec fn exact(self) -> Int { self }
+  spec fn has_room_for(sum: Int) -> Bool { Int.min_value() <= sum <= Int.max_value() }
   fn zero() -> Int { 0 }
   fn is_whole() -> Bool { true }
   fn plus(self, other: Int) -> Int { @checked_add(other) else fail Overflow {} }
@@ -67,6 +72,7 @@ pub Int is Value {
 
 pub F64 is Value {
   spec fn exact(self) -> Int { 0 }
+  spec fn has_room_for(_sum: Int) -> Bool { false }
   fn zero() -> F64 { 0.0 }
   fn is_whole() -> Bool { false }
   fn plus(self, other: F64) -> F64 { finite(self + other) }
