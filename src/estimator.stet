@@ -21,16 +21,22 @@ pub spec fn is_justified<N: Value>(estimate: Estimate<N>, place: [Size], fit: Fi
   match estimate {
     :fitted(value) => is_connected and value.exact() == fit.parts.exact_fitted(place)
     :disconnected => not is_connected
-    :undetermined => is_connected
+    :undetermined => is_connected and fit.table.axes.size > 2
   }
 }
 
-pub type Estimator<N: Value> { internal readonly fit: read Fit<N>, slack: Slack }
+pub type Estimator<N: Value> {
+  internal readonly fit: read Fit<N>,
+  // Two axes need none, since a chain of cells then determines any hole that it links.
+  slack: Slack?,
+}
+  claim (@slack is not none) == (@fit.table.axes.size > 2)
 
 pub fn of<N: Value>(fit: Fit<N>) -> Estimator<N> {
   claim identical(result.fit, fit)
 
-  Estimator { fit, slack: Slack.new(fit.table.layout) }
+  layout = fit.table.layout
+  Estimator { fit, slack: if layout.axis_count > 2 { Slack.new(layout) } else { none } }
 }
 
 // Returns the fitted value for a hole or an observed cell, or the reason that there's none.
@@ -48,7 +54,7 @@ fn Estimator.estimate_at(self, place: [Size]) -> Estimate<N> fails Overflow {
   claim if succeeds { is_justified(result, place, @fit) } else { not @fit.parts.has_room_at(place) }
 
   if not @fit.groups.connect(place) { return :disconnected }
-  if not @slack.determines(place) { return :undetermined }
+  if @slack is some(slack) and not slack.determines(place) { return :undetermined }
   :fitted(@fit.parts.fitted(place))
 }
 

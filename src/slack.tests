@@ -1,4 +1,5 @@
 import random
+import ../oddities { polish }
 import ../tests/samples { empty_table, names }
 
 // The rank of the matrix that has a row for each place and a column for each label, by Bareiss's
@@ -38,9 +39,12 @@ test "a place is determined just when observing it would add nothing to the rank
   rank = exact_rank(layout.cells, layout.label_count())
   expect elimination_order(layout).sorted() == List.filled_by(layout.cells.size, cell => cell)
   places = layout.places().list()
+  fit = polish(table)
+  estimator = fit.estimator()
   for place in rng.sample(places, min(places.size, 12)) {
     rank_with_it = exact_rank(layout.cells + [place], layout.label_count())
     expect slack.determines(place) == (rank_with_it == rank)
+    expect (estimator.estimate(table.names_of(place)) is :fitted(_)) == (rank_with_it == rank)
   }
 }
 
