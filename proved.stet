@@ -1,6 +1,8 @@
 // The package's promises, stated in terms of the calls that a user makes.
 
-import ./oddities { Options, Table, polish }
+import ./oddities { Fit, Hole, Options, Table, polish }
+import ./src/estimator { is_justified }
+import ./src/lemmas { is_partly_in }
 import ./src/value { Value }
 
 // A whole-number table's parts add up exactly. This holds for any `max_sweeps`, and so after every
@@ -70,13 +72,113 @@ fn finds_by_labels<N: Value>(
   )
 }
 
-// A generic function is only proved for the types that it's called with.
-pub fn hold_for_both_types(
-  axes: [Text],
-  whole: [Entry<Int>],
-  floats: [Entry<F64>],
-  options: Options,
-) {
-  _ = finds_by_labels(axes, whole, options)
-  _ = finds_by_labels(axes, floats, options)
+// `holes` lists every hole just once and nothing else, each with an estimate that's justified.
+fn all_holes<N: Value>(fit: Fit<N>) -> List<Hole<N>> {
+  spec table = fit.table
+  claim if succeeds { result.all_distinct(hole => hole.labels) }
+  claim if succeeds {
+    every hole in result { is_justified_hole(hole, fit) }
+  }
+
+  claim if succeeds {
+    every place: List<Size> { table.is_hole(place) == is_listed(place, result, table) }
+  }
+
+  var holes = fit.holes(), listed = List<Hole<N>>()
+  loop {
+    invariant holes.are_of(fit)
+    invariant listed.all_distinct(hole => hole.labels)
+    invariant every hole in listed { is_justified_hole(hole, fit) }
+    invariant every place: List<Size> {
+      table.is_hole(place) == (holes.has_ahead(place) or is_listed(place, listed, table))
+        and not (holes.has_ahead(place) and is_listed(place, listed, table))
+    }
+
+    listed.push(holes.next() else return listed)
+  }
+}
+
+spec fn is_listed<N: Value>(place: [Size], holes: [Hole<N>], table: Table<N>) -> Bool {
+  any hole in holes { table.is_named(place, hole.labels) }
+}
+
+spec fn is_justified_hole<N: Value>(hole: Hole<N>, fit: Fit<N>) -> Bool {
+  any place: List<Size> {
+    fit.table.is_named(place, hole.labels) and is_justified(hole.estimate, place, fit)
+  }
+}
+
+// A fitted hole is exactly the overall value plus what `effect` gives for each of its labels.
+pub fn fitted_hole_adds_up(fit: Fit<Int>, at: Int) -> ProofOnly<Bool> {
+  claim if succeeds { result }
+
+  holes = all_holes(fit)
+  hole = holes.get(at) else return proof_only(true)
+  :fitted(value) = hole.estimate else return proof_only(true)
+  var effects = List<Int>()
+  for axis, name in fit.table.axes {
+    invariant effects.size == axis and every place: List<Size> {
+      if fit.table.is_named(place, hole.labels) { lemmas.has_effects(fit, place[..axis], effects) }
+    }
+
+    effects.push(fit.effect(name, hole.labels[axis]))
+  }
+
+  prove every place: List<Size> {
+    if lemmas.has_effects(fit, place, effects) and is_justified(hole.estimate, place, fit) {
+      value == fit.overall() + effects.sum()
+    }
+  } by {
+    lemmas.fitted_is_sum(fit, place, effects)
+  }
+
+  proof_only(value == fit.overall() + effects.sum())
+}
+
+// These two say what being connected comes to, by name, so that they'd catch a slip in its
+// definition. If three corners of a rectangle are observed, the fourth is filled.
+fn fills_a_corner<N: Value>(fit: Fit<N>, rows: [Text; 2], columns: [Text; 2]) -> Bool {
+  claim if succeeds { result }
+
+  table = fit.table
+  has_three_corners = table.has([rows[0], columns[0]])
+    and table.has([rows[0], columns[1]])
+    and table.has([rows[1], columns[0]])
+  not has_three_corners or fit.estimator().estimate([rows[1], columns[1]]) is :fitted(_)
+}
+
+// If each cell has all of its labels in a block or none, a hole that's partly in it stays empty.
+fn keeps_blocks_apart<N: Value>(fit: Fit<N>, block: Set<Text>, labels: [Text]) -> ProofOnly<Bool> {
+  claim if succeeds { result }
+
+  cells = fit.cells()
+  estimate = fit.estimator().estimate(labels)
+  prove every place: List<Size> {
+    if fit.table.is_named(place, labels) and is_justified(estimate, place, fit) {
+      estimate is :disconnected
+        or not is_partly_in(block, labels)
+        or any cell in cells { is_partly_in(block, cell.labels) }
+    }
+  } by {
+    lemmas.a_cell_links(fit, cells, block, place, labels, estimate)
+  }
+
+  proof_only(
+    estimate is :disconnected
+      or not is_partly_in(block, labels)
+      or any cell in cells { is_partly_in(block, cell.labels) },
+  )
+}
+
+// A generic function is only proved for the types that it's called with. Any arguments will do.
+pub fn call_with_both_types(whole: Fit<Int>, floats: Fit<F64>) {
+  call_with(whole)
+  call_with(floats)
+}
+
+fn call_with<N: Value>(fit: Fit<N>) {
+  _ = finds_by_labels<N>(fit.table.axes, [], fit.options)
+  _ = all_holes(fit)
+  _ = fills_a_corner(fit, ["a", "b"], ["a", "b"])
+  _ = keeps_blocks_apart(fit, Set(), ["a", "b"])
 }

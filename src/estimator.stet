@@ -70,7 +70,7 @@ pub spec fn Holes.has_ahead(self, place: [Size]) -> Bool {
 
 pub fn holes_of<N: Value>(fit: Fit<N>) -> Holes<N> {
   claim result.are_of(fit)
-  claim every place: List<Size> { result.has_ahead(place) == fit.table.layout.is_hole(place) }
+  claim every place: List<Size> { result.has_ahead(place) == fit.table.is_hole(place) }
 
   Holes { estimator: of(fit), places: fit.table.layout.places() }
 }

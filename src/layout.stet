@@ -22,10 +22,6 @@ pub spec fn Layout.is_place(self, labels: [Size]) -> Bool {
     and every axis, label in labels { label < @axis_of.size and @axis_of[label] == axis }
 }
 
-pub spec fn Layout.is_hole(self, place: [Size]) -> Bool {
-  @is_place(place) and not @cells.has(place)
-}
-
 pub fn Layout.label_count(self) -> Size { @axis_of.size }
 
 pub fn Layout.add_label(edit self, axis: Size) -> Size {

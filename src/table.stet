@@ -87,6 +87,10 @@ pub spec fn Table.is_observed(self, labels: [Text]) -> Bool {
   any cell in 0..@values.size { @is_labeled(cell, labels) }
 }
 
+pub spec fn Table.is_hole(self, place: [Size]) -> Bool {
+  @layout.is_place(place) and not @layout.cells.has(place)
+}
+
 // Makes an empty table. The axes are swept in the order that they're given here.
 pub fn Table.new(axes: [Text]) -> Table<N> fails TableError {
   claim succeeds == (axes.size >= 2 and are_distinct(axes))
