@@ -1,8 +1,9 @@
 // The package's promises, stated in terms of the calls that a user makes.
 
-import ./oddities { Fit, Hole, Options, Table, polish }
+import ./oddities { Fit, Hole, Options, Scale, Table, polish, rescale, rescale_lossy }
 import ./src/estimator { is_justified }
 import ./src/lemmas { is_partly_in }
+import ./src/scale as scales { has_cells, is_on_scale, kept_cells }
 import ./src/value { Value }
 
 // A whole-number table's parts add up exactly. This holds for any `max_sweeps`, and so after every
@@ -170,6 +171,30 @@ fn keeps_blocks_apart<N: Value>(fit: Fit<N>, block: Set<Text>, labels: [Text]) -
   )
 }
 
+// `rescale` keeps every cell with its labels, and fails only if one of them is off the scale.
+fn rescales_all<N: Value>(table: Table<N>, scale: Scale) -> Table<F64> {
+  claim succeeds == every value in table.values { is_on_scale(value, scale) }
+  claim if succeeds {
+    has_cells(result, range_list(0, table.values.size), table, scale)
+  }
+
+  rescale(table, scale)
+}
+
+// `rescale_lossy` leaves out just the cells that are off the scale, and invents none.
+fn rescales_the_rest<N: Value>(table: Table<N>, scale: Scale) -> Table<F64> {
+  claim has_cells(result, kept_cells(table.values, scale, table.values.size), table, scale)
+  claim every labels: List<Text> {
+    result.has(labels) == any cell, value in table.values {
+      table.is_labeled(cell, labels) and is_on_scale(value, scale)
+    }
+  } by {
+    lemmas.has_just_kept_cells(result, table, scale, labels)
+  }
+
+  rescale_lossy(table, scale)
+}
+
 // A generic function is only proved for the types that it's called with. Any arguments will do.
 pub fn call_with_both_types(whole: Fit<Int>, floats: Fit<F64>) {
   call_with(whole)
@@ -181,4 +206,6 @@ fn call_with<N: Value>(fit: Fit<N>) {
   _ = all_holes(fit)
   _ = fills_a_corner(fit, ["a", "b"], ["a", "b"])
   _ = keeps_blocks_apart(fit, Set(), ["a", "b"])
+  _ = rescales_all(fit.table, :logarithm)
+  _ = rescales_the_rest(fit.table, :logarithm)
 }

@@ -3,6 +3,8 @@
 import ./estimator { Estimate, is_justified }
 import ./fit { Cell, Fit }
 import ./groups { cuts_no_cell, is_on_one_side }
+import ./scale { Scale, has_cells, is_on_scale, kept_cells }
+import ./table { Table }
 import ./value { Value }
 
 pub spec fn has_effects(fit: Fit<Int>, place: [Size], effects: [Int]) -> Bool {
@@ -44,4 +46,37 @@ pub proof fn a_cell_links<N: Value>(
 
   prove cuts_no_cell(sides, fit.table.layout.cells)
     or any cell in cells { is_partly_in(block, cell.labels) }
+}
+
+pub proof fn has_just_kept_cells<N: Value>(
+  scaled: Table<F64>,
+  table: Table<N>,
+  scale: Scale,
+  labels: [Text],
+) {
+  require has_cells(scaled, kept_cells(table.values, scale, table.values.size), table, scale)
+  claim scaled.is_observed(labels) == any cell, value in table.values {
+    table.is_labeled(cell, labels) and is_on_scale(value, scale)
+  }
+
+  kept = kept_cells(table.values, scale, table.values.size)
+  prove every at, cell in kept {
+    scaled.is_labeled(at, labels) == table.is_labeled(cell, labels)
+  }
+
+  prove every cell in kept {
+    0 <= cell < table.values.size and is_on_scale(table.values[cell], scale)
+  }
+
+  prove every cell, value in table.values {
+    if is_on_scale(value, scale) { kept.has(cell) }
+  } by {
+    prove range_list(0, table.values.size)[cell] == cell
+  }
+
+  prove every at in 0..scaled.values.size {
+    if scaled.is_labeled(at, labels) {
+      table.is_labeled(kept[at], labels) and is_on_scale(table.values[kept[at]], scale)
+    }
+  }
 }

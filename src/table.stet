@@ -91,6 +91,29 @@ pub spec fn Table.is_hole(self, place: [Size]) -> Bool {
   @layout.is_place(place) and not @layout.cells.has(place)
 }
 
+// Whether a cell of one table has the same labels as a cell of another.
+pub spec fn share_labels<A: Value, B: Value>(
+  a: Table<A>,
+  in_a: Int,
+  b: Table<B>,
+  in_b: Int,
+) -> Bool {
+  0 <= in_a < a.values.size
+    and 0 <= in_b < b.values.size
+    and a.axes.size == b.axes.size
+    and every axis, label in a.layout.cells[in_a] {
+      a.label_names[label] == b.label_names[b.layout.cells[in_b][axis]]
+    }
+}
+
+pub proof fn labels_differ<N: Value>(table: Table<N>, one: Int, other: Int) {
+  claim if share_labels(table, one, table, other) { one == other }
+
+  if share_labels(table, one, table, other) {
+    prove table.layout.cells[one] == table.layout.cells[other]
+  }
+}
+
 // Makes an empty table. The axes are swept in the order that they're given here.
 pub fn Table.new(axes: [Text]) -> Table<N> fails TableError {
   claim succeeds == (axes.size >= 2 and are_distinct(axes))
