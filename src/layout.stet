@@ -11,6 +11,9 @@ pub type Layout {
 }
   claim @cells_of.size == @axis_of.size
   claim every cell in @cells { @is_place(cell) }
+  claim every cells in @cells_of {
+    every cell in cells { cell < @cells.size }
+  }
 
 pub fn Layout.new(axis_count: AxisCount) -> Layout {
   Layout { axis_count, axis_of: [], cells_of: [], cells: [] }

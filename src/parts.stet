@@ -75,16 +75,73 @@ pub fn Parts.fitted(self, labels: [Size]) -> N fails Overflow {
   total
 }
 
+fn median_leftover<N: Value>(leftovers: [N], layout: Layout, label: Size) -> N? {
+  require leftovers.size == layout.cells.size, label < layout.axis_of.size
+  claim never panics
+  claim terminates
+
+  median(layout.cells_of[label].map(cell => leftovers[cell]))
+}
+
+// The leftovers after a sweep, which depend only on those before it: each loses its label's median.
+pub spec fn after_sweep<N: Value>(leftovers: [N], layout: Layout, axis: Int) -> [N] {
+  require leftovers.size == layout.cells.size, 0 <= axis < layout.axis_count
+  claim result.size == leftovers.size
+
+  range_list(0, leftovers.size).map(cell => {
+    middle = median_leftover(leftovers, layout, layout.cells[cell][axis]) else N.zero()
+    difference(leftovers[cell], middle) else N.zero()
+  })
+}
+
+// A spec function can't fail, so this gives none for an overflow.
+fn difference<N: Value>(a: N, b: N) -> N? {
+  a.minus(b) catch _ { return none }
+}
+
+// Whether each leftover has lost just the amount for its label on this axis.
+spec fn have_lost<N: Value>(
+  leftovers: [N],
+  before: [N],
+  amounts: [N],
+  layout: Layout,
+  axis: Size,
+) -> Bool {
+  axis < layout.axis_count
+    and amounts.size == layout.axis_of.size
+    and leftovers.size <= before.size == layout.cells.size
+    and every cell, leftover in leftovers {
+      difference(before[cell], amounts[layout.cells[cell][axis]]) is some(rest)
+        and identical(leftover, rest)
+    }
+}
+
 // Moves the median leftover of each label on an axis into that label's effect, and then the median
 // of those effects into the overall value. Returns the size of the largest median leftover.
 pub fn Parts.sweep(edit self, layout: Layout, axis: Size) -> F64 fails Overflow {
   proved require axis < layout.axis_count
   proved require @effects.size == layout.axis_of.size, @leftovers.size == layout.cells.size
   claim if succeeds { @same_totals(old self, layout) }
+  claim if succeeds {
+    identical(@leftovers, after_sweep(old @leftovers, layout, axis))
+  }
+
+  // None is a NaN.
+  claim if succeeds {
+    every leftover in @leftovers { leftover == leftover }
+  }
 
   var medians = List.filled(@effects.size, N.zero()), largest = 0.0
-  for label in layout.labels_on(axis) {
-    middle = median(layout.cells_of[label].map(cell => @leftovers[cell])) else continue
+  labels = layout.labels_on(axis)
+  for at, label in labels {
+    invariant every i, other in labels {
+      identical(
+        medians[other],
+        if i < at { median_leftover(@leftovers, layout, other) else N.zero() } else { N.zero() },
+      )
+    }
+
+    middle = median_leftover(@leftovers, layout, label) else continue
     medians[label] = middle
     largest = max(largest, middle.to_float().abs())
   }
@@ -99,6 +156,7 @@ pub fn Parts.absorb(edit self, layout: Layout, axis: Size, amounts: [N]) fails O
   proved require axis < layout.axis_count, amounts.size == @effects.size
   proved require @effects.size == layout.axis_of.size, @leftovers.size == layout.cells.size
   claim if succeeds { @same_totals(old self, layout) }
+  claim if succeeds { have_lost(@leftovers, old @leftovers, amounts, layout, axis) }
 
   effects = layout.labels_on(axis).map(label => @effects[label].plus(amounts[label]))
   @shift(layout, axis, amounts, median(effects) else N.zero())
@@ -110,9 +168,12 @@ pub fn Parts.shift(edit self, layout: Layout, axis: Size, amounts: [N], common: 
   proved require axis < layout.axis_count, amounts.size == @effects.size
   proved require @effects.size == layout.axis_of.size, @leftovers.size == layout.cells.size
   claim if succeeds { @same_totals(old self, layout) }
+  claim if succeeds { have_lost(@leftovers, old @leftovers, amounts, layout, axis) }
 
   spec before = self
   for cell, labels in layout.cells {
+    invariant have_lost(@leftovers[..cell], before.leftovers, amounts, layout, axis)
+    invariant every i in cell..@leftovers.size { identical(@leftovers[i], before.leftovers[i]) }
     invariant every i in 0..@leftovers.size {
       @leftovers[i].exact()
         == before.leftovers[i].exact()

@@ -20,6 +20,7 @@ pub trait Value: Plain + Copy + Equal {
   spec has_room_for(sum: Int) -> Bool
 
   zero() -> Self uses nothing
+    claim never panics
     claim terminates
     claim result.exact() == 0
 
@@ -32,13 +33,17 @@ pub trait Value: Plain + Copy + Equal {
     claim if Self.has_room_for(@exact() + other.exact()) { succeeds }
 
   minus(self, other: Self) -> Self fails Overflow uses nothing
+    claim never panics
     claim terminates
     claim if succeeds { result.exact() == @exact() - other.exact() }
+    claim if succeeds { result == result }  // It isn't a NaN.
 
   halfway_to(self, other: Self) -> Self uses nothing
+    claim never panics
     claim terminates
 
   is_below(self, other: Self) -> Bool uses nothing
+    claim never panics
     claim terminates
 
   to_float(self) -> F64 uses nothing
