@@ -195,6 +195,41 @@ fn rescales_the_rest<N: Value>(table: Table<N>, scale: Scale) -> Table<F64> {
   rescale_lossy(table, scale)
 }
 
+fn polish_for<N: Value>(table: Table<N>, options: Options, rounds: Size) -> Fit<N> {
+  polish(table, Options { ..options, max_sweeps: rounds * table.axes.size })
+}
+
+// Say that the sweeps are cut short after two different rounds, and have the same leftovers both
+// times. Then they stop by themselves within three times the later one. The refit follows round 1,
+// so this starts from round 2.
+fn stops_a_cycle<N: Value>(
+  table: Table<N>,
+  options: Options,
+  first: Size,
+  again: Size,
+) -> ProofOnly<Bool> {
+  require 2 <= first < again
+  claim if succeeds { result }
+
+  (earlier, later) = (polish_for(table, options, first), polish_for(table, options, again))
+  (before, after) = (earlier.cells(), later.cells())
+  fit = polish(table, options)
+  proof lemmas.cycle_is_stopped(earlier, later, fit, first, again)
+  prove if every at, cell in before { identical(cell.leftover, after[at].leftover) } {
+    lemmas.have_same_leftovers(earlier, later)
+  }
+
+  spec bound = 3 * again * table.axes.size
+  proof_only(
+    if earlier.stop is :sweep_limit
+        and later.stop is :sweep_limit
+        and every at,
+    cell in before { identical(cell.leftover, after[at].leftover) } {
+      fit.sweeps <= bound and (fit.stop is not :sweep_limit or options.max_sweeps < bound)
+    },
+  )
+}
+
 // A generic function is only proved for the types that it's called with. Any arguments will do.
 pub fn call_with_both_types(whole: Fit<Int>, floats: Fit<F64>) {
   call_with(whole)
@@ -203,6 +238,7 @@ pub fn call_with_both_types(whole: Fit<Int>, floats: Fit<F64>) {
 
 fn call_with<N: Value>(fit: Fit<N>) {
   _ = finds_by_labels<N>(fit.table.axes, [], fit.options)
+  _ = stops_a_cycle(fit.table, fit.options, 2, 3)
   _ = all_holes(fit)
   _ = fills_a_corner(fit, ["a", "b"], ["a", "b"])
   _ = keeps_blocks_apart(fit, Set(), ["a", "b"])

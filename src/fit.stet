@@ -7,7 +7,7 @@ import ./groups { Groups }
 import ./options { Options }
 import ./outliers { Cutoff }
 import ./parts { Parts }
-import ./sweeps { Stop }
+import ./sweeps { Polished, Stop }
 import ./table { Table, TableError }
 import ./value { Overflow, Value }
 
@@ -50,10 +50,30 @@ pub spec fn Fit.is_cell(self, number: Int, cell: Cell<N>) -> Bool {
     }
 }
 
+// Whether the sweeps gave a true reason for stopping, and missed no cycle. If there was a refit,
+// this is about the sweeps that came after it.
+pub spec fn Fit.stopped_rightly(self, should_refit: Bool) -> Bool {
+  (values, layout, limit) = (@table.values, @table.layout, @options.max_sweeps)
+  polished = Polished { parts: @parts, sweeps: @sweeps, noise: @noise, stop: @stop }
+  @sweeps <= limit
+    and if should_refit and limit > layout.axis_count {
+      sweeps.refitted(values, layout, @groups) returns start
+        and polished.stopped_rightly(start.0.leftovers, layout.axis_count, layout, limit)
+    } else {
+      polished.stopped_rightly(values, 0, layout, limit)
+    }
+}
+
 pub fn polish<N: Value>(take table: Table<N>, options: Options) -> Fit<N>
     fails EmptyTable | Overflow {
-  claim if succeeds { identical(result.table, old table) }
+  claim if succeeds {
+    identical(result.table, old table) and identical(result.options, options)
+  }
+
+  claim if succeeds { identical(result.groups, Groups.new(result.table.layout)) }
   claim (fails EmptyTable) == (old table).values.is_empty()
+  claim if succeeds { result.stopped_rightly(result.table.layout.has_holes()) }
+
   claim terminates
 
   should_refit = table.layout.has_holes()
@@ -66,7 +86,11 @@ internal fn polish_with<N: Value>(
   options: Options,
   should_refit: Bool,
 ) -> Fit<N> fails EmptyTable | Overflow {
-  claim if succeeds { identical(result.table, old table) }
+  claim if succeeds {
+    identical(result.table, old table) and identical(result.options, options)
+  }
+
+  claim if succeeds { result.stopped_rightly(should_refit) }
 
   if table.values.is_empty() { fail EmptyTable {} }
   groups = Groups.new(table.layout)

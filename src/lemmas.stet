@@ -3,7 +3,9 @@
 import ./estimator { Estimate, is_justified }
 import ./fit { Cell, Fit }
 import ./groups { cuts_no_cell, is_on_one_side }
+import ./rounds { after_rounds, repeat }
 import ./scale { Scale, has_cells, is_on_scale, kept_cells }
+import ./sweeps
 import ./table { Table }
 import ./value { Value }
 
@@ -77,6 +79,54 @@ pub proof fn has_just_kept_cells<N: Value>(
   prove every at in 0..scaled.values.size {
     if scaled.is_labeled(at, labels) {
       table.is_labeled(kept[at], labels) and is_on_scale(table.values[kept[at]], scale)
+    }
+  }
+}
+
+pub spec fn have_same_leftovers<N: Value>(a: Fit<N>, b: Fit<N>) -> Bool {
+  identical(a.parts.leftovers, b.parts.leftovers)
+}
+
+// Whether `polish` made both fits from the same table.
+spec fn are_alike<N: Value>(a: Fit<N>, b: Fit<N>) -> Bool {
+  identical(a.table, b.table)
+    and identical(a.groups, b.groups)
+    and a.stopped_rightly(a.table.layout.has_holes())
+    and b.stopped_rightly(a.table.layout.has_holes())
+}
+
+pub proof fn cycle_is_stopped<N: Value>(
+  earlier: Fit<N>,
+  later: Fit<N>,
+  fit: Fit<N>,
+  first: Size,
+  again: Size,
+) {
+  spec axes = fit.table.axes.size
+
+  require are_alike(fit, earlier), are_alike(fit, later), 2 <= first < again
+  require earlier.options.max_sweeps == first * axes, later.options.max_sweeps == again * axes
+
+  claim if earlier.stop is :sweep_limit
+      and later.stop is :sweep_limit
+      and have_same_leftovers(earlier, later) {
+    fit.sweeps <= 3 * again * axes
+      and (fit.stop is not :sweep_limit or fit.options.max_sweeps < 3 * again * axes)
+  }
+
+  if earlier.stop is :sweep_limit
+      and later.stop is :sweep_limit
+      and have_same_leftovers(earlier, later) {
+    (values, layout) = (fit.table.values, fit.table.layout)
+    prove first * axes > axes, again * axes > axes
+    if not layout.has_holes() {
+      prove first * axes / axes == first, first * axes % axes == 0
+      prove again * axes / axes == again, again * axes % axes == 0
+      prove repeat(values, layout, first, again)
+    } else if sweeps.refitted(values, layout, fit.groups) returns start {
+      prove (first * axes - axes) / axes == first - 1, (first * axes - axes) % axes == 0
+      prove (again * axes - axes) / axes == again - 1, (again * axes - axes) % axes == 0
+      prove repeat(start.0.leftovers, layout, first - 1, again - 1)
     }
   }
 }
