@@ -214,17 +214,17 @@ fn stops_a_cycle<N: Value>(
   (earlier, later) = (polish_for(table, options, first), polish_for(table, options, again))
   (before, after) = (earlier.cells(), later.cells())
   fit = polish(table, options)
-  proof lemmas.cycle_is_stopped(earlier, later, fit, first, again)
-  prove if every at, cell in before { identical(cell.leftover, after[at].leftover) } {
-    lemmas.have_same_leftovers(earlier, later)
+  spec is_cycle = earlier.stop is :sweep_limit
+    and later.stop is :sweep_limit
+    and every at, cell in before { identical(cell.leftover, after[at].leftover) }
+  spec bound = 3 * again * table.axes.size
+  prove if is_cycle { lemmas.have_same_leftovers(earlier, later) }
+  prove if is_cycle { lemmas.stops_within(fit, bound) } by {
+    lemmas.cycle_is_stopped(earlier, later, fit, first, again)
   }
 
-  spec bound = 3 * again * table.axes.size
   proof_only(
-    if earlier.stop is :sweep_limit
-        and later.stop is :sweep_limit
-        and every at,
-    cell in before { identical(cell.leftover, after[at].leftover) } {
+    if is_cycle {
       fit.sweeps <= bound and (fit.stop is not :sweep_limit or options.max_sweeps < bound)
     },
   )

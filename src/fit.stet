@@ -58,9 +58,9 @@ pub spec fn Fit.stopped_rightly(self, should_refit: Bool) -> Bool {
   @sweeps <= limit
     and if should_refit and limit > layout.axis_count {
       sweeps.refitted(values, layout, @groups) returns start
-        and polished.stopped_rightly(start.0.leftovers, layout.axis_count, layout, limit)
+        and polished.stopped_rightly(start.0.leftovers, layout.axis_count, layout, @options)
     } else {
-      polished.stopped_rightly(values, 0, layout, limit)
+      polished.stopped_rightly(values, 0, layout, @options)
     }
 }
 

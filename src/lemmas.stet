@@ -95,6 +95,11 @@ spec fn are_alike<N: Value>(a: Fit<N>, b: Fit<N>) -> Bool {
     and b.stopped_rightly(a.table.layout.has_holes())
 }
 
+// Whether the sweeps stopped by themselves within this many, unless their limit came first.
+pub spec fn stops_within<N: Value>(fit: Fit<N>, count: Int) -> Bool {
+  fit.sweeps <= count and (fit.stop is not :sweep_limit or fit.options.max_sweeps < count)
+}
+
 pub proof fn cycle_is_stopped<N: Value>(
   earlier: Fit<N>,
   later: Fit<N>,
@@ -105,28 +110,41 @@ pub proof fn cycle_is_stopped<N: Value>(
   spec axes = fit.table.axes.size
 
   require are_alike(fit, earlier), are_alike(fit, later), 2 <= first < again
-  require earlier.options.max_sweeps == first * axes, later.options.max_sweeps == again * axes
+  require earlier.stop is :sweep_limit, earlier.options.max_sweeps == first * axes
+  require later.stop is :sweep_limit, later.options.max_sweeps == again * axes
+  require have_same_leftovers(earlier, later)
 
-  claim if earlier.stop is :sweep_limit
-      and later.stop is :sweep_limit
-      and have_same_leftovers(earlier, later) {
-    fit.sweeps <= 3 * again * axes
-      and (fit.stop is not :sweep_limit or fit.options.max_sweeps < 3 * again * axes)
-  }
+  claim stops_within(fit, 3 * again * axes)
 
-  if earlier.stop is :sweep_limit
-      and later.stop is :sweep_limit
-      and have_same_leftovers(earlier, later) {
-    (values, layout) = (fit.table.values, fit.table.layout)
-    prove first * axes > axes, again * axes > axes
-    if not layout.has_holes() {
-      prove first * axes / axes == first, first * axes % axes == 0
-      prove again * axes / axes == again, again * axes % axes == 0
-      prove repeat(values, layout, first, again)
-    } else if sweeps.refitted(values, layout, fit.groups) returns start {
-      prove (first * axes - axes) / axes == first - 1, (first * axes - axes) % axes == 0
-      prove (again * axes - axes) / axes == again - 1, (again * axes - axes) % axes == 0
-      prove repeat(start.0.leftovers, layout, first - 1, again - 1)
-    }
+  (values, layout) = (fit.table.values, fit.table.layout)
+  prove first * axes > axes, again * axes > axes
+  if fit.options.max_sweeps <= axes {
+    prove stops_within(fit, 3 * again * axes)
+  } else if not layout.has_holes() {
+    whole_rounds(first, axes)
+    whole_rounds(again, axes)
+    prove repeat(values, layout, first, again)
+    rounds_to_sweeps(fit.sweeps, axes, 3 * again)
+    prove stops_within(fit, 3 * again * axes)
+  } else {
+    start = sweeps.refitted(values, layout, fit.groups).0.leftovers
+    whole_rounds(first - 1, axes)
+    whole_rounds(again - 1, axes)
+    prove earlier.sweeps - axes == (first - 1) * axes, later.sweeps - axes == (again - 1) * axes
+    prove repeat(start, layout, first - 1, again - 1)
+    rounds_to_sweeps(fit.sweeps - axes, axes, 3 * (again - 1))
+    prove fit.sweeps - axes <= 3 * (again - 1) * axes
+    prove stops_within(fit, 3 * again * axes)
   }
+}
+
+proof fn whole_rounds(rounds: Int, axes: Int) {
+  require rounds >= 0, axes > 0
+  claim rounds * axes / axes == rounds and rounds * axes % axes == 0
+}
+
+proof fn rounds_to_sweeps(count: Int, axes: Int, rounds: Int) {
+  require count >= 0, axes > 0
+  claim (count / axes < rounds) == (count < rounds * axes)
+  claim if count % axes == 0 and count / axes <= rounds { count <= rounds * axes }
 }

@@ -94,6 +94,19 @@ pub spec fn after_sweep<N: Value>(leftovers: [N], layout: Layout, axis: Int) -> 
   })
 }
 
+// Whether a sweep of this axis would find a median that isn't zero.
+pub spec fn moves_a_median<N: Value>(leftovers: [N], layout: Layout, axis: Int) -> Bool {
+  require leftovers.size == layout.cells.size
+
+  any label, its_axis in layout.axis_of {
+    its_axis == axis and is_move(median_leftover(leftovers, layout, label))
+  }
+}
+
+spec fn is_move<N: Value>(middle: N?) -> Bool {
+  middle is some(amount) and amount.to_float().abs() > 0.0
+}
+
 // A spec function can't fail, so this gives none for an overflow.
 fn difference<N: Value>(a: N, b: N) -> N? {
   a.minus(b) catch _ { return none }
@@ -127,6 +140,8 @@ pub fn Parts.sweep(edit self, layout: Layout, axis: Size) -> F64 fails Overflow 
   }
 
   // None is a NaN.
+  claim if succeeds and result <= 0.0 { not moves_a_median(old @leftovers, layout, axis) }
+
   claim if succeeds {
     every leftover in @leftovers { leftover == leftover }
   }
@@ -139,6 +154,10 @@ pub fn Parts.sweep(edit self, layout: Layout, axis: Size) -> F64 fails Overflow 
         medians[other],
         if i < at { median_leftover(@leftovers, layout, other) else N.zero() } else { N.zero() },
       )
+    }
+
+    invariant if largest <= 0.0 {
+      every done in labels[..at] { not is_move(median_leftover(@leftovers, layout, done)) }
     }
 
     middle = median_leftover(@leftovers, layout, label) else continue

@@ -1,7 +1,7 @@
 // The leftovers that round after round of sweeps would give. Only claims use these.
 
 import ./layout { Layout }
-import ./parts { after_sweep }
+import ./parts { after_sweep, moves_a_median }
 import ./sweeps { Stop }
 import ./value { Value }
 
@@ -27,6 +27,15 @@ pub spec fn repeat<N: Value>(start: [N], layout: Layout, first: Int, again: Int)
   0 <= first < again
     and start.size == layout.cells.size
     and identical(after_rounds(start, layout, first), after_rounds(start, layout, again))
+}
+
+// Whether a round's sweeps of the first `count` axes would find every median to be zero.
+pub spec fn moves_nothing<N: Value>(start: [N], layout: Layout, count: Int) -> Bool {
+  require start.size == layout.cells.size, count <= layout.axis_count
+
+  every axis in 0..count {
+    not moves_a_median(after_axes(start, layout, axis), layout, axis)
+  }
 }
 
 // Whether these leftovers bear out the reason for stopping, this many sweeps on from `start`.

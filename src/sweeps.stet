@@ -6,7 +6,9 @@ import ./joint
 import ./layout { Layout }
 import ./options { Options }
 import ./parts { Parts }
-import ./rounds { after_axes, after_rounds, is_true_reason, misses_no_cycle, repeat, repeat_later }
+import ./rounds {
+  after_axes, after_rounds, is_true_reason, misses_no_cycle, moves_nothing, repeat, repeat_later,
+}
 import ./value { Overflow, Value, median, sizes, typical_noise }
 
 pub type Stop =
@@ -28,22 +30,25 @@ pub spec fn Polished.stopped_rightly(
   start: [N],
   done: Int,
   layout: Layout,
-  limit: Int,
+  options: Options,
 ) -> Bool {
+  rounds = (@sweeps - done) / layout.axis_count
   start.size == layout.cells.size
     and @sweeps >= done
-    and (@stop is not :sweep_limit or @sweeps == limit)
+    and (@stop is not :sweep_limit or @sweeps == options.max_sweeps)
     and is_true_reason(@stop, @parts.leftovers, start, layout, @sweeps - done)
-    and misses_no_cycle(@stop, start, layout, (@sweeps - done) / layout.axis_count)
+    and misses_no_cycle(@stop, start, layout, rounds)
+    and if @stop is :settled and options.tolerance == 0.0 {
+      rounds >= 1
+        and moves_nothing(after_rounds(start, layout, rounds - 1), layout, layout.axis_count)
+    }
 }
 
 pub fn run<N: Value>(values: [N], layout: Layout, options: Options) -> Polished<N> fails Overflow {
   proved require values.size == layout.cells.size
   claim if succeeds { result.parts.add_up_to(values, layout) }
   claim if succeeds { result.sweeps <= options.max_sweeps }
-  claim if succeeds {
-    result.stopped_rightly(values, 0, layout, options.max_sweeps)
-  }
+  claim if succeeds { result.stopped_rightly(values, 0, layout, options) }
 
   claim terminates
 
@@ -70,10 +75,10 @@ pub fn run_with_refit<N: Value>(
   claim if succeeds { result.sweeps <= options.max_sweeps }
   claim if succeeds {
     if options.max_sweeps <= layout.axis_count {
-      result.stopped_rightly(values, 0, layout, options.max_sweeps)
+      result.stopped_rightly(values, 0, layout, options)
     } else {
       start = refitted(values, layout, groups).0.leftovers
-      result.stopped_rightly(start, layout.axis_count, layout, options.max_sweeps)
+      result.stopped_rightly(start, layout.axis_count, layout, options)
     }
   }
 
@@ -110,7 +115,7 @@ fn continue_from<N: Value>(
   claim if succeeds { result.parts.same_totals(old start, layout) }
   claim if succeeds { result.sweeps <= options.max_sweeps }
   claim if succeeds {
-    result.stopped_rightly((old start).leftovers, done, layout, options.max_sweeps)
+    result.stopped_rightly((old start).leftovers, done, layout, options)
   }
 
   spec first_leftovers = start.leftovers
@@ -132,6 +137,10 @@ fn continue_from<N: Value>(
         parts.leftovers,
         after_axes(after_rounds(first_leftovers, layout, round), layout, axis),
       )
+      invariant if change <= 0.0 {
+        moves_nothing(after_rounds(first_leftovers, layout, round), layout, axis)
+      }
+
       invariant axis == 0 or every leftover in parts.leftovers { leftover == leftover }
 
       prove (sweeps - done) / layout.axis_count == round
@@ -164,6 +173,8 @@ fn continue_from<N: Value>(
 // A change is compared with the median leftover. The usual yardstick is the sum of the leftovers,
 // but one wild cell can make that so large that any change seems little.
 fn is_little<N: Value>(change: F64, leftovers: [N], noise: F64, options: Options) -> Bool {
+  claim if result and options.tolerance == 0.0 { change <= 0.0 }
+
   change <= options.tolerance * max(median(sizes(leftovers)) else 0.0, noise)
 }
 

@@ -47,6 +47,7 @@ pub trait Value: Plain + Copy + Equal {
     claim terminates
 
   to_float(self) -> F64 uses nothing
+    claim never panics
     claim terminates
 
   // Fails if the nearest value of this type would be out of its range.
