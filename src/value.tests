@@ -26,3 +26,6 @@ expect Int.max_value().plus(1) fails Overflow {}
 expect Int.min_value().minus(1) fails Overflow {}
 expect F64.max_value().plus(F64.max_value()) fails Overflow {}
 expect F64.max_value().minus(-F64.max_value()) fails Overflow {}
+expect Int.nearest(1e19) fails Overflow {}
+expect Int.nearest(-1e19) fails Overflow {}
+expect F64.nearest(F64.infinity()) fails Overflow {}

@@ -70,3 +70,9 @@ test "a cycle is stopped and reported, with or without holes" {
 test "a cycle in the last digits counts as settled, at the default tolerance" {
   expect polish(of_tenths([4, 4], "5 4 8 9 3 5 7 1 0 9 5 3 8 3 2 4")).stop == :settled
 }
+
+test "sweeps that are only slow to settle reach the default limit, and aren't called a cycle" {
+  table = of_tenths([2, 4, 2], "1 1 1 5 5 0 _ 5 5 6 4 3 0 3 9 _")
+  expect polish(table).stop == :sweep_limit and polish(table).sweeps == 1000
+  expect polish(table, Options { max_sweeps: 100_000 }).stop == :settled
+}

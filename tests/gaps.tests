@@ -140,3 +140,21 @@ test "small products get logarithms, even if square roots would fit to within ro
 
   expect polish(table).advice()?.scale == :logarithm
 }
+
+test "a chain of cells that any effects would fit has no slope" {
+  table = sales(9, 10, (branch, month) => {
+    if branch <= month <= branch + 1 { 100 + 7 * branch * month } else { none }
+  })
+
+  expect polish(table).diagnostic_slope() is none
+  expect polish(as_floats(table)).diagnostic_slope() is none
+}
+
+// Reciprocal roots happen to fit this table a little better.
+test "a scale that's only slightly better doesn't displace the logarithm" {
+  table = sales(6, 6, (branch, month) => {
+    if branch + month > 2 { (branch + 1) * (month + 1) + branch * month % 5 } else { none }
+  })
+
+  expect polish(table).advice()?.scale == :logarithm
+}

@@ -107,3 +107,22 @@ test "a row of huge cells doesn't hide a small outlier in a table with a hole" {
 
   expect fit.outliers().map(cell => cell.value) == [5.2]
 }
+
+test "by default, an outlier is more than 3.5 spreads off" {
+  // The spread is 2.97, so these are 3.4 and 3.7 spreads.
+  leftover = each(10, 11)
+  fit = polish(of_rows<Int>([
+    [14, 15, 14],
+    [7, 4, 7],
+    [8, 2, 10],
+    [10 + leftover, 9, 10],
+    [0, 2, 0],
+  ]))
+  expect fit.spread() == 2.0 * 1.4826 and fit.cell(["3", "0"])?.leftover == leftover
+  expect fit.outliers().size == if leftover == 11 { 1 } else { 0 }
+}
+
+test "a cell that's exactly at the cutoff isn't odd" {
+  fit = polish(of_rows<Int>([[1, 2, 3], [11, 12, 13], [21, 22, 25]]))
+  expect fit.outliers(cutoff: 4.0).is_empty() and fit.outliers(cutoff: 3.99).size == 1
+}

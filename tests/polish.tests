@@ -203,3 +203,30 @@ test "every other table with no holes ends where the textbook's sweeps do" (seed
   for sweep in 0..fit.sweeps { model.sweep(sweep % axis_count) }
   expect Model.of(fit) == model or adds_up_but_for_a_wild_cell(table)
 }
+
+// Such tables often stall with leftovers of 1, which an exact finish would clear.
+test "there's no exact finish with two wild cells, in one round, or before the sweeps settle" (
+  seed: u64,
+) {
+  var rng = random.new(seed)
+  axis_count = rng.between(2, 3)
+  places = grid(List.filled(axis_count, 4))
+  truth = any_truth(edit rng, axis_count, -5, 5)
+  wild = rng.sample(places, each(0, 2))
+  table = filled(places, place => truth.sum(place) + if wild.has(place) { 100 } else { 0 })
+
+  for max_sweeps in 0..=8 {
+    fit = polish(table, Options { max_sweeps })
+    if wild.is_empty() and fit.stop is :settled and max_sweeps > axis_count { return }
+    var model = Model.of(polish(table, Options { max_sweeps: 0 }))
+    for sweep in 0..fit.sweeps { model.sweep(sweep % axis_count) }
+    expect Model.of(fit) == model
+  }
+}
+
+test "a limit of one round leaves out the exact finish, even if that round settles" {
+  table = of_rows<Int>([[0, 1], [-1, 0]])
+  fit = polish(table, Options { max_sweeps: 2 })
+  expect fit.stop == :settled and fit.cells().map(cell => cell.leftover) == table.values
+  expect polish(table, Options { max_sweeps: 3 }).cells().all(cell => cell.leftover == 0)
+}
