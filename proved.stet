@@ -29,11 +29,7 @@ fn table_of<N: Value>(axes: [Text], entries: [Entry<N>]) -> Table<N> {
   claim if succeeds { result.axes == axes and holds(result, entries) }
 
   var table = Table<N>.new(axes)
-  for at, entry in entries {
-    invariant table.axes == axes and holds(table, entries[..at])
-
-    table.add(entry.labels, entry.value)
-  }
+  for entry in entries { table.add(entry.labels, entry.value) }
 
   table
 }

@@ -106,7 +106,6 @@ pub Holes<N> is Iterator {
     table = @estimator.fit.table
     spec before = self
     loop {
-      invariant @places.are_of(table.layout)
       invariant every other: List<Size> { @has_ahead(other) == before.has_ahead(other) }
       decreases table.layout.cells.count(cell => @places.has_ahead(cell))
 

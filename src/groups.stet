@@ -53,9 +53,6 @@ pub fn Groups.new(layout: Layout) -> Groups {
 
   var sets = UnionFind.new()
   for done, cell in layout.cells {
-    invariant respects_cuts(sets, layout.cells)
-    invariant every earlier in 0..done { joins(sets, layout.cells[earlier]) }
-
     for at, label in cell {
       invariant respects_cuts(sets, layout.cells)
       invariant every earlier in 0..done { joins(sets, layout.cells[earlier]) }

@@ -61,13 +61,6 @@ pub fn Layout.labels_on(self, axis: Size) -> List<Size> {
 
   var labels = List<Size>()
   for label, its_axis in @axis_of {
-    invariant every earlier in labels { earlier < label and @axis_of[earlier] == axis }
-    invariant every earlier in 0..label {
-      if @axis_of[earlier] == axis { labels.has(earlier) }
-    }
-
-    invariant is_rising(labels)
-
     if its_axis == axis { labels.push(label) }
   }
 
@@ -119,17 +112,6 @@ spec fn comes_before(a: [Size], b: [Size]) -> Bool {
 proof fn one_comes_first(a: [Size], b: [Size]) {
   require a.size == b.size
   claim a == b or comes_before(a, b) or comes_before(b, a)
-
-  if range_list(0, a.size).find_where(axis => a[axis] != b[axis]) is some(first) {
-    prove a[first] != b[first]
-    prove every earlier in 0..first { a[earlier] == b[earlier] } by {
-      prove range_list(0, a.size)[earlier] == earlier
-    }
-  } else {
-    prove every axis in 0..a.size { a[axis] == b[axis] } by {
-      prove range_list(0, a.size)[axis] == axis
-    }
-  }
 }
 
 pub Places is Iterator {

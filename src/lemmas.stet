@@ -41,7 +41,6 @@ pub proof fn a_cell_links<N: Value>(
     or any cell in cells { is_partly_in(block, cell.labels) }
 
   sides: [Size] = fit.table.label_names.map(name => if block.has(name) { 1 } else { 0 })
-  prove is_on_one_side(place, sides) != is_partly_in(block, labels)
   prove every number, cell in fit.table.layout.cells {
     is_on_one_side(cell, sides) or is_partly_in(block, cells[number].labels)
   }
@@ -64,16 +63,6 @@ pub proof fn has_just_kept_cells<N: Value>(
   kept = kept_cells(table.values, scale, table.values.size)
   prove every at, cell in kept {
     scaled.is_labeled(at, labels) == table.is_labeled(cell, labels)
-  }
-
-  prove every cell in kept {
-    0 <= cell < table.values.size and is_on_scale(table.values[cell], scale)
-  }
-
-  prove every cell, value in table.values {
-    if is_on_scale(value, scale) { kept.has(cell) }
-  } by {
-    prove range_list(0, table.values.size)[cell] == cell
   }
 
   prove every at in 0..scaled.values.size {

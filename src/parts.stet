@@ -64,13 +64,7 @@ pub fn Parts.fitted(self, labels: [Size]) -> N fails Overflow {
   claim if succeeds { result.exact() == @exact_fitted(labels) } else { not @has_room_at(labels) }
 
   var total = @overall
-  for at, label in labels {
-    invariant total.exact() == @exact_fitted(labels[..at])
-
-    prove @exact_fitted(labels[..at + 1]) == total.exact() + effect_of(@effects, label)
-
-    total = total.plus(@effects[label])
-  }
+  for label in labels { total = total.plus(@effects[label]) }
 
   total
 }
@@ -192,12 +186,6 @@ pub fn Parts.shift(edit self, layout: Layout, axis: Size, amounts: [N], common: 
   spec before = self
   for cell, labels in layout.cells {
     invariant have_lost(@leftovers[..cell], before.leftovers, amounts, layout, axis)
-    invariant every i in cell..@leftovers.size { identical(@leftovers[i], before.leftovers[i]) }
-    invariant every i in 0..@leftovers.size {
-      @leftovers[i].exact()
-        == before.leftovers[i].exact()
-          - if i < cell { amounts[layout.cells[i][axis]].exact() } else { 0 }
-    }
 
     @leftovers[cell] = @leftovers[cell].minus(amounts[labels[axis]])
   }

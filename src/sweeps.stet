@@ -124,15 +124,14 @@ fn continue_from<N: Value>(
   var watch = CycleWatch<N> { saved: parts.leftovers }
   loop {
     decreases options.max_sweeps - sweeps
-    invariant parts.same_totals(old start, layout), sweeps <= options.max_sweeps
     invariant round >= 0, sweeps == done + round * layout.axis_count
-    invariant identical(parts.leftovers, after_rounds(first_leftovers, layout, round))
     invariant watch.has_followed(first_leftovers, layout, round)
+
+    // This is what ties the sweeps to the rounds that the claims speak of.
+    invariant identical(parts.leftovers, after_rounds(first_leftovers, layout, round))
 
     var change = 0.0
     for axis in 0..layout.axis_count {
-      invariant parts.same_totals(old start, layout), sweeps <= options.max_sweeps
-      invariant sweeps == done + round * layout.axis_count + axis
       invariant identical(
         parts.leftovers,
         after_axes(after_rounds(first_leftovers, layout, round), layout, axis),
@@ -140,11 +139,6 @@ fn continue_from<N: Value>(
       invariant if change <= 0.0 {
         moves_nothing(after_rounds(first_leftovers, layout, round), layout, axis)
       }
-
-      invariant axis == 0 or every leftover in parts.leftovers { leftover == leftover }
-
-      prove (sweeps - done) / layout.axis_count == round
-        and (sweeps - done) % layout.axis_count == axis
 
       if sweeps == options.max_sweeps {
         return Polished { parts, sweeps, noise, stop: :sweep_limit }
@@ -155,8 +149,6 @@ fn continue_from<N: Value>(
     }
 
     spec round += 1
-    prove (sweeps - done) / layout.axis_count == round and (sweeps - done) % layout.axis_count == 0
-    prove identical(parts.leftovers, after_rounds(first_leftovers, layout, round))
     if is_little(change, parts.leftovers, noise, options) {
       return Polished { parts, sweeps, noise, stop: :settled }
     }

@@ -108,10 +108,6 @@ pub spec fn share_labels<A: Value, B: Value>(
 
 pub proof fn labels_differ<N: Value>(table: Table<N>, one: Int, other: Int) {
   claim if share_labels(table, one, table, other) { one == other }
-
-  if share_labels(table, one, table, other) {
-    prove table.layout.cells[one] == table.layout.cells[other]
-  }
 }
 
 // Makes an empty table. The axes are swept in the order that they're given here.
@@ -158,11 +154,7 @@ pub fn Table.add(edit self, labels: [Text], value: N) fails TableError {
   var place = List<Size>()
   spec before = self
   for axis, name in labels {
-    invariant @label_numbers.size == @axes.size
-    invariant numbers_match_names(@label_numbers, @label_names, @layout.axis_of)
     invariant before.label_names.is_prefix_of(@label_names)
-    invariant before.layout.axis_of.is_prefix_of(@layout.axis_of)
-    invariant @layout.cells == before.layout.cells, @layout.axis_count == @axes.size
     invariant place.size == axis and every at, label in place {
       label < @label_names.size
         and @layout.axis_of[label] == at
