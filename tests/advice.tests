@@ -126,3 +126,14 @@ test "any finite floats get finite answers, or are reported as too large" (
   expect (fit.diagnostic_slope() else 0.0).is_finite()
   if fit.advice() is some(advice) { expect advice.error_after < advice.error_before }
 }
+
+// Generated floats seldom get any advice.
+test "advice cuts the error by over a fifth, however large or small the floats are" {
+  unit = each(1.0, 1e-320, 1e305)
+  products =
+    List.filled_by(6, row => List.filled_by(6, column => unit * F64((row + 1) * (column + 2))))
+  expect polish(of_rows(products)).advice() is some(advice)
+    and advice.scale == :logarithm
+    and advice.error_before.is_finite()
+    and advice.error_after < 0.8 * advice.error_before
+}

@@ -83,6 +83,23 @@ test "any whole numbers add up exactly, or are reported as too large" (
   }
 }
 
+test "floats add up to within rounding, wherever the sweeps stop" (
+  axis_count: FewAxes,
+  cells: List<([FewLabels; 4], i16)>,
+  max_sweeps: u8,
+) {
+  drawn = cells.map(((place, value)) => Drawn { place, value: F64(value) / 7.0 })
+  table = of_drawn(axis_count, drawn)
+  if table.values.is_empty() { return }
+  fit = polish(table, Options { max_sweeps })
+  largest = table.values.map(value => value.abs()).max() else panic("the table has cells")
+  for cell in fit.cells() {
+    var total = fit.overall() + cell.leftover
+    for effect in cell.effects { total += effect }
+    expect (total - cell.value).abs() <= 1e-12 * largest
+  }
+}
+
 // Median polish as a textbook gives it, with everything looked up by its labels.
 data Model { overall: Int, effects: Map<(Int, Text), Int>, leftovers: Map<List<Text>, Int> }
 
