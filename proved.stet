@@ -235,6 +235,8 @@ pub fn call_with_both_types(whole: Fit<Int>, floats: Fit<F64>) {
 fn call_with<N: Value>(fit: Fit<N>) {
   _ = finds_by_labels<N>(fit.table.axes, [], fit.options)
   _ = stops_a_cycle(fit.table, fit.options, 2, 3)
+  _ = fit.table.labels("a")
+  _ = fit.outliers()
   _ = all_holes(fit)
   _ = fills_a_corner(fit, ["a", "b"], ["a", "b"])
   _ = keeps_blocks_apart(fit, Set(), ["a", "b"])
