@@ -44,7 +44,7 @@
 - A limit of one round or less leaves out the refit and the exact finish, so it gives the plain
   sweeps' answer. Sweeps that don't settle get no exact finish either.
 - A cycle is reported within three times the rounds that it takes to close. If `max_sweeps` comes
-  first, that's reported instead.
+  first, that's reported instead. A cycle whose changes are within the tolerance counts as settled.
 - The spread is 1.4826 times the median size of the leftovers, after dropping the smallest one for
   each free effect. With none to spare, there's no spread, no outlier and no advice.
 - The scales are the powers -1, -1/2, 1/2 and 2, and the natural logarithm. The negative powers are

@@ -97,7 +97,8 @@ demo/main.stet goes further, and follows the advice on a table whose effects mul
 - **Floats with labels over 10^12 times the typical value.** Their last digits can make a neighbor
   look odd.
 
-Noisy floats in a long staircase or a very sparse table now and then reach `:sweep_limit`.
+Noisy floats in a long staircase or a very sparse table now and then reach `:sweep_limit`. Other
+floats rarely do, unless `tolerance` is 0.
 
 ### Speed
 A table of a million cells takes about four seconds and 600 MB, with its advice and holes. The refit
@@ -107,26 +108,54 @@ and 10,000 take a minute. `holes` and `estimator` can take minutes if three or m
 some 10,000 labels, with only a few cells to a label.
 
 ## What's proved and what's tested
-Proved, for every table:
-- In a whole-number fit, each cell that `cells()` returns has the value that was added, and the
-  overall value, its effects and its leftover add up to that exactly. This holds wherever the sweeps
-  are stopped, so after every sweep (proved.stet).
-- The sweeps, the refit and the exact finish always end.
-- A fitted value is given only if observed cells connect its labels to each other.
-- A cell that's refused leaves the table as it was.
+### Proved
+These hold for every table, of whole numbers or floats unless they say otherwise. proved.stet states
+most of them in terms of the calls that you make.
 
-Only tested:
-- That names lead to the right labels and cells, both ways, and that only extreme values cause `Overflow`.
-- That what's swept is the median, against a textbook version and the example in R's manual.
+- **The parts add up.** In a whole-number fit, the overall value, a cell's effects and its leftover
+  add up exactly to the value that was added. This holds wherever the sweeps are stopped, so after
+  every sweep.
+- **Cells keep their labels.** `cells()` and `cell(labels)` give each cell with the labels and the
+  value that it was added with. Its effects are the ones that `effect` and `effects` give for those
+  labels. `effects` lists each of an axis's labels once, and each outlier is one of those cells.
+- **`add` refuses just three things:** the wrong number of labels, a value that isn't finite, and a
+  cell that's there already. The table is then as it was.
+- **Polishing ends, and no cycle gets past it.** If the leftovers after some round are exactly those
+  of an earlier one, the sweeps stop within three times that many rounds, unless `max_sweeps` comes
+  first. With holes, that's for the rounds after the refit. They stop as `:cycle` or `:settled`.
+- **The reason for stopping is true.** After `:cycle(n)`, the leftovers equal those of n rounds
+  before. After `:sweep_limit`, every allowed sweep was made. After `:settled` at a tolerance of 0,
+  every median leftover in the last round was 0.
+- **`holes()` lists every hole once,** and nothing else. There and in `estimate`, a hole is
+  `:disconnected` just when no observed cells connect its labels, so it's only filled if they do.
+  With two axes, every connected hole is filled, unless its value overflows.
+- **A fitted whole number is exactly the overall value plus its labels' effects.** It fails with
+  `Overflow` only if that sum leaves the range of `Int` on the way.
+- **Rescaling keeps the cells,** in order, each with its own labels and what `scale.apply` makes of
+  its value. `rescale_lossy` leaves out just those that `apply` refuses, and `rescale` fails just
+  when there's one. `apply` refuses every negative value, and none from 1e-25 to 1e25, though for
+  the logarithm that last part is only tested.
+
+The proofs are about calls that return, so they don't rule out a panic or running out of memory.
+Those about a fit say nothing if `polish` fails with `Overflow`.
+
+### Only tested
+- That only extreme values make `polish` fail with `Overflow`, or a float's estimate.
+- That what's swept is the median of a label's leftovers, against a textbook version and the example
+  in R's manual. That covers the sweeps on both sides of the refit.
 - That the refit finds the true effects, on tables made from known ones with holes of many shapes.
   The proof only says that it keeps the parts adding up.
 - That the exact finish clears the leftovers of the tables that it's for, and changes no others.
-- That a cycle is noticed, against a full history of the rounds. The cycles that we know of all come
-  from a float's rounding, and whole numbers go through the same check.
-- That every other hole is filled if the cells determine it, against a plain search and exact
-  elimination. The package eliminates modulo the prime 2^61 - 1, so a large layout that was built to
-  defeat that prime could be misjudged.
-- The outliers, the advice, and everything about floats, including the place they were rounded to.
+- When the sweeps count as settled at a tolerance above 0, and that a cycle's reported length is its
+  shortest. The cycles that we know of all come from a float's rounding, at a tolerance of 0.
+- Which connected holes are `:undetermined` with three or more axes, against exact elimination. The
+  package eliminates modulo the prime 2^61 - 1, so a large layout that was built to defeat that
+  prime could be misjudged.
+- Which cells are outliers, the spread, the slope and the advice.
+- Arithmetic in floats: that their parts and fitted values add up to within rounding, each scale's
+  formula, and the place that they were rounded to.
+- The order of `effects` and of `holes`, and which `TableError` you get.
 
-Indexes and the ranges of `tolerance` and `cutoff` are checked at run time, and a value outside its
+### Checked at run time
+Indexes and the ranges of `tolerance` and `cutoff` are checked on each call, and a value outside its
 range panics.
