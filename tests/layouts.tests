@@ -2,7 +2,7 @@
 
 import random { Rng }
 import ../oddities { Scale, polish, rescale }
-import ./known { Place, Truth, any_truth, filled, grid, largest_leftover, longest_side }
+import ./known { Place, Truth, any_truth, exact_rank, filled, grid, largest_leftover, longest_side }
 import ./samples { FewAxes, as_floats, hole_error, is_ordinary, names, place_of }
 
 fn has_holes(places: [Place]) -> Bool {
@@ -44,6 +44,12 @@ fn handover(edit rng: Rng, axis_count: FewAxes) -> List<Place> {
   closes = rng.between(max(opens, 2), months - 1)
   grid([branches, months] + List.filled(axis_count - 2, 2))
     .filter(place => if place[0] < closing { place[1] <= closes } else { place[1] >= opens })
+}
+
+// Adds axes that follow from the first ones, as a region does from a branch.
+fn with_derived_axes(edit rng: Rng, places: [Place]) -> List<Place> {
+  derived = List.filled_by(rng.between(1, 3), _ => (rng.below(places[0].size), rng.between(1, 3)))
+  places.map(place => place + derived.map(((axis, width)) => place[axis] / width))
 }
 
 test "whole numbers that add up on two axes are fitted exactly, however large" (seed: u64) {
@@ -123,6 +129,39 @@ test "one wild cell is the only outlier, and doesn't move the holes" (
   )
   expect floats.outliers().map(cell => cell.labels) == [names(wild)]
   expect hole_error(floats, place => F64(truth.sum(place))) < 1e-9 and floats.advice() is none
+}
+
+test "the spread sets aside just as many leftovers as the effects could absorb" (
+  seed: u64,
+  axis_count: FewAxes,
+) {
+  var rng = random.new(seed)
+  var places = any_layout(edit rng, axis_count)
+  if rng.chance(0.5) { places = with_derived_axes(edit rng, places) }
+  fit = polish(filled(places, _ => rng.between(0, 1_000_000)))
+
+  numbered =
+    places.map(place => List.filled_by(place.size, axis => Size(axis * longest_side + place[axis])))
+  absorbed = exact_rank(numbered, places[0].size * longest_side)
+  spare = fit.cells().map(cell => F64(cell.leftover.abs())).sorted()[absorbed..]
+  if spare.is_empty() {
+    expect fit.spread() is none
+  } else {
+    expect fit.spread() == 1.4826 * ((spare[(spare.size - 1) / 2] + spare[spare.size / 2]) / 2.0)
+  }
+}
+
+test "axes that follow from others don't hide a wild cell" (seed: u64, axis_count: FewAxes) {
+  var rng = random.new(seed)
+  truth = any_truth(edit rng, axis_count, 0, 1000)
+  places = with_derived_axes(edit rng, handover(edit rng, axis_count))
+  wild = places[rng.below(places.size)]
+  error = F64(rng.between(10, 1_000_000)) * if rng.chance(0.5) { 1.0 } else { -1.0 }
+  fit = polish(filled(places, place => {
+    F64(truth.sum(place[..axis_count])) + if place == wild { error } else { 0.0 }
+  }))
+
+  expect fit.outliers().map(cell => cell.labels) == [names(wild)] and fit.advice() is none
 }
 
 test "effects that multiply call for logarithms, which fill the holes" (
