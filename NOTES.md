@@ -46,7 +46,8 @@
 - A cycle is reported within three times the rounds that it takes to close. If `max_sweeps` comes
   first, that's reported instead. A cycle whose changes are within the tolerance counts as settled.
 - The spread is 1.4826 times the median size of the leftovers, after dropping the smallest one for
-  each free effect. With none to spare, there's no spread, no outlier and no advice.
+  each free effect. With none to spare, there's no spread, no outlier and no advice. An effect that
+  others could stand in for isn't free, so naming each branch's manager adds none.
 - The scales are the powers -1, -1/2, 1/2 and 2, and the natural logarithm. The negative powers are
   negated, to keep the values in order. No scale takes a negative value.
 - A scale is advised only if it cuts the typical error by over a fifth, and by much more in a small

@@ -92,6 +92,9 @@ demo/main.stet goes further, and follows the advice on a table whose effects mul
   It can outweigh the rest and move the holes, even if each of its labels has three cells.
 - **Few cells to spare,** as in a staircase two or three cells wide. Effects that multiply get no
   advice if adding them fits most of those cells to within rounding, and a wild cell may be missed.
+- **A very sparse table with some 500 labels or more on each of three axes.** It would be too slow to
+  work out which of its effects could stand in for others. If many could, as when a fourth axis
+  repeats the first, the spread comes out too wide, and outliers and advice may be missed.
 - **Sums that were rounded, mostly with three or more axes.** Now and then their rounding piles up
   to make a sound cell odd, or happens to suit another scale. NOTES.md says how often.
 - **Floats with labels over 10^12 times the typical value.** Their last digits can make a neighbor

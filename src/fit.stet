@@ -214,7 +214,7 @@ pub fn Fit.diagnostic_slope(self) -> F64? { advice.slope(self) }
 // polish the table up to four more times, and once more for the slope if it has holes.
 pub fn Fit.advice(self) -> Advice? { advice.advise(self) }
 
-internal fn Fit.free_effects(self) -> Size { outliers.free_effects(@table.layout, @groups.count()) }
+internal fn Fit.free_effects(self) -> Size { @groups.free_effects }
 
 // Works out which holes can be filled. That's a step of its own because it can take much longer
 // than the polish, on a very sparse table with three or more axes. Keep it to ask about many cells.

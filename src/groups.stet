@@ -3,6 +3,7 @@
 
 import graph { UnionFind }
 import ./layout { Layout }
+import ./slack
 
 // Whether the labels are all on the same side. `sides` has a side for each label.
 pub spec fn is_on_one_side(labels: [Size], sides: [Size]) -> Bool {
@@ -21,7 +22,11 @@ pub spec fn are_connected(labels: [Size], cells: [List<Size>]) -> Bool {
   }
 }
 
-pub type Groups { leader_of: List<Size> }
+pub type Groups {
+  leader_of: List<Size>,
+  // How many cells a fit can match exactly, whatever their values.
+  pub readonly free_effects: Size,
+}
 
 // Whether each label is connected to its group's leader, and no cell links two groups.
 pub spec fn Groups.are_right_for(self, layout: Layout) -> Bool {
@@ -62,7 +67,17 @@ pub fn Groups.new(layout: Layout) -> Groups {
     }
   }
 
-  Groups { leader_of: sets.labels(layout.label_count()) }
+  leader_of = sets.labels(layout.label_count())
+  Groups { leader_of, free_effects: count_free_effects(layout, Set.of(leader_of).size) }
+}
+
+// There's one for each label, less the constants that can move from axis to axis within a group.
+// With holes and three or more axes there can be far fewer, as when one axis follows from another.
+// If those are too slow to count, this errs toward a wide spread and few outliers.
+fn count_free_effects(layout: Layout, group_count: Size) -> Size {
+  at_most = layout.label_count() - (layout.axis_count - 1) * group_count
+  if layout.axis_count == 2 or not layout.has_holes() { return at_most }
+  slack.rank(layout) else at_most
 }
 
 pub fn Groups.connect(self, labels: [Size]) -> Bool {
@@ -74,8 +89,6 @@ pub fn Groups.connect(self, labels: [Size]) -> Bool {
 
   labels.all(label => @leader_of[label] == @leader_of[labels[0]])
 }
-
-pub fn Groups.count(self) -> Size { Set.of(@leader_of).size }
 
 // The labels of each group.
 pub fn Groups.members(self) -> List<List<Size>> {

@@ -9,7 +9,6 @@ import sorted
 import ./groups { Groups }
 import ./layout { Layout }
 import ./least_squares { sum_at }
-import ./outliers { free_effects }
 import ./parts { Parts }
 import ./value { Overflow, Value, largest_size, sizes, total_size, typical_value }
 
@@ -31,7 +30,7 @@ pub fn refit<N: Value>(edit parts: Parts<N>, values: [N], layout: Layout, groups
 
   typical = typical_value(values)
   noise = N.rounding_noise(typical)
-  free = free_effects(layout, groups.count())
+  free = groups.free_effects
   var rounded_off = 0.0
 
   // A draft is in floats. If its amounts are so large that they lose digits, a second finds those.

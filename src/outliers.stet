@@ -9,13 +9,6 @@ pub type Cutoff = F64 where it > 0.0
 // Normally distributed errors have a standard deviation of this many times their median size.
 const deviations_per_median = 1.4826
 
-// How many cells a fit can match exactly, whatever their values: one for each label, less the
-// constants that can move from axis to axis. If some connected holes are undetermined it's fewer,
-// so this errs toward a wide spread and few outliers.
-pub fn free_effects(layout: Layout, group_count: Size) -> Size {
-  layout.label_count() - (layout.axis_count - 1) * group_count
-}
-
 // The median size of the errors, or none if the effects could have absorbed them all. A polish
 // pulls about one error to zero for each free effect, and counting those would make the ordinary
 // cells of a small table look wild.

@@ -15,16 +15,29 @@ test "a place is determined just when observing it would add nothing to the rank
 
   layout = table.layout
   slack = Slack.new(layout)
-  rank = exact_rank(layout.cells, layout.label_count())
+  rank_without = exact_rank(layout.cells, layout.label_count())
   expect elimination_order(layout).sorted() == List.filled_by(layout.cells.size, cell => cell)
   places = layout.places().list()
   fit = polish(table)
   estimator = fit.estimator()
   for place in rng.sample(places, min(places.size, 12)) {
     rank_with_it = exact_rank(layout.cells + [place], layout.label_count())
-    expect slack.determines(place) == (rank_with_it == rank)
-    expect (estimator.estimate(table.names_of(place)) is :fitted(_)) == (rank_with_it == rank)
+    expect slack.determines(place) == (rank_with_it == rank_without)
+    expect (estimator.estimate(table.names_of(place)) is :fitted(_))
+      == (rank_with_it == rank_without)
   }
+}
+
+test "the rank of a large tangle is given up on, and that of a large nested layout isn't" {
+  var rng = random.new(1), tangle = empty_table<Int>(3), nested = empty_table<Int>(3)
+  for at in 0..4000 {
+    labels = names(List.filled_by(3, _ => rng.below(1200)))
+    if not tangle.has(labels) { tangle.add(labels, 0) }
+    nested.add(names([at / 4, at % 4, at / 4]), 0)
+  }
+
+  expect rank(tangle.layout) is none
+  expect rank(nested.layout) == 1000 + 4 - 1
 }
 
 test "a number times its inverse is 1" (number: Residue) {
