@@ -1,9 +1,10 @@
-// Whole-number tables with no holes, made from known effects.
+// Tables with no holes, made from known effects. They're whole numbers, unless a test says not.
 
 import random { Rng }
-import ../oddities { Options, polish }
+import ../oddities { Fit, Options, polish }
+import ../src/value { Value }
 import ./known { Place, Truth, any_truth, filled, grid, largest_leftover }
-import ./samples { is_ordinary, names }
+import ./samples { is_ordinary, names, of_cells }
 
 // Up to six axes, each of whose labels has at least this many cells. The cells come in any order.
 fn full_layout(edit rng: Rng, least_cells: Int) -> List<Place> {
@@ -45,6 +46,40 @@ test "one wild cell among well-observed labels is the only outlier, with no advi
   expect fit.stop == :settled and fit.advice() is none
   expect fit.outliers().map(cell => (cell.labels, cell.leftover)) == [(names(wild), error)]
   expect fit.cells().count(cell => cell.leftover != 0) == 1
+}
+
+// Whether the wild cell is the first outlier, and every other leftover is within this margin.
+fn sets_apart<N: Value>(fit: Fit<N>, wild: Place, margin: F64) -> Bool {
+  fit.outliers().first()?.labels == names(wild)
+    and fit.cells()
+      .all(cell => cell.labels == names(wild) or cell.leftover.to_float().abs() <= margin)
+}
+
+test "one wild cell distorts nothing in any small shape, in floats or rounded figures" {
+  set_time_limit(120s)
+  sides = [each(2..=4), each(2..=4), each(1..=4), each(1..=2)].list()
+  places = grid(sides)
+  if sides.any(side => places.size / side < 3) { return }
+
+  var rng = random.new(1)
+  for _ in 0..min(100, 3000 / places.size) {
+    wild = places[rng.below(places.size)]
+    truth = any_truth(edit rng, sides.size, 100_000, 1_000_000)
+    error = any_sign(edit rng) * 10.pow(rng.between(4, 7))
+    cells =
+      Map.of(places, place => (place, truth.sum(place) + if place == wild { error } else { 0 }))
+    figures = cells.map((place, value) => (place, F64(value) / 7.0))
+
+    floats = polish(of_cells(figures))
+    expect sets_apart(floats, wild, 1e-6) and floats.outliers().size == 1
+    expect floats.advice() is none
+
+    // Rounding can cost a unit for each of the four axes, and one for the cell itself.
+    cents = figures.map(((place, value)) => (place, value.round_to(2)))
+    expect sets_apart(polish(of_cells(cents)), wild, 0.05)
+    whole = figures.map(((place, value)) => (place, Int.nearest(value)))
+    expect sets_apart(polish(of_cells(whole)), wild, 5.0)
+  }
 }
 
 test "flawed cells that any label could outvote lead to no advice" (seed: u64) {
