@@ -1,6 +1,10 @@
 # Notes
 
 ## Open questions about the spec
+- **Is it right to refit a stalled cube?** The owner asked that other tables with no holes keep the
+  plain sweeps' answers. But those break rules 4, 5 and 9 on about one 3 by 3 by 3 table in twenty
+  that has a wild cell. The owner has put right answers before unchanged ones, so just those tables
+  are refitted, and rule 8 has that exception.
 - **Should advice forgive a table in which many cells were rounded?** Rounded sums with small effects
   can fit another scale better by luck, against rule 5. In trials with no holes and three to five
   axes, 2 to 3% of whole-number tables got advice, and 2 to 11% of those in cents. Rounded products
@@ -23,7 +27,7 @@
    odd.
 8. A whole-number table with no holes that adds up gets leftovers of 0. If it adds up but for one
    wild cell among well-observed labels, that's the only outlier, and there's no advice. Any other
-   table with no holes gets the plain sweeps' effects and leftovers.
+   table with no holes gets the plain sweeps' effects and leftovers, unless it's a stalled cube.
 9. If my figures add up but for their rounding, no sound cell is called odd, and one wild cell still
    is. README.md says how floats are taken to be rounded.
 
@@ -41,6 +45,8 @@
   a typical value.
 - In rule 8, a label is well observed if it has three cells or more, and a cell is wild if it's off
   by 2 or more.
+- A stalled cube has no holes, three axes of three labels, and any others of one. At the default
+  options, the refit cuts its second largest leftover to under a third, and by more than noise.
 - A limit of one round or less leaves out the refit and the exact finish, so it gives the plain
   sweeps' answer. Sweeps that don't settle get no exact finish either.
 - A cycle is reported within three times the rounds that it takes to close. If `max_sweeps` comes

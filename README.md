@@ -11,12 +11,13 @@ effects multiply.
 Sweeps alone can stall when there are holes, as when branches open or close during the year. So after
 its first round of sweeps, a table with holes is *refitted*: all its effects are moved at once, in a
 way that also resists wild cells. The sweeps then go on from there. The refit isn't counted as a
-sweep, and a table with no holes doesn't get one.
+sweep. A table with no holes only gets one if it's 3 by 3 by 3, where one wild cell can stall the
+sweeps, and the refit does far better on the other cells.
 
 Sweeps of whole numbers can also stall on a median of one half. So once they've settled, a
 whole-number table with no holes gets an *exact finish* if it adds up, or does but for one wild cell
 whose labels each have three cells or more. Every sound cell's leftover is then 0. That isn't counted
-as a sweep either, and any other table with no holes is only swept.
+as a sweep either. Any other table with no holes is only swept.
 
 ## Using it
 Add it to your project with `stet add PATH/TO/THIS/FOLDER stats/oddities`.
@@ -125,7 +126,7 @@ most of them in terms of the calls that you make.
   cell that's there already. The table is then as it was.
 - **Polishing ends, and no cycle gets past it.** If the leftovers after some round are exactly those
   of an earlier one, the sweeps stop within three times that many rounds, unless `max_sweeps` comes
-  first. With holes, that's for the rounds after the refit. They stop as `:cycle` or `:settled`.
+  first. If there's a refit, that's for the rounds after it. They stop as `:cycle` or `:settled`.
 - **The reason for stopping is true.** After `:cycle(n)`, the leftovers equal those of n rounds
   before. After `:sweep_limit`, every allowed sweep was made. After `:settled` at a tolerance of 0,
   every median leftover in the last round was 0.
@@ -147,7 +148,7 @@ Those about a fit say nothing if `polish` fails with `Overflow`.
 - That what's swept is the median of a label's leftovers, against a textbook version and the example
   in R's manual. That covers the sweeps on both sides of the refit.
 - That the refit finds the true effects, on tables made from known ones with holes of many shapes.
-  The proof only says that it keeps the parts adding up.
+  The proof only says that it keeps the parts adding up. Which tables get one is only tested too.
 - That the exact finish clears the leftovers of the tables that it's for, and changes no others.
 - When the sweeps count as settled at a tolerance above 0, and that a cycle's reported length is its
   shortest. The cycles that we know of all come from a float's rounding, at a tolerance of 0.

@@ -36,9 +36,10 @@ pub type EmptyTable = fit.EmptyTable
 pub type OffScale = scales.OffScale
 pub type Overflow = value.Overflow
 
-// Sweeps medians out of each axis in turn until little changes. If the table has holes, all its
-// effects are also fitted at once after the first round, since sweeps alone can stall there. Whole
-// numbers with no holes that add up, apart from at most one wild cell, are fitted exactly.
+// Sweeps medians out of each axis in turn until little changes. Sweeps alone can stall if the table
+// has holes, or is 3 by 3 by 3 with a wild cell, so all its effects are then also fitted at once
+// after the first round. Whole numbers with no holes that add up, apart from at most one wild cell,
+// are fitted exactly.
 pub fn polish<N: Value>(take table: Table<N>, options: Options = Options {}) -> Fit<N>
     fails EmptyTable | Overflow {
   fit.polish(table, options)

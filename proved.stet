@@ -2,6 +2,7 @@
 
 import ./oddities { Fit, Hole, Options, Scale, Table, polish, rescale, rescale_lossy }
 import ./src/estimator { is_justified }
+import ./src/fit as fits { needs_refit }
 import ./src/lemmas { is_partly_in }
 import ./src/scale as scales { has_cells, is_on_scale, kept_cells }
 import ./src/value { Value }
@@ -216,7 +217,7 @@ fn stops_a_cycle<N: Value>(
   spec bound = 3 * again * table.axes.size
   prove if is_cycle { lemmas.have_same_leftovers(earlier, later) }
   prove if is_cycle { lemmas.stops_within(fit, bound) } by {
-    lemmas.cycle_is_stopped(earlier, later, fit, first, again)
+    lemmas.cycle_is_stopped(earlier, later, fit, needs_refit(table), first, again)
   }
 
   proof_only(

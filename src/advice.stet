@@ -5,6 +5,7 @@ import ./fit { Fit }
 import ./least_squares { sum_at }
 import ./outliers { typical_size }
 import ./scale { Scale, rescale_lossy }
+import ./stalls { is_stalled_cube }
 import ./sweeps
 import ./value { Overflow, Value, sizes }
 
@@ -124,7 +125,7 @@ fn error_on<N: Value>(scale: Scale, original: Fit<N>) -> F64? {
   // It's polished in the same way as the original, even if cells that are off the scale leave
   // holes.
   scaled = rescale_lossy(original.table, scale)
-  should_refit = original.table.layout.has_holes()
+  should_refit = original.table.layout.has_holes() or is_stalled_cube(scaled.values, scaled.layout)
   trial = fit.polish_with(scaled, original.options, should_refit) catch _ { return none }
 
   // A cell that's off the scale counts as missed, so a stray zero is forgiven, and many aren't.

@@ -7,6 +7,7 @@ import ./groups { Groups }
 import ./options { Options }
 import ./outliers { Cutoff }
 import ./parts { Parts }
+import ./stalls { is_stalled_cube }
 import ./sweeps { Polished, Stop }
 import ./table { Table, TableError }
 import ./value { Overflow, Value }
@@ -72,12 +73,17 @@ pub fn polish<N: Value>(take table: Table<N>, options: Options) -> Fit<N>
 
   claim if succeeds { identical(result.groups, Groups.new(result.table.layout)) }
   claim (fails EmptyTable) == (old table).values.is_empty()
-  claim if succeeds { result.stopped_rightly(result.table.layout.has_holes()) }
+  claim if succeeds { result.stopped_rightly(needs_refit(result.table)) }
 
   claim terminates
 
-  should_refit = table.layout.has_holes()
+  should_refit = needs_refit(table)
   polish_with(table, options, should_refit)
+}
+
+// Whether sweeps alone may stall on this table.
+pub fn needs_refit<N: Value>(table: Table<N>) -> Bool {
+  table.layout.has_holes() or is_stalled_cube(table.values, table.layout)
 }
 
 // The same, but the caller says whether to fit all the effects at once after the first round.

@@ -76,12 +76,12 @@ pub spec fn have_same_leftovers<N: Value>(a: Fit<N>, b: Fit<N>) -> Bool {
   identical(a.parts.leftovers, b.parts.leftovers)
 }
 
-// Whether `polish` made both fits from the same table.
-spec fn are_alike<N: Value>(a: Fit<N>, b: Fit<N>) -> Bool {
+// Whether `polish` made both fits from the same table, and in the same way.
+spec fn are_alike<N: Value>(a: Fit<N>, b: Fit<N>, should_refit: Bool) -> Bool {
   identical(a.table, b.table)
     and identical(a.groups, b.groups)
-    and a.stopped_rightly(a.table.layout.has_holes())
-    and b.stopped_rightly(a.table.layout.has_holes())
+    and a.stopped_rightly(should_refit)
+    and b.stopped_rightly(should_refit)
 }
 
 // Whether the sweeps stopped by themselves within this many, unless their limit came first.
@@ -93,12 +93,15 @@ pub proof fn cycle_is_stopped<N: Value>(
   earlier: Fit<N>,
   later: Fit<N>,
   fit: Fit<N>,
+  should_refit: Bool,
   first: Size,
   again: Size,
 ) {
   spec axes = fit.table.axes.size
 
-  require are_alike(fit, earlier), are_alike(fit, later), 2 <= first < again
+  require are_alike(fit, earlier, should_refit),
+    are_alike(fit, later, should_refit),
+    2 <= first < again
   require earlier.stop is :sweep_limit, earlier.options.max_sweeps == first * axes
   require later.stop is :sweep_limit, later.options.max_sweeps == again * axes
   require have_same_leftovers(earlier, later)
@@ -109,7 +112,7 @@ pub proof fn cycle_is_stopped<N: Value>(
   prove first * axes > axes, again * axes > axes
   if fit.options.max_sweeps <= axes {
     prove stops_within(fit, 3 * again * axes)
-  } else if not layout.has_holes() {
+  } else if not should_refit {
     whole_rounds(first, axes)
     whole_rounds(again, axes)
     prove repeat(values, layout, first, again)

@@ -62,8 +62,8 @@ pub fn run<N: Value>(values: [N], layout: Layout, options: Options) -> Polished<
   polished
 }
 
-// The same, for a table with holes: all the effects are fitted at once between the first round and
-// the second. That isn't a sweep, so it doesn't count toward the limit.
+// The same, for a table on which sweeps may stall: all the effects are fitted at once between the
+// first round and the second. That isn't a sweep, so it doesn't count toward the limit.
 pub fn run_with_refit<N: Value>(
   values: [N],
   layout: Layout,

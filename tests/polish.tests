@@ -221,6 +221,18 @@ test "every other table with no holes ends where the textbook's sweeps do" (seed
   expect Model.of(fit) == model or adds_up_but_for_a_wild_cell(table)
 }
 
+test "a cube with ordinary scatter isn't refitted" {
+  var rng = random.new(1)
+  for _ in 0..100 {
+    truth = any_truth(edit rng, 3, 0, 10_000)
+    table = filled(grid([3, 3, 3]), place => truth.sum(place) + rng.between(-50, 50))
+    fit = polish(table)
+    var model = Model.of(polish(table, Options { max_sweeps: 0 }))
+    for sweep in 0..fit.sweeps { model.sweep(sweep % 3) }
+    expect Model.of(fit) == model
+  }
+}
+
 // Such tables often stall with leftovers of 1, which an exact finish would clear.
 test "there's no exact finish with two wild cells, in one round, or before the sweeps settle" (
   seed: u64,
