@@ -137,3 +137,13 @@ test "advice cuts the error by over a fifth, however large or small the floats a
     and advice.error_before.is_finite()
     and advice.error_after < 0.8 * advice.error_before
 }
+
+test "times in nanoseconds that nearly add up need no other scale" {
+  delays: List<List<Int>> = [
+    [20, 298, 587, 901],
+    [1012, 1307, 1612, 1892],
+    [1999, 2298, 2617, 2911],
+  ]
+  times = delays.map(line => line.map(delay => 1_700_000_000_000_000_000 + delay))
+  expect polish(of_rows(times)).advice() is none
+}
