@@ -1,6 +1,7 @@
 import random
 import ../oddities { Overflow, Scale, polish, rescale }
-import ./samples { Drawn, FewAxes, empty_table, names, of_drawn, of_rows }
+import ./known { any_truth, filled, grid }
+import ./samples { Drawn, FewAxes, as_floats, empty_table, names, of_drawn, of_rows }
 
 const rows: List<Int> = [2, 3, 5, 8, 13]
 const columns: List<Int> = [10, 20, 30, 50, 90]
@@ -146,4 +147,17 @@ test "times in nanoseconds that nearly add up need no other scale" {
   ]
   times = delays.map(line => line.map(delay => 1_700_000_000_000_000_000 + delay))
   expect polish(of_rows(times)).advice() is none
+}
+
+// Over so narrow a range every scale is a straight line, so none can really fit better.
+test "noisy sums get no advice, however far from zero they lie" {
+  base = 10.pow(each(9..=18))
+  scatter = each(3, 30, 3000)
+  var rng = random.new(1)
+  for _ in 0..10 {
+    truth = any_truth(edit rng, 2, 0, 10_000)
+    places = grid([8, 8]).filter(_ => rng.chance(0.99))
+    table = filled(places, place => base + truth.sum(place) + rng.between(-scatter, scatter))
+    expect polish(table).advice() is none and polish(as_floats(table)).advice() is none
+  }
 }
