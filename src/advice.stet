@@ -7,7 +7,7 @@ import ./outliers { typical_size }
 import ./scale { Scale, rescale_lossy }
 import ./stalls { is_stalled_cube }
 import ./sweeps
-import ./value { Overflow, Value, sizes }
+import ./value { Overflow, Value, sizes, typical_value }
 
 // A slope that's smaller than this is nearer to the power 1 than to the square root.
 const least_slope = 0.25
@@ -86,14 +86,16 @@ pub fn advise<N: Value>(fit: Fit<N>) -> Advice? {
   error_before = try typical_size(sizes(fit.parts.leftovers), fit.free_effects())
   spare_cells = fit.table.values.size - fit.free_effects()
 
-  // An error that rounding could explain isn't there to be gained.
-  var to_beat = gain_beyond_luck(spare_cells) * (error_before - fit.noise), best: Advice? = none
+  // An error that rounding could explain isn't there to be gained. Other scales are tried in
+  // floats, which round large whole numbers too.
+  noise = max(fit.noise, F64.rounding_noise(typical_value(fit.table.values)))
+  var to_beat = gain_beyond_luck(spare_cells) * (error_before - noise), best: Advice? = none
   for scale in candidates(slope(fit) else 0.0, fit.table.layout.has_holes()) {
     if to_beat <= 0.0 { break }
     error_after = error_on(scale, fit) else continue
     if error_after < to_beat {
       best = Advice { scale, error_before, error_after }
-      to_beat = clear_gain * (error_after - fit.noise)
+      to_beat = clear_gain * (error_after - noise)
     }
   }
 
