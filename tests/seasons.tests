@@ -1,0 +1,24 @@
+// Sales that are a branch's size times a month's factor, where most months are alike.
+
+import random
+import ../oddities { polish }
+import ./known { filled, grid }
+import ./samples { as_floats }
+
+fn doubled_in_december(place: [Int]) -> Int {
+  100 * (place[0] + 1) * if place[1] == 11 { 2 } else { 1 }
+}
+
+test "sales that double in December call for logarithms, with or without a hole" {
+  hole: List<Int> = each([], [7, 11])
+  table = filled(grid([8, 12]).filter(place => place != hole), place => doubled_in_december(place))
+  expect polish(table).advice()?.scale == :logarithm
+  expect polish(as_floats(table)).advice()?.scale == :logarithm
+}
+
+test "sales that double in December call for logarithms, even if they vary by 1%" {
+  var rng = random.new(1)
+  table =
+    filled(grid([20, 12]), place => F64(doubled_in_december(place)) * (1.0 + 0.01 * rng.normal()))
+  expect polish(table).advice()?.scale == :logarithm
+}
