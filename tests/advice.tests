@@ -110,6 +110,17 @@ test "noise seldom leads to the wrong advice" {
   expect (products.get(:logarithm) else 0) >= 95
 }
 
+test "sums with several wild cells seldom get advice" {
+  scatter = each(0.0, 1.0, 20.0)
+  var rng = random.new(2)
+  counts = advice_counts((row, column, noise) => {
+    slip = if rng.chance(0.1) { 300.0 * rng.normal() } else { 0.0 }
+    F64(1000 + 500 * row + 200 * column) + scatter * noise + slip
+  })
+
+  expect counts.values().sum() <= 2
+}
+
 test "any finite floats get finite answers, or are reported as too large" (
   axis_count: FewAxes,
   cells: List<Drawn<F64>>,

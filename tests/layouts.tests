@@ -186,6 +186,32 @@ test "effects that multiply call for logarithms, which fill the holes" (
   expect hole_error(logs, place => F64(truth.product(place)).ln()) < 1e-9
 }
 
+test "products are never left with three odd cells and no advice, however many factors are alike" (
+  seed: u64,
+  axis_count: FewAxes,
+) {
+  var rng = random.new(seed)
+  shares = List.filled_by(axis_count, _ => rng.float())
+  truth = Truth {
+    effects: shares.map(alike => List.filled_by(longest_side, _ => if rng.chance(alike) {
+      100
+    } else {
+      rng.between(20, 500)
+    })),
+  }
+
+  places = if rng.chance(0.5) {
+    any_layout(edit rng, axis_count)
+  } else {
+    grid(
+      List.filled_by(axis_count, axis => rng.between(2, if axis < 2 { longest_side } else { 3 }))
+    )
+  }
+
+  fit = polish(filled(places, place => F64(truth.product(place))))
+  expect fit.outliers().size < 3 or fit.advice()?.scale == :logarithm
+}
+
 // The slope is an approximation, which is close when the effects are small.
 test "effects that multiply have a slope of about 1" (seed: u64) {
   var rng = random.new(seed)
