@@ -56,9 +56,11 @@
   others could stand in for isn't free, so naming each branch's manager adds none.
 - The scales are the powers -1, -1/2, 1/2 and 2, and the natural logarithm. The negative powers are
   negated, to keep the values in order. No scale takes a negative value.
-- A scale is advised only if it cuts the typical error by over a fifth, and by much more in a small
+- A scale is advised if it cuts the typical error by over a fifth, and by much more in a small
   table. A few cells that are off the scale don't rule it out. An error below 1e-12 of a typical
   value doesn't count, even in whole numbers.
+- Failing that, with three outliers or more, a scale is advised if it cuts the typical error of that
+  many worst cells in the same way. It mustn't raise the table's typical error by more than half.
 - A whole-number table with no holes gets no advice if it adds up but for a few cells, however far
   off those are. They have to be fewer than half as many as any label has.
 - With holes, the logarithm is tried first, and another scale has to be clearly better to displace it.

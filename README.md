@@ -65,6 +65,8 @@ demo/main.stet goes further, and follows the advice on a table whose effects mul
 
 ## Reading the answers
 - **Look at the advice first.** If effects multiply, the additive fit's outliers and holes are poor.
+  If most labels are alike, as when sales only double in December, just a few cells show it. A scale
+  is then advised if it explains three outliers or more, and its errors are those of the worst cells.
 - **A hole may stay empty.** It's `:disconnected` if no chain of observed cells links its labels.
   With three or more axes it can also be `:undetermined`: linked, but any value would fit as well.
   Effects in disconnected blocks can't be compared with each other.
@@ -82,7 +84,7 @@ demo/main.stet goes further, and follows the advice on a table whose effects mul
   noise, as half a unit is for whole numbers. So at the default cutoff, a price in cents has to be
   more than 0.0175 off to be odd, and among floats that are all whole, a cell that's 1 off isn't.
   One cell with more decimals than the rest sets the place for them all, and if six places aren't
-  enough, only a float's last digits are forgiven. The rule affects nothing but the outliers.
+  enough, only a float's last digits are forgiven. The rule only decides which cells are outliers.
 - **Median polish doesn't always find the best fit.** It stops once every label's median leftover is
   about zero, so the answer for noisy figures can depend on the order of the axes.
 
@@ -93,6 +95,8 @@ demo/main.stet goes further, and follows the advice on a table whose effects mul
   It can outweigh the rest and move the holes, even if each of its labels has three cells.
 - **Few cells to spare,** as in a staircase two or three cells wide. Effects that multiply get no
   advice if adding them fits most of those cells to within rounding, and a wild cell may be missed.
+- **Effects that multiply, with nearly all labels alike.** One or two odd cells are taken for
+  mistakes, and bring no advice. So are a few more, in whole numbers with no holes.
 - **A very sparse table with some 500 labels or more on each of three axes.** It would be too slow to
   work out which of its effects could stand in for others. If many could, as when a fourth axis
   repeats the first, the spread comes out too wide, and outliers and advice may be missed.

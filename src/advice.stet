@@ -15,10 +15,17 @@ const least_slope = 0.25
 // A scale only displaces one that the slope favors if it cuts the error to this fraction.
 const clear_gain = 0.7
 
+// One wild cell can make two look odd, so it takes this many to show a pattern.
+const least_odd_cells = 3
+
+// A scale that suits the odd cells may raise the typical error this many times, as luck can.
+const most_loss = 1.5
+
 pub data Advice {
   scale: Scale,
   // The typical distance from a cell to its fitted value, in the table's own units: as it is now,
-  // and when the table is polished on that scale.
+  // and when the table is polished on that scale. If the scale only helps with the outliers, it's
+  // the typical one among that many of the worst cells.
   error_before: F64,
   error_after: F64,
 }
@@ -83,25 +90,63 @@ fn weighted_median(points: [Weighted]) -> F64? {
 // The slope proposes scales, and polishing on each decides. The slope alone would often mislead:
 // it's noise when the effects are small, and only approximate when they're large.
 pub fn advise<N: Value>(fit: Fit<N>) -> Advice? {
-  error_before = try typical_size(sizes(fit.parts.leftovers), fit.free_effects())
-  spare_cells = fit.table.values.size - fit.free_effects()
-
   // An error that rounding could explain isn't there to be gained. Other scales are tried in
   // floats, which round large whole numbers too.
   noise = max(fit.noise, F64.rounding_noise(typical_value(fit.table.values)))
-  var to_beat = gain_beyond_luck(spare_cells) * (error_before - noise), best: Advice? = none
-  for scale in candidates(slope(fit) else 0.0, fit.table.layout.has_holes()) {
-    if to_beat <= 0.0 { break }
-    error_after = error_on(scale, fit) else continue
-    if error_after < to_beat {
-      best = Advice { scale, error_before, error_after }
-      to_beat = clear_gain * (error_after - noise)
-    }
+  errors_before = sizes(fit.parts.leftovers)
+  var on_most = try Contest.new(errors_before, fit.free_effects(), noise)
+
+  // If most labels are alike, most cells fit on any scale, and only the odd ones show which is
+  // right.
+  odd_cells = fit.outliers().size
+  var on_worst = if odd_cells < least_odd_cells {
+    none
+  } else {
+    Contest.new(errors_before, errors_before.size - odd_cells, noise)
   }
+
+  for scale in candidates(slope(fit) else 0.0, fit.table.layout.has_holes()) {
+    needs_worst = on_most.best is none and (on_worst?.to_beat else 0.0) > 0.0
+    if on_most.to_beat <= 0.0 and not needs_worst { break }
+    errors = errors_on(scale, fit) else continue
+    on_most.enter(scale, errors)
+    spares_the_rest = on_most.error(errors) <= most_loss * on_most.error_before + noise
+    if spares_the_rest and edit on_worst is some(contest) { contest.enter(scale, errors) }
+  }
+
+  best = on_most.best else on_worst?.best
 
   // Other scales are swept in floats, so they'd seem to cure a stall of the whole-number sweeps.
   if best is none or exact.nearly_adds_up(fit.parts.leftovers, fit.table.layout) { return none }
   best
+}
+
+// Finds the scale that most clearly cuts the median of a table's largest errors.
+type Contest {
+  ignored: Size,  // How many of the smallest errors are left out.
+  noise: F64,
+  error_before: F64,
+  to_beat: F64,
+  best: Advice? = none,
+}
+
+// Returns none if that would leave out all of them.
+fn Contest.new(errors: [F64], ignored: Size, noise: F64) -> Contest? {
+  error_before = try typical_size(errors, ignored)
+  to_beat = gain_beyond_luck(errors.size - ignored) * (error_before - noise)
+  Contest { ignored, noise, error_before, to_beat }
+}
+
+fn Contest.error(self, errors: [F64]) -> F64 {
+  typical_size(errors, @ignored) else panic("each scale has an error for every cell")
+}
+
+fn Contest.enter(edit self, scale: Scale, errors: [F64]) {
+  error_after = @error(errors)
+  if error_after < @to_beat {
+    @best = Advice { scale, error_before: @error_before, error_after }
+    @to_beat = clear_gain * (error_after - @noise)
+  }
 }
 
 // The scales on the side that the slope points to, nearest first. The logarithm is always tried,
@@ -121,9 +166,9 @@ fn candidates(tilt: F64, has_holes: Bool) -> List<Scale> {
 // better by luck. The constants come from simulating tables that add up, from 3 by 3 to 20 by 20.
 fn gain_beyond_luck(spare_cells: Int) -> F64 { 0.8 * (-5.0 / F64(spare_cells)).exp() }
 
-// The typical error, in the table's own units, when it's polished on another scale. Returns none if
-// the scale can't hold the table.
-fn error_on<N: Value>(scale: Scale, original: Fit<N>) -> F64? {
+// The cells' errors, in the table's own units and in no set order, when it's polished on another
+// scale. Returns none if the scale can't hold the table.
+fn errors_on<N: Value>(scale: Scale, original: Fit<N>) -> List<F64>? {
   // It's polished in the same way as the original, even if cells that are off the scale leave
   // holes.
   scaled = rescale_lossy(original.table, scale)
@@ -138,5 +183,5 @@ fn error_on<N: Value>(scale: Scale, original: Fit<N>) -> F64? {
     errors[at] = (value - fitted).abs()
   }
 
-  typical_size(errors, original.free_effects())
+  errors
 }

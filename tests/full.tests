@@ -98,7 +98,16 @@ test "effects that multiply get advice whenever the typical leftover is 1 or mor
   low = rng.between(1, 10.pow(rng.between(0, 2)))
   truth = any_truth(edit rng, places[0].size, low, low + rng.between(1, 4))
   fit = polish(filled(places, place => truth.product(place)))
-  expect (fit.advice() is not none) == ((fit.spread() else 0.0) >= 1.4826)
+  if (fit.spread() else 0.0) >= 1.4826 {
+    expect fit.advice() is not none
+  } else if fit.outliers().size < 3 {
+    expect fit.advice() is none
+  } else {
+    // Odd cells that any label could outvote may be mistakes in a table that adds up.
+    fewest_cells =
+      places.size / (fit.table.axes.map(axis => fit.table.labels(axis).size).max() else 1)
+    expect fit.advice() is not none or 2 * fit.outliers().size < fewest_cells
+  }
 }
 
 test "the parts add up wherever the sweeps stop, and the reason for stopping is true" (seed: u64) {
