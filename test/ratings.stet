@@ -4,7 +4,7 @@
 import oddities { Table }
 import random
 
-// It's usually two to five times. The rest is room for a busy machine.
+// It's usually two to five times, and about twelve with only two ratings to a user, of 1 or 2.
 const most_times_slower = 20
 
 data TooSlow { polish: Duration, slope: Duration }
@@ -26,21 +26,21 @@ fn ratings(cells: Int, per_user: Int, top: Int) -> Table<Int> {
   table
 }
 
-fn check_speed(take table: Table<Int>) {
-  var start = Clock.monotonic()
-  fit = oddities.polish(table)
-  polish = Clock.monotonic() - start
-
-  // A pause may slow one try, but hardly three.
-  var slope = 0s
-  for _ in 0..3 {
+fn check_speed(table: Table<Int>) {
+  // Other work on the machine may spoil a try, but hardly all of them.
+  for tries_left in reverse 0..5 {
     start = Clock.monotonic()
+    fit = oddities.polish(table)
+    polished = Clock.monotonic()
     if fit.diagnostic_slope() is none { panic("there's no slope") }
-    slope = Clock.monotonic() - start
+    (polish, slope) = (polished - start, Clock.monotonic() - polished)
     if slope <= polish * most_times_slower { return }
+    if tries_left == 0 { fail TooSlow { polish, slope } }
   }
-
-  fail TooSlow { polish, slope }
 }
 
-fn main() { check_speed(ratings(12_000, 3, 5)) }
+fn main() {
+  for per_user in [10, 5, 3, 2] {
+    for top in [2, 5, 10] { check_speed(ratings(12_000, per_user, top)) }
+  }
+}
