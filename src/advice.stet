@@ -54,11 +54,15 @@ fn leftovers_if_multiplied<N: Value>(fit: Fit<N>) -> List<F64>? {
     return layout.cells.map(labels => pair_products(labels, effects))
   }
 
-  // With holes, the effects take up part of the products. Polishing shows how much is left.
+  // With holes, the effects take up part of the products. Polishing shows how much is left, and
+  // a few digits of that are enough.
   values =
     layout.cells.map(labels => 1.0 + sum_at(labels, effects) + pair_products(labels, effects))
   if not values.all(value => value.is_finite()) { return none }
-  trial = sweeps.run_with_refit(values, layout, fit.groups, fit.options) catch _ { return none }
+  trial = sweeps.run_with_refit(values, layout, fit.groups, fit.options, :rough) catch _ {
+    return none
+  }
+
   trial.parts.leftovers.map(leftover => if leftover.abs() <= trial.noise { 0.0 } else { leftover })
 }
 

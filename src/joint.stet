@@ -12,8 +12,13 @@ import ./least_squares { sum_at }
 import ./parts { Parts }
 import ./value { Overflow, Value, largest_size, sizes, total_size, typical_value }
 
-// Each stage usually ends by itself, within a few dozen steps.
-const max_steps = 200
+// Each stage usually ends by itself, within a few dozen steps. If many cells fit exactly and many
+// don't, the rest go on digits that only an exact answer needs, and each takes longer than the
+// last.
+pub table Effort | max_steps: Size {
+  rough          | 30
+  full           | 200
+}
 
 // Leftovers are chased to this fraction of the rounding noise, since errors add up along a chain.
 const fineness = 1e-4
@@ -23,8 +28,13 @@ const least_weight = 1e-9
 
 // Moves what it can of the leftovers into the effects. Returns how much of a leftover may then be
 // due to rounding alone.
-pub fn refit<N: Value>(edit parts: Parts<N>, values: [N], layout: Layout, groups: Groups) -> F64
-    fails Overflow {
+pub fn refit<N: Value>(
+  edit parts: Parts<N>,
+  values: [N],
+  layout: Layout,
+  groups: Groups,
+  effort: Effort = :full,
+) -> F64 fails Overflow {
   proved require parts.add_up_to(values, layout)
   claim if succeeds { parts.add_up_to(values, layout) }
 
@@ -39,7 +49,7 @@ pub fn refit<N: Value>(edit parts: Parts<N>, values: [N], layout: Layout, groups
 
     var draft = Draft.new(parts.leftovers, layout)
     draft.fit_evenly(layout, fineness * noise)
-    draft.fit_robustly(layout, typical, fineness * noise, free)
+    draft.fit_robustly(layout, typical, fineness * noise, free, effort)
     draft.anchor(layout, groups)
     amounts = draft.amounts.map(amount => N.nearest(amount))
     for axis in 0..layout.axis_count { parts.shift(layout, axis, amounts, N.zero()) }
@@ -90,7 +100,7 @@ fn Draft.step(edit self, layout: Layout, reach: F64) -> F64 {
 // Plain least squares clears the leftovers of a table that adds up, however large they are. But it
 // would smear a wild cell over the rest, so a step is only kept if it halves their total size.
 fn Draft.fit_evenly(edit self, layout: Layout, negligible: F64) {
-  for _ in 0..max_steps {
+  for _ in 0..Effort.full.max_steps {
     reach = largest_size(@leftovers)
     if reach <= negligible { return }
     var trial = copy self
@@ -104,9 +114,16 @@ fn Draft.fit_evenly(edit self, layout: Layout, negligible: F64) {
 // Shrinks the reach to below the ordinary cells' scatter, so that a wild cell pulls no harder than
 // any other. It starts no higher than a typical value, or a huge cell would cost the rest their
 // digits.
-fn Draft.fit_robustly(edit self, layout: Layout, typical: F64, negligible: F64, free: Size) {
+fn Draft.fit_robustly(
+  edit self,
+  layout: Layout,
+  typical: F64,
+  negligible: F64,
+  free: Size,
+  effort: Effort,
+) {
   var reach = min(typical, largest_size(@leftovers))
-  for _ in 0..max_steps {
+  for _ in 0..effort.max_steps {
     if reach <= negligible { return }
     moved = @step(layout, reach)
     scatter = @scatter(free)

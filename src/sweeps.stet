@@ -2,7 +2,7 @@
 
 import ./exact
 import ./groups { Groups }
-import ./joint
+import ./joint { Effort }
 import ./layout { Layout }
 import ./options { Options }
 import ./parts { Parts }
@@ -69,6 +69,7 @@ pub fn run_with_refit<N: Value>(
   layout: Layout,
   groups: Groups,
   options: Options,
+  effort: Effort = :full,
 ) -> Polished<N> fails Overflow {
   proved require values.size == layout.cells.size
   claim if succeeds { result.parts.add_up_to(values, layout) }
@@ -77,7 +78,7 @@ pub fn run_with_refit<N: Value>(
     if options.max_sweeps <= layout.axis_count {
       result.stopped_rightly(values, 0, layout, options)
     } else {
-      start = refitted(values, layout, groups).0.leftovers
+      start = refitted(values, layout, groups, effort).0.leftovers
       result.stopped_rightly(start, layout.axis_count, layout, options)
     }
   }
@@ -85,19 +86,23 @@ pub fn run_with_refit<N: Value>(
   claim terminates
 
   if options.max_sweeps <= layout.axis_count { return run(values, layout, options) }
-  (parts, noise) = refitted(values, layout, groups)
+  (parts, noise) = refitted(values, layout, groups, effort)
   continue_from(parts, layout.axis_count, noise, layout, options)
 }
 
 // The parts after one round of sweeps and the refit, and how much of a leftover may be rounding.
-pub fn refitted<N: Value>(values: [N], layout: Layout, groups: Groups) -> (Parts<N>, F64)
-    fails Overflow {
+pub fn refitted<N: Value>(
+  values: [N],
+  layout: Layout,
+  groups: Groups,
+  effort: Effort = :full,
+) -> (Parts<N>, F64) fails Overflow {
   proved require values.size == layout.cells.size
   claim if succeeds { result.0.add_up_to(values, layout) }
 
   var parts = Parts.new(values, layout)
   for axis in 0..layout.axis_count { _ = parts.sweep(layout, axis) }
-  noise = joint.refit(edit parts, values, layout, groups)
+  noise = joint.refit(edit parts, values, layout, groups, effort)
   (parts, noise)
 }
 

@@ -30,7 +30,7 @@ fn check_speed(table: Table<Int>) {
   // Other work on the machine may spoil a try, but hardly all of them.
   for tries_left in reverse 0..5 {
     start = Clock.monotonic()
-    fit = oddities.polish(table)
+    fit = oddities.polish(copy table)
     polished = Clock.monotonic()
     if fit.diagnostic_slope() is none { panic("there's no slope") }
     (polish, slope) = (polished - start, Clock.monotonic() - polished)
