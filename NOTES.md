@@ -12,6 +12,15 @@
 - **Should the noise grow with the number of axes?** With three or more, rounding alone can leave a
   cell two units off, against rule 9. In trials with up to five axes, that made a sound cell odd in
   up to 3% of whole-number tables, and 0.4% of those in cents. The owner asked for half a unit.
+- **Should rounding be forgiven after `rescale`?** The new table doesn't know how the old one was
+  rounded. Products that were rounded to whole numbers from 3 to 3,000 had about 13 sound cells
+  called odd in 96, on the advised logarithms. Carrying each cell's rounding onto the scale would
+  stop that, but the owner asked for one simple rule for floats.
+- **Should a wild cell be exposed with only two cells to spare?** A 3 by 3 table with two holes can
+  have a leftover of 5000 and no outlier, against rule 4, since the spread averages those two. Taking
+  the smaller would expose it, but would also call sound cells odd in noisy tables of that size.
+- **Should negative products get advice?** A table of losses that multiply gets none, against rule 5,
+  since no scale takes a negative value. The scales could work on the negated table.
 
 ## Rules that must always hold
 1. In a table of whole numbers, the overall value, a cell's effects and its leftover add up exactly

@@ -102,6 +102,9 @@ demo/main.stet goes further, and follows the advice on a table whose effects mul
   repeats the first, the spread comes out too wide, and outliers and advice may be missed.
 - **Sums that were rounded, mostly with three or more axes.** Now and then their rounding piles up
   to make a sound cell odd, or happens to suit another scale. NOTES.md says how often.
+- **Rounded figures on another scale.** `rescale` forgets how they were rounded, so on logarithms
+  the smallest cells can look odd for their rounding alone.
+- **Negative values.** No scale takes them, so losses that multiply get no advice. Negate them first.
 - **Floats with labels over 10^12 times the typical value.** Their last digits can make a neighbor
   look odd.
 
@@ -112,8 +115,10 @@ floats rarely do, unless `tolerance` is 0.
 A table of a million cells takes about four seconds and 600 MB, with its advice and holes. The refit
 is slowest on a long staircase, where its time grows with the square of the length, and `max_sweeps`
 doesn't shorten it. With four months to a branch and a wild cell, 1,000 branches take half a second,
-and 10,000 take a minute. `holes` and `estimator` can take minutes if three or more axes each have
-some 10,000 labels, with only a few cells to a label.
+and 10,000 take a minute. It's also slow on a sparse table in which most cells add up exactly and
+many don't: 60,000 floats, three to a row and a tenth of them off, take over 20 seconds. `holes` and
+`estimator` can take minutes if three or more axes each have some 10,000 labels, with only a few
+cells to a label.
 
 ## What's proved and what's tested
 ### Proved
@@ -154,11 +159,13 @@ Those about a fit say nothing if `polish` fails with `Overflow`.
 - That the refit finds the true effects, on tables made from known ones with holes of many shapes.
   The proof only says that it keeps the parts adding up. Which tables get one is only tested too.
 - That the exact finish clears the leftovers of the tables that it's for, and changes no others.
+- That a `:settled` fit has the leftovers of its last sweep, unless it got an exact finish. The proof
+  about `:settled` only says that the sweeps had come to rest, and that the parts add up.
 - When the sweeps count as settled at a tolerance above 0, and that a cycle's reported length is its
   shortest. The cycles that we know of all come from a float's rounding, at a tolerance of 0.
-- Which connected holes are `:undetermined` with three or more axes, against exact elimination. The
-  package eliminates modulo the prime 2^61 - 1, so a large layout that was built to defeat that
-  prime could be misjudged.
+- Which connected holes are `:undetermined` with three or more axes, and how many cells the spread
+  sets aside, against exact elimination. The package eliminates modulo the prime 2^61 - 1, so a large
+  layout that was built to defeat that prime could be misjudged.
 - Which cells are outliers, the spread, the slope and the advice.
 - Arithmetic in floats: that their parts and fitted values add up to within rounding, each scale's
   formula, and the place that they were rounded to.
