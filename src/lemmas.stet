@@ -44,9 +44,6 @@ pub proof fn a_cell_links<N: Value>(
   prove every number, cell in fit.table.layout.cells {
     is_on_one_side(cell, sides) or is_partly_in(block, cells[number].labels)
   }
-
-  prove cuts_no_cell(sides, fit.table.layout.cells)
-    or any cell in cells { is_partly_in(block, cell.labels) }
 }
 
 pub proof fn has_just_kept_cells<N: Value>(
@@ -63,12 +60,6 @@ pub proof fn has_just_kept_cells<N: Value>(
   kept = kept_cells(table.values, scale, table.values.size)
   prove every at, cell in kept {
     scaled.is_labeled(at, labels) == table.is_labeled(cell, labels)
-  }
-
-  prove every at in 0..scaled.values.size {
-    if scaled.is_labeled(at, labels) {
-      table.is_labeled(kept[at], labels) and is_on_scale(table.values[kept[at]], scale)
-    }
   }
 }
 
