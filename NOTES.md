@@ -12,10 +12,6 @@
 - **Should the noise grow with the number of axes?** With three or more, rounding alone can leave a
   cell two units off, against rule 9. In trials with up to five axes, that made a sound cell odd in
   up to 3% of whole-number tables, and 0.4% of those in cents. The owner asked for half a unit.
-- **Should rounding be forgiven after `rescale`?** The new table doesn't know how the old one was
-  rounded. Products that were rounded to whole numbers from 3 to 3,000 had about 13 sound cells
-  called odd in 96, on the advised logarithms. Carrying each cell's rounding onto the scale would
-  stop that, but the owner asked for one simple rule for floats.
 - **Should a wild cell be exposed with only two cells to spare?** A 3 by 3 table with two holes can
   have a leftover of 5000 and no outlier, against rule 4, since the spread averages those two. Taking
   the smaller would expose it, but would also call sound cells odd in noisy tables of that size.
@@ -39,6 +35,8 @@
    table with no holes gets the plain sweeps' effects and leftovers, unless it's a stalled cube.
 9. If my figures add up but for their rounding, no sound cell is called odd, and one wild cell still
    is. README.md says how floats are taken to be rounded.
+10. Following the advice never gets a cell called odd for its own rounding, and one wild cell is
+    still exposed.
 
 ## Other rules
 - Labels and axis names are compared exactly, so "Jan" and "jan" differ. A label exists only once a
@@ -52,6 +50,10 @@
 - With holes, the noise can be larger. If the cells add up, it's at least what rounding the effects
   to whole numbers cost. For floats it's at least 1e-15 of the largest effect, up to a thousandth of
   a typical value.
+- A rescaled table's original unit comes from all of the original cells, even those left out. If it's
+  rescaled again, the original is still the first table. A cell that I add after rescaling is one
+  that I converted myself.
+- The advice on a rescaled table is the same as if I had converted its figures myself.
 - In rule 8, a label is well observed if it has three cells or more, and a cell is wild if it's off
   by 2 or more.
 - A stalled cube has no holes, three axes of three labels, and any others of one. At the default

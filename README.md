@@ -85,6 +85,10 @@ demo/main.stet goes further, and follows the advice on a table whose effects mul
   more than 0.0175 off to be odd, and among floats that are all whole, a cell that's 1 off isn't.
   One cell with more decimals than the rest sets the place for them all, and if six places aren't
   enough, only a float's last digits are forgiven. The rule only decides which cells are outliers.
+- **`rescale` remembers the rounding.** On the new scale, an outlier also has to be more than
+  `cutoff` times half the original table's unit from its fitted value, in the original units. So by
+  default a count has to be more than 1.75 off. A cell is judged on the new scale alone if six places
+  don't write the original floats, or if its fitted value has no way back.
 - **Median polish doesn't always find the best fit.** It stops once every label's median leftover is
   about zero, so the answer for noisy figures can depend on the order of the axes.
 
@@ -102,8 +106,8 @@ demo/main.stet goes further, and follows the advice on a table whose effects mul
   repeats the first, the spread comes out too wide, and outliers and advice may be missed.
 - **Sums that were rounded, mostly with three or more axes.** Now and then their rounding piles up
   to make a sound cell odd, or happens to suit another scale. NOTES.md says how often.
-- **Rounded figures on another scale.** `rescale` forgets how they were rounded, so on logarithms
-  the smallest cells can look odd for their rounding alone.
+- **Rounded figures that you convert yourself.** Only `rescale` knows how they were rounded, so on
+  your own logarithms the smallest cells can look odd for their rounding alone.
 - **Negative values.** No scale takes them, so losses that multiply get no advice. Negate them first.
 - **Floats with labels over 10^12 times the typical value.** Their last digits can make a neighbor
   look odd.

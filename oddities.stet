@@ -45,7 +45,8 @@ pub fn polish<N: Value>(take table: Table<N>, options: Options = Options {}) -> 
   fit.polish(table, options)
 }
 
-// Returns the table with every value moved onto another scale, ready to be polished again.
+// Returns the table with every value moved onto another scale, ready to be polished again. It
+// remembers how the values were rounded, so that none is called odd for that.
 pub fn rescale<N: Value>(table: Table<N>, scale: Scale) -> Table<F64> fails OffScale {
   scales.rescale(table, scale)
 }

@@ -102,7 +102,7 @@ pub fn advise<N: Value>(fit: Fit<N>) -> Advice? {
 
   // If most labels are alike, most cells fit on any scale, and only the odd ones show which is
   // right.
-  odd_cells = fit.outliers().size
+  odd_cells = fit.far_cells().size
   var on_worst = if odd_cells < least_odd_cells {
     none
   } else {

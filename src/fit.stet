@@ -5,7 +5,7 @@ import ./decimals
 import ./estimator { Estimator, Holes }
 import ./groups { Groups }
 import ./options { Options }
-import ./outliers { Cutoff }
+import ./outliers { Cutoff, default_cutoff }
 import ./parts { Parts }
 import ./stalls { is_stalled_cube }
 import ./sweeps { Polished, Stop }
@@ -199,16 +199,29 @@ pub fn Fit.spread(self) -> F64? { outliers.spread(@parts.leftovers, @free_effect
 
 // The cells whose leftovers are more than `cutoff` spreads from zero, with the largest first.
 // The spread counts as at least half a unit in the last decimal place that the table's cells need,
-// if that's one of the first six.
-pub fn Fit.outliers(self, cutoff: Cutoff = 3.5) -> List<Cell<N>> {
+// if that's one of the first six. If the table was rescaled, a cell also has to be more than
+// `cutoff` times half the original table's unit from its fitted value, in the original units.
+pub fn Fit.outliers(self, cutoff: Cutoff = default_cutoff) -> List<Cell<N>> {
   claim every cell in result {
     any number in 0..@table.values.size { @is_cell(number, cell) }
   }
 
+  found = @far_cells(cutoff).filter(cell => not @is_forgiven(cell, cutoff))
+  found.map(cell => @cell_numbered(cell))
+}
+
+// The cells that are odd on the table's present scale, whatever it was made from.
+internal fn Fit.far_cells(self, cutoff: Cutoff = default_cutoff) -> List<Size> {
   spread = @spread() else return []
   noise = max(@noise, decimals.half_unit(@table.values))
-  found = outliers.find(@table.layout, @parts, spread, noise, cutoff)
-  found.map(cell => @cell_numbered(cell))
+  outliers.find(@table.layout, @parts, spread, noise, cutoff)
+}
+
+// Whether the way that a cell was rounded before it was rescaled could explain its leftover.
+fn Fit.is_forgiven(self, cell: Size, cutoff: Cutoff) -> Bool {
+  origin = @table.origin else return false
+  value = @table.values[cell].to_float()
+  origin.forgives(cell, value, value - @parts.leftovers[cell].to_float(), cutoff)
 }
 
 // The slope of the leftovers against what they'd be if the effects multiplied. It's about 0 if they

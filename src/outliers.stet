@@ -6,6 +6,8 @@ import ./value { Value, median, sizes }
 
 pub type Cutoff = F64 where it > 0.0
 
+pub const default_cutoff = 3.5
+
 // Normally distributed errors have a standard deviation of this many times their median size.
 const deviations_per_median = 1.4826
 

@@ -1,5 +1,6 @@
 // The rungs of Tukey's ladder of powers, and tables that are moved onto one.
 
+import ./origin { Origin }
 import ./table { Table, labels_differ, share_labels }
 import ./value { Value }
 
@@ -128,5 +129,6 @@ pub fn rescale_lossy<N: Value>(table: Table<N>, scale: Scale) -> Table<F64> {
     }
   }
 
+  scaled.origin = (table.origin else Origin.new(table.values)).moved(table.values, scale)
   scaled
 }

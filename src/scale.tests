@@ -26,7 +26,9 @@ expect Scale.logarithm.undo(1000.0) is none
 
 test "a cell that's off the scale is refused, unless it may become a hole" {
   table = of_rows<Int>([[1, 4], [0, 9]])
-  expect rescale(table, :square_root) == of_rows<F64>([[1.0, 2.0], [0.0, 3.0]])
+  var roots = of_rows<F64>([[1.0, 2.0], [0.0, 3.0]])
+  roots.origin = Origin { unit: 1.0, scales: [:square_root], cell_count: 4 }
+  expect rescale(table, :square_root) == roots
   expect rescale(table, :logarithm) fails OffScale { labels: ["1", "0"], scale: :logarithm }
 
   logs = rescale_lossy(table, :logarithm)

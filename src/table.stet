@@ -1,6 +1,7 @@
 // A table of labeled cells, in two or more dimensions. A cell that was never added is a hole.
 
 import ./layout { Layout }
+import ./origin { Origin }
 import ./value { Value }
 
 pub type TableError =
@@ -32,6 +33,7 @@ pub type Table<N: Value> {
   pub readonly values: List<N>,  // In the order that the cells were added.
   internal readonly layout: Layout,
   internal readonly label_names: List<Text>,
+  internal origin: Origin? = none,       // Only a table that was rescaled has one.
   label_numbers: List<Map<Text, Size>>,  // For each axis.
   cell_numbers: Map<List<Size>, Size>,
 }
