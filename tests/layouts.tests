@@ -1,9 +1,10 @@
 // Tables that are made from known effects, with holes of every shape. The fit has to find them.
 
 import random { Rng }
-import ../oddities { Scale, polish, rescale }
+import ../oddities { Advice, Scale, polish, rescale }
+import ../src/value { Value }
 import ./known { Place, Truth, any_truth, exact_rank, filled, grid, largest_leftover, longest_side }
-import ./samples { FewAxes, as_floats, hole_error, is_ordinary, names, place_of }
+import ./samples { FewAxes, as_floats, hole_error, is_ordinary, names, of_cells, place_of }
 
 fn has_holes(places: [Place]) -> Bool {
   first = places.first() else return false
@@ -225,4 +226,47 @@ test "a long staircase, in which each branch is open for three months, is fitted
   fit = polish(filled(places, place => place[0] * place[0] % 1009 + 7 * place[1]))
   expect fit.stop == :settled and largest_leftover(fit) == 0.0
   expect fit.estimator().estimate(["0", "301"]) == :fitted(7 * 301)
+}
+
+// Whether one piece of advice is just like another, but for negative figures.
+fn mirrors(on_losses: Advice?, on_gains: Advice?) -> Bool {
+  gains = on_gains else return on_losses is none
+  losses = on_losses else return false
+  gains.scale.apply(3.0) is some(scaled)
+    and losses.scale.apply(-3.0) == -scaled
+    and losses.scale.apply(3.0) is none
+    and losses == Advice { ..gains, scale: losses.scale }
+}
+
+test "a table that's mostly below zero is advised as it would be with every sign flipped" (
+  seed: u64,
+  axis_count: FewAxes,
+) {
+  var rng = random.new(seed)
+  places = if rng.chance(0.5) {
+    any_layout(edit rng, axis_count)
+  } else {
+    grid(List.filled_by(axis_count, axis => rng.between(3, if axis < 2 { 6 } else { 3 })))
+  }
+
+  // Sums or products, raised to a power, with scatter and some cells of the wrong sign or none.
+  truth = any_truth(edit rng, axis_count, rng.between(0, 1), rng.between(1, 30))
+  (multiplies, scatter, strays) = (rng.chance(0.5), rng.between(0, 3), rng.float().powi(4))
+  power = rng.choice([-1.0, 0.5, 1.0, 2.0]) else panic("there are some")
+  cells = places.map(place => {
+    figure = F64(if multiplies { truth.product(place) } else { truth.sum(place) })
+    sound = Int.nearest(if power < 0.0 { 1e4 / (figure + 1.0) } else { 10.0 * figure.pow(power) })
+    sign = if rng.chance(strays) { rng.between(-1, 0) } else { 1 }
+    (place, sign * (sound + rng.between(0, scatter)))
+  })
+
+  (table, flipped) = (of_cells(cells), of_cells(cells.map(((place, value)) => (place, -value))))
+  balance = cells.sum(cell => cell.1.sign())
+  (gains, losses) = if balance > 0 { (table, flipped) } else { (flipped, table) }
+  if balance == 0 {
+    expect (polish(table).advice()?.scale else Scale.logarithm).apply(3.0) is not none
+  } else {
+    expect mirrors(polish(losses).advice(), polish(gains).advice())
+    expect mirrors(polish(as_floats(losses)).advice(), polish(as_floats(gains)).advice())
+  }
 }

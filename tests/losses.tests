@@ -57,3 +57,13 @@ test "rounded losses call for logarithms, on which none is odd" {
 test "losses that add up get no advice" {
   expect polish(filled(grid([4, 5]), place => costs[place[0]] - factors[place[1]])).advice() is none
 }
+
+test "the lowest whole number, which has no opposite, doesn't change the advice" {
+  has_hole = each(false, true)
+  table = filled(grid([4, 5]).filter(place => not has_hole or place != [3, 4]), place => {
+    if place == [2, 4] { Int.min_value() } else { costs[place[0]] * factors[place[1]] }
+  })
+
+  logs = polish(rescale(table, advised(table)))
+  expect logs.outliers().map(cell => cell.labels) == [names([2, 4])]
+}
