@@ -15,8 +15,6 @@
 - **Should a wild cell be exposed with only two cells to spare?** A 3 by 3 table with two holes can
   have a leftover of 5000 and no outlier, against rule 4, since the spread averages those two. Taking
   the smaller would expose it, but would also call sound cells odd in noisy tables of that size.
-- **Should negative products get advice?** A table of losses that multiply gets none, against rule 5,
-  since no scale takes a negative value. The scales could work on the negated table.
 
 ## Rules that must always hold
 1. In a table of whole numbers, the overall value, a cell's effects and its leftover add up exactly
@@ -25,8 +23,8 @@
 3. A hole gets a value only if observed cells connect its labels to each other. A hole that's
    connected but undetermined stays empty, and the answer says why.
 4. One wild cell among well-observed labels is exposed, and doesn't distort the rest.
-5. I'm told to change scale when my effects multiply, and not when they already add up, wherever my
-   holes are.
+5. I'm told to change scale when my effects multiply, whether my figures are positive or negative,
+   and not when they already add up, wherever my holes are.
 6. A cell that's refused leaves my table as it was, and a number that's too large is never wrapped.
 7. If my table adds up, I get the values that it implies for its holes, and no sound cell is called
    odd.
@@ -66,7 +64,10 @@
   each free effect. With none to spare, there's no spread, no outlier and no advice. An effect that
   others could stand in for isn't free, so naming each branch's manager adds none.
 - The scales are the powers -1, -1/2, 1/2 and 2, and the natural logarithm. The negative powers are
-  negated, to keep the values in order. No scale takes a negative value.
+  negated, to keep the values in order. None of those takes a negative value. Each has a mirror for
+  negatives, which takes x to -f(-x), and no positive value.
+- Zeros count for neither sign when the advice asks whether a table is mostly below zero. If flipping
+  the signs would overflow, the scales for negatives are judged against the table's own fit.
 - A scale is advised if it cuts the typical error by over a fifth, and by much more in a small
   table. A few cells that are off the scale don't rule it out. An error below 1e-12 of a typical
   value doesn't count, even in whole numbers.

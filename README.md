@@ -67,6 +67,10 @@ demo/main.stet goes further, and follows the advice on a table whose effects mul
 - **Look at the advice first.** If effects multiply, the additive fit's outliers and holes are poor.
   If most labels are alike, as when sales only double in December, just a few cells show it. A scale
   is then advised if it explains three outliers or more, and its errors are those of the worst cells.
+- **Losses get scales of their own.** A table with more cells below zero than above is advised as it
+  would be with every sign flipped. Its scale is one such as `:logarithm_for_negatives`, for which
+  `scale.is_for_negatives` is true, and you follow it by the same calls. Larger values stay larger on
+  it, `undo` gives negative values, and a positive cell has no place there.
 - **A hole may stay empty.** It's `:disconnected` if no chain of observed cells links its labels.
   With three or more axes it can also be `:undetermined`: linked, but any value would fit as well.
   Effects in disconnected blocks can't be compared with each other.
@@ -108,7 +112,6 @@ demo/main.stet goes further, and follows the advice on a table whose effects mul
   to make a sound cell odd, or happens to suit another scale. NOTES.md says how often.
 - **Rounded figures that you convert yourself.** Only `rescale` knows how they were rounded, so on
   your own logarithms the smallest cells can look odd for their rounding alone.
-- **Negative values.** No scale takes them, so losses that multiply get no advice. Negate them first.
 - **Floats with labels over 10^12 times the typical value.** Their last digits can make a neighbor
   look odd.
 
@@ -150,8 +153,8 @@ most of them in terms of the calls that you make.
   `Overflow` only if that sum leaves the range of `Int` on the way.
 - **Rescaling keeps the cells,** in order, each with its own labels and what `scale.apply` makes of
   its value. `rescale_lossy` leaves out just those that `apply` refuses, and `rescale` fails just
-  when there's one. `apply` refuses every negative value, and none from 1e-25 to 1e25, though for
-  the logarithm that last part is only tested.
+  when there's one. `apply` refuses every value of the wrong sign for its scale, and none of the
+  right sign from 1e-25 to 1e25 in size, though for the logarithms that last part is only tested.
 
 The proofs are about calls that return, so they don't rule out a panic or running out of memory.
 Those about a fit say nothing if `polish` fails with `Overflow`.

@@ -1,7 +1,7 @@
 // Studies the pattern of the leftovers, to see whether the effects would add up on another scale.
 
 import ./exact
-import ./fit { Fit }
+import ./fit { Fit, needs_refit }
 import ./least_squares { sum_at }
 import ./outliers { typical_size }
 import ./scale { Scale, rescale_lossy }
@@ -91,9 +91,31 @@ fn weighted_median(points: [Weighted]) -> F64? {
   none
 }
 
+// A table with more cells below zero than above is advised as it would be with every sign flipped.
+pub fn advise<N: Value>(fit: Fit<N>) -> Advice? {
+  if not is_mostly_negative(fit.table.values) { return best_scale(fit, for_negatives: false) }
+
+  // Sweeps treat both signs alike, but the refit rounds them differently.
+  if needs_refit(fit.table) and with_signs_flipped(fit) is some(flipped) {
+    advice = try best_scale(flipped, for_negatives: false)
+    return Advice { ..advice, scale: advice.scale.mirrored() }
+  }
+
+  best_scale(fit, for_negatives: true)
+}
+
+// Returns none if that would overflow, as the lowest whole number's opposite does.
+fn with_signs_flipped<N: Value>(original: Fit<N>) -> Fit<N>? {
+  fit.polish(original.table.negated(), original.options) catch _ { return none }
+}
+
+fn is_mostly_negative<N: Value>(values: [N]) -> Bool {
+  values.count(value => value.is_below(N.zero())) > values.count(value => N.zero().is_below(value))
+}
+
 // The slope proposes scales, and polishing on each decides. The slope alone would often mislead:
 // it's noise when the effects are small, and only approximate when they're large.
-pub fn advise<N: Value>(fit: Fit<N>) -> Advice? {
+fn best_scale<N: Value>(fit: Fit<N>, for_negatives: Bool) -> Advice? {
   // An error that rounding could explain isn't there to be gained. Other scales are tried in
   // floats, which round large whole numbers too.
   noise = max(fit.noise, F64.rounding_noise(typical_value(fit.table.values)))
@@ -109,7 +131,7 @@ pub fn advise<N: Value>(fit: Fit<N>) -> Advice? {
     Contest.new(errors_before, errors_before.size - odd_cells, noise)
   }
 
-  for scale in candidates(slope(fit) else 0.0, fit.table.layout.has_holes()) {
+  for scale in candidates(slope(fit) else 0.0, fit.table.layout.has_holes(), for_negatives) {
     needs_worst = on_most.best is none and (on_worst?.to_beat else 0.0) > 0.0
     if on_most.to_beat <= 0.0 and not needs_worst { break }
     errors = errors_on(scale, fit) else continue
@@ -155,11 +177,13 @@ fn Contest.enter(edit self, scale: Scale, errors: [F64]) {
 
 // The scales on the side that the slope points to, nearest first. The logarithm is always tried,
 // since a wild cell among the largest effects can flatten the slope of a table that multiplies.
-fn candidates(tilt: F64, has_holes: Bool) -> List<Scale> {
-  scales = Scale.all.filter(
-    scale => scale is :logarithm
-      or if scale.power < 1.0 { tilt >= least_slope } else { tilt <= -least_slope }
-  )
+fn candidates(tilt: F64, has_holes: Bool, for_negatives: Bool) -> List<Scale> {
+  scales = Scale.all
+    .filter(scale => scale.is_for_negatives == for_negatives)
+    .filter(
+      scale => scale.power == Scale.logarithm.power
+        or if scale.power < 1.0 { tilt >= least_slope } else { tilt <= -least_slope }
+    )
 
   // Holes make the slope too rough to put another scale ahead of the logarithm.
   favored = if has_holes { Scale.logarithm.power } else { 1.0 - tilt }

@@ -4,44 +4,64 @@ import ./origin { Origin }
 import ./table { Table, labels_differ, share_labels }
 import ./value { Value }
 
-pub table Scale   | power: F64 {
-  reciprocal      | -1.0
-  reciprocal_root | -0.5
-  logarithm       | 0.0
-  square_root     | 0.5
-  square          | 2.0
+// A scale for negative figures mirrors the one with the same power: it takes x to -f(-x).
+pub table Scale                 | power: F64 | is_for_negatives: Bool {
+  reciprocal                    | -1.0       | false
+  reciprocal_root               | -0.5       | false
+  logarithm                     | 0.0        | false
+  square_root                   | 0.5        | false
+  square                        | 2.0        | false
+  reciprocal_for_negatives      | -1.0       | true
+  reciprocal_root_for_negatives | -0.5       | true
+  logarithm_for_negatives       | 0.0        | true
+  square_root_for_negatives     | 0.5        | true
+  square_for_negatives          | 2.0        | true
+}
+
+// The scale with the same power, for figures of the other sign.
+internal fn Scale.mirrored(self) -> Scale {
+  Scale.all.first_where(other => other.power == @power and other != self)
+    else panic("each power has two scales")
 }
 
 // Moves a value onto this scale, or returns none if the scale has no place for it. Larger values
-// stay larger, so the reciprocals are negated, and a negative value has no square.
+// stay larger, so the reciprocals are negated, and a value of the wrong sign has no square.
 pub fn Scale.apply(self, value: F64) -> F64? {
-  claim if result is some(scaled) { scaled.is_finite() and value >= 0.0 }
+  spec size = if @is_for_negatives { -value } else { value }
+  claim if result is some(scaled) { scaled.is_finite() and size >= 0.0 }
 
-  // No scale refuses an ordinary positive number. The prover can't follow a logarithm.
-  claim if self is not :logarithm and 1e-25 <= value <= 1e25 { result is not none }
-  tested claim if self is :logarithm and value > 0.0 and value.is_finite() { result is not none }
+  // No scale refuses an ordinary number of its own sign. The prover can't follow a logarithm.
+  claim if @power != 0.0 and 1e-25 <= size <= 1e25 { result is not none }
+  tested claim if @power == 0.0 and size > 0.0 and size.is_finite() { result is not none }
 
-  if value < 0.0 { return none }
-  if_finite(match self {
-    :reciprocal => -1.0 / value
-    :reciprocal_root => -1.0 / value.sqrt()
-    :logarithm => value.ln()
-    :square_root => value.sqrt()
-    :square => value * value
-  })
+  x = @oriented(value)
+  if x < 0.0 { return none }
+  if_finite(@oriented(match self {
+    :reciprocal | :reciprocal_for_negatives => -1.0 / x
+    :reciprocal_root | :reciprocal_root_for_negatives => -1.0 / x.sqrt()
+    :logarithm | :logarithm_for_negatives => x.ln()
+    :square_root | :square_root_for_negatives => x.sqrt()
+    :square | :square_for_negatives => x * x
+  }))
 }
 
 // Moves a value on this scale, such as a fitted one, back to the original units. Returns none if no
 // original value corresponds to it.
 pub fn Scale.undo(self, scaled: F64) -> F64? {
-  if_finite(match self {
-    :reciprocal if scaled < 0.0 => -1.0 / scaled
-    :reciprocal_root if scaled < 0.0 => 1.0 / (scaled * scaled)
-    :logarithm => scaled.exp()
-    :square_root if scaled >= 0.0 => scaled * scaled
-    :square if scaled >= 0.0 => scaled.sqrt()
-    :reciprocal | :reciprocal_root | :square_root | :square => return none
-  })
+  y = @oriented(scaled)
+  if @power < 0.0 and y >= 0.0 or @power > 0.0 and y < 0.0 { return none }
+  if_finite(@oriented(match self {
+    :reciprocal | :reciprocal_for_negatives => -1.0 / y
+    :reciprocal_root | :reciprocal_root_for_negatives => 1.0 / (y * y)
+    :logarithm | :logarithm_for_negatives => y.exp()
+    :square_root | :square_root_for_negatives => y * y
+    :square | :square_for_negatives => y.sqrt()
+  }))
+}
+
+// Flips a number's sign if this scale is for negatives. Subtracting keeps 0 from becoming -0.
+fn Scale.oriented(self, number: F64) -> F64 {
+  if @is_for_negatives { 0.0 - number } else { number }
 }
 
 fn if_finite(x: F64) -> F64? {

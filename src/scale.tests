@@ -1,13 +1,18 @@
-import ../tests/samples { of_rows }
+import ../tests/samples { of_rows, sign_of }
 
-test "each scale's value for 4" {
-  expect Scale.all.map(scale => scale.apply(4.0)) == [-0.25, -0.5, 4.0.ln(), 2.0, 16.0]
+test "each scale's value for 4, or for -4" {
+  (positive, negative) = (Scale.all[..5], Scale.all[5..])
+  expect positive.map(scale => scale.apply(4.0)) == [-0.25, -0.5, 4.0.ln(), 2.0, 16.0]
+  expect negative.map(scale => scale.apply(-4.0)) == [0.25, 0.5, -(4.0.ln()), -2.0, -16.0]
+  expect positive.map(scale => scale.mirrored()) == negative
 }
 
 test "a scale keeps values in order, and can be undone" {
   scale = each(Scale.all)
-  value = each(1e-9, 0.5, 1.0, 7.0, 1e12)
-  expect scale.apply(value) is some(low) and scale.apply(value * 1.01) is some(high) and low < high
+  value = sign_of(scale) * each(1e-9, 0.5, 1.0, 7.0, 1e12)
+  expect scale.apply(value) is some(low)
+    and scale.apply(value + 0.01 * value.abs()) is some(high)
+    and low < high
   expect scale.apply(value) is some(y)
     and scale.undo(y) is some(x)
     and (x / value - 1.0).abs() < 1e-12
@@ -15,10 +20,11 @@ test "a scale keeps values in order, and can be undone" {
 
 test "values that a scale has no place for" {
   scale = each(Scale.all)
-  expect scale.apply(-1.0) is none
+  sign = sign_of(scale)
+  expect scale.apply(-sign) is none
   expect (scale.apply(each(0.0, -0.0)) is none) == (scale.power <= 0.0)
-  expect (scale.undo(1.0) is none) == (scale.power < 0.0)
-  expect (scale.undo(-1.0) is none) == (scale.power > 0.0)
+  expect (scale.undo(sign) is none) == (scale.power < 0.0)
+  expect (scale.undo(-sign) is none) == (scale.power > 0.0)
 }
 
 expect Scale.square.apply(1e200) is none

@@ -2,7 +2,7 @@
 
 import ./layout { Layout }
 import ./origin { Origin }
-import ./value { Value }
+import ./value { Overflow, Value }
 
 pub type TableError =
   | too_few_axes
@@ -199,6 +199,11 @@ pub fn Table.labels(self, axis: Str) -> List<Text> fails TableError {
   }
 
   @label_numbers[@axis_named(axis)].keys()
+}
+
+// The same cells with every sign flipped, as if they'd been added that way.
+internal fn Table.negated(self) -> Table<N> fails Overflow {
+  Table { ..self, values: @values.map(value => N.zero().minus(value)), origin: none }
 }
 
 internal fn Table.axis_named(self, name: Str) -> Size fails TableError {

@@ -1,7 +1,7 @@
 import random
 import ../oddities { Overflow, Scale, polish, rescale }
 import ./known { any_truth, filled, grid }
-import ./samples { Drawn, FewAxes, as_floats, empty_table, names, of_drawn, of_rows }
+import ./samples { Drawn, FewAxes, as_floats, empty_table, names, of_drawn, of_rows, sign_of }
 
 const rows: List<Int> = [2, 3, 5, 8, 13]
 const columns: List<Int> = [10, 20, 30, 50, 90]
@@ -49,7 +49,7 @@ test "a table with no holes is judged by sweeps alone, even if its zeros have no
 
 test "each scale is advised for a table that adds up on it" {
   scale = each(Scale.all)
-  sign = if scale.power < 0.0 { -1.0 } else { 1.0 }
+  sign = sign_of(scale) * if scale.power < 0.0 { -1.0 } else { 1.0 }
   values = rows.map(
     row => columns.map(
       column => scale.undo(sign * (F64(row) / 10.0 + F64(column) / 100.0))
@@ -75,8 +75,12 @@ test "following the advice fills a hole in three dimensions with the product" {
   expect scale.undo(log) is some(value) and (value - 8.0 * 50.0 * 4.0).abs() < 1e-6
 }
 
-test "a table that's negative, flat or too small to judge gets no advice" {
-  expect polish(of_rows(products().map(line => line.map(value => -value)))).advice() is none
+test "negative products call for the logarithm for negatives" {
+  losses = products().map(line => line.map(value => -value))
+  expect polish(of_rows(losses)).advice()?.scale == :logarithm_for_negatives
+}
+
+test "a table that's flat or too small to judge gets no advice" {
   expect polish(of_rows<Int>([[1, 10], [100]])).advice() is none
   flat = polish(of_rows<F64>(List.filled(3, List.filled(3, each(0.0, 0.1)))))
   expect flat.diagnostic_slope() is none and flat.advice() is none

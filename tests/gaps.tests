@@ -2,7 +2,7 @@
 
 import ../oddities { Fit, Scale, Table, polish, rescale }
 import ../src/value { Value }
-import ./samples { as_floats, empty_table, hole_error, is_ordinary, names }
+import ./samples { as_floats, empty_table, hole_error, is_ordinary, names, sign_of }
 
 fn sales(branches: Int, months: Int, figure: fn(Int, Int) -> Int?) -> Table<Int> {
   var table = empty_table<Int>(2)
@@ -119,7 +119,7 @@ test "three branches close and three open, and the effects multiply" {
 
 test "three branches close and three open, and the effects add up on another scale" {
   scale = each(Scale.all)
-  sign = if scale.power < 0.0 { -1.0 } else { 1.0 }
+  sign = sign_of(scale) * if scale.power < 0.0 { -1.0 } else { 1.0 }
   var table = empty_table<F64>(2)
   for branch in 1..=6 {
     for month in 1..=8 {

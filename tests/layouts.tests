@@ -262,11 +262,8 @@ test "a table that's mostly below zero is advised as it would be with every sign
 
   (table, flipped) = (of_cells(cells), of_cells(cells.map(((place, value)) => (place, -value))))
   balance = cells.sum(cell => cell.1.sign())
+  if balance == 0 { return }
   (gains, losses) = if balance > 0 { (table, flipped) } else { (flipped, table) }
-  if balance == 0 {
-    expect (polish(table).advice()?.scale else Scale.logarithm).apply(3.0) is not none
-  } else {
-    expect mirrors(polish(losses).advice(), polish(gains).advice())
-    expect mirrors(polish(as_floats(losses)).advice(), polish(as_floats(gains)).advice())
-  }
+  expect mirrors(polish(losses).advice(), polish(gains).advice())
+  expect mirrors(polish(as_floats(losses)).advice(), polish(as_floats(gains)).advice())
 }

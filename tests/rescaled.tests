@@ -5,11 +5,12 @@ import random { Rng }
 import ../oddities { Fit, Scale, Table, polish, rescale, rescale_lossy }
 import ../src/value { Value }
 import ./known { Place, filled, grid }
-import ./samples { FewAxes, names, of_cells, of_rows }
+import ./samples { FewAxes, names, of_cells, of_rows, sign_of }
 
 // Whole numbers of up to 3,000 in size that add up on a scale, but for their rounding.
 fn rounded_figures(edit rng: Rng, scale: Scale, places: [Place]) -> List<(Place, Int)> {
-  [low, high] = [3.0, 3000.0].filter_map(end => scale.apply(end)) else panic("both are on it")
+  [low, high] =
+    [3.0, 3000.0].filter_map(end => scale.apply(sign_of(scale) * end)) else panic("both are on it")
   axis_count = places[0].size
   shares = List.filled_by(axis_count, _ => List.filled_by(30, _ => rng.float() / F64(axis_count)))
   places.map(place => {
@@ -68,7 +69,8 @@ test "following the advice exposes a wild count, and no count that's only been r
   seed: u64,
 ) {
   var rng = random.new(seed)
-  var figures = rounded_figures(edit rng, :logarithm, grid([30, 12]))
+  logarithm: Scale = if rng.chance(0.5) { :logarithm } else { :logarithm_for_negatives }
+  var figures = rounded_figures(edit rng, logarithm, grid([30, 12]))
   wild = rng.below(figures.size)
   figures[wild].1 *= 3
   table = of_cells(figures)

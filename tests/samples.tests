@@ -1,6 +1,6 @@
 // Tables for the tests. Their axes are named "0", "1" and so on, and so are each axis's labels.
 
-import ../oddities { Fit, Options, polish }
+import ../oddities { Fit, Options, Scale, polish }
 import ../src/table { Table }
 import ../src/value { Value }
 
@@ -52,6 +52,11 @@ pub fn as_floats(table: Table<Int>) -> Table<F64> {
   }
 
   floats
+}
+
+// The sign of the figures that a scale takes.
+pub fn sign_of(scale: Scale) -> F64 {
+  if scale.is_for_negatives { -1.0 } else { 1.0 }
 }
 
 // How far the worst of the filled holes is from its true value.
