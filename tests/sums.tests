@@ -1,0 +1,46 @@
+// Sums that were rounded, and exact products that look much like them.
+
+import ../oddities { Table, polish }
+import ../src/value { Value }
+import ./known { filled, grid, largest_leftover }
+import ./samples { of_rows }
+
+// Three axes, with a line for each label of the first. The last has two labels, and changes
+// fastest.
+fn of_lines<N: Value>(lines: [List<N>]) -> Table<N> {
+  filled(
+    grid([lines.size, lines[0].size / 2, 2]),
+    place => lines[place[0]][2 * place[1] + place[2]],
+  )
+}
+
+fn prices() -> List<List<F64>> {
+  [
+    [10.69, 10.90, 10.85, 11.06, 11.01, 11.22],
+    [10.90, 11.12, 11.06, 11.28, 11.22, 11.44],
+    [11.01, 11.22, 11.17, 11.38, 11.33, 11.55],
+  ]
+}
+
+test "sums of three prices, taxed and rounded to the cent, get no advice" {
+  fit = polish(of_lines(prices()))
+  expect largest_leftover(fit) <= 0.01 + 1e-12 and fit.advice() is none
+}
+
+test "rounded whole sums with a leftover of 2 get no advice" {
+  fit = polish(of_lines<Int>([
+    [1102, 1156, 1161, 1214],
+    [1134, 1188, 1193, 1247],
+    [1156, 1209, 1214, 1268],
+  ]))
+
+  expect largest_leftover(fit) == 2.0 and fit.advice() is none
+}
+
+test "exact products call for logarithms, even if adding fits them to within a unit" {
+  whole = polish(of_rows<Int>([[100, 110, 120], [110, 121, 132], [120, 132, 144]]))
+  expect largest_leftover(whole) == 1.0 and whole.advice()?.scale == :logarithm
+
+  floats = polish(of_rows<F64>([[1.0, 2.0, 3.0], [1.1, 2.2, 3.3], [1.2, 2.4, 3.6]]))
+  expect floats.advice()?.scale == :logarithm
+}
