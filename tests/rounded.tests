@@ -1,9 +1,10 @@
 // Floats that are made from known effects, and then rounded to some decimal place.
 
 import random
-import ../oddities { polish }
-import ./known { any_truth, filled, grid }
-import ./samples { FewAxes, names }
+import ../oddities { Scale, Table, polish, rescale }
+import ../src/value { Value }
+import ./known { any_truth, filled, grid, largest_leftover }
+import ./samples { FewAxes, names, of_cells }
 
 type Places = Int where 0 <= it <= 6
 
@@ -56,4 +57,57 @@ test "half of the last place that any cell needs is noise, up to six places" (
   for cell in fit.cells() {
     expect odd.has(cell.labels) == (cell.leftover.abs() > limit + last_digits)
   }
+}
+
+// Whether following this advice gives back every cell, to twelve digits.
+fn fits_exactly<N: Value>(table: Table<N>, scale: Scale) -> Bool {
+  polish(rescale(table, scale)).cells().all(cell => {
+    scale.undo(cell.value) is some(value)
+      and scale.undo(cell.value - cell.leftover) is some(fitted)
+      and fitted.is_near(value, 1e-12 * value.abs())
+  })
+}
+
+fn check_not_misled<N: Value>(table: Table<N>, unit: F64) {
+  fit = polish(table)
+  advice = fit.advice() else return
+  expect largest_leftover(fit) > 2.4999 * unit or fits_exactly(table, advice.scale)
+}
+
+// The effects are near the square root of the base, which is where a scale can suit the rounding.
+test "rounded sums get no advice while every leftover is under two and a half units" (
+  seed: u64,
+  axis_count: FewAxes,
+  places: Places,
+) {
+  var rng = random.new(seed)
+  for _ in 0..10 {
+    density = if rng.chance(0.7) { 1.0 } else { 0.9 }
+    cells =
+      grid(List.filled_by(axis_count, _ => rng.between(2, 4))).filter(_ => rng.chance(density))
+    if cells.is_empty() { continue }
+    base = 10.pow(rng.between(2, 11))
+    truth = any_truth(edit rng, axis_count, 0, base.isqrt() * rng.between(1, 3))
+    (tax, unit) = (1.0 + rng.float(), 0.1.powi(places))
+    sums = cells.map(cell => (cell, Int.nearest(tax * F64(base + truth.sum(cell)))))
+    check_not_misled(of_cells(sums), 1.0)
+    sign = if rng.chance(0.5) { 1.0 } else { -1.0 }
+    check_not_misled(of_cells(sums.map(((cell, sum)) => (cell, sign * F64(sum) * unit))), unit)
+  }
+}
+
+test "exact products keep their advice, however closely adding fits them" (
+  seed: u64,
+  places: Places,
+) {
+  var rng = random.new(seed)
+  cells = grid([rng.between(3, 4), rng.between(3, 4)])
+  hole = cells.get(rng.below(2 * cells.size))
+  (row, column) = (rng.between(20, 10_000), rng.between(20, 10_000))
+  unit = 0.1.powi(places) * if rng.chance(0.5) { 1.0 } else { -1.0 }
+  table = filled(cells.filter(cell => cell != hole), cell => {
+    F64((row + cell[0]) * (column + cell[1])) * unit
+  })
+
+  expect polish(table).advice()?.scale.power == 0.0
 }

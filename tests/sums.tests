@@ -44,3 +44,16 @@ test "exact products call for logarithms, even if adding fits them to within a u
   floats = polish(of_rows<F64>([[1.0, 2.0, 3.0], [1.1, 2.2, 3.3], [1.2, 2.4, 3.6]]))
   expect floats.advice()?.scale == :logarithm
 }
+
+test "floats that six places don't write are advised however small their leftovers are" {
+  fit = polish(of_lines(prices().map(line => line.map(price => price / 7.0))))
+  expect fit.advice()?.scale == :logarithm
+}
+
+// In floats, the fitted value for the 0 may come out just below zero, and have no way back.
+test "exact squares keep their advice, even if one of them is 0" {
+  step = F64(each(1..=30)) / 10.0
+  sign = each(1.0, -1.0)
+  table = filled(grid([3, 3]), place => sign * (step * F64(place[0] + place[1])).powi(2))
+  expect polish(table).advice()?.scale.power == 0.5
+}
