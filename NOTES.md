@@ -1,14 +1,15 @@
 # Notes
 
 ## Open questions about the spec
+- **May an exact scale take the place of one that's refused?** With every leftover under two and a
+  half units, the owner wants no advice unless the scale that would be advised is exact. For about
+  one table in 200 of small exact products, such as (8, 2, 8, 6, 8, 6) and (12, 3, 12, 9, 12, 9), an
+  inexact root would win. Giving no advice would break rule 5, so only exact scales compete, and
+  those tables get logarithms.
 - **Is it right to refit a stalled cube?** The owner asked that other tables with no holes keep the
   plain sweeps' answers. But those break rules 4, 5 and 9 on about one 3 by 3 by 3 table in twenty
   that has a wild cell. The owner has put right answers before unchanged ones, so just those tables
   are refitted, and rule 8 has that exception.
-- **Should advice forgive a table in which many cells were rounded?** Rounded sums with small effects
-  can fit another scale better by luck, against rule 5. In trials with no holes and three to five
-  axes, 2 to 3% of whole-number tables got advice, and 2 to 11% of those in cents. Rounded products
-  with small effects look the same, and have to keep their advice, as do all floats, so it stays.
 - **Should the noise grow with the number of axes?** With three or more, rounding alone can leave a
   cell two units off, against rule 9. In trials with up to five axes, that made a sound cell odd in
   up to 3% of whole-number tables, and 0.4% of those in cents. The owner asked for half a unit.
@@ -24,7 +25,8 @@
    connected but undetermined stays empty, and the answer says why.
 4. One wild cell among well-observed labels is exposed, and doesn't distort the rest.
 5. I'm told to change scale when my effects multiply, whether my figures are positive or negative,
-   and not when they already add up, wherever my holes are.
+   and not when they already add up, or do but for rounding, wherever my holes are. Rounded
+   products that adding fits to within two and a half units count as adding up.
 6. A cell that's refused leaves my table as it was, and a number that's too large is never wrapped.
 7. If my table adds up, I get the values that it implies for its holes, and no sound cell is called
    odd.
@@ -73,6 +75,8 @@
   value doesn't count, even in whole numbers.
 - Failing that, with three outliers or more, a scale is advised if it cuts the typical error of that
   many worst cells in the same way. It mustn't raise the table's typical error by more than half.
+- A scale fits a cell exactly if it's within 1e-13, as a fraction of that cell or of a typical value,
+  whichever is larger. A cell that's off the scale doesn't fit.
 - A whole-number table with no holes gets no advice if it adds up but for a few cells, however far
   off those are. They have to be fewer than half as many as any label has.
 - With holes, the logarithm is tried first, and another scale has to be clearly better to displace it.

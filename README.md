@@ -88,7 +88,11 @@ demo/main.stet goes further, and follows the advice on a table whose effects mul
   noise, as half a unit is for whole numbers. So at the default cutoff, a price in cents has to be
   more than 0.0175 off to be odd, and among floats that are all whole, a cell that's 1 off isn't.
   One cell with more decimals than the rest sets the place for them all, and if six places aren't
-  enough, only a float's last digits are forgiven. The rule only decides which cells are outliers.
+  enough, only a float's last digits are forgiven. The fit itself isn't rounded.
+- **Rounding brings no advice.** If every leftover is under two and a half units in that last place,
+  a scale is only advised if it fits every cell exactly, to within a float's own rounding. So rounded
+  products that adding already fits this closely get no advice either. Floats that six places don't
+  write have no such limit.
 - **`rescale` remembers the rounding.** On the new scale, an outlier also has to be more than
   `cutoff` times half the original table's unit from its fitted value, in the original units. So by
   default a count has to be more than 1.75 off. A cell is judged on the new scale alone if six places

@@ -1,5 +1,6 @@
 // Studies the pattern of the leftovers, to see whether the effects would add up on another scale.
 
+import ./decimals { last_digits }
 import ./exact
 import ./fit { Fit, needs_refit }
 import ./least_squares { sum_at }
@@ -7,7 +8,7 @@ import ./outliers { typical_size }
 import ./scale { Scale, rescale_lossy }
 import ./stalls { is_stalled_cube }
 import ./sweeps
-import ./value { Overflow, Value, sizes, typical_value }
+import ./value { Overflow, Value, largest_size, sizes, typical_value }
 
 // A slope that's smaller than this is nearer to the power 1 than to the square root.
 const least_slope = 0.25
@@ -20,6 +21,9 @@ const least_odd_cells = 3
 
 // A scale that suits the odd cells may raise the typical error this many times, as luck can.
 const most_loss = 1.5
+
+// Rounding a sum can leave a cell two units off, and another scale may happen to suit that.
+const rounding_units = 2.5
 
 pub data Advice {
   scale: Scale,
@@ -118,7 +122,8 @@ fn is_mostly_negative<N: Value>(values: [N]) -> Bool {
 fn best_scale<N: Value>(fit: Fit<N>, for_negatives: Bool) -> Advice? {
   // An error that rounding could explain isn't there to be gained. Other scales are tried in
   // floats, which round large whole numbers too.
-  noise = max(fit.noise, F64.rounding_noise(typical_value(fit.table.values)))
+  typical = typical_value(fit.table.values)
+  noise = max(fit.noise, F64.rounding_noise(typical))
   errors_before = sizes(fit.parts.leftovers)
   var on_most = try Contest.new(errors_before, fit.free_effects(), noise)
 
@@ -131,10 +136,12 @@ fn best_scale<N: Value>(fit: Fit<N>, for_negatives: Bool) -> Advice? {
     Contest.new(errors_before, errors_before.size - odd_cells, noise)
   }
 
+  must_be_exact = adds_up_but_for_rounding(fit, typical)
   for scale in candidates(slope(fit) else 0.0, fit.table.layout.has_holes(), for_negatives) {
     needs_worst = on_most.best is none and (on_worst?.to_beat else 0.0) > 0.0
     if on_most.to_beat <= 0.0 and not needs_worst { break }
-    errors = errors_on(scale, fit) else continue
+    Trial { errors, is_exact } = trial_on(scale, fit, typical) else continue
+    if must_be_exact and not is_exact { continue }
     on_most.enter(scale, errors)
     spares_the_rest = on_most.error(errors) <= most_loss * on_most.error_before + noise
     if spares_the_rest and edit on_worst is some(contest) { contest.enter(scale, errors) }
@@ -145,6 +152,12 @@ fn best_scale<N: Value>(fit: Fit<N>, for_negatives: Bool) -> Advice? {
   // Other scales are swept in floats, so they'd seem to cure a stall of the whole-number sweeps.
   if best is none or exact.nearly_adds_up(fit.parts.leftovers, fit.table.layout) { return none }
   best
+}
+
+// A leftover that's exactly at the limit mustn't be pulled under it by its last digits.
+fn adds_up_but_for_rounding<N: Value>(fit: Fit<N>, typical: F64) -> Bool {
+  unit = decimals.unit(fit.table.values) else return false
+  largest_size(fit.parts.leftovers) < rounding_units * unit - last_digits * typical
 }
 
 // Finds the scale that most clearly cuts the median of a table's largest errors.
@@ -194,9 +207,14 @@ fn candidates(tilt: F64, has_holes: Bool, for_negatives: Bool) -> List<Scale> {
 // better by luck. The constants come from simulating tables that add up, from 3 by 3 to 20 by 20.
 fn gain_beyond_luck(spare_cells: Int) -> F64 { 0.8 * (-5.0 / F64(spare_cells)).exp() }
 
-// The cells' errors, in the table's own units and in no set order, when it's polished on another
-// scale. Returns none if the scale can't hold the table.
-fn errors_on<N: Value>(scale: Scale, original: Fit<N>) -> List<F64>? {
+// How well a table fits when it's polished on another scale.
+data Trial {
+  errors: List<F64>,  // The cells' errors, in the table's own units and in no set order.
+  is_exact: Bool,     // Whether every cell fits, to within a float's own rounding.
+}
+
+// Returns none if the scale can't hold the table.
+fn trial_on<N: Value>(scale: Scale, original: Fit<N>, typical: F64) -> Trial? {
   // It's polished in the same way as the original, even if cells that are off the scale leave
   // holes.
   scaled = rescale_lossy(original.table, scale)
@@ -205,11 +223,18 @@ fn errors_on<N: Value>(scale: Scale, original: Fit<N>) -> List<F64>? {
 
   // A cell that's off the scale counts as missed, so a stray zero is forgiven, and many aren't.
   values = original.table.values.map(value => value.to_float())
-  var errors = List.filled(values.size, F64.infinity())
+  var errors = List.filled(values.size, F64.infinity()), exact_cells = 0
   for at, value in values.filter(value => scale.apply(value) is not none) {
-    fitted = scale.undo(trial.table.values[at] - trial.parts.leftovers[at]) else continue
-    errors[at] = (value - fitted).abs()
+    leftover = trial.parts.leftovers[at]
+    if scale.undo(trial.table.values[at] - leftover) is some(fitted) {
+      errors[at] = (value - fitted).abs()
+    }
+
+    // A zero is at the end of its scale, where the last digits have no way back, or grow on it.
+    is_exact = errors[at] <= last_digits * max(value.abs(), typical)
+      or value == 0.0 and leftover.abs() <= trial.noise
+    if is_exact { exact_cells += 1 }
   }
 
-  errors
+  Trial { errors, is_exact: exact_cells == values.size }
 }

@@ -6,7 +6,7 @@ const most_places = 6
 
 // A float that was worked out, as 0.1 + 0.2 is, can miss its decimal by this fraction of the
 // numbers that went into it.
-const last_digits = 1e-13
+pub const last_digits = 1e-13
 
 // One unit in the last place that any of the values needs, or none if they need too many places.
 pub fn unit<N: Value>(values: [N]) -> F64? {

@@ -70,8 +70,8 @@ fn fits_exactly<N: Value>(table: Table<N>, scale: Scale) -> Bool {
 
 fn check_not_misled<N: Value>(table: Table<N>, unit: F64) {
   fit = polish(table)
-  advice = fit.advice() else return
-  expect largest_leftover(fit) > 2.4999 * unit or fits_exactly(table, advice.scale)
+  if largest_leftover(fit) > 2.4999 * unit { return }
+  expect fit.advice().map(advice => fits_exactly(table, advice.scale)) else true
 }
 
 // The effects are near the square root of the base, which is where a scale can suit the rounding.

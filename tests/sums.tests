@@ -57,3 +57,27 @@ test "exact squares keep their advice, even if one of them is 0" {
   table = filled(grid([3, 3]), place => sign * (step * F64(place[0] + place[1])).powi(2))
   expect polish(table).advice()?.scale.power == 0.5
 }
+
+fn in_cents(rows: [List<Int>]) -> Table<F64> {
+  of_rows(rows.map(row => row.map(cents => F64(cents) / 100.0)))
+}
+
+test "rounded products keep their advice from a leftover of two and a half units" {
+  under = polish(in_cents([
+    [190, 190, 160, 157],
+    [200, 200, 168, 165],
+    [168, 167, 140, 138],
+    [199, 198, 167, 164],
+  ]))
+
+  expect 0.024 < largest_leftover(under) < 0.0245 and under.advice() is none
+
+  // This one comes out just under 0.025, in its last digits.
+  at = polish(in_cents([[143, 116, 129, 158], [154, 124, 139, 170], [138, 111, 125, 153]]))
+  expect largest_leftover(at).is_near(0.025, 1e-12) and at.advice()?.scale == :logarithm
+}
+
+test "small exact products get logarithms, even if square roots would fit to within rounding" {
+  fit = polish(of_rows<Int>([[8, 2, 8, 6, 8, 6], [12, 3, 12, 9, 12, 9]]))
+  expect largest_leftover(fit) <= 2.0 and fit.advice()?.scale == :logarithm
+}
