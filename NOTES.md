@@ -6,16 +6,6 @@
   one table in 200 of small exact products, such as (8, 2, 8, 6, 8, 6) and (12, 3, 12, 9, 12, 9), an
   inexact root would win. Giving no advice would break rule 5, so only exact scales compete, and
   those tables get logarithms.
-- **Is it right to refit a stalled cube?** The owner asked that other tables with no holes keep the
-  plain sweeps' answers. But those break rules 4, 5 and 9 on about one 3 by 3 by 3 table in twenty
-  that has a wild cell. The owner has put right answers before unchanged ones, so just those tables
-  are refitted, and rule 8 has that exception.
-- **Should the noise grow with the number of axes?** With three or more, rounding alone can leave a
-  cell two units off, against rule 9. In trials with up to five axes, that made a sound cell odd in
-  up to 3% of whole-number tables, and 0.4% of those in cents. The owner asked for half a unit.
-- **Should a wild cell be exposed with only two cells to spare?** A 3 by 3 table with two holes can
-  have a leftover of 5000 and no outlier, against rule 4, since the spread averages those two. Taking
-  the smaller would expose it, but would also call sound cells odd in noisy tables of that size.
 
 ## Rules that must always hold
 1. In a table of whole numbers, the overall value, a cell's effects and its leftover add up exactly
@@ -23,7 +13,8 @@
 2. Polishing always stops. If the sweeps go round in a cycle, it's noticed and I'm told.
 3. A hole gets a value only if observed cells connect its labels to each other. A hole that's
    connected but undetermined stays empty, and the answer says why.
-4. One wild cell among well-observed labels is exposed, and doesn't distort the rest.
+4. One wild cell among well-observed labels is exposed, and doesn't distort the rest. That isn't
+   promised with only two cells to spare.
 5. I'm told to change scale when my effects multiply, whether my figures are positive or negative,
    and not when they already add up, or do but for rounding, wherever my holes are. Rounded
    products that adding fits to within two and a half units count as adding up.
@@ -34,7 +25,8 @@
    wild cell among well-observed labels, that's the only outlier, and there's no advice. Any other
    table with no holes gets the plain sweeps' effects and leftovers, unless it's a stalled cube.
 9. If my figures add up but for their rounding, no sound cell is called odd, and one wild cell still
-   is. README.md says how floats are taken to be rounded.
+   is. README.md says how floats are taken to be rounded. The noise doesn't grow with the number of
+   axes, so with three or more, rounding that piles up may make a sound cell odd.
 10. Following the advice never gets a cell called odd for its own rounding, and one wild cell is
     still exposed.
 

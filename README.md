@@ -107,15 +107,23 @@ demo/main.stet goes further, and follows the advice on a table whose effects mul
   It can outweigh the rest and move the holes, even if each of its labels has three cells.
 - **Few cells to spare,** as in a staircase two or three cells wide. Effects that multiply get no
   advice if adding them fits most of those cells to within rounding, and a wild cell may be missed.
+- **Only two cells to spare,** as in a 3 by 3 table with two holes. The spread averages those two, so
+  a wild cell isn't promised to be exposed, even with a leftover of 5000.
+- **Two wild cells in a 3 by 3 by 3 table.** They can mislead the fit, and gave the wrong outliers in
+  16 of 1,000 trials.
 - **Effects that multiply, with nearly all labels alike.** One or two odd cells are taken for
   mistakes, and bring no advice. So are a few more, in whole numbers with no holes.
 - **A very sparse table with some 500 labels or more on each of three axes.** It would be too slow to
   work out which of its effects could stand in for others. If many could, as when a fourth axis
   repeats the first, the spread comes out too wide, and outliers and advice may be missed.
-- **Sums that were rounded, mostly with three or more axes.** Now and then their rounding piles up
-  to make a sound cell odd, or happens to suit another scale. NOTES.md says how often.
+- **Sums that were rounded, with three or more axes.** The noise stays at half a unit, but rounding
+  can pile up to leave a sound cell two units off, which makes it odd. In trials, whole or in cents,
+  that happened in up to 0.2% of tables with three axes, 2% with four and 11% with five. Axes of
+  three labels each were the worst. With five axes, up to 0.1% also had a leftover of 3 and got advice.
 - **Rounded figures that you convert yourself.** Only `rescale` knows how they were rounded, so on
   your own logarithms the smallest cells can look odd for their rounding alone.
+- **Floats that are mostly residues of about 1e-17,** as 0.1 + 0.2 - 0.3 is. Those are taken for the
+  table's typical values, so now and then it gets an outlier or advice.
 - **Floats with labels over 10^12 times the typical value.** Their last digits can make a neighbor
   look odd.
 
@@ -177,7 +185,8 @@ Those about a fit say nothing if `polish` fails with `Overflow`.
 - Which connected holes are `:undetermined` with three or more axes, and how many cells the spread
   sets aside, against exact elimination. The package eliminates modulo the prime 2^61 - 1, so a large
   layout that was built to defeat that prime could be misjudged.
-- Which cells are outliers, the spread, the slope and the advice.
+- Which cells are outliers, the spread, the slope and the advice. That includes what a rescaled table
+  remembers of its rounding, and that losses are advised as their opposites would be.
 - Arithmetic in floats: that their parts and fitted values add up to within rounding, each scale's
   formula, and the place that they were rounded to.
 - The order of `effects` and of `holes`, and which `TableError` you get.
