@@ -28,7 +28,7 @@
    is. README.md says how floats are taken to be rounded. The noise doesn't grow with the number of
    axes, so with three or more, rounding that piles up may make a sound cell odd.
 10. Following the advice never gets a cell called odd for its own rounding, and one wild cell is
-    still exposed.
+    still exposed. README.md names the cells that are judged on the new scale alone.
 
 ## Other rules
 - Labels and axis names are compared exactly, so "Jan" and "jan" differ. A label exists only once a
@@ -60,8 +60,9 @@
 - The scales are the powers -1, -1/2, 1/2 and 2, and the natural logarithm. The negative powers are
   negated, to keep the values in order. None of those takes a negative value. Each has a mirror for
   negatives, which takes x to -f(-x), and no positive value.
-- Zeros count for neither sign when the advice asks whether a table is mostly below zero. If flipping
-  the signs would overflow, the scales for negatives are judged against the table's own fit.
+- With holes, whole numbers can be rounded differently when their signs are flipped. The advice on
+  losses goes by the flipped table's leftovers, for its errors and for the two and a half units. If
+  flipping would overflow, it goes by the table's own.
 - A scale is advised if it cuts the typical error by over a fifth, and by much more in a small
   table. A few cells that are off the scale don't rule it out. An error below 1e-12 of a typical
   value doesn't count, even in whole numbers.

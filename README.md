@@ -137,7 +137,8 @@ doesn't shorten it. With four months to a branch and a wild cell, 1,000 branches
 and 10,000 take a minute. It's also slow on a sparse table in which most cells add up exactly and
 many don't: 60,000 floats, three to a row and a tenth of them off, take over 20 seconds. `holes` and
 `estimator` can take minutes if three or more axes each have some 10,000 labels, with only a few
-cells to a label.
+cells to a label. The advice on losses with holes takes one more polish than it does on gains, unless
+they add up.
 
 ## What's proved and what's tested
 ### Proved

@@ -99,13 +99,23 @@ fn weighted_median(points: [Weighted]) -> F64? {
 pub fn advise<N: Value>(fit: Fit<N>) -> Advice? {
   if not is_mostly_negative(fit.table.values) { return best_scale(fit, for_negatives: false) }
 
-  // Sweeps treat both signs alike, but the refit rounds them differently.
-  if needs_refit(fit.table) and with_signs_flipped(fit) is some(flipped) {
+  // Sweeps treat both signs alike, but the refit rounds them differently. Another one can take
+  // long, so it's left out if there's no pattern to explain.
+  if needs_refit(fit.table)
+      and not plainly_adds_up(fit)
+      and with_signs_flipped(fit) is some(flipped) {
     advice = try best_scale(flipped, for_negatives: false)
     return Advice { ..advice, scale: advice.scale.mirrored() }
   }
 
   best_scale(fit, for_negatives: true)
+}
+
+// Whether every cell fits, but for one at most, which the other spare cells outnumber. Two that are
+// off may share one error, and the refit's rounding then decides how well the rest fit.
+fn plainly_adds_up<N: Value>(fit: Fit<N>) -> Bool {
+  cells_off = sizes(fit.parts.leftovers).count(size => size > fit.noise)
+  cells_off <= 1 and (fit.spread() else 0.0) <= fit.noise
 }
 
 // Returns none if that would overflow, as the lowest whole number's opposite does.
