@@ -42,9 +42,9 @@
 - With holes, the noise can be larger. If the cells add up, it's at least what rounding the effects
   to whole numbers cost. For floats it's at least 1e-15 of the largest effect, up to a thousandth of
   a typical value.
-- A rescaled table's original unit comes from all of the original cells, even those left out. If it's
-  rescaled again, the original is still the first table. A cell that I add after rescaling is one
-  that I converted myself.
+- A rescaled table's original unit comes from all of the original cells, even those left out. If
+  it's rescaled again, the original is still the first table. A cell that I add after rescaling is
+  one that I converted myself.
 - The advice on a rescaled table is the same as if I had converted its figures myself.
 - In rule 8, a label is well observed if it has three cells or more, and a cell is wild if it's off
   by 2 or more.
@@ -68,8 +68,9 @@
   value doesn't count, even in whole numbers.
 - Failing that, with three outliers or more, a scale is advised if it cuts the typical error of that
   many worst cells in the same way. It mustn't raise the table's typical error by more than half.
-- A scale fits a cell exactly if it's within 1e-13, as a fraction of that cell or of a typical value,
-  whichever is larger. A cell that's off the scale doesn't fit.
+- A scale fits a cell exactly if it's within 1e-13, as a fraction of that cell or of a typical
+  value, whichever is larger. A cell that's off the scale doesn't fit.
 - A whole-number table with no holes gets no advice if it adds up but for a few cells, however far
   off those are. They have to be fewer than half as many as any label has.
-- With holes, the logarithm is tried first, and another scale has to be clearly better to displace it.
+- With holes, the logarithm is tried first, and another scale has to be clearly better to displace
+  it.

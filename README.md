@@ -118,8 +118,9 @@ demo/main.stet goes further, and follows the advice on a table whose effects mul
   repeats the first, the spread comes out too wide, and outliers and advice may be missed.
 - **Sums that were rounded, with three or more axes.** The noise stays at half a unit, but rounding
   can pile up to leave a sound cell two units off, which makes it odd. In trials, whole or in cents,
-  that happened in up to 0.2% of tables with three axes, 2% with four and 11% with five. Axes of
-  three labels each were the worst. With five axes, up to 0.1% also had a leftover of 3 and got advice.
+  that happened in up to 0.2% of tables with three axes, 2% with four and 11% with five. The
+  last two are for three labels to each axis, which was the worst. With five axes, up to 0.1% of
+  tables also got advice, which takes a leftover of two and a half units or more.
 - **Rounded figures that you convert yourself.** Only `rescale` knows how they were rounded, so on
   your own logarithms the smallest cells can look odd for their rounding alone.
 - **Floats that are mostly residues of about 1e-17,** as 0.1 + 0.2 - 0.3 is. Those are taken for the
