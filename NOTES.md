@@ -1,11 +1,10 @@
 # Notes
 
 ## Open questions about the spec
-- **May an exact scale take the place of one that's refused?** With every leftover under two and a
-  half units, the owner wants no advice unless the scale that would be advised is exact. For about
-  one table in 200 of small exact products, such as (8, 2, 8, 6, 8, 6) and (12, 3, 12, 9, 12, 9), an
-  inexact root would win. Giving no advice would break rule 5, so only exact scales compete, and
-  those tables get logarithms.
+- **What is "my table's unit" in a report on a table that I've already rescaled?** Today's outliers
+  go by the first table's unit. If cells off the scale went by the rescaled figures' own, the
+  ordinary values could have a gap, and no range could keep rule 11. So they go by the first table's
+  too, in its units, and so do the holes. A cell that I converted myself is forgiven no rounding.
 
 ## Rules that must always hold
 1. In a table of whole numbers, the overall value, a cell's effects and its leftover add up exactly
@@ -29,6 +28,10 @@
    axes, so with three or more, rounding that piles up may make a sound cell odd.
 10. Following the advice never gets a cell called odd for its own rounding, and one wild cell is
     still exposed. README.md names the cells that are judged on the new scale alone.
+11. In a report, a cell that has a range is called odd just when it's outside that range.
+12. Every cell that I added is in the report once, as I added it, and never as a hole. In whole
+    numbers, its expected value and difference add up exactly to it.
+13. Nothing in a report gets an expected value unless cells on the scale connect its labels.
 
 ## Other rules
 - Labels and axis names are compared exactly, so "Jan" and "jan" differ. A label exists only once a
@@ -68,9 +71,20 @@
   value doesn't count, even in whole numbers.
 - Failing that, with three outliers or more, a scale is advised if it cuts the typical error of that
   many worst cells in the same way. It mustn't raise the table's typical error by more than half.
+- With every leftover under two and a half units, only exact scales compete. So small exact products
+  get logarithms, even if an inexact root would have won.
 - A scale fits a cell exactly if it's within 1e-13, as a fraction of that cell or of a typical
   value, whichever is larger. A cell that's off the scale doesn't fit.
 - A whole-number table with no holes gets no advice if it adds up but for a few cells, however far
   off those are. They have to be fewer than half as many as any label has.
 - With holes, the logarithm is tried first, and another scale has to be clearly better to displace
   it.
+- In a report, a figure that would come back from the scale as an infinity is an overflow. It only
+  has no way back if no number of any size corresponds to it.
+- On a square or a square root, a figure that's past 0 by no more than the rounding noise comes back
+  as 0 in a report.
+- A figure that comes back within 1e-13 of a half, as a fraction of its size, is rounded as a half
+  is. It also has to be within a millionth. So the hole in (2, 5) and (1, -) is 3 on the logarithm.
+- If six places don't write my floats, they have no unit, and no value off the scale is ordinary.
+- Where a float's last digits would put a cell on the wrong side of its range's end, today's verdict
+  on the cell stands, and the end moves.
