@@ -8,8 +8,10 @@ pub module
 import ./src/advice
 import ./src/estimator
 import ./src/fit
+import ./src/model
 import ./src/options as settings
 import ./src/outliers
+import ./src/report as reports
 import ./src/scale as scales
 import ./src/sweeps
 import ./src/table as tables
@@ -18,6 +20,11 @@ import ./src/value { Value }
 pub type Table<N: Value> = tables.Table<N>
 pub type Options = settings.Options
 pub type Tolerance = settings.Tolerance
+
+pub type Scaling = model.Scaling
+pub type Report<N: Value> = reports.Report<N>
+pub type ReportCell<N: Value> = reports.ReportCell<N>
+pub type Expected<N: Value> = model.Expected<N>
 
 pub type Fit<N: Value> = fit.Fit<N>
 pub type Cell<N: Value> = fit.Cell<N>
@@ -35,6 +42,16 @@ pub type TableError = tables.TableError
 pub type EmptyTable = fit.EmptyTable
 pub type OffScale = scales.OffScale
 pub type Overflow = value.Overflow
+
+// Polishes a table on the scale that's advised for it, or as `scaling` says, and gives the answers
+// in the table's own units. It fails with `EmptyTable` if no cell has a place on the scale.
+pub fn report<N: Value>(
+  take table: Table<N>,
+  options: Options = Options {},
+  scaling: Scaling = :advised,
+) -> Report<N> fails EmptyTable | Overflow {
+  reports.of(table, options, scaling)
+}
 
 // Sweeps medians out of each axis in turn until little changes. Sweeps alone can stall if the table
 // has holes, or is 3 by 3 by 3 with a wild cell, so all its effects are then also fitted at once

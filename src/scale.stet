@@ -47,16 +47,19 @@ pub fn Scale.apply(self, value: F64) -> F64? {
 
 // Moves a value on this scale, such as a fitted one, back to the original units. Returns none if no
 // original value corresponds to it.
-pub fn Scale.undo(self, scaled: F64) -> F64? {
+pub fn Scale.undo(self, scaled: F64) -> F64? { if_finite(try @undo_unbounded(scaled)) }
+
+// The same, but an original value that's too large for a float comes back as an infinity.
+internal fn Scale.undo_unbounded(self, scaled: F64) -> F64? {
   y = @oriented(scaled)
   if @power < 0.0 and y >= 0.0 or @power > 0.0 and y < 0.0 { return none }
-  if_finite(@oriented(match self {
+  @oriented(match self {
     :reciprocal | :reciprocal_for_negatives => -1.0 / y
     :reciprocal_root | :reciprocal_root_for_negatives => 1.0 / (y * y)
     :logarithm | :logarithm_for_negatives => y.exp()
     :square_root | :square_root_for_negatives => y * y
     :square | :square_for_negatives => y.sqrt()
-  }))
+  })
 }
 
 // Flips a number's sign if this scale is for negatives. Subtracting keeps 0 from becoming -0.

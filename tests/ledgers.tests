@@ -1,0 +1,69 @@
+// The tables of the report's worked cases. Their labels count from 1.
+
+import ../oddities { Report, ReportCell, Table }
+import ../src/value { Value }
+import ./samples { empty_table, names }
+
+// Adds the cells row by row. None is a hole.
+pub fn ledger<N: Value>(rows: [List<N?>]) -> Table<N> {
+  var table = empty_table<N>(2)
+  for row, values in rows {
+    for column, value in values {
+      if value is some(figure) { table.add(names([row + 1, column + 1]), figure) }
+    }
+  }
+
+  table
+}
+
+pub fn cell_at<N: Value>(found: Report<N>, row: Int, column: Int) -> ReportCell<N> {
+  found.cell(names([row, column])) else panic("it's a hole")
+}
+
+fn sales_with(third_in_april: Int, fourth_in_february: Int) -> Table<Int> {
+  ledger<Int>([
+    [402, 447, 606, 795, 1010, 1190],
+    [99, 111, 1520, 198, 251, 303],
+    [203, 218, 297, third_in_april, 497, 598],
+    [805, fourth_in_february, 1195, 1610, none, 2390],
+    [50, 56, 74, 101, 124, 151],
+  ])
+}
+
+pub fn sales() -> Table<Int> { sales_with(404, 884) }
+pub fn sales_with_bad_tills() -> Table<Int> { sales_with(0, -884) }
+
+fn products(sizes: [Int]) -> List<List<Int?>> {
+  sizes.map(size => [1, 2, 3, 5, 8].map(times => some(size * times)))
+}
+
+pub fn counts_with_a_zero() -> Table<Int> {
+  var rows = products([1, 10, 50, 200])
+  rows[0][0] = 0
+  ledger(rows)
+}
+
+pub fn losses_with_a_gain() -> Table<Int> {
+  var rows = products([-10, -20, -50, -200])
+  rows[0][0] = 10
+  rows[3][4] = none
+  ledger(rows)
+}
+
+pub fn blocks_and_zeros() -> Table<Int> {
+  ledger<Int>([
+    [10, 20, 0, none],
+    [30, 60, none, none],
+    [none, none, 5, 10],
+    [none, none, 20, 40],
+    [0, 0, none, 0],
+  ])
+}
+
+pub fn sums() -> Table<Int> {
+  ledger<Int>([[10, 12, 17, 15], [20, 22, 270, 25], [30, 32, 37, 35], [40, 42, 47, none]])
+}
+
+pub fn squares() -> Table<Int> { ledger<Int>([[none, 1, 16], [4, 25, 64], [25, 64, 121]]) }
+
+pub fn far_apart() -> Table<Int> { ledger<Int>([[1, 10_000_000_000], [10_000_000_000, none]]) }

@@ -1,0 +1,127 @@
+// The scale that a report uses, and what it expects of each cell.
+
+import ../oddities { EmptyTable, Options, Overflow, Report, Scale, polish, report, rescale }
+import ./ledgers { cell_at, ledger }
+import ./samples { names, of_cells, sign_of }
+
+fn expects(found: Report<Int>, row: Int, column: Int, figure: Int, difference: Int) -> Bool {
+  cell = cell_at(found, row, column)
+  cell.expected == :value(figure) and cell.difference == difference
+}
+
+fn off_scale(found: Report<Int>) -> List<List<Text>> {
+  found.cells().filter(cell => cell.is_off_scale).map(cell => cell.labels)
+}
+
+test "the advice is followed, unless I name a scale or ask for none" {
+  found = report(ledgers.sales())
+  expect found.scale == :logarithm and found.stop is :settled
+  expect expects(found, 2, 3, 150, 1370)
+  expect report(ledgers.sales(), scaling: :named(:square)).scale == :square
+  expect report(ledgers.sales(), scaling: :unscaled).scale is none
+}
+
+test "a table with no advice is fitted as it is" {
+  found = report(ledgers.sums())
+  expect found.scale is none and expects(found, 2, 3, 27, 243)
+}
+
+test "the options apply on the scale too" {
+  options = Options { max_sweeps: 1 }
+  found = report(ledgers.sales(), options, scaling: each(:advised, :named(:logarithm), :unscaled))
+  expect found.stop is :sweep_limit
+}
+
+test "cells that are off the scale are kept, and get an expected value" {
+  found = report(ledgers.sales_with_bad_tills())
+  expect found.scale == :logarithm and found.cells().size == 29
+  expect off_scale(found) == [names([3, 4]), names([4, 2])]
+  expect expects(found, 4, 2, 890, -1774)
+  expect expects(found, 3, 4, 395, -395)
+  expect expects(found, 2, 3, 150, 1370)
+}
+
+test "a small count of 0 is off the logarithm" {
+  found = report(ledgers.counts_with_a_zero())
+  expect found.scale == :logarithm and off_scale(found) == [names([1, 1])]
+  expect expects(found, 1, 1, 1, -1)
+}
+
+test "a gain is off the scale of losses" {
+  found = report(ledgers.losses_with_a_gain())
+  expect found.scale == :logarithm_for_negatives and off_scale(found) == [names([1, 1])]
+  expect expects(found, 1, 1, -10, 20)
+}
+
+test "cells that are off the scale connect nothing" {
+  cells = report(ledgers.blocks_and_zeros(), scaling: :named(:logarithm)).cells()
+  expect cells.map(cell => cell.value) == [10, 20, 0, 30, 60, 5, 10, 20, 40, 0, 0, 0]
+  for cell in cells {
+    is_zero = cell.value == 0
+    expect cell.is_off_scale == is_zero and (cell.expected is :disconnected) == is_zero
+    expect cell.difference == if is_zero { none } else { 0 }
+  }
+}
+
+test "a cell that's off the scale can be undetermined" {
+  table = of_cells<Int>([([0, 0, 0], 2), ([0, 1, 1], 3), ([0, 0, 1], 0), ([1, 0, 0], 5)])
+  expect report(table, scaling: :named(:logarithm)).cells()[2].expected is :undetermined
+}
+
+test "a table with no cell on the scale fails as an empty one does" {
+  expect report(ledger<Int>([[0, 0], [0, 0]]), scaling: :named(:logarithm)) fails EmptyTable {}
+  expect report(ledger<Int>([])) fails EmptyTable {}
+}
+
+test "one cell is found by its labels" {
+  found = report(ledgers.sales_with_bad_tills())
+  expect found.cells().all(cell => found.cell(cell.labels) == cell)
+  expect found.cell(names([4, 5])) is none
+  expect found.cell(names([6, 1])) fails :unknown_label("0", "6")
+}
+
+test "a cell may have no way back" {
+  table = ledger<Int>([[0, 1, 4], [4, 16, 25], [9, 25, 36]])
+  cell = cell_at(report(table, scaling: :named(:square_root)), 1, 1)
+  expect cell.expected is :no_way_back and cell.difference is none and not cell.is_off_scale
+}
+
+test "a zero that fits comes back, whatever its last digits" {
+  (step, scale) = (each(0.1, 0.3, 0.7, 1.1), each(Scale.square_root, :square_root_for_negatives))
+  rows = List.filled_by(4, row => List.filled_by(4, column => {
+    some(sign_of(scale) * (step * F64(row + 2 * column)).powi(2))
+  }))
+
+  cell = cell_at(report(ledger(rows), scaling: :named(scale)), 1, 1)
+  expect cell.expected is :value(figure) and figure.abs() < 1e-20
+}
+
+test "a half is rounded away from zero, whatever its last digits" {
+  (odd, scale) = (2 * each(0..40) + 1, each(Scale.logarithm, :logarithm_for_negatives))
+  sign = if scale.is_for_negatives { -1 } else { 1 }
+  found = report(ledger<Int>([[2 * sign, odd * sign], [sign, 0]]), scaling: :named(scale))
+  expect cell_at(found, 2, 2).expected == :value(sign * (odd + 1) / 2)
+}
+
+test "large whole numbers come back as they were" {
+  found = report(ledgers.far_apart(), scaling: :named(:logarithm))
+  expect found.cells().map(cell => cell.difference) == [0, 0, 0]
+}
+
+test "whole numbers with no scale keep every digit" {
+  base = Int.max_value() - 100
+  table = ledger<Int>([0, 10, 20].map(row => [1, 2, 4].map(column => some(base + row + column))))
+  expect report(table).cells().all(cell => cell.expected == :value(cell.value))
+}
+
+test "a wild float doesn't swallow its own expected value" {
+  table = ledger<F64>([[1.0, 2.0, 3.0], [11.0, 1e300, 13.0], [21.0, 22.0, 23.0]])
+  expect cell_at(report(table, scaling: :unscaled), 2, 2).expected == :value(12.0)
+}
+
+test "a cell's expected value or difference may overflow" {
+  whole = ledger<Int>(each([[1, 10.pow(10)], [10.pow(10), 0]], [[1, 2], [3, Int.min_value()]]))
+  expect report(whole, scaling: :named(:logarithm)) fails Overflow {}
+  floats = ledger<F64>([[1.0, 1e200], [1e200, 0.0]])
+  expect report(floats, scaling: :named(:logarithm)) fails Overflow {}
+}
