@@ -24,6 +24,7 @@ pub type Tolerance = settings.Tolerance
 pub type Scaling = model.Scaling
 pub type Report<N: Value> = reports.Report<N>
 pub type ReportCell<N: Value> = reports.ReportCell<N>
+pub type ReportLabel<N: Value> = model.ReportLabel<N>
 pub type Expected<N: Value> = model.Expected<N>
 
 pub type Fit<N: Value> = fit.Fit<N>

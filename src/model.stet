@@ -25,6 +25,13 @@ pub type Expected<N: Value> =
   | undetermined  // They're connected, but any value would suit those cells equally well.
   | no_way_back   // No value in the table's units corresponds to the fitted one.
 
+// A label with no cell on the scale, or no way back, has no typical value and no factor.
+pub data ReportLabel<N: Value> {
+  label: Text,
+  typical: N? = none,   // The overall value plus the label's effect, in the table's own units.
+  factor: F64? = none,  // On a logarithm, the typical value over the overall one, before rounding.
+}
+
 pub type Model<N: Value> =
   | unscaled(Fit<N>)
   | scaled(Table<N>, Scale, Fit<F64>)  // The fit is of just the cells that are on the scale.
@@ -73,6 +80,38 @@ pub fn Model.is_off_scale(self, cell: Size) -> Bool {
   self is :scaled(table, scale, _) and scale.apply(table.values[cell].to_float()) is none
 }
 
+pub fn Model.overall(self) -> N? fails Overflow {
+  match self {
+    :unscaled(sums) => sums.overall()
+    :scaled(_, scale, scaled) => brought_back<N>(scaled.overall(), scale, scaled.noise)
+  }
+}
+
+// What's typical of the table's label with this number.
+pub fn Model.describe(self, label: Size) -> ReportLabel<N> fails Overflow {
+  name = @table().label_names[label]
+  match self {
+    :unscaled(sums) => ReportLabel { label: name, typical: sums.parts.fitted([label]) }
+    :scaled(table, scale, scaled) => {
+      in_fit = scaled.table.label_named(table.layout.axis_of[label], name) catch _ {
+        return ReportLabel { label: name }  // All of its cells are off the scale.
+      }
+
+      ReportLabel {
+        label: name,
+        typical: brought_back<N>(scaled.parts.fitted([in_fit]), scale, scaled.noise),
+        factor: factor_for(scaled.parts.effects[in_fit], scale),
+      }
+    }
+  }
+}
+
+// It comes from the effect alone, since the two values may be too small for a float to divide.
+fn factor_for(effect: F64, scale: Scale) -> F64? fails Overflow {
+  if scale.power != Scale.logarithm.power { return none }
+  (scale.undo(effect) else fail Overflow {}).abs()
+}
+
 // What `expect_gap` needs to know. That can take much longer to work out than the polish did.
 pub fn Model.slack(self) -> Slack? {
   layout = match self {
@@ -87,7 +126,7 @@ pub fn Model.slack(self) -> Slack? {
 pub fn Model.expect_fitted(self, cell: Size) -> Expected<N> fails Overflow {
   match self {
     :unscaled(sums) => :value(fitted_value(sums, cell))
-    :scaled(_, scale, scaled) => brought_back(fitted_value(scaled, cell), scale, scaled)
+    :scaled(_, scale, scaled) => expect_scaled(fitted_value(scaled, cell), scale, scaled)
   }
 }
 
@@ -109,7 +148,7 @@ pub fn Model.expect_gap(self, labels: [Text], slack: Slack?) -> Expected<N> fail
       scaled,
       labels,
       slack,
-      place => brought_back(scaled.parts.fitted(place), scale, scaled),
+      place => expect_scaled(scaled.parts.fitted(place), scale, scaled),
     )
   }
 }
@@ -127,9 +166,14 @@ fn if_determined<M: Value, N: Value>(
   expect_at(place)
 }
 
-fn brought_back<N: Value>(fitted: F64, scale: Scale, scaled: Fit<F64>) -> Expected<N>
+fn expect_scaled<N: Value>(fitted: F64, scale: Scale, scaled: Fit<F64>) -> Expected<N>
     fails Overflow {
-  :value(rounded<N>(way_back(fitted, scale, scaled.noise) else return :no_way_back))
+  :value(brought_back<N>(fitted, scale, scaled.noise) else return :no_way_back)
+}
+
+// Returns none if there's no way back.
+fn brought_back<N: Value>(fitted: F64, scale: Scale, noise: F64) -> N? fails Overflow {
+  rounded<N>(try way_back(fitted, scale, noise))
 }
 
 // A zero is at the end of a root's or a square's scale, and its last digits may fall beyond that.

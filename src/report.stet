@@ -1,7 +1,7 @@
 // A report on a table, in the table's own units.
 
 import ./fit { EmptyTable }
-import ./model { Expected, Model, Scaling }
+import ./model { Expected, Model, ReportLabel, Scaling }
 import ./options { Options }
 import ./scale { Scale }
 import ./sweeps { Stop }
@@ -55,6 +55,15 @@ fn examine<N: Value>(model: Model<N>) -> List<Finding<N>> fails Overflow {
 
 // The table that the report is on.
 pub fn Report.table(self) -> read Table<N> { @model.table() }
+
+// The overall value in the table's own units, or none if it has no way back.
+pub fn Report.overall(self) -> N? fails Overflow { @model.overall() }
+
+// All of an axis's labels, in the order that they first appeared in the table.
+pub fn Report.labels(self, axis: Str) -> List<ReportLabel<N>> fails TableError | Overflow {
+  table = @table()
+  table.layout.labels_on(table.axis_named(axis)).map(label => @model.describe(label))
+}
 
 // Every cell, in the order that they were added.
 pub fn Report.cells(self) -> List<ReportCell<N>> {
