@@ -8,6 +8,7 @@ pub module
 import ./src/advice
 import ./src/estimator
 import ./src/fit
+import ./src/forecasts
 import ./src/model
 import ./src/options as settings
 import ./src/outliers
@@ -26,6 +27,9 @@ pub type Report<N: Value> = reports.Report<N>
 pub type ReportCell<N: Value> = reports.ReportCell<N>
 pub type ReportLabel<N: Value> = model.ReportLabel<N>
 pub type Expected<N: Value> = model.Expected<N>
+pub type Forecast<N: Value> = forecasts.Forecast<N>
+pub type Forecasts<N: Value> = forecasts.Forecasts<N>
+pub type Forecaster<N: Value> = forecasts.Forecaster<N>
 
 pub type Fit<N: Value> = fit.Fit<N>
 pub type Cell<N: Value> = fit.Cell<N>

@@ -24,6 +24,7 @@ pub type Expected<N: Value> =
   | disconnected  // No chain of cells on the scale connects its labels.
   | undetermined  // They're connected, but any value would suit those cells equally well.
   | no_way_back   // No value in the table's units corresponds to the fitted one.
+  | overflow      // It's too large to hold. Only a list of holes says so, and other calls fail.
 
 // A label with no cell on the scale, or no way back, has no typical value and no factor.
 pub data ReportLabel<N: Value> {
@@ -80,6 +81,10 @@ pub fn Model.is_off_scale(self, cell: Size) -> Bool {
   self is :scaled(table, scale, _) and scale.apply(table.values[cell].to_float()) is none
 }
 
+pub fn Model.has_cells_off_scale(self) -> Bool {
+  self is :scaled(table, _, scaled) and scaled.table.values.size < table.values.size
+}
+
 pub fn Model.overall(self) -> N? fails Overflow {
   match self {
     :unscaled(sums) => sums.overall()
@@ -113,13 +118,13 @@ fn factor_for(effect: F64, scale: Scale) -> F64? fails Overflow {
 }
 
 // What `expect_gap` needs to know. That can take much longer to work out than the polish did.
-pub fn Model.slack(self) -> Slack? {
+pub fn Model.slack(self) -> Frozen<Slack>? {
   layout = match self {
     :unscaled(sums) => sums.table.layout
     :scaled(_, _, scaled) => scaled.table.layout
   }
 
-  if layout.axis_count > 2 and layout.has_holes() { Slack.new(layout) } else { none }
+  if layout.axis_count > 2 and layout.has_holes() { Frozen.of(Slack.new(layout)) } else { none }
 }
 
 // What's expected of the fit's cell with this number, which doesn't count those off the scale.
@@ -141,7 +146,7 @@ fn fitted_value<N: Value>(polished: Fit<N>, cell: Size) -> N fails Overflow {
 }
 
 // What's expected where the fit has no cell: at a hole, or at a cell that's off the scale.
-pub fn Model.expect_gap(self, labels: [Text], slack: Slack?) -> Expected<N> fails Overflow {
+pub fn Model.expect_gap(self, labels: [Text], slack: Frozen<Slack>?) -> Expected<N> fails Overflow {
   match self {
     :unscaled(sums) => if_determined(sums, labels, slack, place => :value(sums.parts.fitted(place)))
     :scaled(_, scale, scaled) => if_determined(
@@ -156,7 +161,7 @@ pub fn Model.expect_gap(self, labels: [Text], slack: Slack?) -> Expected<N> fail
 fn if_determined<M: Value, N: Value>(
   polished: Fit<M>,
   labels: [Text],
-  slack: Slack?,
+  slack: Frozen<Slack>?,
   expect_at: fn([Size]) -> Expected<N> fails Overflow,
 ) -> Expected<N> fails Overflow {
   // The fit doesn't have a label whose cells are all off the scale.

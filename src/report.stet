@@ -1,9 +1,11 @@
 // A report on a table, in the table's own units.
 
 import ./fit { EmptyTable }
+import ./forecasts { Forecaster, Forecasts }
 import ./model { Expected, Model, ReportLabel, Scaling }
 import ./options { Options }
 import ./scale { Scale }
+import ./slack { Slack }
 import ./sweeps { Stop }
 import ./table { Table, TableError }
 import ./value { Overflow, Value }
@@ -17,30 +19,32 @@ pub data ReportCell<N: Value> {
 }
 
 // What a report says of a cell. The names are only added on demand, since they take the most room.
-data Finding<N: Value> { is_off_scale: Bool, expected: Expected<N>, difference: N? }
+pub data Finding<N: Value> { is_off_scale: Bool, expected: Expected<N>, difference: N? }
 
 pub type Report<N: Value> {
   pub readonly scale: Scale?,  // None if the table was fitted as it is.
   pub readonly stop: Stop,     // Why the sweeps on that scale stopped.
-  model: Model<N>,
-  findings: List<Finding<N>>,  // For each cell.
+  internal readonly model: Model<N>,
+  internal readonly findings: List<Finding<N>>,  // For each cell.
+  // It's slow to work out, so it's only here if cells that are off the scale needed it.
+  internal readonly slack: Frozen<Slack>?,
 }
 
 pub fn of<N: Value>(take table: Table<N>, options: Options, scaling: Scaling) -> Report<N>
     fails EmptyTable | Overflow {
   model = Model.new(table, options, scaling)
-  findings = examine(model)
-  Report { scale: model.scale(), stop: model.stop(), model, findings }
+  slack = if model.has_cells_off_scale() { model.slack() } else { none }
+  findings = examine(model, slack)
+  Report { scale: model.scale(), stop: model.stop(), model, findings, slack }
 }
 
-fn examine<N: Value>(model: Model<N>) -> List<Finding<N>> fails Overflow {
+fn examine<N: Value>(model: Model<N>, slack: Frozen<Slack>?) -> List<Finding<N>> fails Overflow {
   table = model.table()
-  off_scale = List.filled_by(table.values.size, cell => model.is_off_scale(cell))
-  slack = if off_scale.has(true) { model.slack() } else { none }
   var findings = List<Finding<N>>(), in_fit = 0
-  for cell, is_off_scale in off_scale {
+  for cell, place in table.layout.cells {
+    is_off_scale = model.is_off_scale(cell)
     expected = if is_off_scale {
-      model.expect_gap(table.names_of(table.layout.cells[cell]), slack)
+      model.expect_gap(table.names_of(place), slack)
     } else {
       model.expect_fitted(in_fit)
     }
@@ -87,3 +91,10 @@ fn Report.cell_numbered(self, cell: Size) -> ReportCell<N> {
     difference: finding.difference,
   }
 }
+
+// Works out which holes can be filled. That's a step of its own because it can take much longer
+// than the polish, on a very sparse table with three or more axes. Keep it to ask about many holes.
+pub fn Report.forecaster(self) -> Forecaster<N> { forecasts.of(self) }
+
+// The table's own holes, with the last axis changing fastest. Each is worked out as it's asked for.
+pub fn Report.holes(self) -> Forecasts<N> { forecasts.holes_of(self) }

@@ -1,6 +1,6 @@
 // The tables of the report's worked cases. Their labels count from 1.
 
-import ../oddities { Report, ReportCell, Table }
+import ../oddities { Forecast, Report, ReportCell, Table }
 import ../src/value { Value }
 import ./samples { empty_table, names }
 
@@ -18,6 +18,10 @@ pub fn ledger<N: Value>(rows: [List<N?>]) -> Table<N> {
 
 pub fn cell_at<N: Value>(found: Report<N>, row: Int, column: Int) -> ReportCell<N> {
   found.cell(names([row, column])) else panic("it's a hole")
+}
+
+pub fn forecast_at<N: Value>(found: Report<N>, row: Int, column: Int) -> Forecast<N> {
+  found.forecaster().forecast(names([row, column]))
 }
 
 fn sales_with(third_in_april: Int, fourth_in_february: Int) -> Table<Int> {
