@@ -11,6 +11,8 @@ Overflow is Shown {
   }
 }
 
+pub type Direction = down | up
+
 pub trait Value: Plain + Copy + Equal {
   // The value that claims about exact sums speak of. Floats round, so theirs is always 0, and those
   // claims say nothing about them.
@@ -54,6 +56,12 @@ pub trait Value: Plain + Copy + Equal {
   nearest(number: F64) -> Self fails Overflow uses nothing
     claim terminates
 
+  // Adds an amount, and rounds a whole number that way. Returns none if the sum is out of range.
+  moved_by(self, amount: F64, rounding: Direction) -> Self? uses nothing
+
+  // The very next value of this type.
+  neighbor(self, direction: Direction) -> Self fails Overflow uses nothing
+
   // How much of a leftover may be due to rounding alone, among values of about this size.
   rounding_noise(size: F64) -> F64 uses nothing
     claim terminates
@@ -74,6 +82,17 @@ pub Int is Value {
   fn to_float(self) -> F64 { F64(self) }
   fn nearest(number: F64) -> Int { number.round().to_int() else fail Overflow {} }
   fn rounding_noise(_size: F64) -> F64 { 0.5 }
+
+  // It's added in two halves, since the sum may be in range though the amount isn't.
+  fn moved_by(self, amount: F64, rounding: Direction) -> Int? {
+    whole = if rounding is :up { amount.ceil() } else { amount.floor() }
+    half = (whole / 2.0).trunc()
+    Int.of(i128(self) + (try half.to_int()) + (try (whole - half).to_int()))
+  }
+
+  fn neighbor(self, direction: Direction) -> Int {
+    @plus(if direction is :up { 1 } else { -1 })
+  }
 }
 
 pub F64 is Value {
@@ -92,6 +111,15 @@ pub F64 is Value {
   fn is_below(self, other: F64) -> Bool { self < other }
   fn to_float(self) -> F64 { self }
   fn nearest(number: F64) -> F64 { finite(number) }
+
+  fn moved_by(self, amount: F64, _rounding: Direction) -> F64? {
+    sum = self + amount
+    if sum.is_finite() { sum } else { none }
+  }
+
+  fn neighbor(self, direction: Direction) -> F64 {
+    finite(@nextafter(if direction is :up { F64.infinity() } else { -F64.infinity() }))
+  }
 
   // A float has about 16 digits, and the errors of many sweeps add up in the last few.
   fn rounding_noise(size: F64) -> F64 { size * 1e-12 }
