@@ -11,7 +11,8 @@ import ./src/fit
 import ./src/forecasts
 import ./src/model
 import ./src/options as settings
-import ./src/outliers
+import ./src/outliers { default_cutoff }
+import ./src/range
 import ./src/report as reports
 import ./src/scale as scales
 import ./src/sweeps
@@ -27,6 +28,7 @@ pub type Report<N: Value> = reports.Report<N>
 pub type ReportCell<N: Value> = reports.ReportCell<N>
 pub type ReportLabel<N: Value> = model.ReportLabel<N>
 pub type Expected<N: Value> = model.Expected<N>
+pub type Range<N: Value> = range.Range<N>
 pub type Forecast<N: Value> = forecasts.Forecast<N>
 pub type Forecasts<N: Value> = forecasts.Forecasts<N>
 pub type Forecaster<N: Value> = forecasts.Forecaster<N>
@@ -53,9 +55,10 @@ pub type Overflow = value.Overflow
 pub fn report<N: Value>(
   take table: Table<N>,
   options: Options = Options {},
+  cutoff: Cutoff = default_cutoff,
   scaling: Scaling = :advised,
 ) -> Report<N> fails EmptyTable | Overflow {
-  reports.of(table, options, scaling)
+  reports.of(table, options, cutoff, scaling)
 }
 
 // Sweeps medians out of each axis in turn until little changes. Sweeps alone can stall if the table

@@ -5,7 +5,7 @@ import ./decimals
 import ./estimator { Estimator, Holes }
 import ./groups { Groups }
 import ./options { Options }
-import ./outliers { Cutoff, default_cutoff }
+import ./outliers { Cutoff, Yardstick, default_cutoff }
 import ./parts { Parts }
 import ./stalls { is_stalled_cube }
 import ./sweeps { Polished, Stop }
@@ -212,9 +212,13 @@ pub fn Fit.outliers(self, cutoff: Cutoff = default_cutoff) -> List<Cell<N>> {
 
 // The cells that are odd on the table's present scale, whatever it was made from.
 internal fn Fit.far_cells(self, cutoff: Cutoff = default_cutoff) -> List<Size> {
-  spread = @spread() else return []
-  noise = max(@noise, decimals.half_unit(@table.values))
-  outliers.find(@table.layout, @parts, spread, noise, cutoff)
+  outliers.find(@table.layout, @parts, @yardstick(cutoff) else return [])
+}
+
+// Returns none if there's no spread.
+internal fn Fit.yardstick(self, cutoff: Cutoff) -> Yardstick? {
+  spread = try @spread()
+  Yardstick { spread, noise: max(@noise, decimals.half_unit(@table.values)), cutoff }
 }
 
 // Whether the way that a cell was rounded before it was rescaled could explain its leftover.

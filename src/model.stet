@@ -2,7 +2,11 @@
 
 import ./decimals { last_digits }
 import ./fit { EmptyTable, Fit }
+import ./layout { Layout }
 import ./options { Options }
+import ./origin { Origin }
+import ./outliers { Cutoff, Yardstick }
+import ./range { Range }
 import ./scale { Scale, rescale_lossy }
 import ./slack { Slack }
 import ./sweeps { Stop }
@@ -33,60 +37,85 @@ pub data ReportLabel<N: Value> {
   factor: F64? = none,  // On a logarithm, the typical value over the overall one, before rounding.
 }
 
-pub type Model<N: Value> =
+// What's expected of a cell or a hole, and which values would be ordinary there.
+pub data Outlook<N: Value> { expected: Expected<N>, range: Range<N>? = none }
+
+type Basis<N: Value> =
   | unscaled(Fit<N>)
   | scaled(Table<N>, Scale, Fit<F64>)  // The fit is of just the cells that are on the scale.
 
-pub fn Model.new(take table: Table<N>, options: Options, scaling: Scaling) -> Model<N>
-    fails EmptyTable | Overflow {
+pub type Model<N: Value> {
+  basis: Basis<N>,
+  yardstick: Yardstick?,
+  origin: Origin?,  // How the table's figures were rounded, unless the yardstick covers that.
+}
+
+pub fn Model.new(
+  take table: Table<N>,
+  options: Options,
+  cutoff: Cutoff,
+  scaling: Scaling,
+) -> Model<N> fails EmptyTable | Overflow {
   match scaling {
-    :unscaled => :unscaled(fit.polish(table, options))
-    :named(scale) => on_scale(table, options, scale)
+    :unscaled => with_no_scale(fit.polish(table, options), cutoff)
+    :named(scale) => on_scale(table, scale, options, cutoff)
     :advised => {
       sums = fit.polish(table, options)
-      advice = sums.advice() else return :unscaled(sums)
-      on_scale(sums.table, options, advice.scale)
+      advice = sums.advice() else return with_no_scale(sums, cutoff)
+      on_scale(sums.table, advice.scale, options, cutoff)
     }
   }
 }
 
-fn on_scale<N: Value>(take table: Table<N>, options: Options, scale: Scale) -> Model<N>
-    fails EmptyTable | Overflow {
+fn with_no_scale<N: Value>(take sums: Fit<N>, cutoff: Cutoff) -> Model<N> {
+  Model { yardstick: sums.yardstick(cutoff), origin: sums.table.origin, basis: :unscaled(sums) }
+}
+
+fn on_scale<N: Value>(
+  take table: Table<N>,
+  scale: Scale,
+  options: Options,
+  cutoff: Cutoff,
+) -> Model<N> fails EmptyTable | Overflow {
   scaled = fit.polish(rescale_lossy(table, scale), options)
-  :scaled(table, scale, scaled)
+  Model {
+    yardstick: scaled.yardstick(cutoff),
+    origin: table.origin else Origin.new(table.values),
+    basis: :scaled(table, scale, scaled),
+  }
 }
 
 pub fn Model.table(self) -> read Table<N> {
-  match self {
+  match @basis {
     :unscaled(sums) => sums.table
     :scaled(table, _, _) => table
   }
 }
 
 pub fn Model.scale(self) -> Scale? {
-  match self {
+  match @basis {
     :unscaled(_) => none
     :scaled(_, scale, _) => scale
   }
 }
 
 pub fn Model.stop(self) -> Stop {
-  match self {
+  match @basis {
     :unscaled(sums) => sums.stop
     :scaled(_, _, scaled) => scaled.stop
   }
 }
 
 pub fn Model.is_off_scale(self, cell: Size) -> Bool {
-  self is :scaled(table, scale, _) and scale.apply(table.values[cell].to_float()) is none
+  @basis is :scaled(table, scale, _) and scale.apply(table.values[cell].to_float()) is none
 }
 
 pub fn Model.has_cells_off_scale(self) -> Bool {
-  self is :scaled(table, _, scaled) and scaled.table.values.size < table.values.size
+  @basis is :scaled(table, _, scaled) and scaled.table.values.size < table.values.size
 }
 
 pub fn Model.overall(self) -> N? fails Overflow {
-  match self {
+  match @basis {
     :unscaled(sums) => sums.overall()
     :scaled(_, scale, scaled) => brought_back<N>(scaled.overall(), scale, scaled.noise)
   }
@@ -95,7 +124,7 @@ pub fn Model.overall(self) -> N? fails Overflow {
 // What's typical of the table's label with this number.
 pub fn Model.describe(self, label: Size) -> ReportLabel<N> fails Overflow {
   name = @table().label_names[label]
-  match self {
+  match @basis {
     :unscaled(sums) => ReportLabel { label: name, typical: sums.parts.fitted([label]) }
     :scaled(table, scale, scaled) => {
       in_fit = scaled.table.label_named(table.layout.axis_of[label], name) catch _ {
@@ -117,63 +146,91 @@ fn factor_for(effect: F64, scale: Scale) -> F64? fails Overflow {
   (scale.undo(effect) else fail Overflow {}).abs()
 }
 
-// What `expect_gap` needs to know. That can take much longer to work out than the polish did.
-pub fn Model.slack(self) -> Frozen<Slack>? {
-  layout = match self {
+// The layout of the cells that were fitted. On a scale, it numbers the cells and labels afresh.
+fn Model.fitted_layout(self) -> read Layout {
+  match @basis {
     :unscaled(sums) => sums.table.layout
     :scaled(_, _, scaled) => scaled.table.layout
   }
+}
 
+// What `outlook_for_gap` needs to know. That can take much longer to work out than the polish did.
+pub fn Model.slack(self) -> Frozen<Slack>? {
+  layout = @fitted_layout()
   if layout.axis_count > 2 and layout.has_holes() { Frozen.of(Slack.new(layout)) } else { none }
 }
 
-// What's expected of the fit's cell with this number, which doesn't count those off the scale.
-pub fn Model.expect_fitted(self, cell: Size) -> Expected<N> fails Overflow {
-  match self {
-    :unscaled(sums) => :value(fitted_value(sums, cell))
-    :scaled(_, scale, scaled) => expect_scaled(fitted_value(scaled, cell), scale, scaled)
-  }
+// Whether a cell is forgiven its rounding, as one that was added after a `rescale` isn't.
+pub fn Model.is_rounded(self, cell: Size) -> Bool {
+  @origin is some(origin) and cell < origin.cell_count
 }
 
-// A wild float's leftover swallows the digits of its fitted value, so that has to be added up
-// afresh. Whole numbers are exact either way, but their sum could overflow partway.
-fn fitted_value<N: Value>(polished: Fit<N>, cell: Size) -> N fails Overflow {
-  if N.is_whole() {
-    return polished.table.values[cell].minus(polished.parts.leftovers[cell])
-  }
-
-  polished.parts.fitted(polished.table.layout.cells[cell])
+// The outlook for the fit's cell with this number, which doesn't count those off the scale.
+pub fn Model.outlook_for_fitted(self, cell: Size, is_rounded: Bool) -> Outlook<N> fails Overflow {
+  @outlook_at(@fitted_layout().cells[cell], is_rounded)
 }
 
-// What's expected where the fit has no cell: at a hole, or at a cell that's off the scale.
-pub fn Model.expect_gap(self, labels: [Text], slack: Frozen<Slack>?) -> Expected<N> fails Overflow {
-  match self {
-    :unscaled(sums) => if_determined(sums, labels, slack, place => :value(sums.parts.fitted(place)))
-    :scaled(_, scale, scaled) => if_determined(
-      scaled,
-      labels,
-      slack,
-      place => expect_scaled(scaled.parts.fitted(place), scale, scaled),
-    )
-  }
-}
-
-fn if_determined<M: Value, N: Value>(
-  polished: Fit<M>,
+// The outlook where the fit has no cell: at a hole, or at a cell that's off the scale.
+pub fn Model.outlook_for_gap(
+  self,
   labels: [Text],
   slack: Frozen<Slack>?,
-  expect_at: fn([Size]) -> Expected<N> fails Overflow,
-) -> Expected<N> fails Overflow {
-  // The fit doesn't have a label whose cells are all off the scale.
-  place = polished.table.place_named(labels) catch _ { return :disconnected }
-  if not polished.groups.connect(place) { return :disconnected }
-  if slack is some(known) and not known.determines(place) { return :undetermined }
-  expect_at(place)
+  is_rounded: Bool,
+) -> Outlook<N> fails Overflow {
+  connected = match @basis {
+    :unscaled(sums) => connected_place(sums, labels)
+    :scaled(_, _, scaled) => connected_place(scaled, labels)
+  }
+
+  place = connected else return Outlook { expected: :disconnected }
+  if slack is some(known) and not known.determines(place) {
+    return Outlook { expected: :undetermined }
+  }
+
+  @outlook_at(place, is_rounded)
 }
 
-fn expect_scaled<N: Value>(fitted: F64, scale: Scale, scaled: Fit<F64>) -> Expected<N>
-    fails Overflow {
-  :value(brought_back<N>(fitted, scale, scaled.noise) else return :no_way_back)
+fn connected_place<N: Value>(polished: Fit<N>, labels: [Text]) -> List<Size>? {
+  // The fit doesn't have a label whose cells are all off the scale.
+  place = polished.table.place_named(labels) catch _ { return none }
+  if polished.groups.connect(place) { place } else { none }
+}
+
+fn Model.outlook_at(self, place: [Size], is_rounded: Bool) -> Outlook<N> fails Overflow {
+  match @basis {
+    :unscaled(sums) => {
+      fitted = fitted_value(sums, place)
+      expected: Expected<N> = :value(fitted)
+      yardstick = @yardstick else return Outlook { expected }
+      range = Range.around(fitted, yardstick.limit(place, sums.parts.effects))
+      Outlook { expected, range: @widened(range, fitted.to_float(), yardstick.cutoff, is_rounded) }
+    }
+    :scaled(_, scale, scaled) => {
+      fitted = fitted_value(scaled, place)
+      figure = way_back(fitted, scale, scaled.noise) else return Outlook { expected: :no_way_back }
+      expected: Expected<N> = :value(rounded<N>(figure))
+      yardstick = @yardstick else return Outlook { expected }
+      (low, high) = scale.undo_around(fitted, yardstick.limit(place, scaled.parts.effects))
+      range = Range<N>.between(low, high)
+      Outlook { expected, range: @widened(range, figure, yardstick.cutoff, is_rounded) }
+    }
+  }
+}
+
+// Takes in the values that rounding could explain. No others are ordinary if they're off the scale.
+fn Model.widened(self, range: Range<N>, figure: F64, cutoff: Cutoff, is_rounded: Bool) -> Range<N> {
+  if not is_rounded { return range }
+  (low, high) = @origin?.forgiven_around(figure, cutoff) else return range
+  range.joined(Range.between(low, high))
+}
+
+// A wild float's leftover swallows the digits of its fitted value, so subtracting that leftover is
+// only for a cell whose effects overflow partway through their sum.
+fn fitted_value<N: Value>(polished: Fit<N>, place: [Size]) -> N fails Overflow {
+  polished.parts.fitted(place) catch overflow {
+    cell = polished.table.cell_at(place) else fail overflow
+    polished.table.values[cell].minus(polished.parts.leftovers[cell])
+  }
 }
 
 // Returns none if there's no way back.

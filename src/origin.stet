@@ -31,6 +31,20 @@ pub fn Origin.forgives(self, cell: Size, value: F64, fitted: F64, cutoff: F64) -
   figure.is_near(expected, cutoff * decimals.half_of(unit, max(figure.abs(), expected.abs())))
 }
 
+// The lowest and the highest value that are within `cutoff` half units of a fitted value, in the
+// original units. All three are on the table's present scale.
+pub fn Origin.forgiven_around(self, fitted: F64, cutoff: F64) -> (F64, F64)? {
+  expected = try @undo(fitted)
+  reach = cutoff * decimals.half_of(try @unit, expected.abs())
+  (@apply_to_end(expected - reach), @apply_to_end(expected + reach))
+}
+
+fn Origin.apply_to_end(self, end: F64) -> F64 {
+  var value = end
+  for scale in @scales { value = scale.apply_to_end(value) }
+  value
+}
+
 fn Origin.undo(self, scaled: F64) -> F64? {
   var value = scaled
   for scale in reverse @scales { value = try scale.undo(value) }

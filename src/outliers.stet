@@ -24,24 +24,26 @@ pub fn spread<N: Value>(leftovers: [N], free_effects: Size) -> F64? {
   deviations_per_median * (try typical_size(sizes(leftovers), free_effects))
 }
 
-// Returns the cells whose leftovers are more than `cutoff` spreads from zero, largest first.
-pub fn find<N: Value>(
-  layout: Layout,
-  parts: Parts<N>,
-  spread: F64,
-  table_noise: F64,
-  cutoff: Cutoff,
-) -> List<Size> {
+// What a fit's leftovers are measured against.
+pub data Yardstick { spread: F64, noise: F64, cutoff: Cutoff }
+
+// The largest leftover that's ordinary in a cell with these labels.
+pub fn Yardstick.limit<N: Value>(self, labels: [Size], effects: [N]) -> F64 {
   // In a table that adds up perfectly the spread is 0, and mere rounding mustn't stand out.
+  var noise = @noise
+  for label in labels {
+    noise = max(noise, N.rounding_noise(effects[label].to_float().abs()))
+  }
+
+  @cutoff * max(@spread, noise)
+}
+
+// Returns the cells whose leftovers are more than `cutoff` spreads from zero, largest first.
+pub fn find<N: Value>(layout: Layout, parts: Parts<N>, yardstick: Yardstick) -> List<Size> {
   leftover_sizes = sizes(parts.leftovers)
   var found = List<Size>()
   for cell, labels in layout.cells {
-    var noise = table_noise
-    for label in labels {
-      noise = max(noise, N.rounding_noise(parts.effects[label].to_float().abs()))
-    }
-
-    if leftover_sizes[cell] > cutoff * max(spread, noise) { found.push(cell) }
+    if leftover_sizes[cell] > yardstick.limit(labels, parts.effects) { found.push(cell) }
   }
 
   found.sorted_by(cell => -leftover_sizes[cell])

@@ -2,8 +2,10 @@
 
 import ./fit { EmptyTable }
 import ./forecasts { Forecaster, Forecasts }
-import ./model { Expected, Model, ReportLabel, Scaling }
+import ./model { Expected, Model, Outlook, ReportLabel, Scaling }
 import ./options { Options }
+import ./outliers { Cutoff }
+import ./range { Range }
 import ./scale { Scale }
 import ./slack { Slack }
 import ./sweeps { Stop }
@@ -15,11 +17,17 @@ pub data ReportCell<N: Value> {
   value: N,
   is_off_scale: Bool,  // It has no place on the scale, so the fit was made without it.
   expected: Expected<N>,
-  difference: N?,  // The value minus the expected value, if there's one.
+  difference: N?,    // The value minus the expected value, if there's one.
+  range: Range<N>?,  // The values that would be ordinary here, if the fit stayed as it is.
 }
 
 // What a report says of a cell. The names are only added on demand, since they take the most room.
-pub data Finding<N: Value> { is_off_scale: Bool, expected: Expected<N>, difference: N? }
+pub data Finding<N: Value> {
+  is_off_scale: Bool,
+  expected: Expected<N>,
+  difference: N?,
+  range: Range<N>?,
+}
 
 pub type Report<N: Value> {
   pub readonly scale: Scale?,  // None if the table was fitted as it is.
@@ -30,9 +38,13 @@ pub type Report<N: Value> {
   internal readonly slack: Frozen<Slack>?,
 }
 
-pub fn of<N: Value>(take table: Table<N>, options: Options, scaling: Scaling) -> Report<N>
-    fails EmptyTable | Overflow {
-  model = Model.new(table, options, scaling)
+pub fn of<N: Value>(
+  take table: Table<N>,
+  options: Options,
+  cutoff: Cutoff,
+  scaling: Scaling,
+) -> Report<N> fails EmptyTable | Overflow {
+  model = Model.new(table, options, cutoff, scaling)
   slack = if model.has_cells_off_scale() { model.slack() } else { none }
   findings = examine(model, slack)
   Report { scale: model.scale(), stop: model.stop(), model, findings, slack }
@@ -43,15 +55,15 @@ fn examine<N: Value>(model: Model<N>, slack: Frozen<Slack>?) -> List<Finding<N>>
   var findings = List<Finding<N>>(), in_fit = 0
   for cell, place in table.layout.cells {
     is_off_scale = model.is_off_scale(cell)
-    expected = if is_off_scale {
-      model.expect_gap(table.names_of(place), slack)
+    Outlook { expected, range } = if is_off_scale {
+      model.outlook_for_gap(table.names_of(place), slack, model.is_rounded(cell))
     } else {
-      model.expect_fitted(in_fit)
+      model.outlook_for_fitted(in_fit, model.is_rounded(cell))
     }
 
     if not is_off_scale { in_fit += 1 }
     difference = if expected is :value(figure) { table.values[cell].minus(figure) } else { none }
-    findings.push(Finding { is_off_scale, expected, difference })
+    findings.push(Finding { is_off_scale, expected, difference, range })
   }
 
   findings
@@ -89,6 +101,7 @@ fn Report.cell_numbered(self, cell: Size) -> ReportCell<N> {
     is_off_scale: finding.is_off_scale,
     expected: finding.expected,
     difference: finding.difference,
+    range: finding.range,
   }
 }
 

@@ -36,13 +36,24 @@ pub fn Scale.apply(self, value: F64) -> F64? {
 
   x = @oriented(value)
   if x < 0.0 { return none }
-  if_finite(@oriented(match self {
+  if_finite(@apply_to_size(x))
+}
+
+// Where the end of a range falls on this scale, which may be at an infinity. An end of the wrong
+// sign falls where 0 does.
+internal fn Scale.apply_to_end(self, end: F64) -> F64 {
+  x = @oriented(end)
+  @apply_to_size(if x > 0.0 { x } else { 0.0 })
+}
+
+fn Scale.apply_to_size(self, x: F64) -> F64 {
+  @oriented(match self {
     :reciprocal | :reciprocal_for_negatives => -1.0 / x
     :reciprocal_root | :reciprocal_root_for_negatives => -1.0 / x.sqrt()
     :logarithm | :logarithm_for_negatives => x.ln()
     :square_root | :square_root_for_negatives => x.sqrt()
     :square | :square_for_negatives => x * x
-  }))
+  })
 }
 
 // Moves a value on this scale, such as a fitted one, back to the original units. Returns none if no
@@ -60,6 +71,23 @@ internal fn Scale.undo_unbounded(self, scaled: F64) -> F64? {
     :square_root | :square_root_for_negatives => y * y
     :square | :square_for_negatives => y.sqrt()
   })
+}
+
+// The lowest and the highest value that this scale puts within `reach` of a point on it. Either is
+// an infinity if there's no limit on that side.
+internal fn Scale.undo_around(self, middle: F64, reach: F64) -> (F64, F64) {
+  (
+    @undo_end((middle - reach).max_ignoring_nan(-F64.max_value())),
+    @undo_end((middle + reach).min_ignoring_nan(F64.max_value())),
+  )
+}
+
+fn Scale.undo_end(self, end: F64) -> F64 {
+  // An end with no way back lies beyond all the large values, or beyond all the small ones.
+  size = @undo_unbounded(end)?.abs() else if @power < 0.0 { F64.infinity() } else { 0.0 }
+
+  // A tiny value comes back as 0, which these scales have no place for.
+  @oriented(if size == 0.0 and @power <= 0.0 { size.nextafter(1.0) } else { size })
 }
 
 // Flips a number's sign if this scale is for negatives. Subtracting keeps 0 from becoming -0.
