@@ -206,8 +206,12 @@ pub fn Fit.outliers(self, cutoff: Cutoff = default_cutoff) -> List<Cell<N>> {
     any number in 0..@table.values.size { @is_cell(number, cell) }
   }
 
-  found = @far_cells(cutoff).filter(cell => not @is_forgiven(cell, cutoff))
-  found.map(cell => @cell_numbered(cell))
+  @odd_cells(cutoff).map(cell => @cell_numbered(cell))
+}
+
+// The numbers of the outliers.
+internal fn Fit.odd_cells(self, cutoff: Cutoff) -> List<Size> {
+  @far_cells(cutoff).filter(cell => not @is_forgiven(cell, cutoff))
 }
 
 // The cells that are odd on the table's present scale, whatever it was made from.

@@ -114,6 +114,21 @@ pub fn Model.has_cells_off_scale(self) -> Bool {
   @basis is :scaled(table, _, scaled) and scaled.table.values.size < table.values.size
 }
 
+// The fit's own outliers, by their numbers in the table.
+pub fn Model.odd_cells(self, cutoff: Cutoff) -> List<Size> {
+  match @basis {
+    :unscaled(sums) => sums.odd_cells(cutoff)
+    :scaled(table, _, scaled) => {
+      var kept = List<Size>()
+      for cell in 0..table.values.size {
+        if not @is_off_scale(cell) { kept.push(cell) }
+      }
+
+      scaled.odd_cells(cutoff).map(cell => kept[cell])
+    }
+  }
+}
+
 pub fn Model.overall(self) -> N? fails Overflow {
   match @basis {
     :unscaled(sums) => sums.overall()

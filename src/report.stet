@@ -34,6 +34,7 @@ pub type Report<N: Value> {
   pub readonly stop: Stop,     // Why the sweeps on that scale stopped.
   internal readonly model: Model<N>,
   internal readonly findings: List<Finding<N>>,  // For each cell.
+  odd_cells: List<Size>,
   // It's slow to work out, so it's only here if cells that are off the scale needed it.
   internal readonly slack: Frozen<Slack>?,
 }
@@ -46,27 +47,64 @@ pub fn of<N: Value>(
 ) -> Report<N> fails EmptyTable | Overflow {
   model = Model.new(table, options, cutoff, scaling)
   slack = if model.has_cells_off_scale() { model.slack() } else { none }
-  findings = examine(model, slack)
-  Report { scale: model.scale(), stop: model.stop(), model, findings, slack }
+  odd_on_scale = model.odd_cells(cutoff)
+  findings = examine(model, slack, Set.of(odd_on_scale))
+  odd_cells = odd_off_scale(findings, model.table().values) + odd_on_scale
+  Report { scale: model.scale(), stop: model.stop(), model, findings, odd_cells, slack }
 }
 
-fn examine<N: Value>(model: Model<N>, slack: Frozen<Slack>?) -> List<Finding<N>> fails Overflow {
+fn examine<N: Value>(model: Model<N>, slack: Frozen<Slack>?, odd: Set<Size>) -> List<Finding<N>>
+    fails Overflow {
   table = model.table()
   var findings = List<Finding<N>>(), in_fit = 0
-  for cell, place in table.layout.cells {
-    is_off_scale = model.is_off_scale(cell)
-    Outlook { expected, range } = if is_off_scale {
-      model.outlook_for_gap(table.names_of(place), slack, model.is_rounded(cell))
+  for cell, value in table.values {
+    is_rounded = model.is_rounded(cell)
+    if model.is_off_scale(cell) {
+      outlook = model.outlook_for_gap(table.names_of(table.layout.cells[cell]), slack, is_rounded)
+      findings.push(Finding.new(value, outlook, is_off_scale: true))
     } else {
-      model.outlook_for_fitted(in_fit, model.is_rounded(cell))
+      outlook = agreeing(model.outlook_for_fitted(in_fit, is_rounded), value, odd.has(cell))
+      findings.push(Finding.new(value, outlook, is_off_scale: false))
+      in_fit += 1
     }
-
-    if not is_off_scale { in_fit += 1 }
-    difference = if expected is :value(figure) { table.values[cell].minus(figure) } else { none }
-    findings.push(Finding { is_off_scale, expected, difference, range })
   }
 
   findings
+}
+
+fn Finding.new(value: N, outlook: Outlook<N>, is_off_scale: Bool) -> Finding<N> fails Overflow {
+  Outlook { expected, range } = outlook
+  difference = if expected is :value(figure) { value.minus(figure) } else { none }
+  Finding { is_off_scale, expected, difference, range }
+}
+
+// A cell is judged by its leftover on the scale, and its range is brought back from there. The two
+// round differently, so a cell at the very end could fall on the wrong side. The end then gives
+// way.
+fn agreeing<N: Value>(outlook: Outlook<N>, value: N, is_odd: Bool) -> Outlook<N> fails Overflow {
+  range = outlook.range else return outlook
+  if not is_odd { return Outlook { ..outlook, range: range.including(value) } }
+  is_low = outlook.expected is :value(figure) and value.is_below(figure)
+  Outlook { ..outlook, range: range.excluding(value, if is_low { :down } else { :up }) }
+}
+
+// The cells that are off the scale and outside their ranges, with the largest difference first.
+fn odd_off_scale<N: Value>(findings: [Finding<N>], values: [N]) -> List<Size> fails Overflow {
+  var odd = List<(Size, N)>()
+  for cell, finding in findings {
+    if finding.is_off_scale and finding.range is some(range) and not range.has(values[cell]) {
+      difference = finding.difference else panic("a cell with a range has an expected value")
+      odd.push((cell, negative_size(difference)))
+    }
+  }
+
+  odd.sort_with((a, b) => a.1.is_below(b.1))
+  odd.map(((cell, _)) => cell)
+}
+
+// A float would make ties of large whole numbers, and the lowest of them has no positive size.
+fn negative_size<N: Value>(number: N) -> N fails Overflow {
+  if number.is_below(N.zero()) { number } else { N.zero().minus(number) }
 }
 
 // The table that the report is on.
@@ -85,6 +123,10 @@ pub fn Report.labels(self, axis: Str) -> List<ReportLabel<N>> fails TableError |
 pub fn Report.cells(self) -> List<ReportCell<N>> {
   List.filled_by(@findings.size, cell => @cell_numbered(cell))
 }
+
+// The cells that are odd. Those off the scale come first, with the largest difference first. The
+// rest follow as `Fit.outliers` gives them on the scale.
+pub fn Report.outliers(self) -> List<ReportCell<N>> { @odd_cells.map(cell => @cell_numbered(cell)) }
 
 // Returns one cell, or none for a hole.
 pub fn Report.cell(self, labels: [Text]) -> ReportCell<N>? fails TableError {
