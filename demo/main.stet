@@ -1,6 +1,6 @@
 // Studies some sales by branch and month. One figure was mistyped, and one was never sent in.
 
-import oddities { Fit, Table }
+import oddities { Expected, Range, Report, Table }
 
 const months: List<Text> = ["Jan", "Feb", "Mar", "Apr", "May", "Jun"]
 
@@ -26,36 +26,43 @@ fn read_sales() -> Table<Int> {
   sales
 }
 
-fn print_sums(fit: Fit<Int>) {
-  Console.print("As a sum, sales are {fit.overall()} plus:")
-  for axis in fit.table.axes {
-    effects = fit.effects(axis).map(effect => "{effect.label} {effect.amount}")
-    Console.print("  {axis}: {effects.join(", ")}")
+fn describe(expected: Expected<Int>, range: Range<Int>?) -> Text {
+  figure = match expected {
+    :value(value) => value
+    :disconnected | :undetermined => return "the other figures don't say what to expect"
+    :no_way_back => return "no figure would fit there"
+    :overflow => return "the expected figure is too large to hold"
+  }
+
+  Range { low, high } = range else return "about {figure} was expected"
+  "about {figure} was expected, and {describe_end(low)} to {describe_end(high)} would be ordinary"
+}
+
+fn describe_end(end: Int?) -> Text { "{end else return "any figure"}" }
+
+fn print_labels(report: Report<Int>) {
+  if report.overall() is some(overall) { Console.print("Sales are typically {overall}.") }
+  for axis in report.table().axes {
+    for label in report.labels(axis) {
+      typical = label.typical else continue
+      times = if label.factor is some(factor) { ", or {factor.to_fixed(2)} times that" } else { "" }
+      Console.print("  {label.label}: {typical}{times}")
+    }
   }
 }
 
 fn main() {
-  sales = read_sales()
-  sums = oddities.polish(sales)
-  print_sums(sums)
+  report = oddities.report(read_sales())
+  if report.scale is some(scale) { Console.print("The table was fitted on the {scale.name}.") }
+  if report.stop is :sweep_limit { Console.print("The fit was still changing.") }
+  print_labels(report)
 
-  advice = sums.advice() else return
-  Console.print(
-    "The {advice.scale.name} cuts the typical error from {advice.error_before} to {advice.error_after.to_fixed(1)}."
-  )
-
-  // Leftovers and fitted values are now on the new scale, and `undo` brings them back.
-  fit = oddities.polish(oddities.rescale(sales, advice.scale))
-  for cell in fit.outliers() {
-    expected = advice.scale.undo(cell.value - cell.leftover) else continue
-    Console.print("{cell.labels.join(" in ")} is odd: about {expected.round()} was expected.")
+  for cell in report.outliers() {
+    place = cell.labels.join(" in ")
+    Console.print("{place} is odd at {cell.value}: {describe(cell.expected, cell.range)}.")
   }
 
-  for hole in fit.holes() {
-    if hole.estimate is :fitted(scaled) and advice.scale.undo(scaled) is some(value) {
-      Console.print("{hole.labels.join(" in ")} is missing: it was probably about {value.round()}.")
-    } else {
-      Console.print("{hole.labels.join(" in ")} is missing, and can't be estimated.")
-    }
+  for hole in report.holes() {
+    Console.print("{hole.labels.join(" in ")} is missing: {describe(hole.expected, hole.range)}.")
   }
 }
