@@ -1,0 +1,86 @@
+// Reports on a million places with some tills that sent 0, and on a table with a billion holes.
+
+import oddities { Table }
+import random
+
+// It's usually about as fast as the steps by hand.
+const most_times_slower = 3
+
+data Wrong { what: Text }
+
+fn check(holds: Bool, what: Str) {
+  if not holds { fail Wrong { what } }
+}
+
+fn product(labels: [Text]) -> Int {
+  var product = 1
+  for label in labels {
+    product *= 10 + (label.to_int() else panic("the labels are numbers"))
+  }
+
+  product
+}
+
+fn check_a_million() {
+  var rng = random.new(1), table = Table<Int>.new(["a", "b", "c"]), zeros = 0
+  for at in 0..1_000_000 {
+    if rng.chance(0.1) { continue }
+    labels: List<Text> = ["{at / 10_000}", "{at / 100 % 100}", "{at % 100}"]
+    is_zero = rng.chance(0.001)
+    table.add(labels, if is_zero { 0 } else { product(labels) })
+    if is_zero { zeros += 1 }
+  }
+
+  report = oddities.report(table)
+  check(report.scale == :logarithm, "logarithms weren't used")
+  odd = report.outliers()
+  check(odd.size == zeros and odd.all(cell => cell.value == 0), "the zeros aren't the outliers")
+  var places = 0
+  for cell in report.cells() {
+    check(cell.expected == :value(product(cell.labels)), "a cell has the wrong expected value")
+    places += 1
+  }
+
+  for hole in report.holes() {
+    figure = product(hole.labels)
+    check(hole.expected == :value(figure), "a hole has the wrong expected value")
+    check(hole.range?.low == figure - 1 and hole.range?.high == figure + 1, "a range is wrong")
+    places += 1
+  }
+
+  check(places == 1_000_000, "a cell or a hole was missed")
+}
+
+fn sparse_table() -> Table<Int> {
+  var rng = random.new(1), table = Table<Int>.new(["a", "b", "c"])
+  for at in 0..40_000 {
+    labels = List.filled_by(3, _ => "{rng.below(1001)}")
+    if not table.has(labels) {
+      table.add(labels, if at == 0 { 0 } else { product(labels) })
+    }
+  }
+
+  table
+}
+
+fn check_a_billion_holes() {
+  table = sparse_table()
+
+  // Other work on the machine may spoil a try, but hardly all of them.
+  for tries_left in reverse 0..5 {
+    start = Clock.monotonic()
+    scale = oddities.polish(copy table).advice()?.scale
+      else fail Wrong { what: "there's no advice" }
+    by_hand = oddities.polish(oddities.rescale_lossy(table, scale)).outliers()
+    done_by_hand = Clock.monotonic()
+    odd = oddities.report(copy table).outliers()
+    check(odd.size == by_hand.size + 1 and odd[0].value == 0, "the zero isn't the first outlier")
+    if Clock.monotonic() - done_by_hand <= (done_by_hand - start) * most_times_slower { return }
+    check(tries_left > 0, "the report is much slower than the steps by hand")
+  }
+}
+
+fn main() {
+  check_a_million()
+  check_a_billion_holes()
+}
