@@ -1,9 +1,14 @@
 // The package's promises, stated in terms of the calls that a user makes.
 
-import ./oddities { Fit, Hole, Options, Scale, Table, polish, rescale, rescale_lossy }
+import ./oddities {
+  Cutoff, Fit, Forecast, Hole, Options, Report, Scale, Scaling, Table, polish, report, rescale,
+  rescale_lossy,
+}
 import ./src/estimator { is_justified }
 import ./src/fit as fits { needs_refit }
+import ./src/forecasts { is_sound }
 import ./src/lemmas { is_partly_in }
+import ./src/links { are_linked, is_left_out }
 import ./src/scale as scales { has_cells, is_on_scale, kept_cells }
 import ./src/value { Value }
 
@@ -227,6 +232,112 @@ fn stops_a_cycle<N: Value>(
   )
 }
 
+// A report lists each cell as it was added, and says whether it's off the scale.
+fn reports_every_cell<N: Value>(
+  axes: [Text],
+  entries: [Entry<N>],
+  options: Options,
+  cutoff: Cutoff,
+  scaling: Scaling,
+) -> ProofOnly<Bool> {
+  claim if succeeds { result }
+
+  found = report(table_of(axes, entries), options, cutoff, scaling)
+  cells = found.cells()
+  proof_only(
+    cells.size == entries.size and every at,
+    cell in cells {
+      cell.labels == entries[at].labels
+        and identical(cell.value, entries[at].value)
+        and cell.is_off_scale == is_left_out(cell.value, found.scale)
+    },
+  )
+}
+
+// In whole numbers, a cell's expected value and difference add up exactly to it.
+pub fn differences_add_up(found: Report<Int>) -> Bool {
+  claim result
+
+  found.cells().all(cell => match (cell.expected, cell.difference) {
+    (:value(figure), some(difference)) => i128(figure) + difference == cell.value
+    (:value(_), none) => false
+    (_, difference) => difference is none
+  })
+}
+
+// A cell that has a range is among the outliers just when it's outside that range.
+fn odd_means_out_of_range<N: Value>(found: Report<N>, number: Size) -> Bool {
+  claim result
+
+  cell = found.cells().get(number) else return true
+  range = cell.range else return true
+  is_low = range.low is some(low) and cell.value.is_below(low)
+  is_high = range.high is some(high) and high.is_below(cell.value)
+  found.outliers().any(odd => odd.labels == cell.labels) == (is_low or is_high)
+}
+
+// A cell only has an expected value if cells on the scale connect its labels.
+fn expects_only_linked_cells<N: Value>(found: Report<N>) -> ProofOnly<Bool> {
+  claim result
+
+  (cells, table) = (found.cells(), found.table())
+  proof_only(
+    every place: List<Size> {
+      are_linked(place, table, found.scale) or not any cell in cells {
+        table.is_named(place, cell.labels) and cell.expected is :value(_)
+      }
+    },
+  )
+}
+
+// The same goes for holes. A report lists each of its table's own just once, and so never a cell.
+fn all_forecasts<N: Value>(found: Report<N>) -> List<Forecast<N>> {
+  spec table = found.table()
+  claim result.all_distinct(hole => hole.labels)
+  claim every hole in result { is_sound_hole(hole, found) }
+  claim every place: List<Size> { table.is_hole(place) == is_forecast(place, result, table) }
+
+  var holes = found.holes(), listed = List<Forecast<N>>()
+  loop {
+    invariant holes.are_of(found)
+    invariant listed.all_distinct(hole => hole.labels)
+    invariant every hole in listed { is_sound_hole(hole, found) }
+    invariant every place: List<Size> {
+      table.is_hole(place) == (holes.has_ahead(place) or is_forecast(place, listed, table))
+        and not (holes.has_ahead(place) and is_forecast(place, listed, table))
+    }
+
+    listed.push(holes.next() else return listed)
+  }
+}
+
+spec fn is_forecast<N: Value>(place: [Size], holes: [Forecast<N>], table: Table<N>) -> Bool {
+  any hole in holes { table.is_named(place, hole.labels) }
+}
+
+spec fn is_sound_hole<N: Value>(hole: Forecast<N>, found: Report<N>) -> Bool {
+  any place: List<Size> { is_sound(hole, place, found) }
+}
+
+// This says what being linked comes to, by name. If only cells that are off the scale lead out of a
+// block, then a cell or a hole that's partly in it has no expected value.
+fn trusts_no_link_off_scale<N: Value>(
+  found: Report<N>,
+  block: Set<Text>,
+  labels: [Text],
+) -> ProofOnly<Bool> {
+  claim if succeeds { result }
+
+  cells = found.cells()
+  forecast = found.forecaster().forecast(labels)
+  proof lemmas.a_cell_on_scale_links(found, cells, block, labels)
+  proof_only(
+    forecast.expected is not :value(_)
+      or not is_partly_in(block, labels)
+      or any cell in cells { not cell.is_off_scale and is_partly_in(block, cell.labels) },
+  )
+}
+
 // A generic function is only proved for the types that it's called with. Any arguments will do.
 pub fn call_with_both_types(whole: Fit<Int>, floats: Fit<F64>) {
   call_with(whole)
@@ -243,4 +354,11 @@ fn call_with<N: Value>(fit: Fit<N>) {
   _ = keeps_blocks_apart(fit, Set(), ["a", "b"])
   _ = rescales_all(fit.table, :logarithm)
   _ = rescales_the_rest(fit.table, :logarithm)
+  _ = reports_every_cell<N>(fit.table.axes, [], fit.options, 3.5, :advised)
+  found = report(fit.table)
+  _ = odd_means_out_of_range(found, 0)
+  _ = expects_only_linked_cells(found)
+  _ = all_forecasts(found)
+  _ = found.cell(["a", "b"])
+  _ = trusts_no_link_off_scale(found, Set(), ["a", "b"])
 }

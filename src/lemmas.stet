@@ -3,6 +3,8 @@
 import ./estimator { Estimate, is_justified }
 import ./fit { Cell, Fit }
 import ./groups { cuts_no_cell, is_on_one_side }
+import ./links { are_linked, cuts_none_on_scale }
+import ./report { Report, ReportCell }
 import ./rounds { after_rounds, repeat }
 import ./scale { Scale, has_cells, is_on_scale, kept_cells }
 import ./sweeps
@@ -44,6 +46,34 @@ pub proof fn a_cell_links<N: Value>(
   prove every number, cell in fit.table.layout.cells {
     is_on_one_side(cell, sides) or is_partly_in(block, cells[number].labels)
   }
+}
+
+pub proof fn a_cell_on_scale_links<N: Value>(
+  found: Report<N>,
+  cells: [ReportCell<N>],
+  block: Set<Text>,
+  labels: [Text],
+) {
+  spec table = found.table()
+
+  require cells.size == table.values.size,
+    every number, cell in cells { found.is_cell(number, cell) }
+
+  claim every place: List<Size> {
+    if table.is_named(place, labels)
+        and are_linked(place, table, found.scale)
+        and is_partly_in(block, labels) {
+      any cell in cells { not cell.is_off_scale and is_partly_in(block, cell.labels) }
+    }
+  }
+
+  sides: [Size] = table.label_names.map(name => if block.has(name) { 1 } else { 0 })
+  prove every number, cell in table.layout.cells {
+    is_on_one_side(cell, sides) or is_partly_in(block, cells[number].labels)
+  }
+
+  prove cuts_none_on_scale(sides, table, found.scale)
+    or any cell in cells { not cell.is_off_scale and is_partly_in(block, cell.labels) }
 }
 
 pub proof fn has_just_kept_cells<N: Value>(

@@ -2,12 +2,14 @@
 
 import ./decimals { last_digits }
 import ./fit { EmptyTable, Fit }
+import ./groups { are_connected }
 import ./layout { Layout }
+import ./links { are_linked, is_left_out, links_carry_back }
 import ./options { Options }
 import ./origin { Origin }
 import ./outliers { Cutoff, Yardstick }
 import ./range { Range }
-import ./scale { Scale, rescale_lossy }
+import ./scale { Scale, has_cells, kept_cells, rescale_lossy }
 import ./slack { Slack }
 import ./sweeps { Stop }
 import ./table { Table }
@@ -49,6 +51,9 @@ pub type Model<N: Value> {
   yardstick: Yardstick?,
   origin: Origin?,  // How the table's figures were rounded, unless the yardstick covers that.
 }
+  claim if @basis is :scaled(table, scale, scaled) {
+    has_cells(scaled.table, kept_cells(table.values, scale, table.values.size), table, scale)
+  }
 
 pub fn Model.new(
   take table: Table<N>,
@@ -56,6 +61,8 @@ pub fn Model.new(
   cutoff: Cutoff,
   scaling: Scaling,
 ) -> Model<N> fails EmptyTable | Overflow {
+  claim if succeeds { identical(result.table(), old table) }
+
   match scaling {
     :unscaled => with_no_scale(fit.polish(table, options), cutoff)
     :named(scale) => on_scale(table, scale, options, cutoff)
@@ -107,6 +114,8 @@ pub fn Model.stop(self) -> Stop {
 }
 
 pub fn Model.is_off_scale(self, cell: Size) -> Bool {
+  claim if cell < @table().values.size { result == is_left_out(@table().values[cell], @scale()) }
+
   @basis is :scaled(table, scale, _) and scale.apply(table.values[cell].to_float()) is none
 }
 
@@ -116,6 +125,8 @@ pub fn Model.has_cells_off_scale(self) -> Bool {
 
 // The fit's own outliers, by their numbers in the table.
 pub fn Model.odd_cells(self, cutoff: Cutoff) -> List<Size> {
+  claim every cell in result { cell < @table().values.size and not @is_off_scale(cell) }
+
   match @basis {
     :unscaled(sums) => sums.odd_cells(cutoff)
     :scaled(table, _, scaled) => {
@@ -192,12 +203,26 @@ pub fn Model.outlook_for_gap(
   slack: Frozen<Slack>?,
   is_rounded: Bool,
 ) -> Outlook<N> fails Overflow {
+  claim if succeeds and result.expected is :value(_) {
+    every place: List<Size> {
+      if @table().is_named(place, labels) { are_linked(place, @table(), @scale()) }
+    }
+  }
+
   connected = match @basis {
     :unscaled(sums) => connected_place(sums, labels)
     :scaled(_, _, scaled) => connected_place(scaled, labels)
   }
 
   place = connected else return Outlook { expected: :disconnected }
+  prove every named: List<Size> {
+    if @table().is_named(named, labels) { are_linked(named, @table(), @scale()) }
+  } by {
+    if @basis is :scaled(table, scale, scaled) {
+      links_carry_back(table, scale, scaled.table, labels, named, place)
+    }
+  }
+
   if slack is some(known) and not known.determines(place) {
     return Outlook { expected: :undetermined }
   }
@@ -206,6 +231,10 @@ pub fn Model.outlook_for_gap(
 }
 
 fn connected_place<N: Value>(polished: Fit<N>, labels: [Text]) -> List<Size>? {
+  claim if result is some(place) {
+    polished.table.is_named(place, labels) and are_connected(place, polished.table.layout.cells)
+  }
+
   // The fit doesn't have a label whose cells are all off the scale.
   place = polished.table.place_named(labels) catch _ { return none }
   if polished.groups.connect(place) { place } else { none }

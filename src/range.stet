@@ -27,11 +27,15 @@ internal fn Range.joined(self, other: Range<N>) -> Range<N> {
 }
 
 internal fn Range.including(self, value: N) -> Range<N> {
+  claim result.has(value)
+
   @joined(Range { low: value, high: value })
 }
 
 // If the range has this value, its end on that side stops just short of it.
 internal fn Range.excluding(self, value: N, side: Direction) -> Range<N> fails Overflow {
+  claim if succeeds { not result.has(value) }
+
   if not @has(value) { return self }
   match side {
     :down => Range { ..self, low: value.neighbor(:up) }

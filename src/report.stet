@@ -2,6 +2,7 @@
 
 import ./fit { EmptyTable }
 import ./forecasts { Forecaster, Forecasts }
+import ./links { are_linked, is_left_out }
 import ./model { Expected, Model, Outlook, ReportLabel, Scaling }
 import ./options { Options }
 import ./outliers { Cutoff }
@@ -34,9 +35,56 @@ pub type Report<N: Value> {
   pub readonly stop: Stop,     // Why the sweeps on that scale stopped.
   internal readonly model: Model<N>,
   internal readonly findings: List<Finding<N>>,  // For each cell.
-  odd_cells: List<Size>,
+  internal readonly odd_cells: List<Size>,
   // It's slow to work out, so it's only here if cells that are off the scale needed it.
   internal readonly slack: Frozen<Slack>?,
+}
+  claim @scale == @model.scale(), are_right(@findings, @model, @model.table().values.size)
+  claim every cell in @odd_cells { cell < @findings.size }
+  claim every cell, finding in @findings {
+    if finding.range is some(range) {
+      @odd_cells.has(cell) != range.has(@model.table().values[cell])
+    }
+  }
+
+// Whether a difference comes with the expected value, and makes it up to the cell's value.
+pub spec fn adds_up<N: Value>(expected: Expected<N>, difference: N?, value: N) -> Bool {
+  if expected is :value(figure) {
+    difference is some(rest) and figure.exact() + rest.exact() == value.exact()
+  } else {
+    difference is none
+  }
+}
+
+// Whether these are sound findings on the table's first `count` cells.
+spec fn are_right<N: Value>(findings: [Finding<N>], model: Model<N>, count: Int) -> Bool {
+  table = model.table()
+  findings.size == count <= table.values.size and every cell, finding in findings {
+    finding.is_off_scale == is_left_out(table.values[cell], model.scale())
+      and adds_up(finding.expected, finding.difference, table.values[cell])
+      and if finding.expected is :value(_) {
+        are_linked(table.layout.cells[cell], table, model.scale())
+      }
+  }
+}
+
+// Whether each of these cells that's on the scale is outside its range just if it's among the odd.
+spec fn agree_with<N: Value>(findings: [Finding<N>], values: [N], odd: Set<Size>) -> Bool {
+  findings.size <= values.size and every cell, finding in findings {
+    if not finding.is_off_scale and finding.range is some(range) {
+      odd.has(cell) != range.has(values[cell])
+    }
+  }
+}
+
+// Whether `cell` has the labels, the value and the findings of the cell with this number.
+pub spec fn Report.is_cell(self, number: Int, cell: ReportCell<N>) -> Bool {
+  @table().is_labeled(number, cell.labels)
+    and identical(cell.value, @table().values[number])
+    and cell.is_off_scale == @findings[number].is_off_scale
+    and identical(cell.expected, @findings[number].expected)
+    and identical(cell.difference, @findings[number].difference)
+    and identical(cell.range, @findings[number].range)
 }
 
 pub fn of<N: Value>(
@@ -45,6 +93,8 @@ pub fn of<N: Value>(
   cutoff: Cutoff,
   scaling: Scaling,
 ) -> Report<N> fails EmptyTable | Overflow {
+  claim if succeeds { identical(result.table(), old table) }
+
   model = Model.new(table, options, cutoff, scaling)
   slack = if model.has_cells_off_scale() { model.slack() } else { none }
   odd_on_scale = model.odd_cells(cutoff)
@@ -55,9 +105,14 @@ pub fn of<N: Value>(
 
 fn examine<N: Value>(model: Model<N>, slack: Frozen<Slack>?, odd: Set<Size>) -> List<Finding<N>>
     fails Overflow {
+  claim if succeeds { are_right(result, model, model.table().values.size) }
+  claim if succeeds { agree_with(result, model.table().values, odd) }
+
   table = model.table()
   var findings = List<Finding<N>>(), in_fit = 0
   for cell, value in table.values {
+    invariant are_right(findings, model, cell), agree_with(findings, table.values, odd)
+
     is_rounded = model.is_rounded(cell)
     if model.is_off_scale(cell) {
       outlook = model.outlook_for_gap(table.names_of(table.layout.cells[cell]), slack, is_rounded)
@@ -90,9 +145,21 @@ fn agreeing<N: Value>(outlook: Outlook<N>, value: N, is_odd: Bool) -> Outlook<N>
 
 // The cells that are off the scale and outside their ranges, with the largest difference first.
 fn odd_off_scale<N: Value>(findings: [Finding<N>], values: [N]) -> List<Size> fails Overflow {
+  proved require findings.size == values.size
+  claim if succeeds {
+    every cell: Size {
+      result.has(cell) == (cell < findings.size and is_stray(findings[cell], values[cell]))
+    }
+  }
+
   var odd = List<(Size, N)>()
   for cell, finding in findings {
-    if finding.is_off_scale and finding.range is some(range) and not range.has(values[cell]) {
+    invariant every other: Size {
+      (any pair in odd { pair.0 == other })
+        == (other < cell and is_stray(findings[other], values[other]))
+    }
+
+    if is_stray(finding, values[cell]) {
       difference = finding.difference else panic("a cell with a range has an expected value")
       odd.push((cell, negative_size(difference)))
     }
@@ -100,6 +167,10 @@ fn odd_off_scale<N: Value>(findings: [Finding<N>], values: [N]) -> List<Size> fa
 
   odd.sort_with((a, b) => a.1.is_below(b.1))
   odd.map(((cell, _)) => cell)
+}
+
+fn is_stray<N: Value>(finding: Finding<N>, value: N) -> Bool {
+  finding.is_off_scale and finding.range is some(range) and not range.has(value)
 }
 
 // A float would make ties of large whole numbers, and the lowest of them has no positive size.
@@ -121,20 +192,37 @@ pub fn Report.labels(self, axis: Str) -> List<ReportLabel<N>> fails TableError |
 
 // Every cell, in the order that they were added.
 pub fn Report.cells(self) -> List<ReportCell<N>> {
+  claim result.size == @table().values.size
+    and every number, cell in result { @is_cell(number, cell) }
+
   List.filled_by(@findings.size, cell => @cell_numbered(cell))
 }
 
 // The cells that are odd. Those off the scale come first, with the largest difference first. The
 // rest follow as `Fit.outliers` gives them on the scale.
-pub fn Report.outliers(self) -> List<ReportCell<N>> { @odd_cells.map(cell => @cell_numbered(cell)) }
+pub fn Report.outliers(self) -> List<ReportCell<N>> {
+  claim result.size == @odd_cells.size
+    and every at, cell in result { @is_cell(@odd_cells[at], cell) }
+
+  @odd_cells.map(cell => @cell_numbered(cell))
+}
 
 // Returns one cell, or none for a hole.
 pub fn Report.cell(self, labels: [Text]) -> ReportCell<N>? fails TableError {
+  claim if succeeds and result is not none { @table().is_observed(labels) }
+  claim every number in 0..@table().values.size {
+    if @table().is_labeled(number, labels) {
+      succeeds and result is some(cell) and @is_cell(number, cell)
+    }
+  }
+
   table = @table()
   @cell_numbered(try table.cell_at(table.place_named(labels)))
 }
 
 fn Report.cell_numbered(self, cell: Size) -> ReportCell<N> {
+  claim @is_cell(cell, result)
+
   table = @table()
   finding = @findings[cell]
   ReportCell {

@@ -47,6 +47,7 @@ pub trait Value: Plain + Copy + Equal {
   is_below(self, other: Self) -> Bool uses nothing
     claim never panics
     claim terminates
+    claim if identical(self, other) { not result }
 
   to_float(self) -> F64 uses nothing
     claim never panics
@@ -61,6 +62,9 @@ pub trait Value: Plain + Copy + Equal {
 
   // The very next value of this type.
   neighbor(self, direction: Direction) -> Self fails Overflow uses nothing
+    claim if succeeds {
+      if direction is :up { @is_below(result) } else { result.is_below(self) }
+    }
 
   // How much of a leftover may be due to rounding alone, among values of about this size.
   rounding_noise(size: F64) -> F64 uses nothing
