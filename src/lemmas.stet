@@ -68,9 +68,6 @@ pub proof fn a_cell_on_scale_links<N: Value>(
   }
 
   sides: [Size] = table.label_names.map(name => if block.has(name) { 1 } else { 0 })
-  prove every number, cell in table.layout.cells {
-    is_on_one_side(cell, sides) or is_partly_in(block, cells[number].labels)
-  }
 
   prove cuts_none_on_scale(sides, table, found.scale)
     or any cell in cells { not cell.is_off_scale and is_partly_in(block, cell.labels) }
