@@ -1,6 +1,7 @@
 // The scale that a report uses, and what it expects of each cell.
 
-import ../oddities { EmptyTable, Options, Overflow, Report, Scale, polish, report, rescale }
+import ../oddities { EmptyTable, Options, Overflow, Report, Scale, polish, report }
+import ./known { grid }
 import ./ledgers { cell_at, ledger }
 import ./samples { names, of_cells, sign_of }
 
@@ -124,4 +125,16 @@ test "a cell's expected value or difference may overflow" {
   expect report(whole, scaling: :named(:logarithm)) fails Overflow {}
   floats = ledger<F64>([[1.0, 1e200], [1e200, 0.0]])
   expect report(floats, scaling: :named(:logarithm)) fails Overflow {}
+}
+
+test "a whole number is expected even if its effects overflow partway through their sum" {
+  huge = 5 * 10.pow(18)
+  effects = [[0, 0, 0, 0, huge], [0, 0, 0, 0, huge], [0, 0, 0, 0, -huge]]
+  table = of_cells(grid([5, 5, 5]).filter_map(place => {
+    sum = i128(effects[0][place[0]]) + effects[1][place[1]] + effects[2][place[2]]
+    (place, try Int.of(sum))
+  }))
+
+  expect polish(table).estimator().estimate(names([4, 4, 4])) fails Overflow {}
+  expect report(table).cell(names([4, 4, 4]))?.expected == :value(huge)
 }
