@@ -4,9 +4,99 @@ A Stet package that splits a table of two or more dimensions by median polish:
 
     cell = overall + one effect for each of its labels + leftover
 
-It uses medians, so a wild cell ends up in its own leftover and doesn't distort the rest. You get
-the effects, fitted values for the holes, the outlying cells, and advice to change scale if the
-effects multiply.
+It uses medians, so a wild cell ends up in its own leftover and doesn't distort the rest. One call
+gives you a report in your own units: what to expect of every cell and hole, the range that would be
+ordinary there, the cells that are odd, and what's typical of each label. If the effects multiply,
+it changes scale for you.
+
+## Using it
+Add it to your project with `stet add PATH/TO/THIS/FOLDER stats/oddities`.
+
+```stet
+import stats/oddities { Table }
+
+fn main() {
+  var sales = Table<Int>.new(["branch", "month"])  // Or Table<F64>.
+  months: List<Text> = ["Jan", "Feb", "Mar", "Apr", "May"]
+  for at, sold in [402, 447, 606, 795, 1010] { sales.add(["North", months[at]], sold) }
+  for at, sold in [99, 111, 1520, 198, 251] { sales.add(["South", months[at]], sold) }
+  for at, sold in [203, 218, 297, 0, 497] { sales.add(["East", months[at]], sold) }
+  for at, sold in [805, 884, 1195, 1610] { sales.add(["West", months[at]], sold) }  // May is a hole.
+
+  report = oddities.report(sales)
+  if report.scale is some(scale) { Console.print("fitted on the {scale.name}") }
+  if report.stop is :sweep_limit { Console.print("The fit was still changing.") }
+  for cell in report.outliers() {
+    Console.print("{cell.labels.join(" ")} is odd at {cell.value}, expected {cell.expected}")
+  }
+
+  for hole in report.holes() {
+    Console.print("{hole.labels.join(" ")} is missing, expected {hole.expected}")
+    if hole.range is some(range) and (range.low, range.high) is (some(low), some(high)) {
+      Console.print("  {low} to {high} would be ordinary")
+    }
+  }
+}
+```
+```text
+fitted on the logarithm
+East Apr is odd at 0, expected value(391)
+South Mar is odd at 1520, expected value(150)
+West May is missing, expected value(2011)
+  1947 to 2078 would be ordinary
+```
+
+**A range doesn't allow for error in the fit.** It says which values wouldn't be called odd if the fit
+stayed as it is. It isn't a confidence interval: a hole that few cells bear on, or that's reached by a
+long chain of them, gets as narrow a range as any other, and its true value may well lie outside.
+
+demo/main.stet prints a fuller report. Build it with `stet build demo/main.stet -o tmp/demo`, and run
+`tmp/demo`.
+
+| Call | What it gives |
+|-|-|
+| `Table<N>.new(axes)`, `add(labels, value)` | A table of `Int` or `F64`. A repeated cell, a NaN, an infinity or the wrong number of labels fails with `TableError`, as does asking about an unknown name. |
+| `report(table, options, cutoff = 3.5, scaling = :advised)` | A `Report`. It follows the advice once, if there's any, unless `scaling` is `:named(scale)` or `:unscaled`. The options are those of `polish`, below. It fails with `EmptyTable` if no cell is on the scale, or with `Overflow`. |
+| `report.scale`, `report.stop` | The scale that it used, or none, and why the sweeps on that scale stopped. |
+| `report.cells()`, `cell(labels)` | Your cells in the order added, each with its `labels`, `value`, `is_off_scale`, `expected`, `difference` and `range`. |
+| `report.outliers()` | The odd cells. First come those off the scale that are outside their ranges, with the largest difference first, and ties in the order added. Then come the outliers of the fit on that scale. |
+| `report.holes()` | An iterator over your table's own holes, each with its `labels`, `expected` and `range`. |
+| `report.forecaster().forecast(labels)` | The same for one hole or cell. Keep the forecaster to ask about many. |
+| `report.overall()`, `labels(axis)` | The overall value, and each label in your table's order, with its `typical` value. On either logarithm a label also has a `factor`, which is its typical value over the overall one, before rounding. |
+
+## Reading a report
+- **It's all in your units.** For whole numbers, figures are rounded to the nearest, with halves away
+  from zero. A cell's difference is its value minus its expected value.
+- **A cell is *off the scale* if it has no place there,** as 0 has no logarithm. The fit is made
+  without it, but it's still a cell, with an expected value, a difference and a range like any other.
+- **`expected` is `:value(x)`, or says why there's none.** That's `:disconnected` or `:undetermined`,
+  as for a fit's holes below, where only cells on the scale count. Or it's `:no_way_back`, as when a
+  square root is fitted below zero. A label with no cell on the scale, or no way back, has no typical
+  value and no factor. The overall value is none if it has no way back.
+- **Whatever has an expected value has a range, unless there's no spread.** It runs from `low` to
+  `high` and includes both, and `range.has(value)` tests a value. An end is none if there's no limit,
+  or it's too large to hold. Whole ends are rounded inward, which can leave `low` above `high`.
+- **A value on the scale is ordinary if `fit.outliers` wouldn't call it odd.** One that's off the scale
+  has to be within `cutoff` times half your table's unit of the fitted value. So by default, a count
+  of 0 is ordinary where 1 was expected.
+- **Any other figure that's too large is an `Overflow`.** A cell's makes `report` fail. A label's only
+  fails `labels` for its axis, and the overall value's only `overall`. A hole's fails `forecast`, and
+  `holes` lists it as `:overflow` and goes on.
+
+## Step by step
+A report is made of these calls, which you can make yourself to see the effects and the leftovers.
+
+| Call | What it gives |
+|-|-|
+| `polish(table, Options { tolerance, max_sweeps })` | A `Fit`. It fails with `EmptyTable`, or with `Overflow` if a part doesn't fit in `N`. The options default to 0.001 and 1000. |
+| `fit.stop`, `fit.sweeps` | Why it stopped, which is `:settled`, `:cycle(rounds)` or `:sweep_limit`, and after how many sweeps. A round sweeps each axis once. |
+| `fit.overall()`, `effects(axis)`, `effect(axis, label)` | The common part, and what each label adds. |
+| `fit.cells()`, `cell(labels)` | Observed cells, each with its labels, value, effects and leftover. |
+| `fit.holes()` | An iterator over the holes. Each one's estimate is `:fitted(value)`, `:disconnected` or `:undetermined`. |
+| `fit.estimator().estimate(labels)` | The estimate for one hole or cell. Keep the estimator to ask about many. |
+| `fit.outliers(cutoff = 3.5)`, `spread()` | The cells more than `cutoff` spreads from their fitted values, largest first. The spread is a robust standard deviation. |
+| `fit.advice()`, `diagnostic_slope()` | A `Scale` on which the table clearly fits better, if any, with the typical error before and after. The slope is Tukey's: about 0 if effects add, and 1 if they multiply. With holes and large effects, it's only a rough guide. |
+| `rescale(table, scale)`, `scale.undo(x)` | The table on that scale, and the way back. It fails with `OffScale` on a cell such as 0 under a logarithm, which `rescale_lossy` leaves out. |
 
 Sweeps alone can stall when there are holes, as when branches open or close during the year. So after
 its first round of sweeps, a table with holes is *refitted*: all its effects are moved at once, in a
@@ -19,51 +109,7 @@ whole-number table with no holes gets an *exact finish* if it adds up, or does b
 whose labels each have three cells or more. Every sound cell's leftover is then 0. That isn't counted
 as a sweep either. Any other table with no holes is only swept.
 
-## Using it
-Add it to your project with `stet add PATH/TO/THIS/FOLDER stats/oddities`.
-
-```stet
-import stats/oddities { Table }
-
-fn main() {
-  var sales = Table<Int>.new(["branch", "month"])  // Or Table<F64>.
-  months: List<Text> = ["Jan", "Feb", "Mar", "Apr"]
-  for at, sold in [10, 12, 17, 15] { sales.add(["North", months[at]], sold) }
-  for at, sold in [20, 22, 270, 25] { sales.add(["South", months[at]], sold) }
-  for at, sold in [30, 32, 37, 35] { sales.add(["East", months[at]], sold) }
-  for at, sold in [40, 42, 47] { sales.add(["West", months[at]], sold) }  // April is a hole.
-
-  fit = oddities.polish(sales)
-  if fit.stop is :sweep_limit { Console.print("The fit was still changing.") }
-  if fit.advice() is some(advice) { Console.print("Try the {advice.scale.name} first.") }
-  Console.print("overall {fit.overall()}, West {fit.effect("branch", "West")}")
-  for cell in fit.outliers() { Console.print("{cell.labels.join(" ")} is off by {cell.leftover}") }
-  for hole in fit.holes() { Console.print("{hole.labels.join(" ")}: {hole.estimate}") }
-}
-```
-```text
-overall 28, West 15
-South Mar is off by 243
-West Apr: fitted(45)
-```
-
-demo/main.stet goes further, and follows the advice on a table whose effects multiply. Build it with
-`stet build demo/main.stet -o tmp/demo`, and run `tmp/demo`.
-
-| Call | What it gives |
-|-|-|
-| `Table<N>.new(axes)`, `add(labels, value)` | A table of `Int` or `F64`. A repeated cell, a NaN, an infinity or the wrong number of labels fails with `TableError`, as does asking about an unknown name. |
-| `polish(table, Options { tolerance, max_sweeps })` | A `Fit`. It fails with `EmptyTable`, or with `Overflow` if a part doesn't fit in `N`. The options default to 0.001 and 1000. |
-| `fit.stop`, `fit.sweeps` | Why it stopped, which is `:settled`, `:cycle(rounds)` or `:sweep_limit`, and after how many sweeps. A round sweeps each axis once. |
-| `fit.overall()`, `effects(axis)`, `effect(axis, label)` | The common part, and what each label adds. |
-| `fit.cells()`, `cell(labels)` | Observed cells, each with its labels, value, effects and leftover. |
-| `fit.holes()` | An iterator over the holes. Each one's estimate is `:fitted(value)`, `:disconnected` or `:undetermined`. |
-| `fit.estimator().estimate(labels)` | The estimate for one hole or cell. Keep the estimator to ask about many. |
-| `fit.outliers(cutoff = 3.5)`, `spread()` | The cells more than `cutoff` spreads from their fitted values, largest first. The spread is a robust standard deviation. |
-| `fit.advice()`, `diagnostic_slope()` | A `Scale` on which the table clearly fits better, if any, with the typical error before and after. The slope is Tukey's: about 0 if effects add, and 1 if they multiply. With holes and large effects, it's only a rough guide. |
-| `rescale(table, scale)`, `scale.undo(x)` | The table on that scale, and the way back. It fails with `OffScale` on a cell such as 0 under a logarithm, which `rescale_lossy` leaves out. |
-
-## Reading the answers
+## Reading a fit
 - **Look at the advice first.** If effects multiply, the additive fit's outliers and holes are poor.
   If most labels are alike, as when sales only double in December, just a few cells show it. A scale
   is then advised if it explains three outliers or more, and its errors are those of the worst cells.
@@ -141,6 +187,10 @@ many don't: 60,000 floats, three to a row and a tenth of them off, take over 20 
 cells to a label. The advice on losses with holes takes one more polish than it does on gains, unless
 they add up.
 
+A report takes about as long as its steps do by hand, and holes that you don't list cost nothing. With
+three or more axes, `holes` and `forecaster` take as long as `estimator` does. If any cell is off the
+scale, `report` spends that time instead, to see whether the cell is determined.
+
 ## What's proved and what's tested
 ### Proved
 These hold for every table, of whole numbers or floats unless they say otherwise. proved.stet states
@@ -169,9 +219,16 @@ most of them in terms of the calls that you make.
   its value. `rescale_lossy` leaves out just those that `apply` refuses, and `rescale` fails just
   when there's one. `apply` refuses every value of the wrong sign for its scale, and none of the
   right sign from 1e-25 to 1e25 in size, though for the logarithms that last part is only tested.
+- **In a report, a cell that has a range is among the outliers just when it's outside that range.**
+  Where the ends lie is only tested. If a float's last digits would break this rule, the end is moved.
+- **A report lists every cell once, in order, as it was added,** and says rightly whether it's off the
+  scale. In whole numbers, its expected value and difference add up exactly to it. `holes()` lists
+  each of the table's own holes once, and never a cell.
+- **Nothing in a report has an expected value unless cells on the scale connect its labels.** That the
+  rest get one, and that it's the right one, is only tested.
 
 The proofs are about calls that return, so they don't rule out a panic or running out of memory.
-Those about a fit say nothing if `polish` fails with `Overflow`.
+Those about a fit or a report say nothing if `polish` or `report` fails.
 
 ### Only tested
 - That only extreme values make `polish` fail with `Overflow`, or a float's estimate.
@@ -191,7 +248,9 @@ Those about a fit say nothing if `polish` fails with `Overflow`.
   remembers of its rounding, and that losses are advised as their opposites would be.
 - Arithmetic in floats: that their parts and fitted values add up to within rounding, each scale's
   formula, and the place that they were rounded to.
-- The order of `effects` and of `holes`, and which `TableError` you get.
+- A report's choice of scale, its expected and typical values, factors and ranges, and the order of
+  its outliers, against the steps by hand. When it overflows is tested on examples.
+- The order of `effects`, `labels` and `holes`, and which `TableError` you get.
 
 ### Checked at run time
 Indexes and the ranges of `tolerance` and `cutoff` are checked on each call, and a value outside its

@@ -1,7 +1,8 @@
 // Splits a multiway table into overall, per-axis and leftover parts by median polish.
 //
-// Fill a `Table<Int>` or a `Table<F64>`, and `polish` it. The `Fit` has the effects, the holes, the
-// outliers and any advice to `rescale`.
+// Fill a `Table<Int>` or a `Table<F64>`, and ask for a `report` on it, which speaks in the table's
+// own units. Or `polish` it. The `Fit` has the effects, the holes, the outliers and any advice to
+// `rescale`.
 
 pub module
 
