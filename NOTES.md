@@ -1,10 +1,14 @@
 # Notes
 
 ## Open questions about the spec
-- **What is "my table's unit" in a report on a table that I've already rescaled?** Today's outliers
-  go by the first table's unit. If cells off the scale went by the rescaled figures' own, the
-  ordinary values could have a gap, and no range could keep rule 11. So they go by the first table's
-  too, in its units, and so do the holes. A cell that I converted myself is forgiven no rounding.
+- **Should a floor or a ceiling change which cells are odd?** I took it that they don't. Judging cells
+  by the moved ranges would call sound cells odd and hide wild ones, against rules 4 and 7 to 10. But
+  then moving a range's ends would break rule 11 for two kinds of cell, so there the rule is kept:
+  - An ordinary cell that's itself beyond a limit stays ordinary, and its range reaches out to it. At
+    a ceiling of 100, a 103 whose range was 98 to 108 gets 98 to 103.
+  - An odd cell that's right at a limit, with its range beyond that limit, stays odd, and its range is
+    empty. At a ceiling of 100, a 100 whose range was 105 to 115 gets 100 to 99, though it's expected
+    at 100. At a floor of 0 it would be 1 to 0. If the two limits are equal, one end is a step outside.
 
 ## Rules that must always hold
 1. In a table of whole numbers, the overall value, a cell's effects and its leftover add up exactly
@@ -19,7 +23,7 @@
    products that adding fits to within two and a half units count as adding up.
 6. A cell that's refused leaves my table as it was, and a number that's too large is never wrapped.
 7. If my table adds up, I get the values that it implies for its holes, and no sound cell is called
-   odd.
+   odd. A report moves such a value to my floor or ceiling, if it's beyond one.
 8. A whole-number table with no holes that adds up gets leftovers of 0. If it adds up but for one
    wild cell among well-observed labels, that's the only outlier, and there's no advice. Any other
    table with no holes gets the plain sweeps' effects and leftovers, unless it's a stalled cube.
@@ -32,6 +36,8 @@
 12. Every cell that I added is in the report once, as I added it, and never as a hole. In whole
     numbers, its expected value and difference add up exactly to it.
 13. Nothing in a report gets an expected value unless cells on the scale connect its labels.
+14. With no floor and no ceiling, a report moves none of its figures.
+15. No hole is expected beyond a report's floor or ceiling, and no hole's range reaches beyond them.
 
 ## Other rules
 - Labels and axis names are compared exactly, so "Jan" and "jan" differ. A label exists only once a
@@ -88,3 +94,9 @@
 - If six places don't write my floats, they have no unit, and no value off the scale is ordinary.
 - Where a float's last digits would put a cell on the wrong side of its range's end, today's verdict
   on the cell stands, and the end moves.
+- In a report on a table that I've already rescaled, "my table's unit" is the first table's, for cells
+  off the scale and holes too. A cell that I converted myself is forgiven no rounding. A floor and a
+  ceiling are in the rescaled figures.
+- A cell's difference is an overflow if it's too large either before or after its expected value is
+  moved to a limit. Outliers that are off the scale are ordered by the difference after.
+- A bad floor or ceiling is reported ahead of anything that's wrong with the table.
