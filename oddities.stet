@@ -10,6 +10,7 @@ import ./src/advice
 import ./src/estimator
 import ./src/fit
 import ./src/forecasts
+import ./src/limits { Limits }
 import ./src/model
 import ./src/options as settings
 import ./src/outliers { default_cutoff }
@@ -48,18 +49,24 @@ pub type Scale = scales.Scale
 
 pub type TableError = tables.TableError
 pub type EmptyTable = fit.EmptyTable
+pub type LimitError = limits.LimitError
 pub type OffScale = scales.OffScale
 pub type Overflow = value.Overflow
 
 // Polishes a table on the scale that's advised for it, or as `scaling` says, and gives the answers
 // in the table's own units. It fails with `EmptyTable` if no cell has a place on the scale.
+//
+// A figure that's beyond `floor` or `ceiling` is moved to it. They change neither the fit nor which
+// cells are odd.
 pub fn report<N: Value>(
   take table: Table<N>,
   options: Options = Options {},
   cutoff: Cutoff = default_cutoff,
   scaling: Scaling = :advised,
-) -> Report<N> fails EmptyTable | Overflow {
-  reports.of(table, options, cutoff, scaling)
+  floor: N? = none,
+  ceiling: N? = none,
+) -> Report<N> fails EmptyTable | LimitError | Overflow {
+  reports.of(table, options, cutoff, scaling, Limits.new(floor, ceiling))
 }
 
 // Sweeps medians out of each axis in turn until little changes. Sweeps alone can stall if the table

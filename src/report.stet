@@ -2,6 +2,7 @@
 
 import ./fit { EmptyTable }
 import ./forecasts { Forecaster, Forecasts }
+import ./limits { Limits }
 import ./links { are_linked, is_left_out }
 import ./model { Expected, Model, Outlook, ReportLabel, Scaling }
 import ./options { Options }
@@ -34,6 +35,7 @@ pub type Report<N: Value> {
   pub readonly scale: Scale?,  // None if the table was fitted as it is.
   pub readonly stop: Stop,     // Why the sweeps on that scale stopped.
   internal readonly model: Model<N>,
+  internal readonly limits: Limits<N>,
   internal readonly findings: List<Finding<N>>,  // For each cell.
   internal readonly odd_cells: List<Size>,
   // It's slow to work out, so it's only here if cells that are off the scale needed it.
@@ -92,6 +94,7 @@ pub fn of<N: Value>(
   options: Options,
   cutoff: Cutoff,
   scaling: Scaling,
+  limits: Limits<N>,
 ) -> Report<N> fails EmptyTable | Overflow {
   claim if succeeds { identical(result.table(), old table) }
 
@@ -100,7 +103,7 @@ pub fn of<N: Value>(
   odd_on_scale = model.odd_cells(cutoff)
   findings = examine(model, slack, Set.of(odd_on_scale))
   odd_cells = odd_off_scale(findings, model.table().values) + odd_on_scale
-  Report { scale: model.scale(), stop: model.stop(), model, findings, odd_cells, slack }
+  Report { scale: model.scale(), stop: model.stop(), model, limits, findings, odd_cells, slack }
 }
 
 fn examine<N: Value>(model: Model<N>, slack: Frozen<Slack>?, odd: Set<Size>) -> List<Finding<N>>
@@ -182,12 +185,15 @@ fn negative_size<N: Value>(number: N) -> N fails Overflow {
 pub fn Report.table(self) -> read Table<N> { @model.table() }
 
 // The overall value in the table's own units, or none if it has no way back.
-pub fn Report.overall(self) -> N? fails Overflow { @model.overall() }
+pub fn Report.overall(self) -> N? fails Overflow { @limits.clamp(try @model.overall()) }
 
 // All of an axis's labels, in the order that they first appeared in the table.
 pub fn Report.labels(self, axis: Str) -> List<ReportLabel<N>> fails TableError | Overflow {
   table = @table()
-  table.layout.labels_on(table.axis_named(axis)).map(label => @model.describe(label))
+  table.layout.labels_on(table.axis_named(axis)).map(label => {
+    described = @model.describe(label)
+    ReportLabel { ..described, typical: described.typical.map(figure => @limits.clamp(figure)) }
+  })
 }
 
 // Every cell, in the order that they were added.

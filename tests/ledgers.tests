@@ -70,4 +70,31 @@ pub fn sums() -> Table<Int> {
 
 pub fn squares() -> Table<Int> { ledger<Int>([[none, 1, 16], [4, 25, 64], [25, 64, 121]]) }
 
+pub fn pass_rates() -> Table<Int> {
+  ledger<Int>([
+    [62, 70, 75, 81],
+    [71, 77, 85, 88],
+    [80, 88, 92, 100],
+    [84, 93, 97, 100],
+    [88, 95, 99, none],
+  ])
+}
+
+pub fn small_sums() -> Table<Int> { ledger<Int>([[none, 1, 4], [3, 6, 9], [10, 13, 16]]) }
+
+pub fn shares() -> Table<F64> {
+  ledger<F64>([
+    [10.0, 20.0, 30.0, 40.0],
+    [20.0, 40.0, 60.0, 80.0],
+    [15.0, 30.0, 45.0, 60.0],
+    [50.0, 100.0, none, none],
+  ])
+}
+
+pub fn losses() -> Table<Int> {
+  var rows = products([-10, -20, -50, -200])
+  rows[3][4] = none
+  ledger(rows)
+}
+
 pub fn far_apart() -> Table<Int> { ledger<Int>([[1, 10_000_000_000], [10_000_000_000, none]]) }

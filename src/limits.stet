@@ -1,0 +1,34 @@
+// The floor and the ceiling that a report's figures are kept between.
+
+import ./value { Value }
+
+pub type LimitError = floor_not_finite | ceiling_not_finite | floor_above_ceiling
+
+LimitError is Shown {
+  fn text(self) -> LogLine {
+    match self {
+      :floor_not_finite => "the floor isn't a finite number"
+      :ceiling_not_finite => "the ceiling isn't a finite number"
+      :floor_above_ceiling => "the floor is above the ceiling"
+    }
+  }
+}
+
+pub type Limits<N: Value> { pub readonly floor: N?, pub readonly ceiling: N? }
+
+pub fn Limits.new(floor: N?, ceiling: N?) -> Limits<N> fails LimitError {
+  if floor is some(low) and not low.to_float().is_finite() { fail :floor_not_finite }
+  if ceiling is some(high) and not high.to_float().is_finite() { fail :ceiling_not_finite }
+  if floor is some(low) and ceiling is some(high) and high.is_below(low) {
+    fail :floor_above_ceiling
+  }
+
+  Limits { floor, ceiling }
+}
+
+// Moves a figure that's beyond a limit to that limit.
+pub fn Limits.clamp(self, figure: N) -> N {
+  if @floor is some(floor) and figure.is_below(floor) { return floor }
+  if @ceiling is some(ceiling) and ceiling.is_below(figure) { return ceiling }
+  figure
+}
