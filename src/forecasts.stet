@@ -48,7 +48,8 @@ fn Forecaster.forecast_hole(self, take labels: List<Text>) -> Forecast<N> fails 
     }
   }
 
-  Outlook { expected, range } = @report.model.outlook_for_gap(labels, @slack, is_rounded: true)
+  outlook = @report.model.outlook_for_gap(labels, @slack, is_rounded: true)
+  Outlook { expected, range } = @report.limits.for_hole(outlook)
   Forecast { labels, expected, range }
 }
 

@@ -1,5 +1,7 @@
 // The floor and the ceiling that a report's figures are kept between.
 
+import ./model { Outlook }
+import ./range { Range }
 import ./value { Value }
 
 pub type LimitError = floor_not_finite | ceiling_not_finite | floor_above_ceiling
@@ -31,4 +33,20 @@ pub fn Limits.clamp(self, figure: N) -> N {
   if @floor is some(floor) and figure.is_below(floor) { return floor }
   if @ceiling is some(ceiling) and ceiling.is_below(figure) { return ceiling }
   figure
+}
+
+pub fn Limits.for_hole(self, outlook: Outlook<N>) -> Outlook<N> {
+  :value(figure) = outlook.expected else return outlook
+  Outlook {
+    expected: :value(@clamp(figure)),
+    range: outlook.range.map(range => @clamp_ends(range)),
+  }
+}
+
+// An open end becomes the limit on its side, if there's one.
+fn Limits.clamp_ends(self, range: Range<N>) -> Range<N> {
+  Range {
+    low: range.low.map(end => @clamp(end)) else @floor,
+    high: range.high.map(end => @clamp(end)) else @ceiling,
+  }
 }

@@ -80,6 +80,10 @@ pub fn pass_rates() -> Table<Int> {
   ])
 }
 
+pub fn faults() -> Table<Int> {
+  ledger<Int>([[0, 3, 6, 11], [2, 4, 9, 12], [5, 9, 11, 60], [10, 12, 17, 21], [none, 1, 4, 10]])
+}
+
 pub fn small_sums() -> Table<Int> { ledger<Int>([[none, 1, 4], [3, 6, 9], [10, 13, 16]]) }
 
 pub fn shares() -> Table<F64> {

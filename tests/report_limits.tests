@@ -1,10 +1,20 @@
 // Reports with a floor, a ceiling or both.
 
-import ../oddities { LimitError, Overflow, Report, ReportLabel, report }
-import ./ledgers { ledger }
+import ../oddities { LimitError, Overflow, Range, Report, ReportLabel, report, rescale }
+import ../src/value { Value }
+import ./ledgers { forecast_at, ledger }
+import ./samples { names, of_cells }
 
 fn shares_to_100() -> Report<F64> {
   report(ledgers.shares(), scaling: :named(:logarithm), ceiling: 100.0)
+}
+
+// Whether the table's only hole has these figures, both in the list and when it's asked for.
+fn has_hole<N: Value>(found: Report<N>, figure: N, low: N, high: N) -> Bool {
+  [hole] = found.holes().list() else return false
+  hole.expected == :value(figure)
+    and hole.range == Range { low, high }
+    and found.forecaster().forecast(hole.labels) == hole
 }
 
 test "the floor may equal the ceiling, but can't be above it" {
@@ -62,4 +72,64 @@ test "a typical value that overflowed still does" {
   table = ledger<Int>([[1000, 1], [1000, 1], [1000, 1], [none, 10.pow(18)]])
   found = report(table, scaling: :named(:logarithm), ceiling: 100)
   expect found.labels("0") fails Overflow {}
+}
+
+test "a hole and its range are moved down to the ceiling" {
+  expect has_hole(report(ledgers.pass_rates(), scaling: :unscaled), 105, 100, 110)
+  found = report(ledgers.pass_rates(), scaling: :unscaled, floor: 0, ceiling: 100)
+  expect has_hole(found, 100, 100, 100)
+}
+
+test "a hole and its range are moved up to the floor" {
+  expect has_hole(report(ledgers.faults(), scaling: :unscaled, floor: 0), 0, 0, 4)
+}
+
+test "a hole is moved even if the table adds up" {
+  expect has_hole(report(ledgers.small_sums()), -2, -3, -1)
+  found = report(ledgers.small_sums(), floor: 0)
+  expect found.scale is none and has_hole(found, 0, 0, 0)
+}
+
+test "holes are moved once they're back from the scale" {
+  holes = shares_to_100().holes().map(hole => (hole.expected, hole.range))
+  expect holes.size == 2
+  expect holes.all(hole => hole.0 == :value(100.0) and hole.1 == Range { low: 100.0, high: 100.0 })
+  expect has_hole(report(ledgers.losses(), floor: -1500, ceiling: 0), -1500, -1500, -1500)
+}
+
+test "equal limits leave a hole just one value" {
+  table = ledger<Int>([[7, 7, 7], [7, 7, 7], [7, 7, none]])
+  expect has_hole(report(table, floor: 7, ceiling: 7), 7, 7, 7)
+}
+
+test "an open end of a hole's range becomes the limit on that side" {
+  (floor, ceiling) = (each(none, some(0)), each(none, some(9)))
+  found = report(ledgers.small_sums(), cutoff: F64.infinity(), floor: floor, ceiling: ceiling)
+  expect forecast_at(found, 1, 1).range == Range { low: floor, high: ceiling }
+}
+
+test "a hole that had no expected value or no range still has none" {
+  hole = forecast_at(report(ledgers.squares(), scaling: :named(:square_root), floor: 0), 1, 1)
+  expect hole.expected is :no_way_back and hole.range is none
+
+  found = report(ledger<Int>([[2, 6], [10, none]]), scaling: :named(:logarithm), ceiling: 20)
+  expect forecast_at(found, 2, 2).expected == :value(20) and forecast_at(found, 2, 2).range is none
+  expect found.cells().all(cell => cell.range is none)
+
+  blocks = report(ledgers.blocks_and_zeros(), scaling: :named(:logarithm), floor: 5, ceiling: 5)
+  expect blocks.holes().all(apart => apart.expected is :disconnected and apart.range is none)
+
+  sparse = report(of_cells<Int>([([0, 0, 0], 2), ([0, 1, 1], 4)]), floor: 3, ceiling: 3)
+  expect sparse.forecaster().forecast(names([0, 0, 1])).expected is :undetermined
+}
+
+test "a hole that overflowed still does" {
+  found = report(ledgers.far_apart(), scaling: :named(:logarithm), ceiling: 100)
+  expect found.holes().map(hole => hole.expected) == [:overflow]
+  expect forecast_at(found, 2, 2) fails Overflow {}
+}
+
+test "limits on a table that I've rescaled are in its own figures" {
+  logs = rescale(ledgers.shares(), :logarithm)
+  expect forecast_at(report(logs, ceiling: 5.0), 4, 4).expected == :value(5.0)
 }
