@@ -99,4 +99,6 @@
   ceiling are in the rescaled figures.
 - A cell's difference is an overflow if it's too large either before or after its expected value is
   moved to a limit. Outliers that are off the scale are ordered by the difference after.
+- The empty range of an odd cell at a limit is an overflow if its type has no number on the inner side
+  of that limit, as with a floor of the largest `Int`.
 - A bad floor or ceiling is reported ahead of anything that's wrong with the table.

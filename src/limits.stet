@@ -2,7 +2,7 @@
 
 import ./model { Outlook }
 import ./range { Range }
-import ./value { Value }
+import ./value { Overflow, Value }
 
 pub type LimitError = floor_not_finite | ceiling_not_finite | floor_above_ceiling
 
@@ -41,6 +41,18 @@ pub fn Limits.for_hole(self, outlook: Outlook<N>) -> Outlook<N> {
     expected: :value(@clamp(figure)),
     range: outlook.range.map(range => @clamp_ends(range)),
   }
+}
+
+// A cell is odd just when it's outside its range, and limits don't change whether it's odd. So
+// where moving the ends would put the cell on the other side, one of them gives way.
+pub fn Limits.for_cell(self, outlook: Outlook<N>, value: N) -> Outlook<N> fails Overflow {
+  moved = @for_hole(outlook)
+  (some(before), some(after)) = (outlook.range, moved.range) else return moved
+  if before.has(value) { return Outlook { ..moved, range: after.including(value) } }
+
+  // An odd cell is only taken in if it's at a limit, and both ends were moved there. The range is
+  // then emptied by the end that can step inward.
+  Outlook { ..moved, range: after.excluding(value, if @floor == value { :down } else { :up }) }
 }
 
 // An open end becomes the limit on its side, if there's one.

@@ -101,13 +101,17 @@ pub fn of<N: Value>(
   model = Model.new(table, options, cutoff, scaling)
   slack = if model.has_cells_off_scale() { model.slack() } else { none }
   odd_on_scale = model.odd_cells(cutoff)
-  findings = examine(model, slack, Set.of(odd_on_scale))
+  findings = examine(model, limits, slack, Set.of(odd_on_scale))
   odd_cells = odd_off_scale(findings, model.table().values) + odd_on_scale
   Report { scale: model.scale(), stop: model.stop(), model, limits, findings, odd_cells, slack }
 }
 
-fn examine<N: Value>(model: Model<N>, slack: Frozen<Slack>?, odd: Set<Size>) -> List<Finding<N>>
-    fails Overflow {
+fn examine<N: Value>(
+  model: Model<N>,
+  limits: Limits<N>,
+  slack: Frozen<Slack>?,
+  odd: Set<Size>,
+) -> List<Finding<N>> fails Overflow {
   claim if succeeds { are_right(result, model, model.table().values.size) }
   claim if succeeds { agree_with(result, model.table().values, odd) }
 
@@ -119,10 +123,10 @@ fn examine<N: Value>(model: Model<N>, slack: Frozen<Slack>?, odd: Set<Size>) -> 
     is_rounded = model.is_rounded(cell)
     if model.is_off_scale(cell) {
       outlook = model.outlook_for_gap(table.names_of(table.layout.cells[cell]), slack, is_rounded)
-      findings.push(Finding.new(value, outlook, is_off_scale: true))
+      findings.push(Finding.new(value, outlook, limits, is_off_scale: true))
     } else {
       outlook = agreeing(model.outlook_for_fitted(in_fit, is_rounded), value, odd.has(cell))
-      findings.push(Finding.new(value, outlook, is_off_scale: false))
+      findings.push(Finding.new(value, outlook, limits, is_off_scale: false))
       in_fit += 1
     }
   }
@@ -130,8 +134,12 @@ fn examine<N: Value>(model: Model<N>, slack: Frozen<Slack>?, odd: Set<Size>) -> 
   findings
 }
 
-fn Finding.new(value: N, outlook: Outlook<N>, is_off_scale: Bool) -> Finding<N> fails Overflow {
-  Outlook { expected, range } = outlook
+fn Finding.new(value: N, outlook: Outlook<N>, limits: Limits<N>, is_off_scale: Bool) -> Finding<N>
+    fails Overflow {
+  // A difference that's an overflow with no limits is still one with them.
+  if outlook.expected is :value(unmoved) { _ = value.minus(unmoved) }
+
+  Outlook { expected, range } = limits.for_cell(outlook, value)
   difference = if expected is :value(figure) { value.minus(figure) } else { none }
   Finding { is_off_scale, expected, difference, range }
 }

@@ -1,9 +1,9 @@
 // Reports with a floor, a ceiling or both.
 
-import ../oddities { LimitError, Overflow, Range, Report, ReportLabel, report, rescale }
+import ../oddities { LimitError, Overflow, Range, Report, ReportCell, ReportLabel, report, rescale }
 import ../src/value { Value }
-import ./ledgers { forecast_at, ledger }
-import ./samples { names, of_cells }
+import ./ledgers { cell_at, forecast_at, ledger }
+import ./samples { as_floats, names, of_cells }
 
 fn shares_to_100() -> Report<F64> {
   report(ledgers.shares(), scaling: :named(:logarithm), ceiling: 100.0)
@@ -15,6 +15,12 @@ fn has_hole<N: Value>(found: Report<N>, figure: N, low: N, high: N) -> Bool {
   hole.expected == :value(figure)
     and hole.range == Range { low, high }
     and found.forecaster().forecast(hole.labels) == hole
+}
+
+fn has_figures(cell: ReportCell<Int>, figure: Int, difference: Int, low: Int, high: Int) -> Bool {
+  cell.expected == :value(figure)
+    and cell.difference == difference
+    and cell.range == Range { low, high }
 }
 
 test "the floor may equal the ceiling, but can't be above it" {
@@ -132,4 +138,89 @@ test "a hole that overflowed still does" {
 test "limits on a table that I've rescaled are in its own figures" {
   logs = rescale(ledgers.shares(), :logarithm)
   expect forecast_at(report(logs, ceiling: 5.0), 4, 4).expected == :value(5.0)
+}
+
+test "a cell's difference is taken from its expected value as moved" {
+  found = report(ledgers.pass_rates(), scaling: :unscaled, floor: 0, ceiling: 100)
+  expect has_figures(cell_at(found, 4, 4), 100, 0, 97, 100)
+  expect has_figures(cell_at(found, 3, 4), 98, 2, 93, 100)
+  expect found.outliers().is_empty()
+
+  asked = forecast_at(found, 4, 4)
+  expect asked.expected == :value(100) and asked.range == Range { low: 97, high: 100 }
+}
+
+test "a floor trims a cell's range, and leaves the wild cell as it was" {
+  found = report(ledgers.faults(), scaling: :unscaled, floor: 0)
+  expect has_figures(cell_at(found, 1, 1), 0, 0, 0, 5)
+  expect found.outliers() == [cell_at(found, 3, 4)]
+  expect has_figures(found.outliers()[0], 17, 43, 12, 22)
+}
+
+test "a ceiling trims a range of floats" {
+  range = cell_at(shares_to_100(), 4, 2).range
+  expect range?.low?.to_fixed(2) == "98.25" and range?.high == 100.0
+}
+
+test "an open high end becomes the ceiling, and stays open with only a floor" {
+  table = ledger<Int>([[10, 12, 21], [13, 15, 28], [19, 32, 400]])
+  capped = report(table, scaling: :named(:reciprocal), ceiling: 500)
+  expect cell_at(capped, 3, 3).range == Range { low: 47, high: 500 }
+  floored = report(table, scaling: :named(:reciprocal), floor: 0)
+  expect cell_at(floored, 3, 3).range == Range { low: 47, high: none }
+}
+
+test "a sound cell that's beyond a limit stays ordinary, and its range reaches out to it" {
+  found = report(ledgers.small_sums(), floor: 3, ceiling: 12)
+  expect found.outliers().is_empty()
+  expect has_figures(cell_at(found, 3, 3), 12, 4, 12, 16)
+  expect has_figures(cell_at(found, 1, 2), 3, -2, 1, 3)
+
+  // This zero is off the scale.
+  counts = report(ledgers.counts_with_a_zero(), floor: 1)
+  expect counts.outliers().is_empty() and has_figures(cell_at(counts, 1, 1), 1, -1, 0, 2)
+}
+
+test "a wild cell that's beyond a limit stays odd, and its range stays within the limits" {
+  found = report(ledgers.faults(), scaling: :unscaled, floor: 0, ceiling: 21)
+  expect found.outliers() == [cell_at(found, 3, 4)]
+  expect has_figures(found.outliers()[0], 17, 43, 12, 21)
+}
+
+test "a wild cell that's at a limit stays odd, with an empty range" {
+  table = ledger<Int>([[0, 10, 20, 30], [30, 40, 50, 60], [60, 70, 80, 90], [80, 90, 100, 100]])
+  found = report(table, scaling: :unscaled, ceiling: 100)
+  expect found.outliers() == [cell_at(found, 4, 4)]
+  expect has_figures(found.outliers()[0], 100, 0, 100, 99)
+
+  equal = report(table, scaling: :unscaled, floor: 100, ceiling: 100)
+  expect has_figures(equal.outliers()[0], 100, 0, 101, 100)
+
+  [float] = report(as_floats(table), scaling: :unscaled, ceiling: 100.0).outliers() else {
+    panic("there's one outlier")
+  }
+
+  expect float.range == Range { low: 100.0, high: 100.0.nextafter(0.0) }
+
+  counts = ledger<Int>([[0, 0, 10, 20], [10, 20, 30, 40], [40, 50, 60, 70], [70, 80, 90, 100]])
+  floored = report(counts, scaling: :unscaled, floor: 0)
+  expect floored.outliers() == [cell_at(floored, 1, 1)]
+  expect has_figures(floored.outliers()[0], 0, 0, 1, 0)
+}
+
+test "outliers that are off the scale are ordered by their differences as moved" {
+  table = ledger<Int>([[-50, 20, 40], [20, 40, 80], [40, 80, 0]])
+  ceiling = each(none, some(30))
+  found = report(table, scaling: :named(:logarithm), ceiling: ceiling)
+  expect found.outliers().filter_map(cell => cell.difference)
+    == if ceiling is none { [-160, -60] } else { [-60, -30] }
+}
+
+test "a cell's figure that overflowed still does" {
+  table = ledger<Int>(each([[1, 10.pow(10)], [10.pow(10), 0]], [[1, 2], [3, Int.min_value()]]))
+  expect report(table, scaling: :named(:logarithm), ceiling: 0) fails Overflow {}
+}
+
+test "a difference from a limit may overflow" {
+  expect report(ledger<Int>([[-2, -2], [-2, -2]]), floor: Int.max_value()) fails Overflow {}
 }
