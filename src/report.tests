@@ -2,7 +2,7 @@
 // outliers.
 
 import random { Rng }
-import ../oddities { Fit, polish, report, rescale_lossy }
+import ../oddities { Fit, Forecast, polish, report, rescale_lossy }
 import ../tests/known { Place, grid }
 import ../tests/samples { Drawn, FewAxes, of_cells, of_drawn, sign_of }
 import ./decimals
@@ -212,4 +212,147 @@ test "any floats keep the rules, unless the report fails" (
   scaling: Scaling,
 ) {
   check_any(of_drawn(axis_count, cells), cutoff, scaling)
+}
+
+// Trims a report that has no limits, as its owner would by hand.
+data Trimmer<N: Value> { floor: N?, ceiling: N? }
+
+// The figure itself, or the limit that it's beyond, is the middle one of the three.
+fn Trimmer.figure(self, figure: N) -> N {
+  var three = [@floor else figure, figure, @ceiling else figure]
+  three.sort_with((a, b) => a.is_below(b))
+  if @floor is none { three[0] } else if @ceiling is none { three[2] } else { three[1] }
+}
+
+fn Trimmer.expected(self, expected: Expected<N>) -> Expected<N> {
+  if expected is :value(figure) { :value(@figure(figure)) } else { expected }
+}
+
+fn Trimmer.range(self, range: Range<N>?) -> Range<N>? {
+  Range { low, high } = try range
+  Range {
+    low: if low is some(end) { @figure(end) } else { @floor },
+    high: if high is some(end) { @figure(end) } else { @ceiling },
+  }
+}
+
+// It's trimmed like any other, unless that would change whether the cell is in it.
+fn Trimmer.cell_range(self, cell: ReportCell<N>) -> Range<N>? fails Overflow {
+  (today, trimmed, value) = (try cell.range, try @range(cell.range), cell.value)
+  if today.has(value) == trimmed.has(value) { return trimmed }
+  if @floor is some(floor) and value.is_below(floor) { return Range { ..trimmed, low: value } }
+  if @ceiling is some(top) and top.is_below(value) { return Range { ..trimmed, high: value } }
+  if value == @floor { return Range { low: value.neighbor(:up), high: value } }
+  Range { low: @ceiling, high: value.neighbor(:down) }
+}
+
+fn Trimmer.cell(self, cell: ReportCell<N>) -> ReportCell<N> fails Overflow {
+  expected = @expected(cell.expected)
+  difference = if expected is :value(figure) { cell.value.minus(figure) } else { none }
+  ReportCell { ..cell, expected, difference, range: @cell_range(cell) }
+}
+
+fn check_trimmed_labels<N: Value>(found: Report<N>, today: Report<N>, trimmer: Trimmer<N>) {
+  overall = today.overall() catch _ {
+    expect found.overall() fails Overflow {}
+    return
+  }
+
+  expect found.overall() == overall.map(figure => trimmer.figure(figure))
+  for axis in today.table().axes {
+    labels = today.labels(axis) catch _ {
+      expect found.labels(axis) fails Overflow {}
+      continue
+    }
+
+    expect found.labels(axis) == labels.map(label => ReportLabel {
+      ..label,
+      typical: label.typical.map(figure => trimmer.figure(figure)),
+    })
+  }
+}
+
+fn check_limits<N: Value>(
+  table: Table<N>,
+  cutoff: Cutoff,
+  scaling: Scaling,
+  floor: N?,
+  ceiling: N?,
+) {
+  trimmer = Trimmer { floor, ceiling }
+  (today, cells) = {
+    unlimited = report(table, cutoff: cutoff, scaling: scaling)
+    (unlimited, unlimited.cells().map(cell => trimmer.cell(cell)))
+  } catch _ {
+    expect report(table, Options {}, cutoff, scaling, floor, ceiling) fails _
+    return
+  }
+
+  found = report(table, Options {}, cutoff, scaling, floor, ceiling)
+  expect found.scale == today.scale and found.stop == today.stop and found.cells() == cells
+  expect found.holes().list() == today.holes().map(hole => Forecast {
+    ..hole,
+    expected: trimmer.expected(hole.expected),
+    range: trimmer.range(hole.range),
+  })
+
+  odd = today.outliers().filter_map(cell => found.cell(cell.labels))
+  off_scale = cells.filter(cell => cell.is_off_scale and odd.has(cell))
+  expect found.outliers().filter(cell => not cell.is_off_scale)
+    == odd.filter(cell => not cell.is_off_scale)
+  expect found.outliers().size == odd.size and off_scale.all(cell => found.outliers().has(cell))
+  check_trimmed_labels(found, today, trimmer)
+  check_rules(found, table)
+
+  forecaster = found.forecaster()
+  for cell in cells {
+    asked = forecaster.forecast(cell.labels)
+    expect asked.expected == cell.expected and asked.range == cell.range
+  }
+
+  for hole in found.holes() {
+    expect hole.expected is :overflow or forecaster.forecast(hole.labels) == hole
+  }
+}
+
+// Limits that are the table's own values put cells at them and beyond them.
+fn check_with_own_limits<N: Value>(
+  edit rng: Rng,
+  table: Table<N>,
+  cutoff: Cutoff,
+  scaling: Scaling,
+) {
+  var ends = List.filled_by(2, _ => rng.choice(table.values) else N.zero())
+  ends.sort_with((a, b) => a.is_below(b))
+  [floor, ceiling] =
+    ends.map(end => if rng.chance(0.7) { some(end) } else { none }) else panic("there are two")
+  check_limits(table, cutoff, scaling, floor, ceiling)
+}
+
+test "a report with limits is one without them, trimmed by hand" (
+  seed: u64,
+  axis_count: FewAxes,
+  scale: Scale,
+) {
+  var rng = random.new(seed)
+  figures = messy_figures(edit rng, axis_count, scale)
+  cutoff = rng.choice([0.5, 1.0, 3.5, 20.0]) else panic("there are some")
+  scalings: List<Scaling> = [:advised, :unscaled, :named(scale)]
+  scaling = rng.choice(scalings) else panic("there are some")
+  check_with_own_limits(edit rng, of_cells(figures), cutoff, scaling)
+  floats = of_cells(figures.map(((place, value)) => (place, F64(value) / 100.0)))
+  check_with_own_limits(edit rng, floats, cutoff, scaling)
+}
+
+test "any whole numbers or floats are trimmed as by hand, and overflow just when that would" (
+  seed: u64,
+  axis_count: FewAxes,
+  whole: [Drawn<Int>],
+  floats: [Drawn<F64>],
+  cutoff: Cutoff,
+  scaling: Scaling,
+) {
+  var rng = random.new(seed)
+  check_with_own_limits(edit rng, of_drawn(axis_count, whole), cutoff, scaling)
+  check_with_own_limits(edit rng, of_drawn(axis_count, floats), cutoff, scaling)
 }
