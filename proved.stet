@@ -6,7 +6,7 @@ import ./oddities {
 }
 import ./src/estimator { is_justified }
 import ./src/fit as fits { needs_refit }
-import ./src/forecasts { is_sound }
+import ./src/forecasts { is_sound, is_within_limits }
 import ./src/lemmas { is_partly_in }
 import ./src/links { are_linked, is_left_out }
 import ./src/scale as scales { has_cells, is_on_scale, kept_cells }
@@ -295,6 +295,7 @@ fn all_forecasts<N: Value>(found: Report<N>) -> List<Forecast<N>> {
   spec table = found.table()
   claim result.all_distinct(hole => hole.labels)
   claim every hole in result { is_sound_hole(hole, found) }
+  claim every hole in result { is_within_limits(hole, found) }
   claim every place: List<Size> { table.is_hole(place) == is_forecast(place, result, table) }
 
   var holes = found.holes(), listed = List<Forecast<N>>()
@@ -302,6 +303,7 @@ fn all_forecasts<N: Value>(found: Report<N>) -> List<Forecast<N>> {
     invariant holes.are_of(found)
     invariant listed.all_distinct(hole => hole.labels)
     invariant every hole in listed { is_sound_hole(hole, found) }
+    invariant every hole in listed { is_within_limits(hole, found) }
     invariant every place: List<Size> {
       table.is_hole(place) == (holes.has_ahead(place) or is_forecast(place, listed, table))
         and not (holes.has_ahead(place) and is_forecast(place, listed, table))
@@ -338,6 +340,44 @@ fn trusts_no_link_off_scale<N: Value>(
   )
 }
 
+// No hole is expected beyond the limits that were given, and no end of its range is beyond
+// them. That goes for the holes that are listed, and for one that's asked about.
+fn keeps_holes_within<N: Value>(
+  table: Table<N>,
+  options: Options,
+  cutoff: Cutoff,
+  scaling: Scaling,
+  floor: N?,
+  ceiling: N?,
+  labels: [Text],
+) -> List<Forecast<N>> {
+  claim if succeeds {
+    every hole in result { stays_within(hole, floor, ceiling) }
+  }
+
+  found = report(table, options, cutoff, scaling, floor, ceiling)
+  var holes = all_forecasts(found)
+  asked = found.forecaster().forecast(labels) catch _ { return holes }
+  if not table.has(labels) { holes.push(asked) }
+  holes
+}
+
+spec fn stays_within<N: Value>(hole: Forecast<N>, floor: N?, ceiling: N?) -> Bool {
+  (if hole.expected is :value(figure) { not is_beyond(figure, floor, ceiling) })
+    and if hole.range is some(range) {
+      (if range.low is some(low) { not is_beyond(low, floor, ceiling) } else { floor is none })
+        and if range.high is some(high) {
+          not is_beyond(high, floor, ceiling)
+        } else {
+          ceiling is none
+        }
+    }
+}
+
+spec fn is_beyond<N: Value>(figure: N, floor: N?, ceiling: N?) -> Bool {
+  floor is some(low) and figure.is_below(low) or ceiling is some(high) and high.is_below(figure)
+}
+
 // A generic function is only proved for the types that it's called with. Any arguments will do.
 pub fn call_with_both_types(whole: Fit<Int>, floats: Fit<F64>) {
   call_with(whole)
@@ -359,6 +399,7 @@ fn call_with<N: Value>(fit: Fit<N>) {
   _ = odd_means_out_of_range(found, 0)
   _ = expects_only_linked_cells(found)
   _ = all_forecasts(found)
+  _ = keeps_holes_within<N>(fit.table, fit.options, 3.5, :advised, none, none, ["a", "b"])
   _ = found.cell(["a", "b"])
   _ = trusts_no_link_off_scale(found, Set(), ["a", "b"])
 }

@@ -21,6 +21,10 @@ pub spec fn is_sound<N: Value>(forecast: Forecast<N>, place: [Size], report: Rep
     and if forecast.expected is :value(_) { are_linked(place, report.table(), report.scale) }
 }
 
+pub spec fn is_within_limits<N: Value>(forecast: Forecast<N>, report: Report<N>) -> Bool {
+  report.limits.contain(forecast.expected, forecast.range)
+}
+
 pub type Forecaster<N: Value> { internal readonly report: read Report<N>, slack: Frozen<Slack>? }
 
 pub fn of<N: Value>(report: Report<N>) -> Forecaster<N> {
@@ -35,6 +39,10 @@ pub fn Forecaster.forecast(self, labels: [Text]) -> Forecast<N> fails TableError
     is_sound(result, @report.table().place_named(labels), @report)
   }
 
+  claim if succeeds and not @report.table().is_observed(labels) {
+    is_within_limits(result, @report)
+  }
+
   table = @report.table()
   cell = table.cell_at(table.place_named(labels)) else return @forecast_hole(labels)
   finding = @report.findings[cell]
@@ -42,6 +50,7 @@ pub fn Forecaster.forecast(self, labels: [Text]) -> Forecast<N> fails TableError
 }
 
 fn Forecaster.forecast_hole(self, take labels: List<Text>) -> Forecast<N> fails Overflow {
+  claim if succeeds { is_within_limits(result, @report) }
   claim if succeeds {
     every place: List<Size> {
       if @report.table().is_named(place, old labels) { is_sound(result, place, @report) }
@@ -75,6 +84,8 @@ pub fn holes_of<N: Value>(report: Report<N>) -> Forecasts<N> {
 pub Forecasts<N> is Iterator {
   fn next(edit self) -> Forecast<N>? {
     claim identical(@forecaster, old @forecaster)
+
+    claim if result is some(hole) { is_within_limits(hole, @forecaster.report) }
 
     // Each hole comes just once.
     claim if result is some(hole) {

@@ -1,6 +1,6 @@
 // The floor and the ceiling that a report's figures are kept between.
 
-import ./model { Outlook }
+import ./model { Expected, Outlook }
 import ./range { Range }
 import ./value { Overflow, Value }
 
@@ -17,6 +17,24 @@ LimitError is Shown {
 }
 
 pub type Limits<N: Value> { pub readonly floor: N?, pub readonly ceiling: N? }
+  claim not (@floor is some(low) and @ceiling is some(high) and high.is_below(low))
+
+pub spec fn Limits.are_absent(self) -> Bool { @floor is none and @ceiling is none }
+
+// Whether a figure is beyond neither limit.
+pub spec fn Limits.allow(self, figure: N) -> Bool {
+  not (@floor is some(floor) and figure.is_below(floor))
+    and not (@ceiling is some(ceiling) and ceiling.is_below(figure))
+}
+
+// Whether the expected value and the ends are all allowed. An open end reaches beyond any limit.
+pub spec fn Limits.contain(self, expected: Expected<N>, range: Range<N>?) -> Bool {
+  (if expected is :value(figure) { @allow(figure) })
+    and if range is some(ends) {
+      (if ends.low is some(low) { @allow(low) } else { @floor is none })
+        and if ends.high is some(high) { @allow(high) } else { @ceiling is none }
+    }
+}
 
 pub fn Limits.new(floor: N?, ceiling: N?) -> Limits<N> fails LimitError {
   if floor is some(low) and not low.to_float().is_finite() { fail :floor_not_finite }
@@ -30,15 +48,24 @@ pub fn Limits.new(floor: N?, ceiling: N?) -> Limits<N> fails LimitError {
 
 // Moves a figure that's beyond a limit to that limit.
 pub fn Limits.clamp(self, figure: N) -> N {
+  claim @allow(result)
+  claim if @allow(figure) { identical(result, figure) }
+
   if @floor is some(floor) and figure.is_below(floor) { return floor }
   if @ceiling is some(ceiling) and ceiling.is_below(figure) { return ceiling }
   figure
 }
 
 pub fn Limits.for_hole(self, outlook: Outlook<N>) -> Outlook<N> {
-  :value(figure) = outlook.expected else return outlook
+  claim @contain(result.expected, result.range)
+  claim if @are_absent() { identical(result, outlook) }
+
   Outlook {
-    expected: :value(@clamp(figure)),
+    expected: if outlook.expected is :value(figure) {
+      :value(@clamp(figure))
+    } else {
+      outlook.expected
+    },
     range: outlook.range.map(range => @clamp_ends(range)),
   }
 }
@@ -46,6 +73,10 @@ pub fn Limits.for_hole(self, outlook: Outlook<N>) -> Outlook<N> {
 // A cell is odd just when it's outside its range, and limits don't change whether it's odd. So
 // where moving the ends would put the cell on the other side, one of them gives way.
 pub fn Limits.for_cell(self, outlook: Outlook<N>, value: N) -> Outlook<N> fails Overflow {
+  claim if succeeds { result.range?.has(value) == outlook.range?.has(value) }
+  claim if succeeds and result.expected is :value(figure) { @allow(figure) }
+  claim if @are_absent() { succeeds and identical(result, outlook) }
+
   moved = @for_hole(outlook)
   (some(before), some(after)) = (outlook.range, moved.range) else return moved
   if before.has(value) { return Outlook { ..moved, range: after.including(value) } }

@@ -96,7 +96,9 @@ pub fn of<N: Value>(
   scaling: Scaling,
   limits: Limits<N>,
 ) -> Report<N> fails EmptyTable | Overflow {
-  claim if succeeds { identical(result.table(), old table) }
+  claim if succeeds {
+    identical(result.table(), old table) and identical(result.limits, limits)
+  }
 
   model = Model.new(table, options, cutoff, scaling)
   slack = if model.has_cells_off_scale() { model.slack() } else { none }
