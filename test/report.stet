@@ -21,7 +21,9 @@ fn product(labels: [Text]) -> Int {
   product
 }
 
-fn check_a_million() {
+fn capped(figure: Int, ceiling: Int?) -> Int { min(figure, ceiling else figure) }
+
+fn check_a_million(ceiling: Int?) {
   var rng = random.new(1), table = Table<Int>.new(["a", "b", "c"]), zeros = 0
   for at in 0..1_000_000 {
     if rng.chance(0.1) { continue }
@@ -31,20 +33,22 @@ fn check_a_million() {
     if is_zero { zeros += 1 }
   }
 
-  report = oddities.report(table)
+  report = oddities.report(table, ceiling: ceiling)
   check(report.scale == :logarithm, "logarithms weren't used")
   odd = report.outliers()
   check(odd.size == zeros and odd.all(cell => cell.value == 0), "the zeros aren't the outliers")
   var places = 0
   for cell in report.cells() {
-    check(cell.expected == :value(product(cell.labels)), "a cell has the wrong expected value")
+    figure = capped(product(cell.labels), ceiling)
+    check(cell.expected == :value(figure), "a cell has the wrong expected value")
     places += 1
   }
 
   for hole in report.holes() {
     figure = product(hole.labels)
-    check(hole.expected == :value(figure), "a hole has the wrong expected value")
-    check(hole.range?.low == figure - 1 and hole.range?.high == figure + 1, "a range is wrong")
+    check(hole.expected == :value(capped(figure, ceiling)), "a hole has the wrong expected value")
+    (low, high) = (capped(figure - 1, ceiling), capped(figure + 1, ceiling))
+    check(hole.range?.low == low and hole.range?.high == high, "a range is wrong")
     places += 1
   }
 
@@ -81,6 +85,7 @@ fn check_a_billion_holes() {
 }
 
 fn main() {
-  check_a_million()
+  check_a_million(none)
+  check_a_million(500_000)
   check_a_billion_holes()
 }
