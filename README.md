@@ -50,19 +50,28 @@ West May is missing, expected value(2011)
 stayed as it is. It isn't a confidence interval: a hole that few cells bear on, or that's reached by a
 long chain of them, gets as narrow a range as any other, and its true value may well lie outside.
 
+If your figures can't go under or over some value, give a floor, a ceiling or both:
+
+```stet
+report = oddities.report(pass_rates, floor: 0, ceiling: 100)  // For floats, 0.0 and 100.0.
+```
+
+A missing rate that would be expected at 105, with 100 to 110 as ordinary, is then expected at 100,
+with 100 to 100.
+
 demo/main.stet prints a fuller report. Build it with `stet build demo/main.stet -o tmp/demo`, and run
 `tmp/demo`.
 
 | Call | What it gives |
 |-|-|
 | `Table<N>.new(axes)`, `add(labels, value)` | A table of `Int` or `F64`. A repeated cell, a NaN, an infinity or the wrong number of labels fails with `TableError`, as does asking about an unknown name. |
-| `report(table, options, cutoff = 3.5, scaling = :advised)` | A `Report`. It follows the advice once, if there's any, unless `scaling` is `:named(scale)` or `:unscaled`. The options are those of `polish`, below. It fails with `EmptyTable` if no cell is on the scale, or with `Overflow`. |
+| `report(table, options, cutoff = 3.5, scaling = :advised, floor = none, ceiling = none)` | A `Report`. It follows the advice once, if there's any, unless `scaling` is `:named(scale)` or `:unscaled`. The options are those of `polish`, below. It fails with `EmptyTable` if no cell is on the scale, with `LimitError` if the floor is above the ceiling or either isn't finite, or with `Overflow`. |
 | `report.scale`, `report.stop` | The scale that it used, or none, and why the sweeps on that scale stopped. |
 | `report.cells()`, `cell(labels)` | Your cells in the order added, each with its `labels`, `value`, `is_off_scale`, `expected`, `difference` and `range`. |
 | `report.outliers()` | The odd cells. First come those off the scale that are outside their ranges, with the largest difference first, and ties in the order added. Then come the outliers of the fit on that scale. |
 | `report.holes()` | An iterator over your table's own holes, each with its `labels`, `expected` and `range`. |
 | `report.forecaster().forecast(labels)` | The same for one hole or cell. Keep the forecaster to ask about many. |
-| `report.overall()`, `labels(axis)` | The overall value, and each label in your table's order, with its `typical` value. On either logarithm a label also has a `factor`, which is its typical value over the overall one, before rounding. |
+| `report.overall()`, `labels(axis)` | The overall value, and each label in your table's order, with its `typical` value. On either logarithm a label also has a `factor`, which is its typical value over the overall one, before rounding and limits. |
 
 ## Reading a report
 - **It's all in your units.** For whole numbers, figures are rounded to the nearest, with halves away
@@ -83,8 +92,21 @@ demo/main.stet prints a fuller report. Build it with `stet build demo/main.stet 
   fails `labels` for its axis, and the overall value's only `overall`. A hole's fails `forecast`, and
   `holes` lists it as `:overflow` and goes on.
 
+### With a floor or a ceiling
+- **They're in the units and the type of number of the table that you pass,** and may be equal.
+- **A figure that's beyond a limit is moved to it,** even if your table adds up. That goes for expected
+  values, typical values, the overall value and the ends of ranges. An open low end becomes the floor,
+  and an open high end the ceiling. A cell's difference is taken from its expected value as moved.
+- **The scale, the fit, the factors and which cells are odd don't change.** Nor do your cells' own
+  values. A figure that was missing still is, for the same reason, and an overflow is still one.
+- **A cell is still odd just when it's outside its range,** so for two kinds of cell an end gives way.
+  An ordinary cell that's itself beyond a limit has a range that reaches out to it. An odd cell that's
+  right at a limit, with its whole range beyond that limit, gets an empty range, such as 100 to 99,
+  or 1 to 0 at a floor of 0. For floats, `low` is then above `high` by just the last digit.
+
 ## Step by step
 A report is made of these calls, which you can make yourself to see the effects and the leftovers.
+They take no floor or ceiling.
 
 | Call | What it gives |
 |-|-|
@@ -187,9 +209,9 @@ many don't: 60,000 floats, three to a row and a tenth of them off, take over 20 
 cells to a label. The advice on losses with holes takes one more polish than it does on gains, unless
 they add up.
 
-A report takes about as long as its steps do by hand, and holes that you don't list cost nothing. With
-three or more axes, `holes` and `forecaster` take as long as `estimator` does. If any cell is off the
-scale, `report` spends that time instead, to see whether the cell is determined.
+A report takes about as long as its steps do by hand, with or without limits, and holes that you don't
+list cost nothing. With three or more axes, `holes` and `forecaster` take as long as `estimator` does.
+If any cell is off the scale, `report` spends that time instead, to see whether the cell is determined.
 
 ## What's proved and what's tested
 ### Proved
@@ -226,6 +248,11 @@ most of them in terms of the calls that you make.
   each of the table's own holes once, and never a cell.
 - **Nothing in a report has an expected value unless cells on the scale connect its labels.** That the
   rest get one, and that it's the right one, is only tested.
+- **No hole is expected beyond your floor or ceiling, and neither end of its range is beyond them,** or
+  open on a side that has a limit. That holds in the list and when you ask for one. That a figure is
+  moved to the limit and no further is only tested.
+- **With no floor and no ceiling, the step that applies them moves no figure.** That a whole report
+  then gives what the steps by hand do is only tested.
 
 The proofs are about calls that return, so they don't rule out a panic or running out of memory.
 Those about a fit or a report say nothing if `polish` or `report` fails.
@@ -250,6 +277,8 @@ Those about a fit or a report say nothing if `polish` or `report` fails.
   formula, and the place that they were rounded to.
 - A report's choice of scale, its expected and typical values, factors and ranges, and the order of
   its outliers, against the steps by hand. When it overflows is tested on examples.
+- Which limits are refused, and that a report with limits is otherwise one without them, trimmed by
+  hand. That covers its cells' figures, its typical and overall values, and that the same cells are odd.
 - The order of `effects`, `labels` and `holes`, and which `TableError` you get.
 
 ### Checked at run time
