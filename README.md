@@ -231,28 +231,33 @@ most of them in terms of the calls that you make.
   first. If there's a refit, that's for the rounds after it. They stop as `:cycle` or `:settled`.
 - **The reason for stopping is true.** After `:cycle(n)`, the leftovers equal those of n rounds
   before. After `:sweep_limit`, every allowed sweep was made. After `:settled` at a tolerance of 0,
-  every median leftover in the last round was 0.
-- **`holes()` lists every hole once,** and nothing else. There and in `estimate`, a hole is
-  `:disconnected` just when no observed cells connect its labels, so it's only filled if they do.
-  With two axes, every connected hole is filled, unless its value overflows.
+  every median leftover in the last round was 0, once rounded toward zero for whole numbers.
+- **`fit.holes()` lists every hole once,** and nothing else, unless it fails with `Overflow` on the way.
+- **A hole is only filled if observed cells connect its labels,** in that list and by `estimate`. It's
+  `:disconnected` just when they don't. With two axes, every connected hole is filled or overflows.
 - **A fitted whole number is exactly the overall value plus its labels' effects.** It fails with
   `Overflow` only if that sum leaves the range of `Int` on the way.
 - **Rescaling keeps the cells,** in order, each with its own labels and what `scale.apply` makes of
   its value. `rescale_lossy` leaves out just those that `apply` refuses, and `rescale` fails just
-  when there's one. `apply` refuses every value of the wrong sign for its scale, and none of the
-  right sign from 1e-25 to 1e25 in size, though for the logarithms that last part is only tested.
+  when there's one.
+- **A scale refuses every value of the wrong sign.** It takes every value of the right sign from 1e-25
+  to 1e25 in size, though for the logarithms that's only tested.
 - **In a report, a cell that has a range is among the outliers just when it's outside that range.**
-  Where the ends lie is only tested. If a float's last digits would break this rule, the end is moved.
+  The report sees to that by moving an end wherever the two would disagree. So this doesn't prove that
+  the right cells are odd, or that the ends are right.
 - **A report lists every cell once, in order, as it was added,** and says rightly whether it's off the
-  scale. In whole numbers, its expected value and difference add up exactly to it. `holes()` lists
-  each of the table's own holes once, and never a cell.
-- **Nothing in a report has an expected value unless cells on the scale connect its labels.** That the
-  rest get one, and that it's the right one, is only tested.
-- **No hole is expected beyond your floor or ceiling, and neither end of its range is beyond them,** or
-  open on a side that has a limit. That holds in the list and when you ask for one. That a figure is
-  moved to the limit and no further is only tested.
-- **With no floor and no ceiling, the step that applies them moves no figure.** That a whole report
-  then gives what the steps by hand do is only tested.
+  scale. In whole numbers, a cell's expected value, if it has one, and its difference add up exactly
+  to it. `report.holes()` lists each of the table's own holes once, and never a cell.
+- **A report only expects a value of a cell or a hole if cells on the scale connect its labels.** That
+  doesn't go for typical values or the overall value, which are given even if the table falls into
+  blocks that nothing connects.
+- **A report keeps each hole's expected value and range between your floor and ceiling,** in the list
+  and when you ask for one. The range isn't open on a side that has a limit.
+- **With no floor and no ceiling, no figure is moved to a limit.** That's proved of the step that
+  applies the limits, and only tested of a whole report.
+
+No proof about a report says that a cell or a hole gets an expected value or a range at all, or that
+it's the right one. That's only tested, and so is moving a figure to its limit and no further.
 
 The proofs are about calls that return, so they don't rule out a panic or running out of memory.
 Those about a fit or a report say nothing if `polish` or `report` fails.
