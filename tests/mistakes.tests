@@ -1,8 +1,12 @@
 // One mistake in a table mustn't mislead the advice.
 
-import ../oddities { report }
+import random
+import ../oddities { Table, polish, report }
+import ../src/value { Value }
 import ./forms { Form, summary }
+import ./known { Place, any_truth, grid }
 import ./ledgers { cell_at, ledger }
+import ./samples { names, of_cells }
 
 test "a zero in a rounded sum brings no advice, and is the only outlier" {
   found = summary(
@@ -38,4 +42,36 @@ test "rounded products keep the logarithm if it explains their one large leftove
   )
 
   expect found.scale == :logarithm and found.odd.is_empty()
+}
+
+// The table may only leave its own scale if the mistake happens to be no mistake on another.
+fn check_exposed<N: Value>(table: Table<N>, wild: Place, unit: F64) {
+  is_near = polish(table).cells().all(cell => {
+    cell.labels == names(wild) or cell.leftover.to_float().abs() < 2.4999 * unit
+  })
+
+  found = report(table)
+  if not is_near or found.scale is none { return }
+  expect found.cell(names(wild))?.difference is some(miss) and miss.to_float().abs() <= 2.5 * unit
+}
+
+// With effects this small beside the base, another scale often suits the rounding.
+test "a mistake in a rounded sum brings no scale on which it's still a mistake" (seed: u64) {
+  var rng = random.new(seed)
+  for _ in 0..10 {
+    sides = [rng.between(4, 7), rng.between(4, 7)].list() + List.filled(rng.below(2), 2)
+    (wild, hole) = (sides.map(side => rng.below(side)), sides.map(side => rng.below(2 * side)))
+    places = grid(sides).filter(place => place == wild or place != hole)
+    base = 10.pow(rng.between(1, 4))
+    truth = any_truth(edit rng, sides.size, 0, 100 * base.isqrt() * rng.between(1, 5))
+    slip = rng.choice([0.0, -1.0, 0.1, 10.0]) else panic("there are some")
+    sign = if rng.chance(0.5) { 1.0 } else { -1.0 }
+    figures = Map.of(places, place => {
+      sound = sign * (F64(base) + F64(truth.sum(place)) / 100.0)
+      (place, (if place == wild { slip * sound } else { sound }).round())
+    })
+
+    check_exposed(of_cells(figures.map((place, figure) => (place, Int.nearest(figure)))), wild, 1.0)
+    check_exposed(of_cells(figures.map((place, figure) => (place, figure / 100.0))), wild, 0.01)
+  }
 }
