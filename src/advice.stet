@@ -8,7 +8,7 @@ import ./outliers { typical_size }
 import ./scale { Scale, rescale_lossy }
 import ./stalls { is_stalled_cube }
 import ./sweeps
-import ./value { Overflow, Value, largest_size, sizes, typical_value }
+import ./value { Overflow, Value, sizes, typical_value }
 
 // A slope that's smaller than this is nearer to the power 1 than to the square root.
 const least_slope = 0.25
@@ -146,12 +146,13 @@ fn best_scale<N: Value>(fit: Fit<N>, for_negatives: Bool) -> Advice? {
     Contest.new(errors_before, errors_before.size - odd_cells, noise)
   }
 
-  must_be_exact = adds_up_but_for_rounding(fit, typical)
+  rounding = Rounding.new(fit, typical)
   for scale in candidates(slope(fit) else 0.0, fit.table.layout.has_holes(), for_negatives) {
     needs_worst = on_most.best is none and (on_worst?.to_beat else 0.0) > 0.0
     if on_most.to_beat <= 0.0 and not needs_worst { break }
-    Trial { errors, is_exact } = trial_on(scale, fit, typical) else continue
-    if must_be_exact and not is_exact { continue }
+    trial = trial_on(scale, fit, typical) else continue
+    if not rounding.allows(trial) { continue }
+    errors = trial.errors
     on_most.enter(scale, errors)
     spares_the_rest = on_most.error(errors) <= most_loss * on_most.error_before + noise
     if spares_the_rest and edit on_worst is some(contest) { contest.enter(scale, errors) }
@@ -164,10 +165,28 @@ fn best_scale<N: Value>(fit: Fit<N>, for_negatives: Bool) -> Advice? {
   best
 }
 
-// A leftover that's exactly at the limit mustn't be pulled under it by its last digits.
-fn adds_up_but_for_rounding<N: Value>(fit: Fit<N>, typical: F64) -> Bool {
-  unit = decimals.unit(fit.table.values) else return false
-  largest_size(fit.parts.leftovers) < rounding_units * unit - last_digits * typical
+// Which of a fit's leftovers are too large to come from rounding a sum.
+type Rounding { limit: F64, cells_beyond: List<Size> }
+
+fn Rounding.new<N: Value>(fit: Fit<N>, typical: F64) -> Rounding {
+  // A leftover that's exactly at the limit mustn't be pulled under it by its last digits.
+  limit = rounding_units * (decimals.unit(fit.table.values) else 0.0) - last_digits * typical
+  var cells_beyond = List<Size>()
+  for cell, size in sizes(fit.parts.leftovers) {
+    if size >= limit { cells_beyond.push(cell) }
+  }
+
+  Rounding { limit, cells_beyond }
+}
+
+// A scale may suit a sum's rounding by luck. So if the table adds up but for that, the scale has to
+// be exact, and if one cell is further off, the scale has to explain that cell.
+fn Rounding.allows(self, trial: Trial) -> Bool {
+  trial.is_exact or match @cells_beyond {
+    [] => false
+    [cell] => trial.errors[cell] < @limit
+    else => true
+  }
 }
 
 // Finds the scale that most clearly cuts the median of a table's largest errors.
@@ -219,7 +238,7 @@ fn gain_beyond_luck(spare_cells: Int) -> F64 { 0.8 * (-5.0 / F64(spare_cells)).e
 
 // How well a table fits when it's polished on another scale.
 data Trial {
-  errors: List<F64>,  // The cells' errors, in the table's own units and in no set order.
+  errors: List<F64>,  // For each cell, in the table's own units.
   is_exact: Bool,     // Whether every cell fits, to within a float's own rounding.
 }
 
@@ -234,17 +253,24 @@ fn trial_on<N: Value>(scale: Scale, original: Fit<N>, typical: F64) -> Trial? {
   // A cell that's off the scale counts as missed, so a stray zero is forgiven, and many aren't.
   values = original.table.values.map(value => value.to_float())
   var errors = List.filled(values.size, F64.infinity()), exact_cells = 0
-  for at, value in values.filter(value => scale.apply(value) is not none) {
-    leftover = trial.parts.leftovers[at]
+  for at, cell in cells_on(scale, values) {
+    (value, leftover) = (values[cell], trial.parts.leftovers[at])
     if scale.undo(trial.table.values[at] - leftover) is some(fitted) {
-      errors[at] = (value - fitted).abs()
+      errors[cell] = (value - fitted).abs()
     }
 
     // A zero is at the end of its scale, where the last digits have no way back, or grow on it.
-    is_exact = errors[at] <= last_digits * max(value.abs(), typical)
+    is_exact = errors[cell] <= last_digits * max(value.abs(), typical)
       or value == 0.0 and leftover.abs() <= trial.noise
     if is_exact { exact_cells += 1 }
   }
 
   Trial { errors, is_exact: exact_cells == values.size }
+}
+
+// The numbers of the cells that have a place on the scale.
+fn cells_on(scale: Scale, values: [F64]) -> List<Size> {
+  List
+    .filled_by(values.size, cell => Size(cell))
+    .filter(cell => scale.apply(values[cell]) is not none)
 }

@@ -51,8 +51,9 @@ fn check_exposed<N: Value>(table: Table<N>, wild: Place, unit: F64) {
   })
 
   found = report(table)
-  if not is_near or found.scale is none { return }
-  expect found.cell(names(wild))?.difference is some(miss) and miss.to_float().abs() <= 2.5 * unit
+  if not is_near { return }
+  expect found.scale is none
+    or found.cell(names(wild))?.difference is some(miss) and miss.to_float().abs() <= 2.5 * unit
 }
 
 // With effects this small beside the base, another scale often suits the rounding.
