@@ -4,7 +4,7 @@ import random
 import ../oddities { Table, polish, report }
 import ../src/value { Value }
 import ./forms { Form, summary }
-import ./known { Place, any_truth, grid }
+import ./known { Place, any_truth, filled, grid }
 import ./ledgers { cell_at, ledger }
 import ./samples { names, of_cells }
 
@@ -75,4 +75,28 @@ test "a mistake in a rounded sum brings no scale on which it's still a mistake" 
     check_exposed(of_cells(figures.map((place, figure) => (place, Int.nearest(figure)))), wild, 1.0)
     check_exposed(of_cells(figures.map((place, figure) => (place, figure / 100.0))), wild, 0.01)
   }
+}
+
+// Labels count from 1.
+fn products_with(rows: [Int], columns: [Int], wild: Place, typed: Int) -> Table<Int> {
+  filled(grid([rows.size, columns.size]).map(place => place.map(label => label + 1)), place => {
+    if place == wild { typed } else { rows[place[0] - 1] * columns[place[1] - 1] }
+  })
+}
+
+test "a zero among exact products is the only outlier, on the logarithm" {
+  found = summary(products_with([10, 20, 30, 300, 300], [1, 1, 2, 2, 2], [3, 1], 0), each(Form.all))
+  expect found.scale == :logarithm and found.odd == [[3, 1]] and found.expected.get([3, 1]) == 30
+}
+
+test "a fill value among exact products is the only outlier, on the logarithm" {
+  table = products_with([20, 20, 500, 500, 500], [1, 1, 1, 3, 3, 3, 5], [4, 7], -999)
+  found = summary(table, each(Form.all))
+  expect found.scale == :logarithm and found.odd == [[4, 7]] and found.expected.get([4, 7]) == 2500
+}
+
+test "a wrong sign among exact products is the only outlier, even with no two rows alike" {
+  table = products_with([183, 188, 39, 162, 157], [1, 2, 1, 2, 1, 1], [3, 5], -39)
+  found = summary(table, each(Form.all))
+  expect found.scale == :logarithm and found.odd == [[3, 5]] and found.expected.get([3, 5]) == 39
 }
