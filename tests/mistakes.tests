@@ -3,8 +3,8 @@
 import random
 import ../oddities { Table, polish, report }
 import ../src/value { Value }
-import ./forms { Form, summary }
-import ./known { Place, any_truth, filled, grid }
+import ./forms { Form, any_form, summary }
+import ./known { Place, Truth, any_truth, filled, grid }
 import ./ledgers { cell_at, ledger }
 import ./samples { names, of_cells }
 
@@ -99,4 +99,34 @@ test "a wrong sign among exact products is the only outlier, even with no two ro
   table = products_with([183, 188, 39, 162, 157], [1, 2, 1, 2, 1, 1], [3, 5], -39)
   found = summary(table, each(Form.all))
   expect found.scale == :logarithm and found.odd == [[3, 5]] and found.expected.get([3, 5]) == 39
+}
+
+// Factors that repeat are what lets another scale fit most of the cells.
+test "exact products with one mistake get the logarithm, unless they nearly add up" (seed: u64) {
+  var rng = random.new(seed)
+  for _ in 0..10 {
+    sides = [rng.between(4, 7), rng.between(4, 7)].list() + List.filled(rng.below(2), 2)
+    truth = Truth {
+      effects: sides.map(side => {
+        factors = rng.sample([2, 3, 5, 10, 20, 30, 300, 500], rng.between(2, 4))
+        List.filled_by(side, _ => factors[rng.below(factors.size)])
+      }),
+    }
+
+    (wild, hole) = (sides.map(side => rng.below(side)), sides.map(side => rng.below(2 * side)))
+    sound = truth.product(wild)
+    typed = rng.choice([0, -sound, 10 * sound, -999, 10.pow(15)]) else panic("there are some")
+    table = filled(grid(sides).filter(place => place == wild or place != hole), place => {
+      if place == wild { typed } else { truth.product(place) }
+    })
+
+    found = summary(table, any_form(edit rng))
+    if found.scale is none {
+      // README.md says that so few odd cells are taken for mistakes in a sum.
+      fewest_cells = table.values.size / max(sides[0], sides[1])
+      expect found.odd.size < 3 or 2 * found.odd.size < fewest_cells
+    } else {
+      expect found.scale == :logarithm and found.odd == [wild] and found.expected.get(wild) == sound
+    }
+  }
 }
