@@ -39,6 +39,8 @@
 13. Nothing in a report gets an expected value unless cells on the scale connect its labels.
 14. With no floor and no ceiling, a report moves none of its figures.
 15. No hole is expected beyond a report's floor or ceiling, and no hole's range reaches beyond them.
+16. One wild cell among well-observed labels never puts exact products on a scale that fits fewer
+    cells exactly than the logarithm does.
 
 ## Other rules
 - Labels and axis names are compared exactly, so "Jan" and "jan" differ. A label exists only once a

@@ -135,6 +135,8 @@ as a sweep either. Any other table with no holes is only swept.
 - **Look at the advice first.** If effects multiply, the additive fit's outliers and holes are poor.
   If most labels are alike, as when sales only double in December, just a few cells show it. A scale
   is then advised if it explains three outliers or more, and its errors are those of the worst cells.
+- **One mistake doesn't put exact products on the wrong scale.** If the logarithm fits every cell but
+  one exactly, the only other scale that can be advised is one that fits them all exactly.
 - **Losses get scales of their own.** A table with more cells below zero than above is advised as it
   would be with every sign flipped. Its scale is one such as `:logarithm_for_negatives`, for which
   `scale.is_for_negatives` is true, and you follow it by the same calls. Larger values stay larger on

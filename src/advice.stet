@@ -130,40 +130,68 @@ fn is_mostly_negative<N: Value>(values: [N]) -> Bool {
 // The slope proposes scales, and polishing on each decides. The slope alone would often mislead:
 // it's noise when the effects are small, and only approximate when they're large.
 fn best_scale<N: Value>(fit: Fit<N>, for_negatives: Bool) -> Advice? {
-  // An error that rounding could explain isn't there to be gained. Other scales are tried in
-  // floats, which round large whole numbers too.
   typical = typical_value(fit.table.values)
-  noise = max(fit.noise, F64.rounding_noise(typical))
-  errors_before = sizes(fit.parts.leftovers)
-  var on_most = try Contest.new(errors_before, fit.free_effects(), noise)
+  var judge = try Judge.new(fit, typical)
+  if judge.is_done() { return none }
 
-  // If most labels are alike, most cells fit on any scale, and only the odd ones show which is
-  // right.
-  odd_cells = fit.far_cells().size
-  var on_worst = if odd_cells < least_odd_cells {
-    none
-  } else {
-    Contest.new(errors_before, errors_before.size - odd_cells, noise)
-  }
+  // If factors repeat, one wild cell can let another scale fit most cells of exact products too.
+  logarithm: Scale = if for_negatives { :logarithm_for_negatives } else { :logarithm }
+  logs = trial_on(logarithm, fit, typical)
+  are_products = logs is some(trial) and trial.inexact_cells <= 1
 
-  rounding = Rounding.new(fit, typical)
   for scale in candidates(slope(fit) else 0.0, fit.table.layout.has_holes(), for_negatives) {
-    needs_worst = on_most.best is none and (on_worst?.to_beat else 0.0) > 0.0
-    if on_most.to_beat <= 0.0 and not needs_worst { break }
-    trial = trial_on(scale, fit, typical) else continue
-    if not rounding.allows(trial) { continue }
-    errors = trial.errors
-    on_most.enter(scale, errors)
-    spares_the_rest = on_most.error(errors) <= most_loss * on_most.error_before + noise
-    if spares_the_rest and edit on_worst is some(contest) { contest.enter(scale, errors) }
+    if judge.is_done() { break }
+    if scale == logarithm {
+      judge.enter(logs else continue)
+    } else {
+      trial = trial_on(scale, fit, typical) else continue
+      if not are_products or trial.inexact_cells == 0 { judge.enter(trial) }
+    }
   }
-
-  best = on_most.best else on_worst?.best
 
   // Other scales are swept in floats, so they'd seem to cure a stall of the whole-number sweeps.
-  if best is none or exact.nearly_adds_up(fit.parts.leftovers, fit.table.layout) { return none }
-  best
+  best = try judge.best()
+  if exact.nearly_adds_up(fit.parts.leftovers, fit.table.layout) { none } else { best }
 }
+
+// Picks the best of the trials. If most labels are alike, most cells fit on any scale, and only the
+// odd ones show which is right. So those have a contest of their own.
+type Judge { rounding: Rounding, on_most: Contest, on_worst: Contest? }
+
+// Returns none if there are no cells to spare.
+fn Judge.new<N: Value>(fit: Fit<N>, typical: F64) -> Judge? {
+  // An error that rounding could explain isn't there to be gained. Other scales are tried in
+  // floats, which round large whole numbers too.
+  noise = max(fit.noise, F64.rounding_noise(typical))
+  errors = sizes(fit.parts.leftovers)
+  on_most = try Contest.new(errors, fit.free_effects(), noise)
+  odd_cells = fit.far_cells().size
+  on_worst = if odd_cells < least_odd_cells {
+    none
+  } else {
+    Contest.new(errors, errors.size - odd_cells, noise)
+  }
+
+  Judge { rounding: Rounding.new(fit, typical), on_most, on_worst }
+}
+
+// Whether no other scale could win.
+fn Judge.is_done(self) -> Bool {
+  needs_worst = @on_most.best is none and (@on_worst?.to_beat else 0.0) > 0.0
+  @on_most.to_beat <= 0.0 and not needs_worst
+}
+
+fn Judge.enter(edit self, trial: Trial) {
+  if not @rounding.allows(trial) { return }
+  @on_most.enter(trial)
+  if @spares_the_rest(trial) and edit @on_worst is some(contest) { contest.enter(trial) }
+}
+
+fn Judge.spares_the_rest(self, trial: Trial) -> Bool {
+  @on_most.error(trial) <= most_loss * @on_most.error_before + @on_most.noise
+}
+
+fn Judge.best(self) -> Advice? { @on_most.best else @on_worst?.best }
 
 // Which of a fit's leftovers are too large to come from rounding a sum.
 type Rounding { limit: F64, cells_beyond: List<Size> }
@@ -182,7 +210,7 @@ fn Rounding.new<N: Value>(fit: Fit<N>, typical: F64) -> Rounding {
 // A scale may suit a sum's rounding by luck. So if the table adds up but for that, the scale has to
 // be exact, and if one cell is further off, the scale has to explain that cell.
 fn Rounding.allows(self, trial: Trial) -> Bool {
-  trial.is_exact or match @cells_beyond {
+  trial.inexact_cells == 0 or match @cells_beyond {
     [] => false
     [cell] => trial.errors[cell] < @limit
     else => true
@@ -205,14 +233,14 @@ fn Contest.new(errors: [F64], ignored: Size, noise: F64) -> Contest? {
   Contest { ignored, noise, error_before, to_beat }
 }
 
-fn Contest.error(self, errors: [F64]) -> F64 {
-  typical_size(errors, @ignored) else panic("each scale has an error for every cell")
+fn Contest.error(self, trial: Trial) -> F64 {
+  typical_size(trial.errors, @ignored) else panic("each scale has an error for every cell")
 }
 
-fn Contest.enter(edit self, scale: Scale, errors: [F64]) {
-  error_after = @error(errors)
+fn Contest.enter(edit self, trial: Trial) {
+  error_after = @error(trial)
   if error_after < @to_beat {
-    @best = Advice { scale, error_before: @error_before, error_after }
+    @best = Advice { scale: trial.scale, error_before: @error_before, error_after }
     @to_beat = clear_gain * (error_after - @noise)
   }
 }
@@ -238,8 +266,9 @@ fn gain_beyond_luck(spare_cells: Int) -> F64 { 0.8 * (-5.0 / F64(spare_cells)).e
 
 // How well a table fits when it's polished on another scale.
 data Trial {
-  errors: List<F64>,  // For each cell, in the table's own units.
-  is_exact: Bool,     // Whether every cell fits, to within a float's own rounding.
+  scale: Scale,
+  errors: List<F64>,   // For each cell, in the table's own units.
+  inexact_cells: Int,  // How many it misses by more than a float's own rounding.
 }
 
 // Returns none if the scale can't hold the table.
@@ -265,7 +294,7 @@ fn trial_on<N: Value>(scale: Scale, original: Fit<N>, typical: F64) -> Trial? {
     if is_exact { exact_cells += 1 }
   }
 
-  Trial { errors, is_exact: exact_cells == values.size }
+  Trial { scale, errors, inexact_cells: values.size - exact_cells }
 }
 
 // The numbers of the cells that have a place on the scale.
