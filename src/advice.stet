@@ -5,9 +5,9 @@ import ./exact
 import ./fit { Fit, needs_refit }
 import ./least_squares { sum_at }
 import ./outliers { typical_size }
-import ./scale { Scale, rescale_lossy }
-import ./stalls { is_stalled_cube }
+import ./scale { Scale }
 import ./sweeps
+import ./trial { Trial, trial_on }
 import ./value { Overflow, Value, sizes, typical_value }
 
 // A slope that's smaller than this is nearer to the power 1 than to the square root.
@@ -263,43 +263,3 @@ fn candidates(tilt: F64, has_holes: Bool, for_negatives: Bool) -> List<Scale> {
 // The fraction that a scale has to cut the error to. With few cells to spare, some scale often fits
 // better by luck. The constants come from simulating tables that add up, from 3 by 3 to 20 by 20.
 fn gain_beyond_luck(spare_cells: Int) -> F64 { 0.8 * (-5.0 / F64(spare_cells)).exp() }
-
-// How well a table fits when it's polished on another scale.
-data Trial {
-  scale: Scale,
-  errors: List<F64>,   // For each cell, in the table's own units.
-  inexact_cells: Int,  // How many it misses by more than a float's own rounding.
-}
-
-// Returns none if the scale can't hold the table.
-fn trial_on<N: Value>(scale: Scale, original: Fit<N>, typical: F64) -> Trial? {
-  // It's polished in the same way as the original, even if cells that are off the scale leave
-  // holes.
-  scaled = rescale_lossy(original.table, scale)
-  should_refit = original.table.layout.has_holes() or is_stalled_cube(scaled.values, scaled.layout)
-  trial = fit.polish_with(scaled, original.options, should_refit) catch _ { return none }
-
-  // A cell that's off the scale counts as missed, so a stray zero is forgiven, and many aren't.
-  values = original.table.values.map(value => value.to_float())
-  var errors = List.filled(values.size, F64.infinity()), exact_cells = 0
-  for at, cell in cells_on(scale, values) {
-    (value, leftover) = (values[cell], trial.parts.leftovers[at])
-    if scale.undo(trial.table.values[at] - leftover) is some(fitted) {
-      errors[cell] = (value - fitted).abs()
-    }
-
-    // A zero is at the end of its scale, where the last digits have no way back, or grow on it.
-    is_exact = errors[cell] <= last_digits * max(value.abs(), typical)
-      or value == 0.0 and leftover.abs() <= trial.noise
-    if is_exact { exact_cells += 1 }
-  }
-
-  Trial { scale, errors, inexact_cells: values.size - exact_cells }
-}
-
-// The numbers of the cells that have a place on the scale.
-fn cells_on(scale: Scale, values: [F64]) -> List<Size> {
-  List
-    .filled_by(values.size, cell => Size(cell))
-    .filter(cell => scale.apply(values[cell]) is not none)
-}
