@@ -41,6 +41,9 @@
 15. No hole is expected beyond a report's floor or ceiling, and no hole's range reaches beyond them.
 16. One wild cell among well-observed labels never puts exact products on a scale that fits fewer
     cells exactly than the logarithm does.
+17. I'm told to take logarithms when my scatter plainly grows in proportion to my figures, unless
+    they fit clearly worse or another scale fits clearly better. Even scatter brings no advice.
+    README.md gives the rule, and what a small table can't show.
 
 ## Other rules
 - Labels and axis names are compared exactly, so "Jan" and "jan" differ. A label exists only once a
@@ -80,6 +83,9 @@
   value doesn't count, even in whole numbers.
 - Failing that, with three outliers or more, a scale is advised if it cuts the typical error of that
   many worst cells in the same way. It mustn't raise the table's typical error by more than half.
+- When scatter is compared, a cell is a plain mistake if it has no logarithm, or is odd both ways. A
+  figure's size is its fitted value on the logarithm, and scatter counts as at least half a unit. The
+  logarithm clears most outliers if, apart from mistakes, it leaves a third as many or fewer.
 - With every leftover under two and a half units, only exact scales compete. So small exact products
   get logarithms, even if an inexact root would have won.
 - A scale fits a cell exactly if it's within 1e-13, as a fraction of that cell or of a typical

@@ -7,7 +7,7 @@ A Stet package that splits a table of two or more dimensions by median polish:
 It uses medians, so a wild cell ends up in its own leftover and doesn't distort the rest. One call
 gives you a report in your own units: what to expect of every cell and hole, the range that would be
 ordinary there, the cells that are odd, and what's typical of each label. If the effects multiply,
-it changes scale for you.
+or the scatter grows with the figures, it changes scale for you.
 
 ## Using it
 Add it to your project with `stet add PATH/TO/THIS/FOLDER stats/oddities`.
@@ -117,7 +117,7 @@ They take no floor or ceiling.
 | `fit.holes()` | An iterator over the holes. Each one's estimate is `:fitted(value)`, `:disconnected` or `:undetermined`. |
 | `fit.estimator().estimate(labels)` | The estimate for one hole or cell. Keep the estimator to ask about many. |
 | `fit.outliers(cutoff = 3.5)`, `spread()` | The cells more than `cutoff` spreads from their fitted values, largest first. The spread is a robust standard deviation. |
-| `fit.advice()`, `diagnostic_slope()` | A `Scale` on which the table clearly fits better, if any, with the typical error before and after. The slope is Tukey's: about 0 if effects add, and 1 if they multiply. With holes and large effects, it's only a rough guide. |
+| `fit.advice()`, `diagnostic_slope()` | A `Scale` on which the table clearly fits better or scatters evenly, if any, with the typical error before and after. The slope is Tukey's: about 0 if effects add, and 1 if they multiply. With holes and large effects, it's only a rough guide. |
 | `rescale(table, scale)`, `scale.undo(x)` | The table on that scale, and the way back. It fails with `OffScale` on a cell such as 0 under a logarithm, which `rescale_lossy` leaves out. |
 
 Sweeps alone can stall when there are holes, as when branches open or close during the year. So after
@@ -135,6 +135,17 @@ as a sweep either. Any other table with no holes is only swept.
 - **Look at the advice first.** If effects multiply, the additive fit's outliers and holes are poor.
   If most labels are alike, as when sales only double in December, just a few cells show it. A scale
   is then advised if it explains three outliers or more, and its errors are those of the worst cells.
+- **Scatter that grows in proportion to the figures brings the logarithm.** The third of the cells
+  with the largest figures is compared with the smallest third, by their average leftovers, without
+  the worst tenth or any plain mistakes. With n cells in a third, the large ones have to scatter
+  1.5 + 50/n times as much: 5.7 times in a 6 by 6 table, and 2.1 times in one of 20 by 12. On the
+  logarithm, the two have to differ by no more than the square root of that ratio. If the logarithm
+  clears most of the outliers, that many cells are compared too, so one large branch is enough.
+- **That advice gives way** if the logarithm raises the typical error by more than half, or makes three
+  cells odd that adding fits twice as closely. So it does if another scale cuts the logarithm's errors
+  by 30% as fractions of the figures, or halves those of its outliers, and would be advised anyway.
+  `error_before` and `error_after` are still typical errors in your units, but they needn't show a
+  gain, and the one after may be up to half as large again. The gain is in which cells are called odd.
 - **One mistake doesn't put exact products on the wrong scale.** If the logarithm fits every cell but
   one exactly, the only other scale that can be advised is one that fits them all exactly.
 - **Losses get scales of their own.** A table with more cells below zero than above is advised as it
@@ -184,6 +195,10 @@ as a sweep either. Any other table with no holes is only swept.
   16 of 1,000 trials.
 - **Effects that multiply, with nearly all labels alike.** One or two odd cells are taken for
   mistakes, and bring no advice. So are a few more, in whole numbers with no holes.
+- **Scatter that a table is too small to show.** With branches from 100 to 10,000 that vary by 5%,
+  the logarithm came for over 99% of tables of 10 by 12, three quarters of 6 by 6 and under a third of
+  4 by 4. It's also missed if sizes differ by less than about four times, or just one branch of many
+  is small. With even scatter, up to 3% of tables of 6 by 6 or less get some advice by luck.
 - **A very sparse table with some 500 labels or more on each of three axes.** It would be too slow to
   work out which of its effects could stand in for others. If many could, as when a fourth axis
   repeats the first, the spread comes out too wide, and outliers and advice may be missed.

@@ -1,23 +1,18 @@
 // Studies the pattern of the leftovers, to see whether the effects would add up on another scale.
 
 import ./decimals { last_digits }
+import ./evenness
 import ./exact
 import ./fit { Fit, needs_refit }
 import ./least_squares { sum_at }
-import ./outliers { typical_size }
+import ./outliers { least_odd_cells, typical_size }
 import ./scale { Scale }
 import ./sweeps
-import ./trial { Trial, trial_on }
+import ./trial { Trial, clear_gain, trial_on }
 import ./value { Overflow, Value, sizes, typical_value }
 
 // A slope that's smaller than this is nearer to the power 1 than to the square root.
 const least_slope = 0.25
-
-// A scale only displaces one that the slope favors if it cuts the error to this fraction.
-const clear_gain = 0.7
-
-// One wild cell can make two look odd, so it takes this many to show a pattern.
-const least_odd_cells = 3
 
 // A scale that suits the odd cells may raise the typical error this many times, as luck can.
 const most_loss = 1.5
@@ -29,7 +24,8 @@ pub data Advice {
   scale: Scale,
   // The typical distance from a cell to its fitted value, in the table's own units: as it is now,
   // and when the table is polished on that scale. If the scale only helps with the outliers, it's
-  // the typical one among that many of the worst cells.
+  // the typical one among that many of the worst cells. A logarithm that's advised for evening out
+  // the scatter may leave the error as it was, or raise it by up to half.
   error_before: F64,
   error_after: F64,
 }
@@ -139,18 +135,26 @@ fn best_scale<N: Value>(fit: Fit<N>, for_negatives: Bool) -> Advice? {
   logs = trial_on(logarithm, fit, typical)
   are_products = logs is some(trial) and trial.inexact_cells <= 1
 
+  // The logarithm needn't win a contest if it evens out the scatter.
+  favored = if logs is some(trial) and judge.would_accept(trial) {
+    evenness.case_for(trial, fit, judge.on_most.noise)
+  } else {
+    none
+  }
+
   for scale in candidates(slope(fit) else 0.0, fit.table.layout.has_holes(), for_negatives) {
     if judge.is_done() { break }
     if scale == logarithm {
       judge.enter(logs else continue)
     } else {
       trial = trial_on(scale, fit, typical) else continue
-      if not are_products or trial.inexact_cells == 0 { judge.enter(trial) }
+      if are_products and trial.inexact_cells > 0 { continue }
+      if favored?.yields_to(trial) else true { judge.enter(trial) }
     }
   }
 
   // Other scales are swept in floats, so they'd seem to cure a stall of the whole-number sweeps.
-  best = try judge.best()
+  best = judge.best() else judge.on_most.advice((try favored).logs)
   if exact.nearly_adds_up(fit.parts.leftovers, fit.table.layout) { none } else { best }
 }
 
@@ -189,6 +193,10 @@ fn Judge.enter(edit self, trial: Trial) {
 
 fn Judge.spares_the_rest(self, trial: Trial) -> Bool {
   @on_most.error(trial) <= most_loss * @on_most.error_before + @on_most.noise
+}
+
+fn Judge.would_accept(self, trial: Trial) -> Bool {
+  @rounding.allows(trial) and @spares_the_rest(trial)
 }
 
 fn Judge.best(self) -> Advice? { @on_most.best else @on_worst?.best }
@@ -237,11 +245,15 @@ fn Contest.error(self, trial: Trial) -> F64 {
   typical_size(trial.errors, @ignored) else panic("each scale has an error for every cell")
 }
 
+fn Contest.advice(self, trial: Trial) -> Advice {
+  Advice { scale: trial.scale, error_before: @error_before, error_after: @error(trial) }
+}
+
 fn Contest.enter(edit self, trial: Trial) {
-  error_after = @error(trial)
-  if error_after < @to_beat {
-    @best = Advice { scale: trial.scale, error_before: @error_before, error_after }
-    @to_beat = clear_gain * (error_after - @noise)
+  advice = @advice(trial)
+  if advice.error_after < @to_beat {
+    @best = advice
+    @to_beat = clear_gain * (advice.error_after - @noise)
   }
 }
 

@@ -8,6 +8,9 @@ pub type Cutoff = F64 where it > 0.0
 
 pub const default_cutoff = 3.5
 
+// One wild cell can make two look odd, so it takes this many to show a pattern.
+pub const least_odd_cells = 3
+
 // Normally distributed errors have a standard deviation of this many times their median size.
 const deviations_per_median = 1.4826
 

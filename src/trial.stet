@@ -6,10 +6,15 @@ import ./scale { Scale, rescale_lossy }
 import ./stalls { is_stalled_cube }
 import ./value { Value }
 
+// A scale only displaces one that's favored if it cuts the error to this fraction.
+pub const clear_gain = 0.7
+
 pub data Trial {
   scale: Scale,
-  errors: List<F64>,   // For each cell, in the table's own units.
-  inexact_cells: Int,  // How many it misses by more than a float's own rounding.
+  errors: List<F64>,        // For each cell, in the table's own units.
+  fitted_sizes: List<F64>,  // The size of each cell's fitted value, unless its error is infinite.
+  far_cells: List<Size>,    // Those that are odd on the scale, if no rounding is forgiven.
+  inexact_cells: Int,       // How many it misses by more than a float's own rounding.
 }
 
 // Returns none if the scale can't hold the table.
@@ -22,11 +27,16 @@ pub fn trial_on<N: Value>(scale: Scale, original: Fit<N>, typical: F64) -> Trial
 
   // A cell that's off the scale counts as missed, so a stray zero is forgiven, and many aren't.
   values = original.table.values.map(value => value.to_float())
+  kept = List
+    .filled_by(values.size, cell => Size(cell))
+    .filter(cell => scale.apply(values[cell]) is not none)
   var errors = List.filled(values.size, F64.infinity()), exact_cells = 0
-  for at, cell in cells_on(scale, values) {
+  var fitted_sizes = List.filled(values.size, 0.0)
+  for at, cell in kept {
     (value, leftover) = (values[cell], trial.parts.leftovers[at])
     if scale.undo(trial.table.values[at] - leftover) is some(fitted) {
       errors[cell] = (value - fitted).abs()
+      fitted_sizes[cell] = fitted.abs()
     }
 
     // A zero is at the end of its scale, where the last digits have no way back, or grow on it.
@@ -35,12 +45,6 @@ pub fn trial_on<N: Value>(scale: Scale, original: Fit<N>, typical: F64) -> Trial
     if is_exact { exact_cells += 1 }
   }
 
-  Trial { scale, errors, inexact_cells: values.size - exact_cells }
-}
-
-// The numbers of the cells that have a place on the scale.
-fn cells_on(scale: Scale, values: [F64]) -> List<Size> {
-  List
-    .filled_by(values.size, cell => Size(cell))
-    .filter(cell => scale.apply(values[cell]) is not none)
+  far_cells = trial.far_cells().map(at => kept[at])
+  Trial { scale, errors, fitted_sizes, far_cells, inexact_cells: values.size - exact_cells }
 }

@@ -1,5 +1,6 @@
 import random
 import ../oddities { Overflow, Scale, polish, rescale }
+import ../src/value { largest_size }
 import ./known { any_truth, filled, grid }
 import ./samples { Drawn, FewAxes, as_floats, empty_table, names, of_drawn, of_rows, sign_of }
 
@@ -140,7 +141,10 @@ test "any finite floats get finite answers, or are reported as too large" (
   expect fit.cells().all(cell => cell.leftover.is_finite())
   expect fit.outliers().all(cell => cell.leftover != 0.0)
   expect (fit.diagnostic_slope() else 0.0).is_finite()
-  if fit.advice() is some(advice) { expect advice.error_after < advice.error_before }
+  advice = fit.advice() else return
+  noise = 1e-12 * largest_size(table.values)
+  expect advice.error_after < advice.error_before
+    or advice.scale.power == 0.0 and advice.error_after <= 1.5 * advice.error_before + noise
 }
 
 // Generated floats seldom get any advice.

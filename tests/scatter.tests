@@ -1,7 +1,7 @@
 // Branches that differ in size, in months that hardly differ.
 
 import random { Rng }
-import ../oddities { Scale, Table }
+import ../oddities { Scale, Table, polish }
 import ../src/value { Value }
 import ./forms { Form, any_form, summary }
 import ./known { filled, grid }
@@ -26,6 +26,12 @@ test "a small branch's month of 0 is the only outlier, on the logarithm" {
 test "a large branch's sound cells aren't odd for varying by as many percent as the rest" {
   found = summary(branches(each(some(103), none)), each(Form.all))
   expect found.scale == :logarithm and found.odd.is_empty()
+}
+
+test "advice for the scatter gives the typical errors, even if it raises them" {
+  expect polish(branches(103)).advice() is some(advice)
+    and advice.error_before == 70.0
+    and advice.error_after.to_fixed(0) == "80"
 }
 
 fn between(edit rng: Rng, low: F64, high: F64) -> F64 { low + (high - low) * rng.float() }

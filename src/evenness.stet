@@ -1,0 +1,111 @@
+// Judges whether the logarithm suits a table, even though it may not cut the typical error.
+//
+// Outliers are measured against one spread. If large figures scatter more than small ones, their
+// sound cells look odd and the small ones' mistakes don't, however well the effects add up.
+
+import sorted
+import ./decimals
+import ./fit { Fit }
+import ./outliers { default_cutoff, least_odd_cells }
+import ./trial { Trial, clear_gain }
+import ./value { Value, median, sizes }
+
+// A table's fit by adding, beside its fit on the logarithm. A cell that's off the scale, or odd
+// either way, is taken for a mistake and left out.
+pub type Comparison {
+  errors: List<F64>,  // Those of adding, for each cell.
+  pub readonly logs: read Trial,
+  noise: F64,  // How much of an error may be due to rounding alone.
+  cells: List<Size>,
+  odd_in_sums: List<Size>,
+  odd_in_logs: List<Size>,
+}
+
+fn Comparison.new<N: Value>(sums: Fit<N>, logs: Trial, fit_noise: F64) -> Comparison {
+  noise = max(fit_noise, decimals.half_unit(sums.table.values))
+  in_sums = Set.of(sums.far_cells())
+  in_logs = Set.of(logs.far_cells.filter(cell => logs.errors[cell] > default_cutoff * noise))
+  cells = List
+    .filled_by(logs.errors.size, cell => Size(cell))
+    .filter(cell => logs.errors[cell].is_finite() and not (in_logs.has(cell) and in_sums.has(cell)))
+  Comparison {
+    errors: sizes(sums.parts.leftovers),
+    logs,
+    noise,
+    odd_in_sums: cells.filter(cell => in_sums.has(cell)),
+    odd_in_logs: cells.filter(cell => in_logs.has(cell)),
+    cells,
+  }
+}
+
+// Returns none unless the comparison favors the logarithm.
+pub fn case_for<N: Value>(logs: Trial, sums: Fit<N>, noise: F64) -> Comparison? {
+  both = Comparison.new(sums, logs, noise)
+  if not both.spoils_cells() and both.has_growing_scatter() { both } else { none }
+}
+
+// Whether another scale fits clearly better than the logarithm, as a whole or at its outliers.
+pub fn Comparison.yields_to(self, other: Trial) -> Bool {
+  far = @logs.far_cells
+  @mean_fraction(@cells, other.errors) < clear_gain * @mean_fraction(@cells, @logs.errors)
+    or far.size >= least_odd_cells and is_halved(far, @logs.errors, other.errors)
+}
+
+// Whether adding explains the logarithm's outliers, as when just one month adds an amount.
+fn Comparison.spoils_cells(self) -> Bool {
+  @odd_in_logs.size >= least_odd_cells and is_halved(@odd_in_logs, @logs.errors, @errors)
+}
+
+fn is_halved(cells: [Size], before: [F64], after: [F64]) -> Bool {
+  median_at(cells, after) < median_at(cells, before) / 2.0
+}
+
+fn median_at(cells: [Size], numbers: [F64]) -> F64 {
+  median(cells.map(cell => numbers[cell])) else panic("there are cells")
+}
+
+fn Comparison.clears_outliers(self) -> Bool { 3 * @odd_in_logs.size <= @odd_in_sums.size }
+
+fn Comparison.has_growing_scatter(self) -> Bool {
+  by_size = @cells.sorted_by(cell => @logs.fitted_sizes[cell])
+  (third, odd) = (by_size.size / 3, @odd_in_sums.size)
+  if third > 0 and @grows_across(by_size, third) { return true }
+
+  // One large branch among many is lost in a third of the table, but shows in the outliers.
+  least_odd_cells <= odd < third and @clears_outliers() and @grows_across(by_size, odd)
+}
+
+// Whether the last `count` of these cells plainly scatter more than the first, and the logarithm
+// takes away at least half of that, as a power. Scatter that grows as a square root would fail.
+fn Comparison.grows_across(self, by_size: [Size], count: Size) -> Bool {
+  (small, large) = (by_size.first_items(count), by_size.last_items(count))
+  growth = @scatter(large) / @scatter(small)
+  growth_in_logs = @relative_scatter(large) / @relative_scatter(small)
+  growth >= growth_beyond_luck(count) and max(growth_in_logs, 1.0 / growth_in_logs) <= growth.sqrt()
+}
+
+// The constants come from simulating tables with even scatter, from 3 by 3 to 20 by 12.
+fn growth_beyond_luck(count: Size) -> F64 { 1.5 + 50.0 / F64(count) }
+
+fn Comparison.scatter(self, cells: [Size]) -> F64 {
+  max(trimmed_mean(cells.map(cell => @errors[cell])), @noise)
+}
+
+// The same on the logarithm, as a fraction of the figures.
+fn Comparison.relative_scatter(self, cells: [Size]) -> F64 {
+  max(@mean_fraction(cells, @logs.errors), @noise / median_at(cells, @logs.fitted_sizes))
+}
+
+fn Comparison.mean_fraction(self, cells: [Size], errors: [F64]) -> F64 {
+  trimmed_mean(cells.map(cell => errors[cell] / @logs.fitted_sizes[cell]))
+}
+
+// The mean without the largest tenth. With so few cells as a small table has, a median is too
+// rough.
+fn trimmed_mean(take errors: List<F64>) -> F64 {
+  kept = max(errors.size - 1 - errors.size / 10, 1)
+  sorted.select_nth(edit errors, kept - 1, (a, b) => a < b)
+  var mean = 0.0
+  for error in errors[..kept] { mean += error / F64(kept) }
+  mean
+}
