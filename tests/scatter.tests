@@ -124,14 +124,15 @@ test "scatter in proportion doesn't displace a scale that fits clearly better" {
   ) >= 95
 }
 
-// Most leftovers are 0 or 1, so their median is a whole unit. Any other scale blurs that.
-test "floats that are all whole, and scatter evenly by a unit, get no advice" {
+// If most leftovers are a unit or less, their median is a whole unit. Any other scale blurs that.
+test "rounded floats that scatter evenly by a unit or a few get no advice" {
+  (deviation, unit) = (each(0.6, 0.9, 1.2, 2.0, 3.0), each(1.0, -0.01))
   var rng = random.new(1), advised = 0
   for _ in 0..100 {
     sizes = List.filled_by(20, _ => between(edit rng, 1000.0, 5000.0))
     months = any_months(edit rng, 0.0, 6.0)
     table = filled(grid([20, 12]), place => {
-      (sizes[place[0]] + months[place[1]] + 0.9 * rng.normal()).round()
+      unit * (sizes[place[0]] + months[place[1]] + deviation * rng.normal()).round()
     })
 
     if polish(table).advice() is not none { advised += 1 }
