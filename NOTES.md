@@ -80,7 +80,8 @@
   flipping would overflow, it goes by the table's own.
 - A scale is advised if it cuts the typical error by over a fifth, and by much more in a small
   table. A few cells that are off the scale don't rule it out. An error below 1e-12 of a typical
-  value doesn't count, even in whole numbers.
+  value doesn't count, even in whole numbers. In rounded floats, a cut of half a unit or less only
+  counts if the average error, without the worst tenth, doesn't rise.
 - Failing that, with three outliers or more, a scale is advised if it cuts the typical error of that
   many worst cells in the same way. It mustn't raise the table's typical error by more than half.
 - When scatter is compared, a cell is a plain mistake if it has no logarithm, or is odd both ways. A

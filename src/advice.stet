@@ -9,7 +9,7 @@ import ./outliers { least_odd_cells, typical_size }
 import ./scale { Scale }
 import ./sweeps
 import ./trial { Trial, clear_gain, trial_on }
-import ./value { Overflow, Value, sizes, typical_value }
+import ./value { Overflow, Value, sizes, trimmed_mean, typical_value }
 
 // A slope that's smaller than this is nearer to the power 1 than to the square root.
 const least_slope = 0.25
@@ -167,13 +167,14 @@ fn Judge.new<N: Value>(fit: Fit<N>, typical: F64) -> Judge? {
   // An error that rounding could explain isn't there to be gained. Other scales are tried in
   // floats, which round large whole numbers too.
   noise = max(fit.noise, F64.rounding_noise(typical))
+  half_unit = decimals.half_unit(fit.table.values)
   errors = sizes(fit.parts.leftovers)
-  on_most = try Contest.new(errors, fit.free_effects(), noise)
+  on_most = try Contest.new(errors, fit.free_effects(), noise, half_unit)
   odd_cells = fit.far_cells().size
   on_worst = if odd_cells < least_odd_cells {
     none
   } else {
-    Contest.new(errors, errors.size - odd_cells, noise)
+    Contest.new(errors, errors.size - odd_cells, noise, half_unit)
   }
 
   Judge { rounding: Rounding.new(fit, typical), on_most, on_worst }
@@ -229,16 +230,18 @@ fn Rounding.allows(self, trial: Trial) -> Bool {
 type Contest {
   ignored: Size,  // How many of the smallest errors are left out.
   noise: F64,
+  half_unit: F64,  // Half of the last place of rounded floats.
   error_before: F64,
+  mean_before: F64,
   to_beat: F64,
   best: Advice? = none,
 }
 
 // Returns none if that would leave out all of them.
-fn Contest.new(errors: [F64], ignored: Size, noise: F64) -> Contest? {
+fn Contest.new(errors: [F64], ignored: Size, noise: F64, half_unit: F64) -> Contest? {
   error_before = try typical_size(errors, ignored)
   to_beat = gain_beyond_luck(errors.size - ignored) * (error_before - noise)
-  Contest { ignored, noise, error_before, to_beat }
+  Contest { ignored, noise, half_unit, error_before, mean_before: trimmed_mean(errors), to_beat }
 }
 
 fn Contest.error(self, trial: Trial) -> F64 {
@@ -251,10 +254,16 @@ fn Contest.advice(self, trial: Trial) -> Advice {
 
 fn Contest.enter(edit self, trial: Trial) {
   advice = @advice(trial)
-  if advice.error_after < @to_beat {
+  if advice.error_after < @to_beat and not @only_blurs(trial, advice.error_after) {
     @best = advice
     @to_beat = clear_gain * (advice.error_after - @noise)
   }
+}
+
+// The median of rounded errors moves in whole steps, so any scale that blurs them may trim it. A
+// real gain shows in their mean too.
+fn Contest.only_blurs(self, trial: Trial, error_after: F64) -> Bool {
+  @error_before - error_after <= @half_unit and trimmed_mean(trial.errors) > @mean_before
 }
 
 // The scales on the side that the slope points to, nearest first. The logarithm is always tried,

@@ -3,12 +3,11 @@
 // Outliers are measured against one spread. If large figures scatter more than small ones, their
 // sound cells look odd and the small ones' mistakes don't, however well the effects add up.
 
-import sorted
 import ./decimals
 import ./fit { Fit }
 import ./outliers { default_cutoff, least_odd_cells }
 import ./trial { Trial, clear_gain }
-import ./value { Value, median, sizes }
+import ./value { Value, median, sizes, trimmed_mean }
 
 // A table's fit by adding, beside its fit on the logarithm. A cell that's off the scale, or odd
 // either way, is taken for a mistake and left out.
@@ -98,14 +97,4 @@ fn Comparison.relative_scatter(self, cells: [Size]) -> F64 {
 
 fn Comparison.mean_fraction(self, cells: [Size], errors: [F64]) -> F64 {
   trimmed_mean(cells.map(cell => errors[cell] / @logs.fitted_sizes[cell]))
-}
-
-// The mean without the largest tenth. With so few cells as a small table has, a median is too
-// rough.
-fn trimmed_mean(take errors: List<F64>) -> F64 {
-  kept = max(errors.size - 1 - errors.size / 10, 1)
-  sorted.select_nth(edit errors, kept - 1, (a, b) => a < b)
-  var mean = 0.0
-  for error in errors[..kept] { mean += error / F64(kept) }
-  mean
 }

@@ -149,6 +149,15 @@ pub fn median<N: Value>(take numbers: List<N>) -> N? {
   below.halfway_to(items[middle])
 }
 
+// The mean without the largest tenth. It's steadier than a median of few numbers, or rounded ones.
+pub fn trimmed_mean(take numbers: List<F64>) -> F64 {
+  kept = max(numbers.size - 1 - numbers.size / 10, 1)
+  sorted.select_nth(edit numbers, kept - 1, (a, b) => a < b)
+  var mean = 0.0
+  for number in numbers[..kept] { mean += number / F64(kept) }
+  mean
+}
+
 pub fn sizes<N: Value>(numbers: [N]) -> List<F64> { numbers.map(n => n.to_float().abs()) }
 
 pub fn total_size(numbers: [F64]) -> F64 {
