@@ -10,6 +10,8 @@ pub type Form = whole | floats | whole_losses | float_losses
 
 pub fn any_form(edit rng: Rng) -> Form { Form.all[rng.below(Form.all.size)] }
 
+pub fn between(edit rng: Rng, low: F64, high: F64) -> F64 { low + (high - low) * rng.float() }
+
 // What a report says, with the signs of losses flipped back, and expected values rounded.
 pub data Summary { scale: Scale?, odd: List<Place>, expected: Map<Place, Int> }
 

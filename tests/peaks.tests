@@ -1,6 +1,10 @@
 // Figures that multiply, where only one month's show it.
 
-import ./forms { Form, summary }
+import random { Rng }
+import ../oddities { Table, report }
+import ../src/value { Value }
+import ./forms { Form, any_form, between, summary }
+import ./known { filled, grid }
 import ./ledgers { ledger }
 
 test "sales that double in December and vary by 2% get the logarithm, with or without a hole" {
@@ -21,4 +25,63 @@ test "small rounded products get the logarithm" {
   table = ledger<Int>([[3, 5, 6, 26], [4, 6, 6, 28], [4, 6, 7, 33], [5, 7, 8, 34], [9, 13, 15, 67]])
   found = summary(table, each(Form.all))
   expect found.scale == :logarithm and found.odd.is_empty() and found.expected.get([5, 4]) == 67
+}
+
+// Each cell varies by up to `scatter`. Half of the tables have a few holes.
+fn products(edit rng: Rng, sizes: [F64], factors: [F64], scatter: F64) -> Table<Int> {
+  density = if rng.chance(0.5) { 1.0 } else { 0.95 }
+  filled(grid([sizes.size, factors.size]).filter(_ => rng.chance(density)), place => {
+    noise = between(edit rng, 1.0 - scatter, 1.0 + scatter)
+    Int.nearest(sizes[place[0]] * factors[place[1]] * noise)
+  })
+}
+
+// Whether a report keeps to adding, and blames cells that would all be ordinary on the logarithm.
+fn blames_sound_cells(table: Table<Int>, form: Form) -> Bool {
+  found = summary(table, form)
+  found.scale is none
+    and found.odd.size >= 2
+    and report(table, scaling: :named(:logarithm)).outliers().is_empty()
+}
+
+test "sales that double in December are seldom blamed for it" {
+  (branches, months, scatter, smallest, largest) =
+    each((10, 12, 0.05, 300.0, 1500.0), (10, 12, 0.04, 600.0, 1000.0), (5, 6, 0.02, 300.0, 1500.0))
+  var rng = random.new(1), blamed = 0
+  for _ in 0..200 {
+    sizes = List.filled_by(branches, _ => between(edit rng, smallest, largest))
+    table = products(edit rng, sizes, List.filled(months - 1, 1.0) + [2.0], scatter)
+    if blames_sound_cells(table, any_form(edit rng)) { blamed += 1 }
+  }
+
+  expect blamed <= 4
+}
+
+test "small rounded products are seldom blamed for multiplying" {
+  var rng = random.new(1), blamed = 0
+  for _ in 0..200 {
+    sizes = List.filled_by(5, _ => between(edit rng, 1.7, 5.0))
+    factors = List.filled_by(3, _ => between(edit rng, 1.8, 3.3)) + [14.0]
+    if blames_sound_cells(products(edit rng, sizes, factors, 0.0), any_form(edit rng)) {
+      blamed += 1
+    }
+  }
+
+  expect blamed <= 4
+}
+
+test "a December that adds an amount seldom brings advice, even with a mistake" {
+  (branches, months, slip) = (each(5, 10), each(6, 12), each(0.0, 400.0))
+  var rng = random.new(1), advised = 0
+  for _ in 0..100 {
+    sizes = List.filled_by(branches, _ => between(edit rng, 300.0, 1500.0))
+    table = filled(grid([branches, months]), place => {
+      peak = if place[1] < months - 1 { 0.0 } else if place[0] == 0 { 800.0 + slip } else { 800.0 }
+      Int.nearest(sizes[place[0]] + peak + 10.0 * rng.normal())
+    })
+
+    if summary(table, any_form(edit rng)).scale is not none { advised += 1 }
+  }
+
+  expect advised <= 1
 }

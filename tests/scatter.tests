@@ -3,7 +3,7 @@
 import random { Rng }
 import ../oddities { Scale, Table, polish }
 import ../src/value { Value }
-import ./forms { Form, any_form, summary }
+import ./forms { Form, any_form, between, summary }
 import ./known { filled, grid }
 import ./ledgers { ledger }
 
@@ -33,8 +33,6 @@ test "advice for the scatter gives the typical errors, even if it raises them" {
     and advice.error_before == 70.0
     and advice.error_after.to_fixed(0) == "80"
 }
-
-fn between(edit rng: Rng, low: F64, high: F64) -> F64 { low + (high - low) * rng.float() }
 
 // From 100 to 10,000, spread evenly on the logarithm.
 fn any_sizes(edit rng: Rng) -> List<F64> { List.filled_by(20, _ => 100.0 * 100.0.pow(rng.float())) }
