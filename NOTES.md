@@ -83,7 +83,8 @@
   value doesn't count, even in whole numbers. In rounded floats, a cut of half a unit or less only
   counts if the average error, without the worst tenth, doesn't rise.
 - Failing that, with three outliers or more, a scale is advised if it cuts the typical error of that
-  many worst cells in the same way. It mustn't raise the table's typical error by more than half.
+  many worst cells in the same way. It mustn't raise the table's typical error by more than half, plus
+  half a unit.
 - When scatter is compared, a cell is a plain mistake if it has no logarithm, or is odd both ways. A
   figure's size is its fitted value on the logarithm, and scatter counts as at least half a unit. The
   logarithm clears most outliers if, apart from mistakes, it leaves a third as many or fewer.

@@ -141,11 +141,16 @@ as a sweep either. Any other table with no holes is only swept.
   1.5 + 50/n times as much: 5.7 times in a 6 by 6 table, and 2.1 times in one of 20 by 12. On the
   logarithm, the two have to differ by no more than the square root of that ratio. If the logarithm
   clears most of the outliers, that many cells are compared too, so one large branch is enough.
-- **That advice gives way** if the logarithm raises the typical error by more than half, or makes three
-  cells odd that adding fits twice as closely. So it does if another scale cuts the logarithm's errors
-  by 30% as fractions of the figures, or halves those of its outliers, and would be advised anyway.
-  `error_before` and `error_after` are still typical errors in your units, but they needn't show a
-  gain, and the one after may be up to half as large again. The gain is in which cells are called odd.
+- **So do outliers that the logarithm explains.** If adding calls three cells odd or more, the
+  logarithm is advised if it leaves at most a third as many, and halves their typical error. Two will
+  do if a third cell is two and a half units off. Cells that are odd either way aren't counted.
+- **Either kind of advice gives way** if the logarithm raises the typical error by more than half, or
+  makes three cells odd that adding fits twice as closely. It also does to another scale that's good
+  enough to be advised, if that cuts the logarithm's errors by 30% as fractions of the figures, or
+  halves those of its outliers.
+- **`error_before` and `error_after` needn't show a gain** with such advice. They're still the typical
+  errors in your units, by adding and on the logarithm, and the one after may be half as large again,
+  plus half a unit. The gain is in which cells are called odd.
 - **One mistake doesn't put exact products on the wrong scale.** If the logarithm fits every cell but
   one exactly, the only other scale that can be advised is one that fits them all exactly.
 - **Losses get scales of their own.** A table with more cells below zero than above is advised as it
@@ -193,8 +198,10 @@ as a sweep either. Any other table with no holes is only swept.
   a wild cell isn't promised to be exposed, even with a leftover of 5000.
 - **Two wild cells in a 3 by 3 by 3 table.** They can mislead the fit, and gave the wrong outliers in
   16 of 1,000 trials.
-- **Effects that multiply, with nearly all labels alike.** One or two odd cells are taken for
-  mistakes, and bring no advice. So are a few more, in whole numbers with no holes.
+- **Effects that multiply, with nearly all labels alike.** One odd cell is taken for a mistake, and
+  brings no advice. So are two, if adding fits the rest to within two and a half units, and a few more,
+  in whole numbers with no holes. Noise can hide them too: if December doubles, branches are within
+  600 to 1,000 and cells vary by 5%, one table of 10 by 12 in twenty gets no advice.
 - **Scatter that a table is too small to show.** With branches from 100 to 10,000 that vary by 5%,
   the logarithm came for over 99% of tables of 10 by 12, three quarters of 6 by 6 and under a third of
   4 by 4. It's also missed if sizes differ by less than about four times, or just one branch of many

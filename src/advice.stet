@@ -1,6 +1,6 @@
 // Studies the pattern of the leftovers, to see whether the effects would add up on another scale.
 
-import ./decimals { last_digits }
+import ./decimals { last_digits, rounding_units }
 import ./evenness
 import ./exact
 import ./fit { Fit, needs_refit }
@@ -17,15 +17,12 @@ const least_slope = 0.25
 // A scale that suits the odd cells may raise the typical error this many times, as luck can.
 const most_loss = 1.5
 
-// Rounding a sum can leave a cell two units off, and another scale may happen to suit that.
-const rounding_units = 2.5
-
 pub data Advice {
   scale: Scale,
   // The typical distance from a cell to its fitted value, in the table's own units: as it is now,
   // and when the table is polished on that scale. If the scale only helps with the outliers, it's
   // the typical one among that many of the worst cells. A logarithm that's advised for evening out
-  // the scatter may leave the error as it was, or raise it by up to half.
+  // the scatter, or for clearing the outliers, may raise the typical error by up to half.
   error_before: F64,
   error_after: F64,
 }
@@ -135,7 +132,7 @@ fn best_scale<N: Value>(fit: Fit<N>, for_negatives: Bool) -> Advice? {
   logs = trial_on(logarithm, fit, typical)
   are_products = logs is some(trial) and trial.inexact_cells <= 1
 
-  // The logarithm needn't win a contest if it evens out the scatter.
+  // The logarithm needn't win a contest if it evens out the scatter, or explains the outliers.
   favored = if logs is some(trial) and judge.would_accept(trial) {
     evenness.case_for(trial, fit, judge.on_most.noise)
   } else {
@@ -193,7 +190,8 @@ fn Judge.enter(edit self, trial: Trial) {
 }
 
 fn Judge.spares_the_rest(self, trial: Trial) -> Bool {
-  @on_most.error(trial) <= most_loss * @on_most.error_before + @on_most.noise
+  @on_most.error(trial)
+    <= most_loss * @on_most.error_before + max(@on_most.noise, @on_most.half_unit)
 }
 
 fn Judge.would_accept(self, trial: Trial) -> Bool {

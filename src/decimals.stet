@@ -8,6 +8,9 @@ const most_places = 6
 // numbers that went into it.
 pub const last_digits = 1e-13
 
+// Rounding a sum can leave a cell two units off, and another scale may happen to suit that.
+pub const rounding_units = 2.5
+
 // One unit in the last place that any of the values needs, or none if they need too many places.
 pub fn unit<N: Value>(values: [N]) -> F64? {
   if N.is_whole() { return 1.0 }

@@ -1,9 +1,10 @@
 // Judges whether the logarithm suits a table, even though it may not cut the typical error.
 //
 // Outliers are measured against one spread. If large figures scatter more than small ones, their
-// sound cells look odd and the small ones' mistakes don't, however well the effects add up.
+// sound cells look odd and the small ones' mistakes don't, however well the effects add up. And if
+// only a few cells show that the effects multiply, the scatter can hide what's gained on them.
 
-import ./decimals
+import ./decimals { rounding_units }
 import ./fit { Fit }
 import ./outliers { default_cutoff, least_odd_cells }
 import ./trial { Trial, clear_gain }
@@ -40,7 +41,8 @@ fn Comparison.new<N: Value>(sums: Fit<N>, logs: Trial, fit_noise: F64) -> Compar
 // Returns none unless the comparison favors the logarithm.
 pub fn case_for<N: Value>(logs: Trial, sums: Fit<N>, noise: F64) -> Comparison? {
   both = Comparison.new(sums, logs, noise)
-  if not both.spoils_cells() and both.has_growing_scatter() { both } else { none }
+  if both.spoils_cells() { return none }
+  if both.explains_outliers() or both.has_growing_scatter() { both } else { none }
 }
 
 // Whether another scale fits clearly better than the logarithm, as a whole or at its outliers.
@@ -64,6 +66,21 @@ fn median_at(cells: [Size], numbers: [F64]) -> F64 {
 }
 
 fn Comparison.clears_outliers(self) -> Bool { 3 * @odd_in_logs.size <= @odd_in_sums.size }
+
+// Whether the logarithm fits the cells that adding calls odd, as when sales double in one month. A
+// single odd cell is taken for a mistake, and two need the next worst to bear them out.
+fn Comparison.explains_outliers(self) -> Bool {
+  if @odd_in_sums.size < 2 or not @clears_outliers() { return false }
+  var worst = @odd_in_sums
+  if worst.size < least_odd_cells {
+    next =
+      @cells.filter(cell => not worst.has(cell)).max_by(cell => @errors[cell]) else return false
+    if @errors[next] < rounding_units * 2.0 * @noise { return false }
+    worst.push(next)
+  }
+
+  is_halved(worst, @errors, @logs.errors)
+}
 
 fn Comparison.has_growing_scatter(self) -> Bool {
   by_size = @cells.sorted_by(cell => @logs.fitted_sizes[cell])

@@ -142,7 +142,7 @@ test "any finite floats get finite answers, or are reported as too large" (
   expect fit.outliers().all(cell => cell.leftover != 0.0)
   expect (fit.diagnostic_slope() else 0.0).is_finite()
   advice = fit.advice() else return
-  noise = 1e-12 * largest_size(table.values)
+  noise = 0.5 + 1e-12 * largest_size(table.values)
   expect advice.error_after < advice.error_before
     or advice.scale.power == 0.0 and advice.error_after <= 1.5 * advice.error_before + noise
 }

@@ -36,11 +36,12 @@ fn products(edit rng: Rng, sizes: [F64], factors: [F64], scatter: F64) -> Table<
   })
 }
 
-// Whether a report keeps to adding, and blames cells that would all be ordinary on the logarithm.
-fn blames_sound_cells(table: Table<Int>, form: Form) -> Bool {
+// Whether a report keeps to adding, and blames so many cells, which are all ordinary on the
+// logarithm.
+fn blames_sound_cells(table: Table<Int>, form: Form, least: Int) -> Bool {
   found = summary(table, form)
   found.scale is none
-    and found.odd.size >= 2
+    and found.odd.size >= least
     and report(table, scaling: :named(:logarithm)).outliers().is_empty()
 }
 
@@ -51,23 +52,24 @@ test "sales that double in December are seldom blamed for it" {
   for _ in 0..200 {
     sizes = List.filled_by(branches, _ => between(edit rng, smallest, largest))
     table = products(edit rng, sizes, List.filled(months - 1, 1.0) + [2.0], scatter)
-    if blames_sound_cells(table, any_form(edit rng)) { blamed += 1 }
+    if blames_sound_cells(table, any_form(edit rng), 2) { blamed += 1 }
   }
 
   expect blamed <= 4
 }
 
+// With no scatter, adding often misses only two cells, which are then taken for mistakes.
 test "small rounded products are seldom blamed for multiplying" {
   var rng = random.new(1), blamed = 0
   for _ in 0..200 {
     sizes = List.filled_by(5, _ => between(edit rng, 1.7, 5.0))
     factors = List.filled_by(3, _ => between(edit rng, 1.8, 3.3)) + [14.0]
-    if blames_sound_cells(products(edit rng, sizes, factors, 0.0), any_form(edit rng)) {
+    if blames_sound_cells(products(edit rng, sizes, factors, 0.0), any_form(edit rng), 3) {
       blamed += 1
     }
   }
 
-  expect blamed <= 4
+  expect blamed <= 1
 }
 
 test "a December that adds an amount seldom brings advice, even with a mistake" {
