@@ -1,6 +1,8 @@
 // Reports with a floor, a ceiling or both.
 
-import ../oddities { LimitError, Overflow, Range, Report, ReportCell, ReportLabel, report, rescale }
+import ../oddities {
+  LimitError, Overflow, Range, Report, ReportCell, ReportLabel, Table, report, rescale,
+}
 import ../src/value { Value }
 import ./ledgers { cell_at, forecast_at, ledger }
 import ./samples { as_floats, names, of_cells }
@@ -223,4 +225,39 @@ test "a cell's figure that overflowed still does" {
 
 test "a difference from a limit may overflow" {
   expect report(ledger<Int>([[-2, -2], [-2, -2]]), floor: Int.max_value()) fails Overflow {}
+}
+
+fn capped_rates(rate: fn(Int, Int, Int) -> Int) -> Table<Int> {
+  (classes, years) = ([55, 60, 70, 80, 90], [0, 5, 10, 20, 25])
+  ledger(List.filled_by(5, row => List.filled_by(5, column => {
+    some(rate(row + 1, column + 1, min(classes[row] + years[column], 100)))
+  })))
+}
+
+test "a rate that's capped at the ceiling isn't odd" {
+  table = capped_rates((_, _, rate) => rate)
+  found = report(table, ceiling: 100)
+  expect found.scale is none and found.outliers().is_empty()
+  expect has_figures(cell_at(found, 5, 5), 100, 0, 100, 100)
+
+  floats = report(as_floats(table), ceiling: 100.0)
+  cell = cell_at(floats, 5, 5)
+  expect floats.scale is none and floats.outliers().is_empty()
+  expect cell.expected == :value(100.0) and cell.difference == 0.0
+  expect cell.range == Range { low: 100.0, high: 100.0 }
+
+  unlimited = report(table)
+  expect unlimited.outliers()
+    == [cell_at(unlimited, 5, 5), cell_at(unlimited, 5, 4), cell_at(unlimited, 4, 5)]
+}
+
+test "a rate that's capped at the floor isn't odd" {
+  found = report(capped_rates((_, _, rate) => 100 - rate), floor: 0)
+  expect found.outliers().is_empty() and has_figures(cell_at(found, 5, 5), 0, 0, 0, 0)
+}
+
+test "a rate at the ceiling is still odd if it's expected well below" {
+  table = capped_rates((row, column, rate) => if (row, column) == (1, 1) { 100 } else { rate })
+  found = report(table, ceiling: 100)
+  expect found.outliers() == [cell_at(found, 1, 1)] and found.outliers()[0].expected == :value(55)
 }
