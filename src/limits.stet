@@ -36,6 +36,10 @@ pub spec fn Limits.contain(self, expected: Expected<N>, range: Range<N>?) -> Boo
     }
 }
 
+spec fn expects_ordinary<N: Value>(outlook: Outlook<N>) -> Bool {
+  if outlook.expected is :value(figure) and outlook.range is some(range) { range.has(figure) }
+}
+
 pub fn Limits.new(floor: N?, ceiling: N?) -> Limits<N> fails LimitError {
   if floor is some(low) and not low.to_float().is_finite() { fail :floor_not_finite }
   if ceiling is some(high) and not high.to_float().is_finite() { fail :ceiling_not_finite }
@@ -76,6 +80,9 @@ pub fn Limits.for_cell(self, outlook: Outlook<N>, value: N) -> Outlook<N> fails 
   claim if succeeds { result.range?.has(value) == outlook.range?.has(value) }
   claim if succeeds and result.expected is :value(figure) { @allow(figure) }
   claim if @are_absent() { succeeds and identical(result, outlook) }
+
+  // Limits never leave a cell odd for being just what's expected.
+  claim if succeeds and expects_ordinary(outlook) { expects_ordinary(result) }
 
   moved = @for_hole(outlook)
   (some(before), some(after)) = (outlook.range, moved.range) else return moved
