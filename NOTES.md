@@ -1,14 +1,9 @@
 # Notes
 
 ## Open questions about the spec
-- **Should a floor or a ceiling change which cells are odd?** I took it that they don't. Judging cells
-  by the moved ranges would call sound cells odd and hide wild ones, against rules 4 and 7 to 10. But
-  then moving a range's ends would break rule 11 for two kinds of cell, so there the rule is kept:
-  - An ordinary cell that's itself beyond a limit stays ordinary, and its range reaches out to it. At
-    a ceiling of 100, a 103 whose range was 98 to 108 gets 98 to 103.
-  - An odd cell that's right at a limit, with its range beyond that limit, stays odd, and its range is
-    empty. At a ceiling of 100, a 100 whose range was 105 to 115 gets 100 to 99, though it's expected
-    at 100. At a floor of 0 it would be 1 to 0. If the two limits are equal, one end is a step outside.
+- **Should exact products with one mistake get the logarithm if adding fits every other cell to within
+  two and a half units?** I took it that they don't, as in (100, 110, 120), (110, 121, 132) and (120,
+  132, 0). Rule 5 is explicit that a scale has to fit that one cell, and the logarithm doesn't.
 
 ## Rules that must always hold
 1. In a table of whole numbers, the overall value, a cell's effects and its leftover add up exactly
@@ -44,6 +39,8 @@
 17. I'm told to take logarithms when my scatter plainly grows in proportion to my figures, unless
     they fit clearly worse or another scale fits clearly better. Even scatter brings no advice.
     README.md gives the rule, and what a small table can't show.
+18. An odd cell that its range takes in, once the ends are moved to my limits, is ordinary. It isn't
+    wild under rules 4 and 7 to 10. Every other cell keeps its verdict.
 
 ## Other rules
 - Labels and axis names are compared exactly, so "Jan" and "jan" differ. A label exists only once a
@@ -110,6 +107,5 @@
   ceiling are in the rescaled figures.
 - A cell's difference is an overflow if it's too large either before or after its expected value is
   moved to a limit. Outliers that are off the scale are ordered by the difference after.
-- The empty range of an odd cell at a limit is an overflow if its type has no number on the inner side
-  of that limit, as with a floor of the largest `Int`.
+- An odd cell that has no range stays odd, even at a limit.
 - A bad floor or ceiling is reported ahead of anything that's wrong with the table.

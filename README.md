@@ -68,7 +68,7 @@ demo/main.stet prints a fuller report. Build it with `stet build demo/main.stet 
 | `report(table, options, cutoff = 3.5, scaling = :advised, floor = none, ceiling = none)` | A `Report`. It follows the advice once, if there's any, unless `scaling` is `:named(scale)` or `:unscaled`. The options are those of `polish`, below. It fails with `EmptyTable` if no cell is on the scale, with `LimitError` if the floor is above the ceiling or either isn't finite, or with `Overflow`. |
 | `report.scale`, `report.stop` | The scale that it used, or none, and why the sweeps on that scale stopped. |
 | `report.cells()`, `cell(labels)` | Your cells in the order added, each with its `labels`, `value`, `is_off_scale`, `expected`, `difference` and `range`. |
-| `report.outliers()` | The odd cells. First come those off the scale that are outside their ranges, with the largest difference first, and ties in the order added. Then come the outliers of the fit on that scale. |
+| `report.outliers()` | The odd cells. First come those off the scale that are outside their ranges, with the largest difference first, and ties in the order added. Then come the outliers of the fit on that scale, apart from any that a limit makes ordinary. |
 | `report.holes()` | An iterator over your table's own holes, each with its `labels`, `expected` and `range`. |
 | `report.forecaster().forecast(labels)` | The same for one hole or cell. Keep the forecaster to ask about many. |
 | `report.overall()`, `labels(axis)` | The overall value, and each label in your table's order, with its `typical` value. On either logarithm a label also has a `factor`, which is its typical value over the overall one, before rounding and limits. |
@@ -97,12 +97,12 @@ demo/main.stet prints a fuller report. Build it with `stet build demo/main.stet 
 - **A figure that's beyond a limit is moved to it,** even if your table adds up. That goes for expected
   values, typical values, the overall value and the ends of ranges. An open low end becomes the floor,
   and an open high end the ceiling. A cell's difference is taken from its expected value as moved.
-- **The scale, the fit, the factors and which cells are odd don't change.** Nor do your cells' own
-  values. A figure that was missing still is, for the same reason, and an overflow is still one.
-- **A cell is still odd just when it's outside its range,** so for two kinds of cell an end gives way.
-  An ordinary cell that's itself beyond a limit has a range that reaches out to it. An odd cell that's
-  right at a limit, with its whole range beyond that limit, gets an empty range, such as 100 to 99,
-  or 1 to 0 at a floor of 0. For floats, `low` is then above `high` by just the last digit.
+- **The scale, the fit and the factors don't change.** Nor do your cells' own values. A figure that was
+  missing still is, for the same reason, and an overflow is still one.
+- **An odd cell becomes ordinary if its moved range takes it in.** So a rate of 100 under a ceiling of
+  100 isn't odd, however far above that it was fitted. Every other cell keeps its verdict.
+- **A cell is still odd just when it's outside its range.** So an ordinary cell that's itself beyond a
+  limit has a range that reaches out to it. An impossible 110 is ordinary under 100, if it adds up.
 
 ## Step by step
 A report is made of these calls, which you can make yourself to see the effects and the leftovers.
@@ -278,6 +278,9 @@ most of them in terms of the calls that you make.
   blocks that nothing connects.
 - **A report keeps each hole's expected value and range between your floor and ceiling,** in the list
   and when you ask for one. The range isn't open on a side that has a limit.
+- **Limits make no cell odd, and only one that's right at a limit becomes ordinary.** If a range took
+  in its expected value, it still does once both are moved. Both are proved of the step that applies
+  the limits, and only tested of a whole report.
 - **With no floor and no ceiling, no figure is moved to a limit.** That's proved of the step that
   applies the limits, and only tested of a whole report.
 
@@ -308,7 +311,7 @@ Those about a fit or a report say nothing if `polish` or `report` fails.
 - A report's choice of scale, its expected and typical values, factors and ranges, and the order of
   its outliers, against the steps by hand. When it overflows is tested on examples.
 - Which limits are refused, and that a report with limits is otherwise one without them, trimmed by
-  hand. That covers its cells' figures, its typical and overall values, and that the same cells are odd.
+  hand. That covers its cells' figures, its typical and overall values, and which cells are still odd.
 - The order of `effects`, `labels` and `holes`, and which `TableError` you get.
 
 ### Checked at run time

@@ -56,8 +56,8 @@ pub type Overflow = value.Overflow
 // Polishes a table on the scale that's advised for it, or as `scaling` says, and gives the answers
 // in the table's own units. It fails with `EmptyTable` if no cell has a place on the scale.
 //
-// A figure that's beyond `floor` or `ceiling` is moved to it. They change neither the fit nor which
-// cells are odd.
+// A figure that's beyond `floor` or `ceiling` is moved to it. They don't change the fit, but an odd
+// cell is ordinary if its range takes it in once the ends are moved.
 pub fn report<N: Value>(
   take table: Table<N>,
   options: Options = Options {},

@@ -2,7 +2,7 @@
 
 import ./model { Expected, Outlook }
 import ./range { Range }
-import ./value { Overflow, Value }
+import ./value { Value }
 
 pub type LimitError = floor_not_finite | ceiling_not_finite | floor_above_ceiling
 
@@ -34,10 +34,6 @@ pub spec fn Limits.contain(self, expected: Expected<N>, range: Range<N>?) -> Boo
       (if ends.low is some(low) { @allow(low) } else { @floor is none })
         and if ends.high is some(high) { @allow(high) } else { @ceiling is none }
     }
-}
-
-spec fn expects_ordinary<N: Value>(outlook: Outlook<N>) -> Bool {
-  if outlook.expected is :value(figure) and outlook.range is some(range) { range.has(figure) }
 }
 
 pub fn Limits.new(floor: N?, ceiling: N?) -> Limits<N> fails LimitError {
@@ -74,23 +70,17 @@ pub fn Limits.for_hole(self, outlook: Outlook<N>) -> Outlook<N> {
   }
 }
 
-// A cell is odd just when it's outside its range, and limits don't change whether it's odd. So
-// where moving the ends would put the cell on the other side, one of them gives way.
-pub fn Limits.for_cell(self, outlook: Outlook<N>, value: N) -> Outlook<N> fails Overflow {
-  claim if succeeds { result.range?.has(value) == outlook.range?.has(value) }
-  claim if succeeds and result.expected is :value(figure) { @allow(figure) }
-  claim if @are_absent() { succeeds and identical(result, outlook) }
-
-  // Limits never leave a cell odd for being just what's expected.
-  claim if succeeds and expects_ordinary(outlook) { expects_ordinary(result) }
+// A cell is odd just when it's outside its range. An odd one that the moved range takes in becomes
+// ordinary. An ordinary one stays so even if it's beyond a limit, and its range reaches out to it.
+pub fn Limits.for_cell(self, outlook: Outlook<N>, value: N) -> Outlook<N> {
+  claim (result.range is none) == (outlook.range is none)
+  claim if outlook.range?.has(value) == true { result.range?.has(value) == true }
+  claim if result.expected is :value(figure) { @allow(figure) }
+  claim if @are_absent() { identical(result, outlook) }
 
   moved = @for_hole(outlook)
   (some(before), some(after)) = (outlook.range, moved.range) else return moved
-  if before.has(value) { return Outlook { ..moved, range: after.including(value) } }
-
-  // An odd cell is only taken in if it's at a limit, and both ends were moved there. The range is
-  // then emptied by the end that can step inward.
-  Outlook { ..moved, range: after.excluding(value, if @floor == value { :down } else { :up }) }
+  if before.has(value) { Outlook { ..moved, range: after.including(value) } } else { moved }
 }
 
 // An open end becomes the limit on its side, if there's one.

@@ -70,11 +70,11 @@ spec fn are_right<N: Value>(findings: [Finding<N>], model: Model<N>, count: Int)
   }
 }
 
-// Whether each of these cells that's on the scale is outside its range just if it's among the odd.
+// Whether each of these cells that's on the scale is in its range, unless it's among the odd.
 spec fn agree_with<N: Value>(findings: [Finding<N>], values: [N], odd: Set<Size>) -> Bool {
   findings.size <= values.size and every cell, finding in findings {
     if not finding.is_off_scale and finding.range is some(range) {
-      odd.has(cell) != range.has(values[cell])
+      odd.has(cell) or range.has(values[cell])
     }
   }
 }
@@ -102,9 +102,13 @@ pub fn of<N: Value>(
 
   model = Model.new(table, options, cutoff, scaling)
   slack = if model.has_cells_off_scale() { model.slack() } else { none }
-  odd_on_scale = model.odd_cells(cutoff)
-  findings = examine(model, limits, slack, Set.of(odd_on_scale))
-  odd_cells = odd_off_scale(findings, model.table().values) + odd_on_scale
+  odd_in_fit = model.odd_cells(cutoff)
+  findings = examine(model, limits, slack, Set.of(odd_in_fit))
+
+  // A range that was moved to a limit may have taken its cell in.
+  values = model.table().values
+  odd_on_scale = odd_in_fit.filter(cell => not (findings[cell].range?.has(values[cell]) else false))
+  odd_cells = odd_off_scale(findings, values) + odd_on_scale
   Report { scale: model.scale(), stop: model.stop(), model, limits, findings, odd_cells, slack }
 }
 
@@ -215,7 +219,7 @@ pub fn Report.cells(self) -> List<ReportCell<N>> {
 }
 
 // The cells that are odd. Those off the scale come first, with the largest difference first. The
-// rest follow as `Fit.outliers` gives them on the scale.
+// rest follow as `Fit.outliers` gives them on the scale, but for any that limits made ordinary.
 pub fn Report.outliers(self) -> List<ReportCell<N>> {
   claim result.size == @odd_cells.size
     and every at, cell in result { @is_cell(@odd_cells[at], cell) }

@@ -236,14 +236,13 @@ fn Trimmer.range(self, range: Range<N>?) -> Range<N>? {
   }
 }
 
-// It's trimmed like any other, unless that would change whether the cell is in it.
-fn Trimmer.cell_range(self, cell: ReportCell<N>) -> Range<N>? fails Overflow {
+// It's trimmed like any other, but still reaches an ordinary cell that's beyond a limit.
+fn Trimmer.cell_range(self, cell: ReportCell<N>) -> Range<N>? {
   (today, trimmed, value) = (try cell.range, try @range(cell.range), cell.value)
-  if today.has(value) == trimmed.has(value) { return trimmed }
+  if not today.has(value) { return trimmed }
   if @floor is some(floor) and value.is_below(floor) { return Range { ..trimmed, low: value } }
   if @ceiling is some(top) and top.is_below(value) { return Range { ..trimmed, high: value } }
-  if value == @floor { return Range { low: value.neighbor(:up), high: value } }
-  Range { low: @ceiling, high: value.neighbor(:down) }
+  trimmed
 }
 
 fn Trimmer.cell(self, cell: ReportCell<N>) -> ReportCell<N> fails Overflow {
@@ -296,7 +295,9 @@ fn check_limits<N: Value>(
     range: trimmer.range(hole.range),
   })
 
-  odd = today.outliers().filter_map(cell => found.cell(cell.labels))
+  odd = today.outliers()
+    .filter(cell => not (trimmer.range(cell.range)?.has(cell.value) else false))
+    .filter_map(cell => found.cell(cell.labels))
   off_scale = cells.filter(cell => cell.is_off_scale and odd.has(cell))
   expect found.outliers().filter(cell => not cell.is_off_scale)
     == odd.filter(cell => not cell.is_off_scale)

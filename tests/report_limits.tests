@@ -189,25 +189,33 @@ test "a wild cell that's beyond a limit stays odd, and its range stays within th
   expect has_figures(found.outliers()[0], 17, 43, 12, 21)
 }
 
-test "a wild cell that's at a limit stays odd, with an empty range" {
+test "a cell at a limit is ordinary, however far beyond it it was fitted" {
   table = ledger<Int>([[0, 10, 20, 30], [30, 40, 50, 60], [60, 70, 80, 90], [80, 90, 100, 100]])
-  found = report(table, scaling: :unscaled, ceiling: 100)
-  expect found.outliers() == [cell_at(found, 4, 4)]
-  expect has_figures(found.outliers()[0], 100, 0, 100, 99)
 
-  equal = report(table, scaling: :unscaled, floor: 100, ceiling: 100)
-  expect has_figures(equal.outliers()[0], 100, 0, 101, 100)
+  expect report(table, scaling: :unscaled).outliers().size == 1
+  found = report(table, scaling: :unscaled, floor: each(none, some(100)), ceiling: 100)
+  expect found.outliers().is_empty() and has_figures(cell_at(found, 4, 4), 100, 0, 100, 100)
 
-  [float] = report(as_floats(table), scaling: :unscaled, ceiling: 100.0).outliers() else {
-    panic("there's one outlier")
-  }
+  floats = report(as_floats(table), scaling: :unscaled, ceiling: 100.0)
+  expect floats.outliers().is_empty()
+  expect cell_at(floats, 4, 4).range == Range { low: 100.0, high: 100.0 }
 
-  expect float.range == Range { low: 100.0, high: 100.0.nextafter(0.0) }
-
-  counts = ledger<Int>([[0, 0, 10, 20], [10, 20, 30, 40], [40, 50, 60, 70], [70, 80, 90, 100]])
+  counts = ledger<Int>([[0, 0, 0], [0, 1000, 1000], [0, 1000, 1000]])
+  expect report(counts, scaling: :unscaled).outliers()[0].difference == 1000
   floored = report(counts, scaling: :unscaled, floor: 0)
-  expect floored.outliers() == [cell_at(floored, 1, 1)]
-  expect has_figures(floored.outliers()[0], 0, 0, 1, 0)
+  expect floored.outliers().is_empty() and has_figures(cell_at(floored, 1, 1), 0, 0, 0, 0)
+}
+
+test "a cell that's off the scale is ordinary too, if its moved range takes it in" {
+  table = ledger<Int>([[10, 20, 40], [20, 40, 80], [40, 80, 0]])
+  (ceiling, odd_cells) = each((0, 0), (1, 1))
+  expect report(table, scaling: :named(:logarithm), ceiling: ceiling).outliers().size == odd_cells
+}
+
+test "a cell with no range stays odd at a limit" {
+  table = ledger<Int>([[0, 1, 4], [4, 16, 25], [9, 25, 36]])
+  found = report(table, cutoff: 1.5, scaling: :named(:square_root), floor: 0)
+  expect found.outliers() == [cell_at(found, 1, 1)] and found.outliers()[0].range is none
 }
 
 test "outliers that are off the scale are ordered by their differences as moved" {
