@@ -127,9 +127,19 @@ fn best_scale<N: Value>(fit: Fit<N>, for_negatives: Bool) -> Advice? {
   var judge = try Judge.new(fit, typical)
   if judge.is_done() { return none }
 
-  // If factors repeat, one wild cell can let another scale fit most cells of exact products too.
+  // Other scales are measured against the logarithm, unless the first is exact.
   logarithm: Scale = if for_negatives { :logarithm_for_negatives } else { :logarithm }
-  logs = trial_on(logarithm, fit, typical)
+  scales = candidates(slope(fit) else 0.0, fit.table.layout.has_holes(), for_negatives)
+  first = trial_on(scales[0], fit, typical)
+  logs = if scales[0] == logarithm {
+    first
+  } else if first?.inexact_cells == 0 {
+    none
+  } else {
+    trial_on(logarithm, fit, typical)
+  }
+
+  // If factors repeat, one wild cell can let another scale fit most cells of exact products too.
   are_products = logs is some(trial) and trial.inexact_cells <= 1
 
   // The logarithm needn't win a contest if it evens out the scatter, or explains the outliers.
@@ -139,12 +149,12 @@ fn best_scale<N: Value>(fit: Fit<N>, for_negatives: Bool) -> Advice? {
     none
   }
 
-  for scale in candidates(slope(fit) else 0.0, fit.table.layout.has_holes(), for_negatives) {
+  for scale in scales {
     if judge.is_done() { break }
     if scale == logarithm {
       judge.enter(logs else continue)
     } else {
-      trial = trial_on(scale, fit, typical) else continue
+      trial = (if scale == scales[0] { first } else { trial_on(scale, fit, typical) }) else continue
       if are_products and trial.inexact_cells > 0 { continue }
       if favored?.yields_to(trial) else true { judge.enter(trial) }
     }

@@ -18,7 +18,7 @@ pub data Trial {
 }
 
 // Returns none if the scale can't hold the table.
-pub fn trial_on<N: Value>(scale: Scale, original: Fit<N>, typical: F64) -> Trial? {
+pub fn trial_on<N: Value>(scale: Scale, original: Fit<N>, typical: F64) -> Frozen<Trial>? {
   // It's polished in the same way as the original, even if cells that are off the scale leave
   // holes.
   scaled = rescale_lossy(original.table, scale)
@@ -46,5 +46,6 @@ pub fn trial_on<N: Value>(scale: Scale, original: Fit<N>, typical: F64) -> Trial
   }
 
   far_cells = trial.far_cells().map(at => kept[at])
-  Trial { scale, errors, fitted_sizes, far_cells, inexact_cells: values.size - exact_cells }
+  inexact_cells = values.size - exact_cells
+  Frozen.of(Trial { scale, errors, fitted_sizes, far_cells, inexact_cells })
 }
