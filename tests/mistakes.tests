@@ -130,3 +130,29 @@ test "exact products with one mistake get the logarithm, unless they nearly add 
     }
   }
 }
+
+test "small exact products keep the logarithm, though adding fits their sound cells to two units" {
+  found = summary(products_with([2, 3, 3], [1, 1, 1, 1, 3, 3, 3], [1, 1], -999), each(Form.all))
+  expect found.scale == :logarithm and found.odd == [[1, 1]] and found.expected.get([1, 1]) == 2
+}
+
+// The last digits of the largest cells are far more than those of a typical one.
+test "exact products with one mistake get the logarithm, however large or small the floats are" {
+  unit = each(1e-100, 1.0 / 7.0, 1e12, 1e100)
+  var rng = random.new(1)
+  for _ in 0..200 {
+    factors =
+      List.filled_by(2, _ => List.filled_by(6, _ => if rng.chance(0.3) { 317.0 } else { 1.3 }))
+    wild = [rng.below(6), rng.below(6)].list()
+    found = report(filled(grid([6, 6]), place => {
+      if place == wild { 0.0 } else { unit * factors[0][place[0]] * factors[1][place[1]] }
+    }))
+
+    odd = found.outliers().map(cell => cell.labels)
+    expect if found.scale is none {
+      odd.size < 3
+    } else {
+      found.scale == :logarithm and odd == [names(wild)]
+    }
+  }
+}
