@@ -1,9 +1,10 @@
 # Notes
 
 ## Open questions about the spec
-- **Should exact products with one mistake get the logarithm if adding fits every other cell to within
-  two and a half units?** I took it that they don't, as in (100, 110, 120), (110, 121, 132) and (120,
-  132, 0). Rule 5 is explicit that a scale has to fit that one cell, and the logarithm doesn't.
+- **Do exact products with one mistake get the logarithm, if adding fits every other cell to within
+  two and a half units?** The ticket says that exact products with one wild cell get it, and also that
+  a scale has to fit such a table's one large leftover. I took it that they get it, as rules 4 and 5
+  ask. Otherwise (2, 3, 3) times (1, 1, 1, 1, 3, 3, 3), with -999 at (1, 1), has sound cells called odd.
 
 ## Rules that must always hold
 1. In a table of whole numbers, the overall value, a cell's effects and its leftover add up exactly
@@ -16,7 +17,8 @@
 5. I'm told to change scale when my effects multiply, whether my figures are positive or negative,
    and not when they already add up, or do but for rounding, wherever my holes are. Rounded
    products that adding fits to within two and a half units count as adding up. If it fits all but
-   one cell that closely, a scale is only advised if it fits that cell as closely too.
+   one cell that closely, a scale is only advised if it fits that cell as closely too, or it's the
+   logarithm and fits all the others exactly.
 6. A cell that's refused leaves my table as it was, and a number that's too large is never wrapped.
 7. If my table adds up, I get the values that it implies for its holes, and no sound cell is called
    odd. A report moves such a value to my floor or ceiling, if it's beyond one.

@@ -179,7 +179,8 @@ as a sweep either. Any other table with no holes is only swept.
   a scale is only advised if it fits every cell exactly, to within a float's own rounding. So rounded
   products that adding already fits this closely get no advice either. If every leftover but one is
   that small, a scale is only advised if it fits that one cell to within two and a half units too, so
-  a mistake in such a table brings no advice. Floats that six places don't write have no such limits.
+  a mistake in such a table brings no advice, unless all the other cells are exact products. Floats
+  that six places don't write have no such limits.
 - **`rescale` remembers the rounding.** On the new scale, an outlier also has to be more than
   `cutoff` times half the original table's unit from its fitted value, in the original units. So by
   default a count has to be more than 1.75 off. A cell is judged on the new scale alone if six places

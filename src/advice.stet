@@ -140,7 +140,7 @@ fn best_scale<N: Value>(fit: Fit<N>, for_negatives: Bool) -> Advice? {
   }
 
   // If factors repeat, one wild cell can let another scale fit most cells of exact products too.
-  are_products = logs is some(trial) and trial.inexact_cells <= 1
+  are_products = logs?.shows_products() else false
 
   // The logarithm needn't win a contest if it evens out the scatter, or explains the outliers.
   favored = if logs is some(trial) and judge.would_accept(trial) {
@@ -200,6 +200,8 @@ fn Judge.enter(edit self, trial: Trial) {
 }
 
 fn Judge.spares_the_rest(self, trial: Trial) -> Bool {
+  // The last digits of large products can be far more than a typical value's noise.
+  if trial.shows_products() { return true }
   @on_most.error(trial)
     <= most_loss * @on_most.error_before + max(@on_most.noise, @on_most.half_unit)
 }
@@ -225,11 +227,12 @@ fn Rounding.new<N: Value>(fit: Fit<N>, typical: F64) -> Rounding {
 }
 
 // A scale may suit a sum's rounding by luck. So if the table adds up but for that, the scale has to
-// be exact, and if one cell is further off, the scale has to explain that cell.
+// be exact, and if one cell is further off, the scale has to explain that cell. Products that
+// are exact but for that one are no luck.
 fn Rounding.allows(self, trial: Trial) -> Bool {
   trial.inexact_cells == 0 or match @cells_beyond {
     [] => false
-    [cell] => trial.errors[cell] < @limit
+    [cell] => trial.errors[cell] < @limit or trial.shows_products()
     else => true
   }
 }

@@ -17,6 +17,11 @@ pub data Trial {
   inexact_cells: Int,       // How many it misses by more than a float's own rounding.
 }
 
+// Whether it shows that the cells are exact products, but for one at most.
+pub fn Trial.shows_products(self) -> Bool {
+  @scale.power == Scale.logarithm.power and @inexact_cells <= 1
+}
+
 // Returns none if the scale can't hold the table.
 pub fn trial_on<N: Value>(scale: Scale, original: Fit<N>, typical: F64) -> Frozen<Trial>? {
   // It's polished in the same way as the original, even if cells that are off the scale leave
