@@ -18,7 +18,7 @@
    and not when they already add up, or do but for rounding, wherever my holes are. Rounded
    products that adding fits to within two and a half units count as adding up. If it fits all but
    one cell that closely, a scale is only advised if it fits that cell as closely too, or it's the
-   logarithm and fits all the others exactly.
+   logarithm and fits all the others exactly. "Positive or negative" means one sign to a table.
 6. A cell that's refused leaves my table as it was, and a number that's too large is never wrapped.
 7. If my table adds up, I get the values that it implies for its holes, and no sound cell is called
    odd. A report moves such a value to my floor or ceiling, if it's beyond one.

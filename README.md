@@ -92,6 +92,12 @@ demo/main.stet prints a fuller report. Build it with `stet build demo/main.stet 
   fails `labels` for its axis, and the overall value's only `overall`. A hole's fails `forecast`, and
   `holes` lists it as `:overflow` and goes on.
 
+### When to name a scale yourself
+The advice only goes by the figures, so pass `scaling: :named(:logarithm)` if you know that yours
+multiply or vary by percentages. Do so above all if the table is small, if nearly all its labels are
+alike, or if many cells are 0. Pass `:unscaled` if you know that they add. Naming a scale also keeps
+this month's report on the same one as last month's.
+
 ### With a floor or a ceiling
 - **They're in the units and the type of number of the table that you pass,** and may be equal.
 - **A figure that's beyond a limit is moved to it,** even if your table adds up. That goes for expected
@@ -159,7 +165,8 @@ as a sweep either. Any other table with no holes is only swept.
   it, `undo` gives negative values, and a positive cell has no place there.
 - **A hole may stay empty.** It's `:disconnected` if no chain of observed cells links its labels.
   With three or more axes it can also be `:undetermined`: linked, but any value would fit as well.
-  Effects in disconnected blocks can't be compared with each other.
+  Effects in disconnected blocks can't be compared with each other. A report's typical values and
+  overall value then mix the blocks, and it doesn't say that they mean nothing.
 - **A median needs three cells to outvote one.** If a label has two, and one is wild, both stand out
   or neither does. If it has one, that cell always fits.
 - **Wherever its holes lie, a table that adds up is fitted exactly,** apart from rounding, and gets no
@@ -174,7 +181,8 @@ as a sweep either. Any other table with no holes is only swept.
   noise, as half a unit is for whole numbers. So at the default cutoff, a price in cents has to be
   more than 0.0175 off to be odd, and among floats that are all whole, a cell that's 1 off isn't.
   One cell with more decimals than the rest sets the place for them all, and if six places aren't
-  enough, only a float's last digits are forgiven. The fit itself isn't rounded.
+  enough, only a float's last digits are forgiven. Rounding to tens or thousands isn't forgiven, so
+  divide such figures first. The fit itself isn't rounded.
 - **Rounding brings no advice.** If every leftover is under two and a half units in that last place,
   a scale is only advised if it fits every cell exactly, to within a float's own rounding. So rounded
   products that adding already fits this closely get no advice either. If every leftover but one is
@@ -190,7 +198,7 @@ as a sweep either. Any other table with no holes is only swept.
 
 ### Where the fit can still fall short
 - **Blocks that only one or two cells link.** Like a label with one or two cells, they can't outvote
-  a wild link, which then moves every hole between them.
+  a wild link, which then moves every hole between them. A report gives no sign of that.
 - **A wild cell in a very sparse table with three or more axes,** with hardly more cells than labels.
   It can outweigh the rest and move the holes, even if each of its labels has three cells.
 - **Few cells to spare,** as in a staircase two or three cells wide. Effects that multiply get no
@@ -201,12 +209,25 @@ as a sweep either. Any other table with no holes is only swept.
   16 of 1,000 trials.
 - **Effects that multiply, with nearly all labels alike.** One odd cell is taken for a mistake, and
   brings no advice. So are two, if adding fits the rest to within two and a half units, and a few more,
-  in whole numbers with no holes. Noise can hide them too: if December doubles, branches are within
-  600 to 1,000 and cells vary by 5%, one table of 10 by 12 in twenty gets no advice.
+  in whole numbers with no holes. Sound cells may then be blamed, and a wild one missed. Noise can
+  hide the pattern too: if December doubles, branches are within 600 to 1,000 and cells vary by 5%,
+  one table of 10 by 12 in twenty gets no advice.
 - **Scatter that a table is too small to show.** With branches from 100 to 10,000 that vary by 5%,
   the logarithm came for over 99% of tables of 10 by 12, three quarters of 6 by 6 and under a third of
   4 by 4. It's also missed if sizes differ by less than about four times, or just one branch of many
   is small. With even scatter, up to 3% of tables of 6 by 6 or less get some advice by luck.
+- **Many zeros.** They count against the logarithm, so a table with several closed branches may get no
+  advice, without a word. Leave those branches out, or name the scale.
+- **Products of both signs,** such as some branches' profits and others' losses. A scale takes one
+  sign to a table, so they get no advice and no warning.
+- **A label whose cells are mostly off the scale.** Those that are left set its effect, so in (0, 0,
+  500, 0, 0) the zeros are odd and the 500 isn't. If none is left, none of its cells is judged.
+- **False outliers.** Plain normal noise gives one in 5% to 20% of tables of up to a few hundred cells,
+  since the spread is only an estimate. Small counts, and whole numbers that scatter by only a unit or
+  two, get more: up to two to a table of 20 by 12. On the logarithm, about 1% of tables of rounded
+  products have a count that's odd for its neighbors' rounding.
+- **Figures that come out round on the scale,** as exact squares do on the square root. They're taken
+  to be rounded there, so a cell can be a whole unit off on that scale and still be ordinary.
 - **A very sparse table with some 500 labels or more on each of three axes.** It would be too slow to
   work out which of its effects could stand in for others. If many could, as when a fourth axis
   repeats the first, the spread comes out too wide, and outliers and advice may be missed.
@@ -233,7 +254,7 @@ and 10,000 take a minute. It's also slow on a sparse table in which most cells a
 many don't: 60,000 floats, three to a row and a tenth of them off, take over 20 seconds. `holes` and
 `estimator` can take minutes if three or more axes each have some 10,000 labels, with only a few
 cells to a label. The advice on losses with holes takes one more polish than it does on gains, unless
-they add up.
+they add up. A table that nearly fits another power also takes one, to check it against the logarithm.
 
 A report takes about as long as its steps do by hand, with or without limits, and holes that you don't
 list cost nothing. With three or more axes, `holes` and `forecaster` take as long as `estimator` does.
@@ -306,7 +327,8 @@ Those about a fit or a report say nothing if `polish` or `report` fails.
   sets aside, against exact elimination. The package eliminates modulo the prime 2^61 - 1, so a large
   layout that was built to defeat that prime could be misjudged.
 - Which cells are outliers, the spread, the slope and the advice. That includes what a rescaled table
-  remembers of its rounding, and that losses are advised as their opposites would be.
+  remembers of its rounding, that losses are advised as their opposites would be, that a table which
+  adds up gets no advice, and that one wild cell doesn't put exact products on the wrong scale.
 - Arithmetic in floats: that their parts and fitted values add up to within rounding, each scale's
   formula, and the place that they were rounded to.
 - A report's choice of scale, its expected and typical values, factors and ranges, and the order of
