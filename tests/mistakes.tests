@@ -156,3 +156,16 @@ test "exact products with one mistake get the logarithm, however large or small 
     }
   }
 }
+
+// Without the cell that has no logarithm, any figures would be exact products.
+test "a wrong sign in a table with one cell to spare brings no advice" {
+  table = of_cells<F64>([
+    ([2, 1], -0.5),
+    ([0, 0], 8.613076455947967e-200),
+    ([1, 1], 1.2499999999999998e306),
+    ([2, 0], 1.0),
+    ([1, 0], 6661414.524092926),
+  ])
+
+  expect polish(table).advice() is none
+}
