@@ -200,8 +200,9 @@ fn Judge.enter(edit self, trial: Trial) {
 }
 
 fn Judge.spares_the_rest(self, trial: Trial) -> Bool {
-  // The last digits of large products can be far more than a typical value's noise.
-  if trial.shows_products() { return true }
+  // The last digits of large products can be far more than a typical value's noise. It takes three
+  // spare cells for those to outvote a wild one.
+  if trial.shows_products() and trial.errors.size - @on_most.ignored >= 3 { return true }
   @on_most.error(trial)
     <= most_loss * @on_most.error_before + max(@on_most.noise, @on_most.half_unit)
 }
