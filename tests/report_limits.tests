@@ -4,6 +4,7 @@ import ../oddities {
   LimitError, Overflow, Range, Report, ReportCell, ReportLabel, Table, report, rescale,
 }
 import ../src/value { Value }
+import ./known { Place, Truth, filled, grid }
 import ./ledgers { cell_at, forecast_at, ledger }
 import ./samples { as_floats, names, of_cells }
 
@@ -268,4 +269,18 @@ test "a rate at the ceiling is still odd if it's expected well below" {
   table = capped_rates((row, column, rate) => if (row, column) == (1, 1) { 100 } else { rate })
   found = report(table, ceiling: 100)
   expect found.outliers() == [cell_at(found, 1, 1)] and found.outliers()[0].expected == :value(55)
+}
+
+test "on three axes, a ceiling moves the hole and leaves a zero among products odd" {
+  factors = Truth { effects: [[10, 20, 50], [1, 2, 4], [1, 3]] }
+  (zero, hole): (Place, Place) = ([0, 1, 0], [2, 2, 1])
+  table = filled(grid([3, 3, 2]).filter(place => place != hole), place => {
+    if place == zero { 0 } else { factors.product(place) }
+  })
+
+  (ceiling, figure, low, high) = each((none, 600, 599, 601), (some(500), 500, 500, 500))
+  found = report(table, ceiling: ceiling)
+  expect found.scale == :logarithm and found.outliers().map(cell => cell.labels) == [names(zero)]
+  expect has_figures(found.outliers()[0], 20, -20, 19, 21)
+  expect has_hole(found, figure, low, high) and found.holes().first()?.labels == names(hole)
 }
