@@ -1,15 +1,15 @@
 // Studies the pattern of the leftovers, to see whether the effects would add up on another scale.
 
-import ./decimals { last_digits, rounding_units }
 import ./evenness
 import ./exact
 import ./fit { Fit, needs_refit }
 import ./least_squares { sum_at }
 import ./outliers { least_odd_cells, typical_size }
+import ./rounding { Rounding }
 import ./scale { Scale }
 import ./sweeps
-import ./trial { Trial, clear_gain, trial_on }
-import ./value { Overflow, Value, sizes, trimmed_mean, typical_value }
+import ./trial { Trial, fraction_to_displace, trial_on }
+import ./value { Overflow, Value, sizes, trimmed_mean }
 
 // A slope that's smaller than this is nearer to the power 1 than to the square root.
 const least_slope = 0.25
@@ -123,8 +123,9 @@ fn is_mostly_negative<N: Value>(values: [N]) -> Bool {
 // The slope proposes scales, and polishing on each decides. The slope alone would often mislead:
 // it's noise when the effects are small, and only approximate when they're large.
 fn best_scale<N: Value>(fit: Fit<N>, for_negatives: Bool) -> Advice? {
-  typical = typical_value(fit.table.values)
-  var judge = try Judge.new(fit, typical)
+  rounding = Rounding.new(fit)
+  typical = rounding.typical_value
+  var judge = try Judge.new(fit, rounding)
   if judge.is_done() { return none }
 
   // Other scales are measured against the logarithm, unless the first is exact.
@@ -144,7 +145,7 @@ fn best_scale<N: Value>(fit: Fit<N>, for_negatives: Bool) -> Advice? {
 
   // The logarithm needn't win a contest if it evens out the scatter, or explains the outliers.
   favored = if logs is some(trial) and judge.would_accept(trial) {
-    evenness.case_for(trial, fit, judge.on_most.noise)
+    evenness.case_for(trial, fit, rounding)
   } else {
     none
   }
@@ -167,24 +168,30 @@ fn best_scale<N: Value>(fit: Fit<N>, for_negatives: Bool) -> Advice? {
 
 // Picks the best of the trials. If most labels are alike, most cells fit on any scale, and only the
 // odd ones show which is right. So those have a contest of their own.
-type Judge { rounding: Rounding, on_most: Contest, on_worst: Contest? }
+type Judge {
+  rounding: Rounding,
+  cells_beyond: List<Size>,  // Those whose leftovers are too large to come from rounding a sum.
+  on_most: Contest,
+  on_worst: Contest?,
+}
 
 // Returns none if there are no cells to spare.
-fn Judge.new<N: Value>(fit: Fit<N>, typical: F64) -> Judge? {
-  // An error that rounding could explain isn't there to be gained. Other scales are tried in
-  // floats, which round large whole numbers too.
-  noise = max(fit.noise, F64.rounding_noise(typical))
-  half_unit = decimals.half_unit(fit.table.values)
+fn Judge.new<N: Value>(fit: Fit<N>, rounding: Rounding) -> Judge? {
   errors = sizes(fit.parts.leftovers)
-  on_most = try Contest.new(errors, fit.free_effects(), noise, half_unit)
+  on_most = try Contest.new(errors, fit.free_effects(), rounding)
   odd_cells = fit.far_cells().size
   on_worst = if odd_cells < least_odd_cells {
     none
   } else {
-    Contest.new(errors, errors.size - odd_cells, noise, half_unit)
+    Contest.new(errors, errors.size - odd_cells, rounding)
   }
 
-  Judge { rounding: Rounding.new(fit, typical), on_most, on_worst }
+  var cells_beyond = List<Size>()
+  for cell, error in errors {
+    if not rounding.could_leave_in_a_sum(error) { cells_beyond.push(cell) }
+  }
+
+  Judge { rounding, cells_beyond, on_most, on_worst }
 }
 
 // Whether no other scale could win.
@@ -194,7 +201,7 @@ fn Judge.is_done(self) -> Bool {
 }
 
 fn Judge.enter(edit self, trial: Trial) {
-  if not @rounding.allows(trial) { return }
+  if not @allows(trial) { return }
   @on_most.enter(trial)
   if @spares_the_rest(trial) and edit @on_worst is some(contest) { contest.enter(trial) }
 }
@@ -203,37 +210,20 @@ fn Judge.spares_the_rest(self, trial: Trial) -> Bool {
   // The last digits of large products can be far more than a typical value's noise. It takes three
   // spare cells for those to outvote a wild one.
   if trial.shows_products() and trial.errors.size - @on_most.ignored >= 3 { return true }
-  @on_most.error(trial)
-    <= most_loss * @on_most.error_before + max(@on_most.noise, @on_most.half_unit)
+  @on_most.error(trial) <= most_loss * @on_most.error_before + @rounding.margin()
 }
 
-fn Judge.would_accept(self, trial: Trial) -> Bool {
-  @rounding.allows(trial) and @spares_the_rest(trial)
-}
+fn Judge.would_accept(self, trial: Trial) -> Bool { @allows(trial) and @spares_the_rest(trial) }
 
 fn Judge.best(self) -> Advice? { @on_most.best else @on_worst?.best }
-
-// Which of a fit's leftovers are too large to come from rounding a sum.
-type Rounding { limit: F64, cells_beyond: List<Size> }
-
-fn Rounding.new<N: Value>(fit: Fit<N>, typical: F64) -> Rounding {
-  // A leftover that's exactly at the limit mustn't be pulled under it by its last digits.
-  limit = rounding_units * (decimals.unit(fit.table.values) else 0.0) - last_digits * typical
-  var cells_beyond = List<Size>()
-  for cell, size in sizes(fit.parts.leftovers) {
-    if size >= limit { cells_beyond.push(cell) }
-  }
-
-  Rounding { limit, cells_beyond }
-}
 
 // A scale may suit a sum's rounding by luck. So if the table adds up but for that, the scale has to
 // be exact, and if one cell is further off, the scale has to explain that cell. Products that
 // are exact but for that one are no luck.
-fn Rounding.allows(self, trial: Trial) -> Bool {
+fn Judge.allows(self, trial: Trial) -> Bool {
   trial.inexact_cells == 0 or match @cells_beyond {
     [] => false
-    [cell] => trial.errors[cell] < @limit or trial.shows_products()
+    [cell] => @rounding.could_leave_in_a_sum(trial.errors[cell]) or trial.shows_products()
     else => true
   }
 }
@@ -241,8 +231,7 @@ fn Rounding.allows(self, trial: Trial) -> Bool {
 // Finds the scale that most clearly cuts the median of a table's largest errors.
 type Contest {
   ignored: Size,  // How many of the smallest errors are left out.
-  noise: F64,
-  half_unit: F64,  // Half of the last place of rounded floats.
+  rounding: Rounding,
   error_before: F64,
   mean_before: F64,
   to_beat: F64,
@@ -250,10 +239,12 @@ type Contest {
 }
 
 // Returns none if that would leave out all of them.
-fn Contest.new(errors: [F64], ignored: Size, noise: F64, half_unit: F64) -> Contest? {
+fn Contest.new(errors: [F64], ignored: Size, rounding: Rounding) -> Contest? {
   error_before = try typical_size(errors, ignored)
-  to_beat = gain_beyond_luck(errors.size - ignored) * (error_before - noise)
-  Contest { ignored, noise, half_unit, error_before, mean_before: trimmed_mean(errors), to_beat }
+
+  // An error that noise could explain isn't there to be gained.
+  to_beat = gain_beyond_luck(errors.size - ignored) * (error_before - rounding.trial_noise)
+  Contest { ignored, rounding, error_before, mean_before: trimmed_mean(errors), to_beat }
 }
 
 fn Contest.error(self, trial: Trial) -> F64 {
@@ -268,14 +259,15 @@ fn Contest.enter(edit self, trial: Trial) {
   advice = @advice(trial)
   if advice.error_after < @to_beat and not @only_blurs(trial, advice.error_after) {
     @best = advice
-    @to_beat = clear_gain * (advice.error_after - @noise)
+    @to_beat = fraction_to_displace * (advice.error_after - @rounding.trial_noise)
   }
 }
 
 // The median of rounded errors moves in whole steps, so any scale that blurs them may trim it. A
-// real gain shows in their mean too.
+// real gain shows in their mean too. Whole numbers never win by so little, as their noise is as
+// large.
 fn Contest.only_blurs(self, trial: Trial, error_after: F64) -> Bool {
-  @error_before - error_after <= @half_unit and trimmed_mean(trial.errors) > @mean_before
+  @error_before - error_after <= @rounding.half_unit and trimmed_mean(trial.errors) > @mean_before
 }
 
 // The scales on the side that the slope points to, nearest first. The logarithm is always tried,

@@ -1,4 +1,4 @@
-// Works out the decimal place that a table's floats were rounded to.
+// Works out the decimal place that a table's figures were rounded to.
 
 import ./value { Value, typical_value }
 
@@ -7,9 +7,6 @@ const most_places = 6
 // A float that was worked out, as 0.1 + 0.2 is, can miss its decimal by this fraction of the
 // numbers that went into it.
 pub const last_digits = 1e-13
-
-// Rounding a sum can leave a cell two units off, and another scale may happen to suit that.
-pub const rounding_units = 2.5
 
 // One unit in the last place that any of the values needs, or none if they need too many places.
 pub fn unit<N: Value>(values: [N]) -> F64? {
@@ -26,10 +23,9 @@ pub fn unit<N: Value>(values: [N]) -> F64? {
   1.0 / 10.0.powi(places)
 }
 
-// Half of that unit, or 0 if there's none. It's also 0 for whole numbers, since their fit's own
-// noise covers that.
+// Half of that unit, or 0 if there's none.
 pub fn half_unit<N: Value>(values: [N]) -> F64 {
-  if N.is_whole() { return 0.0 }
+  if N.is_whole() { return 0.5 }  // They have no last digits to allow for.
   half_of(unit(values) else return 0.0, typical_value(values))
 }
 

@@ -1,6 +1,8 @@
 // In ten-millionths, which leaves out the allowance for a float's last digits.
 fn half_unit_of(values: [F64]) -> Int? { (half_unit(values) * 1e7).round().to_int() }
 
+expect unit<Int>([100, -2000]) == 1.0 and half_unit<Int>([100, -2000]) == 0.5
+
 test half_unit_of {
   [0.0, 0.0]                  => 5_000_000
   [100.0, -2000.0]            => 5_000_000

@@ -4,10 +4,10 @@
 // sound cells look odd and the small ones' mistakes don't, however well the effects add up. And if
 // only a few cells show that the effects multiply, the scatter can hide what's gained on them.
 
-import ./decimals { rounding_units }
 import ./fit { Fit }
 import ./outliers { default_cutoff, least_odd_cells }
-import ./trial { Trial, clear_gain }
+import ./rounding { Rounding }
+import ./trial { Trial, fraction_to_displace }
 import ./value { Value, median, sizes, trimmed_mean }
 
 // A table's fit by adding, beside its fit on the logarithm. A cell that's off the scale, or odd
@@ -15,23 +15,23 @@ import ./value { Value, median, sizes, trimmed_mean }
 pub type Comparison {
   errors: List<F64>,  // Those of adding, for each cell.
   pub readonly logs: read Trial,
-  noise: F64,  // How much of an error may be due to rounding alone.
+  rounding: Rounding,
   cells: List<Size>,
   odd_in_sums: List<Size>,
   odd_in_logs: List<Size>,
 }
 
-fn Comparison.new<N: Value>(sums: Fit<N>, logs: Trial, fit_noise: F64) -> Comparison {
-  noise = max(fit_noise, decimals.half_unit(sums.table.values))
+fn Comparison.new<N: Value>(sums: Fit<N>, logs: Trial, rounding: Rounding) -> Comparison {
   in_sums = Set.of(sums.far_cells())
-  in_logs = Set.of(logs.far_cells.filter(cell => logs.errors[cell] > default_cutoff * noise))
+  in_logs =
+    Set.of(logs.far_cells.filter(cell => logs.errors[cell] > default_cutoff * rounding.margin()))
   cells = List
     .filled_by(logs.errors.size, cell => Size(cell))
     .filter(cell => logs.errors[cell].is_finite() and not (in_logs.has(cell) and in_sums.has(cell)))
   Comparison {
     errors: sizes(sums.parts.leftovers),
     logs,
-    noise,
+    rounding,
     odd_in_sums: cells.filter(cell => in_sums.has(cell)),
     odd_in_logs: cells.filter(cell => in_logs.has(cell)),
     cells,
@@ -39,8 +39,8 @@ fn Comparison.new<N: Value>(sums: Fit<N>, logs: Trial, fit_noise: F64) -> Compar
 }
 
 // Returns none unless the comparison favors the logarithm.
-pub fn case_for<N: Value>(logs: Trial, sums: Fit<N>, noise: F64) -> Comparison? {
-  both = Comparison.new(sums, logs, noise)
+pub fn case_for<N: Value>(logs: Trial, sums: Fit<N>, rounding: Rounding) -> Comparison? {
+  both = Comparison.new(sums, logs, rounding)
   if both.spoils_cells() { return none }
   if both.explains_outliers() or both.has_growing_scatter() { both } else { none }
 }
@@ -48,7 +48,7 @@ pub fn case_for<N: Value>(logs: Trial, sums: Fit<N>, noise: F64) -> Comparison? 
 // Whether another scale fits clearly better than the logarithm, as a whole or at its outliers.
 pub fn Comparison.yields_to(self, other: Trial) -> Bool {
   far = @logs.far_cells
-  @mean_fraction(@cells, other.errors) < clear_gain * @mean_fraction(@cells, @logs.errors)
+  @mean_fraction(@cells, other.errors) < fraction_to_displace * @mean_fraction(@cells, @logs.errors)
     or far.size >= least_odd_cells and is_halved(far, @logs.errors, other.errors)
 }
 
@@ -75,7 +75,7 @@ fn Comparison.explains_outliers(self) -> Bool {
   if worst.size < least_odd_cells {
     next =
       @cells.filter(cell => not worst.has(cell)).max_by(cell => @errors[cell]) else return false
-    if @errors[next] < rounding_units * 2.0 * @noise { return false }
+    if @rounding.could_leave_with_noise(@errors[next]) { return false }
     worst.push(next)
   }
 
@@ -104,12 +104,15 @@ fn Comparison.grows_across(self, by_size: [Size], count: Size) -> Bool {
 fn growth_beyond_luck(count: Size) -> F64 { 1.5 + 50.0 / F64(count) }
 
 fn Comparison.scatter(self, cells: [Size]) -> F64 {
-  max(trimmed_mean(cells.map(cell => @errors[cell])), @noise)
+  max(trimmed_mean(cells.map(cell => @errors[cell])), @rounding.margin())
 }
 
 // The same on the logarithm, as a fraction of the figures.
 fn Comparison.relative_scatter(self, cells: [Size]) -> F64 {
-  max(@mean_fraction(cells, @logs.errors), @noise / median_at(cells, @logs.fitted_sizes))
+  max(
+    @mean_fraction(cells, @logs.errors),
+    @rounding.margin() / median_at(cells, @logs.fitted_sizes),
+  )
 }
 
 fn Comparison.mean_fraction(self, cells: [Size], errors: [F64]) -> F64 {

@@ -1,12 +1,12 @@
 // A polished table, and all that a caller can ask of it.
 
 import ./advice { Advice }
-import ./decimals
 import ./estimator { Estimator, Holes }
 import ./groups { Groups }
 import ./options { Options }
 import ./outliers { Cutoff, Yardstick, default_cutoff }
 import ./parts { Parts }
+import ./rounding
 import ./stalls { is_stalled_cube }
 import ./sweeps { Polished, Stop }
 import ./table { Table, TableError }
@@ -35,7 +35,7 @@ pub type Fit<N: Value> {
   pub readonly sweeps: Size,
   internal readonly parts: Parts<N>,
   internal readonly groups: Groups,
-  internal readonly noise: F64,  // How much of a leftover may be due to rounding alone.
+  internal readonly noise: F64,  // How much of a leftover may be due to the polish's own rounding.
 }
   claim @parts.add_up_to(@table.values, @table.layout)
   claim @groups.are_right_for(@table.layout)
@@ -222,7 +222,7 @@ internal fn Fit.far_cells(self, cutoff: Cutoff = default_cutoff) -> List<Size> {
 // Returns none if there's no spread.
 internal fn Fit.yardstick(self, cutoff: Cutoff) -> Yardstick? {
   spread = try @spread()
-  Yardstick { spread, noise: max(@noise, decimals.half_unit(@table.values)), cutoff }
+  Yardstick { spread, least_spread: rounding.least_spread(self), cutoff }
 }
 
 // Whether the way that a cell was rounded before it was rescaled could explain its leftover.

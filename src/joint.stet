@@ -27,7 +27,7 @@ const fineness = 1e-4
 const least_weight = 1e-9
 
 // Moves what it can of the leftovers into the effects. Returns how much of a leftover may then be
-// due to rounding alone.
+// due to the polish's own rounding.
 pub fn refit<N: Value>(
   edit parts: Parts<N>,
   values: [N],

@@ -28,17 +28,17 @@ pub fn spread<N: Value>(leftovers: [N], free_effects: Size) -> F64? {
 }
 
 // What a fit's leftovers are measured against.
-pub data Yardstick { spread: F64, noise: F64, cutoff: Cutoff }
+pub data Yardstick { spread: F64, least_spread: F64, cutoff: Cutoff }
 
 // The largest leftover that's ordinary in a cell with these labels.
 pub fn Yardstick.limit<N: Value>(self, labels: [Size], effects: [N]) -> F64 {
   // In a table that adds up perfectly the spread is 0, and mere rounding mustn't stand out.
-  var noise = @noise
+  var least = @least_spread
   for label in labels {
-    noise = max(noise, N.rounding_noise(effects[label].to_float().abs()))
+    least = max(least, N.rounding_noise(effects[label].to_float().abs()))
   }
 
-  @cutoff * max(@spread, noise)
+  @cutoff * max(@spread, least)
 }
 
 // Returns the cells whose leftovers are more than `cutoff` spreads from zero, largest first.

@@ -11,7 +11,7 @@ import ./sweeps
 import ./value { Value, sizes }
 
 // Ordinary scatter seldom lets the refit do this many times better than the sweeps.
-const clear_gain = 3.0
+const times_better_if_stalled = 3.0
 
 // Whether this is a cube in which the refit does far better on every cell but the worst. It doesn't
 // depend on the caller's options, so a lower limit on the sweeps only cuts the same ones short.
@@ -26,7 +26,7 @@ pub fn is_stalled_cube<N: Value>(values: [N], layout: Layout) -> Bool {
   }
 
   second_largest(plain.parts.leftovers)
-    > clear_gain * max(second_largest(refitted.parts.leftovers), refitted.noise)
+    > times_better_if_stalled * max(second_largest(refitted.parts.leftovers), refitted.noise)
 }
 
 // An axis with a single label makes no difference to the sweeps.

@@ -19,7 +19,7 @@ pub type Stop =
 pub data Polished<N: Value> {
   parts: Parts<N>,
   sweeps: Size,
-  noise: F64,  // How much of a leftover may be due to rounding alone.
+  noise: F64,  // How much of a leftover may be due to the polish's own rounding.
   stop: Stop,
 }
 
@@ -90,7 +90,7 @@ pub fn run_with_refit<N: Value>(
   continue_from(parts, layout.axis_count, noise, layout, options)
 }
 
-// The parts after one round of sweeps and the refit, and how much of a leftover may be rounding.
+// The parts after one round of sweeps and the refit, and the noise in their leftovers.
 pub fn refitted<N: Value>(
   values: [N],
   layout: Layout,

@@ -7,7 +7,7 @@ import ./stalls { is_stalled_cube }
 import ./value { Value }
 
 // A scale only displaces one that's favored if it cuts the error to this fraction.
-pub const clear_gain = 0.7
+pub const fraction_to_displace = 0.7
 
 pub data Trial {
   scale: Scale,

@@ -66,7 +66,7 @@ pub trait Value: Plain + Copy + Equal {
       if direction is :up { @is_below(result) } else { result.is_below(self) }
     }
 
-  // How much of a leftover may be due to rounding alone, among values of about this size.
+  // How much of a leftover may be due to this type's own rounding, among values of about this size.
   rounding_noise(size: F64) -> F64 uses nothing
     claim terminates
 }
