@@ -1,15 +1,15 @@
 // Studies the pattern of the leftovers, to see whether the effects would add up on another scale.
 
+import ./advice/losses
 import ./evenness
 import ./exact
-import ./fit { Fit, needs_refit }
-import ./least_squares { sum_at }
+import ./fit { Fit }
 import ./outliers { least_odd_cells, typical_size }
 import ./rounding { Rounding }
 import ./scale { Scale }
-import ./sweeps
+import ./slope
 import ./trial { Trial, fraction_to_displace, trial_on }
-import ./value { Overflow, Value, sizes, trimmed_mean }
+import ./value { Value, sizes, trimmed_mean }
 
 // A slope that's smaller than this is nearer to the power 1 than to the square root.
 const least_slope = 0.25
@@ -27,97 +27,14 @@ pub data Advice {
   error_after: F64,
 }
 
-// The slope of Tukey's diagnostic plot. If effects multiply, a cell's leftover is about the product
-// of each pair of its effects, divided by the overall value. This is the slope of the line through
-// the origin that has the least absolute error, so a few wild cells don't tilt it.
-pub fn slope<N: Value>(fit: Fit<N>) -> F64? {
-  overall = fit.overall().to_float()
-  var points = List<Weighted>()
-  for cell, expected in try leftovers_if_multiplied(fit) {
-    ratio = fit.parts.leftovers[cell].to_float() / overall / expected
-    if ratio.is_finite() and expected.is_finite() {
-      points.push(Weighted { value: ratio, weight: expected.abs() })
-    }
-  }
-
-  weighted_median(points)
-}
-
-// Everything is a fraction of the overall value, so that large products don't overflow.
-fn leftovers_if_multiplied<N: Value>(fit: Fit<N>) -> List<F64>? {
-  layout = fit.table.layout
-  effects = fit.parts.effects.map(effect => effect.to_float() / fit.overall().to_float())
-  if not layout.has_holes() {
-    return layout.cells.map(labels => pair_products(labels, effects))
-  }
-
-  // With holes, the effects take up part of the products. Polishing shows how much is left, and
-  // a few digits of that are enough.
-  values =
-    layout.cells.map(labels => 1.0 + sum_at(labels, effects) + pair_products(labels, effects))
-  if not values.all(value => value.is_finite()) { return none }
-  trial = sweeps.run_with_refit(values, layout, fit.groups, fit.options, :rough) catch _ {
-    return none
-  }
-
-  trial.parts.leftovers.map(leftover => if leftover.abs() <= trial.noise { 0.0 } else { leftover })
-}
-
-// The sum of the products of each pair of these labels' effects.
-fn pair_products(labels: [Size], effects: [F64]) -> F64 {
-  var earlier = 0.0, products = 0.0
-  for label in labels {
-    products += earlier * effects[label]
-    earlier += effects[label]
-  }
-
-  products
-}
-
-data Weighted { value: F64, weight: F64 }
-
-fn weighted_median(points: [Weighted]) -> F64? {
-  in_order = points.sorted_by(point => point.value)
-  var total = 0.0, so_far = 0.0
-  for point in in_order { total += point.weight }
-  for point in in_order {
-    so_far += point.weight
-    if so_far >= total / 2.0 { return point.value }
-  }
-
-  none
-}
-
-// A table with more cells below zero than above is advised as it would be with every sign flipped.
 pub fn advise<N: Value>(fit: Fit<N>) -> Advice? {
-  if not is_mostly_negative(fit.table.values) { return best_scale(fit, for_negatives: false) }
-
-  // Sweeps treat both signs alike, but the refit rounds them differently. Another one can take
-  // long, so it's left out if there's no pattern to explain.
-  if needs_refit(fit.table)
-      and not plainly_adds_up(fit)
-      and with_signs_flipped(fit) is some(flipped) {
-    advice = try best_scale(flipped, for_negatives: false)
-    return Advice { ..advice, scale: advice.scale.mirrored() }
+  if not losses.is_mostly_negative(fit.table.values) {
+    return best_scale(fit, for_negatives: false)
   }
 
-  best_scale(fit, for_negatives: true)
-}
-
-// Whether every cell fits, but for one at most, which the other spare cells outnumber. Two that are
-// off may share one error, and the refit's rounding then decides how well the rest fit.
-fn plainly_adds_up<N: Value>(fit: Fit<N>) -> Bool {
-  cells_off = sizes(fit.parts.leftovers).count(size => size > fit.noise)
-  cells_off <= 1 and (fit.spread() else 0.0) <= fit.noise
-}
-
-// Returns none if that would overflow, as the lowest whole number's opposite does.
-fn with_signs_flipped<N: Value>(original: Fit<N>) -> Fit<N>? {
-  fit.polish(original.table.negated(), original.options) catch _ { return none }
-}
-
-fn is_mostly_negative<N: Value>(values: [N]) -> Bool {
-  values.count(value => value.is_below(N.zero())) > values.count(value => N.zero().is_below(value))
+  gains = losses.flipped_fit(fit) else return best_scale(fit, for_negatives: true)
+  advice = try best_scale(gains, for_negatives: false)
+  Advice { ..advice, scale: advice.scale.mirrored() }
 }
 
 // The slope proposes scales, and polishing on each decides. The slope alone would often mislead:
@@ -130,7 +47,7 @@ fn best_scale<N: Value>(fit: Fit<N>, for_negatives: Bool) -> Advice? {
 
   // Other scales are measured against the logarithm, unless the first is exact.
   logarithm: Scale = if for_negatives { :logarithm_for_negatives } else { :logarithm }
-  scales = candidates(slope(fit) else 0.0, fit.table.layout.has_holes(), for_negatives)
+  scales = candidates(slope.of(fit) else 0.0, fit.table.layout.has_holes(), for_negatives)
   first = trial_on(scales[0], fit, typical)
   logs = if scales[0] == logarithm {
     first

@@ -7,6 +7,7 @@ import ./options { Options }
 import ./outliers { Cutoff, Yardstick, default_cutoff }
 import ./parts { Parts }
 import ./rounding
+import ./slope
 import ./stalls { is_stalled_cube }
 import ./sweeps { Polished, Stop }
 import ./table { Table, TableError }
@@ -235,7 +236,7 @@ fn Fit.is_forgiven(self, cell: Size, cutoff: Cutoff) -> Bool {
 // The slope of the leftovers against what they'd be if the effects multiplied. It's about 0 if they
 // add and 1 if they multiply, and 1 minus the slope is the power that it suggests. It's none if the
 // overall value is 0, or multiplying the effects would leave nothing over.
-pub fn Fit.diagnostic_slope(self) -> F64? { advice.slope(self) }
+pub fn Fit.diagnostic_slope(self) -> F64? { slope.of(self) }
 
 // Returns a scale on which the table clearly fits better, or the logarithm if the scatter grows in
 // proportion to the figures. To be sure, it may polish the table up to four more times, and once
