@@ -238,10 +238,10 @@ fn Fit.is_forgiven(self, cell: Size, cutoff: Cutoff) -> Bool {
 // overall value is 0, or multiplying the effects would leave nothing over.
 pub fn Fit.diagnostic_slope(self) -> F64? { slope.of(self) }
 
-// Returns a scale on which the table clearly fits better, or the logarithm if the scatter grows in
-// proportion to the figures. To be sure, it may polish the table up to four more times, and once
-// more for the slope if it has holes. A table that's mostly below zero gets a scale for negatives,
-// which may take one more polish.
+// Returns a scale on which the table clearly fits better, or the logarithm if that evens out the
+// scatter or explains the outliers. To be sure, it may polish the table up to four more times, and
+// once more for the slope if it has holes. A table that's mostly below zero gets a scale for
+// negatives, which may take one more polish.
 pub fn Fit.advice(self) -> Advice? { advice.advise(self) }
 
 internal fn Fit.free_effects(self) -> Size { @groups.free_effects }

@@ -168,7 +168,7 @@ pub fn Model.describe(self, label: Size) -> ReportLabel<N> fails Overflow {
 
 // It comes from the effect alone, since the two values may be too small for a float to divide.
 fn factor_for(effect: F64, scale: Scale) -> F64? fails Overflow {
-  if scale.power != Scale.logarithm.power { return none }
+  if not scale.is_logarithm() { return none }
   (scale.undo(effect) else fail Overflow {}).abs()
 }
 

@@ -24,6 +24,9 @@ internal fn Scale.mirrored(self) -> Scale {
     else panic("each power has two scales")
 }
 
+// It may be either of the two.
+internal fn Scale.is_logarithm(self) -> Bool { @power == Scale.logarithm.power }
+
 // Moves a value onto this scale, or returns none if the scale has no place for it. Larger values
 // stay larger, so the reciprocals are negated, and a value of the wrong sign has no square.
 pub fn Scale.apply(self, value: F64) -> F64? {

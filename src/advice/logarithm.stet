@@ -1,52 +1,66 @@
-// Judges whether the logarithm suits a table, even though it may not cut the typical error.
+// The two reasons to advise the logarithm even though it may not cut the typical error: scatter
+// that grows with the figures, and outliers that it explains.
 //
 // Outliers are measured against one spread. If large figures scatter more than small ones, their
 // sound cells look odd and the small ones' mistakes don't, however well the effects add up. And if
 // only a few cells show that the effects multiply, the scatter can hide what's gained on them.
 
-import ./fit { Fit }
-import ./outliers { default_cutoff, least_odd_cells }
-import ./rounding { Rounding }
+import ../advice { Advice }
+import ../outliers { default_cutoff, least_odd_cells }
+import ../value { median, trimmed_mean }
+import ./baseline { Baseline }
+import ./screen { Screen }
 import ./trial { Trial, fraction_to_displace }
-import ./value { Value, median, sizes, trimmed_mean }
+
+// Returns none unless the comparison favors the logarithm.
+pub fn case_for(logs: Trial, sums: Baseline, screen: Screen) -> Comparison? {
+  if screen.standing(logs) is not :for_any_reason { return none }
+  both = Comparison.new(sums, logs)
+  if both.spoils_cells() { return none }
+  if both.explains_outliers() or both.has_growing_scatter() { both } else { none }
+}
 
 // A table's fit by adding, beside its fit on the logarithm. A cell that's off the scale, or odd
 // either way, is taken for a mistake and left out.
 pub type Comparison {
-  errors: List<F64>,  // Those of adding, for each cell.
-  pub readonly logs: read Trial,
-  rounding: Rounding,
+  sums: read Baseline,
+  logs: read Trial,
   cells: List<Size>,
   odd_in_sums: List<Size>,
   odd_in_logs: List<Size>,
 }
 
-fn Comparison.new<N: Value>(sums: Fit<N>, logs: Trial, rounding: Rounding) -> Comparison {
-  in_sums = Set.of(sums.far_cells())
-  in_logs =
-    Set.of(logs.far_cells.filter(cell => logs.errors[cell] > default_cutoff * rounding.margin()))
+fn Comparison.new(sums: Baseline, logs: Trial) -> Comparison {
+  least_odd_error = default_cutoff * sums.rounding.margin()
+  in_sums = Set.of(sums.far_cells)
+  in_logs = Set.of(logs.far_cells.filter(cell => logs.errors[cell] > least_odd_error))
   cells = List
     .filled_by(logs.errors.size, cell => Size(cell))
     .filter(cell => logs.errors[cell].is_finite() and not (in_logs.has(cell) and in_sums.has(cell)))
   Comparison {
-    errors: sizes(sums.parts.leftovers),
+    sums,
     logs,
-    rounding,
     odd_in_sums: cells.filter(cell => in_sums.has(cell)),
     odd_in_logs: cells.filter(cell => in_logs.has(cell)),
     cells,
   }
 }
 
-// Returns none unless the comparison favors the logarithm.
-pub fn case_for<N: Value>(logs: Trial, sums: Fit<N>, rounding: Rounding) -> Comparison? {
-  both = Comparison.new(sums, logs, rounding)
-  if both.spoils_cells() { return none }
-  if both.explains_outliers() or both.has_growing_scatter() { both } else { none }
+pub fn Comparison.advice(self) -> Advice {
+  Advice {
+    scale: @logs.scale,
+    error_before: @sums.typical_error,
+    error_after: @sums.typical_error_in(@logs),
+  }
+}
+
+// Whether this scale is kept out of the contests, in favor of the logarithm.
+pub fn Comparison.holds_off(self, trial: Trial) -> Bool {
+  not trial.scale.is_logarithm() and not @gives_way_to(trial)
 }
 
 // Whether another scale fits clearly better than the logarithm, as a whole or at its outliers.
-pub fn Comparison.yields_to(self, other: Trial) -> Bool {
+fn Comparison.gives_way_to(self, other: Trial) -> Bool {
   far = @logs.far_cells
   @mean_fraction(@cells, other.errors) < fraction_to_displace * @mean_fraction(@cells, @logs.errors)
     or far.size >= least_odd_cells and is_halved(far, @logs.errors, other.errors)
@@ -54,7 +68,7 @@ pub fn Comparison.yields_to(self, other: Trial) -> Bool {
 
 // Whether adding explains the logarithm's outliers, as when just one month adds an amount.
 fn Comparison.spoils_cells(self) -> Bool {
-  @odd_in_logs.size >= least_odd_cells and is_halved(@odd_in_logs, @logs.errors, @errors)
+  @odd_in_logs.size >= least_odd_cells and is_halved(@odd_in_logs, @logs.errors, @sums.errors)
 }
 
 fn is_halved(cells: [Size], before: [F64], after: [F64]) -> Bool {
@@ -73,13 +87,13 @@ fn Comparison.explains_outliers(self) -> Bool {
   if @odd_in_sums.size < 2 or not @clears_outliers() { return false }
   var worst = @odd_in_sums
   if worst.size < least_odd_cells {
-    next =
-      @cells.filter(cell => not worst.has(cell)).max_by(cell => @errors[cell]) else return false
-    if @rounding.could_leave_with_noise(@errors[next]) { return false }
+    next = @cells.filter(cell => not worst.has(cell)).max_by(cell => @sums.errors[cell])
+      else return false
+    if @sums.rounding.could_leave_with_noise(@sums.errors[next]) { return false }
     worst.push(next)
   }
 
-  is_halved(worst, @errors, @logs.errors)
+  is_halved(worst, @sums.errors, @logs.errors)
 }
 
 fn Comparison.has_growing_scatter(self) -> Bool {
@@ -104,14 +118,14 @@ fn Comparison.grows_across(self, by_size: [Size], count: Size) -> Bool {
 fn growth_beyond_luck(count: Size) -> F64 { 1.5 + 50.0 / F64(count) }
 
 fn Comparison.scatter(self, cells: [Size]) -> F64 {
-  max(trimmed_mean(cells.map(cell => @errors[cell])), @rounding.margin())
+  max(trimmed_mean(cells.map(cell => @sums.errors[cell])), @sums.rounding.margin())
 }
 
 // The same on the logarithm, as a fraction of the figures.
 fn Comparison.relative_scatter(self, cells: [Size]) -> F64 {
   max(
     @mean_fraction(cells, @logs.errors),
-    @rounding.margin() / median_at(cells, @logs.fitted_sizes),
+    @sums.rounding.margin() / median_at(cells, @logs.fitted_sizes),
   )
 }
 
