@@ -1,4 +1,5 @@
-// The package's promises, stated in terms of the calls that a user makes.
+// The package's promises, stated in terms of the calls that a user makes. Those that are only
+// proved of one step inside it, such as applying the limits, are beside that step in src/.
 
 import ./oddities {
   Cutoff, Fit, Forecast, Hole, Options, Report, Scale, Scaling, Table, polish, report, rescale,
@@ -13,6 +14,7 @@ import ./src/links { are_linked, is_left_out }
 import ./src/model { Outlook }
 import ./src/scale as scales { has_cells, is_on_scale, kept_cells }
 import ./src/value { Value }
+import ./src/verdicts { limits_are_fair }
 
 // A whole-number table's parts add up exactly. This holds for any `max_sweeps`, and so after every
 // sweep.
@@ -380,24 +382,6 @@ spec fn is_beyond<N: Value>(figure: N, floor: N?, ceiling: N?) -> Bool {
   floor is some(low) and figure.is_below(low) or ceiling is some(high) and high.is_below(figure)
 }
 
-// Limits never leave a cell odd for being just what's expected, and only change the verdict on a
-// cell that's right at one of them.
-fn moves_a_cell<N: Value>(limits: Limits<N>, outlook: Outlook<N>, value: N) -> Outlook<N> {
-  claim if expects_ordinary(outlook) { expects_ordinary(result) }
-
-  // A NaN isn't equal to itself. Tables and limits refuse one.
-  spec numbers = (value, limits.floor, limits.ceiling, outlook.range)
-  claim if numbers == numbers and result.range?.has(value) != outlook.range?.has(value) {
-    limits.floor == value or limits.ceiling == value
-  }
-
-  limits.for_cell(outlook, value)
-}
-
-spec fn expects_ordinary<N: Value>(outlook: Outlook<N>) -> Bool {
-  if outlook.expected is :value(figure) and outlook.range is some(range) { range.has(figure) }
-}
-
 // A generic function is only proved for the types that it's called with. Any arguments will do.
 pub fn call_with_both_types(whole: Fit<Int>, floats: Fit<F64>) {
   call_with(whole)
@@ -420,7 +404,7 @@ fn call_with<N: Value>(fit: Fit<N>) {
   _ = expects_only_linked_cells(found)
   _ = all_forecasts(found)
   _ = keeps_holes_within<N>(fit.table, fit.options, 3.5, :advised, none, none, ["a", "b"])
-  _ = moves_a_cell(Limits<N>.new(none, none), Outlook<N> { expected: :disconnected }, N.zero())
+  _ = limits_are_fair(Outlook<N> { expected: :disconnected }, N.zero(), Limits<N>.new(none, none))
   _ = found.cell(["a", "b"])
   _ = trusts_no_link_off_scale(found, Set(), ["a", "b"])
 }

@@ -58,7 +58,7 @@ fn Forecaster.forecast_hole(self, take labels: List<Text>) -> Forecast<N> fails 
   }
 
   outlook = @report.model.outlook_for_gap(labels, @slack, is_rounded: true)
-  Outlook { expected, range } = @report.limits.for_hole(outlook)
+  Outlook { expected, range } = @report.limits.clamp_outlook(outlook)
   Forecast { labels, expected, range }
 }
 

@@ -56,7 +56,8 @@ pub fn Limits.clamp(self, figure: N) -> N {
   figure
 }
 
-pub fn Limits.for_hole(self, outlook: Outlook<N>) -> Outlook<N> {
+// Moves the expected value and the ends of the range, whether they're a hole's or a cell's.
+pub fn Limits.clamp_outlook(self, outlook: Outlook<N>) -> Outlook<N> {
   claim @contain(result.expected, result.range)
   claim if @are_absent() { identical(result, outlook) }
 
@@ -68,19 +69,6 @@ pub fn Limits.for_hole(self, outlook: Outlook<N>) -> Outlook<N> {
     },
     range: outlook.range.map(range => @clamp_ends(range)),
   }
-}
-
-// A cell is odd just when it's outside its range. An odd one that the moved range takes in becomes
-// ordinary. An ordinary one stays so even if it's beyond a limit, and its range reaches out to it.
-pub fn Limits.for_cell(self, outlook: Outlook<N>, value: N) -> Outlook<N> {
-  claim (result.range is none) == (outlook.range is none)
-  claim if outlook.range?.has(value) == true { result.range?.has(value) == true }
-  claim if result.expected is :value(figure) { @allow(figure) }
-  claim if @are_absent() { identical(result, outlook) }
-
-  moved = @for_hole(outlook)
-  (some(before), some(after)) = (outlook.range, moved.range) else return moved
-  if before.has(value) { Outlook { ..moved, range: after.including(value) } } else { moved }
 }
 
 // An open end becomes the limit on its side, if there's one.
