@@ -129,12 +129,8 @@ pub fn Model.odd_cells(self, cutoff: Cutoff) -> List<Size> {
 
   match @basis {
     :unscaled(sums) => sums.odd_cells(cutoff)
-    :scaled(table, _, scaled) => {
-      var kept = List<Size>()
-      for cell in 0..table.values.size {
-        if not @is_off_scale(cell) { kept.push(cell) }
-      }
-
+    :scaled(table, scale, scaled) => {
+      kept = scale.cells_on_it(table.values)
       scaled.odd_cells(cutoff).map(cell => kept[cell])
     }
   }

@@ -40,8 +40,8 @@ fn ByHand.back(self, scaled: F64) -> F64? {
   scale.undo(scaled) else if scaled.abs() <= @fit.noise { scale.undo(0.0) } else { none }
 }
 
-// Today's rules, for a value that takes the place of a cell with this fitted value. `stretch` moves
-// their limits, to allow for a float's last digits.
+// The rules for outliers, for a value that takes the place of a cell with this fitted value.
+// `stretch` moves their limits, to allow for a float's last digits.
 fn ByHand.is_ordinary(self, value: F64, fitted: F64, stretch: F64) -> Bool {
   spread = @fit.spread() else panic("there's no spread")
   noise = max(@fit.noise, decimals.half_unit(@fit.table.values))
@@ -238,8 +238,8 @@ fn Trimmer.range(self, range: Range<N>?) -> Range<N>? {
 
 // It's trimmed like any other, but still reaches an ordinary cell that's beyond a limit.
 fn Trimmer.cell_range(self, cell: ReportCell<N>) -> Range<N>? {
-  (today, trimmed, value) = (try cell.range, try @range(cell.range), cell.value)
-  if not today.has(value) { return trimmed }
+  (unlimited, trimmed, value) = (try cell.range, try @range(cell.range), cell.value)
+  if not unlimited.has(value) { return trimmed }
   if @floor is some(floor) and value.is_below(floor) { return Range { ..trimmed, low: value } }
   if @ceiling is some(top) and top.is_below(value) { return Range { ..trimmed, high: value } }
   trimmed
@@ -251,15 +251,15 @@ fn Trimmer.cell(self, cell: ReportCell<N>) -> ReportCell<N> fails Overflow {
   ReportCell { ..cell, expected, difference, range: @cell_range(cell) }
 }
 
-fn check_trimmed_labels<N: Value>(found: Report<N>, today: Report<N>, trimmer: Trimmer<N>) {
-  overall = today.overall() catch _ {
+fn check_trimmed_labels<N: Value>(found: Report<N>, unlimited: Report<N>, trimmer: Trimmer<N>) {
+  overall = unlimited.overall() catch _ {
     expect found.overall() fails Overflow {}
     return
   }
 
   expect found.overall() == overall.map(figure => trimmer.figure(figure))
-  for axis in today.table().axes {
-    labels = today.labels(axis) catch _ {
+  for axis in unlimited.table().axes {
+    labels = unlimited.labels(axis) catch _ {
       expect found.labels(axis) fails Overflow {}
       continue
     }
@@ -279,30 +279,30 @@ fn check_limits<N: Value>(
   ceiling: N?,
 ) {
   trimmer = Trimmer { floor, ceiling }
-  (today, cells) = {
-    unlimited = report(table, cutoff: cutoff, scaling: scaling)
-    (unlimited, unlimited.cells().map(cell => trimmer.cell(cell)))
+  (unlimited, cells) = {
+    untrimmed = report(table, cutoff: cutoff, scaling: scaling)
+    (untrimmed, untrimmed.cells().map(cell => trimmer.cell(cell)))
   } catch _ {
     expect report(table, Options {}, cutoff, scaling, floor, ceiling) fails _
     return
   }
 
   found = report(table, Options {}, cutoff, scaling, floor, ceiling)
-  expect found.scale == today.scale and found.stop == today.stop and found.cells() == cells
-  expect found.holes().list() == today.holes().map(hole => Forecast {
+  expect found.scale == unlimited.scale and found.stop == unlimited.stop and found.cells() == cells
+  expect found.holes().list() == unlimited.holes().map(hole => Forecast {
     ..hole,
     expected: trimmer.expected(hole.expected),
     range: trimmer.range(hole.range),
   })
 
-  odd = today.outliers()
+  odd = unlimited.outliers()
     .filter(cell => not (trimmer.range(cell.range)?.has(cell.value) else false))
     .filter_map(cell => found.cell(cell.labels))
   off_scale = cells.filter(cell => cell.is_off_scale and odd.has(cell))
   expect found.outliers().filter(cell => not cell.is_off_scale)
     == odd.filter(cell => not cell.is_off_scale)
   expect found.outliers().size == odd.size and off_scale.all(cell => found.outliers().has(cell))
-  check_trimmed_labels(found, today, trimmer)
+  check_trimmed_labels(found, unlimited, trimmer)
   check_rules(found, table)
 
   forecaster = found.forecaster()

@@ -42,6 +42,19 @@ pub fn Scale.apply(self, value: F64) -> F64? {
   if_finite(@apply_to_size(x))
 }
 
+// The numbers of the cells that have a place on this scale. A rescaled table has them in this
+// order.
+internal fn Scale.cells_on_it<N: Value>(self, values: [N]) -> List<Size> {
+  claim every cell in result { cell < values.size and is_on_scale(values[cell], self) }
+
+  var cells = List<Size>()
+  for cell, value in values {
+    if @apply(value.to_float()) is not none { cells.push(cell) }
+  }
+
+  cells
+}
+
 // Where the end of a range falls on this scale, which may be at an infinity. An end of the wrong
 // sign falls where 0 does.
 internal fn Scale.apply_to_end(self, end: F64) -> F64 {

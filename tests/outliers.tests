@@ -67,8 +67,8 @@ test "one wild cell in a table that otherwise adds up is the only outlier" (seed
   error = rng.between(10, 1_000_000_000) * if rng.chance(0.5) { 1 } else { -1 }
   values[row][column] += error
 
-  // Only floats give back the error itself. A whole-number sweep can't move a median of one half.
-  expect polish(of_rows(values)).outliers().map(cell => cell.labels) == [names([row, column])]
+  expect polish(of_rows(values)).outliers().map(cell => (cell.labels, cell.leftover))
+    == [(names([row, column]), error)]
   found = polish(of_rows(values.map(line => line.map(value => F64(value))))).outliers()
   expect found.map(cell => cell.labels) == [names([row, column])]
   expect (found[0].leftover - F64(error)).abs() < 1e-6

@@ -80,9 +80,7 @@ fn trial_on<N: Value>(scale: Scale, original: Fit<N>, typical: F64) -> Frozen<Tr
 
   // A cell that's off the scale counts as missed, so a stray zero is forgiven, and many aren't.
   values = original.table.values.map(value => value.to_float())
-  kept = List
-    .filled_by(values.size, cell => Size(cell))
-    .filter(cell => scale.apply(values[cell]) is not none)
+  kept = scale.cells_on_it(values)
   var errors = List.filled(values.size, F64.infinity()), exact_cells = 0
   var fitted_sizes = List.filled(values.size, 0.0)
   for at, cell in kept {
