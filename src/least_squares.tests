@@ -1,4 +1,5 @@
-import ../tests/samples { Drawn, FewAxes, FewLabels, of_drawn, of_rows }
+import ../tests/helpers/draws { Drawn, FewAxes, FewLabels, of_drawn }
+import ../tests/helpers/tables { of_rows }
 
 test "a cell's weight is its share in the mean" {
   layout = of_rows<Int>([[0, 0], [0, 0]]).layout

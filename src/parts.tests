@@ -1,4 +1,4 @@
-import ../tests/samples { of_rows }
+import ../tests/helpers/tables { of_rows }
 
 test "a sweep of the rows, and then one of the columns" {
   table = of_rows<Int>([[1, 2, 6], [11, 15, 19], [20, 24, 99]])

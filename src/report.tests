@@ -3,8 +3,8 @@
 
 import random { Rng }
 import ../oddities { Fit, Forecast, polish, report, rescale_lossy }
-import ../tests/known { Place, grid }
-import ../tests/samples { Drawn, FewAxes, of_cells, of_drawn, sign_of }
+import ../tests/helpers/draws { Drawn, FewAxes, of_drawn }
+import ../tests/helpers/tables { Place, grid, of_cells, sign_of }
 import ./decimals
 
 // Figures that roughly add up on a scale, in no order, with holes, zeros, wrong signs and wild

@@ -1,4 +1,4 @@
-import ../tests/samples { of_rows, sign_of }
+import ../tests/helpers/tables { of_rows, sign_of }
 
 test "each scale's value for 4, or for -4" {
   (positive, negative) = (Scale.all[..5], Scale.all[5..])

@@ -1,7 +1,7 @@
 import random
 import ../oddities { polish }
-import ../tests/known { exact_rank }
-import ../tests/samples { empty_table, names }
+import ../tests/helpers/rank { exact_rank }
+import ../tests/helpers/tables { empty_table, names }
 
 test "a place is determined just when observing it would add nothing to the rank" (seed: u64) {
   var rng = random.new(seed)

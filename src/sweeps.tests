@@ -1,4 +1,5 @@
-import ../tests/samples { FewAxes, FewLabels, Drawn, of_cells, of_drawn }
+import ../tests/helpers/draws { Drawn, FewAxes, FewLabels, of_drawn }
+import ../tests/helpers/tables { of_cells }
 import ./table { Table }
 
 test "a cycle of any length is found, within three times the rounds that it takes to close" {

@@ -1,8 +1,8 @@
 import random
 import ../oddities { Overflow, Scale, polish, rescale }
 import ../src/value { largest_size }
-import ./known { any_truth, filled, grid }
-import ./samples { Drawn, FewAxes, as_floats, empty_table, names, of_drawn, of_rows, sign_of }
+import ./helpers/draws { Drawn, FewAxes, any_truth, of_drawn }
+import ./helpers/tables { as_floats, empty_table, filled, grid, names, of_rows, sign_of }
 
 const rows: List<Int> = [2, 3, 5, 8, 13]
 const columns: List<Int> = [10, 20, 30, 50, 90]

@@ -1,20 +1,11 @@
 // Counts that are products, rounded to whole numbers. Labels count from 0.
 
 import ../oddities { Fit, Scale, polish, rescale }
-import ./samples { names, of_rows }
-
-pub fn counts() -> List<List<Int>> {
-  [
-    [3, 4, 6, 7, 10],
-    [17, 22, 28, 37, 50],
-    [86, 109, 141, 182, 250],
-    [432, 548, 704, 911, 1252],
-    [958, 1217, 1562, 2022, 2778],
-  ]
-}
+import ./helpers/examples
+import ./helpers/tables { names, of_rows }
 
 fn logs_with(row: Int, column: Int, typed: Int) -> Fit<F64> {
-  var rows = counts()
+  var rows = examples.counts()
   rows[row][column] = typed
   polish(rescale(of_rows(rows), :logarithm))
 }
@@ -27,11 +18,11 @@ fn odd_counts(logs: Fit<F64>, cutoff: F64 = 3.5) -> List<(List<Text>, F64?)> {
 }
 
 test "rounded counts call for logarithms, on which none is odd" {
-  whole = of_rows(counts())
+  whole = of_rows(examples.counts())
   expect polish(whole).advice()?.scale == :logarithm
   expect polish(rescale(whole, :logarithm)).outliers().is_empty()
 
-  hundredths = of_rows(counts().map(row => row.map(count => F64(count) / 100.0)))
+  hundredths = of_rows(examples.counts().map(row => row.map(count => F64(count) / 100.0)))
   expect polish(hundredths).advice()?.scale == :logarithm
   expect polish(rescale(hundredths, :logarithm)).outliers().is_empty()
 }

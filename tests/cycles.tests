@@ -2,8 +2,7 @@
 // rest.
 
 import ../oddities { Fit, Options, Table, polish }
-import ./known { grid }
-import ./samples { of_cells }
+import ./helpers/tables { grid, of_cells }
 
 // The figures are in tenths, with the last axis changing fastest. A hole is written as _.
 fn of_tenths(sides: [Int], figures: Str) -> Table<F64> {

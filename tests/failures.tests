@@ -1,5 +1,5 @@
 import ../oddities { EmptyTable, OffScale, Overflow, TableError, polish, rescale_lossy }
-import ./samples { of_rows }
+import ./helpers/tables { of_rows }
 
 test "each failure says what's wrong" {
   errors: List<TableError> = [

@@ -1,31 +1,12 @@
 // Tables with no holes, made from known effects. They're whole numbers, unless a test says not.
 
-import random { Rng }
+import random
 import ../oddities { Fit, Options, polish }
 import ../src/value { Value }
-import ./known { Place, Truth, any_truth, filled, grid, largest_leftover }
-import ./samples { is_ordinary, names, of_cells }
-
-// Up to six axes, each of whose labels has at least this many cells. The cells come in any order.
-fn full_layout(edit rng: Rng, least_cells: Int) -> List<Place> {
-  loop {
-    axis_count = rng.between(2, 6)
-    sides = List.filled_by(axis_count, _ => rng.between(1, if axis_count <= 3 { 6 } else { 3 }))
-    var places = grid(sides)
-    rng.shuffle(edit places)
-    if sides.all(side => places.size / side >= least_cells) { return places }
-  }
-}
-
-// The effects may be small or large beside the overall value.
-fn any_amounts(edit rng: Rng, places: [Place]) -> Truth {
-  low = rng.between(-1, 3) * 10.pow(rng.between(0, if rng.chance(0.8) { 3 } else { 17 }))
-  any_truth(edit rng, places[0].size, low, low + 10.pow(rng.between(0, 3)))
-}
-
-fn any_sign(edit rng: Rng) -> Int {
-  if rng.chance(0.5) { 1 } else { -1 }
-}
+import ./helpers/answers { is_ordinary, largest_leftover }
+import ./helpers/draws { any_amounts, any_sign, any_truth }
+import ./helpers/layouts { full_layout }
+import ./helpers/tables { Place, filled, grid, names, of_cells }
 
 test "a table that adds up has nothing left over, no outliers and no advice" (seed: u64) {
   var rng = random.new(seed)

@@ -2,7 +2,8 @@
 
 import ../oddities { Fit, Scale, Table, polish, rescale }
 import ../src/value { Value }
-import ./samples { as_floats, empty_table, hole_error, is_ordinary, names, sign_of }
+import ./helpers/answers { hole_error, is_ordinary }
+import ./helpers/tables { as_floats, empty_table, names, sign_of }
 
 fn sales(branches: Int, months: Int, figure: fn(Int, Int) -> Int?) -> Table<Int> {
   var table = empty_table<Int>(2)

@@ -1,8 +1,7 @@
 import ../oddities { Hole, Overflow, Table, polish }
-import ./samples {
-  Drawn, FewAxes, FewLabels, empty_table, hole_error, is_ordinary, names, of_cells, of_drawn,
-  of_rows,
-}
+import ./helpers/answers { hole_error, is_ordinary }
+import ./helpers/draws { Drawn, FewAxes, FewLabels, of_drawn }
+import ./helpers/tables { empty_table, names, of_cells, of_rows }
 
 test "a hole gets the overall value plus its labels' effects" {
   fit = polish(of_rows<Int>([[10, 12, 17], [20, 22, 27], [40, 42]]))

@@ -1,9 +1,8 @@
 // A ledger that records costs as negative. Labels count from 0.
 
 import ../oddities { Fit, OffScale, Scale, Table, polish, rescale, rescale_lossy }
-import ./counts { counts }
-import ./known { filled, grid }
-import ./samples { names, of_rows }
+import ./helpers/examples
+import ./helpers/tables { filled, grid, names, of_rows }
 
 const costs: List<Int> = [-10, -20, -50, -200]
 const factors: List<Int> = [1, 2, 3, 5, 8]
@@ -49,7 +48,7 @@ test "a gain among the losses doesn't change the advice, and has no place on the
 }
 
 test "rounded losses call for logarithms, on which none is odd" {
-  table = of_rows(counts().map(row => row.map(count => -count)))
+  table = of_rows(examples.counts().map(row => row.map(count => -count)))
   expect polish(table).advice()?.scale == logarithm
   expect polish(rescale(table, logarithm)).outliers().is_empty()
 }

@@ -3,10 +3,10 @@
 import random
 import ../oddities { Table, polish, report }
 import ../src/value { Value }
-import ./forms { Form, any_form, summary }
-import ./known { Place, Truth, any_truth, filled, grid }
-import ./ledgers { cell_at, ledger }
-import ./samples { names, of_cells }
+import ./helpers/answers { cell_at }
+import ./helpers/draws { Truth, any_truth }
+import ./helpers/forms { Form, any_form, summary }
+import ./helpers/tables { Place, filled, grid, ledger, names, of_cells }
 
 test "a zero in a rounded sum brings no advice, and is the only outlier" {
   found = summary(

@@ -1,8 +1,7 @@
 // Tables with axes that follow from others, as a branch's manager and town follow from the branch.
 
 import ../oddities { polish }
-import ./known { Place, filled, grid }
-import ./samples { as_floats, names }
+import ./helpers/tables { Place, as_floats, filled, grid, names }
 
 // The axes are the branch, the month, the manager and the town.
 fn quarter_of_sales() -> List<Place> { grid([10, 3]).map(place => place + [place[0], place[0]]) }

@@ -1,6 +1,6 @@
 import random
 import ../oddities { polish }
-import ./samples { names, of_cells, of_rows }
+import ./helpers/tables { names, of_cells, of_rows }
 
 test "outliers come largest first, whichever way they point" {
   fit = polish(of_rows<Int>([

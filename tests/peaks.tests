@@ -3,9 +3,9 @@
 import random { Rng }
 import ../oddities { Table, report }
 import ../src/value { Value }
-import ./forms { Form, any_form, between, summary }
-import ./known { filled, grid }
-import ./ledgers { ledger }
+import ./helpers/draws { between }
+import ./helpers/forms { Form, any_form, summary }
+import ./helpers/tables { filled, grid, ledger }
 
 test "sales that double in December and vary by 2% get the logarithm, with or without a hole" {
   (last, figure) = each((some(2750), 2696), (none, 2694))

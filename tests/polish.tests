@@ -1,8 +1,8 @@
 import random
-import ../oddities { Effect, EmptyTable, Fit, Options, Overflow, Table, polish }
+import ../oddities { EmptyTable, Fit, Options, Overflow, Table, polish }
 import ../src/refitting { refitted }
-import ./known { Place, any_truth, filled, grid }
-import ./samples { Drawn, FewAxes, FewLabels, empty_table, names, of_drawn, of_rows, place_of }
+import ./helpers/draws { Drawn, FewAxes, FewLabels, any_truth, of_drawn }
+import ./helpers/tables { Place, empty_table, filled, grid, names, of_rows, place_of }
 
 // The example in R's help for medpolish: deaths of sport parachutists, by jumps made and by year.
 test "the parachutists' table splits as it does in R" {

@@ -1,8 +1,8 @@
 // Floats that were rounded. A price is an item's plus an extra's, with tax, rounded to the cent.
 
 import ../oddities { polish }
-import ./known { filled, grid }
-import ./samples { is_ordinary, names, of_rows }
+import ./helpers/answers { is_ordinary }
+import ./helpers/tables { filled, grid, names, of_rows }
 
 fn prices() -> List<List<F64>> {
   [

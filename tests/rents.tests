@@ -1,8 +1,9 @@
 // Whole-number tables with no holes. A rent is a building's amount, plus a floor's, plus a view's.
 
 import ../oddities { polish }
-import ./known { Place, Truth, filled, grid, largest_leftover }
-import ./samples { is_ordinary, names, of_rows }
+import ./helpers/answers { is_ordinary, largest_leftover }
+import ./helpers/draws { Truth }
+import ./helpers/tables { Place, filled, grid, names, of_rows }
 
 test "rents that add up have nothing left over, and need no other scale" {
   rents = Truth { effects: [[1000, 1010, 1020], [0, 5], [0, 15]] }

@@ -1,9 +1,9 @@
 // The scale that a report uses, and what it expects of each cell.
 
 import ../oddities { EmptyTable, Options, Overflow, Report, Scale, polish, report }
-import ./known { grid }
-import ./ledgers { cell_at, ledger }
-import ./samples { names, of_cells, sign_of }
+import ./helpers/answers { cell_at }
+import ./helpers/examples
+import ./helpers/tables { grid, ledger, names, of_cells, sign_of }
 
 fn expects(found: Report<Int>, row: Int, column: Int, figure: Int, difference: Int) -> Bool {
   cell = cell_at(found, row, column)
@@ -15,26 +15,26 @@ fn off_scale(found: Report<Int>) -> List<List<Text>> {
 }
 
 test "the advice is followed, unless I name a scale or ask for none" {
-  found = report(ledgers.sales())
+  found = report(examples.sales())
   expect found.scale == :logarithm and found.stop is :settled
   expect expects(found, 2, 3, 150, 1370)
-  expect report(ledgers.sales(), scaling: :named(:square)).scale == :square
-  expect report(ledgers.sales(), scaling: :unscaled).scale is none
+  expect report(examples.sales(), scaling: :named(:square)).scale == :square
+  expect report(examples.sales(), scaling: :unscaled).scale is none
 }
 
 test "a table with no advice is fitted as it is" {
-  found = report(ledgers.sums())
+  found = report(examples.sums())
   expect found.scale is none and expects(found, 2, 3, 27, 243)
 }
 
 test "the options apply on the scale too" {
   options = Options { max_sweeps: 1 }
-  found = report(ledgers.sales(), options, scaling: each(:advised, :named(:logarithm), :unscaled))
+  found = report(examples.sales(), options, scaling: each(:advised, :named(:logarithm), :unscaled))
   expect found.stop is :sweep_limit
 }
 
 test "cells that are off the scale are kept, and get an expected value" {
-  found = report(ledgers.sales_with_bad_tills())
+  found = report(examples.sales_with_bad_tills())
   expect found.scale == :logarithm and found.cells().size == 29
   expect off_scale(found) == [names([3, 4]), names([4, 2])]
   expect expects(found, 4, 2, 890, -1774)
@@ -43,19 +43,19 @@ test "cells that are off the scale are kept, and get an expected value" {
 }
 
 test "a small count of 0 is off the logarithm" {
-  found = report(ledgers.counts_with_a_zero())
+  found = report(examples.counts_with_a_zero())
   expect found.scale == :logarithm and off_scale(found) == [names([1, 1])]
   expect expects(found, 1, 1, 1, -1)
 }
 
 test "a gain is off the scale of losses" {
-  found = report(ledgers.losses_with_a_gain())
+  found = report(examples.losses_with_a_gain())
   expect found.scale == :logarithm_for_negatives and off_scale(found) == [names([1, 1])]
   expect expects(found, 1, 1, -10, 20)
 }
 
 test "cells that are off the scale connect nothing" {
-  cells = report(ledgers.blocks_and_zeros(), scaling: :named(:logarithm)).cells()
+  cells = report(examples.blocks_and_zeros(), scaling: :named(:logarithm)).cells()
   expect cells.map(cell => cell.value) == [10, 20, 0, 30, 60, 5, 10, 20, 40, 0, 0, 0]
   for cell in cells {
     is_zero = cell.value == 0
@@ -75,7 +75,7 @@ test "a table with no cell on the scale fails as an empty one does" {
 }
 
 test "one cell is found by its labels" {
-  found = report(ledgers.sales_with_bad_tills())
+  found = report(examples.sales_with_bad_tills())
   expect found.cells().all(cell => found.cell(cell.labels) == cell)
   expect found.cell(names([4, 5])) is none
   expect found.cell(names([6, 1])) fails :unknown_label("0", "6")
@@ -105,7 +105,7 @@ test "a half is rounded away from zero, whatever its last digits" {
 }
 
 test "large whole numbers come back as they were" {
-  found = report(ledgers.far_apart(), scaling: :named(:logarithm))
+  found = report(examples.far_apart(), scaling: :named(:logarithm))
   expect found.cells().map(cell => cell.difference) == [0, 0, 0]
 }
 

@@ -1,38 +1,39 @@
 // The holes that a report lists, and what it expects of them.
 
 import ../oddities { Expected, Overflow, Report, polish, report, rescale_lossy }
-import ./ledgers { forecast_at, ledger }
-import ./samples { empty_table, names, of_cells }
+import ./helpers/answers { forecast_at }
+import ./helpers/examples
+import ./helpers/tables { empty_table, ledger, names, of_cells }
 
 fn holes(found: Report<Int>) -> List<(List<Text>, Expected<Int>)> {
   found.holes().map(hole => (hole.labels, hole.expected))
 }
 
 test "a hole is expected in my own units" {
-  expect holes(report(ledgers.sales())) == [(names([4, 5]), :value(1999))]
-  expect holes(report(ledgers.sales(), scaling: :unscaled)) == [(names([4, 5]), :value(1309))]
-  expect holes(report(ledgers.losses_with_a_gain())) == [(names([4, 5]), :value(-1600))]
-  expect holes(report(ledgers.sums())) == [(names([4, 4]), :value(45))]
+  expect holes(report(examples.sales())) == [(names([4, 5]), :value(1999))]
+  expect holes(report(examples.sales(), scaling: :unscaled)) == [(names([4, 5]), :value(1309))]
+  expect holes(report(examples.losses_with_a_gain())) == [(names([4, 5]), :value(-1600))]
+  expect holes(report(examples.sums())) == [(names([4, 4]), :value(45))]
   expect holes(report(ledger<Int>([[2, 6], [10, none]]), scaling: :named(:logarithm)))
     == [(names([2, 2]), :value(30))]
 }
 
 test "a cell that's off the scale isn't a hole, as it is by hand" {
-  table = ledgers.sales_with_bad_tills()
+  table = examples.sales_with_bad_tills()
   expect holes(report(table)) == [(names([4, 5]), :value(2011))]
   expect polish(rescale_lossy(table, :logarithm)).holes().count() == 3
-  expect holes(report(ledgers.counts_with_a_zero())).is_empty()
+  expect holes(report(examples.counts_with_a_zero())).is_empty()
 }
 
 test "holes that only cells off the scale would link are disconnected" {
-  table = ledgers.blocks_and_zeros()
+  table = examples.blocks_and_zeros()
   listed = holes(report(table, scaling: :named(:logarithm)))
   expect listed.size == 8 and listed.all(hole => hole.1 is :disconnected)
   expect listed.map(hole => hole.0) == polish(table).holes().map(hole => hole.labels)
 }
 
 test "a hole may have no way back" {
-  found = report(ledgers.squares(), scaling: :named(:square_root))
+  found = report(examples.squares(), scaling: :named(:square_root))
   expect holes(found) == [(names([1, 1]), :no_way_back)]
 }
 
@@ -45,7 +46,7 @@ test "a hole may be undetermined, on any scale" {
 }
 
 test "one cell or hole is asked about by its labels" {
-  found = report(ledgers.sales_with_bad_tills())
+  found = report(examples.sales_with_bad_tills())
   expect forecast_at(found, 4, 5).expected == :value(2011)
   expect forecast_at(found, 3, 4).expected == :value(395)
   expect forecast_at(found, 2, 3).expected == :value(150)
@@ -55,7 +56,7 @@ test "one cell or hole is asked about by its labels" {
 
 test "asking for a hole that's too large fails" {
   expect forecast_at(
-    report(ledgers.far_apart(), scaling: :named(:logarithm)),
+    report(examples.far_apart(), scaling: :named(:logarithm)),
     2,
     2,
   ) fails Overflow {}

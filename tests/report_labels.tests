@@ -1,44 +1,44 @@
 // A report's overall value, and its labels' typical values and factors.
 
 import ../oddities { Overflow, Report, ReportLabel, Scale, report }
-import ./ledgers { ledger }
-import ./samples { names }
+import ./helpers/examples
+import ./helpers/tables { ledger, names }
 
 fn factors(found: Report<Int>, axis: Str) -> List<Text> {
   found.labels(axis).filter_map(label => (try label.factor).to_fixed(2))
 }
 
 test "typical values are in my units, with factors on the logarithm" {
-  found = report(ledgers.sales())
+  found = report(examples.sales())
   expect found.overall() == 345
   expect found.labels("0").map(row => row.typical) == [700, 174, 345, 1387, 87]
   expect factors(found, "0")[3] == "4.02"
 }
 
 test "no other scale has factors" {
-  expect factors(report(ledgers.sales(), scaling: :unscaled), each("0", "1")).is_empty()
+  expect factors(report(examples.sales(), scaling: :unscaled), each("0", "1")).is_empty()
   scale = each(Scale.reciprocal, :reciprocal_root, :square_root, :square)
-  expect factors(report(ledgers.sales(), scaling: :named(scale)), "0").is_empty()
+  expect factors(report(examples.sales(), scaling: :named(scale)), "0").is_empty()
 }
 
 test "with no scale, a typical value is the overall value plus an effect" {
-  found = report(ledgers.sums())
+  found = report(examples.sums())
   expect found.overall() == 28 and found.labels("0")[3] == ReportLabel { label: "4", typical: 43 }
 }
 
 test "labels keep my table's order, though their first cell is off the scale" {
-  found = report(ledgers.counts_with_a_zero())
+  found = report(examples.counts_with_a_zero())
   expect found.labels("1").map(column => column.label) == names([1, 2, 3, 4, 5])
   expect factors(found, "1") == ["0.33", "0.67", "1.00", "1.67", "2.67"]
 }
 
 test "a larger loss has a larger factor" {
-  found = report(ledgers.losses_with_a_gain())
+  found = report(examples.losses_with_a_gain())
   expect found.labels("0")[3].typical == -600 and factors(found, "0")[3] == "6.32"
 }
 
 test "a label with no cell on the scale is listed with no figures" {
-  rows = report(ledgers.blocks_and_zeros(), scaling: :named(:logarithm)).labels("0")
+  rows = report(examples.blocks_and_zeros(), scaling: :named(:logarithm)).labels("0")
   expect rows.size == 5 and rows[4] == ReportLabel<Int> { label: "5" }
   expect rows[..4].all(row => row.typical is not none and row.factor is not none)
 }
@@ -61,4 +61,4 @@ test "a factor may overflow" {
   expect report(table, scaling: :named(:logarithm)).labels("0") fails Overflow {}
 }
 
-expect report(ledgers.sums()).labels("year") fails :unknown_axis("year")
+expect report(examples.sums()).labels("year") fails :unknown_axis("year")

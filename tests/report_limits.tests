@@ -4,12 +4,13 @@ import ../oddities {
   LimitError, Overflow, Range, Report, ReportCell, ReportLabel, Table, report, rescale,
 }
 import ../src/value { Value }
-import ./known { Place, Truth, filled, grid }
-import ./ledgers { cell_at, forecast_at, ledger }
-import ./samples { as_floats, names, of_cells }
+import ./helpers/answers { cell_at, forecast_at }
+import ./helpers/draws { Truth }
+import ./helpers/examples
+import ./helpers/tables { Place, as_floats, filled, grid, ledger, names, of_cells }
 
 fn shares_to_100() -> Report<F64> {
-  report(ledgers.shares(), scaling: :named(:logarithm), ceiling: 100.0)
+  report(examples.shares(), scaling: :named(:logarithm), ceiling: 100.0)
 }
 
 // Whether the table's only hole has these figures, both in the list and when it's asked for.
@@ -27,18 +28,18 @@ fn has_figures(cell: ReportCell<Int>, figure: Int, difference: Int, low: Int, hi
 }
 
 test "the floor may equal the ceiling, but can't be above it" {
-  expect report(ledgers.small_sums(), floor: 10, ceiling: 5) fails :floor_above_ceiling
-  expect report(ledgers.small_sums(), floor: 5, ceiling: 5).overall() == 5
+  expect report(examples.small_sums(), floor: 10, ceiling: 5) fails :floor_above_ceiling
+  expect report(examples.small_sums(), floor: 5, ceiling: 5).overall() == 5
 
   // These two are the same as floats.
   top = Int.max_value()
-  expect report(ledgers.small_sums(), floor: top, ceiling: top - 1) fails :floor_above_ceiling
+  expect report(examples.small_sums(), floor: top, ceiling: top - 1) fails :floor_above_ceiling
 }
 
 test "a limit has to be finite" {
   limit = each(0.0 / 0.0, F64.infinity(), -F64.infinity())
-  expect report(ledgers.shares(), floor: limit) fails :floor_not_finite
-  expect report(ledgers.shares(), ceiling: limit) fails :ceiling_not_finite
+  expect report(examples.shares(), floor: limit) fails :floor_not_finite
+  expect report(examples.shares(), ceiling: limit) fails :ceiling_not_finite
 }
 
 test "the error says what's wrong with the limits, even if the table is empty" {
@@ -52,20 +53,20 @@ test "the error says what's wrong with the limits, even if the table is empty" {
 
 test "the overall value is moved only if it's beyond a limit" {
   (floor, ceiling, overall) = each((0, 100, 90), (95, 100, 95), (0, 80, 80))
-  found = report(ledgers.pass_rates(), scaling: :unscaled, floor: floor, ceiling: ceiling)
+  found = report(examples.pass_rates(), scaling: :unscaled, floor: floor, ceiling: ceiling)
   expect found.overall() == overall
   expect shares_to_100().overall()?.to_fixed(2) == "42.43"
 }
 
 test "a typical value is moved, and its factor isn't" {
-  unlimited = report(ledgers.shares(), scaling: :named(:logarithm)).labels("0")[3]
+  unlimited = report(examples.shares(), scaling: :named(:logarithm)).labels("0")[3]
   expect unlimited.typical?.to_fixed(2) == "122.47"
   row = shares_to_100().labels("0")[3]
   expect row.typical == 100.0 and row.factor?.to_fixed(2) == "2.89"
 }
 
 test "limits leave the scale for losses, and the typical values between them" {
-  found = report(ledgers.losses(), floor: -1500, ceiling: 0)
+  found = report(examples.losses(), floor: -1500, ceiling: 0)
   expect found.scale == :logarithm_for_negatives
   row = found.labels("0")[3]
   expect row.typical == -600 and row.factor?.to_fixed(2) == "6.32"
@@ -84,18 +85,18 @@ test "a typical value that overflowed still does" {
 }
 
 test "a hole and its range are moved down to the ceiling" {
-  expect has_hole(report(ledgers.pass_rates(), scaling: :unscaled), 105, 100, 110)
-  found = report(ledgers.pass_rates(), scaling: :unscaled, floor: 0, ceiling: 100)
+  expect has_hole(report(examples.pass_rates(), scaling: :unscaled), 105, 100, 110)
+  found = report(examples.pass_rates(), scaling: :unscaled, floor: 0, ceiling: 100)
   expect has_hole(found, 100, 100, 100)
 }
 
 test "a hole and its range are moved up to the floor" {
-  expect has_hole(report(ledgers.faults(), scaling: :unscaled, floor: 0), 0, 0, 4)
+  expect has_hole(report(examples.faults(), scaling: :unscaled, floor: 0), 0, 0, 4)
 }
 
 test "a hole is moved even if the table adds up" {
-  expect has_hole(report(ledgers.small_sums()), -2, -3, -1)
-  found = report(ledgers.small_sums(), floor: 0)
+  expect has_hole(report(examples.small_sums()), -2, -3, -1)
+  found = report(examples.small_sums(), floor: 0)
   expect found.scale is none and has_hole(found, 0, 0, 0)
 }
 
@@ -103,7 +104,7 @@ test "holes are moved once they're back from the scale" {
   holes = shares_to_100().holes().map(hole => (hole.expected, hole.range))
   expect holes.size == 2
   expect holes.all(hole => hole.0 == :value(100.0) and hole.1 == Range { low: 100.0, high: 100.0 })
-  expect has_hole(report(ledgers.losses(), floor: -1500, ceiling: 0), -1500, -1500, -1500)
+  expect has_hole(report(examples.losses(), floor: -1500, ceiling: 0), -1500, -1500, -1500)
 }
 
 test "equal limits leave a hole just one value" {
@@ -113,19 +114,19 @@ test "equal limits leave a hole just one value" {
 
 test "an open end of a hole's range becomes the limit on that side" {
   (floor, ceiling) = (each(none, some(0)), each(none, some(9)))
-  found = report(ledgers.small_sums(), cutoff: F64.infinity(), floor: floor, ceiling: ceiling)
+  found = report(examples.small_sums(), cutoff: F64.infinity(), floor: floor, ceiling: ceiling)
   expect forecast_at(found, 1, 1).range == Range { low: floor, high: ceiling }
 }
 
 test "a hole that had no expected value or no range still has none" {
-  hole = forecast_at(report(ledgers.squares(), scaling: :named(:square_root), floor: 0), 1, 1)
+  hole = forecast_at(report(examples.squares(), scaling: :named(:square_root), floor: 0), 1, 1)
   expect hole.expected is :no_way_back and hole.range is none
 
   found = report(ledger<Int>([[2, 6], [10, none]]), scaling: :named(:logarithm), ceiling: 20)
   expect forecast_at(found, 2, 2).expected == :value(20) and forecast_at(found, 2, 2).range is none
   expect found.cells().all(cell => cell.range is none)
 
-  blocks = report(ledgers.blocks_and_zeros(), scaling: :named(:logarithm), floor: 5, ceiling: 5)
+  blocks = report(examples.blocks_and_zeros(), scaling: :named(:logarithm), floor: 5, ceiling: 5)
   expect blocks.holes().all(apart => apart.expected is :disconnected and apart.range is none)
 
   sparse = report(of_cells<Int>([([0, 0, 0], 2), ([0, 1, 1], 4)]), floor: 3, ceiling: 3)
@@ -133,18 +134,18 @@ test "a hole that had no expected value or no range still has none" {
 }
 
 test "a hole that overflowed still does" {
-  found = report(ledgers.far_apart(), scaling: :named(:logarithm), ceiling: 100)
+  found = report(examples.far_apart(), scaling: :named(:logarithm), ceiling: 100)
   expect found.holes().map(hole => hole.expected) == [:overflow]
   expect forecast_at(found, 2, 2) fails Overflow {}
 }
 
 test "limits on a table that I've rescaled are in its own figures" {
-  logs = rescale(ledgers.shares(), :logarithm)
+  logs = rescale(examples.shares(), :logarithm)
   expect forecast_at(report(logs, ceiling: 5.0), 4, 4).expected == :value(5.0)
 }
 
 test "a cell's difference is taken from its expected value as moved" {
-  found = report(ledgers.pass_rates(), scaling: :unscaled, floor: 0, ceiling: 100)
+  found = report(examples.pass_rates(), scaling: :unscaled, floor: 0, ceiling: 100)
   expect has_figures(cell_at(found, 4, 4), 100, 0, 97, 100)
   expect has_figures(cell_at(found, 3, 4), 98, 2, 93, 100)
   expect found.outliers().is_empty()
@@ -154,7 +155,7 @@ test "a cell's difference is taken from its expected value as moved" {
 }
 
 test "a floor trims a cell's range, and leaves the wild cell as it was" {
-  found = report(ledgers.faults(), scaling: :unscaled, floor: 0)
+  found = report(examples.faults(), scaling: :unscaled, floor: 0)
   expect has_figures(cell_at(found, 1, 1), 0, 0, 0, 5)
   expect found.outliers() == [cell_at(found, 3, 4)]
   expect has_figures(found.outliers()[0], 17, 43, 12, 22)
@@ -174,18 +175,18 @@ test "an open high end becomes the ceiling, and stays open with only a floor" {
 }
 
 test "a sound cell that's beyond a limit stays ordinary, and its range reaches out to it" {
-  found = report(ledgers.small_sums(), floor: 3, ceiling: 12)
+  found = report(examples.small_sums(), floor: 3, ceiling: 12)
   expect found.outliers().is_empty()
   expect has_figures(cell_at(found, 3, 3), 12, 4, 12, 16)
   expect has_figures(cell_at(found, 1, 2), 3, -2, 1, 3)
 
   // This zero is off the scale.
-  counts = report(ledgers.counts_with_a_zero(), floor: 1)
+  counts = report(examples.counts_with_a_zero(), floor: 1)
   expect counts.outliers().is_empty() and has_figures(cell_at(counts, 1, 1), 1, -1, 0, 2)
 }
 
 test "a wild cell that's beyond a limit stays odd, and its range stays within the limits" {
-  found = report(ledgers.faults(), scaling: :unscaled, floor: 0, ceiling: 21)
+  found = report(examples.faults(), scaling: :unscaled, floor: 0, ceiling: 21)
   expect found.outliers() == [cell_at(found, 3, 4)]
   expect has_figures(found.outliers()[0], 17, 43, 12, 21)
 }

@@ -2,35 +2,36 @@
 
 import ../oddities { Report, Scale, Scaling, polish, report, rescale_lossy }
 import ../src/value { Value }
-import ./ledgers { cell_at, ledger }
-import ./samples { names, place_of }
+import ./helpers/answers { cell_at }
+import ./helpers/examples
+import ./helpers/tables { ledger, names, place_of }
 
 fn odd<N: Value>(found: Report<N>) -> List<List<Int>> {
   found.outliers().map(cell => place_of(cell.labels))
 }
 
 test "a wild cell is the only outlier" {
-  found = report(ledgers.sales())
+  found = report(examples.sales())
   expect found.outliers() == [cell_at(found, 2, 3)]
-  expect odd(report(ledgers.sales(), scaling: :unscaled)) == [[2, 3], [4, 6]]
-  expect odd(report(ledgers.sums())) == [[2, 3]]
+  expect odd(report(examples.sales(), scaling: :unscaled)) == [[2, 3], [4, 6]]
+  expect odd(report(examples.sums())) == [[2, 3]]
 }
 
 test "cells that are off the scale come first, and aren't lost as they are by hand" {
-  table = ledgers.sales_with_bad_tills()
+  table = examples.sales_with_bad_tills()
   expect odd(report(table)) == [[4, 2], [3, 4], [2, 3]]
   by_hand = polish(rescale_lossy(table, :logarithm)).outliers()
   expect by_hand.map(cell => cell.labels) == [names([2, 3])]
-  expect odd(report(ledgers.losses_with_a_gain())) == [[1, 1]]
+  expect odd(report(examples.losses_with_a_gain())) == [[1, 1]]
 }
 
 test "a cell that's off the scale is ordinary within its range" {
-  expect odd(report(ledgers.counts_with_a_zero())).is_empty()
-  expect odd(report(ledgers.counts_with_a_zero(), cutoff: 1.0)) == [[1, 1]]
+  expect odd(report(examples.counts_with_a_zero())).is_empty()
+  expect odd(report(examples.counts_with_a_zero(), cutoff: 1.0)) == [[1, 1]]
 }
 
 test "a cell that's off the scale isn't odd if it has no range" {
-  table = each(ledgers.blocks_and_zeros(), ledger<Int>([[2, 6], [10, each(none, 0)]]))
+  table = each(examples.blocks_and_zeros(), ledger<Int>([[2, 6], [10, each(none, 0)]]))
   expect odd(report(table, scaling: :named(:logarithm))).is_empty()
 }
 

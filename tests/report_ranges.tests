@@ -2,8 +2,9 @@
 
 import ../oddities { Report, Scale, Scaling, report, rescale }
 import ../src/value { Value }
-import ./ledgers { cell_at, forecast_at, ledger }
-import ./samples { as_floats, names }
+import ./helpers/answers { cell_at, forecast_at }
+import ./helpers/examples
+import ./helpers/tables { as_floats, ledger, names }
 
 fn ends<N: Value>(found: Report<N>, row: Int, column: Int) -> (N?, N?) {
   range = forecast_at(found, row, column).range else panic("there's no range")
@@ -16,21 +17,21 @@ fn in_cents(found: Report<F64>, row: Int, column: Int) -> Text {
 }
 
 test "on the logarithm, cells and holes have ranges in my units" {
-  found = report(ledgers.sales())
+  found = report(examples.sales())
   expect ends(found, 2, 3) == (143, 157) and ends(found, 4, 5) == (1901, 2102)
   expect cell_at(found, 2, 3).range == forecast_at(found, 2, 3).range
   expect found.holes().list() == [forecast_at(found, 4, 5)]
-  expect ends(report(ledgers.sales_with_bad_tills()), 3, 4) == (377, 414)
+  expect ends(report(examples.sales_with_bad_tills()), 3, 4) == (377, 414)
 }
 
 test "with no scale, a range reaches as far each way" {
-  found = report(ledgers.sums())
+  found = report(examples.sums())
   expect ends(found, 2, 3) == (26, 28) and ends(found, 4, 4) == (44, 46)
-  expect in_cents(report(as_floats(ledgers.sums())), 2, 3) == "25.25 to 28.75"
+  expect in_cents(report(as_floats(examples.sums())), 2, 3) == "25.25 to 28.75"
 }
 
 test "rounding may take a range off the scale" {
-  table = ledgers.counts_with_a_zero()
+  table = examples.counts_with_a_zero()
   expect ends(report(table), 1, 1) == (0, 2)
   expect ends(report(table, cutoff: 1.0), 1, 1) == (1, 1)
 
@@ -40,9 +41,9 @@ test "rounding may take a range off the scale" {
 }
 
 test "losses have ranges too, which aren't rounded for floats" {
-  found = report(ledgers.losses_with_a_gain())
+  found = report(examples.losses_with_a_gain())
   expect ends(found, 1, 1) == (-11, -9) and ends(found, 4, 5) == (-1601, -1599)
-  expect in_cents(report(as_floats(ledgers.losses_with_a_gain())), 4, 5) == "-1601.75 to -1598.25"
+  expect in_cents(report(as_floats(examples.losses_with_a_gain())), 4, 5) == "-1601.75 to -1598.25"
 }
 
 test "a range on the reciprocal may have no limit" {
@@ -63,7 +64,7 @@ test "however wide it is on the logarithm, a range stops short of 0" {
 
 test "at an infinite cutoff, everything is ordinary" {
   scaling: Scaling = each(:unscaled, :named(each(Scale.all[..5])))
-  expect ends(report(ledgers.sales(), cutoff: F64.infinity(), scaling: scaling), 2, 3)
+  expect ends(report(examples.sales(), cutoff: F64.infinity(), scaling: scaling), 2, 3)
     == (none, none)
 }
 
@@ -87,10 +88,10 @@ test "there's no range without a spread" {
 }
 
 test "there's no range without an expected value" {
-  found = report(ledgers.blocks_and_zeros(), scaling: :named(:logarithm))
+  found = report(examples.blocks_and_zeros(), scaling: :named(:logarithm))
   expect found.cells().all(cell => (cell.range is none) == (cell.value == 0))
   expect found.holes().all(hole => hole.range is none)
-  expect forecast_at(report(ledgers.squares(), scaling: :named(:square_root)), 1, 1).range is none
+  expect forecast_at(report(examples.squares(), scaling: :named(:square_root)), 1, 1).range is none
 }
 
 test "a table that I've rescaled keeps the rounding of the first" {

@@ -4,8 +4,8 @@
 import random { Rng }
 import ../oddities { Fit, Scale, Table, polish, rescale, rescale_lossy }
 import ../src/value { Value }
-import ./known { Place, filled, grid }
-import ./samples { FewAxes, names, of_cells, of_rows, sign_of }
+import ./helpers/draws { FewAxes }
+import ./helpers/tables { Place, filled, grid, names, of_cells, of_rows, sign_of }
 
 // Whole numbers of up to 3,000 in size that add up on a scale, but for their rounding.
 fn rounded_figures(edit rng: Rng, scale: Scale, places: [Place]) -> List<(Place, Int)> {

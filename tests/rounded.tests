@@ -3,8 +3,9 @@
 import random
 import ../oddities { Scale, Table, polish, rescale }
 import ../src/value { Value }
-import ./known { any_truth, filled, grid, largest_leftover }
-import ./samples { FewAxes, names, of_cells }
+import ./helpers/answers { largest_leftover }
+import ./helpers/draws { FewAxes, any_truth }
+import ./helpers/tables { filled, grid, names, of_cells }
 
 type Places = Int where 0 <= it <= 6
 

@@ -3,9 +3,9 @@
 import random { Rng }
 import ../oddities { Scale, Table, polish }
 import ../src/value { Value }
-import ./forms { Form, any_form, between, summary }
-import ./known { filled, grid }
-import ./ledgers { ledger }
+import ./helpers/draws { between }
+import ./helpers/forms { Form, any_form, summary }
+import ./helpers/tables { filled, grid, ledger }
 
 fn branches(smallest_in_march: Int?) -> Table<Int> {
   ledger<Int>([

@@ -2,8 +2,7 @@
 
 import random
 import ../oddities { polish }
-import ./known { filled, grid }
-import ./samples { as_floats }
+import ./helpers/tables { as_floats, filled, grid }
 
 fn doubled_in_december(place: [Int]) -> Int {
   100 * (place[0] + 1) * if place[1] == 11 { 2 } else { 1 }

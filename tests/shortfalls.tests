@@ -2,8 +2,8 @@
 // be, but users are told to expect them.
 
 import ../oddities { Range, Report, Table, report }
-import ./ledgers { cell_at, forecast_at, ledger }
-import ./samples { place_of }
+import ./helpers/answers { cell_at, forecast_at }
+import ./helpers/tables { ledger, place_of }
 
 fn odd(found: Report<Int>) -> List<List<Int>> {
   found.outliers().map(cell => place_of(cell.labels))

@@ -2,8 +2,8 @@
 
 import ../oddities { Table, polish }
 import ../src/value { Value }
-import ./known { filled, grid, largest_leftover }
-import ./samples { of_rows }
+import ./helpers/answers { largest_leftover }
+import ./helpers/tables { filled, grid, of_rows }
 
 // Three axes, with a line for each label of the first. The last has two labels, and changes
 // fastest.

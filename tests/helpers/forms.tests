@@ -1,16 +1,13 @@
 // A table of whole gains in each form that the advice has to treat alike.
 
 import random { Rng }
-import ../oddities { Options, Scale, Table, polish, report }
-import ../src/value { Value }
-import ./known { Place }
-import ./samples { as_floats, of_cells, place_of }
+import ../../oddities { Scale, Table, report }
+import ../../src/value { Value }
+import ./tables { Place, as_floats, as_losses, place_of }
 
 pub type Form = whole | floats | whole_losses | float_losses
 
 pub fn any_form(edit rng: Rng) -> Form { Form.all[rng.below(Form.all.size)] }
-
-pub fn between(edit rng: Rng, low: F64, high: F64) -> F64 { low + (high - low) * rng.float() }
 
 // What a report says, with the signs of losses flipped back, and expected values rounded.
 pub data Summary { scale: Scale?, odd: List<Place>, expected: Map<Place, Int> }
@@ -22,11 +19,6 @@ pub fn summary(table: Table<Int>, form: Form) -> Summary {
     :whole_losses => summarize(as_losses(table), -1)
     :float_losses => summarize(as_floats(as_losses(table)), -1)
   }
-}
-
-fn as_losses(table: Table<Int>) -> Table<Int> {
-  cells = polish(table, Options { max_sweeps: 0 }).cells()
-  of_cells(cells.map(cell => (place_of(cell.labels), -cell.value)))
 }
 
 fn summarize<N: Value>(table: Table<N>, sign: Int) -> Summary {

@@ -1,28 +1,7 @@
-// The tables of the report's worked cases. Their labels count from 1.
+// The worked tables that several files of tests use.
 
-import ../oddities { Forecast, Report, ReportCell, Table }
-import ../src/value { Value }
-import ./samples { empty_table, names }
-
-// Adds the cells row by row. None is a hole.
-pub fn ledger<N: Value>(rows: [List<N?>]) -> Table<N> {
-  var table = empty_table<N>(2)
-  for row, values in rows {
-    for column, value in values {
-      if value is some(figure) { table.add(names([row + 1, column + 1]), figure) }
-    }
-  }
-
-  table
-}
-
-pub fn cell_at<N: Value>(found: Report<N>, row: Int, column: Int) -> ReportCell<N> {
-  found.cell(names([row, column])) else panic("it's a hole")
-}
-
-pub fn forecast_at<N: Value>(found: Report<N>, row: Int, column: Int) -> Forecast<N> {
-  found.forecaster().forecast(names([row, column]))
-}
+import ../../oddities { Table }
+import ./tables { ledger }
 
 fn sales_with(third_in_april: Int, fourth_in_february: Int) -> Table<Int> {
   ledger<Int>([
@@ -102,3 +81,14 @@ pub fn losses() -> Table<Int> {
 }
 
 pub fn far_apart() -> Table<Int> { ledger<Int>([[1, 10_000_000_000], [10_000_000_000, none]]) }
+
+// Products, rounded to whole numbers.
+pub fn counts() -> List<List<Int>> {
+  [
+    [3, 4, 6, 7, 10],
+    [17, 22, 28, 37, 50],
+    [86, 109, 141, 182, 250],
+    [432, 548, 704, 911, 1252],
+    [958, 1217, 1562, 2022, 2778],
+  ]
+}

@@ -1,0 +1,76 @@
+// Makes tables and reads them back. Their axes are named "0", "1" and so on, and so are each axis's
+// labels.
+
+import ../../oddities { Options, Scale, Table, polish }
+import ../../src/value { Value }
+
+pub type Place = List<Int>
+
+pub fn grid(sides: [Int]) -> List<Place> {
+  var places: List<Place> = [[]]
+  for side in sides {
+    places = places.flat_map(place => List.filled_by(side, label => place + [label]))
+  }
+
+  places
+}
+
+pub fn names(place: [Int]) -> List<Text> { place.map(label => "{label}") }
+
+pub fn place_of(labels: [Text]) -> List<Int> {
+  labels.map(label => label.to_int() else panic("the labels are numbers"))
+}
+
+pub fn empty_table<N: Value>(axis_count: Size) -> Table<N> {
+  Table<N>.new(List.filled_by(axis_count, axis => "{axis}"))
+}
+
+pub fn of_cells<N: Value>(cells: [(List<Int>, N)]) -> Table<N> {
+  var table = empty_table<N>(cells[0].0.size)
+  for (place, value) in cells { table.add(names(place), value) }
+  table
+}
+
+pub fn filled<N: Value>(places: [Place], value: fn([Int]) -> N) -> Table<N> {
+  of_cells(places.map(place => (place, value(place))))
+}
+
+pub fn of_rows<N: Value>(rows: [List<N>]) -> Table<N> {
+  var table = empty_table<N>(2)
+  for row, values in rows {
+    for column, value in values { table.add(names([row, column]), value) }
+  }
+
+  table
+}
+
+// Adds the cells row by row. None is a hole.
+pub fn ledger<N: Value>(rows: [List<N?>]) -> Table<N> {
+  var table = empty_table<N>(2)
+  for row, values in rows {
+    for column, value in values {
+      if value is some(figure) { table.add(names([row + 1, column + 1]), figure) }
+    }
+  }
+
+  table
+}
+
+pub fn as_floats(table: Table<Int>) -> Table<F64> {
+  var floats = Table<F64>.new(table.axes)
+  for cell in polish(table, Options { max_sweeps: 0 }).cells() {
+    floats.add(cell.labels, F64(cell.value))
+  }
+
+  floats
+}
+
+pub fn as_losses(table: Table<Int>) -> Table<Int> {
+  cells = polish(table, Options { max_sweeps: 0 }).cells()
+  of_cells(cells.map(cell => (place_of(cell.labels), -cell.value)))
+}
+
+// The sign of the figures that a scale takes.
+pub fn sign_of(scale: Scale) -> F64 {
+  if scale.is_for_negatives { -1.0 } else { 1.0 }
+}
