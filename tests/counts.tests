@@ -1,4 +1,4 @@
-// Counts that are products, rounded to whole numbers. Labels count from 0.
+// Counts that are products, rounded to whole numbers.
 
 import ../oddities { Fit, Scale, polish, rescale }
 import ./helpers/examples

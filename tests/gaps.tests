@@ -1,34 +1,23 @@
-// Sales tables in which branches open or close during the year. Branches and months count from 1.
+// Sales tables in which branches open or close during the year.
 
 import ../oddities { Fit, Scale, Table, polish, rescale }
 import ../src/value { Value }
 import ./helpers/answers { hole_error, is_ordinary }
-import ./helpers/tables { as_floats, empty_table, names, sign_of }
+import ./helpers/tables { Place, as_floats, filled, grid, sign_of, staircase, with_holes }
 
-fn sales(branches: Int, months: Int, figure: fn(Int, Int) -> Int?) -> Table<Int> {
-  var table = empty_table<Int>(2)
-  for branch in 1..=branches {
-    for month in 1..=months {
-      if figure(branch, month) is some(value) { table.add(names([branch, month]), value) }
-    }
-  }
+fn sum_of(place: [Int]) -> Int { 100 * (place[0] + 1) + 10 * (place[1] + 1) }
 
-  table
-}
-
-fn sum_of(place: [Int]) -> Int { 100 * place[0] + 10 * place[1] }
+fn product_of(place: [Int]) -> Int { (place[0] + 1) * (place[1] + 1) }
 
 // Three branches closed after May, and three opened in April.
-fn is_open_in_handover(branch: Int, month: Int) -> Bool {
-  if branch <= 3 { month <= 5 } else { month >= 4 }
+fn three_close_and_three_open() -> List<Place> {
+  grid([6, 8]).filter(place => if place[0] < 3 { place[1] < 5 } else { place[1] >= 3 })
 }
 
 // Seven of twelve branches opened in October.
 fn late_openings(error: Int) -> Table<Int> {
-  sales(12, 12, (branch, month) => {
-    if branch > 5 and month < 10 { return none }
-    sum_of([branch, month]) + if (branch, month) == (2, 3) { error } else { 0 }
-  })
+  places = grid([12, 12]).filter(place => place[0] < 5 or place[1] >= 9)
+  filled(places, place => sum_of(place) + if place == [1, 2] { error } else { 0 })
 }
 
 fn is_exact<N: Value>(fit: Fit<N>, hole_count: Int, truth: fn([Int]) -> Int) -> Bool {
@@ -38,19 +27,16 @@ fn is_exact<N: Value>(fit: Fit<N>, hole_count: Int, truth: fn([Int]) -> Int) -> 
 }
 
 test "three branches close and three open" {
-  table = sales(6, 8, (branch, month) => {
-    if is_open_in_handover(branch, month) { sum_of([branch, month]) } else { none }
-  })
-
+  table = filled(three_close_and_three_open(), place => sum_of(place))
   (whole, floats) = (polish(table), polish(as_floats(table)))
-  expect whole.estimator().estimate(["1", "6"]) == :fitted(160)
+  expect whole.estimator().estimate(["0", "5"]) == :fitted(160)
   expect is_exact(whole, 18, sum_of) and is_ordinary(whole)
   expect is_exact(floats, 18, sum_of) and is_ordinary(floats)
 }
 
 test "most branches open late" {
   (whole, floats) = (polish(late_openings(0)), polish(as_floats(late_openings(0))))
-  expect whole.estimator().estimate(["6", "1"]) == :fitted(610)
+  expect whole.estimator().estimate(["5", "0"]) == :fitted(610)
   expect is_exact(whole, 63, sum_of) and is_ordinary(whole)
   expect is_exact(floats, 63, sum_of) and is_ordinary(floats)
 }
@@ -64,26 +50,22 @@ test "most branches open late, and one figure is mistyped" {
 }
 
 test "branches close and open, and the figures only nearly add up" {
-  fit = polish(sales(8, 12, (branch, month) => {
-    is_open = if branch <= 4 { month <= 7 } else { month >= 6 }
-    if is_open { sum_of([branch, month]) + branch * month % 3 - 1 } else { none }
-  }))
-
+  places = grid([8, 12]).filter(place => if place[0] < 4 { place[1] < 7 } else { place[1] >= 5 })
+  fit = polish(filled(places, place => sum_of(place) + product_of(place) % 3 - 1))
   expect fit.holes().filter(hole => hole.estimate is :fitted(_)).size == 40
   expect hole_error(fit, place => F64(sum_of(place))) <= 5.0
   expect fit.advice() is none
 }
 
 test "a small table has scattered holes" {
-  rows: List<List<Int?>> = [
+  table = with_holes<Int>([
     [302, none, none, 327],
     [615, 677, 685, none],
     [none, 1015, 1023, 978],
     [861, 923, none, 886],
-  ]
-  holes = Map.of_pairs([((1, 2), 364), ((1, 3), 372), ((2, 4), 640), ((3, 1), 953), ((4, 3), 931)])
+  ])
 
-  table = sales(4, 4, (branch, month) => rows[branch - 1][month - 1])
+  holes = Map.of_pairs([((0, 1), 364), ((0, 2), 372), ((1, 3), 640), ((2, 0), 953), ((3, 2), 931)])
   (whole, floats) = (polish(table), polish(as_floats(table)))
   expect is_exact(whole, 5, place => holes.get((place[0], place[1])) else panic("it's a hole"))
   expect is_exact(floats, 5, place => holes.get((place[0], place[1])) else panic("it's a hole"))
@@ -91,70 +73,50 @@ test "a small table has scattered holes" {
 }
 
 test "three branches close and three open, each with three products" {
-  var table = empty_table<Int>(3)
-  for branch in 1..=6 {
-    for month in 1..=8 {
-      if not is_open_in_handover(branch, month) { continue }
-      for product in 1..=3 {
-        table.add(names([branch, month, product]), sum_of([branch, month]) + 1000 * product)
-      }
-    }
-  }
-
+  places =
+    three_close_and_three_open().flat_map(place => List.filled_by(3, product => place + [product]))
+  table = filled(places, place => sum_of(place) + 1000 * (place[2] + 1))
   (whole, floats) = (polish(table), polish(as_floats(table)))
-  expect is_exact(whole, 54, place => sum_of(place) + 1000 * place[2]) and is_ordinary(whole)
-  expect is_exact(floats, 54, place => sum_of(place) + 1000 * place[2]) and is_ordinary(floats)
+  expect is_exact(whole, 54, place => sum_of(place) + 1000 * (place[2] + 1)) and is_ordinary(whole)
+  expect is_exact(floats, 54, place => sum_of(place) + 1000 * (place[2] + 1))
+    and is_ordinary(floats)
 }
 
 test "three branches close and three open, and the effects multiply" {
-  table = sales(6, 8, (branch, month) => {
-    if is_open_in_handover(branch, month) { 100 * branch * month } else { none }
-  })
-
+  table = filled(three_close_and_three_open(), place => 100 * product_of(place))
   expect polish(table).advice()?.scale == :logarithm
   expect polish(as_floats(table)).advice()?.scale == :logarithm
   logs = polish(rescale(table, :logarithm))
   expect logs.holes().filter(hole => hole.estimate is :fitted(_)).size == 18
-  expect hole_error(logs, place => F64(100 * place[0] * place[1]).ln()) < 1e-12
+  expect hole_error(logs, place => F64(100 * product_of(place)).ln()) < 1e-12
 }
 
 test "three branches close and three open, and the effects add up on another scale" {
   scale = each(Scale.all)
   sign = sign_of(scale) * if scale.power < 0.0 { -1.0 } else { 1.0 }
-  var table = empty_table<F64>(2)
-  for branch in 1..=6 {
-    for month in 1..=8 {
-      if not is_open_in_handover(branch, month) { continue }
-      value = scale.undo(sign * F64(sum_of([branch, month]))) else panic("it's on the scale")
-      table.add(names([branch, month]), value)
-    }
-  }
+  table = filled(three_close_and_three_open(), place => {
+    scale.undo(sign * F64(sum_of(place))) else panic("it's on the scale")
+  })
 
   expect polish(table).advice()?.scale == scale
 }
 
 test "small products get logarithms, even if square roots would fit to within rounding" {
   (branches, open_months) = (each(4..=16), each(4, 5))
-  table = sales(branches, branches + open_months, (branch, month) => {
-    if branch <= month < branch + open_months { branch * month } else { none }
-  })
-
+  table = filled(staircase(branches, open_months), place => product_of(place))
   expect polish(table).advice()?.scale == :logarithm
 }
 
 test "a chain of cells that any effects would fit has no slope" {
-  table = sales(9, 10, (branch, month) => {
-    if branch <= month <= branch + 1 { 100 + 7 * branch * month } else { none }
-  })
-
+  table = filled(staircase(9, 2), place => 100 + 7 * product_of(place))
   expect polish(table).diagnostic_slope() is none
   expect polish(as_floats(table)).diagnostic_slope() is none
 }
 
 // Reciprocal roots happen to fit this table a little better.
 test "a scale that's only slightly better doesn't displace the logarithm" {
-  table = sales(6, 6, (branch, month) => {
-    if branch + month > 2 { (branch + 1) * (month + 1) + branch * month % 5 } else { none }
+  table = filled(grid([6, 6]).filter(place => place != [0, 0]), place => {
+    (place[0] + 2) * (place[1] + 2) + product_of(place) % 5
   })
 
   expect polish(table).advice()?.scale == :logarithm

@@ -7,7 +7,7 @@ import ./helpers/answers { hole_error, is_ordinary, largest_leftover }
 import ./helpers/draws { FewAxes, Truth, any_truth, longest_side }
 import ./helpers/layouts { any_layout, handover, with_derived_axes }
 import ./helpers/rank { exact_rank }
-import ./helpers/tables { as_floats, filled, grid, names, of_cells, place_of }
+import ./helpers/tables { as_floats, filled, grid, names, of_cells, place_of, staircase }
 
 test "whole numbers that add up on two axes are fitted exactly, however large" (seed: u64) {
   var rng = random.new(seed)
@@ -178,7 +178,7 @@ test "effects that multiply have a slope of about 1" (seed: u64) {
 }
 
 test "a long staircase, in which each branch is open for three months, is fitted exactly" {
-  places = grid([300, 3]).map(place => [place[0], place[0] + place[1]].list())
+  places = staircase(300, 3)
   fit = polish(filled(places, place => place[0] * place[0] % 1009 + 7 * place[1]))
   expect fit.stop == :settled and largest_leftover(fit) == 0.0
   expect fit.estimator().estimate(["0", "301"]) == :fitted(7 * 301)

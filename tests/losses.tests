@@ -1,4 +1,4 @@
-// A ledger that records costs as negative. Labels count from 0.
+// A ledger that records costs as negative.
 
 import ../oddities { Fit, OffScale, Scale, Table, polish, rescale, rescale_lossy }
 import ./helpers/examples

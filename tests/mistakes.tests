@@ -6,11 +6,11 @@ import ../src/value { Value }
 import ./helpers/answers { cell_at }
 import ./helpers/draws { Truth, any_truth }
 import ./helpers/forms { Form, any_form, summary }
-import ./helpers/tables { Place, filled, grid, ledger, names, of_cells }
+import ./helpers/tables { Place, filled, grid, names, of_cells, of_rows }
 
 test "a zero in a rounded sum brings no advice, and is the only outlier" {
   found = summary(
-    ledger<Int>([
+    of_rows<Int>([
       [123, 107, 74, 105],
       [137, 122, 89, 120],
       [160, 144, 0, 143],
@@ -19,11 +19,11 @@ test "a zero in a rounded sum brings no advice, and is the only outlier" {
     each(Form.all),
   )
 
-  expect found.scale is none and found.odd == [[3, 3]] and found.expected.get([3, 3]) == 111
+  expect found.scale is none and found.odd == [[2, 2]] and found.expected.get([2, 2]) == 111
 }
 
 test "a slipped point in a sum of cents brings no advice, and is the only outlier" {
-  found = report(ledger<F64>([
+  found = report(of_rows<F64>([
     [0.44, 0.30, 2.90, 0.28, 0.29],
     [0.61, 0.48, 0.46, 0.45, 0.47],
     [0.55, 0.42, 0.40, 0.39, 0.41],
@@ -31,13 +31,13 @@ test "a slipped point in a sum of cents brings no advice, and is the only outlie
     [0.43, 0.29, 0.28, 0.27, 0.28],
   ]))
 
-  expect found.scale is none and found.outliers() == [cell_at(found, 1, 3)]
-  expect cell_at(found, 1, 3).expected is :value(figure) and figure.to_fixed(2) == "0.30"
+  expect found.scale is none and found.outliers() == [cell_at(found, 0, 2)]
+  expect cell_at(found, 0, 2).expected is :value(figure) and figure.to_fixed(2) == "0.30"
 }
 
 test "rounded products keep the logarithm if it explains their one large leftover" {
   found = summary(
-    ledger<Int>([[3, 4, 4, 7], [5, 5, 6, 10], [6, 6, 7, 12], [11, 12, 13, 23]]),
+    of_rows<Int>([[3, 4, 4, 7], [5, 5, 6, 10], [6, 6, 7, 12], [11, 12, 13, 23]]),
     each(Form.all),
   )
 
@@ -77,28 +77,27 @@ test "a mistake in a rounded sum brings no scale on which it's still a mistake" 
   }
 }
 
-// Labels count from 1.
 fn products_with(rows: [Int], columns: [Int], wild: Place, typed: Int) -> Table<Int> {
-  filled(grid([rows.size, columns.size]).map(place => place.map(label => label + 1)), place => {
-    if place == wild { typed } else { rows[place[0] - 1] * columns[place[1] - 1] }
+  filled(grid([rows.size, columns.size]), place => {
+    if place == wild { typed } else { rows[place[0]] * columns[place[1]] }
   })
 }
 
 test "a zero among exact products is the only outlier, on the logarithm" {
-  found = summary(products_with([10, 20, 30, 300, 300], [1, 1, 2, 2, 2], [3, 1], 0), each(Form.all))
-  expect found.scale == :logarithm and found.odd == [[3, 1]] and found.expected.get([3, 1]) == 30
+  found = summary(products_with([10, 20, 30, 300, 300], [1, 1, 2, 2, 2], [2, 0], 0), each(Form.all))
+  expect found.scale == :logarithm and found.odd == [[2, 0]] and found.expected.get([2, 0]) == 30
 }
 
 test "a fill value among exact products is the only outlier, on the logarithm" {
-  table = products_with([20, 20, 500, 500, 500], [1, 1, 1, 3, 3, 3, 5], [4, 7], -999)
+  table = products_with([20, 20, 500, 500, 500], [1, 1, 1, 3, 3, 3, 5], [3, 6], -999)
   found = summary(table, each(Form.all))
-  expect found.scale == :logarithm and found.odd == [[4, 7]] and found.expected.get([4, 7]) == 2500
+  expect found.scale == :logarithm and found.odd == [[3, 6]] and found.expected.get([3, 6]) == 2500
 }
 
 test "a wrong sign among exact products is the only outlier, even with no two rows alike" {
-  table = products_with([183, 188, 39, 162, 157], [1, 2, 1, 2, 1, 1], [3, 5], -39)
+  table = products_with([183, 188, 39, 162, 157], [1, 2, 1, 2, 1, 1], [2, 4], -39)
   found = summary(table, each(Form.all))
-  expect found.scale == :logarithm and found.odd == [[3, 5]] and found.expected.get([3, 5]) == 39
+  expect found.scale == :logarithm and found.odd == [[2, 4]] and found.expected.get([2, 4]) == 39
 }
 
 // Factors that repeat are what lets another scale fit most of the cells.
@@ -132,8 +131,8 @@ test "exact products with one mistake get the logarithm, unless they nearly add 
 }
 
 test "small exact products keep the logarithm, though adding fits their sound cells to two units" {
-  found = summary(products_with([2, 3, 3], [1, 1, 1, 1, 3, 3, 3], [1, 1], -999), each(Form.all))
-  expect found.scale == :logarithm and found.odd == [[1, 1]] and found.expected.get([1, 1]) == 2
+  found = summary(products_with([2, 3, 3], [1, 1, 1, 1, 3, 3, 3], [0, 0], -999), each(Form.all))
+  expect found.scale == :logarithm and found.odd == [[0, 0]] and found.expected.get([0, 0]) == 2
 }
 
 // The last digits of the largest cells are far more than those of a typical one.

@@ -5,11 +5,11 @@ import ../oddities { Table, report }
 import ../src/value { Value }
 import ./helpers/draws { between }
 import ./helpers/forms { Form, any_form, summary }
-import ./helpers/tables { filled, grid, ledger }
+import ./helpers/tables { filled, grid, of_rows, with_holes }
 
 test "sales that double in December and vary by 2% get the logarithm, with or without a hole" {
   (last, figure) = each((some(2750), 2696), (none, 2694))
-  table = ledger<Int>([
+  table = with_holes<Int>([
     [344, 356, 351, 355, 347, 692],
     [449, 448, 458, 456, 445, 888],
     [489, 498, 496, 499, 490, 969],
@@ -18,13 +18,14 @@ test "sales that double in December and vary by 2% get the logarithm, with or wi
   ])
 
   found = summary(table, each(Form.all))
-  expect found.scale == :logarithm and found.odd.is_empty() and found.expected.get([5, 6]) == figure
+  expect found.scale == :logarithm and found.odd.is_empty() and found.expected.get([4, 5]) == figure
 }
 
 test "small rounded products get the logarithm" {
-  table = ledger<Int>([[3, 5, 6, 26], [4, 6, 6, 28], [4, 6, 7, 33], [5, 7, 8, 34], [9, 13, 15, 67]])
+  table =
+    of_rows<Int>([[3, 5, 6, 26], [4, 6, 6, 28], [4, 6, 7, 33], [5, 7, 8, 34], [9, 13, 15, 67]])
   found = summary(table, each(Form.all))
-  expect found.scale == :logarithm and found.odd.is_empty() and found.expected.get([5, 4]) == 67
+  expect found.scale == :logarithm and found.odd.is_empty() and found.expected.get([4, 3]) == 67
 }
 
 // Each cell varies by up to `scatter`. Half of the tables have a few holes.

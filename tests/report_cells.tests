@@ -3,7 +3,7 @@
 import ../oddities { EmptyTable, Options, Overflow, Report, Scale, polish, report }
 import ./helpers/answers { cell_at }
 import ./helpers/examples
-import ./helpers/tables { grid, ledger, names, of_cells, sign_of }
+import ./helpers/tables { filled, grid, names, of_cells, of_rows, sign_of }
 
 fn expects(found: Report<Int>, row: Int, column: Int, figure: Int, difference: Int) -> Bool {
   cell = cell_at(found, row, column)
@@ -17,14 +17,14 @@ fn off_scale(found: Report<Int>) -> List<List<Text>> {
 test "the advice is followed, unless I name a scale or ask for none" {
   found = report(examples.sales())
   expect found.scale == :logarithm and found.stop is :settled
-  expect expects(found, 2, 3, 150, 1370)
+  expect expects(found, 1, 2, 150, 1370)
   expect report(examples.sales(), scaling: :named(:square)).scale == :square
   expect report(examples.sales(), scaling: :unscaled).scale is none
 }
 
 test "a table with no advice is fitted as it is" {
   found = report(examples.sums())
-  expect found.scale is none and expects(found, 2, 3, 27, 243)
+  expect found.scale is none and expects(found, 1, 2, 27, 243)
 }
 
 test "the options apply on the scale too" {
@@ -36,22 +36,22 @@ test "the options apply on the scale too" {
 test "cells that are off the scale are kept, and get an expected value" {
   found = report(examples.sales_with_bad_tills())
   expect found.scale == :logarithm and found.cells().size == 29
-  expect off_scale(found) == [names([3, 4]), names([4, 2])]
-  expect expects(found, 4, 2, 890, -1774)
-  expect expects(found, 3, 4, 395, -395)
-  expect expects(found, 2, 3, 150, 1370)
+  expect off_scale(found) == [names([2, 3]), names([3, 1])]
+  expect expects(found, 3, 1, 890, -1774)
+  expect expects(found, 2, 3, 395, -395)
+  expect expects(found, 1, 2, 150, 1370)
 }
 
 test "a small count of 0 is off the logarithm" {
   found = report(examples.counts_with_a_zero())
-  expect found.scale == :logarithm and off_scale(found) == [names([1, 1])]
-  expect expects(found, 1, 1, 1, -1)
+  expect found.scale == :logarithm and off_scale(found) == [names([0, 0])]
+  expect expects(found, 0, 0, 1, -1)
 }
 
 test "a gain is off the scale of losses" {
   found = report(examples.losses_with_a_gain())
-  expect found.scale == :logarithm_for_negatives and off_scale(found) == [names([1, 1])]
-  expect expects(found, 1, 1, -10, 20)
+  expect found.scale == :logarithm_for_negatives and off_scale(found) == [names([0, 0])]
+  expect expects(found, 0, 0, -10, 20)
 }
 
 test "cells that are off the scale connect nothing" {
@@ -70,38 +70,36 @@ test "a cell that's off the scale can be undetermined" {
 }
 
 test "a table with no cell on the scale fails as an empty one does" {
-  expect report(ledger<Int>([[0, 0], [0, 0]]), scaling: :named(:logarithm)) fails EmptyTable {}
-  expect report(ledger<Int>([])) fails EmptyTable {}
+  expect report(of_rows<Int>([[0, 0], [0, 0]]), scaling: :named(:logarithm)) fails EmptyTable {}
+  expect report(of_rows<Int>([])) fails EmptyTable {}
 }
 
 test "one cell is found by its labels" {
   found = report(examples.sales_with_bad_tills())
   expect found.cells().all(cell => found.cell(cell.labels) == cell)
-  expect found.cell(names([4, 5])) is none
-  expect found.cell(names([6, 1])) fails :unknown_label("0", "6")
+  expect found.cell(names([3, 4])) is none
+  expect found.cell(names([5, 0])) fails :unknown_label("0", "5")
 }
 
 test "a cell may have no way back" {
-  table = ledger<Int>([[0, 1, 4], [4, 16, 25], [9, 25, 36]])
-  cell = cell_at(report(table, scaling: :named(:square_root)), 1, 1)
+  table = of_rows<Int>([[0, 1, 4], [4, 16, 25], [9, 25, 36]])
+  cell = cell_at(report(table, scaling: :named(:square_root)), 0, 0)
   expect cell.expected is :no_way_back and cell.difference is none and not cell.is_off_scale
 }
 
 test "a zero that fits comes back, whatever its last digits" {
   (step, scale) = (each(0.1, 0.3, 0.7, 1.1), each(Scale.square_root, :square_root_for_negatives))
-  rows = List.filled_by(4, row => List.filled_by(4, column => {
-    some(sign_of(scale) * (step * F64(row + 2 * column)).powi(2))
-  }))
-
-  cell = cell_at(report(ledger(rows), scaling: :named(scale)), 1, 1)
+  table =
+    filled(grid([4, 4]), place => sign_of(scale) * (step * F64(place[0] + 2 * place[1])).powi(2))
+  cell = cell_at(report(table, scaling: :named(scale)), 0, 0)
   expect cell.expected is :value(figure) and figure.abs() < 1e-20
 }
 
 test "a half is rounded away from zero, whatever its last digits" {
   (odd, scale) = (2 * each(0..40) + 1, each(Scale.logarithm, :logarithm_for_negatives))
   sign = if scale.is_for_negatives { -1 } else { 1 }
-  found = report(ledger<Int>([[2 * sign, odd * sign], [sign, 0]]), scaling: :named(scale))
-  expect cell_at(found, 2, 2).expected == :value(sign * (odd + 1) / 2)
+  found = report(of_rows<Int>([[2 * sign, odd * sign], [sign, 0]]), scaling: :named(scale))
+  expect cell_at(found, 1, 1).expected == :value(sign * (odd + 1) / 2)
 }
 
 test "large whole numbers come back as they were" {
@@ -111,19 +109,19 @@ test "large whole numbers come back as they were" {
 
 test "whole numbers with no scale keep every digit" {
   base = Int.max_value() - 100
-  table = ledger<Int>([0, 10, 20].map(row => [1, 2, 4].map(column => some(base + row + column))))
+  table = of_rows([0, 10, 20].map(row => [1, 2, 4].map(column => base + row + column)))
   expect report(table).cells().all(cell => cell.expected == :value(cell.value))
 }
 
 test "a wild float doesn't swallow its own expected value" {
-  table = ledger<F64>([[1.0, 2.0, 3.0], [11.0, 1e300, 13.0], [21.0, 22.0, 23.0]])
-  expect cell_at(report(table, scaling: :unscaled), 2, 2).expected == :value(12.0)
+  table = of_rows<F64>([[1.0, 2.0, 3.0], [11.0, 1e300, 13.0], [21.0, 22.0, 23.0]])
+  expect cell_at(report(table, scaling: :unscaled), 1, 1).expected == :value(12.0)
 }
 
 test "a cell's expected value or difference may overflow" {
-  whole = ledger<Int>(each([[1, 10.pow(10)], [10.pow(10), 0]], [[1, 2], [3, Int.min_value()]]))
+  whole = of_rows<Int>(each([[1, 10.pow(10)], [10.pow(10), 0]], [[1, 2], [3, Int.min_value()]]))
   expect report(whole, scaling: :named(:logarithm)) fails Overflow {}
-  floats = ledger<F64>([[1.0, 1e200], [1e200, 0.0]])
+  floats = of_rows<F64>([[1.0, 1e200], [1e200, 0.0]])
   expect report(floats, scaling: :named(:logarithm)) fails Overflow {}
 }
 

@@ -7,7 +7,7 @@ import ../src/value { Value }
 import ./helpers/answers { cell_at, forecast_at }
 import ./helpers/draws { Truth }
 import ./helpers/examples
-import ./helpers/tables { Place, as_floats, filled, grid, ledger, names, of_cells }
+import ./helpers/tables { Place, as_floats, filled, grid, names, of_cells, of_rows, with_holes }
 
 fn shares_to_100() -> Report<F64> {
   report(examples.shares(), scaling: :named(:logarithm), ceiling: 100.0)
@@ -43,7 +43,7 @@ test "a limit has to be finite" {
 }
 
 test "the error says what's wrong with the limits, even if the table is empty" {
-  expect report(ledger<Int>([]), floor: 1, ceiling: 0) fails :floor_above_ceiling
+  expect report(of_rows<Int>([]), floor: 1, ceiling: 0) fails :floor_above_ceiling
   expect LimitError.all.map(error => "{error}") == [
     "the floor isn't a finite number",
     "the ceiling isn't a finite number",
@@ -73,13 +73,13 @@ test "limits leave the scale for losses, and the typical values between them" {
 }
 
 test "a label that had no typical value still has none" {
-  table = ledger<Int>([[1, 400, 441], [none, 1, 4], [none, 4, 9]])
+  table = with_holes<Int>([[1, 400, 441], [none, 1, 4], [none, 4, 9]])
   expect report(table, scaling: :named(:square_root), floor: 0).labels("1")[0]
-    == ReportLabel<Int> { label: "1" }
+    == ReportLabel<Int> { label: "0" }
 }
 
 test "a typical value that overflowed still does" {
-  table = ledger<Int>([[1000, 1], [1000, 1], [1000, 1], [none, 10.pow(18)]])
+  table = with_holes<Int>([[1000, 1], [1000, 1], [1000, 1], [none, 10.pow(18)]])
   found = report(table, scaling: :named(:logarithm), ceiling: 100)
   expect found.labels("0") fails Overflow {}
 }
@@ -108,22 +108,22 @@ test "holes are moved once they're back from the scale" {
 }
 
 test "equal limits leave a hole just one value" {
-  table = ledger<Int>([[7, 7, 7], [7, 7, 7], [7, 7, none]])
+  table = with_holes<Int>([[7, 7, 7], [7, 7, 7], [7, 7, none]])
   expect has_hole(report(table, floor: 7, ceiling: 7), 7, 7, 7)
 }
 
 test "an open end of a hole's range becomes the limit on that side" {
   (floor, ceiling) = (each(none, some(0)), each(none, some(9)))
   found = report(examples.small_sums(), cutoff: F64.infinity(), floor: floor, ceiling: ceiling)
-  expect forecast_at(found, 1, 1).range == Range { low: floor, high: ceiling }
+  expect forecast_at(found, 0, 0).range == Range { low: floor, high: ceiling }
 }
 
 test "a hole that had no expected value or no range still has none" {
-  hole = forecast_at(report(examples.squares(), scaling: :named(:square_root), floor: 0), 1, 1)
+  hole = forecast_at(report(examples.squares(), scaling: :named(:square_root), floor: 0), 0, 0)
   expect hole.expected is :no_way_back and hole.range is none
 
-  found = report(ledger<Int>([[2, 6], [10, none]]), scaling: :named(:logarithm), ceiling: 20)
-  expect forecast_at(found, 2, 2).expected == :value(20) and forecast_at(found, 2, 2).range is none
+  found = report(with_holes<Int>([[2, 6], [10, none]]), scaling: :named(:logarithm), ceiling: 20)
+  expect forecast_at(found, 1, 1).expected == :value(20) and forecast_at(found, 1, 1).range is none
   expect found.cells().all(cell => cell.range is none)
 
   blocks = report(examples.blocks_and_zeros(), scaling: :named(:logarithm), floor: 5, ceiling: 5)
@@ -136,92 +136,92 @@ test "a hole that had no expected value or no range still has none" {
 test "a hole that overflowed still does" {
   found = report(examples.far_apart(), scaling: :named(:logarithm), ceiling: 100)
   expect found.holes().map(hole => hole.expected) == [:overflow]
-  expect forecast_at(found, 2, 2) fails Overflow {}
+  expect forecast_at(found, 1, 1) fails Overflow {}
 }
 
 test "limits on a table that I've rescaled are in its own figures" {
   logs = rescale(examples.shares(), :logarithm)
-  expect forecast_at(report(logs, ceiling: 5.0), 4, 4).expected == :value(5.0)
+  expect forecast_at(report(logs, ceiling: 5.0), 3, 3).expected == :value(5.0)
 }
 
 test "a cell's difference is taken from its expected value as moved" {
   found = report(examples.pass_rates(), scaling: :unscaled, floor: 0, ceiling: 100)
-  expect has_figures(cell_at(found, 4, 4), 100, 0, 97, 100)
-  expect has_figures(cell_at(found, 3, 4), 98, 2, 93, 100)
+  expect has_figures(cell_at(found, 3, 3), 100, 0, 97, 100)
+  expect has_figures(cell_at(found, 2, 3), 98, 2, 93, 100)
   expect found.outliers().is_empty()
 
-  asked = forecast_at(found, 4, 4)
+  asked = forecast_at(found, 3, 3)
   expect asked.expected == :value(100) and asked.range == Range { low: 97, high: 100 }
 }
 
 test "a floor trims a cell's range, and leaves the wild cell as it was" {
   found = report(examples.faults(), scaling: :unscaled, floor: 0)
-  expect has_figures(cell_at(found, 1, 1), 0, 0, 0, 5)
-  expect found.outliers() == [cell_at(found, 3, 4)]
+  expect has_figures(cell_at(found, 0, 0), 0, 0, 0, 5)
+  expect found.outliers() == [cell_at(found, 2, 3)]
   expect has_figures(found.outliers()[0], 17, 43, 12, 22)
 }
 
 test "a ceiling trims a range of floats" {
-  range = cell_at(shares_to_100(), 4, 2).range
+  range = cell_at(shares_to_100(), 3, 1).range
   expect range?.low?.to_fixed(2) == "98.25" and range?.high == 100.0
 }
 
 test "an open high end becomes the ceiling, and stays open with only a floor" {
-  table = ledger<Int>([[10, 12, 21], [13, 15, 28], [19, 32, 400]])
+  table = of_rows<Int>([[10, 12, 21], [13, 15, 28], [19, 32, 400]])
   capped = report(table, scaling: :named(:reciprocal), ceiling: 500)
-  expect cell_at(capped, 3, 3).range == Range { low: 47, high: 500 }
+  expect cell_at(capped, 2, 2).range == Range { low: 47, high: 500 }
   floored = report(table, scaling: :named(:reciprocal), floor: 0)
-  expect cell_at(floored, 3, 3).range == Range { low: 47, high: none }
+  expect cell_at(floored, 2, 2).range == Range { low: 47, high: none }
 }
 
 test "a sound cell that's beyond a limit stays ordinary, and its range reaches out to it" {
   found = report(examples.small_sums(), floor: 3, ceiling: 12)
   expect found.outliers().is_empty()
-  expect has_figures(cell_at(found, 3, 3), 12, 4, 12, 16)
-  expect has_figures(cell_at(found, 1, 2), 3, -2, 1, 3)
+  expect has_figures(cell_at(found, 2, 2), 12, 4, 12, 16)
+  expect has_figures(cell_at(found, 0, 1), 3, -2, 1, 3)
 
   // This zero is off the scale.
   counts = report(examples.counts_with_a_zero(), floor: 1)
-  expect counts.outliers().is_empty() and has_figures(cell_at(counts, 1, 1), 1, -1, 0, 2)
+  expect counts.outliers().is_empty() and has_figures(cell_at(counts, 0, 0), 1, -1, 0, 2)
 }
 
 test "a wild cell that's beyond a limit stays odd, and its range stays within the limits" {
   found = report(examples.faults(), scaling: :unscaled, floor: 0, ceiling: 21)
-  expect found.outliers() == [cell_at(found, 3, 4)]
+  expect found.outliers() == [cell_at(found, 2, 3)]
   expect has_figures(found.outliers()[0], 17, 43, 12, 21)
 }
 
 test "a cell at a limit is ordinary, however far beyond it it was fitted" {
-  table = ledger<Int>([[0, 10, 20, 30], [30, 40, 50, 60], [60, 70, 80, 90], [80, 90, 100, 100]])
+  table = of_rows<Int>([[0, 10, 20, 30], [30, 40, 50, 60], [60, 70, 80, 90], [80, 90, 100, 100]])
 
   expect report(table, scaling: :unscaled).outliers().size == 1
   found = report(table, scaling: :unscaled, floor: each(none, some(100)), ceiling: 100)
-  expect found.outliers().is_empty() and has_figures(cell_at(found, 4, 4), 100, 0, 100, 100)
+  expect found.outliers().is_empty() and has_figures(cell_at(found, 3, 3), 100, 0, 100, 100)
 
   floats = report(as_floats(table), scaling: :unscaled, ceiling: 100.0)
   expect floats.outliers().is_empty()
-  expect cell_at(floats, 4, 4).range == Range { low: 100.0, high: 100.0 }
+  expect cell_at(floats, 3, 3).range == Range { low: 100.0, high: 100.0 }
 
-  counts = ledger<Int>([[0, 0, 0], [0, 1000, 1000], [0, 1000, 1000]])
+  counts = of_rows<Int>([[0, 0, 0], [0, 1000, 1000], [0, 1000, 1000]])
   expect report(counts, scaling: :unscaled).outliers()[0].difference == 1000
   floored = report(counts, scaling: :unscaled, floor: 0)
-  expect floored.outliers().is_empty() and has_figures(cell_at(floored, 1, 1), 0, 0, 0, 0)
+  expect floored.outliers().is_empty() and has_figures(cell_at(floored, 0, 0), 0, 0, 0, 0)
 }
 
 test "a cell that's off the scale is ordinary too, if its moved range takes it in" {
-  table = ledger<Int>([[10, 20, 40], [20, 40, 80], [40, 80, 0]])
+  table = of_rows<Int>([[10, 20, 40], [20, 40, 80], [40, 80, 0]])
   (ceiling, odd_cells) = each((0, 0), (1, 1))
   expect report(table, scaling: :named(:logarithm), ceiling: ceiling).outliers().size == odd_cells
 }
 
 test "a cell with no range stays odd at a limit" {
-  table = ledger<Int>([[0, 1, 4], [4, 16, 25], [9, 25, 36]])
+  table = of_rows<Int>([[0, 1, 4], [4, 16, 25], [9, 25, 36]])
   found = report(table, cutoff: 1.5, scaling: :named(:square_root), floor: 0)
-  expect found.outliers() == [cell_at(found, 1, 1)] and found.outliers()[0].range is none
+  expect found.outliers() == [cell_at(found, 0, 0)] and found.outliers()[0].range is none
 }
 
 test "outliers that are off the scale are ordered by their differences as moved" {
-  table = ledger<Int>([[-50, 20, 40], [20, 40, 80], [40, 80, 0]])
+  table = of_rows<Int>([[-50, 20, 40], [20, 40, 80], [40, 80, 0]])
   ceiling = each(none, some(30))
   found = report(table, scaling: :named(:logarithm), ceiling: ceiling)
   expect found.outliers().filter_map(cell => cell.difference)
@@ -229,47 +229,45 @@ test "outliers that are off the scale are ordered by their differences as moved"
 }
 
 test "a cell's figure that overflowed still does" {
-  table = ledger<Int>(each([[1, 10.pow(10)], [10.pow(10), 0]], [[1, 2], [3, Int.min_value()]]))
+  table = of_rows<Int>(each([[1, 10.pow(10)], [10.pow(10), 0]], [[1, 2], [3, Int.min_value()]]))
   expect report(table, scaling: :named(:logarithm), ceiling: 0) fails Overflow {}
 }
 
 test "a difference from a limit may overflow" {
-  expect report(ledger<Int>([[-2, -2], [-2, -2]]), floor: Int.max_value()) fails Overflow {}
+  expect report(of_rows<Int>([[-2, -2], [-2, -2]]), floor: Int.max_value()) fails Overflow {}
 }
 
-fn capped_rates(rate: fn(Int, Int, Int) -> Int) -> Table<Int> {
+fn capped_rates(rate: fn([Int], Int) -> Int) -> Table<Int> {
   (classes, years) = ([55, 60, 70, 80, 90], [0, 5, 10, 20, 25])
-  ledger(List.filled_by(5, row => List.filled_by(5, column => {
-    some(rate(row + 1, column + 1, min(classes[row] + years[column], 100)))
-  })))
+  filled(grid([5, 5]), place => rate(place, min(classes[place[0]] + years[place[1]], 100)))
 }
 
 test "a rate that's capped at the ceiling isn't odd" {
-  table = capped_rates((_, _, rate) => rate)
+  table = capped_rates((_, rate) => rate)
   found = report(table, ceiling: 100)
   expect found.scale is none and found.outliers().is_empty()
-  expect has_figures(cell_at(found, 5, 5), 100, 0, 100, 100)
+  expect has_figures(cell_at(found, 4, 4), 100, 0, 100, 100)
 
   floats = report(as_floats(table), ceiling: 100.0)
-  cell = cell_at(floats, 5, 5)
+  cell = cell_at(floats, 4, 4)
   expect floats.scale is none and floats.outliers().is_empty()
   expect cell.expected == :value(100.0) and cell.difference == 0.0
   expect cell.range == Range { low: 100.0, high: 100.0 }
 
   unlimited = report(table)
   expect unlimited.outliers()
-    == [cell_at(unlimited, 5, 5), cell_at(unlimited, 5, 4), cell_at(unlimited, 4, 5)]
+    == [cell_at(unlimited, 4, 4), cell_at(unlimited, 4, 3), cell_at(unlimited, 3, 4)]
 }
 
 test "a rate that's capped at the floor isn't odd" {
-  found = report(capped_rates((_, _, rate) => 100 - rate), floor: 0)
-  expect found.outliers().is_empty() and has_figures(cell_at(found, 5, 5), 0, 0, 0, 0)
+  found = report(capped_rates((_, rate) => 100 - rate), floor: 0)
+  expect found.outliers().is_empty() and has_figures(cell_at(found, 4, 4), 0, 0, 0, 0)
 }
 
 test "a rate at the ceiling is still odd if it's expected well below" {
-  table = capped_rates((row, column, rate) => if (row, column) == (1, 1) { 100 } else { rate })
+  table = capped_rates((place, rate) => if place == [0, 0] { 100 } else { rate })
   found = report(table, ceiling: 100)
-  expect found.outliers() == [cell_at(found, 1, 1)] and found.outliers()[0].expected == :value(55)
+  expect found.outliers() == [cell_at(found, 0, 0)] and found.outliers()[0].expected == :value(55)
 }
 
 test "on three axes, a ceiling moves the hole and leaves a zero among products odd" {

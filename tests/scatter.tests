@@ -5,10 +5,10 @@ import ../oddities { Scale, Table, polish }
 import ../src/value { Value }
 import ./helpers/draws { between }
 import ./helpers/forms { Form, any_form, summary }
-import ./helpers/tables { filled, grid, ledger }
+import ./helpers/tables { filled, grid, with_holes }
 
 fn branches(smallest_in_march: Int?) -> Table<Int> {
-  ledger<Int>([
+  with_holes<Int>([
     [101, 98, smallest_in_march, 102, 99, 100],
     [1020, 985, 1010, 990, 1025, 975],
     [1960, 2050, 1970, 2040, 1990, 2030],
@@ -20,7 +20,7 @@ fn branches(smallest_in_march: Int?) -> Table<Int> {
 
 test "a small branch's month of 0 is the only outlier, on the logarithm" {
   found = summary(branches(0), each(Form.all))
-  expect found.scale == :logarithm and found.odd == [[1, 3]] and found.expected.get([1, 3]) == 100
+  expect found.scale == :logarithm and found.odd == [[0, 2]] and found.expected.get([0, 2]) == 100
 }
 
 test "a large branch's sound cells aren't odd for varying by as many percent as the rest" {

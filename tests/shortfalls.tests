@@ -3,7 +3,7 @@
 
 import ../oddities { Range, Report, Table, report }
 import ./helpers/answers { cell_at, forecast_at }
-import ./helpers/tables { ledger, place_of }
+import ./helpers/tables { place_of, with_holes }
 
 fn odd(found: Report<Int>) -> List<List<Int>> {
   found.outliers().map(cell => place_of(cell.labels))
@@ -16,39 +16,39 @@ fn branches(sizes: [Int]) -> List<List<Int?>> {
 fn with_closed_branches(count: Size) -> Table<Int> {
   var rows = branches([10, 20, 50, 200] + List.filled(count, 0))
   rows[3][4] = none
-  ledger(rows)
+  with_holes(rows)
 }
 
 test "one branch of zeros leaves the logarithm, and isn't judged on it" {
   found = report(with_closed_branches(1))
   expect found.scale == :logarithm and found.outliers().is_empty()
-  expect forecast_at(found, 4, 5).expected == :value(1600)
-  expect cell_at(found, 5, 1).expected is :disconnected
+  expect forecast_at(found, 3, 4).expected == :value(1600)
+  expect cell_at(found, 4, 0).expected is :disconnected
 }
 
 test "many zeros rule out the logarithm, unless it's named" {
   found = report(with_closed_branches(2))
-  expect found.scale is none and odd(found) == [[4, 4], [4, 1]]
-  hole = forecast_at(found, 4, 5)
+  expect found.scale is none and odd(found) == [[3, 3], [3, 0]]
+  hole = forecast_at(found, 3, 4)
   expect hole.expected == :value(553) and hole.range == Range { low: 330, high: 776 }
 
   named = report(with_closed_branches(2), scaling: :named(:logarithm))
-  expect named.outliers().is_empty() and forecast_at(named, 4, 5).expected == :value(1600)
+  expect named.outliers().is_empty() and forecast_at(named, 3, 4).expected == :value(1600)
 }
 
 test "a label that's mostly off the scale goes by the cells that are left" {
-  found = report(ledger(branches([10, 20, 50, 200]) + [[0, 0, 500, 0, 0]]))
-  expect found.scale == :logarithm and odd(found) == [[5, 5], [5, 4], [5, 2], [5, 1]]
-  expect cell_at(found, 5, 5).expected == :value(1333)
-  expect cell_at(found, 5, 3).range == Range { low: 499, high: 501 }
+  found = report(with_holes(branches([10, 20, 50, 200]) + [[0, 0, 500, 0, 0]]))
+  expect found.scale == :logarithm and odd(found) == [[4, 4], [4, 3], [4, 1], [4, 0]]
+  expect cell_at(found, 4, 4).expected == :value(1333)
+  expect cell_at(found, 4, 2).range == Range { low: 499, high: 501 }
 }
 
 test "products of both signs get no scale" {
   var rows = branches([10, -20, 50, -70, 200])
   rows[4][4] = none
-  found = report(ledger(rows))
+  found = report(with_holes(rows))
   expect found.scale is none and found.outliers().is_empty()
-  hole = forecast_at(found, 5, 5)
+  hole = forecast_at(found, 4, 4)
   expect hole.expected == :value(479) and hole.range == Range { low: -55, high: 1013 }
 }
 
@@ -56,22 +56,22 @@ test "products of both signs get no scale" {
 fn squares_with(typed: Int) -> Table<Int> {
   var rows = [50, 55, 70, 90].map(row => [0, 10, 30, 50].map(column => some((row + column).pow(2))))
   rows[2][2] = typed
-  ledger(rows)
+  with_holes(rows)
 }
 
 test "figures that come out round on the scale are taken to be rounded there" {
   ragged = report(squares_with(10_005))
-  expect ragged.scale == :square_root and odd(ragged) == [[3, 3]]
-  cell = cell_at(ragged, 3, 3)
+  expect ragged.scale == :square_root and odd(ragged) == [[2, 2]]
+  cell = cell_at(ragged, 2, 2)
   expect cell.expected == :value(10_000) and cell.range == Range { low: 9999, high: 10_001 }
 
   round = report(squares_with(101 * 101))
   expect round.scale == :square_root and round.outliers().is_empty()
-  expect cell_at(round, 3, 3).range == Range { low: 9654, high: 10_353 }
+  expect cell_at(round, 2, 2).range == Range { low: 9654, high: 10_353 }
 }
 
 test "typical values mix blocks that nothing connects" {
-  found = report(ledger<Int>([
+  found = report(with_holes<Int>([
     [10, 11, 12, none, none, none],
     [12, 13, 14, none, none, none],
     [none, none, none, 1000, 1001, 1002],

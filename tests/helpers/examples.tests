@@ -1,10 +1,10 @@
 // The worked tables that several files of tests use.
 
 import ../../oddities { Table }
-import ./tables { ledger }
+import ./tables { with_holes }
 
 fn sales_with(third_in_april: Int, fourth_in_february: Int) -> Table<Int> {
-  ledger<Int>([
+  with_holes<Int>([
     [402, 447, 606, 795, 1010, 1190],
     [99, 111, 1520, 198, 251, 303],
     [203, 218, 297, third_in_april, 497, 598],
@@ -23,18 +23,18 @@ fn products(sizes: [Int]) -> List<List<Int?>> {
 pub fn counts_with_a_zero() -> Table<Int> {
   var rows = products([1, 10, 50, 200])
   rows[0][0] = 0
-  ledger(rows)
+  with_holes(rows)
 }
 
 pub fn losses_with_a_gain() -> Table<Int> {
   var rows = products([-10, -20, -50, -200])
   rows[0][0] = 10
   rows[3][4] = none
-  ledger(rows)
+  with_holes(rows)
 }
 
 pub fn blocks_and_zeros() -> Table<Int> {
-  ledger<Int>([
+  with_holes<Int>([
     [10, 20, 0, none],
     [30, 60, none, none],
     [none, none, 5, 10],
@@ -44,13 +44,13 @@ pub fn blocks_and_zeros() -> Table<Int> {
 }
 
 pub fn sums() -> Table<Int> {
-  ledger<Int>([[10, 12, 17, 15], [20, 22, 270, 25], [30, 32, 37, 35], [40, 42, 47, none]])
+  with_holes<Int>([[10, 12, 17, 15], [20, 22, 270, 25], [30, 32, 37, 35], [40, 42, 47, none]])
 }
 
-pub fn squares() -> Table<Int> { ledger<Int>([[none, 1, 16], [4, 25, 64], [25, 64, 121]]) }
+pub fn squares() -> Table<Int> { with_holes<Int>([[none, 1, 16], [4, 25, 64], [25, 64, 121]]) }
 
 pub fn pass_rates() -> Table<Int> {
-  ledger<Int>([
+  with_holes<Int>([
     [62, 70, 75, 81],
     [71, 77, 85, 88],
     [80, 88, 92, 100],
@@ -60,13 +60,19 @@ pub fn pass_rates() -> Table<Int> {
 }
 
 pub fn faults() -> Table<Int> {
-  ledger<Int>([[0, 3, 6, 11], [2, 4, 9, 12], [5, 9, 11, 60], [10, 12, 17, 21], [none, 1, 4, 10]])
+  with_holes<Int>([
+    [0, 3, 6, 11],
+    [2, 4, 9, 12],
+    [5, 9, 11, 60],
+    [10, 12, 17, 21],
+    [none, 1, 4, 10],
+  ])
 }
 
-pub fn small_sums() -> Table<Int> { ledger<Int>([[none, 1, 4], [3, 6, 9], [10, 13, 16]]) }
+pub fn small_sums() -> Table<Int> { with_holes<Int>([[none, 1, 4], [3, 6, 9], [10, 13, 16]]) }
 
 pub fn shares() -> Table<F64> {
-  ledger<F64>([
+  with_holes<F64>([
     [10.0, 20.0, 30.0, 40.0],
     [20.0, 40.0, 60.0, 80.0],
     [15.0, 30.0, 45.0, 60.0],
@@ -77,10 +83,12 @@ pub fn shares() -> Table<F64> {
 pub fn losses() -> Table<Int> {
   var rows = products([-10, -20, -50, -200])
   rows[3][4] = none
-  ledger(rows)
+  with_holes(rows)
 }
 
-pub fn far_apart() -> Table<Int> { ledger<Int>([[1, 10_000_000_000], [10_000_000_000, none]]) }
+pub fn far_apart() -> Table<Int> {
+  with_holes<Int>([[1, 10_000_000_000], [10_000_000_000, none]])
+}
 
 // Products, rounded to whole numbers.
 pub fn counts() -> List<List<Int>> {

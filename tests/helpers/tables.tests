@@ -1,5 +1,5 @@
-// Makes tables and reads them back. Their axes are named "0", "1" and so on, and so are each axis's
-// labels.
+// Makes tables and reads them back. Axes and labels are named "0", "1" and so on, so in every test
+// a cell's labels are its indexes, counting from 0.
 
 import ../../oddities { Options, Scale, Table, polish }
 import ../../src/value { Value }
@@ -13,6 +13,11 @@ pub fn grid(sides: [Int]) -> List<Place> {
   }
 
   places
+}
+
+// Each branch opens a month after the one before it.
+pub fn staircase(branches: Int, open_months: Int) -> List<Place> {
+  grid([branches, open_months]).map(place => [place[0], place[0] + place[1]].list())
 }
 
 pub fn names(place: [Int]) -> List<Text> { place.map(label => "{label}") }
@@ -36,20 +41,15 @@ pub fn filled<N: Value>(places: [Place], value: fn([Int]) -> N) -> Table<N> {
 }
 
 pub fn of_rows<N: Value>(rows: [List<N>]) -> Table<N> {
-  var table = empty_table<N>(2)
-  for row, values in rows {
-    for column, value in values { table.add(names([row, column]), value) }
-  }
-
-  table
+  with_holes(rows.map(row => row.map(value => some(value))))
 }
 
-// Adds the cells row by row. None is a hole.
-pub fn ledger<N: Value>(rows: [List<N?>]) -> Table<N> {
+// The same, where none is a hole. The cells are added row by row.
+pub fn with_holes<N: Value>(rows: [List<N?>]) -> Table<N> {
   var table = empty_table<N>(2)
   for row, values in rows {
     for column, value in values {
-      if value is some(figure) { table.add(names([row + 1, column + 1]), figure) }
+      if value is some(figure) { table.add(names([row, column]), figure) }
     }
   }
 
