@@ -3,8 +3,8 @@
 
 import random { Rng }
 import ../oddities { Fit, Forecast, polish, report, rescale_lossy }
-import ../tests/helpers/draws { Drawn, FewAxes, of_drawn }
-import ../tests/helpers/tables { Place, grid, of_cells, sign_of }
+import ../tests/helpers/draws { Drawn, FewAxes, of_drawn, one_of }
+import ../tests/helpers/tables { Place, grid, of_cells, sign_of, unswept }
 import ./decimals
 
 // Figures that roughly add up on a scale, in no order, with holes, zeros, wrong signs and wild
@@ -135,10 +135,10 @@ fn check_against<N: Value, M: Value>(found: Report<N>, table: Table<N>, by_hand:
 
 // The rules that hold whatever the figures are.
 fn check_rules<N: Value>(found: Report<N>, table: Table<N>) {
-  unswept = polish(table, Options { max_sweeps: 0 })
+  as_added = unswept(table)
   expect found.cells().map(cell => (cell.labels, cell.value))
-    == unswept.cells().map(cell => (cell.labels, cell.value))
-  expect found.holes().map(hole => hole.labels) == unswept.holes().map(hole => hole.labels)
+    == as_added.cells().map(cell => (cell.labels, cell.value))
+  expect found.holes().map(hole => hole.labels) == as_added.holes().map(hole => hole.labels)
   outliers = found.outliers()
   for cell in found.cells() {
     expect cell.difference
@@ -184,11 +184,11 @@ test "a report is what the steps by hand give" (
 ) {
   var rng = random.new(seed)
   figures = messy_figures(edit rng, axis_count, scale)
-  cutoff = rng.choice([0.5, 1.0, 2.0, 3.5, 20.0]) else panic("there are some")
+  cutoff = one_of(edit rng, [0.5, 1.0, 2.0, 3.5, 20.0])
   scalings: List<Scaling> = [:advised, :unscaled, :named(scale), :named(other)]
-  scaling = rng.choice(scalings) else panic("there are some")
+  scaling = one_of(edit rng, scalings)
   check(of_cells(figures), cutoff, scaling)
-  step = rng.choice([1.0, 0.01, 1.0 / 7.0]) else panic("there are some")
+  step = one_of(edit rng, [1.0, 0.01, 1.0 / 7.0])
   check(of_cells(figures.map(((place, value)) => (place, F64(value) * step))), cutoff, scaling)
 }
 
@@ -337,9 +337,9 @@ test "a report with limits is one without them, trimmed by hand" (
 ) {
   var rng = random.new(seed)
   figures = messy_figures(edit rng, axis_count, scale)
-  cutoff = rng.choice([0.5, 1.0, 3.5, 20.0]) else panic("there are some")
+  cutoff = one_of(edit rng, [0.5, 1.0, 3.5, 20.0])
   scalings: List<Scaling> = [:advised, :unscaled, :named(scale)]
-  scaling = rng.choice(scalings) else panic("there are some")
+  scaling = one_of(edit rng, scalings)
   check_with_own_limits(edit rng, of_cells(figures), cutoff, scaling)
   floats = of_cells(figures.map(((place, value)) => (place, F64(value) / 100.0)))
   check_with_own_limits(edit rng, floats, cutoff, scaling)

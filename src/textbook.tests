@@ -4,7 +4,7 @@
 import random
 import ../oddities { Fit, Options, Table, polish }
 import ../tests/helpers/draws { Drawn, FewAxes, FewLabels, any_truth, of_drawn }
-import ../tests/helpers/tables { Place, filled, grid, place_of }
+import ../tests/helpers/tables { Place, cells_of, filled, grid, unswept }
 import ./joint
 
 // Median polish as a textbook gives it, with everything looked up by its labels.
@@ -26,9 +26,7 @@ fn Textbook.of(fit: Fit<Int>) -> Textbook {
 }
 
 // The table before its first sweep, when everything is left over.
-fn Textbook.new(table: Table<Int>) -> Textbook {
-  Textbook.of(polish(table, Options { max_sweeps: 0 }))
-}
+fn Textbook.new(table: Table<Int>) -> Textbook { Textbook.of(unswept(table)) }
 
 // The textbook has no refit, so it borrows what the package's makes of a fit's parts.
 fn Textbook.refitted(fit: Fit<Int>) -> Textbook {
@@ -64,7 +62,7 @@ test "every sweep agrees with the textbook's" (
 ) {
   table = of_drawn(axis_count, cells.map(((place, value)) => Drawn { place, value: Int(value) }))
   if table.values.is_empty() { return }
-  start = polish(table, Options { max_sweeps: 0 })
+  start = unswept(table)
   has_holes = start.holes().first() is not none
   leftovers = Map.of(start.cells(), cell => (cell.labels, cell.value))
   var model = Textbook { overall: 0, effects: Map(), leftovers }
@@ -107,8 +105,7 @@ fn adds_up(values: Map<Place, Int>) -> Bool {
 // Whether a table with no holes adds up, or would if one wild cell were changed. A cell is only
 // wild if it's 2 or more off, and each of its labels has three cells.
 fn adds_up_but_for_a_wild_cell(table: Table<Int>) -> Bool {
-  cells = polish(table, Options { max_sweeps: 0 }).cells()
-  values = Map.of(cells, cell => (place_of(cell.labels), cell.value))
+  values = Map.of_pairs(cells_of(table))
   if adds_up(values) { return true }
   if table.axes.any(axis => values.size < 3 * table.labels(axis).size) { return false }
 

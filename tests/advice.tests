@@ -2,15 +2,13 @@ import random
 import ../oddities { Overflow, Scale, polish, rescale }
 import ../src/value { largest_size }
 import ./helpers/draws { Drawn, FewAxes, any_truth, of_drawn }
-import ./helpers/tables { as_floats, empty_table, filled, grid, names, of_rows, sign_of }
-
-const rows: List<Int> = [2, 3, 5, 8, 13]
-const columns: List<Int> = [10, 20, 30, 50, 90]
-
-fn products() -> List<List<Int>> { rows.map(row => columns.map(column => row * column)) }
+import ./helpers/examples
+import ./helpers/tables {
+  Change, as_floats, as_losses, filled, grid, of_products, of_rows, of_sums, sign_of,
+}
 
 test "effects that multiply have a slope of 1, and call for logarithms" {
-  fit = polish(of_rows(products()))
+  fit = polish(of_products([examples.rows, examples.columns]))
   expect fit.diagnostic_slope() is some(slope) and (slope - 1.0).abs() < 1e-9
   advice = fit.advice() else panic("there's no advice")
   expect advice.scale == :logarithm
@@ -18,20 +16,16 @@ test "effects that multiply have a slope of 1, and call for logarithms" {
 }
 
 test "effects that add have a slope of 0, and call for nothing" {
-  fit = polish(of_rows(rows.map(row => columns.map(column => row + column))))
+  fit = polish(of_sums([examples.rows, examples.columns]))
   expect fit.diagnostic_slope() == 0.0
   expect fit.advice() is none
 }
 
 test "one wild cell doesn't change the advice, even if it has no logarithm" {
-  (row, column, wild) = (each(0..5), each(0..5), each(-7, 0, 1_000_000))
-  var values = products()
-  values[row][column] = wild
-  expect polish(of_rows(values)).advice()?.scale == :logarithm
-
-  values = rows.map(a => columns.map(b => a + b))
-  values[row][column] = wild
-  expect polish(of_rows(values)).advice() is none
+  wild: Change = ([each(0..5), each(0..5)], each(-7, 0, 1_000_000))
+  expect polish(of_products([examples.rows, examples.columns], [wild])).advice()?.scale
+    == :logarithm
+  expect polish(of_sums([examples.rows, examples.columns], [wild])).advice() is none
 }
 
 test "a table with no holes is judged by sweeps alone, even if its zeros have no logarithm" {
@@ -51,8 +45,8 @@ test "a table with no holes is judged by sweeps alone, even if its zeros have no
 test "each scale is advised for a table that adds up on it" {
   scale = each(Scale.all)
   sign = sign_of(scale) * if scale.power < 0.0 { -1.0 } else { 1.0 }
-  values = rows.map(
-    row => columns.map(
+  values = examples.rows.map(
+    row => examples.columns.map(
       column => scale.undo(sign * (F64(row) / 10.0 + F64(column) / 100.0))
         else panic("it's on the scale")
     )
@@ -62,12 +56,7 @@ test "each scale is advised for a table that adds up on it" {
 }
 
 test "following the advice fills a hole in three dimensions with the product" {
-  var table = empty_table<Int>(3)
-  for at in 0..63 {
-    (a, b, c) = (at / 16, at / 4 % 4, at % 4)
-    table.add(names([a, b, c]), rows[a] * columns[b] * (c + 1))
-  }
-
+  table = of_products([[2, 3, 5, 8], [10, 20, 30, 50], [1, 2, 3, 4]], [([3, 3, 3], none)])
   scale = polish(table).advice()?.scale else panic("there's no advice")
   :fitted(log) = polish(rescale(table, scale)).estimator().estimate(["3", "3", "3"]) else {
     panic("the hole wasn't filled")
@@ -77,8 +66,8 @@ test "following the advice fills a hole in three dimensions with the product" {
 }
 
 test "negative products call for the logarithm for negatives" {
-  losses = products().map(line => line.map(value => -value))
-  expect polish(of_rows(losses)).advice()?.scale == :logarithm_for_negatives
+  losses = as_losses(of_products([examples.rows, examples.columns]))
+  expect polish(losses).advice()?.scale == :logarithm_for_negatives
 }
 
 test "a table that's flat or too small to judge gets no advice" {

@@ -1,8 +1,7 @@
 // Tables of 3 by 3 by 3 cells, with no holes and one wild cell.
 
 import ../oddities { polish }
-import ./helpers/draws { Truth }
-import ./helpers/tables { filled, grid, names }
+import ./helpers/tables { Truth, filled, grid, names }
 
 test "a mistyped price in a cube is the only outlier, and needs no other scale" {
   prices = Truth { effects: [[70, 230, 250], [10, 30, 120], [160, 180, 290]] }

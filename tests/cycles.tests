@@ -2,7 +2,7 @@
 // rest.
 
 import ../oddities { Fit, Options, Table, polish }
-import ./helpers/tables { grid, of_cells }
+import ./helpers/tables { grid, of_cells, unswept }
 
 // The figures are in tenths, with the last axis changing fastest. A hole is written as _.
 fn of_tenths(sides: [Int], figures: Str) -> Table<F64> {
@@ -26,7 +26,7 @@ fn leftovers_after(table: Table<F64>, rounds: Size) -> List<F64> {
 // The first round whose leftovers were seen before, and how many rounds before. The refit comes
 // after round 1, so a table with holes is only followed from round 2.
 fn first_repeat(table: Table<F64>, last_round: Size) -> (Size, Size)? {
-  first_round = if polish_for(table, 0).holes().first() is none { 0 } else { 2 }
+  first_round = if unswept(table).holes().first() is none { 0 } else { 2 }
   var history = List<List<F64>>()
   for round in first_round..=last_round {
     leftovers = leftovers_after(table, round)

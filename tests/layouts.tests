@@ -4,10 +4,10 @@ import random
 import ../oddities { Advice, Scale, polish, rescale }
 import ../src/value { Value }
 import ./helpers/answers { hole_error, is_ordinary, largest_leftover }
-import ./helpers/draws { FewAxes, Truth, any_truth, longest_side }
+import ./helpers/draws { FewAxes, any_sign, any_truth, longest_side, one_of }
 import ./helpers/layouts { any_layout, handover, with_derived_axes }
 import ./helpers/rank { exact_rank }
-import ./helpers/tables { as_floats, filled, grid, names, of_cells, place_of, staircase }
+import ./helpers/tables { Truth, as_floats, filled, grid, names, of_cells, place_of, staircase }
 
 test "whole numbers that add up on two axes are fitted exactly, however large" (seed: u64) {
   var rng = random.new(seed)
@@ -74,7 +74,7 @@ test "one wild cell is the only outlier, and doesn't move the holes" (
   truth = any_truth(edit rng, axis_count, 0, 1000)
   places = handover(edit rng, axis_count)
   wild = places[rng.below(places.size)]
-  error = rng.between(10, 10.pow(rng.between(1, 18))) * if rng.chance(0.5) { 1 } else { -1 }
+  error = rng.between(10, 10.pow(rng.between(1, 18))) * any_sign(edit rng)
 
   whole = polish(filled(places, place => truth.sum(place) + if place == wild { error } else { 0 }))
   expect whole.outliers().map(cell => (cell.labels, cell.leftover)) == [(names(wild), error)]
@@ -113,7 +113,7 @@ test "axes that follow from others don't hide a wild cell" (seed: u64, axis_coun
   truth = any_truth(edit rng, axis_count, 0, 1000)
   places = with_derived_axes(edit rng, handover(edit rng, axis_count))
   wild = places[rng.below(places.size)]
-  error = F64(rng.between(10, 1_000_000)) * if rng.chance(0.5) { 1.0 } else { -1.0 }
+  error = F64(rng.between(10, 1_000_000)) * F64(any_sign(edit rng))
   fit = polish(filled(places, place => {
     F64(truth.sum(place[..axis_count])) + if place == wild { error } else { 0.0 }
   }))
@@ -208,7 +208,7 @@ test "a table that's mostly below zero is advised as it would be with every sign
   // Sums or products, raised to a power, with scatter and some cells of the wrong sign or none.
   truth = any_truth(edit rng, axis_count, rng.between(0, 1), rng.between(1, 30))
   (multiplies, scatter, strays) = (rng.chance(0.5), rng.between(0, 3), rng.float().powi(4))
-  power = rng.choice([-1.0, 0.5, 1.0, 2.0]) else panic("there are some")
+  power = one_of(edit rng, [-1.0, 0.5, 1.0, 2.0])
   cells = places.map(place => {
     figure = F64(if multiplies { truth.product(place) } else { truth.sum(place) })
     sound = Int.nearest(if power < 0.0 { 1e4 / (figure + 1.0) } else { 10.0 * figure.pow(power) })

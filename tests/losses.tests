@@ -1,18 +1,8 @@
 // A ledger that records costs as negative.
 
-import ../oddities { Fit, OffScale, Scale, Table, polish, rescale, rescale_lossy }
+import ../oddities { Fit, OffScale, Scale, polish, rescale, rescale_lossy }
 import ./helpers/examples
-import ./helpers/tables { filled, grid, names, of_rows }
-
-const costs: List<Int> = [-10, -20, -50, -200]
-const factors: List<Int> = [1, 2, 3, 5, 8]
-
-// The last cell is a hole.
-fn ledger(first: Int) -> Table<Int> {
-  filled(grid([4, 5]).filter(place => place != [3, 4]), place => {
-    if place == [0, 0] { first } else { costs[place[0]] * factors[place[1]] }
-  })
-}
+import ./helpers/tables { as_losses, names, of_products, of_rows, of_sums }
 
 const logarithm = Scale.logarithm_for_negatives
 
@@ -25,7 +15,7 @@ fn holes_of(fit: Fit<F64>) -> List<F64?> {
 }
 
 test "losses that multiply call for logarithms, which fill the hole" {
-  table = ledger(-10)
+  table = examples.losses()
   expect polish(table).advice() is some(advice)
     and advice.scale == logarithm
     and advice.error_after < 1e-9
@@ -36,7 +26,7 @@ test "losses that multiply call for logarithms, which fill the hole" {
 }
 
 test "a gain among the losses doesn't change the advice, and has no place on the scale" {
-  table = ledger(10)
+  table = examples.losses_with_a_gain()
   expect polish(table).advice()?.scale == logarithm
   expect rescale(table, logarithm) fails OffScale {
     labels: ["0", "0"],
@@ -48,21 +38,19 @@ test "a gain among the losses doesn't change the advice, and has no place on the
 }
 
 test "rounded losses call for logarithms, on which none is odd" {
-  table = of_rows(examples.counts().map(row => row.map(count => -count)))
+  table = as_losses(of_rows(examples.counts()))
   expect polish(table).advice()?.scale == logarithm
   expect polish(rescale(table, logarithm)).outliers().is_empty()
 }
 
 test "losses that add up get no advice" {
-  expect polish(filled(grid([4, 5]), place => costs[place[0]] - factors[place[1]])).advice() is none
+  expect polish(of_sums([examples.costs, examples.months.map(month => -month)])).advice() is none
 }
 
 test "the lowest whole number, which has no opposite, doesn't change the advice" {
-  has_hole = each(false, true)
-  table = filled(grid([4, 5]).filter(place => not has_hole or place != [3, 4]), place => {
-    if place == [2, 4] { Int.min_value() } else { costs[place[0]] * factors[place[1]] }
-  })
-
+  last = each(some(-1600), none)
+  table =
+    of_products([examples.costs, examples.months], [([2, 4], Int.min_value()), ([3, 4], last)])
   expect polish(table).advice()?.scale == logarithm
   logs = polish(rescale(table, logarithm))
   expect logs.outliers().map(cell => cell.labels) == [names([2, 4])]

@@ -4,9 +4,9 @@ import random
 import ../oddities { Table, polish, report }
 import ../src/value { Value }
 import ./helpers/answers { cell_at }
-import ./helpers/draws { Truth, any_truth }
+import ./helpers/draws { any_sign, any_truth, one_of }
 import ./helpers/forms { Form, any_form, summary }
-import ./helpers/tables { Place, filled, grid, names, of_cells, of_rows }
+import ./helpers/tables { Place, Truth, filled, grid, names, of_cells, of_products, of_rows }
 
 test "a zero in a rounded sum brings no advice, and is the only outlier" {
   found = summary(
@@ -65,8 +65,8 @@ test "a mistake in a rounded sum brings no scale on which it's still a mistake" 
     places = grid(sides).filter(place => place == wild or place != hole)
     base = 10.pow(rng.between(1, 4))
     truth = any_truth(edit rng, sides.size, 0, 100 * base.isqrt() * rng.between(1, 5))
-    slip = rng.choice([0.0, -1.0, 0.1, 10.0]) else panic("there are some")
-    sign = if rng.chance(0.5) { 1.0 } else { -1.0 }
+    slip = one_of(edit rng, [0.0, -1.0, 0.1, 10.0])
+    sign = F64(any_sign(edit rng))
     figures = Map.of(places, place => {
       sound = sign * (F64(base) + F64(truth.sum(place)) / 100.0)
       (place, (if place == wild { slip * sound } else { sound }).round())
@@ -77,25 +77,20 @@ test "a mistake in a rounded sum brings no scale on which it's still a mistake" 
   }
 }
 
-fn products_with(rows: [Int], columns: [Int], wild: Place, typed: Int) -> Table<Int> {
-  filled(grid([rows.size, columns.size]), place => {
-    if place == wild { typed } else { rows[place[0]] * columns[place[1]] }
-  })
-}
-
 test "a zero among exact products is the only outlier, on the logarithm" {
-  found = summary(products_with([10, 20, 30, 300, 300], [1, 1, 2, 2, 2], [2, 0], 0), each(Form.all))
+  table = of_products([[10, 20, 30, 300, 300], [1, 1, 2, 2, 2]], [([2, 0], 0)])
+  found = summary(table, each(Form.all))
   expect found.scale == :logarithm and found.odd == [[2, 0]] and found.expected.get([2, 0]) == 30
 }
 
 test "a fill value among exact products is the only outlier, on the logarithm" {
-  table = products_with([20, 20, 500, 500, 500], [1, 1, 1, 3, 3, 3, 5], [3, 6], -999)
+  table = of_products([[20, 20, 500, 500, 500], [1, 1, 1, 3, 3, 3, 5]], [([3, 6], -999)])
   found = summary(table, each(Form.all))
   expect found.scale == :logarithm and found.odd == [[3, 6]] and found.expected.get([3, 6]) == 2500
 }
 
 test "a wrong sign among exact products is the only outlier, even with no two rows alike" {
-  table = products_with([183, 188, 39, 162, 157], [1, 2, 1, 2, 1, 1], [2, 4], -39)
+  table = of_products([[183, 188, 39, 162, 157], [1, 2, 1, 2, 1, 1]], [([2, 4], -39)])
   found = summary(table, each(Form.all))
   expect found.scale == :logarithm and found.odd == [[2, 4]] and found.expected.get([2, 4]) == 39
 }
@@ -114,7 +109,7 @@ test "exact products with one mistake get the logarithm, unless they nearly add 
 
     (wild, hole) = (sides.map(side => rng.below(side)), sides.map(side => rng.below(2 * side)))
     sound = truth.product(wild)
-    typed = rng.choice([0, -sound, 10 * sound, -999, 10.pow(15)]) else panic("there are some")
+    typed = one_of(edit rng, [0, -sound, 10 * sound, -999, 10.pow(15)])
     table = filled(grid(sides).filter(place => place == wild or place != hole), place => {
       if place == wild { typed } else { truth.product(place) }
     })
@@ -131,7 +126,8 @@ test "exact products with one mistake get the logarithm, unless they nearly add 
 }
 
 test "small exact products keep the logarithm, though adding fits their sound cells to two units" {
-  found = summary(products_with([2, 3, 3], [1, 1, 1, 1, 3, 3, 3], [0, 0], -999), each(Form.all))
+  table = of_products([[2, 3, 3], [1, 1, 1, 1, 3, 3, 3]], [([0, 0], -999)])
+  found = summary(table, each(Form.all))
   expect found.scale == :logarithm and found.odd == [[0, 0]] and found.expected.get([0, 0]) == 2
 }
 

@@ -1,5 +1,6 @@
 import random
 import ../oddities { polish }
+import ./helpers/draws { any_sign }
 import ./helpers/tables { names, of_cells, of_rows }
 
 test "outliers come largest first, whichever way they point" {
@@ -64,7 +65,7 @@ test "one wild cell in a table that otherwise adds up is the only outlier" (seed
   columns = List.filled_by(rng.between(3, 8), _ => rng.between(-1000, 1000))
   var values = rows.map(row => columns.map(column => row + column))
   (row, column) = (rng.below(rows.size), rng.below(columns.size))
-  error = rng.between(10, 1_000_000_000) * if rng.chance(0.5) { 1 } else { -1 }
+  error = rng.between(10, 1_000_000_000) * any_sign(edit rng)
   values[row][column] += error
 
   expect polish(of_rows(values)).outliers().map(cell => (cell.labels, cell.leftover))

@@ -29,7 +29,7 @@ test "small rounded products get the logarithm" {
 }
 
 // Each cell varies by up to `scatter`. Half of the tables have a few holes.
-fn products(edit rng: Rng, sizes: [F64], factors: [F64], scatter: F64) -> Table<Int> {
+fn noisy_products(edit rng: Rng, sizes: [F64], factors: [F64], scatter: F64) -> Table<Int> {
   density = if rng.chance(0.5) { 1.0 } else { 0.95 }
   filled(grid([sizes.size, factors.size]).filter(_ => rng.chance(density)), place => {
     noise = between(edit rng, 1.0 - scatter, 1.0 + scatter)
@@ -52,7 +52,7 @@ test "sales that double in December are seldom blamed for it" {
   var rng = random.new(1), blamed = 0
   for _ in 0..200 {
     sizes = List.filled_by(branches, _ => between(edit rng, smallest, largest))
-    table = products(edit rng, sizes, List.filled(months - 1, 1.0) + [2.0], scatter)
+    table = noisy_products(edit rng, sizes, List.filled(months - 1, 1.0) + [2.0], scatter)
     if blames_sound_cells(table, any_form(edit rng), 2) { blamed += 1 }
   }
 
@@ -65,7 +65,7 @@ test "small rounded products are seldom blamed for multiplying" {
   for _ in 0..200 {
     sizes = List.filled_by(5, _ => between(edit rng, 1.7, 5.0))
     factors = List.filled_by(3, _ => between(edit rng, 1.8, 3.3)) + [14.0]
-    if blames_sound_cells(products(edit rng, sizes, factors, 0.0), any_form(edit rng), 3) {
+    if blames_sound_cells(noisy_products(edit rng, sizes, factors, 0.0), any_form(edit rng), 3) {
       blamed += 1
     }
   }

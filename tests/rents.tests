@@ -2,12 +2,10 @@
 
 import ../oddities { polish }
 import ./helpers/answers { is_ordinary, largest_leftover }
-import ./helpers/draws { Truth }
-import ./helpers/tables { Place, filled, grid, names, of_rows }
+import ./helpers/tables { Truth, grid, names, of_products, of_rows, of_sums }
 
 test "rents that add up have nothing left over, and need no other scale" {
-  rents = Truth { effects: [[1000, 1010, 1020], [0, 5], [0, 15]] }
-  fit = polish(filled(grid([3, 2, 2]), place => rents.sum(place)))
+  fit = polish(of_sums([[1000, 1010, 1020], [0, 5], [0, 15]]))
   expect fit.cells().map(cell => cell.leftover) == List.filled(12, 0)
   expect is_ordinary(fit)
 }
@@ -16,51 +14,36 @@ test "a table in which every median is a half has nothing left over" {
   expect largest_leftover(polish(of_rows<Int>([[-1, 0], [0, 1]]))) == 0.0
 }
 
-test "a mistyped rent is the only outlier, and needs no other scale" {
-  rents = Truth { effects: [[1000, 1020, 1040], [0, 5, 10, 15], [0, 15]] }
-  fit = polish(filled(grid([3, 4, 2]), place => if place == [1, 2, 0] {
-    10_300
-  } else {
-    rents.sum(place)
-  }))
+// A rent is a building's amount, plus a floor's, plus a view's.
+const rents: List<List<Int>> = [[1000, 1020, 1040], [0, 5, 10, 15], [0, 15]]
 
+test "a mistyped rent is the only outlier, and needs no other scale" {
+  fit = polish(of_sums(rents, [([1, 2, 0], 10_300)]))
   expect fit.advice() is none
   expect fit.outliers().map(cell => (cell.labels, cell.leftover)) == [(names([1, 2, 0]), 9270)]
 }
 
 test "two mistyped rents are the only outliers, and need no other scale" {
-  rents = Truth { effects: [[1000, 1020, 1040], [0, 5, 10, 15], [0, 15]] }
-  typed = Map<Place, Int>.of_pairs([([1, 2, 0], 10_300), ([0, 0, 0], 100)])
-  fit = polish(filled(grid([3, 4, 2]), place => typed.get(place) else rents.sum(place)))
+  fit = polish(of_sums(rents, [([1, 2, 0], 10_300), ([0, 0, 0], 100)]))
   expect fit.outliers().map(cell => cell.value) == [10_300, 100]
   expect fit.advice() is none
 }
 
 test "a rent that's off by one is no outlier, and needs no other scale" {
-  rents = Truth { effects: [[1000, 1010, 1020], [0, 5], [0, 15]] }
-  places = grid([3, 2, 2])
-  (off, error) = (places[each(0..12)], each(-1, 1))
-  expect is_ordinary(
-    polish(filled(places, place => rents.sum(place) + if place == off { error } else { 0 }))
-  )
+  amounts = Truth { effects: [[1000, 1010, 1020], [0, 5], [0, 15]] }
+  (off, error) = (grid([3, 2, 2])[each(0..12)], each(-1, 1))
+  expect is_ordinary(polish(of_sums(amounts.effects, [(off, amounts.sum(off) + error)])))
 }
 
 test "a cell that's as large as a whole number can be is found like any other" {
   amounts = Truth { effects: [[0, 20, 40], [0, 5, 10, 15], [0, 15]] }
-  places = grid([3, 4, 2])
-  wild = places[each(0..24)]
-  fit = polish(filled(places, place => if place == wild {
-    Int.max_value()
-  } else {
-    amounts.sum(place)
-  }))
-
+  wild = grid([3, 4, 2])[each(0..24)]
+  fit = polish(of_sums(amounts.effects, [(wild, Int.max_value())]))
   expect fit.outliers().map(cell => cell.leftover) == [Int.max_value() - amounts.sum(wild)]
   expect fit.advice() is none
 }
 
 test "small products on three axes call for logarithms" {
-  factors = Truth { effects: [[2, 3, 5], [1, 2, 4], [1, 3]] }
-  fit = polish(filled(grid([3, 3, 2]), place => factors.product(place)))
+  fit = polish(of_products([[2, 3, 5], [1, 2, 4], [1, 3]]))
   expect fit.advice()?.scale == :logarithm
 }

@@ -4,10 +4,11 @@ import ../oddities {
   LimitError, Overflow, Range, Report, ReportCell, ReportLabel, Table, report, rescale,
 }
 import ../src/value { Value }
-import ./helpers/answers { cell_at, forecast_at }
-import ./helpers/draws { Truth }
+import ./helpers/answers { cell_at, forecast_at, odd_places }
 import ./helpers/examples
-import ./helpers/tables { Place, as_floats, filled, grid, names, of_cells, of_rows, with_holes }
+import ./helpers/tables {
+  Place, as_floats, filled, grid, names, of_cells, of_products, of_rows, with_holes,
+}
 
 fn shares_to_100() -> Report<F64> {
   report(examples.shares(), scaling: :named(:logarithm), ceiling: 100.0)
@@ -271,15 +272,11 @@ test "a rate at the ceiling is still odd if it's expected well below" {
 }
 
 test "on three axes, a ceiling moves the hole and leaves a zero among products odd" {
-  factors = Truth { effects: [[10, 20, 50], [1, 2, 4], [1, 3]] }
   (zero, hole): (Place, Place) = ([0, 1, 0], [2, 2, 1])
-  table = filled(grid([3, 3, 2]).filter(place => place != hole), place => {
-    if place == zero { 0 } else { factors.product(place) }
-  })
-
+  table = of_products([[10, 20, 50], [1, 2, 4], [1, 3]], [(zero, 0), (hole, none)])
   (ceiling, figure, low, high) = each((none, 600, 599, 601), (some(500), 500, 500, 500))
   found = report(table, ceiling: ceiling)
-  expect found.scale == :logarithm and found.outliers().map(cell => cell.labels) == [names(zero)]
+  expect found.scale == :logarithm and odd_places(found) == [zero]
   expect has_figures(found.outliers()[0], 20, -20, 19, 21)
   expect has_hole(found, figure, low, high) and found.holes().first()?.labels == names(hole)
 }

@@ -1,44 +1,40 @@
 // The cells that a report calls odd, and their order.
 
-import ../oddities { Report, Scale, Scaling, polish, report, rescale_lossy }
+import ../oddities { Scale, Scaling, polish, report, rescale_lossy }
 import ../src/value { Value }
-import ./helpers/answers { cell_at }
+import ./helpers/answers { cell_at, odd_places }
 import ./helpers/examples
-import ./helpers/tables { names, of_rows, place_of, with_holes }
-
-fn odd<N: Value>(found: Report<N>) -> List<List<Int>> {
-  found.outliers().map(cell => place_of(cell.labels))
-}
+import ./helpers/tables { names, of_rows, with_holes }
 
 test "a wild cell is the only outlier" {
   found = report(examples.sales())
   expect found.outliers() == [cell_at(found, 1, 2)]
-  expect odd(report(examples.sales(), scaling: :unscaled)) == [[1, 2], [3, 5]]
-  expect odd(report(examples.sums())) == [[1, 2]]
+  expect odd_places(report(examples.sales(), scaling: :unscaled)) == [[1, 2], [3, 5]]
+  expect odd_places(report(examples.sums())) == [[1, 2]]
 }
 
 test "cells that are off the scale come first, and aren't lost as they are by hand" {
   table = examples.sales_with_bad_tills()
-  expect odd(report(table)) == [[3, 1], [2, 3], [1, 2]]
+  expect odd_places(report(table)) == [[3, 1], [2, 3], [1, 2]]
   by_hand = polish(rescale_lossy(table, :logarithm)).outliers()
   expect by_hand.map(cell => cell.labels) == [names([1, 2])]
-  expect odd(report(examples.losses_with_a_gain())) == [[0, 0]]
+  expect odd_places(report(examples.losses_with_a_gain())) == [[0, 0]]
 }
 
 test "a cell that's off the scale is ordinary within its range" {
-  expect odd(report(examples.counts_with_a_zero())).is_empty()
-  expect odd(report(examples.counts_with_a_zero(), cutoff: 1.0)) == [[0, 0]]
+  expect odd_places(report(examples.counts_with_a_zero())).is_empty()
+  expect odd_places(report(examples.counts_with_a_zero(), cutoff: 1.0)) == [[0, 0]]
 }
 
 test "a cell that's off the scale isn't odd if it has no range" {
   table = each(examples.blocks_and_zeros(), with_holes<Int>([[2, 6], [10, each(none, 0)]]))
-  expect odd(report(table, scaling: :named(:logarithm))).is_empty()
+  expect odd_places(report(table, scaling: :named(:logarithm))).is_empty()
 }
 
 test "a cell with no way back can still be odd" {
   table = of_rows<Int>([[0, 1, 4], [4, 16, 25], [9, 25, 36]])
   found = report(table, cutoff: 1.5, scaling: :named(:square_root))
-  expect odd(found) == [[0, 0]] and found.outliers()[0].range is none
+  expect odd_places(found) == [[0, 0]] and found.outliers()[0].range is none
 }
 
 test "differences are compared exactly, with ties in the order added" {
@@ -51,7 +47,8 @@ test "differences are compared exactly, with ties in the order added" {
     [10, 10, 10, 10, Int.min_value() + 10],
   ])
 
-  expect odd(report(table, scaling: :named(:logarithm))) == [[4, 4], [3, 3], [1, 1], [0, 0], [2, 2]]
+  expect odd_places(report(table, scaling: :named(:logarithm)))
+    == [[4, 4], [3, 3], [1, 1], [0, 0], [2, 2]]
 }
 
 test "floats that have no unit forgive nothing that's off the scale" {

@@ -4,8 +4,10 @@
 import random { Rng }
 import ../oddities { Fit, Scale, Table, polish, rescale, rescale_lossy }
 import ../src/value { Value }
-import ./helpers/draws { FewAxes }
-import ./helpers/tables { Place, filled, grid, names, of_cells, of_rows, sign_of }
+import ./helpers/draws { FewAxes, one_of }
+import ./helpers/tables {
+  Place, as_floats, filled, grid, names, of_cells, of_products, of_rows, sign_of,
+}
 
 // Whole numbers of up to 3,000 in size that add up on a scale, but for their rounding.
 fn rounded_figures(edit rng: Rng, scale: Scale, places: [Place]) -> List<(Place, Int)> {
@@ -54,7 +56,7 @@ test "on any scale, an outlier is also over the cutoff times half a unit off in 
     if rng.chance(0.02) { figure.1 *= rng.between(-1, 0) }
   }
 
-  cutoff = rng.choice([1.0, 2.0, 3.5, 4.0]) else panic("there are some")
+  cutoff = one_of(edit rng, [1.0, 2.0, 3.5, 4.0])
   check_outliers(figures, scale, 1.0, cutoff)
 
   // The floats are whole numbers of billionths, so the place that they need is known exactly.
@@ -84,18 +86,19 @@ test "following the advice exposes a wild count, and no count that's only been r
   }
 }
 
-fn products_with(last: F64) -> Table<F64> {
-  of_rows<F64>([[1.0, 2.0, 5.0], [3.0, 6.0, 15.0], [7.0, 14.0, last]])
+// The last count should be 35.
+fn counts_ending_in(last: Int) -> Table<F64> {
+  as_floats(of_products([[1, 3, 7], [1, 2, 5]], [([2, 2], last)]))
 }
 
 test "a cell that's exactly at the cutoff in the original units isn't odd" {
-  logs = polish(rescale(products_with(each(33.0, 37.0)), :logarithm))
+  logs = polish(rescale(counts_ending_in(each(33, 37)), :logarithm))
   expect logs.outliers(cutoff: 4.0).is_empty() and logs.outliers(cutoff: 3.99).size == 1
 }
 
 test "a cell that's left out still sets the last place" {
   (left_out, odd_cells) = each((-1.0, 0), (-1.5, 1))
-  var table = products_with(36.0)
+  var table = counts_ending_in(36)
   table.add(["3", "0"], left_out)
   expect polish(rescale_lossy(table, :logarithm)).outliers().size == odd_cells
 }
@@ -106,7 +109,7 @@ test "a cell whose fitted value has no way back is judged on the scale alone" {
 }
 
 test "a figure that's converted by hand and added later is judged on the scale alone" {
-  var table = products_with(36.0)
+  var table = counts_ending_in(36)
   table.add(["4", "0"], 0.0)
   var logs = rescale_lossy(table, :logarithm)
   for column, count in [11.0, 20.0, 50.0] { logs.add(names([3, column]), count.ln()) }
@@ -114,8 +117,8 @@ test "a figure that's converted by hand and added later is judged on the scale a
 }
 
 test "a table that's rescaled twice is judged in the units of the first" {
-  (last, odd_cells) = each((36.0, 0), (37.0, 1))
-  twice = rescale(rescale(products_with(last), each(Scale.square_root, :square)), :logarithm)
+  (last, odd_cells) = each((36, 0), (37, 1))
+  twice = rescale(rescale(counts_ending_in(last), each(Scale.square_root, :square)), :logarithm)
   expect polish(twice).outliers().size == odd_cells
 }
 

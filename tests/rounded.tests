@@ -4,7 +4,7 @@ import random
 import ../oddities { Scale, Table, polish, rescale }
 import ../src/value { Value }
 import ./helpers/answers { largest_leftover }
-import ./helpers/draws { FewAxes, any_truth }
+import ./helpers/draws { FewAxes, any_sign, any_truth, one_of }
 import ./helpers/tables { filled, grid, names, of_cells }
 
 type Places = Int where 0 <= it <= 6
@@ -18,7 +18,7 @@ test "rounding makes no cell odd, and doesn't hide a wild one" (seed: u64, place
   expect polish(sound).outliers().is_empty()
 
   wild = cells[rng.below(cells.size)]
-  error = F64(rng.between(10, 100_000)) * if rng.chance(0.5) { 1.0 } else { -1.0 }
+  error = F64(rng.between(10, 100_000)) * F64(any_sign(edit rng))
   mistyped = filled(cells, cell => {
     (tax * F64(truth.sum(cell)) + if cell == wild { error } else { 0.0 }).round() * unit
   })
@@ -49,7 +49,7 @@ test "half of the last place that any cell needs is noise, up to six places" (
   var unit = 1_000_000_000
   while billionths.any((_, value) => value % unit != 0) { unit /= 10 }
   noise = if unit >= 1000 { F64(unit) * 0.5e-9 } else { 0.0 }
-  cutoff = rng.choice([1.0, 2.0, 3.5, 4.0]) else panic("there are some")
+  cutoff = one_of(edit rng, [1.0, 2.0, 3.5, 4.0])
   limit = cutoff * max(fit.spread() else return, noise)
 
   // A leftover that's at the limit, but for a float's last digits, isn't past it.
@@ -92,7 +92,7 @@ test "rounded sums get no advice while every leftover is under two and a half un
     (tax, unit) = (1.0 + rng.float(), 0.1.powi(places))
     sums = cells.map(cell => (cell, Int.nearest(tax * F64(base + truth.sum(cell)))))
     check_not_misled(of_cells(sums), 1.0)
-    sign = if rng.chance(0.5) { 1.0 } else { -1.0 }
+    sign = F64(any_sign(edit rng))
     check_not_misled(of_cells(sums.map(((cell, sum)) => (cell, sign * F64(sum) * unit))), unit)
   }
 }
@@ -105,7 +105,7 @@ test "exact products keep their advice, however closely adding fits them" (
   cells = grid([rng.between(3, 4), rng.between(3, 4)])
   hole = cells.get(rng.below(2 * cells.size))
   (row, column) = (rng.between(20, 10_000), rng.between(20, 10_000))
-  unit = 0.1.powi(places) * if rng.chance(0.5) { 1.0 } else { -1.0 }
+  unit = 0.1.powi(places) * F64(any_sign(edit rng))
   table = filled(cells.filter(cell => cell != hole), cell => {
     F64((row + cell[0]) * (column + cell[1])) * unit
   })

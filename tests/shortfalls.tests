@@ -1,22 +1,13 @@
 // Where README.md says that the package falls short. These answers aren't the best that there could
 // be, but users are told to expect them.
 
-import ../oddities { Range, Report, Table, report }
-import ./helpers/answers { cell_at, forecast_at }
-import ./helpers/tables { place_of, with_holes }
-
-fn odd(found: Report<Int>) -> List<List<Int>> {
-  found.outliers().map(cell => place_of(cell.labels))
-}
-
-fn branches(sizes: [Int]) -> List<List<Int?>> {
-  sizes.map(size => [1, 2, 3, 5, 8].map(times => some(size * times)))
-}
+import ../oddities { Range, Table, report }
+import ./helpers/answers { cell_at, forecast_at, odd_places }
+import ./helpers/examples
+import ./helpers/tables { of_products, of_rows, with_holes }
 
 fn with_closed_branches(count: Size) -> Table<Int> {
-  var rows = branches([10, 20, 50, 200] + List.filled(count, 0))
-  rows[3][4] = none
-  with_holes(rows)
+  of_products([[10, 20, 50, 200] + List.filled(count, 0), examples.months], [([3, 4], none)])
 }
 
 test "one branch of zeros leaves the logarithm, and isn't judged on it" {
@@ -28,7 +19,7 @@ test "one branch of zeros leaves the logarithm, and isn't judged on it" {
 
 test "many zeros rule out the logarithm, unless it's named" {
   found = report(with_closed_branches(2))
-  expect found.scale is none and odd(found) == [[3, 3], [3, 0]]
+  expect found.scale is none and odd_places(found) == [[3, 3], [3, 0]]
   hole = forecast_at(found, 3, 4)
   expect hole.expected == :value(553) and hole.range == Range { low: 330, high: 776 }
 
@@ -37,16 +28,14 @@ test "many zeros rule out the logarithm, unless it's named" {
 }
 
 test "a label that's mostly off the scale goes by the cells that are left" {
-  found = report(with_holes(branches([10, 20, 50, 200]) + [[0, 0, 500, 0, 0]]))
-  expect found.scale == :logarithm and odd(found) == [[4, 4], [4, 3], [4, 1], [4, 0]]
+  found = report(of_products([[10, 20, 50, 200, 0], examples.months], [([4, 2], 500)]))
+  expect found.scale == :logarithm and odd_places(found) == [[4, 4], [4, 3], [4, 1], [4, 0]]
   expect cell_at(found, 4, 4).expected == :value(1333)
   expect cell_at(found, 4, 2).range == Range { low: 499, high: 501 }
 }
 
 test "products of both signs get no scale" {
-  var rows = branches([10, -20, 50, -70, 200])
-  rows[4][4] = none
-  found = report(with_holes(rows))
+  found = report(of_products([[10, -20, 50, -70, 200], examples.months], [([4, 4], none)]))
   expect found.scale is none and found.outliers().is_empty()
   hole = forecast_at(found, 4, 4)
   expect hole.expected == :value(479) and hole.range == Range { low: -55, high: 1013 }
@@ -54,14 +43,14 @@ test "products of both signs get no scale" {
 
 // The cell that's given should be 10,000.
 fn squares_with(typed: Int) -> Table<Int> {
-  var rows = [50, 55, 70, 90].map(row => [0, 10, 30, 50].map(column => some((row + column).pow(2))))
+  var rows = [50, 55, 70, 90].map(row => [0, 10, 30, 50].map(column => (row + column).pow(2)))
   rows[2][2] = typed
-  with_holes(rows)
+  of_rows(rows)
 }
 
 test "figures that come out round on the scale are taken to be rounded there" {
   ragged = report(squares_with(10_005))
-  expect ragged.scale == :square_root and odd(ragged) == [[2, 2]]
+  expect ragged.scale == :square_root and odd_places(ragged) == [[2, 2]]
   cell = cell_at(ragged, 2, 2)
   expect cell.expected == :value(10_000) and cell.range == Range { low: 9999, high: 10_001 }
 

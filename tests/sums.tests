@@ -14,7 +14,7 @@ fn of_lines<N: Value>(lines: [List<N>]) -> Table<N> {
   )
 }
 
-fn prices() -> List<List<F64>> {
+fn taxed_sums() -> List<List<F64>> {
   [
     [10.69, 10.90, 10.85, 11.06, 11.01, 11.22],
     [10.90, 11.12, 11.06, 11.28, 11.22, 11.44],
@@ -23,7 +23,7 @@ fn prices() -> List<List<F64>> {
 }
 
 test "sums of three prices, taxed and rounded to the cent, get no advice" {
-  fit = polish(of_lines(prices()))
+  fit = polish(of_lines(taxed_sums()))
   expect largest_leftover(fit) <= 0.01 + 1e-12 and fit.advice() is none
 }
 
@@ -46,7 +46,7 @@ test "exact products call for logarithms, even if adding fits them to within a u
 }
 
 test "floats that six places don't write are advised however small their leftovers are" {
-  fit = polish(of_lines(prices().map(line => line.map(price => price / 7.0))))
+  fit = polish(of_lines(taxed_sums().map(line => line.map(price => price / 7.0))))
   expect fit.advice()?.scale == :logarithm
 }
 
@@ -58,12 +58,12 @@ test "exact squares keep their advice, even if one of them is 0" {
   expect polish(table).advice()?.scale.power == 0.5
 }
 
-fn in_cents(rows: [List<Int>]) -> Table<F64> {
+fn of_cents(rows: [List<Int>]) -> Table<F64> {
   of_rows(rows.map(row => row.map(cents => F64(cents) / 100.0)))
 }
 
 test "rounded products keep their advice from a leftover of two and a half units" {
-  under = polish(in_cents([
+  under = polish(of_cents([
     [190, 190, 160, 157],
     [200, 200, 168, 165],
     [168, 167, 140, 138],
@@ -73,7 +73,7 @@ test "rounded products keep their advice from a leftover of two and a half units
   expect 0.024 < largest_leftover(under) < 0.0245 and under.advice() is none
 
   // This one comes out just under 0.025, in its last digits.
-  at = polish(in_cents([[143, 116, 129, 158], [154, 124, 139, 170], [138, 111, 125, 153]]))
+  at = polish(of_cents([[143, 116, 129, 158], [154, 124, 139, 170], [138, 111, 125, 153]]))
   expect largest_leftover(at).is_near(0.025, 1e-12) and at.advice()?.scale == :logarithm
 }
 

@@ -2,7 +2,7 @@
 
 import ../../oddities { Fit, Forecast, Report, ReportCell }
 import ../../src/value { Value }
-import ./tables { names, place_of }
+import ./tables { Place, names, place_of }
 
 pub fn largest_leftover<N: Value>(fit: Fit<N>) -> F64 {
   var largest = 0.0
@@ -31,4 +31,8 @@ pub fn cell_at<N: Value>(found: Report<N>, row: Int, column: Int) -> ReportCell<
 
 pub fn forecast_at<N: Value>(found: Report<N>, row: Int, column: Int) -> Forecast<N> {
   found.forecaster().forecast(names([row, column]))
+}
+
+pub fn odd_places<N: Value>(found: Report<N>) -> List<Place> {
+  found.outliers().map(cell => place_of(cell.labels))
 }

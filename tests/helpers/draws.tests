@@ -3,17 +3,19 @@
 import random { Rng }
 import ../../oddities { Table }
 import ../../src/value { Value }
-import ./tables { Place, empty_table }
+import ./tables { Place, Truth, empty_table }
 
 pub fn any_sign(edit rng: Rng) -> Int {
   if rng.chance(0.5) { 1 } else { -1 }
 }
 
+pub fn one_of<T: Copy + Owned>(edit rng: Rng, choices: [T]) -> T {
+  rng.choice(choices) else panic("there are some")
+}
+
 pub fn between(edit rng: Rng, low: F64, high: F64) -> F64 { low + (high - low) * rng.float() }
 
 pub const longest_side = 10
-
-pub data Truth { effects: List<List<Int>> }
 
 pub fn any_truth(edit rng: Rng, axis_count: Size, low: Int, high: Int) -> Truth {
   Truth {
@@ -22,16 +24,6 @@ pub fn any_truth(edit rng: Rng, axis_count: Size, low: Int, high: Int) -> Truth 
       _ => List.filled_by(longest_side, _ => rng.between(low, high)),
     ),
   }
-}
-
-pub fn Truth.sum(self, place: [Int]) -> Int {
-  List.filled_by(place.size, axis => @effects[axis][place[axis]]).sum()
-}
-
-pub fn Truth.product(self, place: [Int]) -> Int {
-  var product = 1
-  for axis, label in place { product *= @effects[axis][label] }
-  product
 }
 
 // The effects may be small or large beside the overall value.

@@ -1,7 +1,7 @@
 // The worked tables that several files of tests use.
 
 import ../../oddities { Table }
-import ./tables { with_holes }
+import ./tables { of_products, with_holes }
 
 fn sales_with(third_in_april: Int, fourth_in_february: Int) -> Table<Int> {
   with_holes<Int>([
@@ -16,22 +16,23 @@ fn sales_with(third_in_april: Int, fourth_in_february: Int) -> Table<Int> {
 pub fn sales() -> Table<Int> { sales_with(404, 884) }
 pub fn sales_with_bad_tills() -> Table<Int> { sales_with(0, -884) }
 
-fn products(sizes: [Int]) -> List<List<Int?>> {
-  sizes.map(size => [1, 2, 3, 5, 8].map(times => some(size * times)))
-}
+// The columns of several tables of products.
+pub const months: List<Int> = [1, 2, 3, 5, 8]
 
-pub fn counts_with_a_zero() -> Table<Int> {
-  var rows = products([1, 10, 50, 200])
-  rows[0][0] = 0
-  with_holes(rows)
-}
+pub fn counts_with_a_zero() -> Table<Int> { of_products([[1, 10, 50, 200], months], [([0, 0], 0)]) }
+
+// A ledger records costs as negative.
+pub const costs: List<Int> = [-10, -20, -50, -200]
+
+pub fn losses() -> Table<Int> { of_products([costs, months], [([3, 4], none)]) }
 
 pub fn losses_with_a_gain() -> Table<Int> {
-  var rows = products([-10, -20, -50, -200])
-  rows[0][0] = 10
-  rows[3][4] = none
-  with_holes(rows)
+  of_products([costs, months], [([0, 0], 10), ([3, 4], none)])
 }
+
+// Effects that are far apart, so that their products are nothing like their sums.
+pub const rows: List<Int> = [2, 3, 5, 8, 13]
+pub const columns: List<Int> = [10, 20, 30, 50, 90]
 
 pub fn blocks_and_zeros() -> Table<Int> {
   with_holes<Int>([
@@ -78,12 +79,6 @@ pub fn shares() -> Table<F64> {
     [15.0, 30.0, 45.0, 60.0],
     [50.0, 100.0, none, none],
   ])
-}
-
-pub fn losses() -> Table<Int> {
-  var rows = products([-10, -20, -50, -200])
-  rows[3][4] = none
-  with_holes(rows)
 }
 
 pub fn far_apart() -> Table<Int> {

@@ -3,6 +3,7 @@
 import random { Rng }
 import ../../oddities { Scale, Table, report }
 import ../../src/value { Value }
+import ./answers { odd_places }
 import ./tables { Place, as_floats, as_losses, place_of }
 
 pub type Form = whole | floats | whole_losses | float_losses
@@ -27,7 +28,7 @@ fn summarize<N: Value>(table: Table<N>, sign: Int) -> Summary {
     + found.holes().map(hole => (hole.labels, hole.expected))
   Summary {
     scale: found.scale.map(scale => if sign < 0 { mirror_of(scale) } else { scale }),
-    odd: found.outliers().map(cell => place_of(cell.labels)),
+    odd: odd_places(found),
     expected: Map.of_pairs(outlooks.filter_map(((labels, expected)) => {
       :value(figure) = expected else return none
       (place_of(labels), sign * (try figure.to_float().round().to_int()))

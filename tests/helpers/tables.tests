@@ -1,7 +1,7 @@
 // Makes tables and reads them back. Axes and labels are named "0", "1" and so on, so in every test
 // a cell's labels are its indexes, counting from 0.
 
-import ../../oddities { Options, Scale, Table, polish }
+import ../../oddities { Fit, Options, Scale, Table, polish }
 import ../../src/value { Value }
 
 pub type Place = List<Int>
@@ -56,18 +56,55 @@ pub fn with_holes<N: Value>(rows: [List<N?>]) -> Table<N> {
   table
 }
 
-pub fn as_floats(table: Table<Int>) -> Table<F64> {
-  var floats = Table<F64>.new(table.axes)
-  for cell in polish(table, Options { max_sweeps: 0 }).cells() {
-    floats.add(cell.labels, F64(cell.value))
-  }
+// The effects that a table is made from, with a list for each axis.
+pub data Truth { effects: List<List<Int>> }
 
-  floats
+pub fn Truth.sum(self, place: [Int]) -> Int {
+  List.filled_by(place.size, axis => @effects[axis][place[axis]]).sum()
+}
+
+pub fn Truth.product(self, place: [Int]) -> Int {
+  var product = 1
+  for axis, label in place { product *= @effects[axis][label] }
+  product
+}
+
+// A cell's place, and the value that was typed there by mistake, or none for a hole.
+pub type Change = (Place, Int?)
+
+// Every product of one factor from each list, apart from the changes.
+pub fn of_products(take factors: List<List<Int>>, changes: List<Change> = []) -> Table<Int> {
+  truth = Truth { effects: factors }
+  changed(truth, changes, place => truth.product(place))
+}
+
+// The same for sums.
+pub fn of_sums(take amounts: List<List<Int>>, changes: List<Change> = []) -> Table<Int> {
+  truth = Truth { effects: amounts }
+  changed(truth, changes, place => truth.sum(place))
+}
+
+fn changed(truth: Truth, changes: [Change], sound: fn([Int]) -> Int) -> Table<Int> {
+  of_cells(grid(truth.effects.map(effects => effects.size)).filter_map(place => {
+    (_, typed) = changes.first_where(change => change.0 == place) else return (place, sound(place))
+    (place, try typed)
+  }))
+}
+
+// A table has no public call that lists its cells' labels, but a fit has. With no sweeps, the
+// polish costs little and can't overflow.
+pub fn unswept<N: Value>(table: Table<N>) -> Fit<N> { polish(table, Options { max_sweeps: 0 }) }
+
+pub fn cells_of<N: Value>(table: Table<N>) -> List<(Place, N)> {
+  unswept(table).cells().map(cell => (place_of(cell.labels), cell.value))
+}
+
+pub fn as_floats(table: Table<Int>) -> Table<F64> {
+  of_cells(cells_of(table).map(((place, value)) => (place, F64(value))))
 }
 
 pub fn as_losses(table: Table<Int>) -> Table<Int> {
-  cells = polish(table, Options { max_sweeps: 0 }).cells()
-  of_cells(cells.map(cell => (place_of(cell.labels), -cell.value)))
+  of_cells(cells_of(table).map(((place, value)) => (place, -value)))
 }
 
 // The sign of the figures that a scale takes.
