@@ -14,12 +14,3 @@ test "a mistyped price in a cube is the only outlier, and needs no other scale" 
   expect fit.outliers()[0].leftover.is_near(typed - 660.0, 1e-9)
   expect fit.advice() is none
 }
-
-test "a cube of products calls for logarithms, wherever a cell is ten times off" {
-  factors = Truth { effects: [[7, 23, 25], [10, 13, 30], [16, 18, 29]] }
-  places = grid([3, 3, 3])
-  (wild, slip) = (places[each(0..27)], each(0.1, 10.0))
-  table =
-    filled(places, place => F64(factors.product(place)) * if place == wild { slip } else { 1.0 })
-  expect polish(table).advice()?.scale == :logarithm
-}

@@ -63,34 +63,6 @@ test "one wild cell distorts nothing in any small shape, in floats or rounded fi
   }
 }
 
-test "flawed cells that any label could outvote lead to no advice" (seed: u64) {
-  var rng = random.new(seed)
-  count = rng.between(1, 3)
-  places = full_layout(edit rng, 2 * count + 1)
-  truth = any_amounts(edit rng, places)
-  errors = Map.of(places[..count], place => (place, any_sign(edit rng) * 10.pow(rng.between(0, 4))))
-  fit = polish(filled(places, place => truth.sum(place) + (errors.get(place) else 0)))
-  expect fit.advice() is none
-}
-
-test "effects that multiply get advice whenever the typical leftover is 1 or more" (seed: u64) {
-  var rng = random.new(seed)
-  places = full_layout(edit rng, 1)
-  low = rng.between(1, 10.pow(rng.between(0, 2)))
-  truth = any_truth(edit rng, places[0].size, low, low + rng.between(1, 4))
-  fit = polish(filled(places, place => truth.product(place)))
-  if (fit.spread() else 0.0) >= 1.4826 {
-    expect fit.advice() is not none
-  } else if fit.outliers().size < 3 {
-    expect fit.advice() is none
-  } else {
-    // Odd cells that any label could outvote may be mistakes in a table that adds up.
-    fewest_cells =
-      places.size / (fit.table.axes.map(axis => fit.table.labels(axis).size).max() else 1)
-    expect fit.advice() is not none or 2 * fit.outliers().size < fewest_cells
-  }
-}
-
 test "the parts add up wherever the sweeps stop, and the reason for stopping is true" (seed: u64) {
   var rng = random.new(seed)
   places = full_layout(edit rng, 1)

@@ -1,13 +1,12 @@
 // Tables that are made from known effects, with holes of every shape. The fit has to find them.
 
 import random
-import ../oddities { Advice, Scale, polish, rescale }
-import ../src/value { Value }
+import ../oddities { polish }
 import ./helpers/answers { hole_error, is_ordinary, largest_leftover }
-import ./helpers/draws { FewAxes, any_sign, any_truth, longest_side, one_of }
+import ./helpers/draws { FewAxes, any_sign, any_truth, longest_side }
 import ./helpers/layouts { any_layout, handover, with_derived_axes }
 import ./helpers/rank { exact_rank }
-import ./helpers/tables { Truth, as_floats, filled, grid, names, of_cells, place_of, staircase }
+import ./helpers/tables { as_floats, filled, names, place_of, staircase }
 
 test "whole numbers that add up on two axes are fitted exactly, however large" (seed: u64) {
   var rng = random.new(seed)
@@ -121,105 +120,9 @@ test "axes that follow from others don't hide a wild cell" (seed: u64, axis_coun
   expect fit.outliers().map(cell => cell.labels) == [names(wild)] and fit.advice() is none
 }
 
-test "effects that multiply call for logarithms, which fill the holes" (
-  seed: u64,
-  axis_count: FewAxes,
-) {
-  var rng = random.new(seed)
-  truth = Truth {
-    effects: List.filled_by(
-      axis_count,
-      _ => rng.sample(List.filled_by(2000, at => 7 * at + 1000), longest_side),
-    ),
-  }
-
-  table = filled(any_layout(edit rng, axis_count), place => truth.product(place))
-
-  // With no cells to spare, any scale fits.
-  expected: Scale? = if polish(table).spread() is none { none } else { :logarithm }
-  expect polish(table).advice()?.scale == expected
-  expect polish(as_floats(table)).advice()?.scale == expected
-  logs = polish(rescale(table, :logarithm))
-  expect hole_error(logs, place => F64(truth.product(place)).ln()) < 1e-9
-}
-
-test "products are never left with three odd cells and no advice, however many factors are alike" (
-  seed: u64,
-  axis_count: FewAxes,
-) {
-  var rng = random.new(seed)
-  shares = List.filled_by(axis_count, _ => rng.float())
-  truth = Truth {
-    effects: shares.map(alike => List.filled_by(longest_side, _ => if rng.chance(alike) {
-      100
-    } else {
-      rng.between(20, 500)
-    })),
-  }
-
-  places = if rng.chance(0.5) {
-    any_layout(edit rng, axis_count)
-  } else {
-    grid(
-      List.filled_by(axis_count, axis => rng.between(2, if axis < 2 { longest_side } else { 3 }))
-    )
-  }
-
-  fit = polish(filled(places, place => F64(truth.product(place))))
-  expect fit.outliers().size < 3 or fit.advice()?.scale == :logarithm
-}
-
-// The slope is an approximation, which is close when the effects are small.
-test "effects that multiply have a slope of about 1" (seed: u64) {
-  var rng = random.new(seed)
-  truth = any_truth(edit rng, 2, 1_000_000, 1_010_000)
-  fit = polish(filled(handover(edit rng, 2), place => F64(truth.product(place))))
-  expect fit.diagnostic_slope() is some(slope) and 0.75 < slope < 1.25
-}
-
 test "a long staircase, in which each branch is open for three months, is fitted exactly" {
   places = staircase(300, 3)
   fit = polish(filled(places, place => place[0] * place[0] % 1009 + 7 * place[1]))
   expect fit.stop == :settled and largest_leftover(fit) == 0.0
   expect fit.estimator().estimate(["0", "301"]) == :fitted(7 * 301)
-}
-
-// Whether one piece of advice is just like another, but for negative figures.
-fn mirrors(on_losses: Advice?, on_gains: Advice?) -> Bool {
-  gains = on_gains else return on_losses is none
-  losses = on_losses else return false
-  gains.scale.apply(3.0) is some(scaled)
-    and losses.scale.apply(-3.0) == -scaled
-    and losses.scale.apply(3.0) is none
-    and losses == Advice { ..gains, scale: losses.scale }
-}
-
-test "a table that's mostly below zero is advised as it would be with every sign flipped" (
-  seed: u64,
-  axis_count: FewAxes,
-) {
-  var rng = random.new(seed)
-  places = if rng.chance(0.5) {
-    any_layout(edit rng, axis_count)
-  } else {
-    grid(List.filled_by(axis_count, axis => rng.between(3, if axis < 2 { 6 } else { 3 })))
-  }
-
-  // Sums or products, raised to a power, with scatter and some cells of the wrong sign or none.
-  truth = any_truth(edit rng, axis_count, rng.between(0, 1), rng.between(1, 30))
-  (multiplies, scatter, strays) = (rng.chance(0.5), rng.between(0, 3), rng.float().powi(4))
-  power = one_of(edit rng, [-1.0, 0.5, 1.0, 2.0])
-  cells = places.map(place => {
-    figure = F64(if multiplies { truth.product(place) } else { truth.sum(place) })
-    sound = Int.nearest(if power < 0.0 { 1e4 / (figure + 1.0) } else { 10.0 * figure.pow(power) })
-    sign = if rng.chance(strays) { rng.between(-1, 0) } else { 1 }
-    (place, sign * (sound + rng.between(0, scatter)))
-  })
-
-  (table, flipped) = (of_cells(cells), of_cells(cells.map(((place, value)) => (place, -value))))
-  balance = cells.sum(cell => cell.1.sign())
-  if balance == 0 { return }
-  (gains, losses) = if balance > 0 { (table, flipped) } else { (flipped, table) }
-  expect mirrors(polish(losses).advice(), polish(gains).advice())
-  expect mirrors(polish(as_floats(losses)).advice(), polish(as_floats(gains)).advice())
 }

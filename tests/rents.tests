@@ -2,7 +2,7 @@
 
 import ../oddities { polish }
 import ./helpers/answers { is_ordinary, largest_leftover }
-import ./helpers/tables { Truth, grid, names, of_products, of_rows, of_sums }
+import ./helpers/tables { Truth, grid, names, of_rows, of_sums }
 
 test "rents that add up have nothing left over, and need no other scale" {
   fit = polish(of_sums([[1000, 1010, 1020], [0, 5], [0, 15]]))
@@ -41,9 +41,4 @@ test "a cell that's as large as a whole number can be is found like any other" {
   fit = polish(of_sums(amounts.effects, [(wild, Int.max_value())]))
   expect fit.outliers().map(cell => cell.leftover) == [Int.max_value() - amounts.sum(wild)]
   expect fit.advice() is none
-}
-
-test "small products on three axes call for logarithms" {
-  fit = polish(of_products([[2, 3, 5], [1, 2, 4], [1, 3]]))
-  expect fit.advice()?.scale == :logarithm
 }

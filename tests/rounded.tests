@@ -1,13 +1,9 @@
 // Floats that are made from known effects, and then rounded to some decimal place.
 
 import random
-import ../oddities { Scale, Table, polish, rescale }
-import ../src/value { Value }
-import ./helpers/answers { largest_leftover }
-import ./helpers/draws { FewAxes, any_sign, any_truth, one_of }
-import ./helpers/tables { filled, grid, names, of_cells }
-
-type Places = Int where 0 <= it <= 6
+import ../oddities { polish }
+import ./helpers/draws { FewAxes, Places, any_sign, any_truth, one_of }
+import ./helpers/tables { filled, grid, names }
 
 test "rounding makes no cell odd, and doesn't hide a wild one" (seed: u64, places: Places) {
   var rng = random.new(seed)
@@ -58,57 +54,4 @@ test "half of the last place that any cell needs is noise, up to six places" (
   for cell in fit.cells() {
     expect odd.has(cell.labels) == (cell.leftover.abs() > limit + last_digits)
   }
-}
-
-// Whether following this advice gives back every cell, to twelve digits.
-fn fits_exactly<N: Value>(table: Table<N>, scale: Scale) -> Bool {
-  polish(rescale(table, scale)).cells().all(cell => {
-    scale.undo(cell.value) is some(value)
-      and scale.undo(cell.value - cell.leftover) is some(fitted)
-      and fitted.is_near(value, 1e-12 * value.abs())
-  })
-}
-
-fn check_not_misled<N: Value>(table: Table<N>, unit: F64) {
-  fit = polish(table)
-  if largest_leftover(fit) > 2.4999 * unit { return }
-  expect fit.advice().map(advice => fits_exactly(table, advice.scale)) else true
-}
-
-// The effects are near the square root of the base, which is where a scale can suit the rounding.
-test "rounded sums get no advice while every leftover is under two and a half units" (
-  seed: u64,
-  axis_count: FewAxes,
-  places: Places,
-) {
-  var rng = random.new(seed)
-  for _ in 0..10 {
-    density = if rng.chance(0.7) { 1.0 } else { 0.9 }
-    cells =
-      grid(List.filled_by(axis_count, _ => rng.between(2, 4))).filter(_ => rng.chance(density))
-    if cells.is_empty() { continue }
-    base = 10.pow(rng.between(2, 11))
-    truth = any_truth(edit rng, axis_count, 0, base.isqrt() * rng.between(1, 3))
-    (tax, unit) = (1.0 + rng.float(), 0.1.powi(places))
-    sums = cells.map(cell => (cell, Int.nearest(tax * F64(base + truth.sum(cell)))))
-    check_not_misled(of_cells(sums), 1.0)
-    sign = F64(any_sign(edit rng))
-    check_not_misled(of_cells(sums.map(((cell, sum)) => (cell, sign * F64(sum) * unit))), unit)
-  }
-}
-
-test "exact products keep their advice, however closely adding fits them" (
-  seed: u64,
-  places: Places,
-) {
-  var rng = random.new(seed)
-  cells = grid([rng.between(3, 4), rng.between(3, 4)])
-  hole = cells.get(rng.below(2 * cells.size))
-  (row, column) = (rng.between(20, 10_000), rng.between(20, 10_000))
-  unit = 0.1.powi(places) * F64(any_sign(edit rng))
-  table = filled(cells.filter(cell => cell != hole), cell => {
-    F64((row + cell[0]) * (column + cell[1])) * unit
-  })
-
-  expect polish(table).advice()?.scale.power == 0.0
 }

@@ -36,3 +36,10 @@ pub fn forecast_at<N: Value>(found: Report<N>, row: Int, column: Int) -> Forecas
 pub fn odd_places<N: Value>(found: Report<N>) -> List<Place> {
   found.outliers().map(cell => place_of(cell.labels))
 }
+
+// Whether the sweeps settled, and just this many holes were filled, each with its true value.
+pub fn fills_exactly<N: Value>(fit: Fit<N>, hole_count: Int, truth: fn([Int]) -> Int) -> Bool {
+  fit.stop == :settled
+    and fit.holes().filter(hole => hole.estimate is :fitted(_)).size == hole_count
+    and hole_error(fit, place => F64(truth(place))) < 1e-9
+}

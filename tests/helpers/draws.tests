@@ -32,6 +32,9 @@ pub fn any_amounts(edit rng: Rng, places: [Place]) -> Truth {
   any_truth(edit rng, places[0].size, low, low + 10.pow(rng.between(0, 3)))
 }
 
+// How many decimal places floats are rounded to.
+pub type Places = Int where 0 <= it <= 6
+
 // With so few labels, generated cells often share them.
 pub type FewAxes = Int where 2 <= it <= 4
 pub type FewLabels = Int where 0 <= it <= 3

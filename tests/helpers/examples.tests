@@ -1,7 +1,7 @@
 // The worked tables that several files of tests use.
 
 import ../../oddities { Table }
-import ./tables { of_products, with_holes }
+import ./tables { Place, filled, grid, of_products, with_holes }
 
 fn sales_with(third_in_april: Int, fourth_in_february: Int) -> Table<Int> {
   with_holes<Int>([
@@ -94,4 +94,25 @@ pub fn counts() -> List<List<Int>> {
     [432, 548, 704, 911, 1252],
     [958, 1217, 1562, 2022, 2778],
   ]
+}
+
+// Sales by branch and month that add up, and others that multiply.
+pub fn sum_of(place: [Int]) -> Int { 100 * (place[0] + 1) + 10 * (place[1] + 1) }
+
+pub fn product_of(place: [Int]) -> Int { (place[0] + 1) * (place[1] + 1) }
+
+// Three branches closed after May, and three opened in April.
+pub fn three_close_and_three_open() -> List<Place> {
+  grid([6, 8]).filter(place => if place[0] < 3 { place[1] < 5 } else { place[1] >= 3 })
+}
+
+// Seven of twelve branches opened in October.
+pub fn late_openings(error: Int) -> Table<Int> {
+  places = grid([12, 12]).filter(place => place[0] < 5 or place[1] >= 9)
+  filled(places, place => sum_of(place) + if place == [1, 2] { error } else { 0 })
+}
+
+// The axes are the branch, the month, the manager and the town. The last two follow from the first.
+pub fn quarter_of_sales() -> List<Place> {
+  grid([10, 3]).map(place => place + [place[0], place[0]])
 }

@@ -1,80 +1,26 @@
-// One mistake in a table mustn't mislead the advice.
+// One mistake doesn't cost exact products the logarithm.
 
 import random
-import ../oddities { Table, polish, report }
-import ../src/value { Value }
-import ./helpers/answers { cell_at }
-import ./helpers/draws { any_sign, any_truth, one_of }
-import ./helpers/forms { Form, any_form, summary }
-import ./helpers/tables { Place, Truth, filled, grid, names, of_cells, of_products, of_rows }
+import ../../oddities { polish, report }
+import ../helpers/draws { one_of }
+import ../helpers/examples
+import ../helpers/forms { Form, any_form, summary }
+import ../helpers/tables { Change, Truth, filled, grid, names, of_cells, of_products, of_sums }
 
-test "a zero in a rounded sum brings no advice, and is the only outlier" {
-  found = summary(
-    of_rows<Int>([
-      [123, 107, 74, 105],
-      [137, 122, 89, 120],
-      [160, 144, 0, 143],
-      [130, 115, 81, 113],
-    ]),
-    each(Form.all),
-  )
-
-  expect found.scale is none and found.odd == [[2, 2]] and found.expected.get([2, 2]) == 111
+test "one wild cell doesn't change the advice, even if it has no logarithm" {
+  wild: Change = ([each(0..5), each(0..5)], each(-7, 0, 1_000_000))
+  expect polish(of_products([examples.rows, examples.columns], [wild])).advice()?.scale
+    == :logarithm
+  expect polish(of_sums([examples.rows, examples.columns], [wild])).advice() is none
 }
 
-test "a slipped point in a sum of cents brings no advice, and is the only outlier" {
-  found = report(of_rows<F64>([
-    [0.44, 0.30, 2.90, 0.28, 0.29],
-    [0.61, 0.48, 0.46, 0.45, 0.47],
-    [0.55, 0.42, 0.40, 0.39, 0.41],
-    [0.63, 0.49, 0.48, 0.47, 0.48],
-    [0.43, 0.29, 0.28, 0.27, 0.28],
-  ]))
-
-  expect found.scale is none and found.outliers() == [cell_at(found, 0, 2)]
-  expect cell_at(found, 0, 2).expected is :value(figure) and figure.to_fixed(2) == "0.30"
-}
-
-test "rounded products keep the logarithm if it explains their one large leftover" {
-  found = summary(
-    of_rows<Int>([[3, 4, 4, 7], [5, 5, 6, 10], [6, 6, 7, 12], [11, 12, 13, 23]]),
-    each(Form.all),
-  )
-
-  expect found.scale == :logarithm and found.odd.is_empty()
-}
-
-// The table may only leave its own scale if the mistake happens to be no mistake on another.
-fn check_exposed<N: Value>(table: Table<N>, wild: Place, unit: F64) {
-  is_near = polish(table).cells().all(cell => {
-    cell.labels == names(wild) or cell.leftover.to_float().abs() < 2.4999 * unit
-  })
-
-  found = report(table)
-  if not is_near { return }
-  expect found.scale is none
-    or found.cell(names(wild))?.difference is some(miss) and miss.to_float().abs() <= 2.5 * unit
-}
-
-// With effects this small beside the base, another scale often suits the rounding.
-test "a mistake in a rounded sum brings no scale on which it's still a mistake" (seed: u64) {
-  var rng = random.new(seed)
-  for _ in 0..10 {
-    sides = [rng.between(4, 7), rng.between(4, 7)].list() + List.filled(rng.below(2), 2)
-    (wild, hole) = (sides.map(side => rng.below(side)), sides.map(side => rng.below(2 * side)))
-    places = grid(sides).filter(place => place == wild or place != hole)
-    base = 10.pow(rng.between(1, 4))
-    truth = any_truth(edit rng, sides.size, 0, 100 * base.isqrt() * rng.between(1, 5))
-    slip = one_of(edit rng, [0.0, -1.0, 0.1, 10.0])
-    sign = F64(any_sign(edit rng))
-    figures = Map.of(places, place => {
-      sound = sign * (F64(base) + F64(truth.sum(place)) / 100.0)
-      (place, (if place == wild { slip * sound } else { sound }).round())
-    })
-
-    check_exposed(of_cells(figures.map((place, figure) => (place, Int.nearest(figure)))), wild, 1.0)
-    check_exposed(of_cells(figures.map((place, figure) => (place, figure / 100.0))), wild, 0.01)
-  }
+test "a cube of products calls for logarithms, wherever a cell is ten times off" {
+  factors = Truth { effects: [[7, 23, 25], [10, 13, 30], [16, 18, 29]] }
+  places = grid([3, 3, 3])
+  (wild, slip) = (places[each(0..27)], each(0.1, 10.0))
+  table =
+    filled(places, place => F64(factors.product(place)) * if place == wild { slip } else { 1.0 })
+  expect polish(table).advice()?.scale == :logarithm
 }
 
 test "a zero among exact products is the only outlier, on the logarithm" {

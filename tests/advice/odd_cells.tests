@@ -1,11 +1,57 @@
-// Figures that multiply, where only one month's show it.
+// If most labels are alike, only a few odd cells show that the effects multiply. A scale is then
+// advised if it cuts the error of the worst cells, or it's the logarithm and explains the outliers.
 
 import random { Rng }
-import ../oddities { Table, report }
-import ../src/value { Value }
-import ./helpers/draws { between }
-import ./helpers/forms { Form, any_form, summary }
-import ./helpers/tables { filled, grid, of_rows, with_holes }
+import ../../oddities { Table, polish, report }
+import ../../src/value { Value }
+import ../helpers/draws { FewAxes, between, longest_side }
+import ../helpers/forms { Form, any_form, summary }
+import ../helpers/layouts { any_layout }
+import ../helpers/tables { Truth, as_floats, filled, grid, of_rows, with_holes }
+
+fn doubled_in_december(place: [Int]) -> Int {
+  100 * (place[0] + 1) * if place[1] == 11 { 2 } else { 1 }
+}
+
+test "sales that double in December call for logarithms, with or without a hole" {
+  hole: List<Int> = each([], [7, 11])
+  table = filled(grid([8, 12]).filter(place => place != hole), place => doubled_in_december(place))
+  expect polish(table).advice()?.scale == :logarithm
+  expect polish(as_floats(table)).advice()?.scale == :logarithm
+}
+
+test "sales that double in December call for logarithms, even if they vary by 1%" {
+  var rng = random.new(1)
+  table =
+    filled(grid([20, 12]), place => F64(doubled_in_december(place)) * (1.0 + 0.01 * rng.normal()))
+  expect polish(table).advice()?.scale == :logarithm
+}
+
+test "products are never left with three odd cells and no advice, however many factors are alike" (
+  seed: u64,
+  axis_count: FewAxes,
+) {
+  var rng = random.new(seed)
+  shares = List.filled_by(axis_count, _ => rng.float())
+  truth = Truth {
+    effects: shares.map(alike => List.filled_by(longest_side, _ => if rng.chance(alike) {
+      100
+    } else {
+      rng.between(20, 500)
+    })),
+  }
+
+  places = if rng.chance(0.5) {
+    any_layout(edit rng, axis_count)
+  } else {
+    grid(
+      List.filled_by(axis_count, axis => rng.between(2, if axis < 2 { longest_side } else { 3 }))
+    )
+  }
+
+  fit = polish(filled(places, place => F64(truth.product(place))))
+  expect fit.outliers().size < 3 or fit.advice()?.scale == :logarithm
+}
 
 test "sales that double in December and vary by 2% get the logarithm, with or without a hole" {
   (last, figure) = each((some(2750), 2696), (none, 2694))

@@ -1,11 +1,12 @@
-// Branches that differ in size, in months that hardly differ.
+// Scatter that grows in proportion to the figures brings the logarithm, unless another fit is
+// clearly better. Even scatter brings no advice.
 
 import random { Rng }
-import ../oddities { Scale, Table, polish }
-import ../src/value { Value }
-import ./helpers/draws { between }
-import ./helpers/forms { Form, any_form, summary }
-import ./helpers/tables { filled, grid, with_holes }
+import ../../oddities { Scale, Table, polish }
+import ../../src/value { Value }
+import ../helpers/draws { between }
+import ../helpers/forms { Form, any_form, summary }
+import ../helpers/tables { filled, grid, with_holes }
 
 fn branches(smallest_in_march: Int?) -> Table<Int> {
   with_holes<Int>([
