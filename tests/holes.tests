@@ -1,5 +1,5 @@
 import ../oddities { Hole, Overflow, Table, polish }
-import ./helpers/answers { hole_error, is_ordinary }
+import ./helpers/answers { hole_error }
 import ./helpers/draws { Drawn, FewAxes, FewLabels, of_drawn }
 import ./helpers/tables { empty_table, names, of_cells, of_rows }
 
@@ -99,22 +99,4 @@ test "each hole is listed once, and is disconnected just when a search can't rea
     expect (hole.estimate is :disconnected) == not is_reached(hole.labels, cells)
     expect axis_count > 2 or hole.estimate is not :undetermined
   }
-}
-
-// Each place is written as its labels' digits. The values add up, but effects that are free can
-// come out as fractions, and be rounded apart.
-test "rounded effects don't make a table that adds up look odd" {
-  layout: Str = each(
-    "101 010 100 011 122 110 001",
-    "1100 1010 1101 0100 0101 1011",
-    "33111 11003 12012 22110 22112 00002 13011 23112 01002 02013 23111 10003 01000 13012 33110",
-  )
-
-  steps = [7, 3, 11, 5, 13]
-  cells = layout.words().map(digits => {
-    place = digits.bytes.map(digit => Int(digit - '0'))
-    (place, 10_000 + List.filled_by(place.size, axis => steps[axis] * place[axis]).sum())
-  })
-
-  expect is_ordinary(polish(of_cells(cells)))
 }

@@ -40,18 +40,6 @@ test "floats that add up are only off by rounding" (seed: u64, axis_count: FewAx
   expect hole_error(fit, place => unit * F64(truth.sum(place))) < 1e-9 * unit
 }
 
-test "a far larger label's last digits don't make its neighbors odd" (
-  seed: u64,
-  axis_count: FewAxes,
-) {
-  var rng = random.new(seed)
-  var truth = any_truth(edit rng, axis_count, 100, 1000)
-  truth.effects[rng.below(axis_count)][rng.below(3)] *= 10.pow(rng.between(1, 10))
-  expect is_ordinary(
-    polish(filled(any_layout(edit rng, axis_count), place => 0.1 * F64(truth.sum(place))))
-  )
-}
-
 test "a table that nearly adds up gets nearly the true values" (seed: u64, axis_count: FewAxes) {
   var rng = random.new(seed)
   truth = any_truth(edit rng, axis_count, 0, 1_000_000)

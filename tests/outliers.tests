@@ -35,18 +35,6 @@ test "a separate block doesn't hide a wild cell" {
   expect polish(table).outliers().map(cell => cell.value) == [99]
 }
 
-test "a whole number that's off by one may only have been rounded" {
-  expect polish(of_rows<Int>([[1, 2, 3], [11, 12, 13], [21, 22, 24]])).outliers().is_empty()
-  expect polish(of_rows<Int>([[1, 2, 3], [11, 12, 13], [21, 22, 25]])).outliers().size == 1
-}
-
-test "a float's rounding isn't an outlier, even in a row that's far larger than the rest" {
-  row_effects = [0.1, 0.7, 1.3, 2.9, each(4.1, 1e9 + 0.1)].list()
-  column_effects = [0.1, 0.2, 0.3, 1.7, 2.3].list()
-  table = of_rows<F64>(row_effects.map(row => column_effects.map(column => row + column)))
-  expect polish(table).outliers().is_empty()
-}
-
 test "a huge outlier doesn't hide a small one" {
   fit = polish(of_rows<F64>([
     [1e300, 2.0, 3.0, 4.0, 5.0],

@@ -29,12 +29,6 @@ test "two mistyped rents are the only outliers, and need no other scale" {
   expect fit.advice() is none
 }
 
-test "a rent that's off by one is no outlier, and needs no other scale" {
-  amounts = Truth { effects: [[1000, 1010, 1020], [0, 5], [0, 15]] }
-  (off, error) = (grid([3, 2, 2])[each(0..12)], each(-1, 1))
-  expect is_ordinary(polish(of_sums(amounts.effects, [(off, amounts.sum(off) + error)])))
-}
-
 test "a cell that's as large as a whole number can be is found like any other" {
   amounts = Truth { effects: [[0, 20, 40], [0, 5, 10, 15], [0, 15]] }
   wild = grid([3, 4, 2])[each(0..24)]

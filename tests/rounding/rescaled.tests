@@ -1,12 +1,46 @@
-// Rounded figures that are moved onto another scale. What's odd there is checked against the same
-// figures converted by hand, of which the package can't know how they were rounded.
+// A rescaled table remembers how its figures were rounded, so that none is odd for that.
 
 import random { Rng }
-import ../oddities { Fit, Scale, Table, polish, rescale, rescale_lossy }
-import ../src/value { Value }
-import ./helpers/draws { FewAxes, one_of }
-import ./helpers/tables {
+import ../../oddities { Fit, Scale, Table, polish, rescale, rescale_lossy }
+import ../../src/value { Value }
+import ../helpers/draws { FewAxes, one_of }
+import ../helpers/examples
+import ../helpers/tables {
   Place, as_floats, filled, grid, names, of_cells, of_products, of_rows, sign_of,
+}
+
+fn logs_with(row: Int, column: Int, typed: Int) -> Fit<F64> {
+  var rows = examples.counts()
+  rows[row][column] = typed
+  polish(rescale(of_rows(rows), :logarithm))
+}
+
+// Each outlier's labels, and its fitted count to two places.
+fn odd_counts(logs: Fit<F64>, cutoff: F64 = 3.5) -> List<(List<Text>, F64?)> {
+  logs.outliers(cutoff).map(cell => {
+    (cell.labels, Scale.logarithm.undo(cell.value - cell.leftover).map(count => count.round_to(2)))
+  })
+}
+
+test "rounded counts call for logarithms, on which none is odd" {
+  whole = of_rows(examples.counts())
+  expect polish(whole).advice()?.scale == :logarithm
+  expect polish(rescale(whole, :logarithm)).outliers().is_empty()
+
+  hundredths = of_rows(examples.counts().map(row => row.map(count => F64(count) / 100.0)))
+  expect polish(hundredths).advice()?.scale == :logarithm
+  expect polish(rescale(hundredths, :logarithm)).outliers().is_empty()
+}
+
+test "a mistyped count is the only outlier on logarithms" {
+  expect odd_counts(logs_with(0, 2, 8)) == [(names([0, 2]), 5.41)]
+  expect odd_counts(logs_with(3, 1, 638)) == [(names([3, 1]), 548.48)]
+}
+
+test "a count that's 1.59 off is odd at a cutoff of 3, and not at 3.5" {
+  logs = logs_with(0, 2, 7)
+  expect logs.outliers().is_empty()
+  expect odd_counts(logs, cutoff: 3.0) == [(names([0, 2]), 5.41)]
 }
 
 // Whole numbers of up to 3,000 in size that add up on a scale, but for their rounding.
@@ -26,6 +60,8 @@ fn labels_of_outliers(fit: Fit<F64>, cutoff: F64 = 3.5) -> List<List<Text>> {
   fit.outliers(cutoff).map(cell => cell.labels)
 }
 
+// Checks what's odd against the same figures converted by hand, of which the package can't know how
+// they were rounded.
 fn check_outliers<N: Value>(figures: [(Place, N)], scale: Scale, unit: F64, cutoff: F64) {
   converted = figures.filter_map(((place, value)) => (place, try scale.apply(value.to_float())))
   (fit, by_hand) = (polish(rescale_lossy(of_cells(figures), scale)), polish(of_cells(converted)))
