@@ -1,3 +1,5 @@
+// What the failures say.
+
 import ../oddities { EmptyTable, OffScale, Overflow, TableError, polish, rescale_lossy }
 import ./helpers/tables { of_rows }
 

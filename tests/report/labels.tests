@@ -1,8 +1,8 @@
 // A report's overall value, and its labels' typical values and factors.
 
-import ../oddities { Overflow, Report, ReportLabel, Scale, report }
-import ./helpers/examples
-import ./helpers/tables { names, of_rows, with_holes }
+import ../../oddities { Overflow, Report, ReportLabel, Scale, report }
+import ../helpers/examples
+import ../helpers/tables { names, of_rows, with_holes }
 
 fn factors(found: Report<Int>, axis: Str) -> List<Text> {
   found.labels(axis).filter_map(label => (try label.factor).to_fixed(2))

@@ -1,8 +1,11 @@
-// Tables whose sweeps go round in a cycle, since rounding keeps their leftovers from coming to
-// rest.
+// The sweeps always stop, and say truly why. Those of floats can go round in a cycle, since
+// rounding keeps their leftovers from coming to rest.
 
-import ../oddities { Fit, Options, Table, polish }
-import ./helpers/tables { grid, of_cells, unswept }
+import random
+import ../../oddities { Fit, Options, Table, polish }
+import ../helpers/draws { any_amounts }
+import ../helpers/layouts { full_layout }
+import ../helpers/tables { filled, grid, of_cells, unswept }
 
 // The figures are in tenths, with the last axis changing fastest. A hole is written as _.
 fn of_tenths(sides: [Int], figures: Str) -> Table<F64> {
@@ -74,4 +77,22 @@ test "sweeps that are only slow to settle reach the default limit, and aren't ca
   table = of_tenths([2, 4, 2], "1 1 1 5 5 0 _ 5 5 6 4 3 0 3 9 _")
   expect polish(table).stop == :sweep_limit and polish(table).sweeps == 1000
   expect polish(table, Options { max_sweeps: 100_000 }).stop == :settled
+}
+
+test "the parts add up wherever the sweeps stop, and the reason for stopping is true" (seed: u64) {
+  var rng = random.new(seed)
+  places = full_layout(edit rng, 1)
+  truth = any_amounts(edit rng, places)
+  table = filled(places, place => truth.sum(place))
+  max_sweeps = rng.between(0, 4 * table.axes.size)
+  (fit, unlimited) = (polish(table, Options { max_sweeps }), polish(table))
+  expect fit.cells().all(cell => cell.value == fit.overall() + cell.effects.sum() + cell.leftover)
+  expect fit.sweeps == min(max_sweeps, unlimited.sweeps)
+  expect fit.stop == if max_sweeps < unlimited.sweeps { :sweep_limit } else { :settled }
+
+  // The overall value has what the effects have in common, so each axis's median rounds to zero.
+  for axis in table.axes {
+    effects = unlimited.effects(axis).map(effect => effect.amount).sorted()
+    expect (effects[(effects.size - 1) / 2] + effects[effects.size / 2]).abs() <= 1
+  }
 }

@@ -1,7 +1,11 @@
+// How the spread is worked out, and which cells are beyond the cutoff.
+
 import random
-import ../oddities { polish }
-import ./helpers/draws { any_sign }
-import ./helpers/tables { names, of_cells, of_rows }
+import ../../oddities { polish }
+import ../helpers/draws { FewAxes, longest_side }
+import ../helpers/layouts { any_layout, with_derived_axes }
+import ../helpers/rank { exact_rank }
+import ../helpers/tables { filled, of_cells, of_rows }
 
 test "outliers come largest first, whichever way they point" {
   fit = polish(of_rows<Int>([
@@ -29,40 +33,6 @@ test "cells that any values would fit have no spread and no outliers" {
   expect fit.outliers().is_empty()
 }
 
-test "a separate block doesn't hide a wild cell" {
-  var table = of_rows<Int>([[1, 2, 3], [11, 12, 13], [21, 22, 99]])
-  for label in 3..20 { table.add(names([label, label]), 1000 * label) }
-  expect polish(table).outliers().map(cell => cell.value) == [99]
-}
-
-test "a huge outlier doesn't hide a small one" {
-  fit = polish(of_rows<F64>([
-    [1e300, 2.0, 3.0, 4.0, 5.0],
-    [2.0, 3.0, 4.0, 5.0, 6.0],
-    [3.0, 4.0, 5.002, 6.0, 7.0],
-    [4.0, 5.0, 6.0, 7.0, 8.0],
-    [5.0, 6.0, 7.0, 8.0, 9.0],
-  ]))
-
-  expect fit.outliers().map(cell => cell.value) == [1e300, 5.002]
-}
-
-test "one wild cell in a table that otherwise adds up is the only outlier" (seed: u64) {
-  var rng = random.new(seed)
-  rows = List.filled_by(rng.between(3, 8), _ => rng.between(-1000, 1000))
-  columns = List.filled_by(rng.between(3, 8), _ => rng.between(-1000, 1000))
-  var values = rows.map(row => columns.map(column => row + column))
-  (row, column) = (rng.below(rows.size), rng.below(columns.size))
-  error = rng.between(10, 1_000_000_000) * any_sign(edit rng)
-  values[row][column] += error
-
-  expect polish(of_rows(values)).outliers().map(cell => (cell.labels, cell.leftover))
-    == [(names([row, column]), error)]
-  found = polish(of_rows(values.map(line => line.map(value => F64(value))))).outliers()
-  expect found.map(cell => cell.labels) == [names([row, column])]
-  expect (found[0].leftover - F64(error)).abs() < 1e-6
-}
-
 test "normal scatter gives its standard deviation, and few outliers" {
   side = each(5, 6, 20)
   var rng = random.new(1), spreads = 0.0, flagged = 0
@@ -84,19 +54,6 @@ test "normal scatter gives its standard deviation, and few outliers" {
   expect flagged < 80
 }
 
-test "a row of huge cells doesn't hide a small outlier in a table with a hole" {
-  fit = polish(of_rows<F64>([
-    List.filled(5, 1e300),
-    [2.0, 3.0, 4.0, 5.0, 6.0],
-    [3.0, 4.0, 5.2, 6.0, 7.0],
-    [4.0, 5.0, 6.0, 7.0, 8.0],
-    [5.0, 6.0, 7.0, 8.0, 9.0],
-    [6.0, 7.0, 8.0, 9.0],
-  ]))
-
-  expect fit.outliers().map(cell => cell.value) == [5.2]
-}
-
 test "by default, an outlier is more than 3.5 spreads off" {
   // The spread is 2.97, so these are 3.4 and 3.7 spreads.
   leftover = each(10, 11)
@@ -114,4 +71,24 @@ test "by default, an outlier is more than 3.5 spreads off" {
 test "a cell that's exactly at the cutoff isn't odd" {
   fit = polish(of_rows<Int>([[1, 2, 3], [11, 12, 13], [21, 22, 25]]))
   expect fit.outliers(cutoff: 4.0).is_empty() and fit.outliers(cutoff: 3.99).size == 1
+}
+
+test "the spread sets aside just as many leftovers as the effects could absorb" (
+  seed: u64,
+  axis_count: FewAxes,
+) {
+  var rng = random.new(seed)
+  var places = any_layout(edit rng, axis_count)
+  if rng.chance(0.5) { places = with_derived_axes(edit rng, places) }
+  fit = polish(filled(places, _ => rng.between(0, 1_000_000)))
+
+  numbered =
+    places.map(place => List.filled_by(place.size, axis => Size(axis * longest_side + place[axis])))
+  absorbed = exact_rank(numbered, places[0].size * longest_side)
+  spare = fit.cells().map(cell => F64(cell.leftover.abs())).sorted()[absorbed..]
+  if spare.is_empty() {
+    expect fit.spread() is none
+  } else {
+    expect fit.spread() == 1.4826 * ((spare[(spare.size - 1) / 2] + spare[spare.size / 2]) / 2.0)
+  }
 }

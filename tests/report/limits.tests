@@ -1,12 +1,12 @@
 // Reports with a floor, a ceiling or both.
 
-import ../oddities {
+import ../../oddities {
   LimitError, Overflow, Range, Report, ReportCell, ReportLabel, Table, report, rescale,
 }
-import ../src/value { Value }
-import ./helpers/answers { cell_at, forecast_at, odd_places }
-import ./helpers/examples
-import ./helpers/tables {
+import ../../src/value { Value }
+import ../helpers/answers { cell_at, forecast_at, odd_places }
+import ../helpers/examples
+import ../helpers/tables {
   Place, as_floats, filled, grid, names, of_cells, of_products, of_rows, with_holes,
 }
 

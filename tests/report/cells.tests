@@ -1,9 +1,9 @@
 // The scale that a report uses, and what it expects of each cell.
 
-import ../oddities { EmptyTable, Options, Overflow, Report, Scale, polish, report }
-import ./helpers/answers { cell_at }
-import ./helpers/examples
-import ./helpers/tables { filled, grid, names, of_cells, of_rows, sign_of }
+import ../../oddities { EmptyTable, Options, Overflow, Report, Scale, polish, report }
+import ../helpers/answers { cell_at }
+import ../helpers/examples
+import ../helpers/tables { filled, grid, names, of_cells, of_rows, sign_of }
 
 fn expects(found: Report<Int>, row: Int, column: Int, figure: Int, difference: Int) -> Bool {
   cell = cell_at(found, row, column)

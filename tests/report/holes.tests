@@ -1,9 +1,9 @@
 // The holes that a report lists, and what it expects of them.
 
-import ../oddities { Expected, Overflow, Report, polish, report, rescale_lossy }
-import ./helpers/answers { forecast_at }
-import ./helpers/examples
-import ./helpers/tables { empty_table, names, of_cells, with_holes }
+import ../../oddities { Expected, Overflow, Report, polish, report, rescale_lossy }
+import ../helpers/answers { forecast_at }
+import ../helpers/examples
+import ../helpers/tables { empty_table, names, of_cells, with_holes }
 
 fn holes(found: Report<Int>) -> List<(List<Text>, Expected<Int>)> {
   found.holes().map(hole => (hole.labels, hole.expected))

@@ -1,7 +1,9 @@
-import ../oddities { Hole, Overflow, Table, polish }
-import ./helpers/answers { hole_error }
-import ./helpers/draws { Drawn, FewAxes, FewLabels, of_drawn }
-import ./helpers/tables { empty_table, names, of_cells, of_rows }
+// A hole is only filled if the observed cells determine it.
+
+import ../../oddities { Hole, Overflow, Table, polish }
+import ../helpers/answers { hole_error }
+import ../helpers/draws { Drawn, FewAxes, FewLabels, of_drawn }
+import ../helpers/tables { empty_table, names, of_cells, of_rows }
 
 test "a hole gets the overall value plus its labels' effects" {
   fit = polish(of_rows<Int>([[10, 12, 17], [20, 22, 27], [40, 42]]))

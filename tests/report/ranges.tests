@@ -1,10 +1,10 @@
 // The values that a report says would be ordinary.
 
-import ../oddities { Report, Scale, Scaling, report, rescale }
-import ../src/value { Value }
-import ./helpers/answers { cell_at, forecast_at }
-import ./helpers/examples
-import ./helpers/tables { as_floats, names, of_rows, with_holes }
+import ../../oddities { Report, Scale, Scaling, report, rescale }
+import ../../src/value { Value }
+import ../helpers/answers { cell_at, forecast_at }
+import ../helpers/examples
+import ../helpers/tables { as_floats, names, of_rows, with_holes }
 
 fn ends<N: Value>(found: Report<N>, row: Int, column: Int) -> (N?, N?) {
   range = forecast_at(found, row, column).range else panic("there's no range")

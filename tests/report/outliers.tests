@@ -1,10 +1,10 @@
 // The cells that a report calls odd, and their order.
 
-import ../oddities { Scale, Scaling, polish, report, rescale_lossy }
-import ../src/value { Value }
-import ./helpers/answers { cell_at, odd_places }
-import ./helpers/examples
-import ./helpers/tables { names, of_rows, with_holes }
+import ../../oddities { Scale, Scaling, polish, report, rescale_lossy }
+import ../../src/value { Value }
+import ../helpers/answers { cell_at, odd_places }
+import ../helpers/examples
+import ../helpers/tables { names, of_rows, with_holes }
 
 test "a wild cell is the only outlier" {
   found = report(examples.sales())
