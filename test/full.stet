@@ -1,15 +1,10 @@
 // Fits a million rents with no holes and one mistake, as whole numbers and as prices in cents.
 
 import oddities { Table }
+import ./helpers/common { check }
 
 const side = 100
 const wild: List<Text> = ["17", "42", "99"]
-
-data Wrong { what: Text }
-
-fn check(holds: Bool, what: Str) {
-  if not holds { fail Wrong { what } }
-}
 
 fn main() {
   var rents = Table<Int>.new(["a", "b", "c"]), taxed = Table<F64>.new(["a", "b", "c"])

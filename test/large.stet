@@ -2,24 +2,10 @@
 
 import oddities { Table }
 import random
+import ./helpers/common { Wrong, check, product }
 
 const side = 100
 const wild: List<Text> = ["17", "42", "99"]
-
-data Wrong { what: Text }
-
-fn check(holds: Bool, what: Str) {
-  if not holds { fail Wrong { what } }
-}
-
-fn product(labels: [Text]) -> Int {
-  var product = 1
-  for label in labels {
-    product *= 10 + (label.to_int() else panic("the labels are numbers"))
-  }
-
-  product
-}
 
 fn main() {
   var rng = random.new(1), table = Table<Int>.new(["a", "b", "c"])

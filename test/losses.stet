@@ -2,11 +2,10 @@
 
 import oddities { Table }
 import random
+import ./helpers/common { check }
 
 const side = 100
 const wild: List<Text> = ["17", "42", "99"]
-
-data Wrong { what: Text }
 
 fn main() {
   var rng = random.new(1), table = Table<Int>.new(["a", "b", "c"])
@@ -23,12 +22,9 @@ fn main() {
   }
 
   losses = oddities.polish(table)
-  if losses.advice()?.scale != :logarithm_for_negatives {
-    fail Wrong { what: "the logarithm for negatives wasn't advised" }
-  }
+  scale = losses.advice()?.scale
+  check(scale == :logarithm_for_negatives, "the logarithm for negatives wasn't advised")
 
   logs = oddities.polish(oddities.rescale(losses.table, :logarithm_for_negatives))
-  if logs.outliers().map(cell => cell.labels) != [wild] {
-    fail Wrong { what: "the wild cell isn't the only outlier" }
-  }
+  check(logs.outliers().map(cell => cell.labels) == [wild], "the wild cell isn't the only outlier")
 }

@@ -2,24 +2,10 @@
 
 import oddities { Table }
 import random
+import ./helpers/common { Wrong, check, product }
 
 // It's usually about as fast as the steps by hand.
 const most_times_slower = 3
-
-data Wrong { what: Text }
-
-fn check(holds: Bool, what: Str) {
-  if not holds { fail Wrong { what } }
-}
-
-fn product(labels: [Text]) -> Int {
-  var product = 1
-  for label in labels {
-    product *= 10 + (label.to_int() else panic("the labels are numbers"))
-  }
-
-  product
-}
 
 fn capped(figure: Int, ceiling: Int?) -> Int { min(figure, ceiling else figure) }
 

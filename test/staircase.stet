@@ -2,11 +2,10 @@
 // linked to its neighbors.
 
 import oddities { Table }
+import ./helpers/common { check }
 
 const branches = 2000
 const open_months = 4
-
-data Wrong { what: Text }
 
 fn sales(branch: Int, month: Int) -> Int { branch * branch % 10_007 + 31 * month }
 
@@ -20,13 +19,10 @@ fn main() {
   }
 
   fit = oddities.polish(table)
-  if fit.stop is not :settled { fail Wrong { what: "the sweeps didn't settle" } }
-  if fit.cells().filter_map(cell => if cell.leftover == 0 { none } else { cell.labels })
-      != [["700", "701"]] {
-    fail Wrong { what: "the wild cell isn't the only one with a leftover" }
-  }
+  check(fit.stop is :settled, "the sweeps didn't settle")
+  left_over = fit.cells().filter(cell => cell.leftover != 0).map(cell => cell.labels)
+  check(left_over == [["700", "701"]], "the wild cell isn't the only one with a leftover")
 
-  if fit.estimator().estimate(["0", "{branches}"]) != :fitted(sales(0, branches)) {
-    fail Wrong { what: "the furthest hole has the wrong value" }
-  }
+  furthest = fit.estimator().estimate(["0", "{branches}"])
+  check(furthest == :fitted(sales(0, branches)), "the furthest hole has the wrong value")
 }
