@@ -8,13 +8,14 @@
    for cells too, and only cells on the scale count. A hole that's connected but undetermined stays
    empty, and the answer says why.
 4. A cell that's refused leaves my table as it was, and a number that's too large is never wrapped.
-5. If my table adds up, or does but for rounding, I get the values that it implies for its holes, no
-   sound cell is called odd, and there's no advice, wherever my holes are. Whole numbers with no holes
-   that add up get leftovers of 0. Following advice never gets a cell called odd for its own rounding.
+5. If my table adds up, I get the values that it implies for its holes, wherever they are, and whole
+   numbers with no holes get leftovers of 0. Even if it only adds up but for rounding, no sound cell
+   is called odd, and there's no advice. Following advice never makes a cell odd for its own rounding.
    README.md says how much rounding is forgiven, and where it can pile up beyond that.
 6. One wild cell among well-observed labels is exposed, and doesn't distort the rest, even if my
    figures are rounded or I follow the advice. That isn't promised with only two cells to spare.
-   - In whole numbers with no holes that otherwise add up, it's the only outlier, with no advice.
+   - In whole numbers with no holes that otherwise add up, it's the only outlier, with no advice, if
+     it's off by 2 or more and each of its labels has three cells or more.
    - In a rounded sum, it brings no scale on which it's still a mistake.
    - It never puts exact products on a scale that fits fewer cells exactly than the logarithm does.
      They can get the logarithm even if their sound cells would pass for a rounded sum.
@@ -40,8 +41,8 @@
 - The sweeps have settled when no median in a round is more than `tolerance` times the median size
   of the leftovers, or times the noise if that's larger.
 - A cycle whose changes are within the tolerance counts as settled.
-- A 3 by 3 by 3 table may have further axes of one label. It's refitted if, at the default options,
-  that cuts its second largest leftover to under a third, and by more than noise.
+- A 3 by 3 by 3 table has stalled if, at the default options, the refit cuts its second largest
+  leftover to under a third, and by more than noise. Further axes of one label make no difference.
 - The exact finish only takes a cell for wild if it's off by 2 or more.
 - A limit of one round or less leaves out the refit and the exact finish, so it gives the plain
   sweeps' answer.
@@ -61,11 +62,7 @@
 - The scales are the powers -1, -1/2, 1/2 and 2, and the natural logarithm. The negative powers are
   negated, to keep the values in order. None of those takes a negative value. Each has a mirror for
   negatives, which takes x to -f(-x), and no positive value.
-- A scale is advised if it cuts the typical error by over a fifth, and by much more in a small
-  table. A few cells that are off the scale don't rule it out.
-- Failing that, with three outliers or more, a scale is advised if it cuts the typical error of that
-  many worst cells in the same way. It mustn't raise the table's typical error by more than half, plus
-  half a unit.
+- A few cells that are off a scale don't rule it out.
 - An error below 1e-12 of a typical value isn't there to be cut, even in whole numbers. In rounded
   floats, a cut of half a unit or less only counts if the average error, without the worst tenth,
   doesn't rise.
@@ -76,15 +73,12 @@
   logarithm clears most outliers if, apart from mistakes, it leaves a third as many or fewer.
 - A scale fits a cell exactly if it's within 1e-13, as a fraction of that cell or of a typical
   value, whichever is larger. A cell that's off the scale doesn't fit.
-- A whole-number table with no holes gets no advice if it adds up but for a few cells, however far
-  off those are. They have to be fewer than half as many as any label has.
 - With holes, whole numbers can be rounded differently when their signs are flipped. The advice on
   losses goes by the flipped table's leftovers, for its errors and for the two and a half units. If
   flipping would overflow, it goes by the table's own.
 
 ### Reports
-- A figure that would come back from the scale as an infinity is an overflow. It only has no way back
-  if no number of any size corresponds to it.
+- A figure that would come back from the scale as an infinity is an overflow, and not `:no_way_back`.
 - On a square or a square root, a figure that's past 0 by no more than the noise comes back as 0.
 - A figure that comes back within 1e-13 of a half, as a fraction of its size, is rounded as a half
   is. It also has to be within a millionth. So the hole in (2, 5) and (1, -) is 3 on the logarithm.

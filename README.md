@@ -1,16 +1,18 @@
 # oddities
 
-A Stet package that splits a table of two or more dimensions by median polish:
+This Stet package finds the odd cells in a table, and says what to expect in its holes. In a table of
+sales by branch and month, one mistyped figure can distort every average around it. So the package
+uses *median polish*, which sweeps medians out of each axis in turn, and splits every cell like this:
 
-    cell = overall + one effect for each of its labels + leftover
+    cell = overall value + one effect for each of its labels + leftover
 
-It uses medians, so a wild cell ends up in its own leftover and doesn't distort the rest. One call
-gives you a report in your own units: what to expect of every cell and hole, the range that would be
-ordinary there, the cells that are odd, and what's typical of each label. If the effects multiply,
-or the scatter grows with the figures, it changes scale for you.
+A wild cell ends up in its own leftover, and doesn't distort the rest. A table may have two axes or
+more, and may hold whole numbers or floats. If its effects multiply instead of adding, the package
+fits it on another *scale*, such as the logarithm, and still answers in your own units.
 
-## Using it
-Add it to your project with `stet add PATH/TO/THIS/FOLDER stats/oddities`.
+## Getting a report
+Add the package to your project with `stet add PATH/TO/THIS/FOLDER stats/oddities`. Then fill a table,
+and ask for a report on it. A cell that you don't add is a *hole*.
 
 ```stet
 import stats/oddities { Table }
@@ -46,73 +48,136 @@ West May is missing, expected value(2011)
   1947 to 2078 would be ordinary
 ```
 
-**A range doesn't allow for error in the fit.** It says which values wouldn't be called odd if the fit
-stayed as it is. It isn't a confidence interval: a hole that few cells bear on, or that's reached by a
-long chain of them, gets as narrow a range as any other, and its true value may well lie outside.
+The report gives each cell and hole an expected value and a *range* of values that wouldn't be odd
+there. The 0 has no logarithm, so it's *off the scale*: the fit is made without it, but it's still
+judged like any other cell. For a fuller report, run `stet run demo/main.stet` in this folder.
 
-If your figures can't go under or over some value, give a floor, a ceiling or both:
+**A range isn't a confidence interval.** It doesn't allow for error in the fit. A hole that few cells
+bear on gets as narrow a range as any other, and its true value may well lie outside.
 
-```stet
-report = oddities.report(pass_rates, floor: 0, ceiling: 100)  // For floats, 0.0 and 100.0.
-```
+**If your figures have limits,** give a floor, a ceiling or both, as in
+`oddities.report(pass_rates, floor: 0, ceiling: 100)`. No hole is then expected beyond them.
 
-A missing rate that would be expected at 105, with 100 to 110 as ordinary, is then expected at 100,
-with 100 to 100.
+**If you know how your figures behave, name the scale,** since the package only goes by the figures.
+That also keeps this month's report on the same scale as last month's.
+- If they multiply, pass `scaling: :named(:logarithm)`. Do so above all if the table is small, if
+  nearly all its labels are alike, or if many cells are 0.
+- If they're small counts, such as faults in a month, pass `scaling: :named(:square_root)`.
+- If they add, pass `scaling: :unscaled`.
 
-demo/main.stet prints a fuller report. Build it with `stet build demo/main.stet -o tmp/demo`, and run
-`tmp/demo`.
+## What's proved and what's only tested
+The bookkeeping is proved: cells aren't lost or mislabeled, whole numbers add up exactly, the sweeps
+stop, and a hole is only filled from cells that connect it. The statistics are only tested: which
+scale is chosen, which cells are odd, and whether an expected value or a range is a good one.
 
+### Proved
+These hold for every table, and proved.stet states most of them in terms of the calls that you make.
+They're about calls that return, so they don't rule out a panic or running out of memory. Those about
+a fit or a report say nothing if `polish` or `report` fails.
+
+- **`add` refuses just three things:** the wrong number of labels, a value that isn't finite, and a
+  cell that's there already. The table is then as it was.
+- **A report lists every cell once, in order, as it was added,** and says rightly whether it's off
+  the scale. In whole numbers, a cell's expected value, if it has one, and its difference add up to
+  it.
+- **A report and a fit each list every hole once,** and nothing else. A fit's list may fail with
+  `Overflow` on the way.
+- **A report only expects a value of a cell or a hole if cells on the scale connect its labels.**
+- **A cell that has a range is among a report's outliers just when it's outside that range.** The
+  report sees to that by moving an end wherever the two would disagree, so this doesn't prove that
+  the right cells are odd.
+- **A hole's expected value and range stay between your floor and ceiling.** The range isn't open on
+  a side that has a limit.
+- **Limits make no cell odd, and only one that's right at a limit becomes ordinary.** A range that
+  took in its expected value still does, and with no limits, nothing is moved. All of this is proved
+  of the step that applies the limits, and only tested of a whole report.
+- **The parts add up.** In a whole-number fit, the overall value, a cell's effects and its leftover
+  add up exactly to the value that was added, after every sweep.
+- **A fit's cells keep their labels and values.** A cell's effects are the ones that `effect` and
+  `effects` give for its labels. `effects` lists each label once, and each outlier is one of the
+  cells.
+- **A fit only fills a hole if observed cells connect its labels,** and calls it `:disconnected`
+  just when they don't. With two axes, every connected hole is filled or overflows. A fitted whole
+  number is exactly the overall value plus its labels' effects, and only overflows if that sum does
+  on the way.
+- **Polishing ends, and no cycle gets past it.** If the leftovers after some round of sweeps repeat
+  those of an earlier one, the sweeps stop as `:cycle` or `:settled` within three times that many
+  rounds, unless `max_sweeps` comes first. If there's a refit, that's for the rounds after it.
+- **The reason for stopping is true.** After `:cycle(n)`, the leftovers equal those of n rounds
+  before. After `:sweep_limit`, every allowed sweep was made. After `:settled` at a tolerance of 0,
+  every median leftover in the last round was 0, once rounded toward zero for whole numbers.
+- **Rescaling keeps the cells,** in order, each with its labels and what `scale.apply` makes of its
+  value. `rescale_lossy` leaves out just those that `apply` refuses, and `rescale` fails just when
+  there's one.
+- **A scale refuses every value of the wrong sign.** It takes every value of the right sign from
+  1e-25 to 1e25 in size, though for the logarithms that's only tested.
+
+### Only tested
+- The advice, the outliers, the spread, the slope and all that's forgiven as rounding are only
+  tested.
+- A report is compared with the same steps taken by hand. No proof says that a cell or a hole gets
+  an expected value or a range at all, or the right one. That goes for typical values and factors
+  too.
+- A report with limits is compared with one that's trimmed by hand. No proof says that a figure is
+  moved to its limit and no further, or which limits are refused.
+- The sweeps are compared with a textbook's and with R's example, to check that they take medians.
+- The refit and the exact finish are tested on tables that are made from known effects. The proofs
+  only say that they keep the parts adding up, and not which tables get them.
+- Tests check when the sweeps settle at a tolerance above 0, that a settled fit with no exact finish
+  has the leftovers of its last sweep, and that a cycle's reported length is its shortest.
+- Which holes are `:undetermined`, and how many cells the spread sets aside, are compared with exact
+  elimination. The package works modulo 2^61 - 1, so a layout built to defeat that could mislead it.
+- Arithmetic in floats is only tested, including each scale's formula and that the parts add up.
+- So are the order of each list but the cells, which `TableError` you get, and that only extreme
+  values overflow.
+
+Indexes and the ranges of `tolerance` and `cutoff` are checked on each call, and a bad one panics.
+
+## Reports in detail
 | Call | What it gives |
 |-|-|
-| `Table<N>.new(axes)`, `add(labels, value)` | A table of `Int` or `F64`. A repeated cell, a NaN, an infinity or the wrong number of labels fails with `TableError`, as does asking about an unknown name. |
-| `report(table, options, cutoff = 3.5, scaling = :advised, floor = none, ceiling = none)` | A `Report`. It follows the advice once, if there's any, unless `scaling` is `:named(scale)` or `:unscaled`. The options are those of `polish`, below. It fails with `EmptyTable` if no cell is on the scale, with `LimitError` if the floor is above the ceiling or either isn't finite, or with `Overflow`. |
+| `Table<N>.new(axes)`, `add(labels, value)` | A table of `Int` or `F64`. A cell that's refused fails with `TableError`, as does asking about an unknown name. |
+| `report(table, options, cutoff = 3.5, scaling = :advised, floor = none, ceiling = none)` | A `Report`. By default it follows the advice once, if there's any. The options are those of `polish`. It fails with `EmptyTable` if no cell is on the scale, with `LimitError` if the floor is above the ceiling or either isn't finite, or with `Overflow`. |
 | `report.scale`, `report.stop` | The scale that it used, or none, and why the sweeps on that scale stopped. |
-| `report.cells()`, `cell(labels)` | Your cells in the order added, each with its `labels`, `value`, `is_off_scale`, `expected`, `difference` and `range`. |
-| `report.outliers()` | The odd cells. First come those off the scale that are outside their ranges, with the largest difference first, and ties in the order added. Then come the outliers of the fit on that scale, apart from any that a limit makes ordinary. |
-| `report.holes()` | An iterator over your table's own holes, each with its `labels`, `expected` and `range`. |
+| `report.cells()`, `cell(labels)` | Your cells, each with its `labels`, `value`, `is_off_scale`, `expected`, `difference` and `range`. The difference is the value minus the expected value. |
+| `report.outliers()` | The odd cells. Those off the scale come first, with the largest difference first, and ties in the order added. The rest follow in the order of `fit.outliers` on that scale. |
+| `report.holes()` | An iterator over the holes, each with its `labels`, `expected` and `range`. |
 | `report.forecaster().forecast(labels)` | The same for one hole or cell. Keep the forecaster to ask about many. |
 | `report.overall()`, `labels(axis)` | The overall value, and each label in your table's order, with its `typical` value. On either logarithm a label also has a `factor`, which is its typical value over the overall one, before rounding and limits. |
 
-## Reading a report
-- **It's all in your units.** For whole numbers, figures are rounded to the nearest, with halves away
-  from zero. A cell's difference is its value minus its expected value.
-- **A cell is *off the scale* if it has no place there,** as 0 has no logarithm. The fit is made
-  without it, but it's still a cell, with an expected value, a difference and a range like any other.
-- **`expected` is `:value(x)`, or says why there's none.** That's `:disconnected` or `:undetermined`,
-  as for a fit's holes below, where only cells on the scale count. Or it's `:no_way_back`, as when a
-  square root is fitted below zero. A label with no cell on the scale, or no way back, has no typical
-  value and no factor. The overall value is none if it has no way back.
+- **Whole figures are rounded to the nearest,** with halves away from zero.
+- **`expected` is `:value(x)`, or says why there's none.** It's `:disconnected` if no chain of cells
+  on the scale links its labels. With three or more axes it can be `:undetermined`, which means that
+  they're linked, but any value would fit as well. It's `:no_way_back` if no value in your units
+  matches the fitted one, as when a square root is fitted below zero. A label with no cell on the
+  scale has no typical value and no factor. Nor has one with no way back, and the overall value can
+  be none for that reason too.
 - **Whatever has an expected value has a range, unless there's no spread.** It runs from `low` to
-  `high` and includes both, and `range.has(value)` tests a value. An end is none if there's no limit,
-  or it's too large to hold. Whole ends are rounded inward, which can leave `low` above `high`.
-- **A value on the scale is ordinary if `fit.outliers` wouldn't call it odd.** One that's off the scale
-  has to be within `cutoff` times half your table's unit of the fitted value. So by default, a count
-  of 0 is ordinary where 1 was expected.
-- **Any other figure that's too large is an `Overflow`.** A cell's makes `report` fail. A label's only
-  fails `labels` for its axis, and the overall value's only `overall`. A hole's fails `forecast`, and
-  `holes` lists it as `:overflow` and goes on.
+  `high` and includes both, and `range.has(value)` tests a value. An end is none if there's no
+  limit, or it's too large to hold. Whole ends are rounded inward, which can leave `low` above
+  `high`.
+- **A value on the scale is ordinary if `fit.outliers` wouldn't call it odd.** One that's off the
+  scale has to be within `cutoff` times half your table's unit of the fitted value. So by default, a
+  count of 0 is ordinary where 1 was expected.
+- **Any other figure that's too large is an `Overflow`.** A cell's makes `report` fail. A label's
+  only fails `labels` for its axis, and the overall value's only `overall`. A hole's fails
+  `forecast`, and `holes` lists it as `:overflow` and goes on.
 
-### When to name a scale yourself
-The advice only goes by the figures, so pass `scaling: :named(:logarithm)` if you know that yours
-multiply or vary by percentages. Do so above all if the table is small, if nearly all its labels are
-alike, or if many cells are 0. Pass `:unscaled` if you know that they add. Naming a scale also keeps
-this month's report on the same one as last month's.
-
-### With a floor or a ceiling
+### Floors and ceilings
 - **They're in the units and the type of number of the table that you pass,** and may be equal.
-- **A figure that's beyond a limit is moved to it,** even if your table adds up. That goes for expected
-  values, typical values, the overall value and the ends of ranges. An open low end becomes the floor,
-  and an open high end the ceiling. A cell's difference is taken from its expected value as moved.
-- **The scale, the fit and the factors don't change.** Nor do your cells' own values. A figure that was
-  missing still is, for the same reason, and an overflow is still one.
-- **An odd cell becomes ordinary if its moved range takes it in.** So a rate of 100 under a ceiling of
-  100 isn't odd, however far above that it was fitted. Every other cell keeps its verdict.
-- **A cell is still odd just when it's outside its range.** So an ordinary cell that's itself beyond a
-  limit has a range that reaches out to it. An impossible 110 is ordinary under 100, if it adds up.
+- **A figure that's beyond a limit is moved to it,** even if your table adds up. That goes for
+  expected values, typical values, the overall value and the ends of ranges, including open ones. A
+  cell's difference is taken from its expected value as moved.
+- **The scale, the fit, the factors and your own values don't change.** A figure that was missing
+  still is, for the same reason, and an overflow is still one.
+- **An odd cell becomes ordinary if its moved range takes it in.** So a rate of 100 under a ceiling
+  of 100 isn't odd, however far above that it was fitted. Every other cell keeps its verdict, so an
+  impossible 110 is still ordinary if it adds up, and its range reaches out to it.
 
-## Step by step
+## Fits in detail
 A report is made of these calls, which you can make yourself to see the effects and the leftovers.
-They take no floor or ceiling.
+They take no floor or ceiling. Look at the advice first, since a fit by adding has poor outliers and
+holes if the effects multiply.
 
 | Call | What it gives |
 |-|-|
@@ -123,220 +188,165 @@ They take no floor or ceiling.
 | `fit.holes()` | An iterator over the holes. Each one's estimate is `:fitted(value)`, `:disconnected` or `:undetermined`. |
 | `fit.estimator().estimate(labels)` | The estimate for one hole or cell. Keep the estimator to ask about many. |
 | `fit.outliers(cutoff = 3.5)`, `spread()` | The cells more than `cutoff` spreads from their fitted values, largest first. The spread is a robust standard deviation. |
-| `fit.advice()`, `diagnostic_slope()` | A `Scale` on which the table clearly fits better or scatters evenly, if any, with the typical error before and after. The slope is Tukey's: about 0 if effects add, and 1 if they multiply. With holes and large effects, it's only a rough guide. |
-| `rescale(table, scale)`, `scale.undo(x)` | The table on that scale, and the way back. It fails with `OffScale` on a cell such as 0 under a logarithm, which `rescale_lossy` leaves out. |
+| `fit.advice()` | A `Scale`, if one is advised, with the typical error in your units before and after. |
+| `fit.diagnostic_slope()` | Tukey's slope, which is about 0 if effects add and 1 if they multiply. With holes and large effects, it's only a rough guide. |
+| `rescale(table, scale)`, `scale.undo(x)` | The table on that scale, and the way back. It fails with `OffScale` on a cell that's off the scale, which `rescale_lossy` leaves out. |
 
-Sweeps alone can stall when there are holes, as when branches open or close during the year. So after
-its first round of sweeps, a table with holes is *refitted*: all its effects are moved at once, in a
-way that also resists wild cells. The sweeps then go on from there. The refit isn't counted as a
-sweep. A table with no holes only gets one if it's 3 by 3 by 3, where one wild cell can stall the
-sweeps, and the refit does far better on the other cells.
-
-Sweeps of whole numbers can also stall on a median of one half. So once they've settled, a
-whole-number table with no holes gets an *exact finish* if it adds up, or does but for one wild cell
-whose labels each have three cells or more. Every sound cell's leftover is then 0. That isn't counted
-as a sweep either. Any other table with no holes is only swept.
-
-## Reading a fit
-- **Look at the advice first.** If effects multiply, the additive fit's outliers and holes are poor.
-  If most labels are alike, as when sales only double in December, just a few cells show it. A scale
-  is then advised if it explains three outliers or more, and its errors are those of the worst cells.
-- **Scatter that grows in proportion to the figures brings the logarithm.** The third of the cells
-  with the largest figures is compared with the smallest third, by their average leftovers, without
-  the worst tenth or any plain mistakes. With n cells in a third, the large ones have to scatter
-  1.5 + 50/n times as much: 5.7 times in a 6 by 6 table, and 2.1 times in one of 20 by 12. On the
-  logarithm, the two have to differ by no more than the square root of that ratio. If the logarithm
-  clears most of the outliers, that many cells are compared too, so one large branch is enough.
-- **So do outliers that the logarithm explains.** If adding calls three cells odd or more, the
-  logarithm is advised if it leaves at most a third as many, and halves their typical error. Two will
-  do if a third cell is two and a half units off. Cells that are odd either way aren't counted.
-- **Either kind of advice gives way** if the logarithm raises the typical error by more than half, or
-  makes three cells odd that adding fits twice as closely. It also does to another scale that's good
-  enough to be advised, if that cuts the logarithm's errors by 30% as fractions of the figures, or
-  halves those of its outliers.
-- **`error_before` and `error_after` needn't show a gain** with such advice. They're still the typical
-  errors in your units, by adding and on the logarithm, and the one after may be half as large again,
-  plus half a unit. The gain is in which cells are called odd.
-- **One mistake doesn't put exact products on the wrong scale.** If the logarithm fits every cell but
-  one exactly, the only other scale that can be advised is one that fits them all exactly.
-- **Losses get scales of their own.** A table with more cells below zero than above is advised as it
-  would be with every sign flipped. Its scale is one such as `:logarithm_for_negatives`, for which
-  `scale.is_for_negatives` is true, and you follow it by the same calls. Larger values stay larger on
-  it, `undo` gives negative values, and a positive cell has no place there.
-- **A hole may stay empty.** It's `:disconnected` if no chain of observed cells links its labels.
-  With three or more axes it can also be `:undetermined`: linked, but any value would fit as well.
-  Effects in disconnected blocks can't be compared with each other. A report's typical values and
-  overall value then mix the blocks, and it doesn't say that they mean nothing.
-- **A median needs three cells to outvote one.** If a label has two, and one is wild, both stand out
-  or neither does. If it has one, that cell always fits.
-- **Wherever its holes lie, a table that adds up is fitted exactly,** apart from rounding, and gets no
-  outliers and no advice. One that nearly adds up gets nearly the same answers, though a hole that's
-  reached by a long chain of cells collects the errors of them all.
+- **A table that adds up is fitted exactly, wherever its holes lie,** apart from rounding, and gets
+  no outliers and no advice. One that nearly adds up gets nearly the same answers.
+- **A table with holes is *refitted* after its first round,** since sweeps alone can stall on it.
+  All its effects are moved at once, in a way that also resists wild cells, and the sweeps then go
+  on. A table with no holes is only refitted if it's 3 by 3 by 3, and one wild cell has stalled the
+  sweeps.
 - **Whole numbers stay whole.** A median that ends in a half is rounded toward zero, so a fitted
-  value can be a unit or more from what floats would give. A table that adds up is still exact if it
-  has no holes, or two axes. Otherwise each effect is rounded, and a leftover or a hole may be off by
-  a unit or two, or a little more with many axes.
-- **Rounding isn't odd.** Floats are taken to be rounded to the fewest decimal places, from 0 to 6,
-  that write every cell, to within a float's own rounding. For outliers, half a unit in that place is
-  noise, as half a unit is for whole numbers. So at the default cutoff, a price in cents has to be
-  more than 0.0175 off to be odd, and among floats that are all whole, a cell that's 1 off isn't.
-  One cell with more decimals than the rest sets the place for them all, and if six places aren't
-  enough, only a float's last digits are forgiven. Rounding to tens or thousands isn't forgiven, so
-  divide such figures first. The fit itself isn't rounded.
-- **Rounding brings no advice.** If every leftover is under two and a half units in that last place,
-  a scale is only advised if it fits every cell exactly, to within a float's own rounding. So rounded
-  products that adding already fits this closely get no advice either. If every leftover but one is
-  that small, a scale is only advised if it fits that one cell to within two and a half units too, so
-  a mistake in such a table brings no advice, unless all the other cells are exact products. Floats
-  that six places don't write have no such limits.
-- **`rescale` remembers the rounding.** On the new scale, an outlier also has to be more than
-  `cutoff` times half the original table's unit from its fitted value, in the original units. So by
-  default a count has to be more than 1.75 off. A cell is judged on the new scale alone if six places
-  don't write the original floats, or if its fitted value has no way back.
+  value can be a unit or more from what floats would give. With holes and three or more axes, even a
+  table that adds up may be off by a unit or two, or a little more with many axes.
+- **Whole numbers with no holes get an *exact finish* once the sweeps have settled,** if they add
+  up, or do but for one wild cell whose labels each have three cells or more. Every sound cell's
+  leftover is then 0. Neither this nor the refit counts as a sweep, and any other table is only
+  swept.
+
+### Rounding
+- **Floats are taken to be rounded** to the fewest decimal places, from 0 to 6, that write every
+  cell. Your table's *unit* is one in that place, or 1 for whole numbers. One cell with more
+  decimals than the rest sets the unit for them all. If six places aren't enough, only a float's
+  last digits are forgiven.
+- **Rounding isn't odd.** The spread counts as at least half a unit. So by default a price in cents
+  has to be more than 0.0175 off to be odd, and a whole number more than 1.75. Rounding to tens or
+  thousands isn't forgiven, so divide such figures first. The fit itself isn't rounded.
+- **`rescale` remembers the unit.** On the new scale, an outlier also has to be more than `cutoff`
+  times half of it from its fitted value, in the original units. A cell is judged on the new scale
+  alone if the original had no unit, or if its fitted value has no way back.
+
+## How a scale is chosen
+The slope proposes scales, and the table is polished on each. Beside each rule is its name in
+src/advice/. The first four can bring advice, and the next four can hold it back.
+
+- **A scale is advised if it cuts the typical error** by over a fifth, and by much more in a small
+  table (`on_typical_error`).
+- **Failing that, it may cut the error of the worst cells** (`on_worst_cells`). If most labels are
+  alike, as when sales only double in December, just a few cells show that the effects multiply. So
+  with three outliers or more, the same test is made on that many cells, and the advice gives their
+  errors.
+- **Scatter that grows in proportion to the figures brings the logarithm** (`has_growing_scatter`).
+  The third of the cells with the largest figures is compared with the smallest third, by their
+  average leftovers, without the worst tenth or any plain mistakes. With n cells in a third, the
+  large ones have to scatter 1.5 + 50/n times as much. On the logarithm, the two have to differ by
+  no more than the square root of that ratio. If the logarithm clears most of the outliers, that
+  many cells are compared too, so one large branch is enough.
+- **So do outliers that the logarithm explains** (`explains_outliers`). If adding calls three cells
+  odd or more, the logarithm has to leave at most a third as many, and halve their typical error.
+  Two will do if a third cell is two and a half units off. Cells that are odd either way aren't
+  counted.
+- **A scale mustn't raise the typical error by more than half,** plus half a unit
+  (`spares_the_rest`). Up to that, the two rules for the logarithm needn't show a gain from
+  `error_before` to `error_after`.
+- **Those two rules give way** if the logarithm makes three cells odd that adding fits twice as
+  closely (`spoils_cells`). They also do to another scale that's good enough to be advised, if that
+  cuts the logarithm's errors by 30% as fractions of the figures, or halves those of its outliers
+  (`gives_way_to`).
+- **Rounding brings no advice** (`may_only_suit_rounding`). If every leftover is under two and a
+  half units, a scale has to fit every cell exactly, so rounded products that adding fits this
+  closely get no advice either. If every leftover but one is that small, a scale has to fit that one
+  as closely too. Floats that have no unit have no such limits.
+- **Nor do a few mistakes among whole numbers with no holes that otherwise add up,** however far off
+  they are (`nearly_adds_up`, in src/exact.stet). They have to be fewer than half as many as any
+  label has.
+- **One mistake doesn't put exact products on the wrong scale** (`standing_on_exact_products`). If
+  the logarithm fits every cell but one exactly, any other scale has to fit them all exactly. The
+  logarithm needn't fit that one cell, and with three cells to spare, it's let off `spares_the_rest`
+  too.
+- **Losses get scales of their own** (losses.stet). A table with more cells below zero than above is
+  advised as it would be with every sign flipped. Its scale is one such as
+  `:logarithm_for_negatives`, for which `scale.is_for_negatives` is true. Larger values stay larger
+  on it, `undo` gives negative values, and a positive cell has no place there.
+
+## Where it falls short
+### Sound cells that are called odd
+- **Plain normal noise** gives a false outlier in 5% to 20% of tables of up to a few hundred cells,
+  since the spread is only an estimate. Whole numbers that scatter by only a unit or two get up to
+  two to a table of 20 by 12.
+- **Small counts get far more, unless you name the square root.** Poisson counts in tables of 20 by
+  12 had 8 to a table with branches averaging 1 to 10, and 11 with branches of 1 to 150. With the
+  square root named, both had under one.
+- **Sums that vary by a percentage get no advice, and many sound cells are then odd.** With branches
+  of 100 to 10,000, there were 17 to a table of 20 by 12. Naming the logarithm doesn't cure that.
+- **Rounding can pile up with three or more axes,** and leave a cell of a rounded sum two units off.
+  That happened in up to 0.2% of tables with three axes, 2% with four and 11% with five, at worst
+  with three labels to each. With five axes, up to 0.1% also got advice.
+- **A count can be odd for its neighbors' rounding,** in about 1% of tables of rounded products on
+  the logarithm. If you take logarithms yourself, without `rescale`, it can be odd for its own.
+- **A float's last digits can mislead.** A label over 10^12 times the typical value can make a
+  neighbor look odd. If most cells are residues such as 0.1 + 0.2 - 0.3, those are taken for typical
+  values, and now and then bring an outlier or advice.
+
+### Advice that's missed or mistaken
+- **If nearly all labels are alike, too few cells may show that the effects multiply,** and they're
+  taken for mistakes. Sound cells may then be blamed, and a wild one missed. Noise can hide the
+  pattern too: if December doubles, branches are within 600 to 1,000 and cells vary by 5%, one table
+  of 10 by 12 in twenty gets no advice.
+- **A small table may not show that its scatter grows.** With branches from 100 to 10,000 that vary
+  by 5%, the logarithm came for over 99% of tables of 10 by 12, three quarters of 6 by 6 and under a
+  third of 4 by 4. It's also missed if sizes differ by less than about four times, or just one
+  branch of many is small.
+- **A small table may get advice by luck.** With even scatter and no mistakes, up to 3% of tables of
+  6 by 6 or less do. Several mistakes bring it far more often: sums of 4 by 4 with three got it one
+  time in five.
+- **Many zeros count against the logarithm,** so a table with several closed branches may get no
+  advice, without a word. Leave those branches out, or name the scale.
+- **Products of both signs get no advice and no warning,** as with some branches' profits and
+  others' losses. A scale takes one sign to a table.
+
+### Wild cells that are missed
+- **A median needs three cells to outvote one.** If a label has two, and one is wild, both stand out
+  or neither does. If it has one, that cell always fits. Likewise, if only one or two cells link two
+  blocks, a wild link moves every hole between them, and a report gives no sign of that.
+- **A label that's mostly off the scale goes by the cells that are left.** So in (0, 0, 500, 0, 0)
+  the zeros are odd and the 500 isn't. If none is left, none of its cells is judged.
+- **A table may have too few cells to spare,** as a staircase two or three cells wide does. A wild
+  cell may be missed, and products get no advice if adding fits most spare cells to within rounding.
+  With only two to spare, as in a 3 by 3 table with two holes, even a leftover of 5000 may not be
+  exposed.
+- **In a very sparse table with three or more axes, a wild cell can outweigh the rest** and move the
+  holes, even if each of its labels has three cells. With some 500 labels or more on each of three
+  axes, it's too slow to work out which effects could stand in for others. If many could, as when a
+  fourth axis repeats the first, the spread comes out too wide, and outliers and advice may be
+  missed.
+- **Two wild cells can mislead a 3 by 3 by 3 table.** They gave the wrong outliers in 16 of 1,000
+  trials.
+- **Figures that come out round on the scale are taken to be rounded there,** as exact squares are
+  on the square root. A cell can then be a whole unit off on that scale and still be ordinary.
+
+### Figures that mean less than they seem to
+- **Blocks that nothing connects can't be compared.** A report's typical values and overall value
+  still mix them, and it doesn't say that they mean nothing.
+- **A hole that's reached by a long chain of cells collects the errors of them all.**
 - **Median polish doesn't always find the best fit.** It stops once every label's median leftover is
   about zero, so the answer for noisy figures can depend on the order of the axes.
+- **Floats may not settle.** Noisy ones in a long staircase or a very sparse table now and then
+  reach `:sweep_limit`. Others rarely do unless `tolerance` is 0, and only then have we seen a
+  cycle.
 
-### Where the fit can still fall short
-- **Blocks that only one or two cells link.** Like a label with one or two cells, they can't outvote
-  a wild link, which then moves every hole between them. A report gives no sign of that.
-- **A wild cell in a very sparse table with three or more axes,** with hardly more cells than labels.
-  It can outweigh the rest and move the holes, even if each of its labels has three cells.
-- **Few cells to spare,** as in a staircase two or three cells wide. Effects that multiply get no
-  advice if adding them fits most of those cells to within rounding, and a wild cell may be missed.
-- **Only two cells to spare,** as in a 3 by 3 table with two holes. The spread averages those two, so
-  a wild cell isn't promised to be exposed, even with a leftover of 5000.
-- **Two wild cells in a 3 by 3 by 3 table.** They can mislead the fit, and gave the wrong outliers in
-  16 of 1,000 trials.
-- **Effects that multiply, with nearly all labels alike.** One odd cell is taken for a mistake, and
-  brings no advice. So are two, if adding fits the rest to within two and a half units, and a few more,
-  in whole numbers with no holes. Sound cells may then be blamed, and a wild one missed. Noise can
-  hide the pattern too: if December doubles, branches are within 600 to 1,000 and cells vary by 5%,
-  one table of 10 by 12 in twenty gets no advice.
-- **Scatter that a table is too small to show.** With branches from 100 to 10,000 that vary by 5%,
-  the logarithm came for over 99% of tables of 10 by 12, three quarters of 6 by 6 and under a third of
-  4 by 4. It's also missed if sizes differ by less than about four times, or just one branch of many
-  is small. With even scatter, up to 3% of tables of 6 by 6 or less get some advice by luck.
-- **Many zeros.** They count against the logarithm, so a table with several closed branches may get no
-  advice, without a word. Leave those branches out, or name the scale.
-- **Products of both signs,** such as some branches' profits and others' losses. A scale takes one
-  sign to a table, so they get no advice and no warning.
-- **A label whose cells are mostly off the scale.** Those that are left set its effect, so in (0, 0,
-  500, 0, 0) the zeros are odd and the 500 isn't. If none is left, none of its cells is judged.
-- **False outliers.** Plain normal noise gives one in 5% to 20% of tables of up to a few hundred cells,
-  since the spread is only an estimate. Small counts, and whole numbers that scatter by only a unit or
-  two, get more: up to two to a table of 20 by 12. On the logarithm, about 1% of tables of rounded
-  products have a count that's odd for its neighbors' rounding.
-- **Figures that come out round on the scale,** as exact squares do on the square root. They're taken
-  to be rounded there, so a cell can be a whole unit off on that scale and still be ordinary.
-- **A very sparse table with some 500 labels or more on each of three axes.** It would be too slow to
-  work out which of its effects could stand in for others. If many could, as when a fourth axis
-  repeats the first, the spread comes out too wide, and outliers and advice may be missed.
-- **Sums that were rounded, with three or more axes.** The noise stays at half a unit, but rounding
-  can pile up to leave a sound cell two units off, which makes it odd. In trials, whole or in cents,
-  that happened in up to 0.2% of tables with three axes, 2% with four and 11% with five. The
-  last two are for three labels to each axis, which was the worst. With five axes, up to 0.1% of
-  tables also got advice, which takes a leftover of two and a half units or more.
-- **Rounded figures that you convert yourself.** Only `rescale` knows how they were rounded, so on
-  your own logarithms the smallest cells can look odd for their rounding alone.
-- **Floats that are mostly residues of about 1e-17,** as 0.1 + 0.2 - 0.3 is. Those are taken for the
-  table's typical values, so now and then it gets an outlier or advice.
-- **Floats with labels over 10^12 times the typical value.** Their last digits can make a neighbor
-  look odd.
+## Speed
+A table of a million cells takes about four seconds and 600 MB, with its advice and holes. A report
+takes about as long as its steps do by hand, and holes that you don't list cost nothing. The advice
+takes one more polish on losses with holes that don't add up, and on a table that nearly fits a power.
 
-Noisy floats in a long staircase or a very sparse table now and then reach `:sweep_limit`. Other
-floats rarely do, unless `tolerance` is 0.
+The refit's time on a staircase grows with the square of its length, and `max_sweeps` doesn't shorten
+it. With four months to a branch and a wild cell, 1,000 branches take half a second, and 10,000 take a
+minute. It's also slow on a sparse table in which most cells add up exactly and many don't: 60,000
+floats, three to a row and a tenth of them off, take over 20 seconds.
 
-### Speed
-A table of a million cells takes about four seconds and 600 MB, with its advice and holes. The refit
-is slowest on a long staircase, where its time grows with the square of the length, and `max_sweeps`
-doesn't shorten it. With four months to a branch and a wild cell, 1,000 branches take half a second,
-and 10,000 take a minute. It's also slow on a sparse table in which most cells add up exactly and
-many don't: 60,000 floats, three to a row and a tenth of them off, take over 20 seconds. `holes` and
-`estimator` can take minutes if three or more axes each have some 10,000 labels, with only a few
-cells to a label. The advice on losses with holes takes one more polish than it does on gains, unless
-they add up. A table that nearly fits another power also takes one, to check it against the logarithm.
+`holes`, `estimator` and `forecaster` can take minutes if three or more axes each have some 10,000
+labels, with only a few cells to a label. If any cell is off the scale, `report` spends that time
+instead, to see whether the cell is determined.
 
-A report takes about as long as its steps do by hand, with or without limits, and holes that you don't
-list cost nothing. With three or more axes, `holes` and `forecaster` take as long as `estimator` does.
-If any cell is off the scale, `report` spends that time instead, to see whether the cell is determined.
+## Working on the package
+NOTES.md has the rules that must always hold, and the finest details. There are three kinds of tests.
 
-## What's proved and what's tested
-### Proved
-These hold for every table, of whole numbers or floats unless they say otherwise. proved.stet states
-most of them in terms of the calls that you make.
-
-- **The parts add up.** In a whole-number fit, the overall value, a cell's effects and its leftover
-  add up exactly to the value that was added. This holds wherever the sweeps are stopped, so after
-  every sweep.
-- **Cells keep their labels.** `cells()` and `cell(labels)` give each cell with the labels and the
-  value that it was added with. Its effects are the ones that `effect` and `effects` give for those
-  labels. `effects` lists each of an axis's labels once, and each outlier is one of those cells.
-- **`add` refuses just three things:** the wrong number of labels, a value that isn't finite, and a
-  cell that's there already. The table is then as it was.
-- **Polishing ends, and no cycle gets past it.** If the leftovers after some round are exactly those
-  of an earlier one, the sweeps stop within three times that many rounds, unless `max_sweeps` comes
-  first. If there's a refit, that's for the rounds after it. They stop as `:cycle` or `:settled`.
-- **The reason for stopping is true.** After `:cycle(n)`, the leftovers equal those of n rounds
-  before. After `:sweep_limit`, every allowed sweep was made. After `:settled` at a tolerance of 0,
-  every median leftover in the last round was 0, once rounded toward zero for whole numbers.
-- **`fit.holes()` lists every hole once,** and nothing else, unless it fails with `Overflow` on the way.
-- **A hole is only filled if observed cells connect its labels,** in that list and by `estimate`. It's
-  `:disconnected` just when they don't. With two axes, every connected hole is filled or overflows.
-- **A fitted whole number is exactly the overall value plus its labels' effects.** It fails with
-  `Overflow` only if that sum leaves the range of `Int` on the way.
-- **Rescaling keeps the cells,** in order, each with its own labels and what `scale.apply` makes of
-  its value. `rescale_lossy` leaves out just those that `apply` refuses, and `rescale` fails just
-  when there's one.
-- **A scale refuses every value of the wrong sign.** It takes every value of the right sign from 1e-25
-  to 1e25 in size, though for the logarithms that's only tested.
-- **In a report, a cell that has a range is among the outliers just when it's outside that range.**
-  The report sees to that by moving an end wherever the two would disagree. So this doesn't prove that
-  the right cells are odd, or that the ends are right.
-- **A report lists every cell once, in order, as it was added,** and says rightly whether it's off the
-  scale. In whole numbers, a cell's expected value, if it has one, and its difference add up exactly
-  to it. `report.holes()` lists each of the table's own holes once, and never a cell.
-- **A report only expects a value of a cell or a hole if cells on the scale connect its labels.** That
-  doesn't go for typical values or the overall value, which are given even if the table falls into
-  blocks that nothing connects.
-- **A report keeps each hole's expected value and range between your floor and ceiling,** in the list
-  and when you ask for one. The range isn't open on a side that has a limit.
-- **Limits make no cell odd, and only one that's right at a limit becomes ordinary.** If a range took
-  in its expected value, it still does once both are moved. Both are proved of the step that applies
-  the limits, and only tested of a whole report.
-- **With no floor and no ceiling, no figure is moved to a limit.** That's proved of the step that
-  applies the limits, and only tested of a whole report.
-
-No proof about a report says that a cell or a hole gets an expected value or a range at all, or that
-it's the right one. That's only tested, and so is moving a figure to its limit and no further.
-
-The proofs are about calls that return, so they don't rule out a panic or running out of memory.
-Those about a fit or a report say nothing if `polish` or `report` fails.
-
-### Only tested
-- That only extreme values make `polish` fail with `Overflow`, or a float's estimate.
-- That what's swept is the median of a label's leftovers, against a textbook version and the example
-  in R's manual. That covers the sweeps on both sides of the refit.
-- That the refit finds the true effects, on tables made from known ones with holes of many shapes.
-  The proof only says that it keeps the parts adding up. Which tables get one is only tested too.
-- That the exact finish clears the leftovers of the tables that it's for, and changes no others.
-- That a `:settled` fit has the leftovers of its last sweep, unless it got an exact finish. The proof
-  about `:settled` only says that the sweeps had come to rest, and that the parts add up.
-- When the sweeps count as settled at a tolerance above 0, and that a cycle's reported length is its
-  shortest. The cycles that we know of all come from a float's rounding, at a tolerance of 0.
-- Which connected holes are `:undetermined` with three or more axes, and how many cells the spread
-  sets aside, against exact elimination. The package eliminates modulo the prime 2^61 - 1, so a large
-  layout that was built to defeat that prime could be misjudged.
-- Which cells are outliers, the spread, the slope and the advice. That includes what a rescaled table
-  remembers of its rounding, that losses are advised as their opposites would be, that a table which
-  adds up gets no advice, and that one wild cell doesn't put exact products on the wrong scale.
-- Arithmetic in floats: that their parts and fitted values add up to within rounding, each scale's
-  formula, and the place that they were rounded to.
-- A report's choice of scale, its expected and typical values, factors and ranges, and the order of
-  its outliers, against the steps by hand. When it overflows is tested on examples.
-- Which limits are refused, and that a report with limits is otherwise one without them, trimmed by
-  hand. That covers its cells' figures, its typical and overall values, and which cells are still odd.
-- The order of `effects`, `labels` and `holes`, and which `TableError` you get.
-
-### Checked at run time
-Indexes and the ranges of `tolerance` and `cutoff` are checked on each call, and a value outside its
-range panics.
+- **tests/ checks the public calls,** and `stet test` runs it. Its folders fit/, rounding/, advice/
+  and report/ have a file for each rule, and shortfalls.tests shows some of the limits above.
+  tests/helpers/ holds no tests, only what they share.
+- **The .tests files in src/** check what no public call can reach, or use it in a model.
+- **test/ holds scripts,** which Stet only looks for under that name. They're programs that run the
+  largest tables and check speed, and only `stet test --scripts` runs them.

@@ -54,7 +54,7 @@ fn Screen.spares_the_rest(self, trial: Trial) -> Bool {
   @sums.typical_error_in(trial) <= most_loss * @sums.typical_error + @sums.rounding.margin()
 }
 
-// One mistake mustn't cost exact products the logarithm.
+// One mistake mustn't put exact products on the wrong scale, or keep them off the logarithm.
 fn Screen.standing_on_exact_products(self, trial: Trial) -> Standing {
   // If factors repeat, the mistake can let another scale fit most cells too, so that has to fit
   // them all. The logarithm is no luck, so it needn't explain the mistake, unless the whole table

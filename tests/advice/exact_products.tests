@@ -1,4 +1,4 @@
-// One mistake doesn't cost exact products the logarithm.
+// One mistake doesn't put exact products on the wrong scale.
 
 import random
 import ../../oddities { polish, report }
@@ -62,7 +62,7 @@ test "exact products with one mistake get the logarithm, unless they nearly add 
 
     found = summary(table, any_form(edit rng))
     if found.scale is none {
-      // README.md says that so few odd cells are taken for mistakes in a sum.
+      // README.md says that so few odd cells may be taken for mistakes in a sum.
       fewest_cells = table.values.size / max(sides[0], sides[1])
       expect found.odd.size < 3 or 2 * found.odd.size < fewest_cells
     } else {
