@@ -48,9 +48,9 @@ West May is missing, expected value(2011)
   1947 to 2078 would be ordinary
 ```
 
-The report gives each cell and hole an expected value and a *range* of values that wouldn't be odd
-there. The 0 has no logarithm, so it's *off the scale*: the fit is made without it, but it's still
-judged like any other cell. For a fuller report, run `stet run demo/main.stet` in this folder.
+Where the other cells allow it, the report gives each cell and hole an expected value, and a *range*
+of values that wouldn't be odd there. The 0 has no logarithm, so it's *off the scale*: the fit is
+made without it, but it's still judged. For a fuller report, run `stet run demo/main.stet` here.
 
 **A range isn't a confidence interval.** It doesn't allow for error in the fit. A hole that few cells
 bear on gets as narrow a range as any other, and its true value may well lie outside.
